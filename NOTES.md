@@ -1,0 +1,46 @@
+# Notes
+
+## Open questions
+The brief doesn't settle these. Each says what the app does until the owner decides otherwise.
+
+- **What are "the days needed to regain" a qualification?** Old days leave the rolling period while an observer is out earning new ones, so today's shortfall can be too few. The card gives the days that are really needed by someone who sails from today without a break, and shows today's count beside that.
+- **Does a changed requirement apply at once?** Yes, to everyone, and also to the past: the date on which a qualification lapsed is worked out by today's requirement.
+- **Can one day count toward two kinds of gear?** Yes, once toward each, if an accepted trip with each touches it. A trip has one kind of gear.
+- **Who may join?** Anyone who can show that an email address is theirs. They join as an observer, and see nobody else's data. To admit people only by invitation, change share/joining.stet.
+
+## Rules that always hold
+Who may see and do what:
+- A visitor sees nothing, and can only join, sign in or reset a password.
+- An observer sees the kinds of gear and their own card and trips. They log, edit and withdraw their own trips.
+- A coordinator may go to sea too, and does all that an observer does. They also see everyone's cards and trips, accept or reject other people's trips, set the requirements and the time zone, and invite or disable observers.
+- An admin is a coordinator who also gives out roles.
+
+Trips:
+- Nobody accepts or rejects their own trip, whatever their role.
+- Only a coordinator accepts or rejects a trip, and doing so never changes what the observer wrote.
+- Only its observer logs, edits or withdraws a trip, and it never becomes someone else's.
+- A trip that was edited after the coordinator opened it has to be looked at again, even if it was then changed back.
+- An edited trip waits for a new decision, even if it had been accepted.
+- Nobody logs a day that hasn't come yet.
+- A trip is never deleted. Each change to it is in its history, which is never rewritten.
+
+Qualifications:
+- Only accepted trips count, and only toward their own kind of gear.
+- A calendar day counts once toward a qualification, however many trips touch it.
+- A qualification is current on a day exactly when the period that ends on that day has the required sea days.
+- Only a coordinator sets a requirement or the time zone.
+- A kind of gear is never deleted, so every trip has one.
+
+## Other rules
+- The day of sailing and the day of landing are both whole sea days.
+- A period is a number of days, up to 3,650, and includes today. It can't be shorter than the sea days that it requires.
+- A qualification's lapse date is the first day on which it isn't current. It's "lapsing soon" in the 30 days before that.
+- "Today" is the date in the program's time zone, which is UTC until a coordinator sets it.
+- A trip lasts at most 366 days, sails in 2000 or later, and lists at most 60 species, each of them once.
+- Trips may overlap. The coordinator is shown the overlap, and decides.
+- A rejection needs a reason, which the observer sees. They can then correct the trip and send it again.
+- A coordinator can reverse a decision, whether it was theirs or another's.
+- A withdrawn trip counts for nothing and can't be decided, until its observer sends it again.
+- Saving a waiting or an accepted trip with nothing changed leaves it as it was.
+- Two kinds of gear can't have the same name. A retired kind takes no new trips and is left off cards and the roster, until it's brought back.
+- The roster lists every observer who can sign in, and any coordinator or admin who has logged a trip.
