@@ -1,0 +1,150 @@
+// What each kind of gear requires. Coordinators add and edit the kinds here.
+import editing { Draft }
+import fields
+import icons { Icon }
+import extra/data_table { column }
+import widgets/dialog
+import ../../src/account
+import ../../src/gear { Gear, GearKind }
+import ./layout { Field, Heading, Shell }
+
+view GearScreen() at "/" in Shell {
+  live me = await Server.account.me()
+  live kinds = await Server.gear.list()
+  var is_adding = false
+  var editing_id: Text? = none
+
+  <Heading title="Gear" detail="The recent sea days that keep an observer qualified for each kind.">
+    if @me.is_coordinator {
+      <button class="primary" on.click={@is_adding = true}>
+        <Icon name={icons.plus}/>"Add gear"
+      </button>
+    }
+  </Heading>
+  <GearTable kinds={@kinds} may_edit={@me.is_coordinator} on.choose={@editing_id = value}/>
+  if @is_adding { <NewGearDialog on.close={@is_adding = false}/> }
+  if @kinds.first_where(it => it.id == @editing_id) is some(kind) {
+    <EditGearDialog kind={kind} on.close={@editing_id = none}/>
+  }
+}
+
+data GearRow { id: Text, name: Text, days: Int, period: Int, is_retired: Bool }
+
+GearRow is fields.Fields
+
+fn GearRow.new(kind: GearKind) -> GearRow {
+  Gear { name, requirement, is_retired } = kind.gear
+  GearRow { id: kind.id, name, days: requirement.days, period: requirement.period, is_retired }
+}
+
+fn gear_columns(may_edit: Bool) -> List<data_table.Column> {
+  var columns: List<data_table.Column> = [
+    column("name", "Gear"),
+    column("days", "Sea days"),
+    column("period", "Within the last"),
+    column("is_retired", "Status"),
+  ]
+  if may_edit {
+    columns.push(data_table.actions_column("Actions", width: 80))
+  }
+
+  columns
+}
+
+view GearTable(kinds: List<GearKind>, may_edit: Bool, on.choose: Text) {
+  live columns = gear_columns(may_edit)
+  live table =
+    data_table.table(kinds.map(kind => GearRow(kind)), row => row.id, @columns, is_paged: false)
+
+  <data_table.Table
+    table={@table}
+    label="Kinds of gear"
+    empty="No kinds of gear have been set up yet."
+  >
+    view cell(row, field) {
+      match field {
+        "name" => <strong>{row.name}</strong>
+        "period" => "{row.period.with_noun("day", "days")}"
+        "is_retired" if row.is_retired => <span class="badge">"Retired"</span>
+        "is_retired" => <span class="badge success">"In use"</span>
+        "actions" => <button
+          class="small"
+          aria-label="Edit {row.name}"
+          on.click={on.choose(row.id)}
+        >
+          "Edit"
+        </button>
+        else => "{@table.cell_text(row, field)}"
+      }
+    }
+  </data_table.Table>
+}
+
+view NewGearDialog(on.close) {
+  var draft = Draft<Gear>.blank()
+
+  <dialog.Dialog aria-label="Add a kind of gear" on.close={on.close()}>
+    <form
+      edits={edit @draft}
+      key={1}
+      on.submit={
+        _ = await Server.gear.add(form)
+        on.close()
+      }
+    >
+      <h2>"Add a kind of gear"</h2>
+      <GearFields draft={edit @draft}/>
+      <SaveOrCancel on.cancel={on.close()}/>
+    </form>
+  </dialog.Dialog>
+}
+
+view EditGearDialog(kind: GearKind, on.close) {
+  var draft = Draft.of(kind.gear)
+
+  <dialog.Dialog aria-label="Edit a kind of gear" on.close={on.close()}>
+    <form
+      edits={edit @draft}
+      key={kind.id}
+      on.submit={
+        await Server.gear.update(kind.id, form)
+        on.close()
+      }
+    >
+      <h2>{kind.gear.name}</h2>
+      <GearFields draft={edit @draft}/>
+      <label>
+        <input type="checkbox" role="switch" checked={edit @draft.is_retired}/>"Retired"
+      </label>
+      <small class="muted">
+        "A retired kind takes no new trips, and is left off cards and the roster."
+      </small>
+      <SaveOrCancel on.cancel={on.close()}/>
+    </form>
+  </dialog.Dialog>
+}
+
+view GearFields(edit draft: Draft<Gear>) {
+  <Field label="Name" value={edit @draft.name} placeholder="Bottom trawl" required/>
+  <div class="fields">
+    <Field
+      label="Sea days required"
+      inputmode="numeric"
+      value={edit @draft.requirement.days}
+      required
+    />
+    <Field
+      label="Rolling period, in days"
+      inputmode="numeric"
+      value={edit @draft.requirement.period}
+      required
+    />
+  </div>
+}
+
+view SaveOrCancel(on.cancel) {
+  <footer>
+    <button type="button" on.click={on.cancel()}>"Cancel"</button>
+    <button class="primary">"Save"</button>
+  </footer>
+}

@@ -1,0 +1,47 @@
+// The kinds of fishing gear. Everyone sees what each requires, and coordinators set that.
+import calls { Edit }
+import unicode
+import server/backend { Staff, Tx, User }
+import ../share/requirement { Requirement }
+import ./state { GearName, SavedGear, State }
+
+pub data Gear { name: GearName, requirement: Requirement, is_retired: Bool = false }
+pub data GearKind { key id: Text, gear: Gear }
+
+fn Gear.new(saved: SavedGear) -> Gear {
+  Gear { name: saved.name, requirement: saved.requirement, is_retired: saved.is_retired }
+}
+
+fn Gear.to_save(self) -> SavedGear {
+  SavedGear { name: @name, requirement: @requirement, is_retired: @is_retired }
+}
+
+// Every kind, including those that are retired, in order of name.
+pub fn all_kinds(db: State) -> List<GearKind> {
+  kinds = db.gear.all().map(row => GearKind { id: row.key(), gear: Gear(row.value()) })
+  kinds.sorted_by(kind => unicode.name_key(kind.gear.name))
+}
+
+export query list(_: User, db: State) -> List<GearKind> { all_kinds(db) }
+
+export mutation add(_: Staff, edit db: State, edit tx: Tx, gear: Gear) -> Text {
+  id = tx.new_id()
+  check_name_is_free(db, id, gear.name)
+  db.gear.insert(id, gear.to_save())
+  id
+}
+
+export mutation update(_: Staff, edit db: State, id: Text, change: Edit<Gear>) -> Gear {
+  saved = db.gear.get(id) else fail calls.not_found("There's no such kind of gear.")
+  gear = change.over(Gear(saved))
+  check_name_is_free(db, id, gear.name)
+  db.gear.put(id, gear.to_save())
+  gear
+}
+
+fn check_name_is_free(db: State, id: Str, name: Str) {
+  wanted = unicode.name_key(name)
+  if all_kinds(db).any(kind => kind.id != id and unicode.name_key(kind.gear.name) == wanted) {
+    fail calls.invalid("There's already a kind of gear with that name.", field: "name")
+  }
+}

@@ -1,0 +1,65 @@
+import test_tabs { css }
+import server/scenarios { TestClient, anonymous }
+import ../share/requirement { Requirement }
+import ./account { joined, signed_in }
+import ./main { play }
+
+with scenarios
+
+fn requiring(name: Str, days: Int, period: Int) -> Gear {
+  Gear { name, requirement: Requirement { days, period } }
+}
+
+// Returns the new kind's id.
+pub fn add_gear(coordinator: TestClient, name: Str, days: Int = 10, period: Int = 90) -> Text {
+  coordinator.send(Server.gear.add(requiring(name, days, period)))
+}
+
+test "a coordinator adds a kind of gear, changes what it requires, and retires it" with test_tabs {
+  play(() => {
+    tab = signed_in("admin").open_tab("/")
+    tab.click("Add gear")
+    tab.type("Name", "Trawl")
+    tab.type("Sea days required", "30")
+    tab.click("Save")
+    expect tab.texts(css("tbody td")) == ["Trawl", "30", "365 days", "In use", "Edit"]
+
+    tab.click("Edit Trawl")
+    tab.type("Rolling period, in days", "20")
+    tab.click("Save")
+    expect tab.has_text(css("dialog"), "The period can't be shorter than the sea days")
+    tab.type("Rolling period, in days", "180")
+    tab.click("Retired")
+    tab.click("Save")
+    expect tab.texts(css("tbody td")) == ["Trawl", "30", "180 days", "Retired", "Edit"]
+  })
+}
+
+test "an observer sees the requirements, and can't set them" with test_tabs {
+  play(() => {
+    (id, ann) = (add_gear(signed_in("admin"), "Trawl"), joined("ann"))
+    tab = ann.open_tab("/")
+    expect tab.texts(css("tbody td")) == ["Trawl", "10", "90 days", "In use"]
+    expect not tab.is_visible("Add gear")
+
+    easier = Edit.of(requiring("Trawl", 10, 90), requiring("Trawl", 1, 90))
+    expect ann.send(Server.gear.update(id, easier)) fails e and e.kind is :forbidden
+    expect ann.send(Server.gear.add(requiring("Pots", 1, 90))) fails e and e.kind is :forbidden
+    expect anonymous().send(Server.gear.list()) fails e and e.kind is :signed_out
+  })
+}
+
+test "two kinds can't share a name, and a stale form can't undo a newer requirement" {
+  play(() => {
+    admin = signed_in("admin")
+    (id, _) = (add_gear(admin, "Trawl"), add_gear(admin, "Pots"))
+    first = requiring("Trawl", 10, 90)
+    expect admin.send(Server.gear.add(requiring(" TRAWL ", 5, 90))) fails e and e.field == "name"
+    expect admin.send(Server.gear.update(id, Edit.of(first, requiring("pots", 10, 90)))) fails e
+      and e.field == "name"
+
+    _ = admin.send(Server.gear.update(id, Edit.of(first, requiring("Trawl", 20, 90))))
+    expect admin.send(Server.gear.update(id, Edit.of(first, requiring("Trawl", 10, 60)))) fails e
+      and e.code == "changed_elsewhere"
+  })
+}
