@@ -1,0 +1,74 @@
+// When sea days meet a requirement, when they'll stop, and how many more it would take.
+import ./requirement { Requirement }
+import ./sea_days { SeaDays }
+
+// The sea days in the period that ends on `day`.
+pub fn days_counted(at_sea: SeaDays, required: Requirement, day: Int) -> Size {
+  claim result == at_sea.days.count(sea_day => day - required.period < sea_day <= day)
+
+  at_sea.count_after(day - required.period, day)
+}
+
+pub fn is_current(at_sea: SeaDays, required: Requirement, day: Int) -> Bool {
+  claim result
+    == (at_sea.days.count(sea_day => day - required.period < sea_day <= day) >= required.days)
+
+  days_counted(at_sea, required, day) >= required.days
+}
+
+// The first day, from `today` on, on which the qualification isn't current.
+pub fn lapse_day(at_sea: SeaDays, required: Requirement, today: Int) -> Int {
+  claim result >= today and not is_current(at_sea, required, result)
+
+  // Nobody who sails before their lapse date turns out to have been unqualified.
+  claim every day in today..result { is_current(at_sea, required, day) }
+
+  var day = today
+  while is_current(at_sea, required, day) { day += 1 }
+  day
+}
+
+// The last day before `today` on which the qualification was current, if it ever was.
+pub fn last_current_day(at_sea: SeaDays, required: Requirement, today: Int) -> Int? {
+  claim if result is some(last) { last < today and is_current(at_sea, required, last) }
+  claim every day: Int {
+    if day < today and is_current(at_sea, required, day) { result is some(last) and day <= last }
+  }
+
+  earliest = try at_sea.days.first()
+  for day in reverse earliest..today {
+    if is_current(at_sea, required, day) { return day }
+  }
+
+  none
+}
+
+// How many days in a row at sea, beginning on `start`, it takes to meet the requirement. That can
+// be more than today's shortfall, since old days leave the period meanwhile.
+pub fn days_needed(at_sea: SeaDays, required: Requirement, start: Int) -> Int {
+  claim 1 <= result <= required.days
+
+  // Nobody sails the days that they were told to and still falls short.
+  claim counted_after_sailing(at_sea, required, start, result) >= required.days
+  claim every fewer in 1..result {
+    counted_after_sailing(at_sea, required, start, fewer) < required.days
+  }
+
+  for sailed in 1..required.days {
+    last_day = start + sailed - 1
+    still_counted = at_sea.count_after(last_day - required.period, start - 1)
+    if still_counted + sailed >= required.days { return sailed }
+  }
+
+  required.days
+}
+
+// The count on the last day of a trip that begins on `start`, and is no longer than the period.
+spec fn counted_after_sailing(
+  at_sea: SeaDays,
+  required: Requirement,
+  start: Int,
+  length: Int,
+) -> Int {
+  length + at_sea.days.count(day => start + length - required.period <= day < start)
+}
