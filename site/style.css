@@ -15,6 +15,7 @@
 
 /* Forms */
 .fields { display: grid; grid-template-columns: repeat(auto-fit, minmax(10rem, 1fr)); gap: 1rem }
+.inline-form { max-width: 30rem; align-items: start }
 .short-form { max-width: 30rem }
 
 /* Signing in */

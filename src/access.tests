@@ -1,9 +1,11 @@
+import calls { Edit }
 import server/access_test { Customer }
-import server/scenarios { anonymous }
+import server/scenarios { TestClient, anonymous }
 import server/two_worlds
 import ./account { joined, signed_in }
 import ./main { play }
 import ./people { invited }
+import ./program_time
 
 // This fails if a user can see or change what's another's, or use what's only for staff. It finds
 // each export by itself, so keep it when you replace the example. If the app is meant to share
@@ -14,6 +16,7 @@ test "each route keeps users apart" with scenarios {
     :shared("/_calls/account/join"),
     :shared("/_calls/reset/*"),
     :shared("/_calls/gear/list"),
+    :shared("/_calls/program_time/current"),
   ])
 }
 
@@ -30,7 +33,15 @@ test "only coordinators can tell what an observer's email address is" with scena
       () => admin.post_call(Server.people.invite("Ann", "ann@example.com", :observer)),
       () => admin.post_call(Server.people.invite("Ann", "amy@example.com", :observer)),
     )
+    try_setting_the_zone([bo, anonymous()])
   })
+}
+
+// two_worlds can't make up this call's arguments.
+fn try_setting_the_zone(outsiders: [TestClient]) {
+  for outsider in outsiders {
+    _ = outsider.post_call(Server.program_time.set_zone(Edit<Text?>.of("UTC", "Europe/Oslo")))
+  }
 }
 
 // List what a lower role may use after `except`, so that a route that's added later is refused too.
@@ -49,7 +60,10 @@ fn set_up_users(name: Str) -> Customer {
   Customer {
     people: [user],
     staff: [copy admin, copy clerk],  // They may see every user's data.
-    staff_only: ["/_calls/people/*", "/_calls/gear/add", "/_calls/gear/update"],
+    staff_only: [
+      "/_calls/people/*", "/_calls/gear/add", "/_calls/gear/update",
+      "/_calls/program_time/zone_names", "/_calls/program_time/set_zone",
+    ],
     refused: [(signed_out, "/_calls/account/me"), (clerk, only_for_admins)],
     leavers: [(leaver, admin.new_call(Server.people.set_disabled(leaver_id, true)))],
   }

@@ -1,5 +1,7 @@
 // What the server saves, and the rules that it follows. Rows are held in memory, and each change is
 // synced to a log on disk before the reply is sent.
+import time { Date }
+import tzdata
 import server/members
 import server/saved_state
 import server/store
@@ -19,9 +21,18 @@ pub type State {
   // By user id. Show these to others, and not email addresses.
   pub names: store.Table<Text, UserName> = store.Table(),
   pub gear: store.Table<Text, SavedGear> = store.Table(),  // by id
+  pub time_zone: Text = "UTC",
 }
 
 pub State is store.Tables
+
+// The date in the program's time zone.
+pub fn State.today(self, now: Moment) -> Date { date_in(@time_zone, now) }
+
+fn date_in(zone_name: Str, now: Moment) -> Date {
+  zone = tzdata.load(zone_name) else panic("only a known time zone is saved")
+  zone.to_local(now).date
+}
 
 pub const database = saved_state.Database<State>.new()
 
@@ -44,7 +55,7 @@ pub State is saved_state.Stored {
   // This runs after every change, whichever mutation, job or sign-up made it. If a rule is broken,
   // nothing is saved. Each `proved require` has `stet prove` show that no mutation breaks its rule.
   fn rules(before: State, after: State, edit tx: saved_state.Tx) {
-    State { names, gear } = after
+    State { names, gear, time_zone } = after
     is_coordinator = tx.role >= Role.coordinator.rank()
 
     only_own_name = names.all_changes(before.names, (member_id, _, _) => member_id == tx.user_id)
@@ -54,6 +65,11 @@ pub State is saved_state.Stored {
     kept_requirements =
       tx.keeps_rule("only a coordinator sets a requirement", is_coordinator or is_same_gear)
     proved require kept_requirements
+
+    is_same_zone = time_zone == before.time_zone
+    kept_zone =
+      tx.keeps_rule("only a coordinator sets the time zone", is_coordinator or is_same_zone)
+    proved require kept_zone
 
     gear_stays = gear.all_changes(before.gear, (_, _, kind) => kind is not none)
     kept_gear = tx.keeps_rule("a kind of gear is never deleted", gear_stays)

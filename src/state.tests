@@ -31,3 +31,9 @@ test "only a coordinator sets a requirement" {
 test "a kind of gear is never deleted" {
   expect broken_rule("cora", db => db.gear.remove("trawl")) == "a kind of gear is never deleted"
 }
+
+test "only a coordinator sets the time zone" {
+  expect broken_rule("cora", db => { db.time_zone = "Europe/Oslo" }) is none
+  expect broken_rule("ann", db => { db.time_zone = "Europe/Oslo" })
+    == "only a coordinator sets the time zone"
+}

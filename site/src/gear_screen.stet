@@ -6,11 +6,14 @@ import extra/data_table { column }
 import widgets/dialog
 import ../../src/account
 import ../../src/gear { Gear, GearKind }
+import ../../src/program_time
 import ./layout { Field, Heading, Shell }
+import ./time_zone_section { TimeZoneSection }
 
 view GearScreen() at "/" in Shell {
   live me = await Server.account.me()
   live kinds = await Server.gear.list()
+  live current_time = await Server.program_time.current()
   var is_adding = false
   var editing_id: Text? = none
 
@@ -22,6 +25,7 @@ view GearScreen() at "/" in Shell {
     }
   </Heading>
   <GearTable kinds={@kinds} may_edit={@me.is_coordinator} on.choose={@editing_id = value}/>
+  <TimeZoneSection current={@current_time} may_edit={@me.is_coordinator}/>
   if @is_adding { <NewGearDialog on.close={@is_adding = false}/> }
   if @kinds.first_where(it => it.id == @editing_id) is some(kind) {
     <EditGearDialog kind={kind} on.close={@editing_id = none}/>
