@@ -1,4 +1,5 @@
 // When sea days meet a requirement, when they'll stop, and how many more it would take.
+import time { DayNumber }
 import ./requirement { Requirement }
 import ./sea_days { SeaDays }
 
@@ -31,7 +32,7 @@ pub fn lapse_day(at_sea: SeaDays, required: Requirement, today: Int) -> Int {
 // The last day before `today` on which the qualification was current, if it ever was.
 pub fn last_current_day(at_sea: SeaDays, required: Requirement, today: Int) -> Int? {
   claim if result is some(last) { last < today and is_current(at_sea, required, last) }
-  claim every day: Int {
+  claim every day: DayNumber {
     if day < today and is_current(at_sea, required, day) { result is some(last) and day <= last }
   }
 
