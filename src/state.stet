@@ -1,12 +1,16 @@
 // What the server saves, and the rules that it follows. Rows are held in memory, and each change is
 // synced to a log on disk before the reply is sent.
+part trip_rules
+
 import time { Date }
 import tzdata
 import server/members
+import server/private_rows { Private }
 import server/saved_state
 import server/store
 import ../share/requirement { Requirement }
 import ./roles { Role }
+import ./trip { Event, Trip }
 
 // A form shows the message that follows each `where`.
 pub type UserName = Text
@@ -17,11 +21,26 @@ pub type GearName = Text
 
 pub data SavedGear { name: GearName, requirement: Requirement, is_retired: Bool = false }
 
+// `waiting` has the trips that wait for a decision, by when they were sent.
+pub data TripIndexes { owner: store.Index<Text>, waiting: store.Index<Moment> }
+
+pub TripIndexes is store.Indexes<Text, Private<Trip>> {
+  fn add_keys(edit self, _id: Text, stored: Private<Trip>) {
+    @owner.add(stored.owner)
+    trip = stored.read_for_index(@waiting)
+    if trip.status is :waiting { @waiting.add(trip.sent_at) }
+  }
+}
+
 pub type State {
   // By user id. Show these to others, and not email addresses.
   pub names: store.Table<Text, UserName> = store.Table(),
   pub gear: store.Table<Text, SavedGear> = store.Table(),  // by id
   pub time_zone: Text = "UTC",
+
+  // A trip and its history are private to its observer. access.stet lets coordinators in too.
+  pub trips: store.Table<Text, Private<Trip>, store.InMemory, TripIndexes> = store.Table(),
+  pub history: store.Table<(Text, Int), Private<Event>> = store.Table(),  // by trip and revision
 }
 
 pub State is store.Tables
@@ -55,7 +74,7 @@ pub State is saved_state.Stored {
   // This runs after every change, whichever mutation, job or sign-up made it. If a rule is broken,
   // nothing is saved. Each `proved require` has `stet prove` show that no mutation breaks its rule.
   fn rules(before: State, after: State, edit tx: saved_state.Tx) {
-    State { names, gear, time_zone } = after
+    State { names, gear, time_zone, trips: _, history: _ } = after
     is_coordinator = tx.role >= Role.coordinator.rank()
 
     only_own_name = names.all_changes(before.names, (member_id, _, _) => member_id == tx.user_id)
@@ -74,5 +93,9 @@ pub State is saved_state.Stored {
     gear_stays = gear.all_changes(before.gear, (_, _, kind) => kind is not none)
     kept_gear = tx.keeps_rule("a kind of gear is never deleted", gear_stays)
     proved require kept_gear
+
+    check_who_changes_trips(before, after, edit tx)
+    check_reports(before, after, edit tx)
+    check_history(before, after, edit tx)
   }
 }

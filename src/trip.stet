@@ -1,0 +1,23 @@
+// A saved trip, and the events in its history.
+import ../share/report { Notes, Report }
+
+pub type Status = waiting | accepted | rejected | withdrawn
+
+pub fn Status.is_decided(self) -> Bool { self is :accepted | :rejected }
+
+// `revision` is the number of events so far. `sent_at` is when its observer last sent it in.
+pub data Trip { report: Report, status: Status = :waiting, revision: Int = 1, sent_at: Moment }
+
+pub type Action = logged(Report) | edited(Report) | accepted(Notes) | rejected(Notes) | withdrew
+
+pub data Event { action: Action, by_id: Text, at: Moment }
+
+pub fn Trip.after(self, action: Action, now: Moment) -> Trip {
+  revision = @revision + 1
+  match action {
+    :logged(report) | :edited(report) => Trip { report, status: :waiting, revision, sent_at: now }
+    :accepted(_) => Trip { ..self, status: :accepted, revision }
+    :rejected(_) => Trip { ..self, status: :rejected, revision }
+    :withdrew => Trip { ..self, status: :withdrawn, revision }
+  }
+}

@@ -1,0 +1,88 @@
+// The part of `State.rules` that's about trips.
+part of state
+
+// Only the rules may call this, which a claim in main.stet sees to.
+fn opened(stored: Private<Trip>) -> Trip {
+  stored.read(private_rows.read_as(stored.owner)) else panic("its owner can read a row")
+}
+
+// Tests each trip that a change adds or alters, given its owner, what it was and what it becomes.
+fn all_saved_trips(before: State, after: State, is_allowed: fn(Str, Trip?, Trip) -> Bool) -> Bool {
+  after.trips.all_changes(before.trips, (_, old_row, new_row) => {
+    saved = new_row else return true
+    is_allowed(saved.owner, old_row.map(row => opened(row)), opened(saved))
+  })
+}
+
+fn check_who_changes_trips(before: State, after: State, edit tx: saved_state.Tx) {
+  (user_id, is_coordinator) = (copy tx.user_id, tx.role >= Role.coordinator.rank())
+
+  not_own = all_saved_trips(before, after, (owner, _, trip) => {
+    not trip.status.is_decided() or owner != user_id
+  })
+
+  kept_not_own = tx.keeps_rule("nobody accepts or rejects their own trip", not_own)
+  proved require kept_not_own
+
+  by_coordinator = all_saved_trips(before, after, (_, _, trip) => {
+    not trip.status.is_decided() or is_coordinator
+  })
+
+  kept_by_coordinator =
+    tx.keeps_rule("only a coordinator accepts or rejects a trip", by_coordinator)
+  proved require kept_by_coordinator
+
+  by_observer = all_saved_trips(before, after, (owner, was, trip) => {
+    owner == user_id or (trip.status.is_decided() and was?.report == trip.report)
+  })
+
+  kept_by_observer = tx.keeps_rule("only its observer logs, edits or withdraws a trip", by_observer)
+  proved require kept_by_observer
+}
+
+fn check_reports(before: State, after: State, edit tx: saved_state.Tx) {
+  waits = all_saved_trips(before, after, (_, was, trip) => {
+    was?.report == trip.report or trip.status is :waiting
+  })
+
+  kept_waits = tx.keeps_rule("a new or edited trip waits for a decision", waits)
+  proved require kept_waits
+
+  today = after.today(tx.now)
+  has_landed = all_saved_trips(before, after, (_, was, trip) => {
+    was?.report == trip.report or trip.report.dates.last_day() <= today.day_number()
+  })
+
+  kept_has_landed = tx.keeps_rule("nobody logs a day that hasn't come yet", has_landed)
+  proved require kept_has_landed
+
+  has_gear = all_saved_trips(before, after, (_, was, trip) => {
+    was?.report == trip.report or after.gear.has(trip.report.gear_id)
+  })
+
+  kept_has_gear = tx.keeps_rule("a trip's gear exists", has_gear)
+  proved require kept_has_gear
+}
+
+fn check_history(before: State, after: State, edit tx: saved_state.Tx) {
+  stays = after.trips.all_changes(before.trips, (_, old_row, new_row) => {
+    old_row is none or new_row?.owner == old_row?.owner
+  })
+
+  kept_stays = tx.keeps_rule("a trip is never deleted or given to someone else", stays)
+  proved require kept_stays
+
+  is_recorded = after.trips.all_changes(before.trips, (id, old_row, new_row) => {
+    saved = new_row else return true
+    revision = (old_row.map(row => opened(row).revision) else 0) + 1
+    opened(saved).revision == revision and after.history.has((id, revision))
+  })
+
+  kept_recorded =
+    tx.keeps_rule("each change to a trip is a new revision in its history", is_recorded)
+  proved require kept_recorded
+
+  is_fixed = after.history.all_old_rows(before.history, _ => false)
+  kept_fixed = tx.keeps_rule("history is never rewritten", is_fixed)
+  proved require kept_fixed
+}
