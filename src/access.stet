@@ -1,7 +1,85 @@
 // Who may see and do what. Queries and mutations get their rows from these functions, and don't
 // test the user themselves.
+import calls
 import server/backend { User }
+import server/private_rows { Private }
 import ./roles { Role }
+import ./state { State }
+import ./trip { Event, LoggedTrip, Status }
 
 pub fn is_coordinator(user: User) -> Bool { user.role >= Role.coordinator.rank() }
 pub fn is_admin(user: User) -> Bool { user.role >= Role.admin.rank() }
+
+fn may_see(user: User, observer_id: Str) -> Bool { user.id == observer_id or is_coordinator(user) }
+
+// This is the only way for a query or a mutation to look inside a private row.
+pub fn open<T>(user: User, stored: Private<T>) -> read T? {
+  from stored
+
+  claim if result is not none {
+    stored.owner == user.id or user.role >= Role.coordinator.rank()
+  }
+
+  if not may_see(user, stored.owner) { return none }
+  stored.read(private_rows.read_as(stored.owner))
+}
+
+// Someone who may not see a trip can't tell whether it exists.
+pub fn visible_trip(db: State, user: User, id: Str) -> LoggedTrip {
+  if db.trips.get(id) is some(stored) and open(user, stored) is some(trip) {
+    return LoggedTrip { id, observer_id: stored.owner, trip }
+  }
+
+  fail calls.not_found("There's no such trip.")
+}
+
+pub fn trips_of(db: State, user: User, observer_id: Str) -> List<LoggedTrip> {
+  if not may_see(user, observer_id) or not db.names.has(observer_id) {
+    fail calls.not_found("There's no such observer.")
+  }
+
+  ids = db.trips.all_with_key(it => it.owner, observer_id).keys()
+  ids.map(id => visible_trip(db, user, id))
+}
+
+// Oldest first.
+pub fn history_of(db: State, user: User, logged: LoggedTrip) -> List<Event> {
+  var events = List<Event>()
+  for stored in db.history.all().under(logged.id).values() {
+    if open(user, stored) is some(event) { events.push(event) }
+  }
+
+  events
+}
+
+pub type Change = update | withdraw | accept | reject
+
+// Returns why `user` may not make this change, or none if they may. The queries ask this too, so
+// the page offers only what the server would allow.
+pub fn refusal(user: User, logged: LoggedTrip, change: Change) -> Str? {
+  is_own = logged.observer_id == user.id
+  if refusal_for_user(change, is_own, is_coordinator(user)) is some(reason) { return reason }
+  refusal_for_status(change, logged.trip.status)
+}
+
+table refusal_for_user(change: Change, is_own: Bool, coordinates: Bool) -> Str? {
+  :update or :withdraw | false | _     => "Only the observer who logged a trip can change it."
+  :accept or :reject   | true  | _     => "Nobody can accept or reject their own trip."
+  :accept or :reject   | _     | false => "Only a coordinator can accept or reject a trip."
+  _                    | _     | _     => none
+}
+
+table refusal_for_status(change: Change, status: Status) -> Str? {
+  :update | _          => none
+  _       | :withdrawn => "This trip has been withdrawn."
+  :accept | :accepted  => "This trip has already been accepted."
+  :reject | :rejected  => "This trip has already been rejected."
+  _       | _          => none
+}
+
+// Returns the trip if `user` may make this change to it. Otherwise the page shows why they may not.
+pub fn trip_to_change(db: State, user: User, id: Str, change: Change) -> LoggedTrip {
+  logged = visible_trip(db, user, id)
+  if refusal(user, logged, change) is some(reason) { fail calls.forbidden(reason) }
+  logged
+}

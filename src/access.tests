@@ -2,10 +2,13 @@ import calls { Edit }
 import server/access_test { Customer }
 import server/scenarios { TestClient, anonymous }
 import server/two_worlds
+import ../share/report { sample_report }
 import ./account { joined, signed_in }
+import ./gear { add_gear }
 import ./main { play }
-import ./people { invited }
+import ./people { id_of, invited }
 import ./program_time
+import ./trips { as_seen, rewrite }
 
 // This fails if a user can see or change what's another's, or use what's only for staff. It finds
 // each export by itself, so keep it when you replace the example. If the app is meant to share
@@ -17,6 +20,9 @@ test "each route keeps users apart" with scenarios {
     :shared("/_calls/reset/*"),
     :shared("/_calls/gear/list"),
     :shared("/_calls/program_time/current"),
+    // The kinds of gear are one catalog, which every observer picks from.
+    :shared_input("POST /_calls/trips/log", "gear_id"),
+    :shared_input("POST /_calls/trips/update", "gear_id"),
   ])
 }
 
@@ -57,6 +63,9 @@ fn set_up_users(name: Str) -> Customer {
   expect signed_out.post("/_calls/sign_out", "").status() == 204
   ((clerk, _), (leaver, leaver_id)) =
     (invited("clerk-{name}", :coordinator), invited("left-{name}", :coordinator))
+  log_trips(user, add_gear(admin, "Gear {admin.send(Server.gear.list()).size}"), name)
+  admin.send(Server.people.invite("Unsure", "unsure-{name}@example.com", :observer))
+  admin.send(Server.people.withdraw(id_of(admin, "unsure-{name}")))
   Customer {
     people: [user],
     staff: [copy admin, copy clerk],  // They may see every user's data.
@@ -67,4 +76,12 @@ fn set_up_users(name: Str) -> Customer {
     refused: [(signed_out, "/_calls/account/me"), (clerk, only_for_admins)],
     leavers: [(leaver, admin.new_call(Server.people.set_disabled(leaver_id, true)))],
   }
+}
+
+// Logs two trips that have the observer's name in them, and edits and withdraws one.
+fn log_trips(observer: TestClient, gear_id: Str, name: Str) {
+  id = observer.send(Server.trips.log(sample_report(gear_id, vessel: name)))
+  rewrite(observer, id, sample_report(gear_id, vessel: "{name} II"))
+  observer.send(Server.trips.withdraw(as_seen(observer, id)))
+  _ = observer.send(Server.trips.log(sample_report(gear_id, vessel: "{name} III")))
 }

@@ -15,6 +15,12 @@ pub fn add_gear(coordinator: TestClient, name: Str, days: Int = 10, period: Int 
   coordinator.send(Server.gear.add(requiring(name, days, period)))
 }
 
+pub fn retire(coordinator: TestClient, id: Str) {
+  kinds = coordinator.send(Server.gear.list())
+  gear = kinds.first_where(kind => kind.id == id)?.gear else panic("it isn't listed")
+  _ = coordinator.send(Server.gear.update(id, Edit.of(gear, Gear { ..gear, is_retired: true })))
+}
+
 test "a coordinator adds a kind of gear, changes what it requires, and retires it" with test_tabs {
   play(() => {
     tab = signed_in("admin").open_tab("/")

@@ -8,9 +8,10 @@ import server/members
 import server/private_rows { Private }
 import server/saved_state
 import server/store
+import ../share/report { Report }
 import ../share/requirement { Requirement }
 import ./roles { Role }
-import ./trip { Event, Trip }
+import ./trip { Action, Event, LoggedTrip, Trip }
 
 // A form shows the message that follows each `where`.
 pub type UserName = Text
@@ -51,6 +52,22 @@ pub fn State.today(self, now: Moment) -> Date { date_in(@time_zone, now) }
 fn date_in(zone_name: Str, now: Moment) -> Date {
   zone = tzdata.load(zone_name) else panic("only a known time zone is saved")
   zone.to_local(now).date
+}
+
+pub fn State.add_trip(edit self, tx: saved_state.Tx, id: Str, report: Report) {
+  @trips.insert(id, Private(tx.user_id, Trip { report, sent_at: tx.now }))
+  @history.insert((id, 1), Private(tx.user_id, event_for(tx, :logged(report))))
+}
+
+// Saves a trip's next revision, and the action that led to it.
+pub fn State.change_trip(edit self, tx: saved_state.Tx, logged: LoggedTrip, action: Action) {
+  trip = logged.trip.after(action, tx.now)
+  @trips.put(logged.id, Private(logged.observer_id, trip))
+  @history.insert((logged.id, trip.revision), Private(logged.observer_id, event_for(tx, action)))
+}
+
+fn event_for(tx: saved_state.Tx, action: Action) -> Event {
+  Event { action, by_id: tx.user_id, at: tx.now }
 }
 
 pub const database = saved_state.Database<State>.new()

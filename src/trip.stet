@@ -8,6 +8,9 @@ pub fn Status.is_decided(self) -> Bool { self is :accepted | :rejected }
 // `revision` is the number of events so far. `sent_at` is when its observer last sent it in.
 pub data Trip { report: Report, status: Status = :waiting, revision: Int = 1, sent_at: Moment }
 
+// A trip that has been read from the store, with its key and its owner.
+pub data LoggedTrip { id: Text, observer_id: Text, trip: Trip }
+
 pub type Action = logged(Report) | edited(Report) | accepted(Notes) | rejected(Notes) | withdrew
 
 pub data Event { action: Action, by_id: Text, at: Moment }

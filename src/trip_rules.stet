@@ -57,7 +57,7 @@ fn check_reports(before: State, after: State, edit tx: saved_state.Tx) {
   proved require kept_has_landed
 
   has_gear = all_saved_trips(before, after, (_, was, trip) => {
-    was?.report == trip.report or after.gear.has(trip.report.gear_id)
+    was?.report.gear_id == trip.report.gear_id or after.gear.has(trip.report.gear_id)
   })
 
   kept_has_gear = tx.keeps_rule("a trip's gear exists", has_gear)

@@ -1,0 +1,75 @@
+// What an observer does to their own trips: log one, edit it, and withdraw it.
+import calls { Edit, Seen }
+import unicode
+import server/backend { Tx, User }
+import ../share/report { CatchLine, Report }
+import ./access
+import ./logbook { Version }
+import ./state { State }
+
+export mutation log(_: User, edit db: State, edit tx: Tx, report: Report) -> Text {
+  check_gear(db, report.gear_id)
+  check_report(db, report, tx.now)
+  id = tx.new_id()
+  db.add_trip(tx, id, report)
+  id
+}
+
+// This also sends a rejected or a withdrawn trip again, whether or not anything in it has changed.
+export mutation update(
+  user: User,
+  edit db: State,
+  edit tx: Tx,
+  id: Text,
+  change: Edit<Report>,
+) -> Report {
+  logged = access.trip_to_change(db, user, id, :update)
+  saved = logged.trip
+  report = change.over(saved.report)
+  if report == saved.report and saved.status is :waiting | :accepted { return report }
+
+  // A trip may keep a kind of gear that has been retired since it was logged.
+  if report.gear_id != saved.report.gear_id { check_gear(db, report.gear_id) }
+  check_report(db, report, tx.now)
+  db.change_trip(tx, logged, :edited(report))
+  report
+}
+
+export mutation withdraw(user: User, edit db: State, edit tx: Tx, seen: Seen<Version>) {
+  logged = access.trip_to_change(db, user, seen.value.id, :withdraw)
+  seen.check_unchanged(Version(logged))
+  db.change_trip(tx, logged, :withdrew)
+}
+
+fn check_gear(db: State, gear_id: Str) {
+  gear = db.gear.get(gear_id) else fail calls.invalid("Choose a kind of gear.", field: "gear_id")
+  if gear.is_retired {
+    fail calls.invalid("{gear.name} has been retired, so it takes no new trips.", field: "gear_id")
+  }
+}
+
+fn check_report(db: State, report: Report, now: Moment) {
+  claim if succeeds { report.dates.last_day() <= db.today(now).day_number() }
+
+  if report.dates.last_day() > db.today(now).day_number() {
+    fail calls.invalid(
+      "That day hasn't come yet. Log the trip once you've landed.",
+      field: "dates.landed",
+    )
+  }
+
+  check_catch(report.catch_lines)
+}
+
+fn check_catch(lines: [CatchLine]) {
+  var species = Set<Text>(), ids = Set<Int>()
+  for i, line in lines {
+    name = unicode.name_key(line.species)
+    if species.has(name) or ids.has(line.id) {
+      fail calls.invalid("This is already in the list.", field: "catch_lines[{i}].species")
+    }
+
+    species.add(name)
+    ids.add(line.id)
+  }
+}

@@ -1,0 +1,134 @@
+// These call the server directly, as anyone could.
+import server/scenarios { TestClient, anonymous, kill, start, wait }
+import ../share/report { sample_report }
+import ./account { joined, signed_in }
+import ./gear { add_gear, retire }
+import ./logbook { TripDetail }
+import ./main { play }
+
+with scenarios
+
+pub fn look_at(client: TestClient, id: Str) -> TripDetail { client.send(Server.logbook.one(id)) }
+
+pub fn as_seen(client: TestClient, id: Str) -> Seen<Version> {
+  Seen.of(look_at(client, id).version)
+}
+
+pub fn rewrite(client: TestClient, id: Str, report: Report) {
+  _ = client.send(Server.trips.update(id, Edit.of(look_at(client, id).report, report)))
+}
+
+test "a trip is logged once, even if the server crashes or its disk fails" {
+  play(() => {
+    (trawl, ann) = (add_gear(signed_in("admin"), "Trawl"), joined("ann"))
+    (same_call, logging) =
+      (ann.with_header("idempotency-key", "k1"), Server.trips.log(sample_report(trawl)))
+    _ = simulate(() => same_call.post_call(logging))
+    id = same_call.send(logging)
+    kill()
+    start([])
+    expect ann.send(Server.logbook.list(none)).size == 1
+    expect look_at(ann, id).report == sample_report(trawl) and look_at(ann, id).history.size == 1
+  })
+}
+
+test "a trip can't be logged or edited to land on a day that hasn't come" {
+  play(() => {
+    (trawl, ann) = (add_gear(signed_in("admin"), "Trawl"), joined("ann"))
+    id = ann.send(Server.trips.log(sample_report(trawl, landed: "2027-03-01")))
+    too_soon = sample_report(trawl, landed: "2027-03-02")
+    expect ann.send(Server.trips.log(too_soon)) fails e and e.field == "dates.landed"
+    expect rewrite(ann, id, too_soon) fails e and e.field == "dates.landed"
+    wait(15h)
+    rewrite(ann, id, too_soon)
+  })
+}
+
+test "a report that the form would refuse is refused by the server too" {
+  play(() => {
+    (trawl, ann) = (add_gear(signed_in("admin"), "Trawl"), joined("ann"))
+    call = Server.trips.log(sample_report(trawl))
+    mistakes = [
+      ("2027-02-01", "2027-02-06"),
+      ("2027-02-01", "2026-02-04"),
+      ("2027-", "0027-"),
+      (`"sampled":9`, `"sampled":13`),
+      (`"kept":900`, `"kept":-1`),
+      ("Kestrel", " "),
+      (`"gear_id":"`, `"gear_id":"x`),
+    ]
+    for (right, wrong) in mistakes {
+      var mistaken = copy call
+      mistaken.body = call.body.replace(right, wrong)
+      expect ann.send(mistaken) fails e and e.kind is :invalid
+    }
+
+    expect ann.send(Server.logbook.list(none)).is_empty()
+  })
+}
+
+test "a species can't be listed twice" {
+  play(() => {
+    var report = sample_report(add_gear(signed_in("admin"), "Trawl"))
+    report.catch_lines = report.catch_lines + [CatchLine { id: 2, species: "pollock ", kept: 1 }]
+    expect joined("ann").send(Server.trips.log(report)) fails e
+      and e.field == "catch_lines[1].species"
+  })
+}
+
+test "a retired kind of gear takes no new trips, but its old ones can be corrected" {
+  play(() => {
+    (admin, ann) = (signed_in("admin"), joined("ann"))
+    (trawl, pots) = (add_gear(admin, "Trawl"), add_gear(admin, "Pots"))
+    trawling = ann.send(Server.trips.log(sample_report(trawl)))
+    potting = ann.send(Server.trips.log(sample_report(pots)))
+    retire(admin, trawl)
+    expect ann.send(Server.trips.log(sample_report(trawl))) fails e and e.field == "gear_id"
+    expect rewrite(ann, potting, sample_report(trawl)) fails e and e.field == "gear_id"
+    rewrite(ann, trawling, sample_report(trawl, vessel: "Petrel"))
+  })
+}
+
+test "a coordinator can read someone's trip but not change it, and nobody else can find it" {
+  play(() => {
+    (admin, ann, bo) = (signed_in("admin"), joined("ann"), joined("bo"))
+    report = sample_report(add_gear(admin, "Trawl"))
+    id = ann.send(Server.trips.log(report))
+    editing = Server.trips.update(id, Edit.of(report, Report { ..report, vessel: "Petrel" }))
+    withdrawing = Server.trips.withdraw(as_seen(admin, id))
+    expect admin.send(editing) fails e and e.kind is :forbidden
+    expect admin.send(withdrawing) fails e and e.kind is :forbidden
+
+    expect bo.send(editing) fails e and e.kind is :not_found
+    expect bo.send(withdrawing) fails e and e.kind is :not_found
+    expect look_at(bo, id) fails e and e.kind is :not_found
+    expect bo.send(Server.logbook.list(look_at(ann, id).summary.observer_id)) fails e
+      and e.kind is :not_found
+    expect look_at(anonymous(), id) fails e and e.kind is :signed_out
+  })
+}
+
+test "a screen that's behind can't overwrite or withdraw a newer edit" {
+  play(() => {
+    (trawl, ann) = (add_gear(signed_in("admin"), "Trawl"), joined("ann"))
+    id = ann.send(Server.trips.log(sample_report(trawl)))
+    seen = as_seen(ann, id)
+    rewrite(ann, id, sample_report(trawl, vessel: "Petrel"))
+    stale = Edit.of(sample_report(trawl), sample_report(trawl, vessel: "Tern"))
+    expect ann.send(Server.trips.update(id, stale)) fails e and e.code == "changed_elsewhere"
+    expect ann.send(Server.trips.withdraw(seen)) fails e and e.code == "changed_elsewhere"
+  })
+}
+
+test "a withdrawn trip stays in the logbook, and can be sent again" {
+  play(() => {
+    (trawl, ann) = (add_gear(signed_in("admin"), "Trawl"), joined("ann"))
+    id = ann.send(Server.trips.log(sample_report(trawl)))
+    ann.send(Server.trips.withdraw(as_seen(ann, id)))
+    expect ann.send(Server.logbook.list(none)).map(it => it.status) == [:withdrawn]
+    expect ann.send(Server.trips.withdraw(as_seen(ann, id))) fails e
+      and e.message == "This trip has been withdrawn."
+    rewrite(ann, id, sample_report(trawl))
+    expect look_at(ann, id).summary.status is :waiting
+  })
+}
