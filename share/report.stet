@@ -39,3 +39,6 @@ pub data Report {
   catch_lines: CatchLines = [],
   notes: Notes = "",
 }
+
+pub fn Report.kept(self) -> Int { @catch_lines.sum(line => Int(line.kept)) }
+pub fn Report.discarded(self) -> Int { @catch_lines.sum(line => Int(line.discarded)) }

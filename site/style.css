@@ -12,6 +12,9 @@
 .account { flex-wrap: nowrap; justify-content: space-between }
 .account > a { display: flex; align-items: center; gap: .5rem; min-width: 0; color: inherit; text-decoration: none }
 .account > a > .wide-only { overflow: hidden; text-overflow: ellipsis; white-space: nowrap }
+.with-aside { display: grid; grid-template-columns: minmax(0, 1fr); gap: 2rem; align-items: start }
+@media (min-width: 68rem) { .with-aside { grid-template-columns: minmax(0, 1fr) 21rem } }
+.written { white-space: pre-wrap; overflow-wrap: anywhere }
 
 /* Forms */
 .fields { display: grid; grid-template-columns: repeat(auto-fit, minmax(10rem, 1fr)); gap: 1rem }

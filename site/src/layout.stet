@@ -32,6 +32,7 @@ pub view Shell(children: view()) in Layout {
     <header>
       <a class="brand" href="/"><Icon name={icons.ship}/>"Sea Cards"</a>
       <nav>
+        <NavLink section="trips"><Icon name={icons.book_open}/>"Logbook"</NavLink>
         <NavLink section=""><Icon name={icons.anchor}/>"Gear"</NavLink>
         if @me.is_coordinator {
           <NavLink section="people"><Icon name={icons.users}/>"People"</NavLink>

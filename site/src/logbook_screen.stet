@@ -1,0 +1,14 @@
+// The trips that the user has logged.
+import ../../src/logbook
+import ./layout { Heading, Shell }
+import ./trip_table { TripTable }
+
+view LogbookScreen() at "/trips" in Shell {
+  live trips = await Server.logbook.list(none)
+
+  <Heading
+    title="Logbook"
+    detail="A trip's days count once a coordinator has accepted it."
+  ></Heading>
+  <TripTable trips={@trips} empty="You haven't logged a trip yet."/>
+}

@@ -1,0 +1,63 @@
+// One trip: what was logged, what has happened to it, and what the user can do about it.
+import calls
+import widgets/dialog
+import ../../src/logbook { TripDetail }
+import ../../src/trips
+import ./layout { Shell }
+import ./report_view { CatchTable, ReportFigures }
+import ./trip_table { StatusBadge }
+import ./wording
+
+view TripScreen(id: Text) at "/trips/{id}" in Shell {
+  live trip = await Server.logbook.one(id)
+
+  <TripHeader trip={@trip}/>
+  <ReportFigures report={@trip.report}/>
+  <div class="with-aside">
+    <div class="stack">
+      <h2>"Catch"</h2>
+      <CatchTable lines={@trip.report.catch_lines}/>
+      if not @trip.report.notes.is_blank() {
+        <h2>"Observer's notes"</h2>
+        <p class="written">{@trip.report.notes}</p>
+      }
+    </div>
+  </div>
+}
+
+view TripHeader(trip: TripDetail) {
+  live summary = trip.summary
+
+  <title>"{@summary.vessel}, {wording.date_range(@summary.dates)}"</title>
+  <header>
+    <hgroup>
+      <h1 class="row">{@summary.vessel} <StatusBadge status={@summary.status}/></h1>
+      <p>
+        {@summary.observer}
+        " · {@summary.gear} from {@summary.port} · {wording.date_range(@summary.dates)}"
+      </p>
+    </hgroup>
+    if trip.allowed.has(:withdraw) { <WithdrawButton trip={trip}/> }
+  </header>
+}
+
+view WithdrawButton(trip: TripDetail) {
+  live decision = calls.deciding_on(trip.version)
+
+  <button
+    class="ghost"
+    on.click={
+      detail = "Its days won't count. It stays in your logbook, and you can send it again."
+      if await dialog.confirm(
+        "Withdraw this trip?",
+        detail,
+        accept: "Withdraw it",
+        is_destructive: true,
+      ) {
+        await Server.trips.withdraw(@decision.seen)
+      }
+    }
+  >
+    "Withdraw"
+  </button>
+}

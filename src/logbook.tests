@@ -1,0 +1,45 @@
+import test_tabs { css }
+import server/scenarios
+import ../share/report { CatchLine, sample_report }
+import ./account { joined, signed_in }
+import ./gear { add_gear }
+import ./main { play }
+import ./trips
+
+with scenarios, test_tabs
+
+test "a logbook lists its observer's own trips, with the latest first" {
+  play(() => {
+    (trawl, ann) = (add_gear(signed_in("admin"), "Trawl"), joined("ann"))
+    _ = joined("bo").send(Server.trips.log(sample_report(trawl, vessel: "Puffin")))
+    tab = ann.open_tab("/trips")
+    expect tab.is_visible("You haven't logged a trip yet.")
+
+    _ = ann.send(Server.trips.log(sample_report(trawl)))
+    _ = ann.send(Server.trips.log(sample_report(trawl, "2027-02-20", "2027-02-20", "Tern")))
+    _ = ann.send(Server.trips.log(sample_report(trawl, "2026-12-30", "2027-01-02", "Petrel")))
+    tab.reload()
+    expect tab.texts(css("tbody td")).chunks(6).map(row => row.join("; ")) == [
+      "Tern; Feb 20, 2027; Trawl; Kodiak; 1; Waiting",
+      "Kestrel; Feb 1 – Feb 5, 2027; Trawl; Kodiak; 5; Waiting",
+      "Petrel; Dec 30, 2026 – Jan 2, 2027; Trawl; Kodiak; 4; Waiting",
+    ]
+  })
+}
+
+test "a trip's screen adds up its catch, and lets its observer withdraw it" {
+  play(() => {
+    ann = joined("ann")
+    var report = sample_report(add_gear(signed_in("admin"), "Trawl"))
+    report.catch_lines =
+      report.catch_lines + [CatchLine { id: 2, species: "Cod", kept: 350, discarded: 7 }]
+    tab = ann.open_tab("/trips/{ann.send(Server.trips.log(report))}")
+    expect tab.texts(css("hgroup p")) == ["ann · Trawl from Kodiak · Feb 1 – Feb 5, 2027"]
+    expect tab.texts(css(".stats dd")) == ["5", "9 of 12", "1,250 kg", "107 kg"]
+    expect tab.texts(css("tbody td")) == ["Pollock", "900", "100", "Cod", "350", "7"]
+
+    tab.click("Withdraw")
+    tab.click("Withdraw it")
+    expect tab.is_visible("Withdrawn") and not tab.is_visible("Withdraw")
+  })
+}
