@@ -11,7 +11,7 @@ pub type Notes = Text where it.char_count() <= 2_000, "Keep this to 2,000 charac
 pub type Kilograms = Int where 0 <= it <= 99_999_999, "Enter whole kilograms, or 0 for none."
 pub type HaulCount = Int where 0 <= it <= 99_999, "Enter a number of hauls, or 0 for none."
 
-// The limit catches a year that's typed with two digits.
+// The limit catches a mistyped year.
 pub type TripDate = Date where it.year >= 2000, "Check the year."
 
 pub data Dates { sailed: TripDate, landed: TripDate }

@@ -17,7 +17,14 @@
 .written { white-space: pre-wrap; overflow-wrap: anywhere }
 
 /* Forms */
-.fields { display: grid; grid-template-columns: repeat(auto-fit, minmax(10rem, 1fr)); gap: 1rem }
+.fields { display: grid; grid-template-columns: repeat(auto-fit, minmax(9rem, 1fr)); gap: 1rem }
+.trip-form { max-width: 52rem }
+.catch-line { display: grid; grid-template-columns: 2fr 1fr 1fr auto; gap: .5rem 1rem; align-items: start }
+.catch-line > button { margin-top: 1.6rem }
+@media (max-width: 40rem) {
+  .catch-line { grid-template-columns: 1fr 1fr auto; padding-bottom: 1rem; border-bottom: 1px solid var(--border) }
+  .catch-line > :first-child { grid-column: 1 / -1 }
+}
 .inline-form { max-width: 30rem; align-items: start }
 .short-form { max-width: 30rem }
 

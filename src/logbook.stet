@@ -1,4 +1,5 @@
 // Reading trips: an observer's logbook, and one trip with its history.
+import unicode
 import server/backend { User }
 import ../share/report { Dates, Report }
 import ./access { Change }
@@ -72,4 +73,20 @@ export query one(user: User, db: State, id: Text) -> TripDetail {
     is_own: logged.observer_id == user.id,
     allowed: Change.all.filter(change => access.refusal(user, logged, change) is none),
   }
+}
+
+pub data NamesUsed { vessels: List<Text>, ports: List<Text>, species: List<Text> }
+
+// The names in the user's own trips, for a form to suggest.
+export query names_used(user: User, db: State) -> NamesUsed {
+  reports = access.trips_of(db, user, user.id).map(logged => logged.trip.report)
+  NamesUsed {
+    vessels: distinct(reports.map(it => Text(it.vessel))),
+    ports: distinct(reports.map(it => Text(it.port))),
+    species: distinct(reports.flat_map(it => it.catch_lines.map(line => Text(line.species)))),
+  }
+}
+
+fn distinct(names: [Text]) -> List<Text> {
+  Map.of(names, name => (unicode.name_key(name), name)).values().sorted()
 }

@@ -1,4 +1,4 @@
-// These call the server directly, as anyone could.
+import test_tabs { BrowserTab, css }
 import server/scenarios { TestClient, anonymous, kill, start, wait }
 import ../share/report { sample_report }
 import ./account { joined, signed_in }
@@ -17,6 +17,8 @@ pub fn as_seen(client: TestClient, id: Str) -> Seen<Version> {
 pub fn rewrite(client: TestClient, id: Str, report: Report) {
   _ = client.send(Server.trips.update(id, Edit.of(look_at(client, id).report, report)))
 }
+
+// ## Calling the server directly, as anyone could
 
 test "a trip is logged once, even if the server crashes or its disk fails" {
   play(() => {
@@ -130,5 +132,81 @@ test "a withdrawn trip stays in the logbook, and can be sent again" {
       and e.message == "This trip has been withdrawn."
     rewrite(ann, id, sample_report(trawl))
     expect look_at(ann, id).summary.status is :waiting
+  })
+}
+
+// ## Through the page
+
+fn fill_in_a_trip(tab: BrowserTab) {
+  tab.type("Vessel", "Kestrel")
+  tab.type("Port", "Kodiak")
+  tab.type("Kind of gear", "Trawl")
+  tab.type("Sailed", "2027-02-01")
+  tab.type("Landed", "2027-02-05")
+  tab.type("Hauls", "12")
+  tab.type("Hauls sampled", "9")
+  tab.click("Add a species")
+  tab.type("Species 1", "Pollock")
+  tab.type("Kept, kg, of species 1", "900")
+  tab.type("Discarded, kg, of species 1", "100")
+}
+
+test "a trip's form lasts through a reload, and is saved once whatever the network does"
+    with test_tabs {
+  play(() => {
+    (_, ann) = (add_gear(signed_in("admin"), "Trawl"), joined("ann"))
+    tab = ann.open_tab("/trips/new")
+    fill_in_a_trip(tab)
+    wait(2s)
+    tab.reload()
+    expect tab.is_visible("That makes 5 days at sea.")
+    tab.set_network(each(:ok, :lost_reply(1), :repeat(5s)))
+    tab.click("Send for review")
+    wait(45s)
+    expect tab.texts(css(".stats dd")) == ["5", "9 of 12", "900 kg", "100 kg"]
+    expect ann.send(Server.logbook.list(none)).size == 1
+  })
+}
+
+test "each mistake in the form is explained, and what was typed stays" with test_tabs {
+  play(() => {
+    (_, ann) = (add_gear(signed_in("admin"), "Trawl"), joined("ann"))
+    tab = ann.open_tab("/trips/new")
+    fill_in_a_trip(tab)
+    for (field, wrong, message) in [
+      ("Landed", "2027-01-31", "A trip can't land before it sails"),
+      ("Landed", "2027-03-02", "That day hasn't come yet."),
+      ("Sailed", "0027-02-01", "Enter the year in full."),
+      ("Sailed", "1027-02-01", "Check the year."),
+      ("Hauls sampled", "13", "You can't have sampled more hauls than there were."),
+      ("Species 1", " ", "Enter a name of up to 60 characters."),
+    ] {
+      right = tab.value(field)
+      tab.type(field, wrong)
+      tab.click("Send for review")
+      expect tab.has_text(css("form .card"), message)
+      tab.type(field, right)
+    }
+
+    expect ann.send(Server.logbook.list(none)).is_empty()
+  })
+}
+
+test "an observer edits a trip, and is offered only names that they've used themselves"
+    with test_tabs {
+  play(() => {
+    (trawl, ann) = (add_gear(signed_in("admin"), "Trawl"), joined("ann"))
+    _ = joined("bo").send(Server.trips.log(sample_report(trawl, vessel: "Pelican")))
+    _ = ann.send(Server.trips.log(sample_report(trawl, vessel: "Petrel")))
+    id = ann.send(Server.trips.log(sample_report(trawl)))
+    tab = ann.open_tab("/trips/{id}")
+    tab.click("Edit")
+    tab.type("Vessel", "pe")
+    expect tab.texts(css("[role=option]")) == ["Petrel"]
+    tab.click("Petrel")
+    tab.click("Remove species 1")
+    tab.click("Send for review")
+    expect look_at(ann, id).report
+      == Report { ..sample_report(trawl), vessel: "Petrel", catch_lines: [] }
   })
 }

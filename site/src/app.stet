@@ -9,6 +9,7 @@ import ./logbook_screen
 import ./people_screen
 import ./reset_screens
 import ./sign_in { Welcome }
+import ./trip_form_screens
 import ./trip_screen
 
 // The page's settings, which an ordinary app leaves as they are.

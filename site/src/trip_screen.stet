@@ -38,6 +38,15 @@ view TripHeader(trip: TripDetail) {
       </p>
     </hgroup>
     if trip.allowed.has(:withdraw) { <WithdrawButton trip={trip}/> }
+    if trip.allowed.has(:update) {
+      <a
+        class="button"
+        class.primary={@summary.status is :rejected}
+        href="/trips/{@summary.id}/edit"
+      >
+        if @summary.status is :rejected | :withdrawn { "Edit and send again" } else { "Edit" }
+      </a>
+    }
   </header>
 }
 

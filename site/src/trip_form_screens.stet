@@ -1,0 +1,105 @@
+// The forms for logging a trip and for editing one. Each keeps its draft on the device until it's
+// sent, since a connection in port can't be relied on.
+import drafts
+import editing { Draft }
+import router
+import widgets/toasts
+import ../../share/report { Report }
+import ../../src/gear { GearKind }
+import ../../src/logbook { TripDetail }
+import ../../src/trips
+import ./layout { Heading, Shell }
+import ./report_fields { ReportFields }
+
+view NewTripScreen() at "/trips/new" in Shell {
+  live kinds = await Server.gear.list()
+  live in_use = @kinds.filter(kind => not kind.gear.is_retired)
+
+  <Heading title="Log a trip" detail="A coordinator checks it before its days count."/>
+  if @in_use.is_empty() {
+    <p class="empty">"Trips can be logged once a coordinator has set up a kind of gear."</p>
+  } else {
+    <NewTripForm kinds={@in_use}/>
+  }
+}
+
+view NewTripForm(kinds: List<GearKind>) {
+  var draft = Draft<Report>.blank()
+
+  <form
+    class="trip-form"
+    edits={edit @draft}
+    key={1}
+    on.submit={
+      id = await Server.trips.log(form)
+      form.reset()
+      toasts.show("Your trip has been sent for review.", kind: :success)
+      router.push("/trips/{id}")
+    }
+  >
+    <ReportFields draft={edit @draft} kinds={kinds}/>
+    <drafts.Autosave name="new trip"/>
+    <footer>
+      <button
+        type="button"
+        on.click={
+          form.reset()
+          router.push("/trips")
+        }
+      >
+        "Cancel"
+      </button>
+      <button class="primary">"Send for review"</button>
+    </footer>
+  </form>
+}
+
+view EditTripScreen(id: Text) at "/trips/{id}/edit" in Shell {
+  live trip = await Server.logbook.one(id)
+  live kinds = await Server.gear.list()
+  live offered = @kinds.filter(kind => not kind.gear.is_retired or kind.id == @trip.report.gear_id)
+
+  <Heading title="Edit a trip" detail="A coordinator looks at it again after any change."/>
+  if @trip.allowed.has(:update) {
+    <EditTripForm trip={@trip} kinds={@offered}/>
+  } else {
+    <p class="empty">"Only the observer who logged a trip can change it."</p>
+  }
+}
+
+view EditTripForm(trip: TripDetail, kinds: List<GearKind>) {
+  live id = trip.version.id
+  var draft = Draft.of(trip.report)
+
+  <form
+    class="trip-form"
+    edits={edit @draft}
+    key={@id}
+    on.submit={
+      await Server.trips.update(@id, form)
+      router.push("/trips/{@id}")
+    }
+  >
+    match trip.history.last()?.action {
+      some(:accepted(_)) => <p class="alert warning">
+        "This trip has been accepted. If you change it, its days stop counting until it's accepted again."
+      </p>
+      some(:rejected(reason)) => <p class="alert danger written">"It was rejected: {reason}"</p>
+      else => {}
+    }
+    <ReportFields draft={edit @draft} kinds={kinds}/>
+    <drafts.Autosave name="trip {@id}"/>
+    <footer>
+      <button
+        type="button"
+        on.click={
+          form.reset()
+          router.push("/trips/{@id}")
+        }
+      >
+        "Cancel"
+      </button>
+      <button class="primary">"Send for review"</button>
+    </footer>
+  </form>
+}
