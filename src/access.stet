@@ -42,6 +42,11 @@ pub fn trips_of(db: State, user: User, observer_id: Str) -> List<LoggedTrip> {
   ids.map(id => visible_trip(db, user, id))
 }
 
+// The trips that wait for a decision, in the order that they were sent. This is for coordinators.
+pub fn waiting_trips(db: State, user: User) -> List<LoggedTrip> {
+  db.trips.all_by(it => it.waiting).keys().map(id => visible_trip(db, user, id))
+}
+
 // Oldest first.
 pub fn history_of(db: State, user: User, logged: LoggedTrip) -> List<Event> {
   var events = List<Event>()

@@ -9,6 +9,8 @@ import ./main { play }
 import ./people { id_of, invited }
 import ./program_time
 import ./trips { as_seen, rewrite }
+import ./logbook
+import ./reviews
 
 // This fails if a user can see or change what's another's, or use what's only for staff. It finds
 // each export by itself, so keep it when you replace the example. If the app is meant to share
@@ -43,6 +45,35 @@ test "only coordinators can tell what an observer's email address is" with scena
   })
 }
 
+test "no other observer can tell what's in a trip, or how it was decided" with scenarios {
+  set_time_limit(5m)
+  two_worlds.run(play, worlds => {
+    (admin, ann, (bo, _)) = (signed_in("admin"), joined("ann"), invited("bo"))
+    trawl = add_gear(admin, "Trawl", days: 5)
+    (short, long) = (sample_report(trawl), sample_report(trawl, "2027-01-05", vessel: "Petrel"))
+    _ = worlds.secretly_either(
+      owner: ann,
+      outsiders: [bo, anonymous()],
+      () => ann.post_call(Server.trips.log(short)),
+      () => ann.post_call(Server.trips.log(long)),
+    )
+    seen = as_seen(ann, ann.send(Server.logbook.list(none))[0].id)
+    _ = worlds.secretly_either(
+      owner: admin,
+      outsiders: [bo, anonymous()],
+      () => admin.post_call(Server.reviews.accept(seen, "Thanks")),
+      () => admin.post_call(Server.reviews.reject(seen, "Wrong vessel")),
+    )
+    for outsider in [copy bo, anonymous()] {
+      _ = outsider.post_call(Server.trips.log(short))
+      _ = outsider.post_call(Server.trips.update(seen.value.id, Edit.of(short, long)))
+      _ = outsider.post_call(Server.trips.withdraw(seen))
+    }
+
+    try_setting_the_zone([bo, anonymous()])
+  })
+}
+
 // two_worlds can't make up this call's arguments.
 fn try_setting_the_zone(outsiders: [TestClient]) {
   for outsider in outsiders {
@@ -71,7 +102,7 @@ fn set_up_users(name: Str) -> Customer {
     staff: [copy admin, copy clerk],  // They may see every user's data.
     staff_only: [
       "/_calls/people/*", "/_calls/gear/add", "/_calls/gear/update",
-      "/_calls/program_time/zone_names", "/_calls/program_time/set_zone",
+      "/_calls/program_time/zone_names", "/_calls/program_time/set_zone", "/_calls/reviews/*",
     ],
     refused: [(signed_out, "/_calls/account/me"), (clerk, only_for_admins)],
     leavers: [(leaver, admin.new_call(Server.people.set_disabled(leaver_id, true)))],

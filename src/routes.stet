@@ -8,6 +8,7 @@ import ./logbook
 import ./people
 import ./program_time
 import ./reset
+import ./reviews
 import ./state { database }
 import ./trips
 
@@ -26,6 +27,7 @@ pub fn add(edit router: backend.Router) {
   people.add_routes(edit router)
   program_time.add_routes(edit router)
   reset.add_routes(edit router)
+  reviews.add_routes(edit router)
   trips.add_routes(edit router)
   backend.add_sign_out(edit router, database)
   router.background(() => account_mail.send_codes(database))

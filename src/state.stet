@@ -49,6 +49,8 @@ pub State is store.Tables
 // The date in the program's time zone.
 pub fn State.today(self, now: Moment) -> Date { date_in(@time_zone, now) }
 
+pub fn State.has_come(self, day: Date, now: Moment) -> Bool { day <= @today(now) }
+
 fn date_in(zone_name: Str, now: Moment) -> Date {
   zone = tzdata.load(zone_name) else panic("only a known time zone is saved")
   zone.to_local(now).date

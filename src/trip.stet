@@ -16,6 +16,8 @@ pub type Action = logged(Report) | edited(Report) | accepted(Notes) | rejected(N
 pub data Event { action: Action, by_id: Text, at: Moment }
 
 pub fn Trip.after(self, action: Action, now: Moment) -> Trip {
+  claim if action is :edited(report) { identical(result.report, report) }
+
   revision = @revision + 1
   match action {
     :logged(report) | :edited(report) => Trip { report, status: :waiting, revision, sent_at: now }

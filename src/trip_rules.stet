@@ -14,6 +14,13 @@ fn all_saved_trips(before: State, after: State, is_allowed: fn(Str, Trip?, Trip)
   })
 }
 
+fn has_same_report(was: Trip?, trip: Trip) -> Bool {
+  // This saves each rule's proof from comparing a report with itself, part by part.
+  claim if was is some(earlier) and identical(earlier.report, trip.report) { result }
+
+  was?.report == trip.report
+}
+
 fn check_who_changes_trips(before: State, after: State, edit tx: saved_state.Tx) {
   (user_id, is_coordinator) = (copy tx.user_id, tx.role >= Role.coordinator.rank())
 
@@ -33,7 +40,7 @@ fn check_who_changes_trips(before: State, after: State, edit tx: saved_state.Tx)
   proved require kept_by_coordinator
 
   by_observer = all_saved_trips(before, after, (owner, was, trip) => {
-    owner == user_id or (trip.status.is_decided() and was?.report == trip.report)
+    owner == user_id or (trip.status.is_decided() and has_same_report(was, trip))
   })
 
   kept_by_observer = tx.keeps_rule("only its observer logs, edits or withdraws a trip", by_observer)
@@ -42,15 +49,16 @@ fn check_who_changes_trips(before: State, after: State, edit tx: saved_state.Tx)
 
 fn check_reports(before: State, after: State, edit tx: saved_state.Tx) {
   waits = all_saved_trips(before, after, (_, was, trip) => {
-    was?.report == trip.report or trip.status is :waiting
+    has_same_report(was, trip) or trip.status is :waiting
   })
 
   kept_waits = tx.keeps_rule("a new or edited trip waits for a decision", waits)
   proved require kept_waits
 
-  today = after.today(tx.now)
+  // A change of time zone can put today back, so this only tests a new report.
+  now = tx.now
   has_landed = all_saved_trips(before, after, (_, was, trip) => {
-    was?.report == trip.report or trip.report.dates.last_day() <= today.day_number()
+    before.has_come(trip.report.dates.landed, now) or has_same_report(was, trip)
   })
 
   kept_has_landed = tx.keeps_rule("nobody logs a day that hasn't come yet", has_landed)

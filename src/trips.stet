@@ -49,9 +49,9 @@ fn check_gear(db: State, gear_id: Str) {
 }
 
 fn check_report(db: State, report: Report, now: Moment) {
-  claim if succeeds { report.dates.last_day() <= db.today(now).day_number() }
+  claim if succeeds { db.has_come(report.dates.landed, now) }
 
-  if report.dates.last_day() > db.today(now).day_number() {
+  if not db.has_come(report.dates.landed, now) {
     fail calls.invalid(
       "That day hasn't come yet. Log the trip once you've landed.",
       field: "dates.landed",

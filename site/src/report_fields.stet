@@ -3,7 +3,7 @@ import editing { Draft }
 import icons { Icon }
 import text_search
 import widgets/combobox { Combobox }
-import ../../share/report { CatchLine, Name, Report, max_species }
+import ../../share/report { CatchLines, Name, Report, max_species }
 import ../../src/gear { GearKind }
 import ../../src/logbook
 import ./layout { Field }
@@ -48,12 +48,11 @@ pub view ReportFields(edit draft: Draft<Report>, kinds: List<GearKind>) {
   </div>
   <div class="card stack">
     <h2>"Catch"</h2>
-    for i, line in @draft.catch_lines {
+    for line in @draft.catch_lines {
       <CatchFields
-        line={edit @draft.catch_lines[i]}
-        number={i + 1}
+        lines={edit @draft.catch_lines}
+        id={line.id.value()}
         used={@used?.species else []}
-        on.remove={_ = @draft.catch_lines.remove(i)}
       />
     }
     <div>
@@ -77,32 +76,36 @@ pub view ReportFields(edit draft: Draft<Report>, kinds: List<GearKind>) {
   </div>
 }
 
-view CatchFields(edit line: Draft<CatchLine>, number: Int, used: List<Text>, on.remove) {
+view CatchFields(edit lines: Draft<CatchLines>, id: Int?, used: List<Text>) {
+  i = @lines.find_where(line => line.id.value() == id) else return
+  number = i + 1
+
   <div class="catch-line">
     <div>
       <label>
-        "Species" <NameField aria-label="Species {number}" value={edit @line.species} used={used}/>
+        "Species"
+        <NameField aria-label="Species {number}" value={edit @lines[i].species} used={used}/>
       </label>
     </div>
     <Field
       label="Kept, kg"
       aria-label="Kept, kg, of species {number}"
       inputmode="numeric"
-      value={edit @line.kept}
+      value={edit @lines[i].kept}
       required
     />
     <Field
       label="Discarded, kg"
       aria-label="Discarded, kg, of species {number}"
       inputmode="numeric"
-      value={edit @line.discarded}
+      value={edit @lines[i].discarded}
       required
     />
     <button
       type="button"
       class="ghost icon"
       aria-label="Remove species {number}"
-      on.click={on.remove()}
+      on.click={@lines.retain(line => line.id.value() != id)}
     >
       <Icon name={icons.x}/>
     </button>

@@ -1,0 +1,50 @@
+// What a coordinator does with other people's trips: see which are waiting, and decide each.
+import calls { Seen }
+import server/backend { Staff, Tx, User }
+import ../share/report { Notes }
+import ./access { Change }
+import ./logbook { TripSummary, Version }
+import ./state { State }
+import ./trip { LoggedTrip }
+
+pub type Reason = Notes where not it.is_blank(), "Say what's wrong, so that it can be corrected."
+
+pub data WaitingTrip { summary: TripSummary, may_decide: Bool, is_edited: Bool }
+
+// The trip that has waited longest comes first.
+export query queue(staff: Staff, db: State) -> List<WaitingTrip> {
+  user = User.of_staff(staff)
+  access.waiting_trips(db, user).map(logged => WaitingTrip {
+    summary: TripSummary(db, logged),
+    may_decide: access.refusal(user, logged, :accept) is none,
+    is_edited: logged.trip.revision > 1,
+  })
+}
+
+export query count_to_decide(staff: Staff, db: State) -> Int {
+  user = User.of_staff(staff)
+  access.waiting_trips(db, user).count(logged => access.refusal(user, logged, :accept) is none)
+}
+
+export mutation accept(user: User, edit db: State, edit tx: Tx, seen: Seen<Version>, note: Notes) {
+  logged = trip_as_seen(db, user, seen, :accept)
+  db.change_trip(tx, logged, :accepted(note))
+}
+
+export mutation reject(user: User, edit db: State, edit tx: Tx, seen: Seen<Version>, note: Reason) {
+  logged = trip_as_seen(db, user, seen, :reject)
+  db.change_trip(tx, logged, :rejected(note))
+}
+
+fn trip_as_seen(db: State, user: User, seen: Seen<Version>, decision: Change) -> LoggedTrip {
+  claim if succeeds {
+    result.id == seen.value.id and result.trip.revision == seen.value.revision
+  }
+
+  logged = access.trip_to_change(db, user, seen.value.id, decision)
+  seen.check_unchanged(
+    Version(logged),
+    "This trip has changed since you opened it. Look at it again before you decide.",
+  )
+  logged
+}
