@@ -28,6 +28,16 @@
 .inline-form { max-width: 30rem; align-items: start }
 .short-form { max-width: 30rem }
 
+/* A trip's history */
+.history { display: grid; gap: 1rem; margin: 0; padding: 0; list-style: none }
+.history > li { display: grid; gap: .125rem; padding-inline-start: .75rem; border-inline-start: 3px solid var(--border) }
+.history > .accepted { border-color: var(--success-mark) }
+.history > .rejected { border-color: var(--destructive) }
+.history > .resent { border-color: var(--warning-mark) }
+.history time { font-size: .8125rem }
+.history del { color: var(--muted-foreground) }
+.history ins { background: var(--warning-soft); text-decoration: none }
+
 /* Signing in */
 .welcome { display: grid; grid-template-columns: repeat(auto-fit, minmax(min(24rem, 100%), 1fr)); min-height: 100dvh }
 .welcome > .sign-in { align-self: center; width: calc(100% - 2rem); margin-block: 2rem }

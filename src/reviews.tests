@@ -1,6 +1,7 @@
 import calls { Edit }
 import tasks
-import server/scenarios { TestClient, anonymous, wait }
+import test_tabs { css }
+import server/scenarios { TestClient, anonymous, becomes_true, wait }
 import ../share/report { Report, sample_report }
 import ./account { joined, signed_in }
 import ./gear { add_gear }
@@ -24,6 +25,8 @@ pub fn with_a_waiting_trip() -> (TestClient, TestClient, Text) {
 pub fn rename_vessel(observer: TestClient, id: Str, vessel: Str) {
   rewrite(observer, id, Report { ..look_at(observer, id).report, vessel })
 }
+
+// ## Calling the server directly, as anyone could
 
 test "nobody decides their own trip, not even an admin, and no observer decides any" {
   play(() => {
@@ -125,5 +128,88 @@ test "when an edit races an acceptance, the edited trip always ends up waiting" 
       summary = look_at(ann, id).summary
       expect summary.vessel == "Petrel" and summary.status is :waiting
     })
+  })
+}
+
+// ## Through the page
+
+test "a trip is rejected with a reason, corrected, and then accepted" with test_tabs {
+  play(() => {
+    (admin, ann, id) = with_a_waiting_trip()
+    office = admin.open_tab("/review")
+    expect office.texts(css("tbody td"))[..5]
+      == ["ann", "Kestrel", "Trawl", "Feb 1 – Feb 5, 2027", "5"]
+    expect office.texts(css("nav .badge")) == ["1"]
+    office.click("ann")
+    office.click("Reject")
+    expect office.is_visible("Say what's wrong, so that it can be corrected.")
+    office.type("Note to the observer", "The skipper reported 14 hauls.")
+    office.click("Reject")
+    expect office.is_visible("All caught up. No trips are waiting.")
+
+    boat = ann.open_tab("/trips/{id}")
+    expect boat.is_visible("Admin rejected this trip: The skipper reported 14 hauls.")
+    boat.click("Edit and send again")
+    boat.type("Hauls", "14")
+    boat.click("Send for review")
+    expect becomes_true(15s, () => office.is_visible("Sent again"))
+    wait(1s)
+    office.click("ann")
+    office.click("Accept")
+    boat.reload()
+    expect boat.texts(css(".history strong"))
+      == ["Admin accepted it", "ann resent it", "Admin rejected it", "ann logged it"]
+    expect boat.texts(css(".history p"))
+      == ["Hauls sampled: 9 of 12 → 9 of 14", "The skipper reported 14 hauls."]
+  })
+}
+
+test "a coordinator is shown what changed under them, and has to look again" with test_tabs {
+  play(() => {
+    (admin, ann, id) = with_a_waiting_trip()
+    rename_vessel(ann, id, "Tern")
+    tab = admin.open_tab("/trips/{id}")
+    rewrite(ann, id, Report {
+      ..look_at(ann, id).report,
+      vessel: "Petrel",
+      catch_lines: [],
+      notes: "Gale",
+    })
+
+    expect becomes_true(15s, () => tab.is_disabled("Accept")) and tab.is_disabled("Reject")
+    expect tab.texts(css(".review .history p")) == [
+      "Vessel: Tern → Petrel",
+      "Catch of Pollock: 900 kg kept, 100 kg discarded → none",
+      "Notes: none → Gale",
+    ]
+    wait(1s)
+    tab.click("I've looked again")
+    tab.set_network(:lost_reply(1))
+    tab.click("Accept")
+    expect becomes_true(45s, () => tab.address() == "/review")
+    expect look_at(ann, id).summary.status is :accepted and look_at(ann, id).history.size == 4
+  })
+}
+
+test "an acceptance that an edit overtakes on its way is refused" with test_tabs {
+  play(() => {
+    (admin, ann, id) = with_a_waiting_trip()
+    tab = admin.open_tab("/trips/{id}")
+    tab.set_network(:late_request(1s))
+    tab.click("Accept")
+    rename_vessel(ann, id, "Petrel")
+    expect becomes_true(15s, () => tab.has_text(css("body"), "Look at it again before you decide."))
+    expect look_at(ann, id).summary.status is :waiting
+  })
+}
+
+test "a coordinator isn't offered a decision on their own trip" with test_tabs {
+  play(() => {
+    admin = signed_in("admin")
+    id = admin.send(Server.trips.log(sample_report(add_gear(admin, "Trawl"))))
+    tab = admin.open_tab("/review")
+    expect tab.is_visible("For another coordinator") and tab.count(css("nav .badge")) == 0
+    tab.visit("/trips/{id}")
+    expect tab.is_visible("Edit") and not tab.is_visible("Accept") and not tab.is_visible("Reject")
   })
 }

@@ -8,6 +8,7 @@ import ./gear_screen
 import ./logbook_screen
 import ./people_screen
 import ./reset_screens
+import ./review_screen
 import ./sign_in { Welcome }
 import ./trip_form_screens
 import ./trip_screen

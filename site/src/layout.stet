@@ -6,6 +6,7 @@ import router
 import widgets/dialog
 import widgets/toasts
 import ../../src/account
+import ../../src/reviews
 import ./sign_in { SignInAgain }
 
 // Goes around every screen.
@@ -34,6 +35,7 @@ pub view Shell(children: view()) in Layout {
       <a class="brand" href="/"><Icon name={icons.ship}/>"Sea Cards"</a>
       <nav>
         <NavLink section="trips"><Icon name={icons.book_open}/>"Logbook"</NavLink>
+        if @me.is_coordinator { <ReviewLink/> }
         <NavLink section=""><Icon name={icons.anchor}/>"Gear"</NavLink>
         if @me.is_coordinator {
           <NavLink section="people"><Icon name={icons.users}/>"People"</NavLink>
@@ -56,6 +58,15 @@ pub view Shell(children: view()) in Layout {
   </div>
   <dialog.ConfirmDialog/>
   <toasts.ToastList/>
+}
+
+view ReviewLink() {
+  live count = Server.reviews.count_to_decide()
+
+  <NavLink section="review">
+    <Icon name={icons.clipboard_check}/>"Review"
+    if @count is some(waiting) and waiting > 0 { <span class="badge primary">"{waiting}"</span> }
+  </NavLink>
 }
 
 view NavLink(section: Str, children: view()) {

@@ -1,17 +1,24 @@
 // One trip: what was logged, what has happened to it, and what the user can do about it.
 import calls
 import widgets/dialog
+import ../../src/gear
 import ../../src/logbook { TripDetail }
 import ../../src/trips
+import ./history_view { History }
 import ./layout { Shell }
 import ./report_view { CatchTable, ReportFigures }
+import ./review_panel { ReviewPanel }
 import ./trip_table { StatusBadge }
 import ./wording
 
 view TripScreen(id: Text) at "/trips/{id}" in Shell {
   live trip = await Server.logbook.one(id)
+  live kinds = await Server.gear.list()
 
   <TripHeader trip={@trip}/>
+  if @trip.history.last() is some(latest) and latest.action is :rejected(reason) {
+    <p class="alert danger written">"{latest.by} rejected this trip: {reason}"</p>
+  }
   <ReportFigures report={@trip.report}/>
   <div class="with-aside">
     <div class="stack">
@@ -22,6 +29,11 @@ view TripScreen(id: Text) at "/trips/{id}" in Shell {
         <p class="written">{@trip.report.notes}</p>
       }
     </div>
+    <aside class="stack">
+      if not @trip.is_own { <ReviewPanel trip={@trip} kinds={@kinds}/> }
+      <h2>"History"</h2>
+      <History entries={@trip.history} kinds={@kinds}/>
+    </aside>
   </div>
 }
 

@@ -1,0 +1,66 @@
+// Where a coordinator accepts or rejects the trip that they're looking at.
+import calls { Seen }
+import router
+import widgets/toasts
+import ../../share/report { Notes }
+import ../../src/gear { GearKind }
+import ../../src/logbook { TripDetail, Version }
+import ../../src/reviews { Reason }
+import ./history_view { History }
+
+// The screen follows other people's changes, so what it shows may be newer than what was checked. A
+// decision is therefore about the version that was opened, until they say that they've looked
+// again.
+pub view ReviewPanel(trip: TripDetail, kinds: List<GearKind>) {
+  var looked_at = trip.version
+
+  <div class="card stack review">
+    <h2>"Your decision"</h2>
+    if @looked_at != trip.version {
+      <p class="alert warning" role="alert">"This trip has changed since you opened it."</p>
+      <History entries={trip.history} kinds={kinds} since={@looked_at.revision}/>
+      <button on.click={@looked_at = trip.version}>"I've looked again"</button>
+    }
+    if trip.allowed.is_empty() {
+      <p class="muted">"There's nothing to decide, since this trip has been withdrawn."</p>
+    } else {
+      <DecisionForm trip={trip} looked_at={@looked_at}/>
+    }
+  </div>
+}
+
+type Verdict = accept | reject
+
+view DecisionForm(trip: TripDetail, looked_at: Version) {
+  live is_stale = looked_at != trip.version
+
+  fn decide(verdict: Verdict, note: Notes) {
+    if verdict is :accept {
+      await Server.reviews.accept(Seen.of(looked_at), note)
+    } else {
+      reason = Reason.of(note)
+        else fail calls.invalid("Say what's wrong, so that it can be corrected.", field: "note")
+      await Server.reviews.reject(Seen.of(looked_at), reason)
+    }
+
+    toasts.show("You've {verdict.name}ed {trip.summary.observer}'s trip.", kind: :success)
+    router.push("/review")
+  }
+
+  <form key={trip.version.id} on.submit={await decide(form)}>
+    <div>
+      <label>
+        "Note to the observer"
+        <textarea name="note" placeholder="Needed if you reject it"></textarea>
+      </label>
+    </div>
+    <footer>
+      if trip.allowed.has(:reject) {
+        <button name="verdict" value="reject" disabled={@is_stale}>"Reject"</button>
+      }
+      if trip.allowed.has(:accept) {
+        <button class="primary" name="verdict" value="accept" disabled={@is_stale}>"Accept"</button>
+      }
+    </footer>
+  </form>
+}
