@@ -17,10 +17,12 @@ fn Gear.to_save(self) -> SavedGear {
 }
 
 // Every kind, including those that are retired, in order of name.
-pub fn all_kinds(db: State) -> List<GearKind> {
+fn all_kinds(db: State) -> List<GearKind> {
   kinds = db.gear.all().map(row => GearKind { id: row.key(), gear: Gear(row.value()) })
   kinds.sorted_by(kind => unicode.name_key(kind.gear.name))
 }
+
+pub fn kinds_in_use(db: State) -> List<GearKind> { all_kinds(db).filter(kind => not kind.gear.is_retired) }
 
 export query list(_: User, db: State) -> List<GearKind> { all_kinds(db) }
 

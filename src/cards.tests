@@ -1,0 +1,104 @@
+// Every scene starts on March 1, 2027, when a period of 30 days goes back to January 31.
+import calls { Edit }
+import server/scenarios { TestClient, anonymous, kill, start, wait }
+import ../share/report { day, sample_report }
+import ../share/requirement { Requirement }
+import ../share/standing { CatchUp }
+import ./account { joined, signed_in }
+import ./gear { Gear, add_gear, retire }
+import ./main { play }
+import ./program_time
+import ./reviews { accept_trip, rename_vessel }
+import ./trips { as_seen }
+
+with scenarios
+
+// Logs a trip, has the admin accept it, and returns its id.
+pub fn sail(observer: TestClient, gear_id: Str, sailed: Str, landed: Str) -> Text {
+  id = observer.send(Server.trips.log(sample_report(gear_id, sailed, landed)))
+  accept_trip(signed_in("admin"), id)
+  id
+}
+
+fn qualifications(observer: TestClient) -> List<Qualification> {
+  observer.send(Server.cards.one(none)).qualifications
+}
+
+test "a day counts once for each kind of gear, however many trips touch it" {
+  play(() => {
+    (admin, ann) = (signed_in("admin"), joined("ann"))
+    (trawl, pots) = (add_gear(admin, "Trawl", 10, 30), add_gear(admin, "Pots", 10, 30))
+    _ = sail(ann, trawl, "2027-02-01", "2027-02-05")
+    _ = sail(ann, trawl, "2027-02-05", "2027-02-09")
+    _ = sail(ann, trawl, "2027-02-02", "2027-02-03")
+    _ = sail(ann, pots, "2027-02-09", "2027-02-10")
+    _ = sail(joined("bo"), trawl, "2027-02-20", "2027-02-25")
+    expect qualifications(ann).map(it => it.days_counted) == [2, 9]
+    expect qualifications(ann)[1].standing
+      == :unearned(CatchUp { days: 1, done_on: day("2027-03-01") })
+  })
+}
+
+test "a trip's days count only while it's accepted" {
+  play(() => {
+    (admin, ann) = (signed_in("admin"), joined("ann"))
+    id = sail(ann, add_gear(admin, "Trawl", 5, 30), "2027-02-01", "2027-02-05")
+    kill()
+    start([])
+    expect qualifications(ann)[0].standing == :current(day("2027-03-03"))
+    rename_vessel(ann, id, "Petrel")
+    expect qualifications(ann).map(it => (it.days_counted, it.days_waiting)) == [(0, 5)]
+    expect qualifications(ann)[0].standing is :unearned(_)
+    admin.send(Server.reviews.reject(as_seen(admin, id), "Wrong vessel"))
+    expect qualifications(ann).map(it => (it.days_counted, it.days_waiting)) == [(0, 0)]
+    accept_trip(admin, id)
+    expect qualifications(ann).map(it => (it.days_counted, it.days_waiting)) == [(5, 0)]
+    ann.send(Server.trips.withdraw(as_seen(ann, id)))
+    expect qualifications(ann).map(it => (it.days_counted, it.days_waiting)) == [(0, 0)]
+  })
+}
+
+test "a qualification lapses at midnight in the program's time zone" {
+  play(() => {
+    (admin, ann) = (signed_in("admin"), joined("ann"))
+    _ = admin.send(Server.program_time.set_zone(Edit<Text?>.of("UTC", "Pacific/Auckland")))
+    _ = sail(ann, add_gear(admin, "Trawl", 3, 30), "2027-01-31", "2027-02-02")
+    wait(118m)
+    expect qualifications(ann)[0].standing == :current(day("2027-03-02"))
+    wait(2m)
+    expect qualifications(ann)[0].standing
+      == :lapsed(day("2027-03-02"), CatchUp { days: 1, done_on: day("2027-03-02") })
+  })
+}
+
+test "someone who landed today can't earn today again" {
+  play(() => {
+    ann = joined("ann")
+    _ = sail(ann, add_gear(signed_in("admin"), "Trawl", 5, 30), "2027-02-27", "2027-03-01")
+    expect qualifications(ann)[0].standing
+      == :unearned(CatchUp { days: 2, done_on: day("2027-03-03") })
+  })
+}
+
+test "a card follows a changed requirement at once, and drops retired gear" {
+  play(() => {
+    (admin, ann) = (signed_in("admin"), joined("ann"))
+    trawl = add_gear(admin, "Trawl", 5, 30)
+    _ = sail(ann, trawl, "2027-02-01", "2027-02-05")
+    was = qualifications(ann)[0].kind.gear
+    stricter = Gear { ..was, requirement: Requirement { days: 5, period: 20 } }
+    _ = admin.send(Server.gear.update(trawl, Edit.of(was, stricter)))
+    expect qualifications(ann)[0].standing is :lapsed(date, _) and date == day("2027-02-21")
+    retire(admin, trawl)
+    expect qualifications(ann).is_empty()
+  })
+}
+
+test "a card is for its observer and for coordinators" {
+  play(() => {
+    reading = Server.cards.one(joined("ann").send(Server.account.me()).id)
+    expect signed_in("admin").send(reading).name == "ann"
+    expect joined("bo").send(reading) fails e and e.kind is :not_found
+    expect anonymous().send(reading) fails e and e.kind is :signed_out
+  })
+}
