@@ -7,14 +7,18 @@ import ./sea_days { SeaDays }
 // Someone who sails for `days` without a break, starting now, is qualified on `done_on`.
 pub data CatchUp { days: Int, done_on: Date }
 
-pub type Standing = current(lapses_on: Date) | lapsed(lapsed_on: Date, needs: CatchUp) | unearned(needs: CatchUp)
+pub type Standing =
+  | current(lapses_on: Date)
+  | lapsed(lapsed_on: Date, needs: CatchUp)
+  | unearned(needs: CatchUp)
 
 pub fn Standing.new(at_sea: SeaDays, required: Requirement, date: Date) -> Standing {
   spec day = date.day_number()
   claim (result is :current(_)) == is_current(at_sea, required, day)
   claim match result {
     :current(lapses_on) => lapses_on.day_number() == lapse_day(at_sea, required, day)
-    :lapsed(lapsed_on, _) => last_current_day(at_sea, required, day) is some(last) and lapsed_on.day_number() == last + 1
+    :lapsed(lapsed_on, _) =>
+      last_current_day(at_sea, required, day) is some(last) and lapsed_on.day_number() == last + 1
     :unearned(_) => last_current_day(at_sea, required, day) is none
   }
 

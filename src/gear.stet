@@ -22,7 +22,9 @@ fn all_kinds(db: State) -> List<GearKind> {
   kinds.sorted_by(kind => unicode.name_key(kind.gear.name))
 }
 
-pub fn kinds_in_use(db: State) -> List<GearKind> { all_kinds(db).filter(kind => not kind.gear.is_retired) }
+pub fn kinds_in_use(db: State) -> List<GearKind> {
+  all_kinds(db).filter(kind => not kind.gear.is_retired)
+}
 
 export query list(_: User, db: State) -> List<GearKind> { all_kinds(db) }
 

@@ -10,8 +10,11 @@ import ./trip { LoggedTrip, Status }
 pub fn accepted_days(trips: [LoggedTrip], gear_id: Str) -> SeaDays {
   claim every day: Int {
     result.days.has(day) == any logged in trips {
-      logged.trip.status == :accepted and logged.trip.report.gear_id == gear_id
-        and logged.trip.report.dates.sailed.day_number() <= day <= logged.trip.report.dates.landed.day_number()
+      logged.trip.status == :accepted
+        and logged.trip.report.gear_id == gear_id
+        and logged.trip.report.dates.sailed.day_number()
+          <= day
+          <= logged.trip.report.dates.landed.day_number()
     }
   }
 
@@ -40,7 +43,7 @@ pub data Qualification {
   kind: GearKind,
   standing: Standing,
   days_counted: Int,
-  has_sailed: Bool,  // whether any trip with this gear is accepted or waiting
+  has_sailed: Bool,   // whether any trip with this gear is accepted or waiting
   days_waiting: Int,  // what the waiting trips would add to `days_counted`
   if_accepted: Standing,
 }

@@ -35,12 +35,14 @@ view DecisionForm(trip: TripDetail, looked_at: Version) {
   live is_stale = looked_at != trip.version
 
   fn decide(verdict: Verdict, note: Notes) {
+    // allow(unchecked-edit): No refresh changes `looked_at`. Only the coordinator does.
+    seen = Seen.of(looked_at)
     if verdict is :accept {
-      await Server.reviews.accept(Seen.of(looked_at), note)
+      await Server.reviews.accept(seen, note)
     } else {
       reason = Reason.of(note)
         else fail calls.invalid("Say what's wrong, so that it can be corrected.", field: "note")
-      await Server.reviews.reject(Seen.of(looked_at), reason)
+      await Server.reviews.reject(seen, reason)
     }
 
     toasts.show("You've {verdict.name}ed {trip.summary.observer}'s trip.", kind: :success)
