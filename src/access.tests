@@ -13,11 +13,11 @@ import ./logbook
 import ./reviews
 
 // This fails if a user can see or change what's another's, or use what's only for staff. It finds
-// each export by itself, so keep it when you replace the example. If the app is meant to share
+// each export by itself. If the app is meant to share
 // something, list that here.
 test "each route keeps users apart" with scenarios {
   set_time_limit(5m)
-  access_test.run(play, set_up_users, [
+  access_test.run(play_with_gear, set_up_users, [
     :shared("/_calls/account/join"),
     :shared("/_calls/reset/*"),
     :shared("/_calls/gear/list"),
@@ -87,6 +87,13 @@ const only_for_admins = """
   /_calls/people/set_disabled
   """
 
+fn play_with_gear(scene: fn()) {
+  play(() => {
+    _ = add_gear(signed_in("admin"), "Trawl")
+    scene()
+  })
+}
+
 // This is called for each of two users, on one server. If the test can't make an export work, it
 // prints a line to add here, and a release waits for that.
 fn set_up_users(name: Str) -> Customer {
@@ -94,7 +101,7 @@ fn set_up_users(name: Str) -> Customer {
   expect signed_out.post("/_calls/sign_out", "").status() == 204
   ((clerk, _), (leaver, leaver_id)) =
     (invited("clerk-{name}", :coordinator), invited("left-{name}", :coordinator))
-  log_trips(user, add_gear(admin, "Gear {admin.send(Server.gear.list()).size}"), name)
+  log_trips(user, admin.send(Server.gear.list())[0].id, name)
   admin.send(Server.people.invite("Unsure", "unsure-{name}@example.com", :observer))
   admin.send(Server.people.withdraw(id_of(admin, "unsure-{name}")))
   Customer {

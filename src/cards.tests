@@ -1,5 +1,6 @@
 // Every scene starts on March 1, 2027, when a period of 30 days goes back to January 31.
 import calls { Edit }
+import test_tabs { css }
 import server/scenarios { TestClient, anonymous, kill, start, wait }
 import ../share/report { day, sample_report }
 import ../share/requirement { Requirement }
@@ -100,5 +101,83 @@ test "a card is for its observer and for coordinators" {
     expect signed_in("admin").send(reading).name == "ann"
     expect joined("bo").send(reading) fails e and e.kind is :not_found
     expect anonymous().send(reading) fails e and e.kind is :signed_out
+  })
+}
+
+// ## Through the page
+
+// Returns Ann, who stands differently with each of five kinds of gear.
+pub fn seasoned_observer() -> TestClient {
+  (admin, ann) = (signed_in("admin"), joined("ann"))
+  _ = add_gear(admin, "Dredge", 4, 30)
+  _ = sail(ann, add_gear(admin, "Gillnet", 5, 90), "2026-12-31", "2027-01-06")
+  _ = sail(ann, add_gear(admin, "Longline", 5, 90), "2026-12-31", "2027-01-04")
+  pots = add_gear(admin, "Pots", 10, 30)
+  _ = sail(ann, pots, "2027-01-24", "2027-02-03")
+  _ = ann.send(Server.trips.log(sample_report(pots, "2027-02-03", "2027-02-10")))
+  _ = sail(ann, add_gear(admin, "Trawl", 10, 30), "2027-02-20", "2027-02-22")
+  ann
+}
+
+test "a card shows what's current, when it lapses, and the days to regain the rest" with test_tabs {
+  play(() => {
+    tab = seasoned_observer().open_tab("/")
+    expect tab.is_visible("2 of 5 current") and tab.is_visible("on March 1, 2027")
+    expect tab.texts(css("h3")) == ["Gillnet", "Longline", "Pots", "Trawl", "Dredge"]
+    expect tab.texts(css(".qualification .badge"))
+      == ["Current", "Lapsing soon", "Lapsed", "Not yet earned", "Not yet earned"]
+    expect tab.texts(css(".progress p")) == [
+      "7 of 5 sea days in the last 90 days",
+      "5 of 5 sea days in the last 90 days",
+      "4 of 10 sea days in the last 30 days",
+      "3 of 10 sea days in the last 30 days",
+      "0 of 4 sea days in the last 30 days",
+    ]
+
+    // Pots is 6 days short, but its 4 days leave the period before 6 more could be sailed.
+    expect tab.texts(css(".outlook strong")) == [
+      "Lapses Apr 2, 2027",
+      "Lapses Mar 31, 2027",
+      "10 sea days to regain",
+      "7 sea days to earn",
+      "4 sea days to earn",
+    ]
+    expect tab.texts(css(".outlook p")) == [
+      "In 32 days, without more sea days.",
+      "In 30 days, without more sea days.",
+      "Lapsed Feb 24, 2027. Sailing now without a break, it's current on Mar 10, 2027.",
+      "Sailing now without a break, it's current on Mar 7, 2027.",
+    ]
+    expect tab.texts(css(".hoped-for")) == [
+      "With the 7 sea days waiting for review, it would be current until it lapses on Mar 3, 2027.",
+    ]
+    expect tab.attribute(css(".lapsed .counted"), "style") is some(style) and style.contains("40%")
+    expect tab.attribute(css(".lapsed .waiting"), "style") is some(style) and style.contains("60%")
+  })
+}
+
+test "a card that's left open overnight shows the lapse" with test_tabs {
+  play(() => {
+    ann = joined("ann")
+    _ = sail(ann, add_gear(signed_in("admin"), "Trawl", 3, 30), "2027-01-31", "2027-02-02")
+    wait(14h + 55m)
+    tab = ann.open_tab("/")
+    expect tab.is_visible("1 of 1 current")
+    wait(11m)
+    expect tab.is_visible("0 of 1 current")
+  })
+}
+
+test "the first screen points to what's waiting for its user" with test_tabs {
+  play(() => {
+    (admin, ann) = (signed_in("admin"), joined("ann"))
+    office = admin.open_tab("/")
+    expect office.is_visible("Set up the kinds of gear")
+    id = ann.send(Server.trips.log(sample_report(add_gear(admin, "Trawl"))))
+    office.reload()
+    expect office.texts(css(".alert")) == ["1 trip is waiting for a decision. Start reviewing"]
+    admin.send(Server.reviews.reject(as_seen(admin, id), "Wrong vessel"))
+    expect ann.open_tab("/").texts(css(".alert"))
+      == ["Your trip on Kestrel (Feb 1 – Feb 5, 2027) was rejected. Correct or withdraw it"]
   })
 }

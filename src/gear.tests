@@ -23,7 +23,7 @@ pub fn retire(coordinator: TestClient, id: Str) {
 
 test "a coordinator adds a kind of gear, changes what it requires, and retires it" with test_tabs {
   play(() => {
-    tab = signed_in("admin").open_tab("/")
+    tab = signed_in("admin").open_tab("/gear")
     tab.click("Add gear")
     tab.type("Name", "Trawl")
     tab.type("Sea days required", "30")
@@ -44,7 +44,7 @@ test "a coordinator adds a kind of gear, changes what it requires, and retires i
 test "an observer sees the requirements, and can't set them" with test_tabs {
   play(() => {
     (id, ann) = (add_gear(signed_in("admin"), "Trawl"), joined("ann"))
-    tab = ann.open_tab("/")
+    tab = ann.open_tab("/gear")
     expect tab.texts(css("tbody td")) == ["Trawl", "10", "90 days", "In use"]
     expect not tab.is_visible("Add gear")
 

@@ -8,7 +8,7 @@ with scenarios
 // A scene starts at 09:00 UTC on March 1, which is 23:00 the day before in Honolulu.
 test "the time zone that a coordinator sets decides what day it is" with test_tabs {
   play(() => {
-    tab = signed_in("admin").open_tab("/")
+    tab = signed_in("admin").open_tab("/gear")
     expect tab.has_text(css("main"), "Today is March 1, 2027 in UTC.")
     tab.type("Time zone", "honol")
     tab.click("Pacific/Honolulu")

@@ -4,6 +4,7 @@ import calls { CallError }
 import site
 import ./layout { Layout }
 import ./account_screen
+import ./card_screens
 import ./gear_screen
 import ./logbook_screen
 import ./people_screen

@@ -10,7 +10,7 @@ import ../../src/program_time
 import ./layout { Field, Heading, Shell }
 import ./time_zone_section { TimeZoneSection }
 
-view GearScreen() at "/" in Shell {
+view GearScreen() at "/gear" in Shell {
   live me = await Server.account.me()
   live kinds = await Server.gear.list()
   live current_time = await Server.program_time.current()

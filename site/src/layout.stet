@@ -30,13 +30,22 @@ pub view Shell(children: view()) in Layout {
 
   task live { await Server.follow_changes() }
 
+  // A qualification lapses at midnight, when nothing is saved for the task above to hear of.
+  task keep_up_with_the_date {
+    loop {
+      await sleep(5m)
+      Server.refresh()
+    }
+  }
+
   <div class="shell side">
     <header>
       <a class="brand" href="/"><Icon name={icons.ship}/>"Sea Cards"</a>
       <nav>
+        <NavLink section=""><Icon name={icons.id_card}/>"My card"</NavLink>
         <NavLink section="trips"><Icon name={icons.book_open}/>"Logbook"</NavLink>
         if @me.is_coordinator { <ReviewLink/> }
-        <NavLink section=""><Icon name={icons.anchor}/>"Gear"</NavLink>
+        <NavLink section="gear"><Icon name={icons.anchor}/>"Gear"</NavLink>
         if @me.is_coordinator {
           <NavLink section="people"><Icon name={icons.users}/>"People"</NavLink>
         }
