@@ -12,8 +12,10 @@
 .account { flex-wrap: nowrap; justify-content: space-between }
 .account > a { display: flex; align-items: center; gap: .5rem; min-width: 0; color: inherit; text-decoration: none }
 .account > a > .wide-only { overflow: hidden; text-overflow: ellipsis; white-space: nowrap }
-.with-aside { display: grid; grid-template-columns: minmax(0, 1fr); gap: 2rem; align-items: start }
+.with-aside { display: grid; grid-template-columns: minmax(0, 1fr); gap: 2rem; align-items: start; margin-top: 2rem }
 @media (min-width: 68rem) { .with-aside { grid-template-columns: minmax(0, 1fr) 21rem } }
+.alert { max-width: none }
+h1 > .badge { letter-spacing: normal }
 .written { white-space: pre-wrap; overflow-wrap: anywhere }
 
 /* Forms */
@@ -33,7 +35,7 @@
 .history > li { display: grid; gap: .125rem; padding-inline-start: .75rem; border-inline-start: 3px solid var(--border) }
 .history > .accepted { border-color: var(--success-mark) }
 .history > .rejected { border-color: var(--destructive) }
-.history > .resent { border-color: var(--warning-mark) }
+.history > .revised { border-color: var(--warning-mark) }
 .history time { font-size: .8125rem }
 .history del { color: var(--muted-foreground) }
 .history ins { background: var(--warning-soft); text-decoration: none }

@@ -148,7 +148,8 @@ test "a card shows what's current, when it lapses, and the days to regain the re
       "Lapsed Feb 24, 2027. Sailing now without a break, it's current on Mar 10, 2027.",
       "Sailing now without a break, it's current on Mar 7, 2027.",
     ]
-    expect tab.texts(css(".hoped-for")) == [
+    expect tab.texts(css(".remark")) == [
+      "It takes more than today's shortfall, since older days leave the period meanwhile.",
       "With the 7 sea days waiting for review, it would be current until it lapses on Mar 3, 2027.",
     ]
     expect tab.attribute(css(".lapsed .counted"), "style") is some(style) and style.contains("40%")

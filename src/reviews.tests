@@ -158,7 +158,7 @@ test "a trip is rejected with a reason, corrected, and then accepted" with test_
     office.click("Accept")
     boat.reload()
     expect boat.texts(css(".history strong"))
-      == ["Admin accepted it", "ann resent it", "Admin rejected it", "ann logged it"]
+      == ["Admin accepted it", "ann revised it", "Admin rejected it", "ann logged it"]
     expect boat.texts(css(".history p"))
       == ["Hauls sampled: 9 of 12 → 9 of 14", "The skipper reported 14 hauls."]
   })

@@ -8,7 +8,7 @@ import ./differences { Difference }
 
 table verb(action: Action) -> Literal {
   :logged(_)   => "logged"
-  :edited(_)   => "resent"
+  :edited(_)   => "revised"
   :accepted(_) => "accepted"
   :rejected(_) => "rejected"
   :withdrew    => "withdrew"

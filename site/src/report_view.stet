@@ -26,5 +26,13 @@ pub view CatchTable(lines: List<CatchLine>) {
   ]
   live table = data_table.table(@rows, row => row.species, @columns, is_paged: false)
 
-  <data_table.Table table={@table} label="Catch" empty="No catch was recorded." cards={false}/>
+  <data_table.Table table={@table} label="Catch" empty="No catch was recorded." cards={false}>
+    view cell(row, field) {
+      match field {
+        "kept" => "{row.kept.with_commas()}"
+        "discarded" => "{row.discarded.with_commas()}"
+        else => "{row.species}"
+      }
+    }
+  </data_table.Table>
 }

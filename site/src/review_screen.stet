@@ -73,7 +73,7 @@ view ReviewScreen() at "/review" in Shell {
 }
 
 view ObserverCell(row: QueueRow) {
-  <a class="row-link" href="/trips/{row.id}">{row.observer}</a>
+  <a class="row-link" href="/review/{row.id}">{row.observer}</a>
   if not row.may_decide {
     " " <span class="badge">"For another coordinator"</span>
   } else if row.is_edited {

@@ -20,7 +20,7 @@ ul { margin: 0; padding: 0; list-style: none }
 .current { --mark: var(--success-mark) }
 .lapsing { --mark: var(--warning-mark) }
 .lapsed { --mark: var(--destructive) }
-.hoped-for { display: flex; align-items: center; gap: .5rem }
+.remark { display: flex; align-items: center; gap: .5rem }
 
 .gauge { display: flex; overflow: hidden; height: .5rem; margin-top: .375rem; border-radius: 1rem; background: var(--accent) }
 .counted { background: var(--mark) }
@@ -30,5 +30,5 @@ ul { margin: 0; padding: 0; list-style: none }
   .tally { text-align: end }
   .qualification { grid-template-columns: 3fr 4fr 5fr }
   .qualification > :first-child { flex-direction: column; align-items: start }
-  .hoped-for { grid-column: 2 / -1 }
+  .remark { grid-column: 2 / -1 }
 }

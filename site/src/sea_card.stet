@@ -10,7 +10,7 @@ pub view SeaCard(card: Card) {
   live current_count = card.qualifications.count(it => it.standing is :current(_))
   live sailed_first = card.qualifications.sorted_by(it => not it.has_sailed)
 
-  <article class="sea-card">
+  <div class="sea-card">
     <header>
       <Icon name={icons.ship_wheel} class="emblem"/>
       <div class="holder">
@@ -30,7 +30,7 @@ pub view SeaCard(card: Card) {
     <ul>
       for held in @sailed_first key held.kind.id { <QualificationRow held={held} card={card}/> }
     </ul>
-  </article>
+  </div>
 }
 
 view QualificationRow(held: Qualification, card: Card) {
@@ -46,13 +46,24 @@ view QualificationRow(held: Qualification, card: Card) {
       <strong>{headline(held.standing)}</strong>
       if held.has_sailed { <p>{explanation(held.standing, card.today)}</p> }
     </div>
+    if needs_more_than_the_shortfall(held) {
+      <p class="remark">
+        <Icon name={icons.info}/>
+        "It takes more than today's shortfall, since older days leave the period meanwhile."
+      </p>
+    }
     if held.days_waiting > 0 {
-      <p class="hoped-for">
+      <p class="remark">
         <Icon name={icons.hourglass}/>
         "With the {wording.sea_days(held.days_waiting)} waiting for review, it would be {outcome(held.if_accepted)}."
       </p>
     }
   </li>
+}
+
+fn needs_more_than_the_shortfall(held: Qualification) -> Bool {
+  held.standing is :lapsed(_, needs) | :unearned(needs)
+    and needs.days > held.kind.gear.requirement.days - held.days_counted
 }
 
 view Progress(held: Qualification) {

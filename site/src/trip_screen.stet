@@ -1,7 +1,7 @@
 // One trip: what was logged, what has happened to it, and what the user can do about it.
 import calls
 import widgets/dialog
-import ../../src/gear
+import ../../src/gear { GearKind }
 import ../../src/logbook { TripDetail }
 import ../../src/trips
 import ./history_view { History }
@@ -15,24 +15,36 @@ view TripScreen(id: Text) at "/trips/{id}" in Shell {
   live trip = await Server.logbook.one(id)
   live kinds = await Server.gear.list()
 
-  <TripHeader trip={@trip}/>
-  if @trip.history.last() is some(latest) and latest.action is :rejected(reason) {
+  <TripPage trip={@trip} kinds={@kinds}/>
+}
+
+// This is the same screen, at an address that keeps Review marked in the navigation.
+view TripToReviewScreen(id: Text) at "/review/{id}" in Shell {
+  live trip = await Server.logbook.one(id)
+  live kinds = await Server.gear.list()
+
+  <TripPage trip={@trip} kinds={@kinds}/>
+}
+
+view TripPage(trip: TripDetail, kinds: List<GearKind>) {
+  <TripHeader trip={trip}/>
+  if trip.history.last() is some(latest) and latest.action is :rejected(reason) {
     <p class="alert danger written">"{latest.by} rejected this trip: {reason}"</p>
   }
-  <ReportFigures report={@trip.report}/>
+  <ReportFigures report={trip.report}/>
   <div class="with-aside">
     <div class="stack">
       <h2>"Catch"</h2>
-      <CatchTable lines={@trip.report.catch_lines}/>
-      if not @trip.report.notes.is_blank() {
+      <CatchTable lines={trip.report.catch_lines}/>
+      if not trip.report.notes.is_blank() {
         <h2>"Observer's notes"</h2>
-        <p class="written">{@trip.report.notes}</p>
+        <p class="written">{trip.report.notes}</p>
       }
     </div>
     <aside class="stack">
-      if not @trip.is_own { <ReviewPanel trip={@trip} kinds={@kinds}/> }
+      if not trip.is_own { <ReviewPanel trip={trip} kinds={kinds}/> }
       <h2>"History"</h2>
-      <History entries={@trip.history} kinds={@kinds}/>
+      <History entries={trip.history} kinds={kinds}/>
     </aside>
   </div>
 }
