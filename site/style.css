@@ -30,7 +30,10 @@ h1 > .badge { letter-spacing: normal }
 .inline-form { max-width: 30rem; align-items: start }
 .short-form { max-width: 30rem }
 
-/* A trip's history */
+/* A trip's checks and history */
+.checks { display: grid; gap: .5rem; margin: 0 0 1rem; padding: 0; list-style: none }
+.checks > li { display: flex; gap: .625rem }
+.checks svg { flex: none; margin-top: .125rem }
 .history { display: grid; gap: 1rem; margin: 0; padding: 0; list-style: none }
 .history > li { display: grid; gap: .125rem; padding-inline-start: .75rem; border-inline-start: 3px solid var(--border) }
 .history > .accepted { border-color: var(--success-mark) }

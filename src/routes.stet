@@ -11,6 +11,7 @@ import ./program_time
 import ./reset
 import ./reviews
 import ./state { database }
+import ./trip_checks
 import ./trips
 
 // To keep one user from filling the server, add `calls_per_tenant` (`stet doc OVERLOAD`).
@@ -30,6 +31,7 @@ pub fn add(edit router: backend.Router) {
   program_time.add_routes(edit router)
   reset.add_routes(edit router)
   reviews.add_routes(edit router)
+  trip_checks.add_routes(edit router)
   trips.add_routes(edit router)
   backend.add_sign_out(edit router, database)
   router.background(() => account_mail.send_codes(database))

@@ -3,7 +3,9 @@ import calls
 import widgets/dialog
 import ../../src/gear { GearKind }
 import ../../src/logbook { TripDetail }
+import ../../src/trip_checks { TripChecks }
 import ../../src/trips
+import ./checks_view { Checks }
 import ./history_view { History }
 import ./layout { Shell }
 import ./report_view { CatchTable, ReportFigures }
@@ -14,19 +16,21 @@ import ./wording
 view TripScreen(id: Text) at "/trips/{id}" in Shell {
   live trip = await Server.logbook.one(id)
   live kinds = await Server.gear.list()
+  live checks = await Server.trip_checks.one(id)
 
-  <TripPage trip={@trip} kinds={@kinds}/>
+  <TripPage trip={@trip} checks={@checks} kinds={@kinds}/>
 }
 
 // This is the same screen, at an address that keeps Review marked in the navigation.
 view TripToReviewScreen(id: Text) at "/review/{id}" in Shell {
   live trip = await Server.logbook.one(id)
   live kinds = await Server.gear.list()
+  live checks = await Server.trip_checks.one(id)
 
-  <TripPage trip={@trip} kinds={@kinds}/>
+  <TripPage trip={@trip} checks={@checks} kinds={@kinds}/>
 }
 
-view TripPage(trip: TripDetail, kinds: List<GearKind>) {
+view TripPage(trip: TripDetail, checks: TripChecks, kinds: List<GearKind>) {
   <TripHeader trip={trip}/>
   if trip.history.last() is some(latest) and latest.action is :rejected(reason) {
     <p class="alert danger written">"{latest.by} rejected this trip: {reason}"</p>
@@ -34,6 +38,8 @@ view TripPage(trip: TripDetail, kinds: List<GearKind>) {
   <ReportFigures report={trip.report}/>
   <div class="with-aside">
     <div class="stack">
+      <h2>"Checks"</h2>
+      <Checks trip={trip} checks={checks}/>
       <h2>"Catch"</h2>
       <CatchTable lines={trip.report.catch_lines}/>
       if not trip.report.notes.is_blank() {
@@ -57,7 +63,7 @@ view TripHeader(trip: TripDetail) {
     <hgroup>
       <h1 class="row">{@summary.vessel} <StatusBadge status={@summary.status}/></h1>
       <p>
-        {@summary.observer}
+        <a href="/roster/{@summary.observer_id}">{@summary.observer}</a>
         " · {@summary.gear} from {@summary.port} · {wording.date_range(@summary.dates)}"
       </p>
     </hgroup>

@@ -1,0 +1,48 @@
+import test_tabs { css }
+import server/scenarios
+import ../share/report { Hauls, Report, sample_report }
+import ./account { joined, signed_in }
+import ./cards { sail }
+import ./gear { add_gear }
+import ./main { play }
+import ./trips { as_seen }
+
+with scenarios, test_tabs
+
+test "a coordinator sees a trip's overlaps, and what accepting it would do" {
+  play(() => {
+    (admin, ann) = (signed_in("admin"), joined("ann"))
+    (trawl, pots) = (add_gear(admin, "Trawl", 8, 60), add_gear(admin, "Pots"))
+    _ = sail(ann, trawl, "2027-02-01", "2027-02-05")
+    _ = sail(ann, pots, "2027-02-10", "2027-02-12")
+    _ = sail(ann, pots, "2027-02-11", "2027-02-12")
+    withdrawn = sail(ann, trawl, "2027-02-07", "2027-02-08")
+    ann.send(Server.trips.withdraw(as_seen(ann, withdrawn)))
+    report = Report { ..sample_report(trawl, "2027-02-04", "2027-02-10"), catch_lines: [] }
+
+    tab = admin.open_tab("/review/{ann.send(Server.trips.log(report))}")
+    expect tab.texts(css(".checks li")) == [
+      "If it's accepted, it adds 5 sea days, and Trawl is current until it lapses on Apr 4, 2027.",
+      "It shares 2 days with Kestrel, Feb 1 – Feb 5, 2027 (Trawl, accepted).",
+      "It shares 1 day with Kestrel, Feb 10 – Feb 12, 2027 (Pots, accepted).",
+      "Hauls were sampled, but no catch is listed.",
+    ]
+  })
+}
+
+test "an old trip that moves no date says so" {
+  play(() => {
+    (trawl, ann) = (add_gear(signed_in("admin"), "Trawl", 5, 60), joined("ann"))
+    _ = sail(ann, trawl, "2027-02-01", "2027-02-05")
+    report = Report {
+      ..sample_report(trawl, "2026-02-01", "2026-02-02"),
+      hauls: Hauls { total: 3, sampled: 0 },
+    }
+
+    expect ann.open_tab("/trips/{ann.send(Server.trips.log(report))}").texts(css(".checks li")) == [
+      "If it's accepted, it adds 2 sea days, which changes no date on the card.",
+      "It overlaps no trip that's accepted or waiting.",
+      "No hauls were sampled.",
+    ]
+  })
+}
