@@ -8,6 +8,12 @@ pub type SeaDays { pub readonly days: List<Int> = [] }
 
 pub fn SeaDays.new() -> SeaDays { SeaDays {} }
 
+pub fn SeaDays.on(days: [Int]) -> SeaDays {
+  var at_sea = SeaDays()
+  for day in days { at_sea.add_day(day) }
+  at_sea
+}
+
 pub fn SeaDays.has(self, day: Int) -> Bool { @days.has(day) }
 
 // Adds a trip's days, including the first and the last.

@@ -11,6 +11,7 @@ import ./program_time
 import ./trips { as_seen, rewrite }
 import ./logbook
 import ./reviews
+import ./cards
 
 // This fails if a user can see or change what's another's, or use what's only for staff. It finds
 // each export by itself. If the app is meant to share
@@ -23,6 +24,7 @@ test "each route keeps users apart" with scenarios {
     :shared("/_calls/gear/list"),
     :shared("/_calls/program_time/current"),
     // The kinds of gear are one catalog, which every observer picks from.
+    :shared_input("POST /_calls/cards/forecast", "gear_id"),
     :shared_input("POST /_calls/trips/log", "gear_id"),
     :shared_input("POST /_calls/trips/update", "gear_id"),
   ])
@@ -65,6 +67,7 @@ test "no other observer can tell what's in a trip, or how it was decided" with s
       () => admin.post_call(Server.reviews.reject(seen, "Wrong vessel")),
     )
     for outsider in [copy bo, anonymous()] {
+      _ = outsider.post_call(Server.cards.forecast(ann.send(Server.account.me()).id, trawl))
       _ = outsider.post_call(Server.trips.log(short))
       _ = outsider.post_call(Server.trips.update(seen.value.id, Edit.of(short, long)))
       _ = outsider.post_call(Server.trips.withdraw(seen))

@@ -182,3 +182,52 @@ test "the first screen points to what's waiting for its user" with test_tabs {
       == ["Your trip on Kestrel (Feb 1 – Feb 5, 2027) was rejected. Correct or withdraw it"]
   })
 }
+
+// The chart runs from January 30 to March 31, and is 13 sea days high.
+test "the chart rises with a trip and falls a period later, and a plan extends it" with test_tabs {
+  play(() => {
+    tab = seasoned_observer().open_tab("/")
+    tab.click("Trawl")
+    expect tab.texts(css(".plot span")) == ["10 required", "Today: 3"]
+      and tab.count(css("tbody tr")) == 1
+    expect tab.texts(css(".axis span"))
+      == ["Jan 30, 2027", "Feb 14, 2027", "Mar 1, 2027", "Mar 16, 2027", "Mar 31, 2027"]
+    expect tab.attribute(css(".plot .required"), "style") is some(style)
+      and style.contains("top: 23.07")
+    expect tab.attribute(css(".plot .today"), "style") is some(style)
+      and style.contains("left: 50%")
+    expect tab.attribute(css("polyline"), "points") == "0,13 20,13 23,10 50,10 53,13 60,13"
+
+    tab.type("Days at sea", "6")
+    expect tab.texts(css(".plan p"))
+      == ["After landing on Mar 6, 2027, it would be 1 sea day short."]
+    tab.type("Days at sea", "7")
+    expect tab.texts(css(".plan p"))
+      == ["After landing on Mar 7, 2027, it would be current until it lapses on Mar 22, 2027."]
+    expect tab.attribute(css("polyline.expected"), "points")
+      == "0,13 20,13 23,10 29,10 36,3 50,3 53,6 59,6 66,13"
+    tab.type("Sailing on", "2027-02-28")
+    expect tab.has_text(css(".plan"), "Try a trip") and tab.count(css("polyline")) == 1
+  })
+}
+
+test "the planner warns of a lapse before landing, and keeps waiting trips apart" with test_tabs {
+  play(() => {
+    tab = seasoned_observer().open_tab("/")
+    tab.click("Longline")
+    tab.type("Sailing on", "2027-03-29")
+    tab.type("Days at sea", "5")
+    expect tab.texts(css(".plan p")) == [
+      "After landing on Apr 2, 2027, it would be current until it lapses on Jun 27, 2027.",
+      "It lapses on Mar 31, 2027, before this trip could be accepted.",
+    ]
+
+    tab.click("My card")
+    tab.click("Pots")
+    tab.type("Days at sea", "3")
+    expect tab.texts(css(".plan p")) == [
+      "After landing on Mar 3, 2027, it would be 7 sea days short.",
+      "With the trips waiting for review, it would be current until it lapses on Mar 6, 2027.",
+    ]
+  })
+}

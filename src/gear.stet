@@ -16,6 +16,10 @@ fn Gear.to_save(self) -> SavedGear {
   SavedGear { name: @name, requirement: @requirement, is_retired: @is_retired }
 }
 
+pub fn find(db: State, id: Str) -> Gear {
+  Gear(db.gear.get(id) else fail calls.not_found("There's no such kind of gear."))
+}
+
 // Every kind, including those that are retired, in order of name.
 fn all_kinds(db: State) -> List<GearKind> {
   kinds = db.gear.all().map(row => GearKind { id: row.key(), gear: Gear(row.value()) })
@@ -36,8 +40,7 @@ export mutation add(_: Staff, edit db: State, edit tx: Tx, gear: Gear) -> Text {
 }
 
 export mutation update(_: Staff, edit db: State, id: Text, change: Edit<Gear>) -> Gear {
-  saved = db.gear.get(id) else fail calls.not_found("There's no such kind of gear.")
-  gear = change.over(Gear(saved))
+  gear = change.over(find(db, id))
   check_name_is_free(db, id, gear.name)
   db.gear.put(id, gear.to_save())
   gear

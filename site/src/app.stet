@@ -5,6 +5,7 @@ import site
 import ./layout { Layout }
 import ./account_screen
 import ./card_screens
+import ./forecast_screen
 import ./gear_screen
 import ./logbook_screen
 import ./people_screen

@@ -42,12 +42,12 @@ pub view Shell(children: view()) in Layout {
     <header>
       <a class="brand" href="/"><Icon name={icons.ship}/>"Sea Cards"</a>
       <nav>
-        <NavLink section=""><Icon name={icons.id_card}/>"My card"</NavLink>
-        <NavLink section="trips"><Icon name={icons.book_open}/>"Logbook"</NavLink>
+        <NavLink to="/"><Icon name={icons.id_card}/>"My card"</NavLink>
+        <NavLink to="/trips"><Icon name={icons.book_open}/>"Logbook"</NavLink>
         if @me.is_coordinator { <ReviewLink/> }
-        <NavLink section="gear"><Icon name={icons.anchor}/>"Gear"</NavLink>
+        <NavLink to="/gear"><Icon name={icons.anchor}/>"Gear"</NavLink>
         if @me.is_coordinator {
-          <NavLink section="people"><Icon name={icons.users}/>"People"</NavLink>
+          <NavLink to="/people"><Icon name={icons.users}/>"People"</NavLink>
         }
       </nav>
       <div class="row account">
@@ -72,16 +72,16 @@ pub view Shell(children: view()) in Layout {
 view ReviewLink() {
   live count = Server.reviews.count_to_decide()
 
-  <NavLink section="review">
+  <NavLink to="/review">
     <Icon name={icons.clipboard_check}/>"Review"
     if @count is some(waiting) and waiting > 0 { <span class="badge primary">"{waiting}"</span> }
   </NavLink>
 }
 
-view NavLink(section: Str, children: view()) {
-  live is_open = (router.segments().first() else "") == section
+view NavLink(to: Href, children: view()) {
+  live is_open = "{to}" == "/{router.segments().first() else ""}"
 
-  <a href="/{section}" aria-current={if @is_open { "page" }}>
+  <a href={to} aria-current={if @is_open { "page" }}>
     children()
   </a>
 }

@@ -17,6 +17,10 @@ ul { margin: 0; padding: 0; list-style: none }
 .qualification > :first-child { display: flex; align-items: center; justify-content: space-between; gap: .25rem }
 .qualification p { color: var(--muted-foreground); font-size: .8125rem }
 .qualification strong, h3 { color: var(--foreground); font-size: 1rem; overflow-wrap: anywhere }
+.qualification:hover { background: var(--muted) }
+h3 > a { display: inline-flex; align-items: center; gap: .25rem; color: inherit; text-decoration: none }
+/* The link covers its whole row. */
+h3 > a::after { content: ""; position: absolute; inset: 0 }
 .current { --mark: var(--success-mark) }
 .lapsing { --mark: var(--warning-mark) }
 .lapsed { --mark: var(--destructive) }

@@ -38,7 +38,11 @@ view QualificationRow(held: Qualification, card: Card) {
 
   <li class="qualification {@health.name}">
     <div>
-      <h3>{held.kind.gear.name}</h3>
+      <h3>
+        <a href="/roster/{card.observer_id}/{held.kind.id}">
+          {held.kind.gear.name}<Icon name={icons.chevron_right}/>
+        </a>
+      </h3>
       <HealthBadge health={@health}/>
     </div>
     <Progress held={held}/>

@@ -47,10 +47,10 @@ fn soonest(needs: CatchUp) -> Text {
   "Sailing now without a break, it's current on {locale.date(needs.done_on)}."
 }
 
-// Ends a sentence about what would happen, as in "If it's accepted, …".
+// Ends a sentence about what would happen, as in "it would be …".
 pub fn outcome(standing: Standing) -> Text {
   match standing {
     :current(lapses_on) => "current until it lapses on {locale.date(lapses_on)}"
-    :lapsed(_, needs) | :unearned(needs) => "still {wording.sea_days(needs.days)} away"
+    :lapsed(_, needs) | :unearned(needs) => "{wording.sea_days(needs.days)} short"
   }
 }

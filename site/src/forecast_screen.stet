@@ -1,0 +1,94 @@
+// One qualification over time, with a planner for trying out a trip before signing on to it.
+import locale
+import time { Date }
+import ../../share/report { max_trip_days }
+import ../../share/sea_days { SeaDays }
+import ../../share/standing { Standing, date_of }
+import ../../src/cards
+import ./forecast_chart { ForecastChart }
+import ./layout { Field, Heading, Shell }
+import ./standing_view { HealthBadge, days_until, explanation, headline, health_of, outcome }
+import ./trip_table { TripTable }
+
+const max_days_ahead = 730
+
+// A trip that's only being thought about. It's never saved.
+data Plan { first_day: Int, last_day: Int }
+
+view ForecastScreen(
+  observer_id: Text,
+  gear_id: Text,
+) at "/roster/{observer_id}/{gear_id}" in Shell {
+  live found = await Server.cards.forecast(observer_id, gear_id)
+  var sails_on: Date? = @found.today
+  var length: Int? = none
+  live required = @found.gear.requirement
+  live accepted = SeaDays.on(@found.accepted_days)
+  live standing = Standing(@accepted, @required, @found.today)
+  live plan = plan_for(@sails_on, @length, @found.today)
+
+  <Heading title={@found.gear.name} detail="{@found.name} needs {@required.describe()}."/>
+  <p class="standing">
+    <HealthBadge health={health_of(@standing, @found.today)}/>
+    <strong>" {headline(@standing)}. "</strong>
+    {explanation(@standing, @found.today)}
+  </p>
+  <div class="with-aside">
+    <ForecastChart
+      accepted={@accepted}
+      expected={with_plan(SeaDays.on(@found.hoped_for_days), @plan)}
+      required={@required}
+      today={@found.today.day_number()}
+    />
+    <aside class="card stack">
+      <h2>"Plan a trip"</h2>
+      <Field label="Sailing on" type="date" value={edit @sails_on}/>
+      <Field label="Days at sea" inputmode="numeric" value={edit @length}/>
+      <div class="stack plan" role="status">
+        if @plan is some(plan) {
+          <PlanOutcome plan={plan} found={@found}/>
+        } else {
+          <p class="muted">
+            "Try a trip of up to {max_trip_days} days that sails in the next two years. Nothing is saved."
+          </p>
+        }
+      </div>
+    </aside>
+  </div>
+  <h2>"Trips with this gear"</h2>
+  <TripTable trips={@found.trips} empty="None has been logged yet."/>
+}
+
+view PlanOutcome(plan: Plan, found: cards.Forecast) {
+  (required, landing) = (found.gear.requirement, date_of(plan.last_day))
+  accepted = SeaDays.on(found.accepted_days)
+  certain = Standing(with_plan(accepted, plan), required, landing)
+  hoped_for = Standing(with_plan(SeaDays.on(found.hoped_for_days), plan), required, landing)
+
+  <p class="alert" class.success={certain is :current(_)}>
+    "After landing on {locale.date(landing)}, it would be {outcome(certain)}."
+  </p>
+  if outcome(hoped_for) != outcome(certain) {
+    <p>"With the trips waiting for review, it would be {outcome(hoped_for)}."</p>
+  }
+  if Standing(accepted, required, found.today) is :current(lapses_on) and lapses_on <= landing {
+    <p class="warning">
+      "It lapses on {locale.date(lapses_on)}, before this trip could be accepted."
+    </p>
+  }
+}
+
+fn plan_for(sails_on: Date?, length: Int?, today: Date) -> Plan? {
+  (start, days) = (try sails_on, try length)
+  if not (0 <= days_until(start, today) <= max_days_ahead and 1 <= days <= max_trip_days) {
+    return none
+  }
+
+  Plan { first_day: start.day_number(), last_day: start.day_number() + days - 1 }
+}
+
+fn with_plan(at_sea: SeaDays, plan: Plan?) -> SeaDays {
+  var planned = copy at_sea
+  if plan is some(trip) { planned.add(trip.first_day, trip.last_day) }
+  planned
+}
