@@ -43,6 +43,16 @@ h1 > .badge { letter-spacing: normal }
 .history del { color: var(--muted-foreground) }
 .history ins { background: var(--warning-soft); text-decoration: none }
 
+/* The roster */
+.coverage { display: grid; grid-template-columns: repeat(auto-fill, minmax(min(13rem, 45%), 1fr)); gap: 1rem; max-width: none; margin-bottom: 1.5rem; padding: 0; list-style: none }
+.coverage > li { margin: 0; border-top: 3px solid var(--chart-1) }
+.coverage h2 { overflow-wrap: anywhere }
+.coverage p, .coverage dt { color: var(--muted-foreground) }
+.coverage strong { font-size: 2rem; color: var(--foreground) }
+.coverage dl { display: block; margin: .25rem 0 0 }
+.coverage dl > div { display: flex; justify-content: space-between; padding-block: .125rem }
+.roster-cell { display: grid; justify-items: start; gap: .125rem }
+
 /* Signing in */
 .welcome { display: grid; grid-template-columns: repeat(auto-fit, minmax(min(24rem, 100%), 1fr)); min-height: 100dvh }
 .welcome > .sign-in { align-self: center; width: calc(100% - 2rem); margin-block: 2rem }

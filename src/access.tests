@@ -113,6 +113,7 @@ fn set_up_users(name: Str) -> Customer {
     staff_only: [
       "/_calls/people/*", "/_calls/gear/add", "/_calls/gear/update",
       "/_calls/program_time/zone_names", "/_calls/program_time/set_zone", "/_calls/reviews/*",
+      "/_calls/roster/*",
     ],
     refused: [(signed_out, "/_calls/account/me"), (clerk, only_for_admins)],
     leavers: [(leaver, admin.new_call(Server.people.set_disabled(leaver_id, true)))],

@@ -10,6 +10,7 @@ import ./people
 import ./program_time
 import ./reset
 import ./reviews
+import ./roster
 import ./state { database }
 import ./trip_checks
 import ./trips
@@ -31,6 +32,7 @@ pub fn add(edit router: backend.Router) {
   program_time.add_routes(edit router)
   reset.add_routes(edit router)
   reviews.add_routes(edit router)
+  roster.add_routes(edit router)
   trip_checks.add_routes(edit router)
   trips.add_routes(edit router)
   backend.add_sign_out(edit router, database)

@@ -11,6 +11,7 @@ import ./logbook_screen
 import ./people_screen
 import ./reset_screens
 import ./review_screen
+import ./roster_screen
 import ./sign_in { Welcome }
 import ./trip_form_screens
 import ./trip_screen

@@ -44,7 +44,10 @@ pub view Shell(children: view()) in Layout {
       <nav>
         <NavLink to="/"><Icon name={icons.id_card}/>"My card"</NavLink>
         <NavLink to="/trips"><Icon name={icons.book_open}/>"Logbook"</NavLink>
-        if @me.is_coordinator { <ReviewLink/> }
+        if @me.is_coordinator {
+          <ReviewLink/>
+          <NavLink to="/roster"><Icon name={icons.calendar_clock}/>"Roster"</NavLink>
+        }
         <NavLink to="/gear"><Icon name={icons.anchor}/>"Gear"</NavLink>
         if @me.is_coordinator {
           <NavLink to="/people"><Icon name={icons.users}/>"People"</NavLink>

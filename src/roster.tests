@@ -1,0 +1,52 @@
+import test_tabs { css }
+import server/scenarios
+import ./account { joined, signed_in }
+import ./cards { sail, seasoned_observer }
+import ./gear { add_gear }
+import ./main { play }
+import ./people { invited }
+
+with scenarios
+
+test "the roster shows each standing, who lapses next, and how many are left" with test_tabs {
+  play(() => {
+    (_, bo, admin) = (seasoned_observer(), joined("bo"), signed_in("admin"))
+    longline = copy admin.send(Server.gear.list())[2].id
+    _ = sail(bo, longline, "2027-02-25", "2027-03-01")
+    _ = sail(bo, add_gear(admin, "Weir", 2, 120), "2027-02-01", "2027-02-02")
+    tab = admin.open_tab("/roster")
+    expect tab.texts(css(".coverage :is(h2, strong, dd)")).chunks(5).map(tile => tile.join(" "))
+      == [
+        "Dredge 0 0 0 0", "Gillnet 1 1 0 0", "Longline 2 1 0 0", "Pots 0 0 0 0", "Trawl 0 0 0 0",
+        "Weir 1 1 1 0",
+      ]
+    expect tab.texts(css("tbody td"))[..8] == [
+      "ann", "No sea days", "Current Lapses Apr 2, 2027", "Lapsing soon Lapses Mar 31, 2027",
+      "Lapsed 10 sea days to regain", "Not yet earned 7 sea days to earn", "No sea days", "bo",
+    ]
+
+    tab.click("By lapse date")
+    expect tab.texts(css("tbody td")).chunks(5).map(row => row.join("; ")) == [
+      "ann; Longline; Mar 31, 2027; 30; Lapsing soon",
+      "ann; Gillnet; Apr 2, 2027; 32; Current",
+      "bo; Longline; May 26, 2027; 86; Current",
+      "bo; Weir; Jun 1, 2027; 92; Current",
+    ]
+
+    tab.click("By observer")
+    tab.click("bo")
+    expect tab.is_visible("bo's card") and tab.is_visible("2 of 6 current")
+    expect tab.count(css("tbody tr")) == 2
+  })
+}
+
+test "the roster has those who go to sea and can sign in, and only coordinators see it" {
+  play(() => {
+    (admin, ann, (_, leaver_id)) = (signed_in("admin"), joined("ann"), invited("bo"))
+    admin.send(Server.people.set_disabled(leaver_id, true))
+    admin.send(Server.people.invite("di", "di@example.com", :observer))
+    _ = sail(invited("cora", :coordinator).0, add_gear(admin, "Trawl"), "2027-02-01", "2027-02-05")
+    expect admin.send(Server.roster.everyone()).entries.map(it => it.name) == ["ann", "cora"]
+    expect ann.send(Server.roster.everyone()) fails e and e.kind is :forbidden
+  })
+}
