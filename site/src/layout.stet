@@ -30,14 +30,6 @@ pub view Shell(children: view()) in Layout {
 
   task live { await Server.follow_changes() }
 
-  // A qualification lapses at midnight, when nothing is saved for the task above to hear of.
-  task keep_up_with_the_date {
-    loop {
-      await sleep(5m)
-      Server.refresh()
-    }
-  }
-
   <div class="shell side">
     <header>
       <a class="brand" href="/"><Icon name={icons.ship}/>"Sea Cards"</a>
