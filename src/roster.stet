@@ -2,6 +2,8 @@
 import time { Date }
 import server/backend { Now, Request, Staff, User }
 import server/members { Member }
+import ../share/forecast { is_current }
+import ../share/requirement { Requirement }
 import ../share/standing { Standing }
 import ./access
 import ./account
@@ -38,6 +40,33 @@ fn standing_with(kind: GearKind, trips: [LoggedTrip], today: Date) -> Standing? 
   at_sea = accepted_days(trips, kind.id)
   if at_sea.days.is_empty() { return none }
   Standing(at_sea, kind.gear.requirement, today)
+}
+
+pub data Impact { losing: List<Text> = [], gaining: List<Text> = [] }
+
+// Names those whose qualification would change today if a kind of gear required this.
+export query impact(
+  staff: Staff,
+  request: Request,
+  now: Now,
+  gear_id: Text,
+  proposed: Requirement,
+) -> Impact {
+  accounts = database.members().list().items
+  database.read(request, db => {
+    (required, today) = (gear.find(db, gear_id).requirement, db.today(now).day_number())
+    var affected = Impact {}
+    for observer in observers(db, staff, accounts) {
+      at_sea = accepted_days(observer.trips, gear_id)
+      match (is_current(at_sea, required, today), is_current(at_sea, proposed, today)) {
+        (true, false) => affected.losing.push(observer.name)
+        (false, true) => affected.gaining.push(observer.name)
+        else => {}
+      }
+    }
+
+    affected
+  })
 }
 
 data Observer { id: Text, name: Text, trips: List<LoggedTrip> }

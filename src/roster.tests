@@ -50,3 +50,19 @@ test "the roster has those who go to sea and can sign in, and only coordinators 
     expect ann.send(Server.roster.everyone()) fails e and e.kind is :forbidden
   })
 }
+
+test "before a requirement is changed, the form names those whom it would affect" with test_tabs {
+  play(() => {
+    admin = signed_in("admin")
+    trawl = add_gear(admin, "Trawl", 5, 90)
+    _ = sail(joined("ann"), trawl, "2027-01-01", "2027-01-05")
+    _ = sail(joined("bo"), trawl, "2027-02-20", "2027-02-23")
+    tab = admin.open_tab("/gear")
+    tab.click("Edit Trawl")
+    tab.type("Rolling period, in days", "60")
+    expect tab.is_visible("Nobody would lose this qualification today.")
+    tab.type("Rolling period, in days", "58")
+    tab.type("Sea days required", "4")
+    expect tab.is_visible("ann would lose this qualification today, and bo would gain it.")
+  })
+}

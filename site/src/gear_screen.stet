@@ -1,13 +1,12 @@
 // What each kind of gear requires. Coordinators add and edit the kinds here.
-import editing { Draft }
 import fields
 import icons { Icon }
 import extra/data_table { column }
-import widgets/dialog
 import ../../src/account
 import ../../src/gear { Gear, GearKind }
 import ../../src/program_time
-import ./layout { Field, Heading, Shell }
+import ./gear_dialogs { EditGearDialog, NewGearDialog }
+import ./layout { Heading, Shell }
 import ./time_zone_section { TimeZoneSection }
 
 view GearScreen() at "/gear" in Shell {
@@ -82,73 +81,4 @@ view GearTable(kinds: List<GearKind>, may_edit: Bool, on.choose: Text) {
       }
     }
   </data_table.Table>
-}
-
-view NewGearDialog(on.close) {
-  var draft = Draft<Gear>.blank()
-
-  <dialog.Dialog aria-label="Add a kind of gear" on.close={on.close()}>
-    <form
-      edits={edit @draft}
-      key={1}
-      on.submit={
-        _ = await Server.gear.add(form)
-        on.close()
-      }
-    >
-      <h2>"Add a kind of gear"</h2>
-      <GearFields draft={edit @draft}/>
-      <SaveOrCancel on.cancel={on.close()}/>
-    </form>
-  </dialog.Dialog>
-}
-
-view EditGearDialog(kind: GearKind, on.close) {
-  var draft = Draft.of(kind.gear)
-
-  <dialog.Dialog aria-label="Edit a kind of gear" on.close={on.close()}>
-    <form
-      edits={edit @draft}
-      key={kind.id}
-      on.submit={
-        await Server.gear.update(kind.id, form)
-        on.close()
-      }
-    >
-      <h2>{kind.gear.name}</h2>
-      <GearFields draft={edit @draft}/>
-      <label>
-        <input type="checkbox" role="switch" checked={edit @draft.is_retired}/>"Retired"
-      </label>
-      <small class="muted">
-        "A retired kind takes no new trips, and is left off cards and the roster."
-      </small>
-      <SaveOrCancel on.cancel={on.close()}/>
-    </form>
-  </dialog.Dialog>
-}
-
-view GearFields(edit draft: Draft<Gear>) {
-  <Field label="Name" value={edit @draft.name} placeholder="Bottom trawl" required/>
-  <div class="fields">
-    <Field
-      label="Sea days required"
-      inputmode="numeric"
-      value={edit @draft.requirement.days}
-      required
-    />
-    <Field
-      label="Rolling period, in days"
-      inputmode="numeric"
-      value={edit @draft.requirement.period}
-      required
-    />
-  </div>
-}
-
-view SaveOrCancel(on.cancel) {
-  <footer>
-    <button type="button" on.click={on.cancel()}>"Cancel"</button>
-    <button class="primary">"Save"</button>
-  </footer>
 }
