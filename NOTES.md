@@ -44,3 +44,4 @@ Qualifications:
 - Saving a waiting or an accepted trip with nothing changed leaves it as it was.
 - Two kinds of gear can't have the same name. A retired kind takes no new trips and is left off cards and the roster, until it's brought back.
 - The roster lists every observer who can sign in, and any coordinator or admin who has logged a trip.
+- Anyone can change their own name. A trip's history shows the names that people have now.

@@ -1,5 +1,5 @@
 // Joining, signing in, and a user's own account.
-import calls
+import calls { Edit }
 import server/backend { Password, Session, User }
 import ../share/joining { anyone_may_join }
 import ./access
@@ -10,7 +10,7 @@ pub type UserName = state.UserName
 
 pub fn name_of(db: State, user_id: Str) -> Text { db.names.get(user_id) else "" }
 
-pub data Profile { id: Text, name: Text, is_coordinator: Bool, is_admin: Bool }
+pub data Profile { id: Text, name: UserName, is_coordinator: Bool, is_admin: Bool }
 
 export query me(user: User, db: State) -> Profile {
   Profile {
@@ -19,6 +19,12 @@ export query me(user: User, db: State) -> Profile {
     is_coordinator: access.is_coordinator(user),
     is_admin: access.is_admin(user),
   }
+}
+
+export mutation rename(user: User, edit db: State, change: Edit<UserName>) -> UserName {
+  name = change.over(db.names.get(user.id) else panic("every account has a name"))
+  db.names.put(user.id, name)
+  name
 }
 
 // The page calls this twice: the first call mails a code, and the second brings it. Without that, a

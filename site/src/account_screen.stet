@@ -1,12 +1,40 @@
 // A user's own account.
-import ../../src/account
-import ./layout { Field, Shell }
+import editing { Draft }
+import widgets/toasts
+import ../../src/account { UserName }
+import ./layout { Field, Heading, Shell }
 
 view AccountScreen() at "/account" in Shell {
+  live me = await Server.account.me()
+
+  <Heading
+    title="Your account"
+    detail="Your name is on your card, and in the history of each trip that you handle."
+  />
+  <NameForm name={@me.name}/>
+  <PasswordForm/>
+}
+
+view NameForm(name: UserName) {
+  var draft = Draft.of(name)
+
+  <form
+    class="card short-form"
+    edits={edit @draft}
+    key={1}
+    on.submit={
+      await Server.account.rename(form)
+      toasts.show("Your name has been changed.", kind: :success)
+    }
+  >
+    <Field label="Name" value={edit @draft} required autocomplete="name"/>
+    <button>"Change name"</button>
+  </form>
+}
+
+view PasswordForm() {
   var is_changed = false
 
-  <title>"Your account"</title>
-  <h1>"Your account"</h1>
   <form
     class="card short-form"
     on.submit={
@@ -30,7 +58,7 @@ view AccountScreen() at "/account" in Shell {
       required
       autocomplete="new-password"
     />
-    <button class="primary">"Change password"</button>
+    <button>"Change password"</button>
     <p role="status">
       if @is_changed { "Your password has been changed." }
     </p>
