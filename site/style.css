@@ -16,6 +16,7 @@
 @media (min-width: 68rem) { .with-aside { grid-template-columns: minmax(0, 1fr) 21rem } }
 .alert { max-width: none }
 h1 > .badge { letter-spacing: normal }
+.standing + .with-aside { margin-block: 1rem 2rem }
 .written { white-space: pre-wrap; overflow-wrap: anywhere }
 
 /* Forms */
@@ -28,6 +29,8 @@ h1 > .badge { letter-spacing: normal }
   .catch-line > :first-child { grid-column: 1 / -1 }
 }
 .inline-form { max-width: 30rem; align-items: start }
+.inline-form input { width: 100% }
+.time-zone { margin-top: 2rem }
 .short-form { max-width: 30rem }
 
 /* A trip's checks and history */
@@ -45,22 +48,25 @@ h1 > .badge { letter-spacing: normal }
 
 /* The roster */
 .coverage { display: grid; grid-template-columns: repeat(auto-fill, minmax(min(13rem, 45%), 1fr)); gap: 1rem; max-width: none; margin-bottom: 1.5rem; padding: 0; list-style: none }
-.coverage > li { margin: 0; border-top: 3px solid var(--chart-1) }
+.coverage > li { margin: 0 }
 .coverage h2 { overflow-wrap: anywhere }
 .coverage p, .coverage dt { color: var(--muted-foreground) }
 .coverage strong { font-size: 2rem; color: var(--foreground) }
 .coverage dl { display: block; margin: .25rem 0 0 }
-.coverage dl > div { display: flex; justify-content: space-between; padding-block: .125rem }
+.coverage dd { margin: 0; font-weight: 600 }
+.coverage dl > div { display: flex; align-items: baseline; justify-content: space-between; padding-block: .125rem }
 .roster-cell { display: grid; justify-items: start; gap: .125rem }
 
 /* Signing in */
 .welcome { display: grid; grid-template-columns: repeat(auto-fit, minmax(min(24rem, 100%), 1fr)); min-height: 100dvh }
 .welcome > .sign-in { align-self: center; width: calc(100% - 2rem); margin-block: 2rem }
 .welcome-pitch { display: grid; align-content: center; gap: 1rem; padding: clamp(1.5rem, 6vw, 5rem); background: var(--deep-sea); color: var(--on-deep-sea) }
+.welcome-pitch > * { margin: 0 }
 .welcome-pitch > svg { width: 3rem; height: 3rem }
 .welcome-pitch > h1 { font-size: clamp(1.75rem, 4vw, 2.75rem) }
 .welcome-pitch > p { max-width: 28rem; font-size: 1.125rem; color: var(--on-deep-sea-muted) }
 .sign-in { width: 100%; max-width: 24rem; margin-inline: auto }
+.sign-in button { width: 100% }
 .signed-out { visibility: hidden }
 .sign-in-again { width: 26rem; border: 0; background: none; box-shadow: none }
 .sign-in-again[open] { display: grid; gap: 1rem }

@@ -194,8 +194,6 @@ test "the chart rises with a trip and falls a period later, and a plan extends i
       == ["Jan 30, 2027", "Feb 14, 2027", "Mar 1, 2027", "Mar 16, 2027", "Mar 31, 2027"]
     expect tab.attribute(css(".plot .required"), "style") is some(style)
       and style.contains("top: 23.07")
-    expect tab.attribute(css(".plot .today"), "style") is some(style)
-      and style.contains("left: 50%")
     expect tab.attribute(css("polyline"), "points") == "0,13 20,13 23,10 50,10 53,13 60,13"
 
     tab.type("Days at sea", "6")
@@ -205,7 +203,7 @@ test "the chart rises with a trip and falls a period later, and a plan extends i
     expect tab.texts(css(".plan p"))
       == ["After landing on Mar 7, 2027, it would be current until it lapses on Mar 22, 2027."]
     expect tab.attribute(css("polyline.expected"), "points")
-      == "0,13 20,13 23,10 29,10 36,3 50,3 53,6 59,6 66,13"
+      == "0,13 26,13 29,10 35,10 42,3 56,3 59,6 65,6 72,13"
     tab.type("Sailing on", "2027-02-28")
     expect tab.has_text(css(".plan"), "Try a trip") and tab.count(css("polyline")) == 1
   })

@@ -7,7 +7,7 @@ polyline { fill: none; stroke: var(--chart-1); stroke-width: 2.5; stroke-linejoi
 
 .required { position: absolute; inset-inline: 0; border-top: 1px dashed var(--destructive); color: var(--destructive) }
 .required > span { position: absolute; right: 0; bottom: .125rem }
-.today { position: absolute; inset-block: 0; border-left: 1px solid var(--input); color: var(--foreground) }
+.today { position: absolute; inset-block: 0; left: 50%; border-left: 1px solid var(--input); color: var(--foreground) }
 .today > span { position: absolute; bottom: 100%; translate: -50%; font-weight: 600; white-space: nowrap }
 
 /* The two ends have half a column each, so that every other date is centered on its day. */

@@ -8,13 +8,13 @@ import ../../share/standing { date_of }
 
 // `expected` has the accepted days, and any that are waiting or planned.
 pub view ForecastChart(accepted: SeaDays, expected: SeaDays, required: Requirement, today: Int) {
-  first = today - required.period
-  last = max(today, expected.days.last() else today) + required.period
-  width = last - first
+  // Today is in the middle, and the right edge is where the last sea day stops counting.
+  reach = max(0, (expected.days.last() else today) - today) + required.period
+  (first, last, width) = (today - reach, today + reach, 2 * reach)
   expected_counts = daily_counts(expected, required, first, last)
   height = max(required.days, expected_counts.max() else 0) * 5 / 4 + 1
   line = corners(daily_counts(accepted, required, first, last), height)
-  (today_x, required_y) = (today - first, height - required.days)
+  required_top = 100.0 * F64(height - required.days) / F64(height)
 
   <figure class="card">
     <div class="plot">
@@ -30,10 +30,10 @@ pub view ForecastChart(accepted: SeaDays, expected: SeaDays, required: Requireme
         }
         <polyline class="accepted" points={line}/>
       </svg>
-      <div class="required" style.top="{percent(required_y, height)}%">
+      <div class="required" style.top="{required_top}%">
         <span>"{required.days} required"</span>
       </div>
-      <div class="today" style.left="{percent(today_x, width)}%">
+      <div class="today">
         <span>"Today: {days_counted(accepted, required, today)}"</span>
       </div>
     </div>
@@ -52,8 +52,6 @@ pub view ForecastChart(accepted: SeaDays, expected: SeaDays, required: Requireme
     </figcaption>
   </figure>
 }
-
-fn percent(part: Int, whole: Int) -> F64 { 100.0 * F64(part) / F64(whole) }
 
 fn daily_counts(at_sea: SeaDays, required: Requirement, first: Int, last: Int) -> List<Int> {
   List.filled_by(last - first + 1, i => Int(days_counted(at_sea, required, first + i)))

@@ -27,7 +27,9 @@ view ForecastScreen(
   live standing = Standing(@accepted, @required, @found.today)
   live plan = plan_for(@sails_on, @length, @found.today)
 
-  <Heading title={@found.gear.name} detail="{@found.name} needs {@required.describe()}."/>
+  <Heading title={@found.gear.name} detail="{@found.name} needs {@required.describe()}.">
+    <a class="button" href="/roster/{observer_id}">"See the whole card"</a>
+  </Heading>
   <p class="standing">
     <HealthBadge health={health_of(@standing, @found.today)}/>
     <strong>" {headline(@standing)}. "</strong>

@@ -24,8 +24,9 @@ view RosterScreen(edit show: Arrangement = :observers) at "/roster" in Shell {
         <p><strong>"{qualified_after(@everyone, position, 0)}"</strong> " qualified today"</p>
         <dl>
           for days in [30, 90, 180] {
+            left = qualified_after(@everyone, position, days)
             <div>
-              <dt>"In {days} days"</dt><dd>"{qualified_after(@everyone, position, days)}"</dd>
+              <dt>"In {days} days"</dt><dd class.danger={left == 0}>"{left}"</dd>
             </div>
           }
         </dl>

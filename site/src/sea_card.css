@@ -1,4 +1,5 @@
 .sea-card { overflow: hidden; border: 1px solid var(--border); border-radius: 1rem; background: var(--card); box-shadow: 0 10px 30px -18px #082f4980; print-color-adjust: exact; container-type: inline-size }
+h2, h3, p { margin: 0 }
 
 header { position: relative; display: flex; flex-wrap: wrap; align-items: center; gap: 1rem; padding: 1.5rem 1.5rem 2.25rem; background: var(--deep-sea); color: var(--on-deep-sea) }
 header p { color: var(--on-deep-sea-muted) }

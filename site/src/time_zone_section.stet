@@ -8,14 +8,14 @@ import ../../src/program_time { ProgramTime }
 const max_suggestions = 30
 
 pub view TimeZoneSection(current: ProgramTime, may_edit: Bool) {
-  <section class="stack">
+  <div class="card stack time-zone">
     <h2>"When a day ends"</h2>
     <p class="muted">
       "Qualifications lapse at midnight in the program's time zone. "
       "Today is {locale.date(current.today, :long)} in {option_for(current.zone).label}."
     </p>
     if may_edit { <TimeZoneForm zone={current.zone}/> }
-  </section>
+  </div>
 }
 
 view TimeZoneForm(zone: Text) {
