@@ -220,6 +220,11 @@ test "the planner warns of a lapse before landing, and keeps waiting trips apart
       "It lapses on Mar 31, 2027, before this trip could be accepted.",
     ]
 
+    tab.type("Days at sea", "3")
+    expect tab.has_text(css(".plan"), "It lapses on Mar 31, 2027, before")
+    tab.type("Days at sea", "2")
+    expect not tab.has_text(css(".plan"), "before this trip")
+
     tab.click("My card")
     tab.click("Pots")
     tab.type("Days at sea", "3")

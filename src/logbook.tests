@@ -1,10 +1,10 @@
 import test_tabs { css }
 import server/scenarios
-import ../share/report { CatchLine, sample_report }
+import ../share/report { CatchLine, Report, sample_report }
 import ./account { joined, signed_in }
 import ./gear { add_gear }
 import ./main { play }
-import ./trips
+import ./trips { rewrite }
 
 with scenarios, test_tabs
 
@@ -41,5 +41,19 @@ test "a trip's screen adds up its catch, and lets its observer withdraw it" {
     tab.click("Withdraw")
     tab.click("Withdraw it")
     expect tab.is_visible("Withdrawn") and not tab.is_visible("Withdraw")
+  })
+}
+
+test "a trip's history shows a change of port, gear or dates" {
+  play(() => {
+    (admin, ann) = (signed_in("admin"), joined("ann"))
+    id = ann.send(Server.trips.log(sample_report(add_gear(admin, "Trawl"))))
+    moved = sample_report(add_gear(admin, "Pots"), "2027-02-02", "2027-02-06")
+    rewrite(ann, id, Report { ..moved, port: "Homer" })
+    expect admin.open_tab("/trips/{id}").texts(css(".history p")) == [
+      "Port: Kodiak → Homer",
+      "Gear: Trawl → Pots",
+      "Dates: Feb 1 – Feb 5, 2027 → Feb 2 – Feb 6, 2027",
+    ]
   })
 }

@@ -46,3 +46,14 @@ test "an old trip that moves no date says so" {
     ]
   })
 }
+
+test "an accepted trip isn't compared with itself" {
+  play(() => {
+    ann = joined("ann")
+    id = sail(ann, add_gear(signed_in("admin"), "Trawl", 8, 60), "2027-02-01", "2027-02-05")
+    expect ann.open_tab("/trips/{id}").texts(css(".checks li")) == [
+      "It adds 5 sea days, and Trawl is 3 sea days short.",
+      "It overlaps no trip that's accepted or waiting.",
+    ]
+  })
+}

@@ -210,3 +210,19 @@ test "an observer edits a trip, and is offered only names that they've used them
       == Report { ..sample_report(trawl), vessel: "Petrel", catch_lines: [] }
   })
 }
+
+test "removing a species leaves the others, even on a trip whose gear is retired" with test_tabs {
+  play(() => {
+    (admin, ann) = (signed_in("admin"), joined("ann"))
+    trawl = add_gear(admin, "Trawl")
+    id = ann.send(Server.trips.log(sample_report(trawl)))
+    retire(admin, trawl)
+    tab = ann.open_tab("/trips/{id}/edit")
+    tab.click("Add a species")
+    tab.type("Species 2", "Cod")
+    tab.type("Kept, kg, of species 2", "1200")
+    tab.click("Remove species 1")
+    tab.click("Send for review")
+    expect tab.texts(css("tbody td")) == ["Cod", "1,200", "0"]
+  })
+}
