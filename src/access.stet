@@ -16,9 +16,8 @@ fn may_see(user: User, observer_id: Str) -> Bool { user.id == observer_id or is_
 pub fn open<T>(user: User, stored: Private<T>) -> read T? {
   from stored
 
-  claim if result is not none {
-    stored.owner == user.id or user.role >= Role.coordinator.rank()
-  }
+  // Whoever joins has rank 0, and so can open only their own rows.
+  claim if result is not none { stored.owner == user.id or user.role > 0 }
 
   if not may_see(user, stored.owner) { return none }
   stored.read(private_rows.read_as(stored.owner))

@@ -15,6 +15,8 @@ fn all_saved_trips(before: State, after: State, is_allowed: fn(Str, Trip?, Trip)
 }
 
 fn has_same_report(was: Trip?, trip: Trip) -> Bool {
+  claim if result { was is some(earlier) and earlier.report == trip.report }
+
   // This saves each rule's proof from comparing a report with itself, part by part.
   claim if was is some(earlier) and identical(earlier.report, trip.report) { result }
 
