@@ -4,18 +4,17 @@ import server/scenarios { TestClient, anonymous }
 import server/two_worlds
 import ../share/report { sample_report }
 import ./account { joined, signed_in }
+import ./cards
 import ./gear { add_gear }
+import ./logbook
 import ./main { play }
 import ./people { id_of, invited }
 import ./program_time
-import ./trips { as_seen, rewrite }
-import ./logbook
 import ./reviews
-import ./cards
+import ./trips { as_seen, rewrite }
 
 // This fails if a user can see or change what's another's, or use what's only for staff. It finds
-// each export by itself. If the app is meant to share
-// something, list that here.
+// each export by itself. If the app is meant to share something, list that here.
 test "each route keeps users apart" with scenarios {
   set_time_limit(5m)
   access_test.run(play_with_gear, set_up_users, [
@@ -30,9 +29,8 @@ test "each route keeps users apart" with scenarios {
   ])
 }
 
-// The test above lets a `:shared` route send anything. This one plays a scene twice, changing only
-// a secret, and fails if any route then sends an outsider something different. Copy it for each
-// thing that your app hides, such as a private title or a bid.
+// The test above lets a `:shared` route send anything. The next two play a scene twice, changing
+// only a secret, and fail if any route then sends an outsider something different.
 test "only coordinators can tell what an observer's email address is" with scenarios {
   set_time_limit(5m)
   two_worlds.run(play, worlds => {

@@ -17,8 +17,9 @@ import ./people
 import ./routes
 import ./state { database }
 
-// Only the rules and `access.open` can look inside a saved trip or its history.
+// Only the rules, the indexes and `access.open` can look inside a saved trip or its history.
 claim never uses private_rows.read_as except [state.State.rules, access.open]
+claim never uses private_rows.Private.read_for_index except [state.TripIndexes.add_keys]
 
 fn main() {
   system.private_file_modes()  // so that this machine's other users can't read what it saves

@@ -153,6 +153,7 @@ fn fill_in_a_trip(tab: BrowserTab) {
 
 test "a trip's form lasts through a reload, and is saved once whatever the network does"
     with test_tabs {
+  set_time_limit(5m)
   play(() => {
     (_, ann) = (add_gear(signed_in("admin"), "Trawl"), joined("ann"))
     tab = ann.open_tab("/trips/new")
