@@ -3,7 +3,8 @@
 ## Open questions
 The brief doesn't settle these. Each says what the app does until the owner decides otherwise.
 
-- **What are "the days needed to regain" a qualification?** Old days leave the rolling period while an observer is out earning new ones, so today's shortfall can be too few. The card gives the days that are really needed by someone who sails from today without a break, and shows today's count beside that.
+- **What are "the days needed to regain" a qualification?** Old days leave the rolling period while an observer is out earning new ones, so today's shortfall can be too few. The card gives the days that are really needed by someone who sails from today without a break, and shows today's count beside that. It leaves out any of those days that's already accepted.
+- **What if the time zone is put back, so that an accepted day is after today?** That day counts once it comes again, and meanwhile the card doesn't ask for it. So for a day or two, a qualification may be neither current nor in need of any more sea days.
 - **Does a changed requirement apply at once?** Yes, to everyone, and also to the past: the date on which a qualification lapsed is worked out by today's requirement.
 - **Can one day count toward two kinds of gear?** Yes, once toward each, if an accepted trip with each touches it. A trip has one kind of gear.
 - **Who may join?** Anyone who can show that an email address is theirs. They join as an observer, and see nobody else's data. To admit people only by invitation, change share/joining.stet.

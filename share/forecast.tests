@@ -1,6 +1,6 @@
 const five_in_thirty = Requirement { days: 5, period: 30 }
 
-fn sailed(trips: [(Int, Int)]) -> SeaDays {
+pub fn sailed(trips: [(Int, Int)]) -> SeaDays {
   var at_sea = SeaDays()
   for (first, last) in trips { at_sea.add(first, last) }
   at_sea
@@ -29,11 +29,11 @@ test "regaining takes more than the shortfall if old days leave meanwhile" {
   expect days_needed(sailed([]), Requirement { days: 7, period: 7 }, 0) == 7
 }
 
-type SmallNumber = Int where 0 <= it <= 12
-type EarlyDay = Int where 0 <= it <= 60
+pub type SmallNumber = Int where 0 <= it <= 12
+pub type EarlyDay = Int where 0 <= it <= 60
 
 // This goes through the calendar a day at a time, and shares no code with the forecast.
-fn is_current_by_hand(trips: [(Int, Int)], required: Requirement, day: Int) -> Bool {
+pub fn is_current_by_hand(trips: [(Int, Int)], required: Requirement, day: Int) -> Bool {
   var count = 0
   for ago in 0..required.period {
     if trips.any(((first, last)) => first <= day - ago <= last) { count += 1 }

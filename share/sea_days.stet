@@ -14,8 +14,6 @@ pub fn SeaDays.on(days: [Int]) -> SeaDays {
   at_sea
 }
 
-pub fn SeaDays.has(self, day: Int) -> Bool { @days.has(day) }
-
 // Adds a trip's days, including the first and the last.
 pub fn SeaDays.add(edit self, first: Int, last: Int) {
   claim every day: Int {

@@ -4,7 +4,8 @@ import ./forecast { days_needed, is_current, lapse_day, last_current_day }
 import ./requirement { Requirement }
 import ./sea_days { SeaDays }
 
-// Someone who sails for `days` without a break, starting now, is qualified on `done_on`.
+// Someone who is at sea from today without a break is qualified on `done_on`, having earned `days`
+// more sea days. That's 0 if they already have them all, and only need those days to come.
 pub data CatchUp { days: Int, done_on: Date }
 
 pub type Standing =
@@ -33,10 +34,12 @@ pub fn Standing.new(at_sea: SeaDays, required: Requirement, date: Date) -> Stand
 }
 
 fn catch_up(at_sea: SeaDays, required: Requirement, today: Int) -> CatchUp {
-  // If a trip landed today, sailing again at once wouldn't add a day.
-  start = if at_sea.has(today) { today + 1 } else { today }
-  days = days_needed(at_sea, required, start)
-  CatchUp { days, done_on: date_of(start + days - 1) }
+  length = days_needed(at_sea, required, today)
+  last_day = today + length - 1
+
+  // A trip may have landed today, or even later if the time zone has been put back since.
+  already_earned = at_sea.count_after(today - 1, last_day)
+  CatchUp { days: length - already_earned, done_on: date_of(last_day) }
 }
 
 pub fn date_of(day: Int) -> Date { Date.from_day_number(DayNumber(day)) }

@@ -169,6 +169,26 @@ test "a card that's left open overnight shows the lapse" with test_tabs {
   })
 }
 
+// It's March 1 in UTC, but still February 28 in Honolulu.
+test "after the time zone is put back, a card doesn't ask for a day that's accepted"
+    with test_tabs {
+  play(() => {
+    (admin, ann) = (signed_in("admin"), joined("ann"))
+    enough = sail(ann, add_gear(admin, "Pots", 3, 30), "2027-02-27", "2027-03-01")
+    _ = sail(ann, add_gear(admin, "Trawl", 5, 30), "2027-02-27", "2027-03-01")
+    _ = admin.send(Server.program_time.set_zone(Edit<Text?>.of("UTC", "Pacific/Honolulu")))
+    tab = ann.open_tab("/")
+    expect tab.is_visible("0 of 2 current")
+    expect tab.texts(css(".outlook strong")) == ["No more sea days needed", "2 sea days to earn"]
+    expect tab.texts(css(".outlook p")) == [
+      "With the days already accepted, it's current on Mar 1, 2027.",
+      "Sailing now without a break, it's current on Mar 3, 2027.",
+    ]
+    tab.visit("/trips/{enough}")
+    expect tab.is_visible("It adds 3 sea days, and Pots is current from Mar 1, 2027.")
+  })
+}
+
 test "the first screen points to what's waiting for its user" with test_tabs {
   play(() => {
     (admin, ann) = (signed_in("admin"), joined("ann"))

@@ -30,6 +30,7 @@ pub view HealthBadge(health: Health) { <span class="badge {health.tone}">{health
 pub fn headline(standing: Standing) -> Text {
   match standing {
     :current(lapses_on) => "Lapses {locale.date(lapses_on)}"
+    :lapsed(_, needs) | :unearned(needs) if needs.days == 0 => "No more sea days needed"
     :lapsed(_, needs) => "{wording.sea_days(needs.days)} to regain"
     :unearned(needs) => "{wording.sea_days(needs.days)} to earn"
   }
@@ -44,13 +45,21 @@ pub fn explanation(standing: Standing, today: Date) -> Text {
 }
 
 fn soonest(needs: CatchUp) -> Text {
-  "Sailing now without a break, it's current on {locale.date(needs.done_on)}."
+  how = if needs.days == 0 {
+    "With the days already accepted"
+  } else {
+    "Sailing now without a break"
+  }
+
+  "{how}, it's current on {locale.date(needs.done_on)}."
 }
 
 // Ends a sentence about what would happen, as in "it would be …".
 pub fn outcome(standing: Standing) -> Text {
   match standing {
     :current(lapses_on) => "current until it lapses on {locale.date(lapses_on)}"
+    :lapsed(_, needs) | :unearned(needs) if needs.days == 0 =>
+      "current from {locale.date(needs.done_on)}"
     :lapsed(_, needs) | :unearned(needs) => "{wording.sea_days(needs.days)} short"
   }
 }

@@ -1,0 +1,56 @@
+import ./forecast { EarlyDay, SmallNumber, is_current_by_hand, sailed }
+
+// This turns the pages of a calendar, and shares no counting with `Standing`.
+pub fn standing_by_hand(trips: [(Int, Int)], required: Requirement, today: Int) -> Standing {
+  var day = today
+  if is_current_by_hand(trips, required, today) {
+    while is_current_by_hand(trips, required, day) { day += 1 }
+    return :current(date_of(day))
+  }
+
+  var new_days = 0
+  loop {
+    if not trips.any(((first, last)) => first <= day <= last) { new_days += 1 }
+    if is_current_by_hand(trips + [(today, day)], required, day) { break }
+    day += 1
+  }
+
+  needs = CatchUp { days: new_days, done_on: date_of(day) }
+  first_sailed = trips.map(trip => trip.0).min() else today
+  for past in reverse first_sailed..today {
+    if is_current_by_hand(trips, required, past) { return :lapsed(date_of(past + 1), needs) }
+  }
+
+  :unearned(needs)
+}
+
+// Today comes before, among and after the sea days.
+test "a standing agrees with a calendar, for every way to spend a week" {
+  for at_sea_bits in 0..128 {
+    trips =
+      [0, 1, 2, 3, 4, 5, 6].filter(day => (at_sea_bits >> day) % 2 == 1).map(day => (day, day))
+    for period in 1..=5 {
+      for days in 1..=period {
+        required = Requirement { days, period }
+        for today in -1..=12 {
+          expect Standing(sailed(trips), required, date_of(today))
+            == standing_by_hand(trips, required, today)
+        }
+      }
+    }
+  }
+}
+
+test "a standing agrees with a calendar on the days around each landing" (
+  drawn: List<(EarlyDay, SmallNumber)>,
+  days: SmallNumber,
+  slack: EarlyDay,
+) {
+  trips = drawn.map(((first, nights)) => (Int(first), first + nights))
+  (at_sea, required) = (sailed(trips), Requirement { days: days + 1, period: days + 1 + slack })
+  for landed in Set.of(trips.map(trip => trip.1)) {
+    for today in landed - 2..=landed + 1 {
+      expect Standing(at_sea, required, date_of(today)) == standing_by_hand(trips, required, today)
+    }
+  }
+}
