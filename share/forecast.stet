@@ -73,3 +73,29 @@ spec fn counted_after_sailing(
 ) -> Int {
   length + at_sea.days.count(day => start + length - required.period <= day < start)
 }
+
+// `counted_after_sailing` is the most that any sea days from `start` on can make the count, and
+// sailing on all of them makes it that.
+pub proof fn sailing_every_day_is_best(
+  at_sea: SeaDays,
+  later: SeaDays,
+  required: Requirement,
+  start: Int,
+  last: Int,
+) {
+  require start <= last < start + required.period
+  require later.agrees_before(at_sea, start)
+
+  spec counted = later.days.count(day => last - required.period < day <= last)
+  spec most = counted_after_sailing(at_sea, required, start, last - start + 1)
+  claim counted <= most
+  claim if every day in start..=last { later.days.has(day) } { counted == most }
+
+  first = last - required.period + 1
+  sea_days.each_day_counts_once(later, last - required.period, last)
+  sea_days.each_day_counts_once(at_sea, last - required.period, start - 1)
+  range_list_join(first, start, last + 1)
+  prove later.on_calendar(first, start) == at_sea.on_calendar(first, start)
+  prove counted == later.on_calendar(first, start) + later.on_calendar(start, last + 1)
+  prove most == last - start + 1 + at_sea.on_calendar(first, start)
+}

@@ -38,6 +38,33 @@ pub fn SeaDays.count_after(self, start: Int, end: Int) -> Size {
   @days.partition_point(day => day <= end) - @days.partition_point(day => day <= start)
 }
 
+// Goes through the calendar from `first` until `end`, and counts each day that was spent at sea.
+pub spec fn SeaDays.on_calendar(self, first: Int, end: Int) -> Int {
+  range_list(first, end).count(day => @days.has(day))
+}
+
+// Whether the two have the same sea days before `end`.
+pub spec fn SeaDays.agrees_before(self, other: SeaDays, end: Int) -> Bool {
+  (every day in @days { day >= end or other.days.has(day) })
+    and every day in other.days { day >= end or @days.has(day) }
+}
+
+pub proof fn each_day_counts_once(at_sea: SeaDays, start: Int, end: Int) {
+  require start <= end
+  decreases end - start
+
+  claim at_sea.days.count(day => start < day <= end) == at_sea.on_calendar(start + 1, end + 1)
+
+  if start < end {
+    each_day_counts_once(at_sea, start, end - 1)
+    if at_sea.days.find(end) is some(at) {
+      count_differs_at(at_sea.days, at, day => start < day <= end, day => start < day <= end - 1)
+    } else {
+      count_same(at_sea.days, day => start < day <= end, day => start < day <= end - 1)
+    }
+  }
+}
+
 test "a day that two trips touch counts once" {
   var at_sea = SeaDays()
   at_sea.add(5, 8)
