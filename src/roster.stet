@@ -8,7 +8,7 @@ import ../share/standing { Standing }
 import ./access
 import ./account
 import ./gear { GearKind }
-import ./qualification { accepted_days }
+import ./qualification { accepted_days, is_qualified }
 import ./roles
 import ./state { State, database }
 import ./trip { LoggedTrip }
@@ -27,6 +27,18 @@ export query everyone(staff: Staff, request: Request, now: Now) -> Roster {
 }
 
 fn Roster.new(listed: [Observer], kinds: [GearKind], today: Date) -> Roster {
+  claim result.today == today and result.kinds == kinds and result.entries.size == listed.size
+
+  // Each standing is in its own observer's row, and its own kind's column.
+  claim every i, entry in result.entries {
+    entry.id == listed[i].id
+      and entry.name == listed[i].name
+      and entry.standings.size == kinds.size
+      and every j, kind in kinds {
+        entry.standings[j] == standing_with(kind, listed[i].trips, today)
+      }
+  }
+
   entries = listed.map(observer => RosterEntry {
     id: observer.id,
     name: observer.name,
@@ -37,7 +49,16 @@ fn Roster.new(listed: [Observer], kinds: [GearKind], today: Date) -> Roster {
 }
 
 fn standing_with(kind: GearKind, trips: [LoggedTrip], today: Date) -> Standing? {
+  spec required = kind.gear.requirement
+  claim (result is none) == accepted_days(trips, kind.id).days.is_empty()
+  claim if result is some(standing) {
+    standing == Standing(accepted_days(trips, kind.id), required, today)
+  }
+
+  claim (result is some(:current(_))) == is_qualified(trips, kind.id, required, today.day_number())
+
   at_sea = accepted_days(trips, kind.id)
+  proof qualification.current_means_qualified(at_sea, trips, kind.id, required, today.day_number())
   if at_sea.days.is_empty() { return none }
   Standing(at_sea, kind.gear.requirement, today)
 }
