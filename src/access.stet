@@ -23,6 +23,24 @@ pub fn open<T>(user: User, stored: Private<T>) -> read T? {
   stored.read(private_rows.read_as(stored.owner))
 }
 
+// Whether this is what's saved under the trip's id.
+pub spec fn is_saved(db: State, logged: LoggedTrip) -> Bool {
+  db.trips.row(logged.id) is some(stored)
+    and stored.owner == logged.observer_id
+    and stored.read(private_rows.read_as(stored.owner)) is some(trip)
+    and identical(trip, logged.trip)
+}
+
+// Whether these are all of an observer's saved trips, and nobody else's.
+pub spec fn is_logbook(db: State, observer_id: Str, trips: [LoggedTrip]) -> Bool {
+  (every logged in trips { logged.observer_id == observer_id and is_saved(db, logged) })
+    and every id: Text {
+      if db.trips.row(id) is some(stored) and stored.owner == observer_id {
+        any logged in trips { logged.id == id }
+      }
+    }
+}
+
 // Someone who may not see a trip can't tell whether it exists.
 pub fn visible_trip(db: State, user: User, id: Str) -> LoggedTrip {
   if db.trips.get(id) is some(stored) and open(user, stored) is some(trip) {
@@ -33,6 +51,10 @@ pub fn visible_trip(db: State, user: User, id: Str) -> LoggedTrip {
 }
 
 pub fn trips_of(db: State, user: User, observer_id: Str) -> List<LoggedTrip> {
+  claim if succeeds { is_logbook(db, observer_id, result) }
+  claim succeeds
+    == (db.names.row(observer_id) is not none and (observer_id == user.id or user.role > 0))
+
   if not may_see(user, observer_id) or not db.names.has(observer_id) {
     fail calls.not_found("There's no such observer.")
   }

@@ -12,6 +12,16 @@ pub data Card { observer_id: Text, name: Text, today: Date, qualifications: List
 
 // With no id, this gives the user's own card.
 export query one(user: User, db: State, now: Now, observer_id: Text?) -> Card {
+  claim if succeeds {
+    result.observer_id == (observer_id else user.id)
+      and result.today == db.today(now)
+      and result.qualifications.size == gear.kinds_in_use(db).size
+      and every i, kind in gear.kinds_in_use(db) {
+        result.qualifications[i]
+          == Qualification(access.trips_of(db, user, result.observer_id), kind, result.today)
+      }
+  }
+
   id = observer_id else user.id
   (trips, today) = (access.trips_of(db, user, id), db.today(now))
   Card {
@@ -39,13 +49,23 @@ export query forecast(
   observer_id: Text,
   gear_id: Text,
 ) -> Forecast {
-  trips = access.trips_of(db, user, observer_id).filter(it => it.trip.report.gear_id == gear_id)
+  claim if succeeds {
+    result.today == db.today(now)
+      and result.gear.requirement == db.gear.row(gear_id)?.requirement
+      and result.accepted_days
+        == accepted_days(access.trips_of(db, user, observer_id), gear_id).days
+      and result.hoped_for_days
+        == hoped_for_days(access.trips_of(db, user, observer_id), gear_id).days
+  }
+
+  trips = access.trips_of(db, user, observer_id)
+  with_gear = trips.filter(it => it.trip.report.gear_id == gear_id)
   Forecast {
     name: account.name_of(db, observer_id),
     today: db.today(now),
     gear: gear.find(db, gear_id),
     accepted_days: accepted_days(trips, gear_id).days,
     hoped_for_days: hoped_for_days(trips, gear_id).days,
-    trips: trips.map(logged => TripSummary(db, logged)),
+    trips: with_gear.map(logged => TripSummary(db, logged)),
   }
 }

@@ -20,13 +20,34 @@ pub fn find(db: State, id: Str) -> Gear {
   Gear(db.gear.get(id) else fail calls.not_found("There's no such kind of gear."))
 }
 
+spec fn is_saved(db: State, kind: GearKind) -> Bool {
+  db.gear.row(kind.id) is some(saved)
+    and kind.gear.name == saved.name
+    and kind.gear.requirement == saved.requirement
+    and kind.gear.is_retired == saved.is_retired
+}
+
 // Every kind, including those that are retired, in order of name.
 fn all_kinds(db: State) -> List<GearKind> {
-  kinds = db.gear.all().map(row => GearKind { id: row.key(), gear: Gear(row.value()) })
+  claim every kind in result { is_saved(db, kind) }
+  claim every id: Text {
+    if db.gear.row(id) is not none {
+      any kind in result { kind.id == id }
+    }
+  }
+
+  kinds = db.gear.all().to_list().map(((id, saved)) => GearKind { id, gear: Gear(saved) })
   kinds.sorted_by(kind => unicode.name_key(kind.gear.name))
 }
 
 pub fn kinds_in_use(db: State) -> List<GearKind> {
+  claim every kind in result { is_saved(db, kind) and not kind.gear.is_retired }
+  claim every id: Text {
+    if db.gear.row(id)?.is_retired == false {
+      any kind in result { kind.id == id }
+    }
+  }
+
   all_kinds(db).filter(kind => not kind.gear.is_retired)
 }
 

@@ -20,25 +20,24 @@ pub data Roster { today: Date, kinds: List<GearKind>, entries: List<RosterEntry>
 
 export query everyone(staff: Staff, request: Request, now: Now) -> Roster {
   accounts = database.members().list().items
-  database.read(
-    request,
-    db => Roster(observers(db, staff, accounts), gear.kinds_in_use(db), db.today(now)),
-  )
+  database.read(request, db => Roster(db, observers(db, User.of_staff(staff), accounts), now))
 }
 
-fn Roster.new(listed: [Observer], kinds: [GearKind], today: Date) -> Roster {
-  claim result.today == today and result.kinds == kinds and result.entries.size == listed.size
+fn Roster.new(db: State, listed: [Observer], now: Moment) -> Roster {
+  claim result.today == db.today(now) and result.kinds == gear.kinds_in_use(db)
+  claim result.entries.size == listed.size
 
   // Each standing is in its own observer's row, and its own kind's column.
   claim every i, entry in result.entries {
     entry.id == listed[i].id
       and entry.name == listed[i].name
-      and entry.standings.size == kinds.size
-      and every j, kind in kinds {
-        entry.standings[j] == standing_with(kind, listed[i].trips, today)
+      and entry.standings.size == result.kinds.size
+      and every j, kind in result.kinds {
+        entry.standings[j] == standing_with(kind, listed[i].trips, result.today)
       }
   }
 
+  (kinds, today) = (gear.kinds_in_use(db), db.today(now))
   entries = listed.map(observer => RosterEntry {
     id: observer.id,
     name: observer.name,
@@ -77,7 +76,7 @@ export query impact(
   database.read(request, db => {
     (required, today) = (gear.find(db, gear_id).requirement, db.today(now).day_number())
     var affected = Impact {}
-    for observer in observers(db, staff, accounts) {
+    for observer in observers(db, User.of_staff(staff), accounts) {
       at_sea = accepted_days(observer.trips, gear_id)
       match (is_current(at_sea, required, today), is_current(at_sea, proposed, today)) {
         (true, false) => affected.losing.push(observer.name)
@@ -93,11 +92,15 @@ export query impact(
 data Observer { id: Text, name: Text, trips: List<LoggedTrip> }
 
 // Those who can sign in, apart from coordinators and admins who don't go to sea.
-fn observers(db: State, staff: Staff, accounts: [Member]) -> List<Observer> {
+fn observers(db: State, user: User, accounts: [Member]) -> List<Observer> {
+  claim if succeeds {
+    every observer in result { access.is_logbook(db, observer.id, observer.trips) }
+  }
+
   var found = List<Observer>()
   for member in accounts {
     if member.disabled or member.invited { continue }
-    trips = access.trips_of(db, User.of_staff(staff), member.id)
+    trips = access.trips_of(db, user, member.id)
     if trips.is_empty() and roles.with_rank(member.role) is not :observer { continue }
     found.push(Observer { id: member.id, name: account.name_of(db, member.id), trips })
   }
