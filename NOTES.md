@@ -22,8 +22,10 @@ Trips:
 - Only its observer logs, edits or withdraws a trip, and it never becomes someone else's.
 - A trip that was edited after the coordinator opened it has to be looked at again, even if it was then changed back.
 - An edited trip waits for a new decision, even if it had been accepted.
+- A withdrawn trip counts for nothing and can't be decided, until its observer sends it again.
+- A rejection has a reason.
 - Nobody logs a day that hasn't come yet.
-- A trip is never deleted. Each change to it is in its history, which is never rewritten.
+- A trip is never deleted. Each change to it is in its history, which is never rewritten. Each entry there says who made the change, when, and what they did.
 
 Qualifications:
 - Only accepted trips count, and only toward their own kind of gear.
@@ -39,9 +41,8 @@ Qualifications:
 - "Today" is the date in the program's time zone, which is UTC until a coordinator sets it.
 - A trip lasts at most 366 days, sails in 2000 or later, and lists at most 60 species, each of them once.
 - Trips may overlap. The coordinator is shown the overlap, and decides.
-- A rejection needs a reason, which the observer sees. They can then correct the trip and send it again.
+- An observer sees why their trip was rejected. They can then correct it and send it again.
 - A coordinator can reverse a decision, whether it was theirs or another's.
-- A withdrawn trip counts for nothing and can't be decided, until its observer sends it again.
 - Saving a waiting or an accepted trip with nothing changed leaves it as it was.
 - Two kinds of gear can't have the same name. A retired kind takes no new trips and is left off cards and the roster, until it's brought back.
 - The roster lists every observer who can sign in, and any coordinator or admin who has logged a trip.

@@ -114,7 +114,9 @@ pub State is saved_state.Stored {
     proved require kept_gear
 
     check_who_changes_trips(before, after, edit tx)
+    check_decisions(before, after, edit tx)
     check_reports(before, after, edit tx)
     check_history(before, after, edit tx)
+    check_new_entries(before, after, edit tx)
   }
 }

@@ -9,7 +9,8 @@ const march_first = day("2027-03-01").start_of_day()
 const first_report = sample_report("trawl")
 const longer_report = sample_report("trawl", landed: "2027-02-20")
 
-// Saves a trip's next revision and an event for it, without any of a mutation's checks.
+// Saves a trip's next revision, without any of a mutation's checks. Its history says that Cora made
+// any decision, and that its owner did anything else.
 fn force(
   edit db: State,
   id: Str,
@@ -19,18 +20,35 @@ fn force(
 ) {
   revision = db.history.count_under(id) + 1
   db.trips.put(id, Private(owner, Trip { report, status, revision, sent_at: march_first }))
-  event = Event { action: :edited(report), by_id: owner, at: march_first }
-  db.history.put((id, revision), Private(owner, event))
+  action: Action = match status {
+    :waiting => if revision == 1 { :logged(report) } else { :edited(report) }
+    :accepted => :accepted("")
+    :rejected => :rejected("Wrong vessel")
+    :withdrawn => :withdrew
+  }
+
+  by_id = if status.is_decided() { "cora" } else { owner }
+  db.history.put((id, revision), entry(action, by_id, owner: owner))
+}
+
+fn entry(
+  action: Action,
+  by_id: Str,
+  at: Moment = march_first,
+  owner: Str = "ann",
+) -> Private<Event> {
+  Private(owner, Event { action, by_id, at })
 }
 
 // Returns the rule that `user_id` would break by this edit, if any. Cora is the only coordinator.
-// She has a trip that's waiting, and Ann has one that's waiting and one that's accepted.
+// She has a trip that's waiting, and Ann has one in each of three statuses.
 fn broken_rule(user_id: Str, make_edit: fn(edit State)) -> Text? {
   var before = State {}
   before.gear.insert("trawl", trawl)
   force(edit before, "cora's", :waiting, owner: "cora")
   force(edit before, "waiting", :waiting)
   force(edit before, "accepted", :accepted)
+  force(edit before, "withdrawn", :withdrawn)
   role: Role = if user_id == "cora" { :coordinator } else { :observer }
   var after = copy before, tx = saved_state.fake_tx(user_id, march_first, role.rank())
   make_edit(edit after)
@@ -69,6 +87,14 @@ test "nobody accepts or rejects their own trip, and only a coordinator decides a
     == "nobody accepts or rejects their own trip"
   expect broken_rule("bo", db => force(edit db, "waiting", decided))
     == "only a coordinator accepts or rejects a trip"
+}
+
+test "a withdrawn trip can't be decided, but it can be sent again" {
+  expect broken_rule(
+    "cora",
+    db => force(edit db, "withdrawn", each(Status.accepted, Status.rejected)),
+  ) == "a withdrawn trip can't be decided"
+  expect broken_rule("ann", db => force(edit db, "withdrawn", :waiting)) is none
 }
 
 test "only its observer logs, edits or withdraws a trip" {
@@ -113,4 +139,58 @@ test "each change to a trip is in its history, which is never rewritten" {
   expect unrecorded == "each change to a trip is a new revision in its history"
   expect broken_rule("cora", db => db.history.remove(("waiting", 1)))
     == "history is never rewritten"
+}
+
+// Like `broken_rule`, for a fair change to a trip that's given this entry in its history.
+fn broken_by_entry(user_id: Str, id: Str, status: Status, recorded: Private<Event>) -> Text? {
+  broken_rule(user_id, db => {
+    force(edit db, id, status)
+    db.history.put((id, db.history.count_under(id)), recorded)
+  })
+}
+
+test "a history entry says who made the change, and when" {
+  forged = each(entry(:accepted(""), "ann"), entry(:accepted(""), "cora", at: march_first - 1s))
+  expect broken_by_entry("cora", "waiting", :accepted, forged)
+    == "a history entry says who made the change, and when"
+}
+
+const true_entry_rule = "a history entry says what happened to its trip"
+
+test "a history entry has the action that was taken, and no other" {
+  changes: [(Str, Str, Status, Action)] = [
+    ("ann", "new", :waiting, :logged(first_report)),
+    ("ann", "accepted", :waiting, :edited(first_report)),
+    ("cora", "waiting", :accepted, :accepted("")),
+    ("cora", "waiting", :rejected, :rejected("No")),
+    ("ann", "waiting", :withdrawn, :withdrew),
+  ]
+  actions =
+    changes.map(change => copy change.3) + [Action.logged(longer_report), :edited(longer_report)]
+  for (user_id, id, status, taken) in changes {
+    for action in actions {
+      broken = broken_by_entry(user_id, id, status, entry(action, user_id))
+      if action == taken { expect broken is none } else { expect broken == true_entry_rule }
+    }
+  }
+}
+
+test "a history entry belongs to its trip's observer, and comes only with a change to the trip" {
+  expect broken_by_entry("cora", "waiting", :accepted, entry(:accepted(""), "cora", owner: "cora"))
+    == true_entry_rule
+
+  edited = entry(:edited(first_report), "ann")
+  expect broken_rule("ann", db => db.history.put(each(("waiting", 2), ("new", 1)), edited))
+    == true_entry_rule
+  one_too_many = broken_rule("ann", db => {
+    force(edit db, "waiting", :waiting)
+    db.history.put(("waiting", 3), edited)
+  })
+
+  expect one_too_many == true_entry_rule
+}
+
+test "a rejection has a reason" {
+  expect broken_by_entry("cora", "waiting", :rejected, entry(:rejected(each("", " ")), "cora"))
+    == "a rejection has a reason"
 }

@@ -17,6 +17,7 @@ pub data Event { action: Action, by_id: Text, at: Moment }
 
 pub fn Trip.after(self, action: Action, now: Moment) -> Trip {
   claim if action is :edited(report) { identical(result.report, report) }
+  claim if action is :accepted(_) | :rejected(_) | :withdrew { identical(result.report, @report) }
 
   revision = @revision + 1
   match action {

@@ -2,7 +2,7 @@
 part of state
 
 // Only the rules may call this, which a claim in main.stet sees to.
-fn opened(stored: Private<Trip>) -> Trip {
+fn opened<T: Copy>(stored: Private<T>) -> T {
   stored.read(private_rows.read_as(stored.owner)) else panic("its owner can read a row")
 }
 
@@ -12,6 +12,13 @@ fn all_saved_trips(before: State, after: State, is_allowed: fn(Str, Trip?, Trip)
     saved = new_row else return true
     is_allowed(saved.owner, old_row.map(row => opened(row)), opened(saved))
   })
+}
+
+fn is_same_report(one: Report, other: Report) -> Bool {
+  claim if result { one == other }
+  claim if identical(one, other) { result }
+
+  one == other
 }
 
 fn has_same_report(was: Trip?, trip: Trip) -> Bool {
@@ -47,6 +54,15 @@ fn check_who_changes_trips(before: State, after: State, edit tx: saved_state.Tx)
 
   kept_by_observer = tx.keeps_rule("only its observer logs, edits or withdraws a trip", by_observer)
   proved require kept_by_observer
+}
+
+fn check_decisions(before: State, after: State, edit tx: saved_state.Tx) {
+  not_withdrawn = all_saved_trips(before, after, (_, was, trip) => {
+    not trip.status.is_decided() or was?.status != :withdrawn
+  })
+
+  kept_not_withdrawn = tx.keeps_rule("a withdrawn trip can't be decided", not_withdrawn)
+  proved require kept_not_withdrawn
 }
 
 fn check_reports(before: State, after: State, edit tx: saved_state.Tx) {
@@ -85,7 +101,9 @@ fn check_history(before: State, after: State, edit tx: saved_state.Tx) {
   is_recorded = after.trips.all_changes(before.trips, (id, old_row, new_row) => {
     saved = new_row else return true
     revision = (old_row.map(row => opened(row).revision) else 0) + 1
-    opened(saved).revision == revision and after.history.has((id, revision))
+    opened(saved).revision == revision
+      and after.history.has((id, revision))
+      and not before.history.has((id, revision))
   })
 
   kept_recorded =
@@ -95,4 +113,50 @@ fn check_history(before: State, after: State, edit tx: saved_state.Tx) {
   is_fixed = after.history.all_old_rows(before.history, _ => false)
   kept_fixed = tx.keeps_rule("history is never rewritten", is_fixed)
   proved require kept_fixed
+}
+
+fn check_new_entries(before: State, after: State, edit tx: saved_state.Tx) {
+  (user_id, now) = (copy tx.user_id, tx.now)
+
+  is_signed = after.history.all_changes(before.history, (_, _, new_row) => {
+    event = opened(new_row else return true)
+    event.by_id == user_id and event.at == now
+  })
+
+  kept_signed = tx.keeps_rule("a history entry says who made the change, and when", is_signed)
+  proved require kept_signed
+
+  is_true = after.history.all_changes(before.history, ((id, revision), _, new_row) => {
+    entry = new_row else return true
+    saved = after.trips.get(id) else return false
+    (was, trip) = (before.trips.get(id).map(row => opened(row)), opened(saved))
+    entry.owner == saved.owner
+      and trip.revision == revision
+      and was?.revision != revision
+      and describes(opened(entry).action, was, trip)
+  })
+
+  kept_true = tx.keeps_rule("a history entry says what happened to its trip", is_true)
+  proved require kept_true
+
+  has_reason = after.history.all_changes(before.history, (_, _, new_row) => {
+    :rejected(reason) = opened(new_row else return true).action else return true
+    not reason.is_blank()
+  })
+
+  kept_has_reason = tx.keeps_rule("a rejection has a reason", has_reason)
+  proved require kept_has_reason
+}
+
+// This doesn't call `Trip.after`, or a mistake there would be in the rule too.
+fn describes(action: Action, was: Trip?, trip: Trip) -> Bool {
+  match action {
+    :logged(report) =>
+      was is none and trip.status is :waiting and is_same_report(report, trip.report)
+    :edited(report) =>
+      was is not none and trip.status is :waiting and is_same_report(report, trip.report)
+    :accepted(_) => trip.status is :accepted
+    :rejected(_) => trip.status is :rejected
+    :withdrew => trip.status is :withdrawn
+  }
 }
