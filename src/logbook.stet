@@ -7,13 +7,6 @@ import ./account
 import ./state { State }
 import ./trip { Action, LoggedTrip, Status }
 
-// A trip as someone saw it. Every change makes a new revision, even one that undoes the last.
-pub data Version { id: Text, revision: Int }
-
-pub fn Version.new(logged: LoggedTrip) -> Version {
-  Version { id: logged.id, revision: logged.trip.revision }
-}
-
 pub data TripSummary {
   key id: Text,
   observer_id: Text,
@@ -44,7 +37,7 @@ pub fn TripSummary.new(db: State, logged: LoggedTrip) -> TripSummary {
 pub data HistoryEntry { action: Action, by: Text, at: Moment }
 
 pub data TripDetail {
-  version: Version,
+  version: trip.Version,
   summary: TripSummary,
   report: Report,
   history: List<HistoryEntry>,  // oldest first
@@ -64,7 +57,7 @@ export query list(user: User, db: State, observer_id: Text?) -> List<TripSummary
 export query one(user: User, db: State, id: Text) -> TripDetail {
   logged = access.visible_trip(db, user, id)
   TripDetail {
-    version: Version(logged),
+    version: trip.Version(logged),
     summary: TripSummary(db, logged),
     report: logged.trip.report,
     history: access.history_of(db, user, logged).map(event => {

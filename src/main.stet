@@ -1,6 +1,7 @@
 // Starts the server, which embeds the built page. Its settings are HOST, PORT, HOSTS, DATA,
 // STET_BEHIND_PROXY, ADMIN_EMAIL, ADMIN_PASSWORD and those in mail_settings.stet.
 
+import calls
 import cores
 import settings
 import system
@@ -20,6 +21,11 @@ import ./state { database }
 // Only the rules, the indexes and `access.open` can look inside a saved trip or its history.
 claim never uses private_rows.read_as except [state.State.rules, access.open]
 claim never uses private_rows.Private.read_for_index except [state.TripIndexes.add_keys]
+
+// A decision can't get round what `change_trip` requires, by saving a trip some other way or by
+// making up what the coordinator saw.
+claim never uses private_rows.Private.new except [state.State.add_trip, state.State.change_trip]
+claim never uses calls.Seen.of
 
 fn main() {
   system.private_file_modes()  // so that this machine's other users can't read what it saves

@@ -2,6 +2,7 @@
 // synced to a log on disk before the reply is sent.
 part trip_rules
 
+import calls { Seen }
 import time { Date }
 import tzdata
 import server/members
@@ -11,7 +12,7 @@ import server/store
 import ../share/report { Report }
 import ../share/requirement { Requirement }
 import ./roles { Role }
-import ./trip { Action, Event, LoggedTrip, Trip }
+import ./trip { Action, Event, LoggedTrip, Trip, Version }
 
 // A form shows the message that follows each `where`.
 pub type UserName = Text
@@ -40,8 +41,10 @@ pub type State {
   pub time_zone: Text = "UTC",
 
   // A trip and its history are private to its observer. access.stet lets coordinators in too.
-  pub trips: store.Table<Text, Private<Trip>, store.InMemory, TripIndexes> = store.Table(),
-  pub history: store.Table<(Text, Int), Private<Event>> = store.Table(),  // by trip and revision
+  pub readonly trips: store.Table<Text, Private<Trip>, store.InMemory, TripIndexes> = store.Table(),
+
+  // By trip and revision.
+  pub readonly history: store.Table<(Text, Int), Private<Event>> = store.Table(),
 }
 
 pub State is store.Tables
@@ -62,7 +65,20 @@ pub fn State.add_trip(edit self, tx: saved_state.Tx, id: Str, report: Report) {
 }
 
 // Saves a trip's next revision, and the action that led to it.
-pub fn State.change_trip(edit self, tx: saved_state.Tx, logged: LoggedTrip, action: Action) {
+pub fn State.change_trip(
+  edit self,
+  tx: saved_state.Tx,
+  logged: LoggedTrip,
+  action: Action,
+  seen: Seen<Version>? = none,
+) {
+  // Whichever mutation makes a decision, it's about the revision that the coordinator opened.
+  proved require if action is :accepted(_) | :rejected(_) {
+    seen is some(shown)
+      and shown.value.id == logged.id
+      and shown.value.revision == logged.trip.revision
+  }
+
   trip = logged.trip.after(action, tx.now)
   @trips.put(logged.id, Private(logged.observer_id, trip))
   @history.insert((logged.id, trip.revision), Private(logged.observer_id, event_for(tx, action)))

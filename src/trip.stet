@@ -27,3 +27,10 @@ pub fn Trip.after(self, action: Action, now: Moment) -> Trip {
     :withdrew => Trip { ..self, status: :withdrawn, revision }
   }
 }
+
+// A trip as someone saw it. Every change makes a new revision, even one that undoes the last.
+pub data Version { id: Text, revision: Int }
+
+pub fn Version.new(logged: LoggedTrip) -> Version {
+  Version { id: logged.id, revision: logged.trip.revision }
+}

@@ -4,9 +4,10 @@ import router
 import widgets/toasts
 import ../../share/report { Notes }
 import ../../src/gear { GearKind }
-import ../../src/logbook { TripDetail, Version }
+import ../../src/logbook { TripDetail }
 import ../../src/reviews { Reason }
 import ./history_view { History }
+import ../../src/trip
 
 // The screen follows other people's changes, so what it shows may be newer than what was checked. A
 // decision is therefore about the version that was opened, until they say that they've looked
@@ -31,7 +32,7 @@ pub view ReviewPanel(trip: TripDetail, kinds: List<GearKind>) {
 
 type Verdict = accept | reject
 
-view DecisionForm(trip: TripDetail, looked_at: Version) {
+view DecisionForm(trip: TripDetail, looked_at: trip.Version) {
   live is_stale = looked_at != trip.version
 
   fn decide(verdict: Verdict, note: Notes) {
