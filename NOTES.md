@@ -32,7 +32,7 @@ Qualifications:
 - A calendar day counts once toward a qualification, however many trips touch it.
 - A qualification is current on a day exactly when the period that ends on that day has the required sea days.
 - Only a coordinator sets a requirement or the time zone.
-- A kind of gear is never deleted, so every trip has one.
+- A kind of gear is never deleted, so every trip has one. A retired kind takes no new trips, though one that it already has can be corrected.
 
 ## Other rules
 - The day of sailing and the day of landing are both whole sea days.
@@ -44,6 +44,6 @@ Qualifications:
 - An observer sees why their trip was rejected. They can then correct it and send it again.
 - A coordinator can reverse a decision, whether it was theirs or another's.
 - Saving a waiting or an accepted trip with nothing changed leaves it as it was.
-- Two kinds of gear can't have the same name. A retired kind takes no new trips and is left off cards and the roster, until it's brought back.
+- Two kinds of gear can't have the same name. A retired kind is left off cards and the roster, until it's brought back.
 - The roster lists every observer who can sign in, and any coordinator or admin who has logged a trip.
 - Anyone can change their own name. A trip's history shows the names that people have now.

@@ -113,7 +113,9 @@ pub State is saved_state.Stored {
     is_coordinator = tx.role >= Role.coordinator.rank()
 
     only_own_name = names.all_changes(before.names, (member_id, _, _) => member_id == tx.user_id)
-    tx.guard_rule("only a coordinator sets someone else's name", only_own_name or is_coordinator)
+    kept_names =
+      tx.keeps_rule("only a coordinator sets someone else's name", only_own_name or is_coordinator)
+    proved require kept_names
 
     is_same_gear = gear.all_changes(before.gear, (_, _, _) => false)
     kept_requirements =
@@ -124,6 +126,11 @@ pub State is saved_state.Stored {
     kept_zone =
       tx.keeps_rule("only a coordinator sets the time zone", is_coordinator or is_same_zone)
     proved require kept_zone
+
+    // Without one there's no today, and so no card.
+    has_known_zone = is_same_zone or tzdata.load(time_zone) is not none
+    kept_known_zone = tx.keeps_rule("the time zone is one that exists", has_known_zone)
+    proved require kept_known_zone
 
     gear_stays = gear.all_changes(before.gear, (_, _, kind) => kind is not none)
     kept_gear = tx.keeps_rule("a kind of gear is never deleted", gear_stays)

@@ -45,6 +45,7 @@ fn entry(
 fn broken_rule(user_id: Str, make_edit: fn(edit State)) -> Text? {
   var before = State {}
   before.gear.insert("trawl", trawl)
+  before.gear.insert("weir", SavedGear { ..trawl, name: "Weir", is_retired: true })
   force(edit before, "cora's", :waiting, owner: "cora")
   force(edit before, "waiting", :waiting)
   force(edit before, "accepted", :accepted)
@@ -78,6 +79,11 @@ test "only a coordinator sets the time zone" {
   expect broken_rule("cora", db => { db.time_zone = "Europe/Oslo" }) is none
   expect broken_rule("ann", db => { db.time_zone = "Europe/Oslo" })
     == "only a coordinator sets the time zone"
+}
+
+test "the time zone is one that exists" {
+  expect broken_rule("cora", db => { db.time_zone = "Atlantis" })
+    == "the time zone is one that exists"
 }
 
 test "nobody accepts or rejects their own trip, and only a coordinator decides another's" {
@@ -122,6 +128,12 @@ test "nobody logs a day that hasn't come yet, or gear that doesn't exist" {
     == "nobody logs a day that hasn't come yet"
   expect broken_rule("ann", db => force(edit db, id, :waiting, sample_report("harpoon")))
     == "a trip's gear exists"
+}
+
+test "a retired kind of gear takes no new trips" {
+  id = each("new", "waiting")
+  expect broken_rule("ann", db => force(edit db, id, :waiting, sample_report("weir")))
+    == "a retired kind of gear takes no new trips"
 }
 
 test "a trip is never deleted or given to someone else" {

@@ -88,6 +88,14 @@ fn check_reports(before: State, after: State, edit tx: saved_state.Tx) {
 
   kept_has_gear = tx.keeps_rule("a trip's gear exists", has_gear)
   proved require kept_has_gear
+
+  is_in_use = all_saved_trips(before, after, (_, was, trip) => {
+    was?.report.gear_id == trip.report.gear_id
+      or after.gear.get(trip.report.gear_id)?.is_retired != true
+  })
+
+  kept_in_use = tx.keeps_rule("a retired kind of gear takes no new trips", is_in_use)
+  proved require kept_in_use
 }
 
 fn check_history(before: State, after: State, edit tx: saved_state.Tx) {
