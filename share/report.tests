@@ -22,3 +22,13 @@ pub fn sample_report(
 
 expect between("2027-02-01", "2027-02-01").day_count() == 1
 expect between("2024-02-28", "2024-03-01").day_count() == 3
+
+test "a report's limits are those in NOTES.md" {
+  expect between("2024-01-01", "2024-12-31").day_count() == 366
+  expect TripDate.of(day("2000-01-01")) is not none and TripDate.of(day("1999-12-31")) is none
+
+  var lines = List.filled_by(60, id => CatchLine { id, species: "Species {id}", kept: 1 })
+  expect CatchLines.of(lines) is not none
+  lines.push(CatchLine { id: 60, species: "Cod", kept: 1 })
+  expect CatchLines.of(lines) is none
+}

@@ -9,3 +9,5 @@ pub data Requirement { days: DayCount, period: DayCount = 365 }
 pub fn Requirement.describe(self) -> Text {
   "{@days.with_noun("sea day", "sea days")} in {@period.with_noun("day", "days")}"
 }
+
+expect [0, 1, 3_650, 3_651].map(days => DayCount.of(days) is not none) == [false, true, true, false]

@@ -254,3 +254,14 @@ test "the planner warns of a lapse before landing, and keeps waiting trips apart
     ]
   })
 }
+
+// Her waiting trip would make Pots current.
+test "a qualification's own screen counts only accepted trips" with test_tabs {
+  play(() => {
+    tab = seasoned_observer().open_tab("/")
+    tab.click("Pots")
+    expect tab.texts(css(".standing .badge")) == ["Lapsed"]
+    expect tab.has_text(css(".standing"), "10 sea days to regain")
+    expect tab.texts(css(".plot span")) == ["10 required", "Today: 4"]
+  })
+}

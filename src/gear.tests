@@ -69,3 +69,11 @@ test "two kinds can't share a name, and a stale form can't undo a newer requirem
       and e.code == "changed_elsewhere"
   })
 }
+
+test "a retired kind keeps its name, since it may be brought back" {
+  play(() => {
+    admin = signed_in("admin")
+    retire(admin, add_gear(admin, "Trawl"))
+    expect add_gear(admin, "Trawl") fails e and e.field == "name"
+  })
+}

@@ -14,6 +14,7 @@ import ./program_time
 import ./reviews
 import ./roster
 import ./trip { Action, Status, Version }
+import ./trip_checks
 import ./trips { look_at }
 
 type Person = ann | cora | admin  // an observer, a coordinator and an admin
@@ -183,7 +184,12 @@ fn Model.take_step(edit self, step: Step) {
   }
 }
 
-// The first and last days of their trips that have this gear and one of these statuses.
+// Its first and last days.
+fn ModelTrip.span(self) -> (Int, Int) {
+  (@report.dates.sailed.day_number(), @report.dates.landed.day_number())
+}
+
+// Those of their trips that have this gear and one of these statuses.
 fn Model.spans(self, who: Person, kind: Kind, statuses: [Status]) -> List<(Int, Int)> {
   @logged
     .filter(
@@ -191,7 +197,7 @@ fn Model.spans(self, who: Person, kind: Kind, statuses: [Status]) -> List<(Int, 
         and it.report.gear_id == @gear_ids[Int(kind)]
         and statuses.has(it.status)
     )
-    .map(it => (Int(it.report.dates.sailed.day_number()), Int(it.report.dates.landed.day_number())))
+    .map(it => it.span())
 }
 
 fn Model.standing(self, who: Person, kind: Kind, statuses: [Status] = [:accepted]) -> Standing {
@@ -204,6 +210,12 @@ fn Model.compare_trips(self) {
     shown = look_at(@clients[Int(trip.owner)], trip.id)
     expect shown.report == trip.report and shown.summary.status == trip.status
     expect shown.history.map(entry => (entry.by, entry.action)) == trip.history
+
+    // What a coordinator is told that accepting it would do.
+    kind = if trip.report.gear_id == @gear_ids[Int(Kind.pots)] { Kind.pots } else { Kind.trawl }
+    with_it = @spans(trip.owner, kind, [:accepted]) + [trip.span()]
+    expect office.send(Server.trip_checks.one(trip.id)).with_it
+      == standing_by_hand(with_it, @kinds[Int(kind)].requirement, @today())
   }
 
   expect Set.of(office.send(Server.reviews.queue()).map(it => it.summary.id))

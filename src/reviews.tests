@@ -84,6 +84,16 @@ test "a decision can be reversed, but a withdrawn trip can't be decided" {
   })
 }
 
+test "the server refuses a rejection that has no reason" {
+  play(() => {
+    (admin, ann, id) = with_a_waiting_trip()
+    var call = Server.reviews.reject(as_seen(admin, id), "Wrong vessel")
+    call.body = call.body.replace("Wrong vessel", " ")
+    expect admin.send(call) fails e and e.kind is :invalid
+    expect look_at(ann, id).summary.status is :waiting
+  })
+}
+
 test "the queue is in the order that its trips were last sent" {
   play(() => {
     (admin, ann, first) = with_a_waiting_trip()

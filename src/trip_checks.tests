@@ -6,6 +6,7 @@ import ./cards { sail }
 import ./gear { add_gear }
 import ./main { play }
 import ./trips { as_seen }
+import ./reviews
 
 with scenarios, test_tabs
 
@@ -54,6 +55,22 @@ test "an accepted trip isn't compared with itself" {
     expect ann.open_tab("/trips/{id}").texts(css(".checks li")) == [
       "It adds 5 sea days, and Trawl is 3 sea days short.",
       "It overlaps no trip that's accepted or waiting.",
+    ]
+  })
+}
+
+test "a waiting trip is an overlap and a rejected one isn't, and neither one's days are counted" {
+  play(() => {
+    (admin, ann) = (signed_in("admin"), joined("ann"))
+    trawl = add_gear(admin, "Trawl", 8, 60)
+    _ = ann.send(Server.trips.log(sample_report(trawl, "2027-01-25", "2027-02-02", "Tern")))
+    rejected = ann.send(Server.trips.log(sample_report(trawl, "2027-02-05", "2027-02-12")))
+    admin.send(Server.reviews.reject(as_seen(admin, rejected), "Wrong vessel"))
+
+    tab = admin.open_tab("/review/{ann.send(Server.trips.log(sample_report(trawl)))}")
+    expect tab.texts(css(".checks li")) == [
+      "If it's accepted, it adds 5 sea days, and Trawl is 3 sea days short.",
+      "It shares 2 days with Tern, Jan 25 – Feb 2, 2027 (Trawl, waiting).",
     ]
   })
 }

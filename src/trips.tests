@@ -79,6 +79,18 @@ test "a species can't be listed twice" {
   })
 }
 
+test "an edit can't repeat a species either, or a row's id" {
+  play(() => {
+    (report, ann) = (sample_report(add_gear(signed_in("admin"), "Trawl")), joined("ann"))
+    id = ann.send(Server.trips.log(report))
+    for (row_id, species) in [(2, "POLLOCK"), (1, "Cod")] {
+      catch_lines = report.catch_lines + [CatchLine { id: row_id, species, kept: 1 }]
+      expect rewrite(ann, id, Report { ..report, catch_lines }) fails e
+        and e.field == "catch_lines[1].species"
+    }
+  })
+}
+
 test "a retired kind of gear takes no new trips, but its old ones can be corrected" {
   play(() => {
     (admin, ann) = (signed_in("admin"), joined("ann"))
@@ -226,5 +238,14 @@ test "removing a species leaves the others, even on a trip whose gear is retired
     tab.click("Remove species 1")
     tab.click("Send for review")
     expect tab.texts(css("tbody td")) == ["Cod", "1,200", "0"]
+  })
+}
+
+test "the form for a new trip doesn't offer retired gear" with test_tabs {
+  play(() => {
+    admin = signed_in("admin")
+    retire(admin, add_gear(admin, "Pots"))
+    _ = add_gear(admin, "Trawl")
+    expect joined("ann").open_tab("/trips/new").texts(css("select option")) == ["Choose…", "Trawl"]
   })
 }
