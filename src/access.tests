@@ -1,8 +1,8 @@
-import calls { Edit }
+import calls { Edit, Seen }
 import server/access_test { Customer }
 import server/scenarios { TestClient, anonymous }
 import server/two_worlds
-import ../share/report { sample_report }
+import ../share/report { Report, sample_report }
 import ./account { joined, signed_in }
 import ./cards
 import ./gear { add_gear }
@@ -11,6 +11,7 @@ import ./main { play }
 import ./people { id_of, invited }
 import ./program_time
 import ./reviews
+import ./trip { Version }
 import ./trips { as_seen, rewrite }
 
 // This fails if a user can see or change what's another's, or use what's only for staff. It finds
@@ -29,7 +30,7 @@ test "each route keeps users apart" with scenarios {
   ])
 }
 
-// The test above lets a `:shared` route send anything. The next two play a scene twice, changing
+// The test above lets a `:shared` route send anything. The next three play a scene twice, changing
 // only a secret, and fail if any route then sends an outsider something different.
 test "only coordinators can tell what an observer's email address is" with scenarios {
   set_time_limit(5m)
@@ -64,15 +65,51 @@ test "no other observer can tell what's in a trip, or how it was decided" with s
       () => admin.post_call(Server.reviews.accept(seen, "Thanks")),
       () => admin.post_call(Server.reviews.reject(seen, "Wrong vessel")),
     )
-    for outsider in [copy bo, anonymous()] {
-      _ = outsider.post_call(Server.cards.forecast(ann.send(Server.account.me()).id, trawl))
-      _ = outsider.post_call(Server.trips.log(short))
-      _ = outsider.post_call(Server.trips.update(seen.value.id, Edit.of(short, long)))
-      _ = outsider.post_call(Server.trips.withdraw(seen))
-    }
-
-    try_setting_the_zone([bo, anonymous()])
+    try_reaching_the_trip([bo, anonymous()], ann, seen.value.id, short)
   })
+}
+
+// A trip's owner and whether it's waiting are in indexes, which any query can read.
+test "no other observer can tell how many trips someone has, or which are waiting" with scenarios {
+  set_time_limit(5m)
+  two_worlds.run(play, worlds => {
+    (admin, ann, (bo, _)) = (signed_in("admin"), joined("ann"), invited("bo"))
+    report = sample_report(add_gear(admin, "Trawl", days: 5))
+    seen = as_seen(ann, ann.send(Server.trips.log(report)))
+    _ = worlds.secretly(
+      owner: admin,
+      outsiders: [bo, anonymous()],
+      () => admin.post_call(Server.reviews.accept(seen, "")),
+    )
+    _ = worlds.secretly(
+      owner: ann,
+      outsiders: [bo, anonymous()],
+      () => ann.post_call(Server.trips.log(report)),
+    )
+    try_reaching_the_trip([bo, anonymous()], ann, seen.value.id, report)
+  })
+}
+
+// Makes the calls whose arguments have to agree with one another.
+fn try_reaching_the_trip(outsiders: [TestClient], owner: TestClient, id: Str, report: Report) {
+  seen = Seen.of(Version { id, revision: 1 })
+  for outsider in outsiders {
+    _ = outsider.post_call(
+      Server.cards.forecast(owner.send(Server.account.me()).id, report.gear_id)
+    )
+    _ = outsider.post_call(Server.trips.log(report))
+    _ = outsider.post_call(
+      Server.trips.update(
+        id,
+        Edit.of(report, sample_report(report.gear_id, "2027-01-05", vessel: "Petrel")),
+      )
+    )
+    _ = outsider.post_call(Server.trips.withdraw(seen))
+    _ = outsider.post_call(Server.reviews.accept(seen, ""))
+    _ = outsider.post_call(Server.reviews.reject(seen, "No"))
+  }
+
+  try_setting_the_zone(outsiders)
 }
 
 // two_worlds can't make up this call's arguments.
