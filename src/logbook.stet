@@ -5,7 +5,7 @@ import ../share/report { Dates, Report }
 import ./access { Change }
 import ./account
 import ./state { State }
-import ./trip { Action, LoggedTrip, Status }
+import ./trip { Action, LoggedTrip, Status, Version }
 
 pub data TripSummary {
   key id: Text,
@@ -37,7 +37,7 @@ pub fn TripSummary.new(db: State, logged: LoggedTrip) -> TripSummary {
 pub data HistoryEntry { action: Action, by: Text, at: Moment }
 
 pub data TripDetail {
-  version: trip.Version,
+  version: Version,
   summary: TripSummary,
   report: Report,
   history: List<HistoryEntry>,  // oldest first
@@ -57,7 +57,7 @@ export query list(user: User, db: State, observer_id: Text?) -> List<TripSummary
 export query one(user: User, db: State, id: Text) -> TripDetail {
   logged = access.visible_trip(db, user, id)
   TripDetail {
-    version: trip.Version(logged),
+    version: Version(logged),
     summary: TripSummary(db, logged),
     report: logged.trip.report,
     history: access.history_of(db, user, logged).map(event => {

@@ -5,7 +5,7 @@ import ../share/report { Notes }
 import ./access { Change }
 import ./logbook { TripSummary }
 import ./state { State }
-import ./trip { LoggedTrip }
+import ./trip { LoggedTrip, Version }
 
 pub type Reason = Notes where not it.is_blank(), "Say what's wrong, so that it can be corrected."
 
@@ -26,36 +26,24 @@ export query count_to_decide(staff: Staff, db: State) -> Int {
   access.waiting_trips(db, user).count(logged => access.refusal(user, logged, :accept) is none)
 }
 
-export mutation accept(
-  user: User,
-  edit db: State,
-  edit tx: Tx,
-  seen: Seen<trip.Version>,
-  note: Notes,
-) {
+export mutation accept(user: User, edit db: State, edit tx: Tx, seen: Seen<Version>, note: Notes) {
   logged = trip_as_seen(db, user, seen, :accept)
   db.change_trip(tx, logged, :accepted(note), seen: seen)
 }
 
-export mutation reject(
-  user: User,
-  edit db: State,
-  edit tx: Tx,
-  seen: Seen<trip.Version>,
-  note: Reason,
-) {
+export mutation reject(user: User, edit db: State, edit tx: Tx, seen: Seen<Version>, note: Reason) {
   logged = trip_as_seen(db, user, seen, :reject)
   db.change_trip(tx, logged, :rejected(note), seen: seen)
 }
 
-fn trip_as_seen(db: State, user: User, seen: Seen<trip.Version>, decision: Change) -> LoggedTrip {
+fn trip_as_seen(db: State, user: User, seen: Seen<Version>, decision: Change) -> LoggedTrip {
   claim if succeeds {
     result.id == seen.value.id and result.trip.revision == seen.value.revision
   }
 
   logged = access.trip_to_change(db, user, seen.value.id, decision)
   seen.check_unchanged(
-    trip.Version(logged),
+    Version(logged),
     "This trip has changed since you opened it. Look at it again before you decide.",
   )
   logged

@@ -4,9 +4,8 @@ import unicode
 import server/backend { Tx, User }
 import ../share/report { CatchLine, Report }
 import ./access
-import ./logbook
 import ./state { State }
-import ./trip
+import ./trip { Version }
 
 export mutation log(_: User, edit db: State, edit tx: Tx, report: Report) -> Text {
   check_gear(db, report.gear_id)
@@ -36,9 +35,9 @@ export mutation update(
   report
 }
 
-export mutation withdraw(user: User, edit db: State, edit tx: Tx, seen: Seen<trip.Version>) {
+export mutation withdraw(user: User, edit db: State, edit tx: Tx, seen: Seen<Version>) {
   logged = access.trip_to_change(db, user, seen.value.id, :withdraw)
-  seen.check_unchanged(trip.Version(logged))
+  seen.check_unchanged(Version(logged))
   db.change_trip(tx, logged, :withdrew)
 }
 

@@ -5,13 +5,13 @@ import ./account { joined, signed_in }
 import ./gear { add_gear, retire }
 import ./logbook { TripDetail }
 import ./main { play }
-import ./trip
+import ./trip { Version }
 
 with scenarios
 
 pub fn look_at(client: TestClient, id: Str) -> TripDetail { client.send(Server.logbook.one(id)) }
 
-pub fn as_seen(client: TestClient, id: Str) -> Seen<trip.Version> {
+pub fn as_seen(client: TestClient, id: Str) -> Seen<Version> {
   Seen.of(look_at(client, id).version)
 }
 

@@ -6,8 +6,8 @@ import ../../share/report { Notes }
 import ../../src/gear { GearKind }
 import ../../src/logbook { TripDetail }
 import ../../src/reviews { Reason }
+import ../../src/trip { Version }
 import ./history_view { History }
-import ../../src/trip
 
 // The screen follows other people's changes, so what it shows may be newer than what was checked. A
 // decision is therefore about the version that was opened, until they say that they've looked
@@ -32,7 +32,7 @@ pub view ReviewPanel(trip: TripDetail, kinds: List<GearKind>) {
 
 type Verdict = accept | reject
 
-view DecisionForm(trip: TripDetail, looked_at: trip.Version) {
+view DecisionForm(trip: TripDetail, looked_at: Version) {
   live is_stale = looked_at != trip.version
 
   fn decide(verdict: Verdict, note: Notes) {
