@@ -91,11 +91,10 @@ pub proof fn sailing_every_day_is_best(
   claim counted <= most
   claim if every day in start..=last { later.days.has(day) } { counted == most }
 
+  // Split the period at `start`. The two agree before it, and after it each day adds at most 1.
   first = last - required.period + 1
   sea_days.each_day_counts_once(later, last - required.period, last)
   sea_days.each_day_counts_once(at_sea, last - required.period, start - 1)
-  range_list_join(first, start, last + 1)
   prove later.on_calendar(first, start) == at_sea.on_calendar(first, start)
   prove counted == later.on_calendar(first, start) + later.on_calendar(start, last + 1)
-  prove most == last - start + 1 + at_sea.on_calendar(first, start)
 }

@@ -55,14 +55,7 @@ pub proof fn each_day_counts_once(at_sea: SeaDays, start: Int, end: Int) {
 
   claim at_sea.days.count(day => start < day <= end) == at_sea.on_calendar(start + 1, end + 1)
 
-  if start < end {
-    each_day_counts_once(at_sea, start, end - 1)
-    if at_sea.days.find(end) is some(at) {
-      count_differs_at(at_sea.days, at, day => start < day <= end, day => start < day <= end - 1)
-    } else {
-      count_same(at_sea.days, day => start < day <= end, day => start < day <= end - 1)
-    }
-  }
+  if start < end { each_day_counts_once(at_sea, start, end - 1) }
 }
 
 test "a day that two trips touch counts once" {

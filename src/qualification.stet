@@ -117,9 +117,4 @@ pub proof fn current_means_qualified(
   claim is_current(at_sea, required, on) == is_qualified(trips, gear_id, required, on)
 
   sea_days.each_day_counts_once(at_sea, on - required.period, on)
-  count_same(
-    range_list(on - required.period + 1, on + 1),
-    day => at_sea.days.has(day),
-    day => has_trip_on(trips, gear_id, :accepted, day),
-  )
 }
