@@ -201,6 +201,24 @@ test "a coordinator is shown what changed under them, and has to look again" wit
   })
 }
 
+test "a trip that's edited while a coordinator glances at the card has to be looked at again"
+    with test_tabs {
+  play(() => {
+    (admin, ann, id) = with_a_waiting_trip()
+    tab = admin.open_tab("/review/{id}")
+    tab.type("Note to the observer", "The skipper confirms these dates.")
+    tab.click("ann")
+    rewrite(ann, id, sample_report(look_at(ann, id).report.gear_id, sailed: "2027-01-01"))
+    tab.back()
+
+    expect becomes_true(15s, () => tab.texts(css(".stats dd")).first() == "36")
+    expect tab.is_disabled("Accept")
+    expect tab.texts(css(".review .history p"))
+      == ["Dates: Feb 1 – Feb 5, 2027 → Jan 1 – Feb 5, 2027"]
+    expect tab.value("Note to the observer") == "The skipper confirms these dates."
+  })
+}
+
 test "an acceptance that an edit overtakes on its way is refused" with test_tabs {
   play(() => {
     (admin, ann, id) = with_a_waiting_trip()
