@@ -1,6 +1,6 @@
 import calls { Edit }
 import tasks
-import test_tabs { css }
+import test_tabs { BrowserTab, css }
 import server/scenarios { TestClient, anonymous, becomes_true, wait }
 import ../share/report { Report, sample_report }
 import ./account { joined, signed_in }
@@ -216,6 +216,63 @@ test "a trip that's edited while a coordinator glances at the card has to be loo
     expect tab.texts(css(".review .history p"))
       == ["Dates: Feb 1 – Feb 5, 2027 → Jan 1 – Feb 5, 2027"]
     expect tab.value("Note to the observer") == "The skipper confirms these dates."
+  })
+}
+
+// The ways to leave a trip's screen and come back to it.
+type Detour = back | reload | by_the_queue | by_the_logbook | by_its_address | in_a_new_tab
+
+fn take_detour(edit tab: BrowserTab, coordinator: TestClient, detour: Detour, while_away: fn()) {
+  address = tab.address()
+  match detour {
+    :back | :by_the_logbook => tab.click("ann")
+    :reload => tab.hide()
+    :by_the_queue | :by_its_address => tab.click(css("nav a[href='/review']"))
+    :in_a_new_tab => tab.close()
+  }
+
+  while_away()
+  wait(5s)
+  match detour {
+    :back => tab.back()
+    :reload => {
+      tab.reload()
+      tab.show()
+    }
+    :by_the_queue => tab.click("ann")
+    :by_the_logbook => tab.click("Kestrel")
+    :by_its_address => tab.visit(address)
+    :in_a_new_tab => tab = coordinator.open_tab(address)
+  }
+
+  wait(5s)
+}
+
+type EditTime = not_at_all | before_leaving | while_away
+
+test "however a coordinator comes back to a trip, they look again exactly if it was edited"
+    with test_tabs {
+  set_time_limit(5m)
+  play(() => {
+    (admin, ann, id) = with_a_waiting_trip()
+    (detour, report) = (Detour.all[each(0..Detour.all.size)], look_at(ann, id).report)
+    var tab = admin.open_tab("/review/{id}")
+    for edited in [EditTime.not_at_all, :before_leaving, :while_away, :not_at_all] {
+      new_report = Report { ..report, notes: edited.name }
+      if edited is :before_leaving { rewrite(ann, id, new_report) }
+      wait(5s)
+      take_detour(edit tab, admin, detour, () => {
+        if edited is :while_away { rewrite(ann, id, new_report) }
+      })
+
+      must_look = edited is not :not_at_all
+      expect tab.is_disabled("Accept") == must_look and tab.is_disabled("Reject") == must_look
+      expect tab.count(css(".review .history li")) == Int(must_look)
+      if must_look { tab.click("I've looked again") }
+    }
+
+    tab.click("Accept")
+    expect look_at(ann, id).summary.status is :accepted
   })
 }
 
