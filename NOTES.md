@@ -42,6 +42,7 @@ Qualifications:
 - A trip lasts at most 366 days, sails in 2000 or later, and lists at most 60 species, each of them once.
 - Trips may overlap. The coordinator is shown the overlap, and decides.
 - An observer sees why their trip was rejected. They can then correct it and send it again.
+- A trip stays "opened" in a coordinator's browser until they decide it or sign out, even if they leave its screen, reload or close the tab. Opening it after that, or in another browser, is a first look.
 - A coordinator can reverse a decision, whether it was theirs or another's.
 - Saving a waiting or an accepted trip with nothing changed leaves it as it was.
 - Two kinds of gear can't have the same name. A retired kind is left off cards and the roster, until it's brought back.

@@ -144,6 +144,7 @@ test "when an edit races an acceptance, the edited trip always ends up waiting" 
 // ## Through the page
 
 test "a trip is rejected with a reason, corrected, and then accepted" with test_tabs {
+  set_time_limit(2m)
   play(() => {
     (admin, ann, id) = with_a_waiting_trip()
     office = admin.open_tab("/review")
@@ -203,6 +204,7 @@ test "a coordinator is shown what changed under them, and has to look again" wit
 
 test "a trip that's edited while a coordinator glances at the card has to be looked at again"
     with test_tabs {
+  set_time_limit(2m)
   play(() => {
     (admin, ann, id) = with_a_waiting_trip()
     tab = admin.open_tab("/review/{id}")

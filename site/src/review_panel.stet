@@ -8,12 +8,19 @@ import ../../src/logbook { TripDetail }
 import ../../src/reviews { Reason }
 import ../../src/trip { Version }
 import ./history_view { History }
+import ./last_look
 
 // The screen follows other people's changes, so what it shows may be newer than what was checked. A
 // decision is therefore about the version that was opened, until they say that they've looked
 // again.
 pub view ReviewPanel(trip: TripDetail, kinds: List<GearKind>) {
-  var looked_at = trip.version
+  var looked_at = last_look.recall(trip.version.id) else trip.version
+
+  task remember_the_look {
+    restart on @looked_at
+
+    last_look.remember(@looked_at)
+  }
 
   <div class="card stack review">
     <h2>"Your decision"</h2>
@@ -46,6 +53,7 @@ view DecisionForm(trip: TripDetail, looked_at: Version) {
       await Server.reviews.reject(seen, reason)
     }
 
+    last_look.forget(looked_at.id)
     toasts.show("You've {verdict.name}ed {trip.summary.observer}'s trip.", kind: :success)
     router.push("/review")
   }
