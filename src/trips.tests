@@ -148,6 +148,17 @@ test "a withdrawn trip stays in the logbook, and can be sent again" {
   })
 }
 
+test "one account can't pile up more than 1,000 trips that nobody has accepted" {
+  set_time_limit(5m)
+  play(() => {
+    (trawl, ann) = (add_gear(signed_in("admin"), "Trawl"), joined("ann"))
+    logging = Server.trips.log(sample_report(trawl))
+    for _ in 0..1_000 { _ = ann.send(logging) }
+    expect ann.send(logging) fails e and e.kind is :forbidden
+    _ = joined("bo").send(logging)
+  })
+}
+
 // ## Through the page
 
 fn fill_in_a_trip(tab: BrowserTab) {
