@@ -23,14 +23,18 @@ pub type GearName = Text
 
 pub data SavedGear { name: GearName, requirement: Requirement, is_retired: Bool = false }
 
-// `waiting` has the trips that wait for a decision, by when they were sent.
-pub data TripIndexes { owner: store.Index<Text>, waiting: store.Index<Moment> }
+pub data TripIndexes {
+  owner: store.Index<Text>,
+  waiting: store.Index<Moment>,   // the trips that wait for a decision, by when they were sent
+  unaccepted: store.Index<Text>,  // by owner, with the length of each one's history
+}
 
 pub TripIndexes is store.Indexes<Text, Private<Trip>> {
   fn add_keys(edit self, _id: Text, stored: Private<Trip>) {
     @owner.add(stored.owner)
     trip = stored.read_for_index(@waiting)
     if trip.status is :waiting { @waiting.add(trip.sent_at) }
+    if trip.status is not :accepted { @unaccepted.add_amount(stored.owner, Size(trip.revision)) }
   }
 }
 
@@ -57,6 +61,15 @@ pub fn State.has_come(self, day: Date, now: Moment) -> Bool { day <= @today(now)
 fn date_in(zone_name: Str, now: Moment) -> Date {
   zone = tzdata.load(zone_name) else panic("only a known time zone is saved")
   zone.to_local(now).date
+}
+
+// Anyone can join and no trip is deleted, so there's a limit to what one account can save without a
+// coordinator's say.
+pub const max_unaccepted_entries = 1_000
+
+// How many history entries an observer has, leaving out those of their accepted trips.
+pub fn State.unaccepted_entries(self, observer_id: Str) -> Size {
+  @trips.sum_by(it => it.unaccepted, observer_id)
 }
 
 pub fn State.add_trip(edit self, tx: saved_state.Tx, id: Str, report: Report) {
@@ -141,5 +154,6 @@ pub State is saved_state.Stored {
     check_reports(before, after, edit tx)
     check_history(before, after, edit tx)
     check_new_entries(before, after, edit tx)
+    check_allowances(before, after, edit tx)
   }
 }

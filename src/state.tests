@@ -50,6 +50,10 @@ fn broken_rule(user_id: Str, make_edit: fn(edit State)) -> Text? {
   force(edit before, "waiting", :waiting)
   force(edit before, "accepted", :accepted)
   force(edit before, "withdrawn", :withdrawn)
+  broken_rule_from(before, user_id, make_edit)
+}
+
+fn broken_rule_from(before: State, user_id: Str, make_edit: fn(edit State)) -> Text? {
   role: Role = if user_id == "cora" { :coordinator } else { :observer }
   var after = copy before, tx = saved_state.fake_tx(user_id, march_first, role.rank())
   make_edit(edit after)
@@ -205,4 +209,36 @@ test "a history entry belongs to its trip's observer, and comes only with a chan
 test "a rejection has a reason" {
   expect broken_by_entry("cora", "waiting", :rejected, entry(:rejected(each("", " ")), "cora"))
     == "a rejection has a reason"
+}
+
+// Returns the rule that's broken, if any, when `user_id` gives one of Ann's trips this status. Her
+// waiting one has 1 entry in its history, and she has another that's in status `other`.
+fn broken_with_history(
+  other: Status,
+  entries: Int,
+  user_id: Str,
+  id: Str,
+  status: Status,
+) -> Text? {
+  long_one = Trip { report: first_report, status: other, revision: entries, sent_at: march_first }
+  var before = State {}
+  before.gear.insert("trawl", trawl)
+  before.trips.put("other", Private("ann", long_one))
+  before.trips.put("bo's", Private("bo", long_one))
+  force(edit before, "waiting", :waiting)
+  broken_rule_from(before, user_id, db => force(edit db, id, status))
+}
+
+test "nobody sends in more than their allowance, whatever they spent it on" {
+  (other, id) = (each(Status.waiting, Status.rejected, Status.withdrawn), each("new", "waiting"))
+  expect broken_with_history(other, 998, "ann", id, :waiting) is none
+  expect broken_with_history(other, 999, "ann", id, :waiting)
+    == "nobody sends in more than their allowance"
+}
+
+test "the allowance doesn't count accepted trips, or stop a withdrawal or a decision" {
+  expect broken_with_history(:accepted, 20_000, "ann", "new", :waiting) is none
+  expect broken_with_history(:waiting, 20_000, "ann", "waiting", :withdrawn) is none
+  decided = each(Status.accepted, Status.rejected)
+  expect broken_with_history(:waiting, 20_000, "cora", "waiting", decided) is none
 }

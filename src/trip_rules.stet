@@ -168,3 +168,13 @@ fn describes(action: Action, was: Trip?, trip: Trip) -> Bool {
     :withdrew => trip.status is :withdrawn
   }
 }
+
+// A withdrawal or a rejection may go over the limit, since it has to be possible at any time.
+fn check_allowances(before: State, after: State, edit tx: saved_state.Tx) {
+  has_room = all_saved_trips(before, after, (owner, _, trip) => {
+    trip.status is not :waiting or after.unaccepted_entries(owner) <= max_unaccepted_entries
+  })
+
+  kept_has_room = tx.keeps_rule("nobody sends in more than their allowance", has_room)
+  proved require kept_has_room
+}
