@@ -25,6 +25,7 @@ Trips:
 - A withdrawn trip counts for nothing and can't be decided, until its observer sends it again.
 - A rejection has a reason.
 - Nobody logs a day that hasn't come yet.
+- An observer can't log or edit a trip if that would leave them with over 1,000 history entries in trips that aren't accepted. They can still withdraw one, and a coordinator can still decide it.
 - A trip is never deleted. Each change to it is in its history, which is never rewritten. Each entry there says who made the change, when, and what they did.
 
 Qualifications:

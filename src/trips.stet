@@ -4,7 +4,7 @@ import unicode
 import server/backend { Tx, User }
 import ../share/report { CatchLine, Report }
 import ./access
-import ./state { State }
+import ./state { State, max_unaccepted_entries }
 import ./trip { Version }
 
 export mutation log(_: User, edit db: State, edit tx: Tx, report: Report) -> Text {
@@ -12,6 +12,7 @@ export mutation log(_: User, edit db: State, edit tx: Tx, report: Report) -> Tex
   check_report(db, report, tx.now)
   id = tx.new_id()
   db.add_trip(tx, id, report)
+  check_allowance(db, tx.user_id)
   id
 }
 
@@ -32,6 +33,7 @@ export mutation update(
   if report.gear_id != saved.report.gear_id { check_gear(db, report.gear_id) }
   check_report(db, report, tx.now)
   db.change_trip(tx, logged, :edited(report))
+  check_allowance(db, logged.observer_id)
   report
 }
 
@@ -39,6 +41,15 @@ export mutation withdraw(user: User, edit db: State, edit tx: Tx, seen: Seen<Ver
   logged = access.trip_to_change(db, user, seen.value.id, :withdraw)
   seen.check_unchanged(Version(logged))
   db.change_trip(tx, logged, :withdrew)
+}
+
+// This is given the State with the trip already in it. If it fails, none of that is saved.
+fn check_allowance(db: State, observer_id: Str) {
+  claim succeeds == (db.unaccepted_entries(observer_id) <= max_unaccepted_entries)
+
+  if db.unaccepted_entries(observer_id) > max_unaccepted_entries {
+    fail calls.forbidden("You can send more once a coordinator has accepted some of your trips.")
+  }
 }
 
 fn check_gear(db: State, gear_id: Str) {

@@ -5,6 +5,7 @@ import ./account { joined, signed_in }
 import ./gear { add_gear, retire }
 import ./logbook { TripDetail }
 import ./main { play }
+import ./reviews { accept_trip }
 import ./trip { Version }
 
 with scenarios
@@ -151,11 +152,21 @@ test "a withdrawn trip stays in the logbook, and can be sent again" {
 test "one account can't pile up more than 1,000 trips that nobody has accepted" {
   set_time_limit(5m)
   play(() => {
-    (trawl, ann) = (add_gear(signed_in("admin"), "Trawl"), joined("ann"))
+    (admin, ann) = (signed_in("admin"), joined("ann"))
+    trawl = add_gear(admin, "Trawl")
     logging = Server.trips.log(sample_report(trawl))
-    for _ in 0..1_000 { _ = ann.send(logging) }
+    first = ann.send(logging)
+    for _ in 1..1_000 { _ = ann.send(logging) }
     expect ann.send(logging) fails e and e.kind is :forbidden
+    expect rewrite(ann, first, sample_report(trawl, vessel: "Petrel")) fails e
+      and e.kind is :forbidden
+    expect ann.send(Server.logbook.list(none)).size == 1_000
+    expect look_at(ann, first).history.size == 1
     _ = joined("bo").send(logging)
+
+    accept_trip(admin, first)
+    _ = ann.send(logging)
+    ann.send(Server.trips.withdraw(as_seen(ann, first)))
   })
 }
 
