@@ -1,6 +1,6 @@
 #!/usr/bin/env python3
 """Has a dozen observers fill their allowances with the largest trips, on the built server. That's
-more than one request may hold in memory, and a coordinator's screens still have to work."""
+more than one request may hold in memory, and every query that reads trips still has to work."""
 import http.client
 import json
 import os
@@ -88,6 +88,34 @@ def fill_with_trips(observer, report):
     return [observer.call("trips/log", report=report) for _ in range(ALLOWANCE)]
 
 
+def fill_with_edits(observer, report):
+    trip_id = observer.call("trips/log", report=report)
+    for total in range(2, ALLOWANCE + 1):
+        edited = report | {"hauls": {"total": total, "sampled": 1}}
+        report = observer.call("trips/update", id=trip_id, change={"was": report, "now": edited})
+    return trip_id
+
+
+def read_everyones(admin, gear_id):
+    waiting = OBSERVERS * ALLOWANCE + 1
+    assert len(admin.call("roster/everyone")["entries"]) == OBSERVERS + 1
+    impact = admin.call("roster/impact", gear_id=gear_id, proposed={"days": 1, "period": 3650})
+    assert impact == {"losing": [], "gaining": []}
+    assert admin.call("reviews/count_to_decide") == waiting
+    assert len(admin.call("reviews/queue")) == waiting
+
+
+def read_and_reject(admin, trip_id, trip_count):
+    trip = admin.call("logbook/one", id=trip_id)
+    owner, gear_id = trip["summary"]["observer_id"], trip["report"]["gear_id"]
+    assert len(admin.call("trip_checks/one", id=trip_id)["overlaps"]) == trip_count - 1
+    assert len(admin.call("logbook/list", observer_id=owner)) == trip_count
+    assert len(admin.call("cards/one", observer_id=owner)["qualifications"]) == 1
+    forecast = admin.call("cards/forecast", observer_id=owner, gear_id=gear_id)
+    assert len(forecast["hoped_for_days"]) == 366
+    admin.call("reviews/reject", seen=trip["version"], note="No")
+
+
 def main():
     if shutil.disk_usage(".").free < 4 << 30:
         Path(os.environ["SKIP_FILE"]).write_text("it needs 4 GB of free disk")
@@ -98,9 +126,15 @@ def main():
         report = largest_report(admin.call("gear/add", gear=trawl))
         observers = [joined(f"observer{i}") for i in range(OBSERVERS)]
         with ThreadPoolExecutor(OBSERVERS) as pool:
-            list(pool.map(lambda observer: fill_with_trips(observer, report), observers))
+            logbooks = pool.map(lambda observer: fill_with_trips(observer, report), observers)
+            edited_id = fill_with_edits(joined("editor"), report)
+            logged_id = list(logbooks)[0][0]
+        assert len(observers[0].call("logbook/names_used")["species"]) == 60
 
-        assert len(admin.call("reviews/queue")) == OBSERVERS * ALLOWANCE
+    with running_server() as admin:
+        read_everyones(admin, report["gear_id"])
+        read_and_reject(admin, logged_id, trip_count=ALLOWANCE)
+        read_and_reject(admin, edited_id, trip_count=1)
 
 
 main()
