@@ -63,9 +63,10 @@ pub fn trips_of(db: State, user: User, observer_id: Str) -> List<LoggedTrip> {
   ids.map(id => visible_trip(db, user, id))
 }
 
-// The trips that wait for a decision, in the order that they were sent. This is for coordinators.
-pub fn waiting_trips(db: State, user: User) -> List<LoggedTrip> {
-  db.trips.all_by(it => it.waiting).keys().map(id => visible_trip(db, user, id))
+// Goes through the trips that wait for a decision, in the order that they were sent. They may not
+// all fit in a request's memory, so it holds one at a time. This is for coordinators.
+pub fn map_waiting_trips<T: Owned>(db: State, user: User, keep: fn(LoggedTrip) -> T) -> List<T> {
+  db.trips.all_by(it => it.waiting).keys().map(id => keep(visible_trip(db, user, id)))
 }
 
 // Oldest first.

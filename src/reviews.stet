@@ -14,7 +14,7 @@ pub data WaitingTrip { summary: TripSummary, may_decide: Bool, is_edited: Bool }
 // The trip that has waited longest comes first.
 export query queue(staff: Staff, db: State) -> List<WaitingTrip> {
   user = User.of_staff(staff)
-  access.waiting_trips(db, user).map(logged => WaitingTrip {
+  access.map_waiting_trips(db, user, logged => WaitingTrip {
     summary: TripSummary(db, logged),
     may_decide: access.refusal(user, logged, :accept) is none,
     is_edited: logged.trip.revision > 1,
@@ -23,7 +23,9 @@ export query queue(staff: Staff, db: State) -> List<WaitingTrip> {
 
 export query count_to_decide(staff: Staff, db: State) -> Int {
   user = User.of_staff(staff)
-  access.waiting_trips(db, user).count(logged => access.refusal(user, logged, :accept) is none)
+  access
+    .map_waiting_trips(db, user, logged => access.refusal(user, logged, :accept) is none)
+    .count(may_decide => may_decide)
 }
 
 export mutation accept(user: User, edit db: State, edit tx: Tx, seen: Seen<Version>, note: Notes) {

@@ -20,31 +20,38 @@ pub data Roster { today: Date, kinds: List<GearKind>, entries: List<RosterEntry>
 
 export query everyone(staff: Staff, request: Request, now: Now) -> Roster {
   accounts = database.members().list().items
-  database.read(request, db => Roster(db, observers(db, User.of_staff(staff), accounts), now))
+  database.read(request, db => Roster(db, User.of_staff(staff), observer_ids(db, accounts), now))
 }
 
-fn Roster.new(db: State, listed: [Observer], now: Moment) -> Roster {
-  claim result.today == db.today(now) and result.kinds == gear.kinds_in_use(db)
-  claim result.entries.size == listed.size
-
-  // Each standing is in its own observer's row, and its own kind's column.
-  claim every i, entry in result.entries {
-    entry.id == listed[i].id
-      and entry.name == listed[i].name
-      and entry.standings.size == result.kinds.size
-      and every j, kind in result.kinds {
-        entry.standings[j] == standing_with(kind, listed[i].trips, result.today)
+// Everyone's trips may not fit in a request's memory, so this holds one observer's at a time.
+fn Roster.new(db: State, user: User, ids: [Text], now: Moment) -> Roster {
+  claim if succeeds {
+    result.today == db.today(now)
+      and result.kinds == gear.kinds_in_use(db)
+      and result.entries.size == ids.size
+      and every i, id in ids {
+        result.entries[i] == RosterEntry(db, user, id, result.kinds, result.today)
       }
   }
 
   (kinds, today) = (gear.kinds_in_use(db), db.today(now))
-  entries = listed.map(observer => RosterEntry {
-    id: observer.id,
-    name: observer.name,
-    standings: kinds.map(kind => standing_with(kind, observer.trips, today)),
-  })
+  Roster { today, kinds, entries: ids.map(id => RosterEntry(db, user, id, kinds, today)) }
+}
 
-  Roster { today, kinds, entries }
+fn RosterEntry.new(db: State, user: User, id: Str, kinds: [GearKind], today: Date) -> RosterEntry {
+  // Each standing is beside its own observer's name, and in its own kind's column.
+  claim if succeeds {
+    result.id == id
+      and result.name == db.names.row(id)
+      and result.standings.size == kinds.size
+      and every i, kind in kinds {
+        result.standings[i] == standing_with(kind, access.trips_of(db, user, id), today)
+      }
+  }
+
+  trips = access.trips_of(db, user, id)
+  standings = kinds.map(kind => standing_with(kind, trips, today))
+  RosterEntry { id, name: account.name_of(db, id), standings }
 }
 
 fn standing_with(kind: GearKind, trips: [LoggedTrip], today: Date) -> Standing? {
@@ -76,11 +83,11 @@ export query impact(
   database.read(request, db => {
     (required, today) = (gear.find(db, gear_id).requirement, db.today(now).day_number())
     var affected = Impact {}
-    for observer in observers(db, User.of_staff(staff), accounts) {
-      at_sea = accepted_days(observer.trips, gear_id)
+    for id in observer_ids(db, accounts) {
+      at_sea = accepted_days(access.trips_of(db, User.of_staff(staff), id), gear_id)
       match (is_current(at_sea, required, today), is_current(at_sea, proposed, today)) {
-        (true, false) => affected.losing.push(observer.name)
-        (false, true) => affected.gaining.push(observer.name)
+        (true, false) => affected.losing.push(account.name_of(db, id))
+        (false, true) => affected.gaining.push(account.name_of(db, id))
         else => {}
       }
     }
@@ -89,21 +96,14 @@ export query impact(
   })
 }
 
-data Observer { id: Text, name: Text, trips: List<LoggedTrip> }
-
 // Those who can sign in, apart from coordinators and admins who don't go to sea.
-fn observers(db: State, user: User, accounts: [Member]) -> List<Observer> {
-  claim if succeeds {
-    every observer in result { access.is_logbook(db, observer.id, observer.trips) }
-  }
-
-  var found = List<Observer>()
+fn observer_ids(db: State, accounts: [Member]) -> List<Text> {
+  var ids = List<Text>()
   for member in accounts {
     if member.disabled or member.invited { continue }
-    trips = access.trips_of(db, user, member.id)
-    if trips.is_empty() and roles.with_rank(member.role) is not :observer { continue }
-    found.push(Observer { id: member.id, name: account.name_of(db, member.id), trips })
+    has_trips = db.trips.count_by(it => it.owner, member.id) > 0
+    if has_trips or roles.with_rank(member.role) is :observer { ids.push(member.id) }
   }
 
-  found
+  ids
 }
