@@ -14,6 +14,7 @@ pub data Card { observer_id: Text, name: Text, today: Date, qualifications: List
 export query one(user: User, db: State, now: Now, observer_id: Text?) -> Card {
   claim if succeeds {
     result.observer_id == (observer_id else user.id)
+      and result.name == db.names.row(result.observer_id)
       and result.today == db.today(now)
       and result.qualifications.size == gear.kinds_in_use(db).size
       and every i, kind in gear.kinds_in_use(db) {
@@ -50,7 +51,8 @@ export query forecast(
   gear_id: Text,
 ) -> Forecast {
   claim if succeeds {
-    result.today == db.today(now)
+    result.name == db.names.row(observer_id)
+      and result.today == db.today(now)
       and result.gear.requirement == db.gear.row(gear_id)?.requirement
       and result.accepted_days
         == accepted_days(access.trips_of(db, user, observer_id), gear_id).days

@@ -23,7 +23,8 @@ claim never uses private_rows.read_as except [state.State.rules, access.open]
 claim never uses private_rows.Private.read_for_index except [state.TripIndexes.add_keys]
 
 // A decision can't get round what `change_trip` requires, by saving a trip some other way or by
-// making up what the coordinator saw.
+// calling `Seen.of`. Decoding makes a Seen too, and can't be ruled out, since requests need it. So
+// each mutation that decides also claims that it uses its own caller's.
 claim never uses private_rows.Private.new except [state.State.add_trip, state.State.change_trip]
 claim never uses calls.Seen.of
 

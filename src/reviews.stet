@@ -29,19 +29,29 @@ export query count_to_decide(staff: Staff, db: State) -> Int {
 }
 
 export mutation accept(user: User, edit db: State, edit tx: Tx, seen: Seen<Version>, note: Notes) {
+  claim before State.change_trip(_, _, decided, action) {
+    is_version(decided, seen.value) and action is :accepted(_)
+  }
+
   logged = trip_as_seen(db, user, seen, :accept)
   db.change_trip(tx, logged, :accepted(note), seen: seen)
 }
 
 export mutation reject(user: User, edit db: State, edit tx: Tx, seen: Seen<Version>, note: Reason) {
+  claim before State.change_trip(_, _, decided, action) {
+    is_version(decided, seen.value) and action is :rejected(_)
+  }
+
   logged = trip_as_seen(db, user, seen, :reject)
   db.change_trip(tx, logged, :rejected(note), seen: seen)
 }
 
+spec fn is_version(logged: LoggedTrip, version: Version) -> Bool {
+  logged.id == version.id and logged.trip.revision == version.revision
+}
+
 fn trip_as_seen(db: State, user: User, seen: Seen<Version>, decision: Change) -> LoggedTrip {
-  claim if succeeds {
-    result.id == seen.value.id and result.trip.revision == seen.value.revision
-  }
+  claim if succeeds { is_version(result, seen.value) }
 
   logged = access.trip_to_change(db, user, seen.value.id, decision)
   seen.check_unchanged(
