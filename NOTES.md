@@ -3,11 +3,15 @@
 ## Open questions
 The brief doesn't settle these. Each says what the app does until the owner decides otherwise.
 
+- **Should one person be kept to one account?** They aren't, so a coordinator can join again by another address, under their own name, and accept that account's trips. Names needn't differ, and the roster and histories show nothing else, so nobody would see it there. The alternative is for an admin to admit each account and set its name.
+- **Should an invitation end when whoever sent it is disabled or demoted?** It doesn't. An admin who has invited another address of theirs can come back by it within the week, so withdraw such invitations under People.
+- **Should a change of requirement be recorded?** It isn't, and a coordinator who goes to sea may lower one until they meet it.
+- **Is an allowance of 1,000 enough?** Someone who enters more old trips than that has to wait for some to be accepted. The rule is under Trips, below.
 - **What are "the days needed to regain" a qualification?** Old days leave the rolling period while an observer is out earning new ones, so today's shortfall can be too few. The card gives the days that are really needed by someone who sails from today without a break, and shows today's count beside that. It leaves out any of those days that's already accepted.
 - **What if the time zone is put back, so that an accepted day is after today?** That day counts once it comes again, and meanwhile the card doesn't ask for it. So for a day or two, a qualification may be neither current nor in need of any more sea days.
-- **Does a changed requirement apply at once?** Yes, to everyone, and also to the past: the date on which a qualification lapsed is worked out by today's requirement.
+- **Does a changed requirement apply at once?** Yes, to everyone, and also to the past: the date on which a qualification lapsed is worked out by today's requirement. So someone who loses one to a stricter requirement may see "Not yet earned" and not "Lapsed".
 - **Can one day count toward two kinds of gear?** Yes, once toward each, if an accepted trip with each touches it. A trip has one kind of gear.
-- **Who may join?** Anyone who can show that an email address is theirs. They join as an observer, and see nobody else's data. To admit people only by invitation, change share/joining.stet.
+- **Who may join?** Anyone who can show that an email address is theirs. They join as an observer, and see nobody else's data. But each account can save about 50 MB, which is never deleted, and its waiting trips stay in the queue even if it's disabled. So a stranger with enough addresses could fill the server. To admit people only by invitation, change share/joining.stet.
 
 ## Rules that always hold
 Who may see and do what:

@@ -12,7 +12,7 @@ NOTES.md has the rules, and the questions that the brief left open.
 
     ADMIN_EMAIL=you@example.com ADMIN_PASSWORD=a-long-password stet run --watch
 
-Open http://127.0.0.1:8081, sign in, and add the kinds of gear and the time zone under Gear. Observers can then join, or be invited from People. `stet run` prints the mail that it would send. It and the tests need Node 22.15 or later, and the page tests need Chromium.
+Open http://127.0.0.1:8081, sign in, and add the kinds of gear and the time zone under Gear. Observers can then join, or be invited from People. `stet run` prints the mail that it would send. It and the tests need Node 22.15 or later, and the page tests need Chromium. One script needs Python 3.9 or later, and is skipped without 4 GB of free disk.
 
     stet prove --thorough
     stet test --thorough --scripts
@@ -22,7 +22,7 @@ Open http://127.0.0.1:8081, sign in, and add the kinds of gear and the time zone
 The proofs are about calls that return, and they take Stet's store and sign-in on trust.
 
 ### Saved data
-These are proved for every mutation, and are also checked on every save (src/state.stet and src/trip_rules.stet). They're about changes, so they say nothing of rows that an earlier release saved.
+These are proved for every mutation, and are also checked on every save (src/state.stet and src/trip_rules.stet). They're about changes, so they say nothing of rows that an earlier release saved. Who is given which role, and that a mutation saves what was typed, are only tested.
 - No account accepts or rejects its own trip, and only a coordinator's decides anyone's. Nothing stops one person from having two accounts.
 - A withdrawn trip can't be accepted or rejected, and a rejection has a reason.
 - Only its observer logs, edits or withdraws a trip, and a new or edited trip waits for a decision.
@@ -30,30 +30,32 @@ These are proved for every mutation, and are also checked on every save (src/sta
 - No trip is logged as landing after today. Working out today from the time zone, and comparing a date with it, are only tested.
 - Only a coordinator sets a requirement, the time zone or someone else's name. The time zone is only set to one that exists.
 - A trip is only given a kind of gear that exists and isn't retired, and no kind is deleted.
+- No trip is logged or edited if that leaves its observer over their allowance. Adding up what they've used is only tested.
 
 ### Looking again
-It's proved for every mutation that a trip is only accepted or rejected at the revision that the caller says they saw (`State.change_trip`). The compiler checks that no other function changes a trip, and that the server doesn't call `Seen.of` to make up what was seen. That the page holds back a decision until the coordinator says that they've looked again is only tested.
+It's proved that Accept only accepts and Reject only rejects, and only the trip and the revision that their caller says they saw (src/reviews.stet). Any other mutation that decides a trip has to pass `State.change_trip` a `Seen` of its revision. The compiler checks that no other function changes a trip, and that the server doesn't call `Seen.of`, but a new mutation could still decode a `Seen` of its own. That the page remembers what was opened, and holds back a decision until the coordinator says that they've looked again, is only tested.
 
 ### Cards and the roster
-- A card has every kind of gear that's in use. Each is worked out from that kind's saved requirement, and from all of that observer's saved trips and nobody else's. So is each standing on the roster, and it's in the right row and column.
+- A card has its observer's name, and every kind of gear that's in use. Each is worked out from that kind's saved requirement, and from all of that observer's saved trips and nobody else's. So is each standing on the roster, and it's beside the right name and in the right column.
 - The days that count toward a kind of gear are exactly those that an accepted trip with that gear touches, and each counts once. Waiting trips only add to the figures for what would be, if they were accepted.
 - A qualification is current exactly when its period has the required days. It's current on every day from today until its lapse date, and not on that date. One that was lost lapsed on the day after it was last current.
 - If it isn't current, someone who is at sea from today until the date that it gives meets the requirement on that date, and no way of sailing from today on would do so sooner. The days to regain it are just those days, less any that they already have.
 - The chart and the planner are sent the same days and requirement.
 
-These proofs stop at what the server returns. For the roster they stop at `observers` and `Roster.new`, so who is listed, and the line that passes one to the other, are only tested.
+These proofs stop at what the server returns. For the roster they stop at `Roster.new`, so who is listed, and the line that calls it, are only tested.
 
 ### Privacy
-An observer can't open another's saved trip or its history. The compiler checks that queries and mutations have no other way in. That doesn't cover whose a trip is or whether it's waiting, which are in indexes, so keeping those secret is only tested.
+An observer can't open another's saved trip or its history. The compiler checks that queries and mutations have no other way in. That doesn't cover whose a trip is, whether it's waiting or accepted, or how long its history is, which indexes and keys show, so keeping those secret is only tested.
 
 ## What's only tested
 Everything else, including all of the page, the preview of a changed requirement, a trip's overlaps and effect, and that a fair request succeeds.
 - A plain model of the rules takes the same generated steps as the server (src/model.tests). Each call has to succeed exactly when the model allows it, and the cards, histories and roster have to agree afterward.
 - Standings are compared with counting on a calendar, with sea days before, on and after today (share/standing.tests).
 - Scenes run the real server and page for several people, with stale screens, races, lost replies, crashes and midnight.
+- The built server answers every query about trips after a dozen accounts have filled their allowances with the largest ones (test/full_accounts.py).
 - Three tests look for anything that another observer could learn about a trip. A trip's id does reveal roughly when it was logged.
 
-Cards are worked out afresh from the trips each time. With 100 observers and 15,000 trips, the roster took about 70 ms and the server used about 80 MB, measured once by hand.
+Cards are worked out afresh from the trips each time. With 100 observers and 15,000 trips, the roster took about 50 ms and a newly started server used about 40 MB, measured once by hand.
 
 ## Where things are
 - share/ has the counting and the forecasts, which the server and the planner both use.

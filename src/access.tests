@@ -69,7 +69,7 @@ test "no other observer can tell what's in a trip, or how it was decided" with s
   })
 }
 
-// A trip's owner and whether it's waiting are in indexes, which any query can read.
+// A trip's owner and whether it's waiting or accepted are in indexes, which any query can read.
 test "no other observer can tell how many trips someone has, or which are waiting" with scenarios {
   set_time_limit(5m)
   two_worlds.run(play, worlds => {
