@@ -1,10 +1,13 @@
 import test_tabs { css, open_tab }
 import server/scenarios { TestClient, anonymous, checkpoint }
-import ./account { mailed_code, signed_in }
+import ../share/report { sample_report }
+import ./account { joined, mailed_code, signed_in }
+import ./gear { add_gear }
 import ./main { play }
 import ./people
 import ./reset
 import ./roles { Role }
+import ./trips
 
 // Returns someone whom the admin has invited, and their account's id.
 pub fn invited(name: Str, role: Role = :observer) -> (TestClient, Text) {
@@ -60,5 +63,13 @@ test "an admin can disable another, even the first, but not themselves" with sce
     ann.send(Server.people.set_disabled(id_of(ann, "admin"), true))
     expect first.send(Server.people.list()) fails e and e.kind is :signed_out
     expect ann.send(Server.people.set_disabled(ann_id, true)) fails e and e.kind is :forbidden
+  })
+}
+
+test "a coordinator who joins again has no trip of her own to accept" with scenarios {
+  play(() => {
+    (trawl, _) = (add_gear(signed_in("admin"), "Trawl"), invited("cora", :coordinator))
+    logging = Server.trips.log(sample_report(trawl, "2027-02-01", "2027-02-12"))
+    expect joined("cora2").send(logging) fails e and e.kind is :forbidden
   })
 }
