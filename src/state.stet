@@ -1,5 +1,6 @@
 // What the server saves, and the rules that it follows. Rows are held in memory, and each change is
 // synced to a log on disk before the reply is sent.
+part account_rules
 part trip_rules
 
 import calls { Seen }
@@ -41,6 +42,10 @@ pub TripIndexes is store.Indexes<Text, Private<Trip>> {
 pub type State {
   // By user id. Show these to others, and not email addresses.
   pub names: store.Table<Text, UserName> = store.Table(),
+
+  // The accounts that no admin has admitted, by user id. Any other account counts as admitted.
+  pub unadmitted: store.Table<Text, ()> = store.Table(),
+
   pub gear: store.Table<Text, SavedGear> = store.Table(),  // by id
   pub time_zone: Text = "UTC",
 
@@ -52,6 +57,8 @@ pub type State {
 }
 
 pub State is store.Tables
+
+pub fn State.is_admitted(self, user_id: Str) -> Bool { not @unadmitted.has(user_id) }
 
 // The date in the program's time zone.
 pub fn State.today(self, now: Moment) -> Date { date_in(@time_zone, now) }
@@ -122,13 +129,8 @@ pub State is saved_state.Stored {
   // This runs after every change, whichever mutation, job or sign-up made it. If a rule is broken,
   // nothing is saved. Each `proved require` has `stet prove` show that no mutation breaks its rule.
   fn rules(before: State, after: State, edit tx: saved_state.Tx) {
-    State { names, gear, time_zone, trips: _, history: _ } = after
+    State { names: _, unadmitted: _, gear, time_zone, trips: _, history: _ } = after
     is_coordinator = tx.role >= Role.coordinator.rank()
-
-    only_own_name = names.all_changes(before.names, (member_id, _, _) => member_id == tx.user_id)
-    kept_names =
-      tx.keeps_rule("only a coordinator sets someone else's name", only_own_name or is_coordinator)
-    proved require kept_names
 
     is_same_gear = gear.all_changes(before.gear, (_, _, _) => false)
     kept_requirements =
@@ -149,6 +151,8 @@ pub State is saved_state.Stored {
     kept_gear = tx.keeps_rule("a kind of gear is never deleted", gear_stays)
     proved require kept_gear
 
+    check_admissions(before, after, edit tx)
+    check_names(before, after, edit tx)
     check_who_changes_trips(before, after, edit tx)
     check_decisions(before, after, edit tx)
     check_reports(before, after, edit tx)

@@ -40,10 +40,13 @@ fn entry(
   Private(owner, Event { action, by_id, at })
 }
 
-// Returns the rule that `user_id` would break by this edit, if any. Cora is the only coordinator.
-// She has a trip that's waiting, and Ann has one in each of three statuses.
+// Returns the rule that `user_id` would break by this edit, if any. Cora is the only coordinator,
+// and Wes is waiting to be admitted. Cora has a trip that's waiting, and Ann has one in each of
+// three statuses.
 fn broken_rule(user_id: Str, make_edit: fn(edit State)) -> Text? {
   var before = State {}
+  before.names.insert("ann", "Ann")
+  add_waiting(edit before, "wes")
   before.gear.insert("trawl", trawl)
   before.gear.insert("weir", SavedGear { ..trawl, name: "Weir", is_retired: true })
   force(edit before, "cora's", :waiting, owner: "cora")
@@ -54,17 +57,60 @@ fn broken_rule(user_id: Str, make_edit: fn(edit State)) -> Text? {
 }
 
 fn broken_rule_from(before: State, user_id: Str, make_edit: fn(edit State)) -> Text? {
-  role: Role = if user_id == "cora" { :coordinator } else { :observer }
+  role: Role = match user_id {
+    "admin" => :admin
+    "cora" => :coordinator
+    else => :observer
+  }
+
   var after = copy before, tx = saved_state.fake_tx(user_id, march_first, role.rank())
   make_edit(edit after)
   saved_state.run_rules(before, after, edit tx)
   tx.broken_rule.map(rule => "{rule.text()}")
 }
 
+fn add_waiting(edit db: State, id: Str) {
+  db.names.insert(id, "Someone")
+  db.unadmitted.insert(id, ())
+}
+
+test "a new account waits, unless an admin made it" {
+  expect broken_rule(each("eve", "cora"), db => db.names.insert("eve", "Eve"))
+    == "a new account waits, unless an admin made it"
+  expect broken_rule("admin", db => db.names.insert("eve", "Eve")) is none
+}
+
+test "only an admin admits an account, though a coordinator may remove one that's waiting" {
+  expect broken_rule(each("wes", "ann", "cora"), db => db.unadmitted.remove("wes"))
+    == "only an admin admits an account"
+  expect broken_rule("admin", db => db.unadmitted.remove("wes")) is none
+  removed = broken_rule("cora", db => {
+    db.names.remove("wes")
+    db.unadmitted.remove("wes")
+  })
+
+  expect removed is none
+}
+
+test "an account that isn't admitted logs no trip" {
+  expect broken_rule("wes", db => force(edit db, "new", :waiting, owner: "wes"))
+    == "an account that isn't admitted logs no trip"
+}
+
 test "only a coordinator sets someone else's name" {
-  expect broken_rule(each("ann", "cora"), db => db.names.put("ann", "Ann")) is none
-  expect broken_rule("bo", db => db.names.put("ann", "Ann"))
-    == "only a coordinator sets someone else's name"
+  expect broken_rule(each("eve", "cora"), db => add_waiting(edit db, "eve")) is none
+  rule = "only a coordinator sets someone else's name"
+  expect broken_rule("bo", db => add_waiting(edit db, "eve")) == rule
+  expect broken_rule("bo", db => db.names.put("ann", "Amy")) == rule
+}
+
+test "only an admin renames someone else, or an account that's admitted" {
+  rule = "only an admin renames someone else, or an account that's admitted"
+  expect broken_rule(each("ann", "cora"), db => db.names.put("ann", "Amy")) == rule
+  expect broken_rule("cora", db => db.names.put("wes", "Cora")) == rule
+  expect broken_rule("wes", db => db.names.put("wes", "Cora")) is none
+  id = each("ann", "wes")
+  expect broken_rule("admin", db => db.names.put(id, "Amy")) is none
 }
 
 test "only a coordinator sets a requirement" {
