@@ -3,7 +3,6 @@
 ## Open questions
 The brief doesn't settle these. Each says what the app does until the owner decides otherwise.
 
-- **Should one person be kept to one account?** They aren't, so a coordinator can join again by another address, under their own name, and accept that account's trips. Names needn't differ, and the roster and histories show nothing else, so nobody would see it there. The alternative is for an admin to admit each account and set its name.
 - **Should an invitation end when whoever sent it is disabled or demoted?** It doesn't. An admin who has invited another address of theirs can come back by it within the week, so withdraw such invitations under People.
 - **Should a change of requirement be recorded?** It isn't, and a coordinator who goes to sea may lower one until they meet it.
 - **Is an allowance of 1,000 enough?** Someone who enters more old trips than that has to wait for some to be accepted. The rule is under Trips, below.
@@ -16,9 +15,11 @@ The brief doesn't settle these. Each says what the app does until the owner deci
 ## Rules that always hold
 Who may see and do what:
 - A visitor sees nothing, and can only join, sign in or reset a password.
+- An account that joins, or that a coordinator invites, waits until an admin admits it. Meanwhile it can only sign in and out and change its name or password. It logs no trip, isn't on the roster, and can't be given a role.
+- Only an admin admits an account, renames someone else, or changes an admitted account's name.
 - An observer sees the kinds of gear and their own card and trips. They log, edit and withdraw their own trips.
 - A coordinator may go to sea too, and does all that an observer does. They also see everyone's cards and trips, accept or reject other people's trips, set the requirements and the time zone, and invite or disable observers.
-- An admin is a coordinator who also gives out roles.
+- An admin is a coordinator who also admits people and gives out roles.
 
 Trips:
 - Nobody accepts or rejects their own trip, whatever their role.
@@ -51,5 +52,10 @@ Qualifications:
 - A coordinator can reverse a decision, whether it was theirs or another's.
 - Saving a waiting or an accepted trip with nothing changed leaves it as it was.
 - Two kinds of gear can't have the same name. A retired kind is left off cards and the roster, until it's brought back.
-- The roster lists every observer who can sign in, and any coordinator or admin who has logged a trip.
-- Anyone can change their own name. A trip's history shows the names that people have now.
+- The roster lists every admitted observer who can sign in, and any coordinator or admin who has logged a trip.
+- Admins made at startup, people invited by an admin, and accounts from before admission began count as admitted.
+- On admitting an account, the admin confirms or corrects its name. An admin can change any name, including their own.
+- Someone whom a coordinator invites waits from then on, and can be admitted before they choose a password.
+- If a coordinator sends an invitation again, it keeps its name, and stays admitted or waiting as it was. If an admin does, it's admitted under the name that they give.
+- Disabling a waiting account turns it away, and it no longer counts as waiting. If it's enabled, it waits again.
+- A trip's history shows the names that people have now.

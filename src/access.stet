@@ -10,6 +10,20 @@ import ./trip { Event, LoggedTrip, Status }
 pub fn is_coordinator(user: User) -> Bool { user.role >= Role.coordinator.rank() }
 pub fn is_admin(user: User) -> Bool { user.role >= Role.admin.rank() }
 
+// An account that isn't admitted can only manage itself, so every other export that takes a `User`
+// comes here first. It can't be given a role, so `Staff` keeps it out of the rest.
+pub fn check_admitted(db: State, user: User) {
+  claim succeeds == (db.unadmitted.row(user.id) is none)
+
+  if not db.is_admitted(user.id) {
+    fail calls.forbidden("Your account is waiting for an admin to admit it.")
+  }
+}
+
+pub fn may_rename_self(db: State, user: User) -> Bool {
+  is_admin(user) or not db.is_admitted(user.id)
+}
+
 fn may_see(user: User, observer_id: Str) -> Bool { user.id == observer_id or is_coordinator(user) }
 
 // This is the only way for a query or a mutation to look inside a private row.
@@ -43,6 +57,7 @@ pub spec fn is_logbook(db: State, observer_id: Str, trips: [LoggedTrip]) -> Bool
 
 // Someone who may not see a trip can't tell whether it exists.
 pub fn visible_trip(db: State, user: User, id: Str) -> LoggedTrip {
+  check_admitted(db, user)
   if db.trips.get(id) is some(stored) and open(user, stored) is some(trip) {
     return LoggedTrip { id, observer_id: stored.owner, trip }
   }
@@ -53,8 +68,11 @@ pub fn visible_trip(db: State, user: User, id: Str) -> LoggedTrip {
 pub fn trips_of(db: State, user: User, observer_id: Str) -> List<LoggedTrip> {
   claim if succeeds { is_logbook(db, observer_id, result) }
   claim succeeds
-    == (db.names.row(observer_id) is not none and (observer_id == user.id or user.role > 0))
+    == (db.is_admitted(user.id)
+      and db.names.row(observer_id) is not none
+      and (observer_id == user.id or user.role > 0))
 
+  check_admitted(db, user)
   if not may_see(user, observer_id) or not db.names.has(observer_id) {
     fail calls.not_found("There's no such observer.")
   }

@@ -3,7 +3,7 @@ import server/access_test { Customer }
 import server/scenarios { TestClient, anonymous }
 import server/two_worlds
 import ../share/report { Report, sample_report }
-import ./account { joined, signed_in }
+import ./account { joined, signed_in, waiting }
 import ./cards
 import ./gear { add_gear }
 import ./logbook
@@ -125,6 +125,10 @@ const only_for_admins = """
   /_calls/people/set_disabled
   """
 
+const only_once_admitted = """
+  /_calls/* except /_calls/account/* /_calls/reset/* /_calls/session /_calls/sign_out
+  """
+
 fn play_with_gear(scene: fn()) {
   play(() => {
     _ = add_gear(signed_in("admin"), "Trawl")
@@ -150,7 +154,11 @@ fn set_up_users(name: Str) -> Customer {
       "/_calls/program_time/zone_names", "/_calls/program_time/set_zone", "/_calls/reviews/*",
       "/_calls/roster/*",
     ],
-    refused: [(signed_out, "/_calls/account/me"), (clerk, only_for_admins)],
+    refused: [
+      (signed_out, "/_calls/account/me"),
+      (clerk, only_for_admins),
+      (waiting("new-{name}"), only_once_admitted),
+    ],
     leavers: [(leaver, admin.new_call(Server.people.set_disabled(leaver_id, true)))],
   }
 }

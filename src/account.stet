@@ -10,7 +10,14 @@ pub type UserName = state.UserName
 
 pub fn name_of(db: State, user_id: Str) -> Text { db.names.get(user_id) else "" }
 
-pub data Profile { id: Text, name: UserName, is_coordinator: Bool, is_admin: Bool }
+pub data Profile {
+  id: Text,
+  name: UserName,
+  is_coordinator: Bool,
+  is_admin: Bool,
+  is_admitted: Bool,
+  may_rename: Bool,
+}
 
 export query me(user: User, db: State) -> Profile {
   Profile {
@@ -18,10 +25,16 @@ export query me(user: User, db: State) -> Profile {
     name: name_of(db, user.id),
     is_coordinator: access.is_coordinator(user),
     is_admin: access.is_admin(user),
+    is_admitted: db.is_admitted(user.id),
+    may_rename: access.may_rename_self(db, user),
   }
 }
 
 export mutation rename(user: User, edit db: State, change: Edit<UserName>) -> UserName {
+  if not access.may_rename_self(db, user) {
+    fail calls.forbidden("Only an admin can change your name.")
+  }
+
   name = change.over(db.names.get(user.id) else panic("every account has a name"))
   db.names.put(user.id, name)
   name
@@ -43,7 +56,7 @@ export mutation join(
   if not anyone_may_join { fail calls.forbidden("You need an invitation to join.") }
   account_mail.check_can_send()
   backend.sign_up_with_code(edit session, email, password, code, database, (draft, user) => {
-    draft.state.names.insert(user.id, name)
+    draft.state.add_waiting(user.id, name)
   })
 }
 

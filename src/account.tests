@@ -1,15 +1,23 @@
-// Scenes get their users from `joined`, `signed_in` and `join_by_form`, and from people.tests.
+// Scenes get their users from `joined`, `waiting`, `signed_in` and `join_by_form`, and from
+// people.tests.
 import test_tabs { BrowserTab, css, open_tab }
 import server/scenarios {
   Checkpoint, Reply, TestClient, anonymous, as_user, becomes_true, checkpoint, last_as_reply,
 }
 import ./main { play }
-import ./people { invited }
+import ./people { id_of, invited }
 
 // `Server.FILE.NAME(…)` makes the call that the page would. A client's `send` sends it and returns
 // the result, or fails as it would on the page. `post_call` returns the whole reply.
 pub fn joined(name: Str) -> TestClient {
   if not anyone_may_join { return invited(name).0 }
+  (client, admin) = (waiting(name), signed_in("admin"))
+  admin.send(Server.people.admit(id_of(admin, name), name))
+  client
+}
+
+// Returns someone who has joined, and whom no admin has admitted.
+pub fn waiting(name: Str) -> TestClient {
   since = checkpoint()
   _ = post_join(name, none)
   as_user(name).with_login(post_join(name, mailed_code(name, since)))
@@ -81,7 +89,7 @@ test "nobody joins without the code that was mailed to their address" with scena
   })
 }
 
-test "someone corrects the name that's on their card" with scenarios, test_tabs {
+test "an admin corrects the name that's on their own card" with scenarios, test_tabs {
   play(() => {
     tab = signed_in("admin").open_tab("/account")
     tab.type("Name", "Ines Duarte")

@@ -3,6 +3,7 @@ import calls { Edit }
 import unicode
 import server/backend { Staff, Tx, User }
 import ../share/requirement { Requirement }
+import ./access
 import ./state { GearName, SavedGear, State }
 
 pub data Gear { name: GearName, requirement: Requirement, is_retired: Bool = false }
@@ -51,7 +52,10 @@ pub fn kinds_in_use(db: State) -> List<GearKind> {
   all_kinds(db).filter(kind => not kind.gear.is_retired)
 }
 
-export query list(_: User, db: State) -> List<GearKind> { all_kinds(db) }
+export query list(user: User, db: State) -> List<GearKind> {
+  access.check_admitted(db, user)
+  all_kinds(db)
+}
 
 export mutation add(_: Staff, edit db: State, edit tx: Tx, gear: Gear) -> Text {
   id = tx.new_id()

@@ -4,8 +4,9 @@
 //
 // Nothing here sets a password or an address, since whoever can do that can sign in as anyone, and
 // read what's private to them. People choose their own passwords, by a link that's mailed to them.
+import calls { Edit }
 import server/backend { After, Staff, Tx }
-import server/members
+import server/members { Member }
 import server/password_reset
 import ./account
 import ./account { UserName }
@@ -22,7 +23,10 @@ pub fn add_first_admin() {
     "ADMIN_PASSWORD",
     database,
     Role.admin.rank(),
-    (draft, admin) => { draft.state.names.insert(admin.id, "Admin") },
+    (draft, admin) => {
+      if draft.tx.role < Role.admin.rank() { panic("this change is the new admin's own") }
+      draft.state.admit(admin.id, "Admin")
+    },
   )
 }
 
@@ -31,6 +35,8 @@ pub data Person {
   name: Text,
   email: Text,
   role: Role,
+  is_waiting: Bool,
+  is_admitted: Bool,
   is_invited: Bool,
   is_disabled: Bool,
   may_change: Bool,
@@ -42,11 +48,38 @@ export query list(staff: Staff) -> List<Person> {
     name: account.name_of(database.state(), member.id),
     email: member.name,
     role: roles.with_rank(member.role),
+    is_waiting: is_waiting(database.state(), member),
+    is_admitted: database.state().is_admitted(member.id),
     is_invited: member.invited,
     is_disabled: member.disabled,
     may_change: member.role < staff.role
       or (member.role == staff.role and staff.role >= Role.admin.rank() and member.id != staff.id),
   })
+}
+
+// Someone who was turned away isn't admitted, and isn't waiting either.
+fn is_waiting(db: State, member: Member) -> Bool {
+  not db.is_admitted(member.id) and not member.disabled
+}
+
+export query count_waiting(staff: Staff) -> Int {
+  roles.check_at_least(staff.role, :admin)
+  database.members().list().items.count(member => is_waiting(database.state(), member))
+}
+
+// They get the name that the admin confirmed, even if they've just changed their own.
+export mutation admit(staff: Staff, edit db: State, edit tx: Tx, id: Text, name: UserName) {
+  roles.check_at_least(staff.role, :admin)
+  member = tx.members.get(id) else fail calls.not_found("There's no such account.")
+  if not is_waiting(db, member) { fail calls.forbidden("That account is no longer waiting.") }
+  db.admit(id, name)
+}
+
+export mutation rename(staff: Staff, edit db: State, id: Text, change: Edit<UserName>) -> UserName {
+  roles.check_at_least(staff.role, :admin)
+  name = change.over(db.names.get(id) else fail calls.not_found("There's no such account."))
+  db.names.put(id, name)
+  name
 }
 
 // Adds a member, and mails them a link. Until they've used it, inviting them again sends a new one.
@@ -64,7 +97,13 @@ Invitation is backend.Change {
     if @role is not :observer { roles.check_at_least(staff.role, :admin) }
     member = password_reset.invite(edit tx, @email, members.as_staff(staff), database)
     members.set_role(edit tx, member.id, @role.rank(), members.as_staff(staff), database)
-    db.names.put(member.id, @name)
+
+    // A coordinator who sends an invitation again changes neither its name nor whether it waits.
+    if staff.role >= Role.admin.rank() {
+      db.admit(member.id, @name)
+    } else if not db.names.has(member.id) {
+      db.add_waiting(member.id, @name)
+    }
   }
 }
 
@@ -72,14 +111,20 @@ Invitation is backend.Change {
 export mutation withdraw(staff: Staff, edit db: State, edit tx: Tx, id: Text) {
   members.withdraw_invitation(edit tx, id, members.as_staff(staff), database)
   db.names.remove(id)
+  db.unadmitted.remove(id)
 }
 
-export mutation set_role(staff: Staff, edit _db: State, edit tx: Tx, id: Text, role: Role) {
+export mutation set_role(staff: Staff, edit db: State, edit tx: Tx, id: Text, role: Role) {
   roles.check_at_least(staff.role, :admin)
+  if not db.is_admitted(id) {
+    fail calls.forbidden("Admit them before you give them a role.")
+  }
+
   members.set_role(edit tx, id, role.rank(), members.as_staff(staff), database)
 }
 
-// For someone who has left. They're signed out and can't sign in, and their rows stay.
+// For someone who has left, or is turned away. They're signed out and can't sign in, and their rows
+// stay.
 export mutation set_disabled(
   staff: Staff,
   edit _db: State,

@@ -1,20 +1,32 @@
+import calls { Edit }
 import test_tabs { css, open_tab }
 import server/scenarios { TestClient, anonymous, checkpoint }
 import ../share/report { sample_report }
-import ./account { joined, mailed_code, signed_in }
+import ./account { mailed_code, signed_in, waiting }
 import ./gear { add_gear }
 import ./main { play }
 import ./people
 import ./reset
 import ./roles { Role }
+import ./roster
 import ./trips
 
 // Returns someone whom the admin has invited, and their account's id.
 pub fn invited(name: Str, role: Role = :observer) -> (TestClient, Text) {
-  (admin, since) = (signed_in("admin"), checkpoint())
-  admin.send(Server.people.invite(name, "{name}@example.com", role))
-  anonymous().send(Server.reset.set_password(mailed_code(name, since), "a-password"))
-  (signed_in(name), id_of(admin, name))
+  admin = signed_in("admin")
+  (accept_invitation(name, send_invitation(admin, name, role)), id_of(admin, name))
+}
+
+// Returns the code in their link.
+pub fn send_invitation(sender: TestClient, name: Str, role: Role = :observer) -> Text {
+  since = checkpoint()
+  sender.send(Server.people.invite(name, "{name}@example.com", role))
+  mailed_code(name, since)
+}
+
+pub fn accept_invitation(name: Str, code: Str) -> TestClient {
+  anonymous().send(Server.reset.set_password(code, "a-password"))
+  signed_in(name)
 }
 
 pub fn id_of(staff: TestClient, name: Str) -> Text {
@@ -70,6 +82,79 @@ test "a coordinator who joins again has no trip of her own to accept" with scena
   play(() => {
     (trawl, _) = (add_gear(signed_in("admin"), "Trawl"), invited("cora", :coordinator))
     logging = Server.trips.log(sample_report(trawl, "2027-02-01", "2027-02-12"))
-    expect joined("cora2").send(logging) fails e and e.kind is :forbidden
+    expect waiting("cora2").send(logging) fails e and e.kind is :forbidden
+  })
+}
+
+// ## Admitting people
+
+fn roster_names(staff: TestClient) -> List<Text> {
+  staff.send(Server.roster.everyone()).entries.map(it => it.name)
+}
+
+test "someone who joins waits until an admin admits them, and then only an admin renames them"
+    with scenarios {
+  play(() => {
+    (admin, (cora, _), second) =
+      (signed_in("admin"), invited("cora", :coordinator), waiting("cora2"))
+    (id, logging) =
+      (id_of(admin, "cora2"), Server.trips.log(sample_report(add_gear(admin, "Trawl"))))
+    _ = second.send(Server.account.rename(Edit<UserName>.of("cora2", "Cora")))
+    second.send(Server.account.change_password("a-password", "another-password"))
+    again = anonymous().post_call(Server.account.sign_in("cora2@example.com", "another-password"))
+    lind = second.with_login(again)
+    expect not lind.send(Server.account.me()).is_admitted
+    expect lind.send(logging) fails e and e.kind is :forbidden
+    expect lind.send(Server.gear.list()) fails e and e.kind is :forbidden
+    expect roster_names(cora).is_empty()
+    expect cora.send(Server.people.admit(id, "Cora")) fails e and e.kind is :forbidden
+    expect admin.send(Server.people.set_role(id, :coordinator)) fails e and e.kind is :forbidden
+    expect admin.send(Server.people.count_waiting()) == 1
+
+    admin.send(Server.people.admit(id, "Cora Lind"))
+    _ = lind.send(logging)
+    expect roster_names(cora) == ["Cora Lind"] and admin.send(Server.people.count_waiting()) == 0
+    shorter = Edit<UserName>.of("Cora Lind", "Cora")
+    expect lind.send(Server.account.rename(shorter)) fails e and e.kind is :forbidden
+    expect cora.send(Server.people.rename(id, shorter)) fails e and e.kind is :forbidden
+    _ = admin.send(Server.people.rename(id, shorter))
+    expect roster_names(cora) == ["Cora"]
+  })
+}
+
+test "someone whom a coordinator invites waits, and someone whom an admin invites doesn't"
+    with scenarios {
+  play(() => {
+    (admin, (cora, _)) = (signed_in("admin"), invited("cora", :coordinator))
+    logging = Server.trips.log(sample_report(add_gear(admin, "Trawl")))
+    eve = accept_invitation("eve", send_invitation(cora, "eve"))
+    expect eve.send(logging) fails e and e.kind is :forbidden
+    _ = invited("flo").0.send(logging)
+    expect admin.send(Server.people.list()).filter(it => it.is_waiting).map(it => it.name)
+      == ["eve"]
+  })
+}
+
+test "a coordinator can't rename someone by inviting them again" with scenarios {
+  play(() => {
+    (admin, (cora, _)) = (signed_in("admin"), invited("cora", :coordinator))
+    _ = send_invitation(admin, "flo")
+    since = checkpoint()
+    cora.send(Server.people.invite("Cora", "flo@example.com", :observer))
+    me = accept_invitation("flo", mailed_code("flo", since)).send(Server.account.me())
+    expect me.name == "flo" and me.is_admitted
+  })
+}
+
+test "disabling an account turns it away, and enabling it doesn't admit it" with scenarios {
+  play(() => {
+    (admin, _) = (signed_in("admin"), waiting("wes"))
+    id = id_of(admin, "wes")
+    admin.send(Server.people.set_disabled(id, true))
+    expect admin.send(Server.people.count_waiting()) == 0
+    expect admin.send(Server.people.admit(id, "Wes")) fails e and e.kind is :forbidden
+    expect admin.send(Server.people.set_role(id, :admin)) fails e and e.kind is :forbidden
+    admin.send(Server.people.set_disabled(id, false))
+    expect admin.send(Server.people.count_waiting()) == 1
   })
 }

@@ -3,11 +3,13 @@ import calls { Edit }
 import time { Date }
 import tzdata
 import server/backend { Now, Staff, User }
+import ./access
 import ./state { State }
 
 pub data ProgramTime { zone: Text, today: Date }
 
-export query current(_: User, db: State, now: Now) -> ProgramTime {
+export query current(user: User, db: State, now: Now) -> ProgramTime {
+  access.check_admitted(db, user)
   ProgramTime { zone: db.time_zone, today: db.today(now) }
 }
 

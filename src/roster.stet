@@ -96,11 +96,11 @@ export query impact(
   })
 }
 
-// Those who can sign in, apart from coordinators and admins who don't go to sea.
+// Those who are admitted and can sign in, apart from coordinators and admins who don't go to sea.
 fn observer_ids(db: State, accounts: [Member]) -> List<Text> {
   var ids = List<Text>()
   for member in accounts {
-    if member.disabled or member.invited { continue }
+    if member.disabled or member.invited or not db.is_admitted(member.id) { continue }
     has_trips = db.trips.count_by(it => it.owner, member.id) > 0
     if has_trips or roles.with_rank(member.role) is :observer { ids.push(member.id) }
   }

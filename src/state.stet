@@ -60,6 +60,16 @@ pub State is store.Tables
 
 pub fn State.is_admitted(self, user_id: Str) -> Bool { not @unadmitted.has(user_id) }
 
+pub fn State.add_waiting(edit self, user_id: Str, name: UserName) {
+  @names.insert(user_id, name)
+  @unadmitted.insert(user_id, ())
+}
+
+pub fn State.admit(edit self, user_id: Str, name: UserName) {
+  @names.put(user_id, name)
+  @unadmitted.remove(user_id)
+}
+
 // The date in the program's time zone.
 pub fn State.today(self, now: Moment) -> Date { date_in(@time_zone, now) }
 

@@ -46,7 +46,7 @@ fn entry(
 fn broken_rule(user_id: Str, make_edit: fn(edit State)) -> Text? {
   var before = State {}
   before.names.insert("ann", "Ann")
-  add_waiting(edit before, "wes")
+  before.add_waiting("wes", "Wes")
   before.gear.insert("trawl", trawl)
   before.gear.insert("weir", SavedGear { ..trawl, name: "Weir", is_retired: true })
   force(edit before, "cora's", :waiting, owner: "cora")
@@ -67,11 +67,6 @@ fn broken_rule_from(before: State, user_id: Str, make_edit: fn(edit State)) -> T
   make_edit(edit after)
   saved_state.run_rules(before, after, edit tx)
   tx.broken_rule.map(rule => "{rule.text()}")
-}
-
-fn add_waiting(edit db: State, id: Str) {
-  db.names.insert(id, "Someone")
-  db.unadmitted.insert(id, ())
 }
 
 test "a new account waits, unless an admin made it" {
@@ -98,9 +93,9 @@ test "an account that isn't admitted logs no trip" {
 }
 
 test "only a coordinator sets someone else's name" {
-  expect broken_rule(each("eve", "cora"), db => add_waiting(edit db, "eve")) is none
+  expect broken_rule(each("eve", "cora"), db => db.add_waiting("eve", "Eve")) is none
   rule = "only a coordinator sets someone else's name"
-  expect broken_rule("bo", db => add_waiting(edit db, "eve")) == rule
+  expect broken_rule("bo", db => db.add_waiting("eve", "Eve")) == rule
   expect broken_rule("bo", db => db.names.put("ann", "Amy")) == rule
 }
 

@@ -7,7 +7,8 @@ import ./access
 import ./state { State, max_unaccepted_entries }
 import ./trip { Version }
 
-export mutation log(_: User, edit db: State, edit tx: Tx, report: Report) -> Text {
+export mutation log(user: User, edit db: State, edit tx: Tx, report: Report) -> Text {
+  access.check_admitted(db, user)
   check_gear(db, report.gear_id)
   check_report(db, report, tx.now)
   id = tx.new_id()

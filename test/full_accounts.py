@@ -60,11 +60,12 @@ def running_server():
         server.wait()
 
 
-def joined(name):
+def joined(admin, name):
     client, details = Client(), {"name": name, "email": f"{name}@example.com", "password": PASSWORD}
     client.call("account/join", code=None, **details)
     code = wait_for_log(rf'(?s)to "{name}@example.com".*?mail: +(\w{{4}}-\w{{4}}-\w{{4}})')[1]
     client.call("account/join", code=code, **details)
+    admin.call("people/admit", id=client.call("account/me")["id"], name=name)
     return client
 
 
@@ -124,10 +125,10 @@ def main():
     with running_server() as admin:
         trawl = {"name": "Trawl", "requirement": {"days": 30, "period": 365}, "is_retired": False}
         report = largest_report(admin.call("gear/add", gear=trawl))
-        observers = [joined(f"observer{i}") for i in range(OBSERVERS)]
+        observers = [joined(admin, f"observer{i}") for i in range(OBSERVERS)]
         with ThreadPoolExecutor(OBSERVERS) as pool:
             logbooks = pool.map(lambda observer: fill_with_trips(observer, report), observers)
-            edited_id = fill_with_edits(joined("editor"), report)
+            edited_id = fill_with_edits(joined(admin, "editor"), report)
             logged_id = list(logbooks)[0][0]
         assert len(observers[0].call("logbook/names_used")["species"]) == 60
 
