@@ -3,7 +3,7 @@ import server/access_test { Customer }
 import server/scenarios { TestClient, anonymous }
 import server/two_worlds
 import ../share/report { Report, sample_report }
-import ./account { joined, signed_in, waiting }
+import ./account { UserName, joined, signed_in, waiting }
 import ./cards
 import ./gear { add_gear }
 import ./logbook
@@ -139,13 +139,16 @@ fn play_with_gear(scene: fn()) {
 // This is called for each of two users, on one server. If the test can't make an export work, it
 // prints a line to add here, and a release waits for that.
 fn set_up_users(name: Str) -> Customer {
-  (user, signed_out, admin) = (joined(name), joined("old-{name}"), signed_in("admin"))
+  (newcomer, signed_out, admin) = (waiting("new-{name}"), waiting("old-{name}"), signed_in("admin"))
+  _ = newcomer.send(Server.account.rename(Edit<UserName>.of("new-{name}", "newer-{name}")))
   expect signed_out.post("/_calls/sign_out", "").status() == 204
-  ((clerk, _), (leaver, leaver_id)) =
-    (invited("clerk-{name}", :coordinator), invited("left-{name}", :coordinator))
+  ((user, _), (clerk, _), (leaver, leaver_id)) =
+    (invited(name), invited("clerk-{name}", :coordinator), invited("left-{name}", :coordinator))
   log_trips(user, admin.send(Server.gear.list())[0].id, name)
-  admin.send(Server.people.invite("Unsure", "unsure-{name}@example.com", :observer))
-  admin.send(Server.people.withdraw(id_of(admin, "unsure-{name}")))
+  clerk.send(Server.people.invite("Unsure", "unsure-{name}@example.com", :observer))
+  unsure_id = id_of(admin, "unsure-{name}")
+  admin.send(Server.people.admit(unsure_id, "Unsure"))
+  admin.send(Server.people.withdraw(unsure_id))
   Customer {
     people: [user],
     staff: [copy admin, copy clerk],  // They may see every user's data.
@@ -157,7 +160,7 @@ fn set_up_users(name: Str) -> Customer {
     refused: [
       (signed_out, "/_calls/account/me"),
       (clerk, only_for_admins),
-      (waiting("new-{name}"), only_once_admitted),
+      (newcomer, only_once_admitted),
     ],
     leavers: [(leaver, admin.new_call(Server.people.set_disabled(leaver_id, true)))],
   }

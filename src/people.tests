@@ -1,8 +1,8 @@
 import calls { Edit }
 import test_tabs { css, open_tab }
-import server/scenarios { TestClient, anonymous, checkpoint }
+import server/scenarios { TestClient, anonymous, becomes_true, checkpoint, wait }
 import ../share/report { sample_report }
-import ./account { mailed_code, signed_in, waiting }
+import ./account { join_by_form, mailed_code, signed_in, waiting }
 import ./gear { add_gear }
 import ./main { play }
 import ./people
@@ -156,5 +156,69 @@ test "disabling an account turns it away, and enabling it doesn't admit it" with
     expect admin.send(Server.people.set_role(id, :admin)) fails e and e.kind is :forbidden
     admin.send(Server.people.set_disabled(id, false))
     expect admin.send(Server.people.count_waiting()) == 1
+  })
+}
+
+const waiting_notice = "Your account is waiting for an admin to admit it."
+
+test "someone joins on the page and sees only that they're waiting, until they're admitted"
+    with scenarios, test_tabs {
+  play(() => {
+    tab = open_tab("/")
+    join_by_form(tab, "wes")
+    for address in ["/gear", "/trips/new", "/roster", "/"] {
+      tab.visit(address)
+      expect tab.texts(css("h1")) == [waiting_notice] and tab.count(css("nav a")) == 0
+    }
+
+    admin = signed_in("admin")
+    admin.send(Server.people.admit(id_of(admin, "wes"), "Wes Lind"))
+    expect becomes_true(5s, () => tab.texts(css(".sea-card h2")) == ["Wes Lind"])
+    tab.visit("/account")
+    expect tab.is_visible("Only an admin can change your name.")
+      and not tab.is_visible("Change name")
+  })
+}
+
+test "someone who is waiting corrects their name, and signs out" with scenarios, test_tabs {
+  play(() => {
+    tab = waiting("wes").open_tab("/")
+    tab.click("Change your name or password")
+    tab.type("Name", "Wes Lind")
+    tab.click("Change name")
+    expect tab.is_visible(waiting_notice) and tab.is_visible("Your name has been changed.")
+    tab.click("Sign out")
+    expect tab.is_visible("Sign in")
+  })
+}
+
+test "an admin sees who waits, admits one under the name that was shown, and renames them"
+    with scenarios, test_tabs {
+  play(() => {
+    (_, wes, _) = (invited("ann"), waiting("wes"), waiting("zed"))
+    office = signed_in("admin").open_tab("/account")
+    expect office.texts(css("nav a[href='/people'] .badge")) == ["2"]
+    office.click(css("nav a[href='/people']"))
+    expect office.texts(css("tbody td")).chunks(5).map(row => row[..4].join("; ")) == [
+      "wes; wes@example.com; Observer; Waiting",
+      "zed; zed@example.com; Observer; Waiting",
+      "Admin; admin@example.com; Admin; Active",
+      "ann; ann@example.com; Observer; Active",
+    ]
+
+    office.click("Manage wes@example.com")
+    expect office.texts(css("[role=menuitem]")) == ["Admit…", "Disable"]
+    office.click("Admit…")
+    _ = wes.send(Server.account.rename(Edit<UserName>.of("wes", "ann")))
+    wait(5s)
+    office.click("Admit")
+    expect wes.send(Server.account.me()).name == "wes"
+    expect office.texts(css("nav a[href='/people'] .badge")) == ["1"]
+
+    office.click("Manage wes@example.com")
+    office.click("Rename…")
+    office.type("Their name", "Wes Lind")
+    office.click("Rename")
+    expect wes.send(Server.account.me()).name == "Wes Lind"
   })
 }

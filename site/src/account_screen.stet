@@ -11,8 +11,24 @@ view AccountScreen() at "/account" in Shell {
     title="Your account"
     detail="Your name is on your card, and in the history of each trip that you handle."
   />
-  <NameForm name={@me.name}/>
+  if not @me.is_admitted { <p class="alert">"Your account is waiting for an admin to admit it."</p> }
+  if @me.may_rename {
+    <NameForm name={@me.name}/>
+  } else {
+    <div class="card stack short-form">
+      <h2>{@me.name}</h2>
+      <p class="muted">"Only an admin can change your name."</p>
+    </div>
+  }
   <PasswordForm/>
+}
+
+// Takes the place of every other screen, until an admin has admitted the user.
+pub view Waiting() {
+  <div class="empty">
+    <h1>"Your account is waiting for an admin to admit it."</h1>
+    <a href="/account">"Change your name or password"</a>
+  </div>
 }
 
 view NameForm(name: UserName) {

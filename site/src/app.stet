@@ -2,8 +2,9 @@
 // import that file here.
 import calls { CallError }
 import site
+import ../../src/account
 import ./layout { Layout }
-import ./account_screen
+import ./account_screen { Waiting }
 import ./card_screens
 import ./forecast_screen
 import ./gear_screen
@@ -22,9 +23,13 @@ const config = site.Config {}
 // This takes a screen's place if there's no such address, or if a query that the screen awaits is
 // refused.
 view ErrorPage(error: CallError) at else in Layout {
+  live me = Server.account.me()
+
   // If a session has just ended, the layout is already offering a sign-in.
   if error.kind is :signed_out and not Server.session_ended {
     <Welcome/>
+  } else if @me?.is_admitted == false {
+    <Waiting/>
   } else {
     <div class="empty">
       <h1>{error.message}</h1>

@@ -5,7 +5,8 @@ import icons { Icon }
 import router
 import widgets/dialog
 import widgets/toasts
-import ../../src/account
+import ../../src/account { Profile }
+import ../../src/people
 import ../../src/reviews
 import ./sign_in { SignInAgain }
 
@@ -33,18 +34,7 @@ pub view Shell(children: view()) in Layout {
   <div class="shell side">
     <header>
       <a class="brand" href="/"><Icon name={icons.ship}/>"Sea Cards"</a>
-      <nav>
-        <NavLink to="/"><Icon name={icons.id_card}/>"My card"</NavLink>
-        <NavLink to="/trips"><Icon name={icons.book_open}/>"Logbook"</NavLink>
-        if @me.is_coordinator {
-          <ReviewLink/>
-          <NavLink to="/roster"><Icon name={icons.calendar_clock}/>"Roster"</NavLink>
-        }
-        <NavLink to="/gear"><Icon name={icons.anchor}/>"Gear"</NavLink>
-        if @me.is_coordinator {
-          <NavLink to="/people"><Icon name={icons.users}/>"People"</NavLink>
-        }
-      </nav>
+      if @me.is_admitted { <Navigation me={@me}/> }
       <div class="row account">
         <a href="/account" aria-label="Your account">
           <Avatar name={@me.name}/>
@@ -64,6 +54,24 @@ pub view Shell(children: view()) in Layout {
   <toasts.ToastList/>
 }
 
+view Navigation(me: Profile) {
+  <nav>
+    <NavLink to="/"><Icon name={icons.id_card}/>"My card"</NavLink>
+    <NavLink to="/trips"><Icon name={icons.book_open}/>"Logbook"</NavLink>
+    if me.is_coordinator {
+      <ReviewLink/>
+      <NavLink to="/roster"><Icon name={icons.calendar_clock}/>"Roster"</NavLink>
+    }
+    <NavLink to="/gear"><Icon name={icons.anchor}/>"Gear"</NavLink>
+    if me.is_coordinator {
+      <NavLink to="/people">
+        <Icon name={icons.users}/>"People"
+        if me.is_admin { <WaitingCount/> }
+      </NavLink>
+    }
+  </nav>
+}
+
 view ReviewLink() {
   live count = Server.reviews.count_to_decide()
 
@@ -71,6 +79,14 @@ view ReviewLink() {
     <Icon name={icons.clipboard_check}/>"Review"
     if @count is some(waiting) and waiting > 0 { <span class="badge primary">"{waiting}"</span> }
   </NavLink>
+}
+
+view WaitingCount() {
+  live count = Server.people.count_waiting()
+
+  if @count is some(waiting) and waiting > 0 {
+    <span class="badge primary" title="Waiting to be admitted">"{waiting}"</span>
+  }
 }
 
 view NavLink(to: Href, children: view()) {
