@@ -10,6 +10,7 @@ import ./reset
 import ./roles { Role }
 import ./roster
 import ./trips
+import ./cards
 
 // Returns someone whom the admin has invited, and their account's id.
 pub fn invited(name: Str, role: Role = :observer) -> (TestClient, Text) {
@@ -220,5 +221,35 @@ test "an admin sees who waits, admits one under the name that was shown, and ren
     office.type("Their name", "Wes Lind")
     office.click("Rename")
     expect wes.send(Server.account.me()).name == "Wes Lind"
+  })
+}
+
+// ## Invitations from someone who has lost their place
+
+test "an admin who is disabled or demoted can't come back by an invitation" with scenarios {
+  is_disabled = each(true, false)
+  play(() => {
+    (admin, (dan, dan_id)) = (signed_in("admin"), invited("dan", :admin))
+    (link, gus) =
+      (send_invitation(dan, "dee", :admin), accept_invitation("gus", send_invitation(dan, "gus")))
+    (take_away, restore) = if is_disabled {
+      (Server.people.set_disabled(dan_id, true), Server.people.set_disabled(dan_id, false))
+    } else {
+      (Server.people.set_role(dan_id, :coordinator), Server.people.set_role(dan_id, :admin))
+    }
+
+    for change in [take_away, restore] {
+      admin.send(change)
+      expect accept_invitation("dee", link) fails e and e.code == "bad-link"
+      wait(11m)
+      since = checkpoint()
+      anonymous().send(Server.reset.send_link("dee@example.com"))
+      wait(1m)
+      expect since.outgoing_calls("MAIL").is_empty()
+      expect admin.send(Server.people.list()).map(it => it.name) == ["Admin", "dan", "gus"]
+      expect gus.send(Server.cards.one(none)).name == "gus"
+    }
+
+    expect not invited("dee").0.send(Server.account.me()).is_admin
   })
 }
