@@ -94,7 +94,7 @@ fn Model.is_retired(self, gear_id: Str) -> Bool {
 }
 
 // A refusal has to be the mutation's own, and not the 500 of a broken rule.
-fn expect_reply(status: Int, is_allowed: Bool) {
+pub fn expect_reply(status: Int, is_allowed: Bool) {
   if is_allowed { expect status == 200 } else { expect status is 400 | 403 | 404 | 409 | 422 }
 }
 
