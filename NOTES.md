@@ -3,7 +3,6 @@
 ## Open questions
 The brief doesn't settle these. Each says what the app does until the owner decides otherwise.
 
-- **Should an invitation end when whoever sent it is disabled or demoted?** It doesn't. An admin who has invited another address of theirs can come back by it within the week, so withdraw such invitations under People.
 - **Should a change of requirement be recorded?** It isn't, and a coordinator who goes to sea may lower one until they meet it.
 - **Is an allowance of 1,000 enough?** Someone who enters more old trips than that has to wait for some to be accepted. The rule is under Trips, below.
 - **What are "the days needed to regain" a qualification?** Old days leave the rolling period while an observer is out earning new ones, so today's shortfall can be too few. The card gives the days that are really needed by someone who sails from today without a break, and shows today's count beside that. It leaves out any of those days that's already accepted.
@@ -20,6 +19,7 @@ Who may see and do what:
 - An observer sees the kinds of gear and their own card and trips. They log, edit and withdraw their own trips.
 - A coordinator may go to sea too, and does all that an observer does. They also see everyone's cards and trips, accept or reject other people's trips, set the requirements and the time zone, and invite or disable observers.
 - An admin is a coordinator who also admits people and gives out roles.
+- When someone is disabled or given a lower role, every unused invitation that they were the last to send is withdrawn. A withdrawn invitation lets nobody in, and restoring its sender doesn't bring it back.
 
 Trips:
 - Nobody accepts or rejects their own trip, whatever their role.
@@ -57,5 +57,6 @@ Qualifications:
 - On admitting an account, the admin confirms or corrects its name. An admin can change any name, including their own.
 - Someone whom a coordinator invites waits from then on, and can be admitted before they choose a password.
 - If a coordinator sends an invitation again, it keeps its name, and stays admitted or waiting as it was. If an admin does, it's admitted under the name that they give.
+- An invitation that was sent before senders were recorded isn't withdrawn with its sender, unless it has been sent again since.
 - Disabling a waiting account turns it away, and it no longer counts as waiting. If it's enabled, it waits again.
 - A trip's history shows the names that people have now.

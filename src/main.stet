@@ -11,6 +11,8 @@ import server/compression
 import server/config
 import server/earlier_pages
 import server/http
+import server/members
+import server/password_reset
 import server/private_rows
 import server/saved_state
 import ./access
@@ -27,6 +29,11 @@ claim never uses private_rows.Private.read_for_index except [state.TripIndexes.a
 // each mutation that decides also claims that it uses its own caller's.
 claim never uses private_rows.Private.new except [state.State.add_trip, state.State.change_trip]
 claim never uses calls.Seen.of
+
+// Only people.stet invites, disables or demotes anyone, and it withdraws a sender's invitations.
+claim never uses password_reset.invite except [people.Invitation.save]
+claim never uses members.disable except [people.set_disabled]
+claim never uses members.set_role except [people.set_role, people.Invitation.save]
 
 fn main() {
   system.private_file_modes()  // so that this machine's other users can't read what it saves

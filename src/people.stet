@@ -97,6 +97,7 @@ Invitation is backend.Change {
     if @role is not :observer { roles.check_at_least(staff.role, :admin) }
     member = password_reset.invite(edit tx, @email, members.as_staff(staff), database)
     members.set_role(edit tx, member.id, @role.rank(), members.as_staff(staff), database)
+    db.invited_by.put(member.id, tx.user_id)
 
     // A coordinator who sends an invitation again changes neither its name nor whether it waits.
     if staff.role >= Role.admin.rank() {
@@ -107,11 +108,25 @@ Invitation is backend.Change {
   }
 }
 
-// Removes someone who hasn't accepted, which ends their link and frees their address.
 export mutation withdraw(staff: Staff, edit db: State, edit tx: Tx, id: Text) {
+  withdraw_invitation(staff, edit db, edit tx, id)
+}
+
+// Removes someone who hasn't accepted, which ends their link and frees their address.
+fn withdraw_invitation(staff: Staff, edit db: State, edit tx: Tx, id: Str) {
   members.withdraw_invitation(edit tx, id, members.as_staff(staff), database)
   db.names.remove(id)
   db.unadmitted.remove(id)
+  db.invited_by.remove(id)
+}
+
+// Otherwise someone who has lost their place could come back by another address of theirs.
+fn withdraw_invitations_from(staff: Staff, edit db: State, edit tx: Tx, sender_id: Str) {
+  for (id, invited_by) in db.invited_by.all().to_list() {
+    if invited_by == sender_id and tx.members.get(id)?.invited == true {
+      withdraw_invitation(staff, edit db, edit tx, id)
+    }
+  }
 }
 
 export mutation set_role(staff: Staff, edit db: State, edit tx: Tx, id: Text, role: Role) {
@@ -120,20 +135,23 @@ export mutation set_role(staff: Staff, edit db: State, edit tx: Tx, id: Text, ro
     fail calls.forbidden("Admit them before you give them a role.")
   }
 
+  is_lower = tx.members.get(id) is some(member) and role.rank() < member.role
   members.set_role(edit tx, id, role.rank(), members.as_staff(staff), database)
+  if is_lower { withdraw_invitations_from(staff, edit db, edit tx, id) }
 }
 
 // For someone who has left, or is turned away. They're signed out and can't sign in, and their rows
 // stay.
 export mutation set_disabled(
   staff: Staff,
-  edit _db: State,
+  edit db: State,
   edit tx: Tx,
   id: Text,
   is_disabled: Bool,
 ) {
   if is_disabled {
     members.disable(edit tx, id, members.as_staff(staff), database)
+    withdraw_invitations_from(staff, edit db, edit tx, id)
   } else {
     members.enable(edit tx, id, members.as_staff(staff), database)
   }

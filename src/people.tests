@@ -1,4 +1,5 @@
 import calls { Edit }
+import tasks
 import test_tabs { css, open_tab }
 import server/scenarios { TestClient, anonymous, becomes_true, checkpoint, wait }
 import ../share/report { sample_report }
@@ -251,5 +252,24 @@ test "an admin who is disabled or demoted can't come back by an invitation" with
     }
 
     expect not invited("dee").0.send(Server.account.me()).is_admin
+  })
+}
+
+test "an invitation that's sent just as its sender loses their place doesn't outlast them"
+    with scenarios {
+  play(() => {
+    (admin, (dan, dan_id)) = (signed_in("admin"), invited("dan", :admin))
+    inviting = Server.people.invite("dee", "dee@example.com", :observer)
+    removing =
+      each(Server.people.set_disabled(dan_id, true), Server.people.set_role(dan_id, :observer))
+    (racing, first) = ([(dan, inviting), (copy admin, removing)], each(0, 1))
+    simulate(only: [], () => {
+      _ = tasks.map_index(2, i => {
+        (client, call) = racing[(first + i) % 2]
+        client.post_call(call).status()
+      })
+
+      expect admin.send(Server.people.list()).map(it => it.name) == ["Admin", "dan"]
+    })
   })
 }

@@ -46,6 +46,10 @@ pub type State {
   // The accounts that no admin has admitted, by user id. Any other account counts as admitted.
   pub unadmitted: store.Table<Text, ()> = store.Table(),
 
+  // Who last sent each invitation, by the id of the account that it made. Those from before this
+  // was kept aren't here.
+  pub invited_by: store.Table<Text, Text> = store.Table(),
+
   pub gear: store.Table<Text, SavedGear> = store.Table(),  // by id
   pub time_zone: Text = "UTC",
 
@@ -139,7 +143,7 @@ pub State is saved_state.Stored {
   // This runs after every change, whichever mutation, job or sign-up made it. If a rule is broken,
   // nothing is saved. Each `proved require` has `stet prove` show that no mutation breaks its rule.
   fn rules(before: State, after: State, edit tx: saved_state.Tx) {
-    State { names: _, unadmitted: _, gear, time_zone, trips: _, history: _ } = after
+    State { names: _, unadmitted: _, invited_by: _, gear, time_zone, trips: _, history: _ } = after
     is_coordinator = tx.role >= Role.coordinator.rank()
 
     is_same_gear = gear.all_changes(before.gear, (_, _, _) => false)
