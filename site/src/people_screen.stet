@@ -112,6 +112,7 @@ view PersonMenu(person: Person, is_admin: Bool, on.admit, on.rename) {
 // `person` is as they were when this opened, so they can't change the name that's being confirmed.
 view AdmitDialog(person: Person, on.close) {
   <dialog.Dialog aria-label="Admit an account" on.close={on.close()}>
+    // allow(unchecked-edit): The admin's name is meant to win, and a second admission is refused.
     <form
       on.submit={
         await Server.people.admit(person.id, form)
