@@ -1,8 +1,9 @@
 import test_tabs { css }
-import server/scenarios { TestClient, anonymous }
+import server/scenarios { TestClient, anonymous, wait }
 import ../share/requirement { Requirement }
 import ./account { joined, signed_in }
 import ./main { play }
+import ./people { invited }
 
 with scenarios
 
@@ -15,10 +16,20 @@ pub fn add_gear(coordinator: TestClient, name: Str, days: Int = 10, period: Int 
   coordinator.send(Server.gear.add(requiring(name, days, period)))
 }
 
-pub fn retire(coordinator: TestClient, id: Str) {
+pub fn edit_gear(coordinator: TestClient, id: Str, change: fn(edit Gear)) {
   kinds = coordinator.send(Server.gear.list())
-  gear = kinds.first_where(kind => kind.id == id)?.gear else panic("it isn't listed")
-  _ = coordinator.send(Server.gear.update(id, Edit.of(gear, Gear { ..gear, is_retired: true })))
+  was = kinds.first_where(kind => kind.id == id)?.gear else panic("it isn't listed")
+  var gear = copy was
+  change(edit gear)
+  _ = coordinator.send(Server.gear.update(id, Edit.of(was, gear)))
+}
+
+pub fn retire(coordinator: TestClient, id: Str) {
+  edit_gear(coordinator, id, gear => { gear.is_retired = true })
+}
+
+pub fn set_requirement(coordinator: TestClient, id: Str, days: Int, period: Int = 90) {
+  edit_gear(coordinator, id, gear => { gear.requirement = Requirement { days, period } })
 }
 
 test "a coordinator adds a kind of gear, changes what it requires, and retires it" with test_tabs {
@@ -75,5 +86,28 @@ test "a retired kind keeps its name, since it may be brought back" {
     admin = signed_in("admin")
     retire(admin, add_gear(admin, "Trawl"))
     expect add_gear(admin, "Trawl") fails e and e.field == "name"
+  })
+}
+
+test "an observer sees who set each requirement and when, with the newest first" with test_tabs {
+  play(() => {
+    (admin, (cora, _), ann) = (signed_in("admin"), invited("cora", :coordinator), joined("ann"))
+    (trawl, pots) = (add_gear(admin, "Trawl"), add_gear(cora, "Pots", 50))
+    set_requirement(cora, pots, 5)
+    wait(48h)
+    set_requirement(cora, trawl, 15)
+    wait(48h)
+    set_requirement(admin, trawl, 5)
+    edit_gear(cora, trawl, gear => { gear.name = "Bottom trawl" })
+    retire(cora, trawl)
+    expect ann.open_tab("/gear").texts(css(".records :is(h3, li)")) == [
+      "Bottom trawl",
+      "5 sea days in 90 days Set by Admin on Mar 5, 2027",
+      "15 sea days in 90 days Set by cora on Mar 3, 2027",
+      "10 sea days in 90 days Set by Admin on Mar 1, 2027",
+      "Pots",
+      "5 sea days in 90 days Set by cora on Mar 1, 2027",
+      "50 sea days in 90 days Set by cora on Mar 1, 2027",
+    ]
   })
 }
