@@ -22,7 +22,34 @@ pub type UserName = Text
 pub type GearName = Text
   where not it.is_blank() and it.char_count() <= 40, "Enter a name of up to 40 characters."
 
-pub data SavedGear { name: GearName, requirement: Requirement, is_retired: Bool = false }
+// Who set a requirement, and the program's date when they did.
+pub data Signature { by_id: Text, on: Date }
+
+// A requirement from before the record was kept has no signature.
+pub data SavedRequirement { requirement: Requirement, signed: Signature? }
+
+pub data SavedGear {
+  name: GearName,
+  requirement: Requirement,
+  is_retired: Bool = false,
+  signed: Signature? = none,
+  earlier: List<SavedRequirement> = [],
+}
+
+// Every requirement that it has had, in the order that they were set.
+pub fn SavedGear.record(self) -> List<SavedRequirement> {
+  @earlier + [SavedRequirement { requirement: @requirement, signed: @signed }]
+}
+
+// Whether the record is as it was, apart from one signed entry if the requirement is new.
+pub fn keeps_record(was: SavedGear?, kind: SavedGear, signature: Signature) -> Bool {
+  match was {
+    none => kind.earlier.is_empty() and kind.signed == signature
+    some(same) if same.requirement == kind.requirement =>
+      kind.earlier == same.earlier and kind.signed == same.signed
+    some(other) => kind.earlier == other.record() and kind.signed == signature
+  }
+}
 
 pub data TripIndexes {
   owner: store.Index<Text>,
@@ -164,6 +191,17 @@ pub State is saved_state.Stored {
     gear_stays = gear.all_changes(before.gear, (_, _, kind) => kind is not none)
     kept_gear = tx.keeps_rule("a kind of gear is never deleted", gear_stays)
     proved require kept_gear
+
+    (user_id, now) = (copy tx.user_id, tx.now)
+    is_on_record = gear.all_changes(before.gear, (_, was, kind) => {
+      keeps_record(was, kind else return true, Signature { by_id: user_id, on: before.today(now) })
+    })
+
+    kept_record = tx.keeps_rule(
+      "each new requirement is added to a record that's never rewritten",
+      is_on_record,
+    )
+    proved require kept_record
 
     check_admissions(before, after, edit tx)
     check_names(before, after, edit tx)

@@ -108,12 +108,52 @@ test "only an admin renames someone else, or an account that's admitted" {
   expect broken_rule("admin", db => db.names.put(id, "Amy")) is none
 }
 
+// Trawl, once `user_id` has lowered what it requires.
+fn easier_trawl(user_id: Str) -> SavedGear {
+  SavedGear {
+    name: "Trawl",
+    requirement: Requirement { days: 1, period: 90 },
+    signed: Signature { by_id: user_id, on: day("2027-03-01") },
+    earlier: [SavedRequirement { requirement: trawl.requirement, signed: none }],
+  }
+}
+
 test "only a coordinator sets a requirement" {
-  easier = SavedGear { ..trawl, requirement: Requirement { days: 1, period: 90 } }
   id = each("trawl", "new")
-  expect broken_rule("cora", db => db.gear.put(id, easier)) is none
-  expect broken_rule("ann", db => db.gear.put(id, easier))
-    == "only a coordinator sets a requirement"
+  for (user_id, rule) in [("cora", none), ("ann", some("only a coordinator sets a requirement"))] {
+    var easier = easier_trawl(user_id)
+    if id == "new" { easier.earlier = [] }
+    expect broken_rule(user_id, db => db.gear.put(id, easier)) == rule
+  }
+}
+
+const record_rule = "each new requirement is added to a record that's never rewritten"
+
+test "a new requirement is signed by whoever set it, with that day's date" {
+  fair = easier_trawl("cora")
+  backdated = Signature { by_id: "cora", on: day("2027-02-28") }
+  signed = each(none, easier_trawl("admin").signed, some(backdated))
+  expect broken_rule("cora", db => db.gear.put("trawl", SavedGear { ..fair, signed }))
+    == record_rule
+  expect broken_rule("cora", db => db.gear.put("new", SavedGear { ..trawl, signed })) == record_rule
+}
+
+test "a kind's record is never rewritten, and only a new requirement adds to it" {
+  fair = easier_trawl("cora")
+  rewritten = each(
+    SavedGear { ..fair, earlier: [] },
+    SavedGear {
+      ..fair,
+      earlier: [SavedRequirement { requirement: fair.requirement, signed: none }],
+    },
+    SavedGear { ..fair, requirement: trawl.requirement },
+    SavedGear { ..trawl, signed: fair.signed },
+    SavedGear { ..trawl, earlier: fair.earlier },
+  )
+  expect broken_rule("cora", db => db.gear.put("trawl", rewritten)) == record_rule
+  expect broken_rule("cora", db => db.gear.put("new", fair)) == record_rule
+  renamed = SavedGear { ..trawl, name: "Bottom trawl", is_retired: true }
+  expect broken_rule("cora", db => db.gear.put("trawl", renamed)) is none
 }
 
 test "a kind of gear is never deleted" {
