@@ -3,7 +3,6 @@
 ## Open questions
 The brief doesn't settle these. Each says what the app does until the owner decides otherwise.
 
-- **Should a change of requirement be recorded?** It isn't, and a coordinator who goes to sea may lower one until they meet it.
 - **Is an allowance of 1,000 enough?** Someone who enters more old trips than that has to wait for some to be accepted. The rule is under Trips, below.
 - **What are "the days needed to regain" a qualification?** Old days leave the rolling period while an observer is out earning new ones, so today's shortfall can be too few. The card gives the days that are really needed by someone who sails from today without a break, and shows today's count beside that. It leaves out any of those days that's already accepted.
 - **What if the time zone is put back, so that an accepted day is after today?** That day counts once it comes again, and meanwhile the card doesn't ask for it. So for a day or two, a qualification may be neither current nor in need of any more sea days.
@@ -37,7 +36,8 @@ Qualifications:
 - Only accepted trips count, and only toward their own kind of gear.
 - A calendar day counts once toward a qualification, however many trips touch it.
 - A qualification is current on a day exactly when the period that ends on that day has the required sea days.
-- Only a coordinator sets a requirement or the time zone.
+- Only a coordinator sets a requirement or the time zone. They may change any requirement, even one that they're judged by.
+- Every change of requirement is on its kind's record, with who set it and when. The record is never rewritten, and everyone who is admitted sees it.
 - A kind of gear is never deleted, so every trip has one. A retired kind takes no new trips, though one that it already has can be corrected.
 
 ## Other rules
@@ -51,6 +51,7 @@ Qualifications:
 - A trip stays "opened" in a coordinator's browser until they decide it or sign out, even if they leave its screen, reload or close the tab. Opening it after that, or in another browser, is a first look.
 - A coordinator can reverse a decision, whether it was theirs or another's.
 - Saving a waiting or an accepted trip with nothing changed leaves it as it was.
+- Adding a kind of gear is the first entry in its record, and renaming or retiring it adds none. An entry's date is the program's date when it was set. A requirement from before the record began has no author or date.
 - Two kinds of gear can't have the same name. A retired kind is left off cards and the roster, until it's brought back.
 - The roster lists every admitted observer who can sign in, and any coordinator or admin who has logged a trip.
 - Admins made at startup, people invited by an admin, and accounts from before admission began count as admitted.
@@ -59,4 +60,4 @@ Qualifications:
 - If a coordinator sends an invitation again, it keeps its name, and stays admitted or waiting as it was. If an admin does, it's admitted under the name that they give.
 - An invitation that was sent before senders were recorded isn't withdrawn with its sender, unless it has been sent again since.
 - Disabling a waiting account turns it away, and it no longer counts as waiting. If it's enabled, it waits again.
-- A trip's history shows the names that people have now.
+- A trip's history and a kind's record show the names that people have now.

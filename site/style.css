@@ -46,6 +46,9 @@ h1 > .badge { letter-spacing: normal }
 .history del { color: var(--muted-foreground) }
 .history ins { background: var(--warning-soft); text-decoration: none }
 
+/* The record of requirements */
+.records { display: grid; grid-template-columns: repeat(auto-fill, minmax(min(18rem, 100%), 1fr)); gap: 1rem; align-items: start }
+
 /* The roster */
 .coverage { display: grid; grid-template-columns: repeat(auto-fill, minmax(min(13rem, 45%), 1fr)); gap: 1rem; max-width: none; margin-bottom: 1.5rem; padding: 0; list-style: none }
 .coverage > li { margin: 0 }

@@ -22,6 +22,7 @@ test "each route keeps users apart" with scenarios {
     :shared("/_calls/account/join"),
     :shared("/_calls/reset/*"),
     :shared("/_calls/gear/list"),
+    :shared("/_calls/gear/records"),
     :shared("/_calls/program_time/current"),
     // The kinds of gear are one catalog, which every observer picks from.
     :shared_input("POST /_calls/cards/forecast", "gear_id"),

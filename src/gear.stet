@@ -1,10 +1,12 @@
 // The kinds of fishing gear. Everyone sees what each requires, and coordinators set that.
 import calls { Edit }
+import time { Date }
 import unicode
 import server/backend { Staff, Tx, User }
 import ../share/requirement { Requirement }
 import ./access
-import ./state { GearName, SavedGear, State }
+import ./account
+import ./state { GearName, SavedGear, Signature, State }
 
 pub data Gear { name: GearName, requirement: Requirement, is_retired: Bool = false }
 pub data GearKind { key id: Text, gear: Gear }
@@ -13,8 +15,23 @@ fn Gear.new(saved: SavedGear) -> Gear {
   Gear { name: saved.name, requirement: saved.requirement, is_retired: saved.is_retired }
 }
 
-fn Gear.to_save(self) -> SavedGear {
-  SavedGear { name: @name, requirement: @requirement, is_retired: @is_retired }
+// `was` is the kind as it's saved now, unless it's new.
+fn Gear.to_save(self, was: SavedGear?, signature: Signature) -> SavedGear {
+  if was is some(saved) and saved.requirement == @requirement {
+    return SavedGear { ..saved, name: @name, is_retired: @is_retired }
+  }
+
+  SavedGear {
+    name: @name,
+    requirement: @requirement,
+    is_retired: @is_retired,
+    signed: signature,
+    earlier: was?.record() else [],
+  }
+}
+
+fn signature_for(db: State, tx: Tx) -> Signature {
+  Signature { by_id: tx.user_id, on: db.today(tx.now) }
 }
 
 pub fn find(db: State, id: Str) -> Gear {
@@ -57,17 +74,41 @@ export query list(user: User, db: State) -> List<GearKind> {
   all_kinds(db)
 }
 
+pub data Author { name: Text, on: Date }
+pub data RecordEntry { requirement: Requirement, set_by: Author? }
+pub data GearRecord { key id: Text, name: GearName, entries: List<RecordEntry> }
+
+// What each kind has required, with the newest first.
+export query records(user: User, db: State) -> List<GearRecord> {
+  access.check_admitted(db, user)
+  all_kinds(db).map(kind => {
+    record = db.gear.get(kind.id)?.record() else panic("it has just been listed")
+    entries = record.reversed().map(entry => RecordEntry {
+      requirement: entry.requirement,
+      set_by: entry.signed.map(it => Author { name: account.name_of(db, it.by_id), on: it.on }),
+    })
+
+    GearRecord { id: kind.id, name: kind.gear.name, entries }
+  })
+}
+
 export mutation add(_: Staff, edit db: State, edit tx: Tx, gear: Gear) -> Text {
   id = tx.new_id()
   check_name_is_free(db, id, gear.name)
-  db.gear.insert(id, gear.to_save())
+  db.gear.insert(id, gear.to_save(none, signature_for(db, tx)))
   id
 }
 
-export mutation update(_: Staff, edit db: State, id: Text, change: Edit<Gear>) -> Gear {
+export mutation update(
+  _: Staff,
+  edit db: State,
+  edit tx: Tx,
+  id: Text,
+  change: Edit<Gear>,
+) -> Gear {
   gear = change.over(find(db, id))
   check_name_is_free(db, id, gear.name)
-  db.gear.put(id, gear.to_save())
+  db.gear.put(id, gear.to_save(db.gear.get(id), signature_for(db, tx)))
   gear
 }
 

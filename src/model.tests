@@ -7,7 +7,7 @@ import ../share/requirement { Requirement }
 import ../share/standing { Standing, date_of, standing_by_hand }
 import ./account { joined, signed_in }
 import ./cards
-import ./gear { Gear, add_gear }
+import ./gear { Author, Gear, RecordEntry, add_gear }
 import ./main { play }
 import ./people { invited }
 import ./program_time
@@ -57,6 +57,7 @@ data Model {
   user_ids: List<Text>,
   gear_ids: List<Text>,
   kinds: List<Gear>,
+  records: List<List<(Text, Int, Requirement)>>,  // who set each requirement, and on which day
   logged: List<ModelTrip> = [],
   zone: Zone = :utc,
   hour: Int = 9,  // since March 1 began in UTC
@@ -75,6 +76,9 @@ fn Model.new() -> Model {
       name: kind.name,
       requirement: Requirement { days: 3, period: 5 },
     }),
+    records: Kind.all.map(_ => [
+      ("Admin", day("2027-03-01").day_number(), Requirement { days: 3, period: 5 }),
+    ]),
     clients,
   }
 }
@@ -166,7 +170,12 @@ fn Model.take_step(edit self, step: Step) {
       wanted = Gear { name: kind.name, requirement, is_retired }
       call = Server.gear.update(@gear_ids[Int(kind)], Edit.of(@kinds[Int(kind)], wanted))
       expect_reply(@clients[Int(who)].post_call(call).status(), who != :ann)
-      if who != :ann { @kinds[Int(kind)] = wanted }
+      if who == :ann { return }
+      if requirement != @kinds[Int(kind)].requirement {
+        @records[Int(kind)].push((who.shown(), @today(), requirement))
+      }
+
+      @kinds[Int(kind)] = wanted
     }
     :set_zone(who, zone) => {
       call = Server.program_time.set_zone(Edit<Text?>.of(Text(@zone.id), Text(zone.id)))
@@ -243,6 +252,14 @@ fn Model.compare_standings(self) {
   }
 }
 
+fn Model.compare_records(self) {
+  for i, shown in @clients[Int(Person.ann)].send(Server.gear.records()) {
+    expect shown.entries.reversed() == @records[i].map(((name, set_on, requirement)) => {
+      RecordEntry { requirement, set_by: Author { name, on: date_of(set_on) } }
+    })
+  }
+}
+
 fn Model.compare_forecasts(self, kind: Kind) {
   (office, gear_id) = (@clients[Int(Person.admin)], @gear_ids[Int(kind)])
   proposed = Requirement { days: 2, period: 2 }
@@ -278,6 +295,7 @@ fn run_both(steps: [Step]) {
       model.take_step(step)
       model.compare_trips()
       model.compare_standings()
+      model.compare_records()
       for kind in Kind.all { model.compare_forecasts(kind) }
     }
   })

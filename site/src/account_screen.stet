@@ -11,7 +11,9 @@ view AccountScreen() at "/account" in Shell {
     title="Your account"
     detail="Your name is on your card, and in the history of each trip that you handle."
   />
-  if not @me.is_admitted { <p class="alert">"Your account is waiting for an admin to admit it."</p> }
+  if not @me.is_admitted {
+    <p class="alert">"Your account is waiting for an admin to admit it."</p>
+  }
   if @me.may_rename {
     <NameForm name={@me.name}/>
   } else {

@@ -1,9 +1,10 @@
 // What each kind of gear requires. Coordinators add and edit the kinds here.
 import fields
 import icons { Icon }
+import locale
 import extra/data_table { column }
 import ../../src/account
-import ../../src/gear { Gear, GearKind }
+import ../../src/gear { Gear, GearKind, GearRecord }
 import ../../src/program_time
 import ./gear_dialogs { EditGearDialog, NewGearDialog }
 import ./layout { Heading, Shell }
@@ -12,6 +13,7 @@ import ./time_zone_section { TimeZoneSection }
 view GearScreen() at "/gear" in Shell {
   live me = await Server.account.me()
   live kinds = await Server.gear.list()
+  live records = await Server.gear.records()
   live current_time = await Server.program_time.current()
   var is_adding = false
   var editing_id: Text? = none
@@ -24,11 +26,36 @@ view GearScreen() at "/gear" in Shell {
     }
   </Heading>
   <GearTable kinds={@kinds} may_edit={@me.is_coordinator} on.choose={@editing_id = value}/>
+  if not @records.is_empty() { <Records records={@records}/> }
   <TimeZoneSection current={@current_time} may_edit={@me.is_coordinator}/>
   if @is_adding { <NewGearDialog on.close={@is_adding = false}/> }
   if @kinds.first_where(it => it.id == @editing_id) is some(kind) {
     <EditGearDialog kind={kind} on.close={@editing_id = none}/>
   }
+}
+
+view Records(records: List<GearRecord>) {
+  <h2>"Record of requirements"</h2>
+  <div class="records">
+    for record in records {
+      <div class="card stack">
+        <h3>{record.name}</h3>
+        <ol class="history">
+          for i, entry in record.entries key i {
+            <li>
+              <strong>{entry.requirement.describe()}</strong>
+              <span class="muted">
+                match entry.set_by {
+                  some(author) => "Set by {author.name} on {locale.date(author.on)}"
+                  none => "Set before this record began"
+                }
+              </span>
+            </li>
+          }
+        </ol>
+      </div>
+    }
+  </div>
 }
 
 data GearRow { id: Text, name: Text, days: Int, period: Int, is_retired: Bool }

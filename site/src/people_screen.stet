@@ -19,11 +19,11 @@ table title_of(role: Role) -> Str {
 }
 
 table status_of(is_disabled: Bool, is_invited: Bool, is_waiting: Bool) -> Str {
-  true | _ | _ => "Disabled"
-  _ | true | true => "Invited, waiting"
-  _ | true | _ => "Invited"
-  _ | _ | true => "Waiting"
-  _ | _ | _ => "Active"
+  true | _    | _    => "Disabled"
+  _    | true | true => "Invited, waiting"
+  _    | true | _    => "Invited"
+  _    | _    | true => "Waiting"
+  _    | _    | _    => "Active"
 }
 
 data PersonRow { id: Text, name: Text, email: Text, role: Text, status: Text, is_waiting: Bool }
@@ -72,14 +72,21 @@ view PeopleScreen() at "/people" in Shell {
       } else if field != "actions" {
         "{@table.cell_text(row, field)}"
       } else if @everyone.first_where(it => it.id == row.id and it.may_change) is some(person) {
-        <PersonMenu person={person} is_admin={@me.is_admin} on.admit={@admitting = person} on.rename={@renaming_id = person.id}/>
+        <PersonMenu
+          person={person}
+          is_admin={@me.is_admin}
+          on.admit={@admitting = person}
+          on.rename={@renaming_id = person.id}
+        />
       }
     }
   </DataTable>
   if @is_inviting {
     <InviteDialog is_admin={@me.is_admin} on.close={@is_inviting = false}/>
   }
-  if @admitting is some(person) { <AdmitDialog person={person} on.close={@admitting = none}/> }
+  if @admitting is some(person) {
+    <AdmitDialog person={person} on.close={@admitting = none}/>
+  }
   if @everyone.first_where(it => it.id == @renaming_id) is some(person) {
     <RenameDialog person={person} on.close={@renaming_id = none}/>
   }
@@ -93,7 +100,8 @@ view PersonMenu(person: Person, is_admin: Bool, on.admit, on.rename) {
     } else if is_admin {
       <MenuItem on.click={on.rename()}>"Rename…"</MenuItem>
     }
-    for role in Role.all.filter(it => is_admin and person.is_admitted and it != person.role) key role {
+    for role in Role.all.filter(it => is_admin and person.is_admitted and it != person.role)
+        key role {
       <MenuItem on.click={await Server.people.set_role(person.id, role)}>
         "Make {role.name}"
       </MenuItem>
