@@ -4,12 +4,14 @@ import test_tabs { css }
 import server/scenarios { TestClient, anonymous, kill, start, wait }
 import ../share/report { day, sample_report }
 import ../share/requirement { Requirement }
-import ../share/standing { CatchUp }
+import ../share/standing { CatchUp, Standing }
 import ./account { joined, signed_in }
-import ./gear { Gear, add_gear, retire }
+import ./gear { Gear, add_gear, retire, set_requirement }
 import ./main { play }
+import ./people { invited }
 import ./program_time
 import ./reviews { accept_trip, rename_vessel }
+import ./roster
 import ./trips { as_seen }
 
 with scenarios
@@ -101,6 +103,51 @@ test "a card is for its observer and for coordinators" {
     expect signed_in("admin").send(reading).name == "ann"
     expect joined("bo").send(reading) fails e and e.kind is :not_found
     expect anonymous().send(reading) fails e and e.kind is :signed_out
+  })
+}
+
+fn lapsed(lapsed_on: Str, days: Int, done_on: Str) -> Standing {
+  :lapsed(day(lapsed_on), CatchUp { days, done_on: day(done_on) })
+}
+
+test "a changed requirement leaves earlier days as they were" {
+  play(() => {
+    (admin, (cora, _)) = (signed_in("admin"), invited("cora", :coordinator))
+    (trawl, ann, bo) = (add_gear(admin, "Trawl"), joined("ann"), joined("bo"))
+    _ = sail(ann, trawl, "2027-02-01", "2027-02-12")
+    _ = sail(bo, trawl, "2026-11-01", "2026-11-12")
+    expect qualifications(ann)[0].standing == :current(day("2027-05-04"))
+    expect qualifications(bo)[0].standing == lapsed("2027-02-01", 10, "2027-03-10")
+
+    wait(48h)
+    set_requirement(cora, trawl, 15)
+    both = [lapsed("2027-03-03", 3, "2027-03-05"), lapsed("2027-02-01", 15, "2027-03-17")]
+    expect [ann, bo].map(observer => qualifications(observer)[0].standing) == both
+    expect cora.send(Server.roster.everyone()).entries.map(it => it.standings[0])
+      == both.map(it => some(it))
+
+    wait(24h)
+    kill()
+    start([])
+    expect qualifications(ann)[0].standing == lapsed("2027-03-03", 3, "2027-03-06")
+    expect qualifications(bo)[0].standing == lapsed("2027-02-01", 15, "2027-03-18")
+
+    wait(24h)
+    set_requirement(admin, trawl, 5)
+    expect qualifications(ann)[0].standing == :current(day("2027-05-09"))
+    expect qualifications(bo)[0].standing == lapsed("2027-02-01", 5, "2027-03-09")
+  })
+}
+
+test "days before a kind was added go by what it required at the end of its first day" {
+  play(() => {
+    (admin, bo) = (signed_in("admin"), joined("bo"))
+    pots = add_gear(admin, "Pots", 50)
+    set_requirement(admin, pots, 5)
+    _ = sail(bo, pots, "2026-11-01", "2026-11-12")
+    wait(24h)
+    expect qualifications(bo)[0].standing == lapsed("2027-02-06", 5, "2027-03-06")
+    expect bo.send(Server.gear.records())[0].entries.map(it => Int(it.requirement.days)) == [5, 50]
   })
 }
 
