@@ -1,7 +1,24 @@
 import ./forecast { EarlyDay, SmallNumber, is_current_by_hand, sailed }
 
+// What an earlier day is judged by. `record` has each requirement and the day on which it was set,
+// in the order that they were set. The first has no day if it has always held.
+pub fn required_by_hand(record: [(Int?, Requirement)], day: Int) -> Requirement {
+  if record[0].0 is some(added) and day < added { return required_by_hand(record, added) }
+  var required = record[0].1
+  for (set_on, requirement) in record {
+    if (set_on else day) <= day { required = requirement }
+  }
+
+  required
+}
+
 // This turns the pages of a calendar, and shares no counting with `Standing`.
-pub fn standing_by_hand(trips: [(Int, Int)], required: Requirement, today: Int) -> Standing {
+pub fn standing_by_hand(
+  trips: [(Int, Int)],
+  record: [(Int?, Requirement)],
+  today: Int,
+) -> Standing {
+  required = record[record.size - 1].1
   var day = today
   if is_current_by_hand(trips, required, today) {
     while is_current_by_hand(trips, required, day) { day += 1 }
@@ -18,7 +35,9 @@ pub fn standing_by_hand(trips: [(Int, Int)], required: Requirement, today: Int) 
   needs = CatchUp { days: new_days, done_on: date_of(day) }
   first_sailed = trips.map(trip => trip.0).min() else today
   for past in reverse first_sailed..today {
-    if is_current_by_hand(trips, required, past) { return :lapsed(date_of(past + 1), needs) }
+    if is_current_by_hand(trips, required_by_hand(record, past), past) {
+      return :lapsed(date_of(past + 1), needs)
+    }
   }
 
   :unearned(needs)
@@ -34,7 +53,7 @@ test "a standing agrees with a calendar, for every way to spend a week" {
         required = Requirement { days, period }
         for today in -1..=12 {
           expect Standing(sailed(trips), required, date_of(today))
-            == standing_by_hand(trips, required, today)
+            == standing_by_hand(trips, [(none, required)], today)
         }
       }
     }
@@ -50,7 +69,8 @@ test "a standing agrees with a calendar on the days around each landing" (
   (at_sea, required) = (sailed(trips), Requirement { days: days + 1, period: days + 1 + slack })
   for landed in Set.of(trips.map(trip => trip.1)) {
     for today in landed - 2..=landed + 1 {
-      expect Standing(at_sea, required, date_of(today)) == standing_by_hand(trips, required, today)
+      expect Standing(at_sea, required, date_of(today))
+        == standing_by_hand(trips, [(none, required)], today)
     }
   }
 }

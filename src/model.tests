@@ -209,8 +209,12 @@ fn Model.spans(self, who: Person, kind: Kind, statuses: [Status]) -> List<(Int, 
     .map(it => it.span())
 }
 
+fn Model.record_of(self, kind: Kind) -> List<(Int?, Requirement)> {
+  @records[Int(kind)].map(((_, set_on, requirement)) => (some(set_on), requirement))
+}
+
 fn Model.standing(self, who: Person, kind: Kind, statuses: [Status] = [:accepted]) -> Standing {
-  standing_by_hand(@spans(who, kind, statuses), @kinds[Int(kind)].requirement, @today())
+  standing_by_hand(@spans(who, kind, statuses), @record_of(kind), @today())
 }
 
 fn Model.compare_trips(self) {
@@ -224,7 +228,7 @@ fn Model.compare_trips(self) {
     kind = if trip.report.gear_id == @gear_ids[Int(Kind.pots)] { Kind.pots } else { Kind.trawl }
     with_it = @spans(trip.owner, kind, [:accepted]) + [trip.span()]
     expect office.send(Server.trip_checks.one(trip.id)).with_it
-      == standing_by_hand(with_it, @kinds[Int(kind)].requirement, @today())
+      == standing_by_hand(with_it, @record_of(kind), @today())
   }
 
   expect Set.of(office.send(Server.reviews.queue()).map(it => it.summary.id))
@@ -267,7 +271,7 @@ fn Model.compare_forecasts(self, kind: Kind) {
   for who in Person.all {
     spans = @spans(who, kind, [:accepted])
     is_held = @standing(who, kind) is :current(_)
-    would_be_held = standing_by_hand(spans, proposed, @today()) is :current(_)
+    would_be_held = standing_by_hand(spans, [(none, proposed)], @today()) is :current(_)
     expect impact.losing.has(who.shown()) == (is_held and not would_be_held)
     expect impact.gaining.has(who.shown()) == (would_be_held and not is_held)
 
@@ -341,4 +345,16 @@ test "everything follows the time zone, even when today is put back two days" wi
     :set_gear(:cora, :trawl, 1, 1, true),
     :pass_time,
   ])
+}
+
+// Cora has 3 accepted days with Pots, which needs 3 in 5 at first.
+test "two changes of requirement, on any days and in either order, agree with the model"
+    with scenarios {
+  set_time_limit(5m)
+  (stricter, looser) =
+    (Step.set_gear(:cora, :pots, 3, 1, false), Step.set_gear(:admin, :pots, 0, 0, false))
+  (first, second) = each((stricter, looser), (looser, stricter))
+  before_first = each(Step.crash, Step.pass_time, Step.set_zone(:cora, :west))
+  between = each(Step.crash, Step.pass_time, Step.set_zone(:admin, :west))
+  run_both([before_first, first, between, second, :pass_time])
 }
