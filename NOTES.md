@@ -6,7 +6,6 @@ The brief doesn't settle these. Each says what the app does until the owner deci
 - **Is an allowance of 1,000 enough?** Someone who enters more old trips than that has to wait for some to be accepted. The rule is under Trips, below.
 - **What are "the days needed to regain" a qualification?** Old days leave the rolling period while an observer is out earning new ones, so today's shortfall can be too few. The card gives the days that are really needed by someone who sails from today without a break, and shows today's count beside that. It leaves out any of those days that's already accepted.
 - **What if the time zone is put back, so that an accepted day is after today?** That day counts once it comes again, and meanwhile the card doesn't ask for it. So for a day or two, a qualification may be neither current nor in need of any more sea days.
-- **Does a changed requirement apply at once?** Yes, to everyone, and also to the past: the date on which a qualification lapsed is worked out by today's requirement. So someone who loses one to a stricter requirement may see "Not yet earned" and not "Lapsed".
 - **Can one day count toward two kinds of gear?** Yes, once toward each, if an accepted trip with each touches it. A trip has one kind of gear.
 - **Who may join?** Anyone who can show that an email address is theirs. They join as an observer, and see nobody else's data. But each account can save about 50 MB, which is never deleted, and its waiting trips stay in the queue even if it's disabled. So a stranger with enough addresses could fill the server. To admit people only by invitation, change share/joining.stet.
 
@@ -35,7 +34,10 @@ Trips:
 Qualifications:
 - Only accepted trips count, and only toward their own kind of gear.
 - A calendar day counts once toward a qualification, however many trips touch it.
-- A qualification is current on a day exactly when the period that ends on that day has the required sea days.
+- A qualification is current on a day exactly when the period that ends on that day has the sea days that were required on it.
+- Today and later days are judged by the latest requirement. An earlier day is judged by the last one that was set on or before it, going by the program's date when it was set.
+- Days before a kind was added are judged by what it required at the end of its first day. A requirement from before the record began has always held, until the next change.
+- After a kind's first day, no change of requirement alters who was current on an earlier day.
 - Only a coordinator sets a requirement or the time zone. They may change any requirement, even one that they're judged by.
 - Every change of requirement is on its kind's record, with who set it and when. The record is never rewritten, and everyone who is admitted sees it.
 - A kind of gear is never deleted, so every trip has one. A retired kind takes no new trips, though one that it already has can be corrected.

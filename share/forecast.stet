@@ -1,6 +1,7 @@
 // When sea days meet a requirement, when they'll stop, and how many more it would take.
 import time { DayNumber }
 import ./requirement { Requirement }
+import ./requirements { Requirements }
 import ./sea_days { SeaDays }
 
 // The sea days in the period that ends on `day`.
@@ -30,18 +31,25 @@ pub fn lapse_day(at_sea: SeaDays, required: Requirement, today: Int) -> Int {
 }
 
 // The last day before `today` on which the qualification was current, if it ever was.
-pub fn last_current_day(at_sea: SeaDays, required: Requirement, today: Int) -> Int? {
-  claim if result is some(last) { last < today and is_current(at_sea, required, last) }
+pub fn last_current_day(at_sea: SeaDays, requirements: Requirements, today: Int) -> Int? {
+  claim if result is some(last) { last < today and was_current(at_sea, requirements, last) }
   claim every day: DayNumber {
-    if day < today and is_current(at_sea, required, day) { result is some(last) and day <= last }
+    if day < today and was_current(at_sea, requirements, day) {
+      result is some(last) and day <= last
+    }
   }
 
   earliest = try at_sea.days.first()
   for day in reverse earliest..today {
-    if is_current(at_sea, required, day) { return day }
+    if was_current(at_sea, requirements, day) { return day }
   }
 
   none
+}
+
+// For a day before today.
+pub fn was_current(at_sea: SeaDays, requirements: Requirements, day: Int) -> Bool {
+  is_current(at_sea, requirements.on_earlier_day(day), day)
 }
 
 // How many days in a row at sea, beginning on `start`, it takes to meet the requirement. That can

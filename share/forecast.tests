@@ -1,4 +1,10 @@
+import ./requirements { Setting }
+
 const five_in_thirty = Requirement { days: 5, period: 30 }
+
+pub fn always(requirement: Requirement) -> Requirements {
+  Requirements { settings: [Setting { requirement, set_on: none }] }
+}
 
 pub fn sailed(trips: [(Int, Int)]) -> SeaDays {
   var at_sea = SeaDays()
@@ -14,12 +20,12 @@ test "a day counts for the length of the period, starting with itself" {
 test "a qualification lapses when the oldest day that it needs leaves the period" {
   at_sea = sailed([(100, 103), (110, 112)])
   expect lapse_day(at_sea, five_in_thirty, 115) == 132
-  expect last_current_day(at_sea, five_in_thirty, each(132, 2_000_000)) == 131
+  expect last_current_day(at_sea, always(five_in_thirty), each(132, 2_000_000)) == 131
 }
 
 test "days that are too far apart never qualified anyone" {
-  expect last_current_day(sailed([(100, 103), (130, 130)]), five_in_thirty, 200) is none
-  expect last_current_day(sailed([]), five_in_thirty, 200) is none
+  expect last_current_day(sailed([(100, 103), (130, 130)]), always(five_in_thirty), 200) is none
+  expect last_current_day(sailed([]), always(five_in_thirty), 200) is none
 }
 
 test "regaining takes more than the shortfall if old days leave meanwhile" {
@@ -58,7 +64,7 @@ test "each forecast agrees with counting on a calendar" (
   if current_days.has(today) {
     expect current_days.last() == lapse_day(at_sea, required, today) - 1
   } else {
-    expect current_days.last() == last_current_day(at_sea, required, today)
+    expect current_days.last() == last_current_day(at_sea, always(required), today)
     back_on = today + days_needed(at_sea, required, today) - 1
     for day in today..=back_on {
       expect is_current_by_hand(trips + [(today, day)], required, day) == (day == back_on)

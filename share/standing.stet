@@ -2,6 +2,7 @@
 import time { Date, DayNumber }
 import ./forecast { days_needed, is_current, lapse_day, last_current_day }
 import ./requirement { Requirement }
+import ./requirements { Requirements }
 import ./sea_days { SeaDays }
 
 // Someone who is at sea from today without a break is qualified on `done_on`, having earned `days`
@@ -13,27 +14,26 @@ pub type Standing =
   | lapsed(lapsed_on: Date, needs: CatchUp)
   | unearned(needs: CatchUp)
 
-pub fn Standing.new(at_sea: SeaDays, required: Requirement, date: Date) -> Standing {
+pub fn Standing.new(at_sea: SeaDays, requirements: Requirements, date: Date) -> Standing {
+  spec latest = requirements.latest()
   spec day = date.day_number()
-  claim (result is :current(_)) == is_current(at_sea, required, day)
+  claim (result is :current(_)) == is_current(at_sea, latest, day)
   claim match result {
-    :current(lapses_on) => lapses_on.day_number() == lapse_day(at_sea, required, day)
-    :lapsed(lapsed_on, _) =>
-      last_current_day(at_sea, required, day) is some(last) and lapsed_on.day_number() == last + 1
-    :unearned(_) => last_current_day(at_sea, required, day) is none
+    :current(lapses_on) => lapses_on.day_number() == lapse_day(at_sea, latest, day)
+    :lapsed(lapsed_on, _) => last_current_day(at_sea, requirements, day) is some(last)
+      and lapsed_on.day_number() == last + 1
+    :unearned(_) => last_current_day(at_sea, requirements, day) is none
   }
 
-  claim if result is :lapsed(_, needs) | :unearned(needs) {
-    needs == catch_up(at_sea, required, day)
-  }
+  claim if result is :lapsed(_, needs) | :unearned(needs) { needs == catch_up(at_sea, latest, day) }
 
-  today = date.day_number()
+  (today, required) = (date.day_number(), requirements.latest())
   if is_current(at_sea, required, today) {
     return :current(date_of(lapse_day(at_sea, required, today)))
   }
 
   needs = catch_up(at_sea, required, today)
-  last = last_current_day(at_sea, required, today) else return :unearned(needs)
+  last = last_current_day(at_sea, requirements, today) else return :unearned(needs)
   :lapsed(date_of(last + 1), needs)
 }
 

@@ -1,4 +1,5 @@
-import ./forecast { EarlyDay, SmallNumber, is_current_by_hand, sailed }
+import ./forecast { EarlyDay, SmallNumber, always, is_current_by_hand, sailed }
+import ./requirements { Setting }
 
 // What an earlier day is judged by. `record` has each requirement and the day on which it was set,
 // in the order that they were set. The first has no day if it has always held.
@@ -52,7 +53,7 @@ test "a standing agrees with a calendar, for every way to spend a week" {
       for days in 1..=period {
         required = Requirement { days, period }
         for today in -1..=12 {
-          expect Standing(sailed(trips), required, date_of(today))
+          expect Standing(sailed(trips), always(required), date_of(today))
             == standing_by_hand(trips, [(none, required)], today)
         }
       }
@@ -69,8 +70,32 @@ test "a standing agrees with a calendar on the days around each landing" (
   (at_sea, required) = (sailed(trips), Requirement { days: days + 1, period: days + 1 + slack })
   for landed in Set.of(trips.map(trip => trip.1)) {
     for today in landed - 2..=landed + 1 {
-      expect Standing(at_sea, required, date_of(today))
+      expect Standing(at_sea, always(required), date_of(today))
         == standing_by_hand(trips, [(none, required)], today)
     }
+  }
+}
+
+// The changes' days are in any order, and may be after today, as when the time zone is put back.
+test "a standing agrees with a calendar, whatever was required and when" (
+  drawn: List<(EarlyDay, SmallNumber)>,
+  added: EarlyDay?,
+  changes: List<(EarlyDay, SmallNumber, SmallNumber)>,
+) {
+  trips = drawn.map(((first, nights)) => (Int(first), first + nights))
+  var record: List<(Int?, Requirement)> = [
+    (added.map(day => Int(day)), Requirement { days: 3, period: 9 }),
+  ]
+  for (day, days, slack) in changes {
+    record.push((Int(day), Requirement { days: days + 1, period: days + 1 + slack }))
+  }
+
+  requirements = Requirements {
+    settings: record.map(((set_on, requirement)) => Setting { requirement, set_on }),
+  }
+
+  for today in 0..=100 by 10 {
+    expect Standing(sailed(trips), requirements, date_of(today))
+      == standing_by_hand(trips, record, today)
   }
 }

@@ -3,7 +3,7 @@ import time { Date }
 import server/backend { Now, User }
 import ./access
 import ./account
-import ./gear { Gear }
+import ./gear { GearKind }
 import ./logbook { TripSummary }
 import ./qualification { Qualification, accepted_days, hoped_for_days }
 import ./state { State }
@@ -37,7 +37,7 @@ export query one(user: User, db: State, now: Now, observer_id: Text?) -> Card {
 pub data Forecast {
   name: Text,
   today: Date,
-  gear: Gear,
+  kind: GearKind,
   accepted_days: List<Int>,
   hoped_for_days: List<Int>,
   trips: List<TripSummary>,
@@ -53,7 +53,7 @@ export query forecast(
   claim if succeeds {
     result.name == db.names.row(observer_id)
       and result.today == db.today(now)
-      and result.gear.requirement == db.gear.row(gear_id)?.requirement
+      and result.kind.requirements == db.gear.row(gear_id)?.requirements()
       and result.accepted_days
         == accepted_days(access.trips_of(db, user, observer_id), gear_id).days
       and result.hoped_for_days
@@ -65,7 +65,7 @@ export query forecast(
   Forecast {
     name: account.name_of(db, observer_id),
     today: db.today(now),
-    gear: gear.find(db, gear_id),
+    kind: gear.find(db, gear_id),
     accepted_days: accepted_days(trips, gear_id).days,
     hoped_for_days: hoped_for_days(trips, gear_id).days,
     trips: with_gear.map(logged => TripSummary(db, logged)),

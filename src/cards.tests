@@ -312,3 +312,29 @@ test "a qualification's own screen counts only accepted trips" with test_tabs {
     expect tab.texts(css(".plot span")) == ["10 required", "Today: 4"]
   })
 }
+
+// On March 21 the chart runs from February 19 to April 20, and is 16 sea days high. Until March 11
+// the period was 20 days, so her count fell to 0 on March 8. The longer one then brought 2 days
+// back.
+test "the chart and the planner judge each day by what it required" with test_tabs {
+  play(() => {
+    (admin, ann) = (signed_in("admin"), joined("ann"))
+    trawl = add_gear(admin, "Trawl", 4, 20)
+    _ = sail(ann, trawl, "2027-02-01", "2027-02-05")
+    _ = sail(ann, trawl, "2027-02-15", "2027-02-16")
+    wait(240h)
+    set_requirement(admin, trawl, 12, 30)
+    wait(240h)
+    tab = ann.open_tab("/")
+    tab.click("Trawl")
+    expect tab.has_text(css(".standing"), "Lapsed Feb 24, 2027.")
+    expect tab.texts(css(".plot span")) == ["4 required", "12 required", "Today: 0"]
+    expect tab.attribute(css("polyline"), "points")
+      == "0,9 1,9 6,14 15,14 17,16 19,16 20,14 25,14 27,16 60,16"
+    expect tab.attribute(css(".required", text: "4 required"), "style") is some(earlier)
+      and earlier.contains("top: 75%; left: 0%; right: 66.66")
+    tab.type("Days at sea", "11")
+    expect tab.texts(css(".plan p"))
+      == ["After landing on Mar 31, 2027, it would be 1 sea day short."]
+  })
+}

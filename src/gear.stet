@@ -4,12 +4,13 @@ import time { Date }
 import unicode
 import server/backend { Staff, Tx, User }
 import ../share/requirement { Requirement }
+import ../share/requirements { Requirements }
 import ./access
 import ./account
 import ./state { GearName, SavedGear, Signature, State }
 
 pub data Gear { name: GearName, requirement: Requirement, is_retired: Bool = false }
-pub data GearKind { key id: Text, gear: Gear }
+pub data GearKind { key id: Text, gear: Gear, requirements: Requirements }
 
 fn Gear.new(saved: SavedGear) -> Gear {
   Gear { name: saved.name, requirement: saved.requirement, is_retired: saved.is_retired }
@@ -34,14 +35,20 @@ fn signature_for(db: State, tx: Tx) -> Signature {
   Signature { by_id: tx.user_id, on: db.today(tx.now) }
 }
 
-pub fn find(db: State, id: Str) -> Gear {
-  Gear(db.gear.get(id) else fail calls.not_found("There's no such kind of gear."))
+fn GearKind.new(id: Str, saved: SavedGear) -> GearKind {
+  GearKind { id, gear: Gear(saved), requirements: saved.requirements() }
+}
+
+pub fn find(db: State, id: Str) -> GearKind {
+  GearKind(id, db.gear.get(id) else fail calls.not_found("There's no such kind of gear."))
 }
 
 spec fn is_saved(db: State, kind: GearKind) -> Bool {
   db.gear.row(kind.id) is some(saved)
     and kind.gear.name == saved.name
     and kind.gear.requirement == saved.requirement
+    and kind.requirements == saved.requirements()
+    and kind.requirements.latest() == saved.requirement
     and kind.gear.is_retired == saved.is_retired
 }
 
@@ -54,7 +61,7 @@ fn all_kinds(db: State) -> List<GearKind> {
     }
   }
 
-  kinds = db.gear.all().to_list().map(((id, saved)) => GearKind { id, gear: Gear(saved) })
+  kinds = db.gear.all().to_list().map(((id, saved)) => GearKind(id, saved))
   kinds.sorted_by(kind => unicode.name_key(kind.gear.name))
 }
 
@@ -106,7 +113,7 @@ export mutation update(
   id: Text,
   change: Edit<Gear>,
 ) -> Gear {
-  gear = change.over(find(db, id))
+  gear = change.over(find(db, id).gear)
   check_name_is_free(db, id, gear.name)
   db.gear.put(id, gear.to_save(db.gear.get(id), signature_for(db, tx)))
   gear

@@ -80,26 +80,27 @@ pub fn Qualification.new(trips: [LoggedTrip], kind: GearKind, today: Date) -> Qu
   spec earned = accepted_days(trips, kind.id)
   spec with_waiting = hoped_for_days(trips, kind.id)
   claim result.kind == kind
-  claim result.standing == Standing(earned, kind.gear.requirement, today)
-  claim result.days_counted == days_counted(earned, kind.gear.requirement, day)
-  claim result.if_accepted == Standing(with_waiting, kind.gear.requirement, today)
+  claim result.standing == Standing(earned, kind.requirements, today)
+  claim result.days_counted == days_counted(earned, kind.requirements.latest(), day)
+  claim result.if_accepted == Standing(with_waiting, kind.requirements, today)
   claim result.days_counted + result.days_waiting
-    == days_counted(with_waiting, kind.gear.requirement, day)
+    == days_counted(with_waiting, kind.requirements.latest(), day)
 
   // Nobody is sent to sea unqualified, or kept ashore when they've done their days.
-  claim (result.standing is :current(_)) == is_qualified(trips, kind.id, kind.gear.requirement, day)
+  claim (result.standing is :current(_))
+    == is_qualified(trips, kind.id, kind.requirements.latest(), day)
 
-  required = kind.gear.requirement
+  required = kind.requirements.latest()
   (accepted, hoped_for) = (accepted_days(trips, kind.id), hoped_for_days(trips, kind.id))
   counted = days_counted(accepted, required, today.day_number())
   proof current_means_qualified(accepted, trips, kind.id, required, day)
   Qualification {
     kind,
-    standing: Standing(accepted, required, today),
+    standing: Standing(accepted, kind.requirements, today),
     days_counted: counted,
     has_sailed: not hoped_for.days.is_empty(),
     days_waiting: days_counted(hoped_for, required, today.day_number()) - counted,
-    if_accepted: Standing(hoped_for, required, today),
+    if_accepted: Standing(hoped_for, kind.requirements, today),
   }
 }
 

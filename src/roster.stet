@@ -55,10 +55,10 @@ fn RosterEntry.new(db: State, user: User, id: Str, kinds: [GearKind], today: Dat
 }
 
 fn standing_with(kind: GearKind, trips: [LoggedTrip], today: Date) -> Standing? {
-  spec required = kind.gear.requirement
+  spec required = kind.requirements.latest()
   claim (result is none) == accepted_days(trips, kind.id).days.is_empty()
   claim if result is some(standing) {
-    standing == Standing(accepted_days(trips, kind.id), required, today)
+    standing == Standing(accepted_days(trips, kind.id), kind.requirements, today)
   }
 
   claim (result is some(:current(_))) == is_qualified(trips, kind.id, required, today.day_number())
@@ -66,7 +66,7 @@ fn standing_with(kind: GearKind, trips: [LoggedTrip], today: Date) -> Standing? 
   at_sea = accepted_days(trips, kind.id)
   proof qualification.current_means_qualified(at_sea, trips, kind.id, required, today.day_number())
   if at_sea.days.is_empty() { return none }
-  Standing(at_sea, kind.gear.requirement, today)
+  Standing(at_sea, kind.requirements, today)
 }
 
 pub data Impact { losing: List<Text> = [], gaining: List<Text> = [] }
@@ -81,7 +81,7 @@ export query impact(
 ) -> Impact {
   accounts = database.members().list().items
   database.read(request, db => {
-    (required, today) = (gear.find(db, gear_id).requirement, db.today(now).day_number())
+    (required, today) = (gear.find(db, gear_id).gear.requirement, db.today(now).day_number())
     var affected = Impact {}
     for id in observer_ids(db, accounts) {
       at_sea = accepted_days(access.trips_of(db, User.of_staff(staff), id), gear_id)

@@ -12,6 +12,7 @@ import server/saved_state
 import server/store
 import ../share/report { Report }
 import ../share/requirement { Requirement }
+import ../share/requirements { Requirements, Setting }
 import ./roles { Role }
 import ./trip { Action, Event, LoggedTrip, Trip, Version }
 
@@ -41,6 +42,12 @@ pub fn SavedGear.record(self) -> List<SavedRequirement> {
   @earlier + [SavedRequirement { requirement: @requirement, signed: @signed }]
 }
 
+pub fn SavedGear.requirements(self) -> Requirements {
+  settings =
+    @record().map(it => Setting { requirement: it.requirement, set_on: it.signed?.on.day_number() })
+  Requirements { settings }
+}
+
 // Whether the record is as it was, apart from one signed entry if the requirement is new.
 pub fn keeps_record(was: SavedGear?, kind: SavedGear, signature: Signature) -> Bool {
   match was {
@@ -49,6 +56,17 @@ pub fn keeps_record(was: SavedGear?, kind: SavedGear, signature: Signature) -> B
       kind.earlier == same.earlier and kind.signed == same.signed
     some(other) => kind.earlier == other.record() and kind.signed == signature
   }
+}
+
+// After a kind's first day, no change that the rules allow alters what an earlier day is judged by.
+pub proof fn earlier_days_stay(was: SavedGear, kind: SavedGear, signature: Signature, day: Int) {
+  spec today = signature.on.day_number()
+
+  require keeps_record(was, kind, signature)
+  require if was.record()[0].signed is some(added) { added.on.day_number() < today }
+  require day < today
+
+  claim kind.requirements().on_earlier_day(day) == was.requirements().on_earlier_day(day)
 }
 
 pub data TripIndexes {

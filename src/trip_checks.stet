@@ -2,6 +2,7 @@
 import server/backend { Now, User }
 import ../share/standing { Standing }
 import ./access
+import ./gear
 import ./logbook { TripSummary }
 import ./qualification { accepted_days }
 import ./state { State }
@@ -20,7 +21,7 @@ export query one(user: User, db: State, now: Now, id: Text) -> TripChecks {
   logged = access.visible_trip(db, user, id)
   report = logged.trip.report
   others = access.trips_of(db, user, logged.observer_id).filter(other => other.id != id)
-  required = db.gear.get(report.gear_id)?.requirement else panic("a trip's gear exists")
+  kind = gear.find(db, report.gear_id)
 
   without_it = accepted_days(others, report.gear_id)
   var with_it = copy without_it
@@ -28,8 +29,8 @@ export query one(user: User, db: State, now: Now, id: Text) -> TripChecks {
   TripChecks {
     overlaps: others.filter_map(other => overlap(db, logged, other)),
     new_days: with_it.days.size - without_it.days.size,
-    without_it: Standing(without_it, required, db.today(now)),
-    with_it: Standing(with_it, required, db.today(now)),
+    without_it: Standing(without_it, kind.requirements, db.today(now)),
+    with_it: Standing(with_it, kind.requirements, db.today(now)),
   }
 }
 

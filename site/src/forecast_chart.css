@@ -5,8 +5,8 @@ polyline { fill: none; stroke: var(--chart-1); stroke-width: 2.5; stroke-linejoi
 .expected { stroke: var(--success-mark); stroke-width: 2; stroke-dasharray: 5 4 }
 .area { fill: var(--chart-1); opacity: .15 }
 
-.required { position: absolute; inset-inline: 0; border-top: 1px dashed var(--destructive); color: var(--destructive) }
-.required > span { position: absolute; right: 0; bottom: .125rem }
+.required { position: absolute; border-top: 1px dashed var(--destructive); color: var(--destructive) }
+.required > span { position: absolute; right: 0; bottom: .125rem; white-space: nowrap }
 .today { position: absolute; inset-block: 0; left: 50%; border-left: 1px solid var(--input); color: var(--foreground) }
 .today > span { position: absolute; bottom: 100%; translate: -50%; font-weight: 600; white-space: nowrap }
 

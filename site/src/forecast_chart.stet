@@ -2,19 +2,26 @@
 // across and sea days down, and it's stretched to fit, so its labels are outside it.
 import locale
 import ../../share/forecast { days_counted }
-import ../../share/requirement { Requirement }
+import ../../share/requirements { Requirements }
 import ../../share/sea_days { SeaDays }
 import ../../share/standing { date_of }
 
 // `expected` has the accepted days, and any that are waiting or planned.
-pub view ForecastChart(accepted: SeaDays, expected: SeaDays, required: Requirement, today: Int) {
+pub view ForecastChart(
+  accepted: SeaDays,
+  expected: SeaDays,
+  requirements: Requirements,
+  today: Int,
+) {
+  required = requirements.latest()
+
   // Today is in the middle, and the right edge is where the last sea day stops counting.
   reach = max(0, (expected.days.last() else today) - today) + required.period
   (first, last, width) = (today - reach, today + reach, 2 * reach)
-  expected_counts = daily_counts(expected, required, first, last)
-  height = max(required.days, expected_counts.max() else 0) * 5 / 4 + 1
-  line = corners(daily_counts(accepted, required, first, last), height)
-  required_top = 100.0 * F64(height - required.days) / F64(height)
+  expected_counts = daily_counts(expected, requirements, first, last, today)
+  levels = required_levels(requirements, first, last, today)
+  height = max(levels.map(it => it.days).max() else 0, expected_counts.max() else 0) * 5 / 4 + 1
+  line = corners(daily_counts(accepted, requirements, first, last, today), height)
 
   <figure class="card">
     <div class="plot">
@@ -30,9 +37,17 @@ pub view ForecastChart(accepted: SeaDays, expected: SeaDays, required: Requireme
         }
         <polyline class="accepted" points={line}/>
       </svg>
-      <div class="required" style.top="{required_top}%">
-        <span>"{required.days} required"</span>
-      </div>
+      for level in levels key level.from {
+        <div
+          class="required"
+          style.top="{percent(height - level.days, height)}%"
+          style.left="{percent(level.from - first, width)}%"
+          style.right="{percent(last - level.until, width)}%"
+        >
+          // There's no room to label one that didn't last. Gear has them all.
+          if level.until - level.from >= width / 4 { <span>"{level.days} required"</span> }
+        </div>
+      }
       <div class="today">
         <span>"Today: {days_counted(accepted, required, today)}"</span>
       </div>
@@ -53,8 +68,32 @@ pub view ForecastChart(accepted: SeaDays, expected: SeaDays, required: Requireme
   </figure>
 }
 
-fn daily_counts(at_sea: SeaDays, required: Requirement, first: Int, last: Int) -> List<Int> {
-  List.filled_by(last - first + 1, i => Int(days_counted(at_sea, required, first + i)))
+fn percent(part: Int, whole: Int) -> F64 { 100.0 * F64(part) / F64(whole) }
+
+fn daily_counts(
+  at_sea: SeaDays,
+  requirements: Requirements,
+  first: Int,
+  last: Int,
+  today: Int,
+) -> List<Int> {
+  List.filled_by(last - first + 1, i => {
+    Int(days_counted(at_sea, requirements.on(first + i, today), first + i))
+  })
+}
+
+// A stretch of days that all required the same number of sea days.
+data Level { days: Int, from: Int, until: Int }
+
+fn required_levels(requirements: Requirements, first: Int, last: Int, today: Int) -> List<Level> {
+  var levels = List<Level>()
+  for day in first..last {
+    days = Int(requirements.on(day, today).days)
+    if levels.last()?.days != days { levels.push(Level { days, from: day, until: day }) }
+    levels[levels.size - 1].until = day + 1
+  }
+
+  levels
 }
 
 // The ends of a line through these counts, and the points where it bends.

@@ -22,12 +22,15 @@ view ForecastScreen(
   live found = await Server.cards.forecast(observer_id, gear_id)
   var sails_on: Date? = @found.today
   var length: Int? = none
-  live required = @found.gear.requirement
+  live requirements = @found.kind.requirements
   live accepted = SeaDays.on(@found.accepted_days)
-  live standing = Standing(@accepted, @required, @found.today)
+  live standing = Standing(@accepted, @requirements, @found.today)
   live plan = plan_for(@sails_on, @length, @found.today)
 
-  <Heading title={@found.gear.name} detail="{@found.name} needs {@required.describe()}.">
+  <Heading
+    title={@found.kind.gear.name}
+    detail="{@found.name} needs {@requirements.latest().describe()}."
+  >
     <a class="button" href="/roster/{observer_id}">"See the whole card"</a>
   </Heading>
   <p class="standing">
@@ -39,7 +42,7 @@ view ForecastScreen(
     <ForecastChart
       accepted={@accepted}
       expected={with_plan(SeaDays.on(@found.hoped_for_days), @plan)}
-      required={@required}
+      requirements={@requirements}
       today={@found.today.day_number()}
     />
     <aside class="card stack">
@@ -62,10 +65,10 @@ view ForecastScreen(
 }
 
 view PlanOutcome(plan: Plan, found: cards.Forecast) {
-  (required, landing) = (found.gear.requirement, date_of(plan.last_day))
+  (requirements, landing) = (found.kind.requirements, date_of(plan.last_day))
   accepted = SeaDays.on(found.accepted_days)
-  certain = Standing(with_plan(accepted, plan), required, landing)
-  hoped_for = Standing(with_plan(SeaDays.on(found.hoped_for_days), plan), required, landing)
+  certain = Standing(with_plan(accepted, plan), requirements, landing)
+  hoped_for = Standing(with_plan(SeaDays.on(found.hoped_for_days), plan), requirements, landing)
 
   <p class="alert" class.success={certain is :current(_)}>
     "After landing on {locale.date(landing)}, it would be {outcome(certain)}."
@@ -73,7 +76,7 @@ view PlanOutcome(plan: Plan, found: cards.Forecast) {
   if outcome(hoped_for) != outcome(certain) {
     <p>"With the trips waiting for review, it would be {outcome(hoped_for)}."</p>
   }
-  if Standing(accepted, required, found.today) is :current(lapses_on) and lapses_on <= landing {
+  if Standing(accepted, requirements, found.today) is :current(lapses_on) and lapses_on <= landing {
     <p class="warning">
       "It lapses on {locale.date(lapses_on)}, before this trip could be accepted."
     </p>
