@@ -57,3 +57,12 @@ test "a trip's history shows a change of port, gear or dates" {
     ]
   })
 }
+
+test "an override in a port's name is closed before the dates beside it" {
+  play(() => {
+    (trawl, ann) = (add_gear(signed_in("admin"), "Trawl"), joined("ann"))
+    report = Report { ..sample_report(trawl, landed: "2027-02-15"), port: "Kod\u{202e}iak" }
+    expect ann.open_tab("/trips/{ann.send(Server.trips.log(report))}").texts(css("hgroup p"))
+      == ["ann · Trawl from \u{2068}Kod\u{202e}iak\u{2069} · Feb 1 – Feb 15, 2027"]
+  })
+}
