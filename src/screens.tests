@@ -1,0 +1,124 @@
+// Goes through every screen that shows what someone typed, with awkward text in every field.
+import calls { Edit }
+import test_tabs { BrowserTab, css }
+import server/scenarios
+import ../share/report { CatchLine, Report, sample_report }
+import ./account { UserName, signed_in, waiting }
+import ./gear { add_gear, retire }
+import ./main { play }
+import ./people { id_of, invited }
+import ./reviews
+import ./trips { as_seen, rewrite }
+
+with scenarios, test_tabs
+
+// Fills every name and note from `typed`, which is given a length that the field allows, and calls
+// `check` on each screen.
+fn tour(typed: fn(Int) -> Text, check: fn(BrowserTab)) {
+  (admin, (ann, ann_id), (cora, cora_id), _) =
+    (signed_in("admin"), invited("ann"), invited("cora", :coordinator), waiting("wes"))
+  for (id, name) in [(ann_id, "ann"), (cora_id, "cora"), (id_of(admin, "wes"), "wes")] {
+    _ = admin.send(Server.people.rename(id, Edit<UserName>.of(name, typed(100))))
+  }
+
+  gear_id = add_gear(cora, typed(40), 5)
+  catch_lines = [CatchLine { id: 1, species: typed(60), kept: 1 }]
+  report = Report {
+    ..sample_report(gear_id),
+    vessel: typed(60),
+    port: typed(60),
+    catch_lines,
+    notes: typed(200),
+  }
+
+  (accepted, rejected, edited) = (
+    ann.send(Server.trips.log(report)),
+    ann.send(Server.trips.log(report)),
+    ann.send(Server.trips.log(sample_report(gear_id))),
+  )
+  cora.send(Server.reviews.accept(as_seen(cora, accepted), typed(200)))
+  cora.send(Server.reviews.reject(as_seen(cora, rejected), typed(200)))
+  rewrite(ann, edited, report)
+  _ = cora.send(Server.trips.log(report))
+
+  tab = ann.open_tab("/account")
+  for address in [
+    "/account",
+    "/",
+    "/trips",
+    "/trips/{rejected}",
+    "/trips/{rejected}/edit",
+    "/gear",
+  ] {
+    tab.visit(address)
+    check(tab)
+  }
+
+  office = cora.open_tab("/account")
+  for address in [
+    "/roster",
+    "/roster?show=lapses",
+    "/roster/{ann_id}",
+    "/roster/{ann_id}/{gear_id}",
+    "/review",
+    "/review/{edited}",
+  ] {
+    office.visit(address)
+    check(office)
+  }
+
+  office.click("Accept")
+  check(office)
+  office.visit("/gear")
+  office.click(css("tbody button"))
+  office.type("Sea days required", "6")
+  check(office)
+
+  people_tab = admin.open_tab("/people")
+  people_tab.click("Manage wes@example.com")
+  people_tab.click("Admit…")
+  check(people_tab)
+
+  retire(cora, gear_id)
+  tab.visit("/trips/{rejected}")
+  check(tab)
+}
+
+// Whether anything here could reorder what's beside it. By Unicode's rules for direction, that's a
+// control or a right-to-left letter outside an isolate, or an isolate that's left open.
+pub fn can_reorder(text: Str) -> Bool {
+  var depth = 0
+  for c in text.chars {
+    match c {
+      '\u{2066}'..='\u{2068}' => depth += 1
+      '\u{2069}' => depth = max(0, depth - 1)
+      '\n' | '\u{2029}' => depth = 0
+      '\u{202a}'..='\u{202e}' | '\u{200f}' | '\u{5d0}'..='\u{6ff}' if depth == 0 => return true
+      else => {}
+    }
+  }
+
+  depth > 0
+}
+
+// The elements whose text runs on together, since they hold no block.
+const runs = "body *:not(:has(div, p, li, td, th, h1, h2, h3, time, option))"
+
+test "on every screen, typed text is alone or can't reorder what's beside it" {
+  set_time_limit(5m)
+  awkward = "a\u{5d0}\u{2069}\u{202e}b\u{2067}c"
+  play(() => {
+    tour(
+      _ => awkward,
+      tab => {
+        shown = tab.texts(css(runs)) + [tab.title()]
+        expect shown.filter(text => text != awkward and can_reorder(text)) == []
+      },
+    )
+
+    gear_id = signed_in("admin").send(Server.gear.list())[0].id
+    expect signed_in("ann").send(Server.trips.log(sample_report(gear_id))) fails e
+      and e.field == "gear_id"
+      and not can_reorder(e.message)
+  })
+}
