@@ -1,8 +1,10 @@
 // Goes through every screen that shows what someone typed, with awkward text in every field.
 import calls { Edit }
 import test_tabs { BrowserTab, css }
+import unicode
 import server/scenarios
 import ../share/report { CatchLine, Report, sample_report }
+import ../share/typed_text { isolated }
 import ./account { UserName, signed_in, waiting }
 import ./gear { add_gear, retire }
 import ./main { play }
@@ -86,7 +88,7 @@ fn tour(typed: fn(Int) -> Text, check: fn(BrowserTab)) {
 
 // Whether anything here could reorder what's beside it. By Unicode's rules for direction, that's a
 // control or a right-to-left letter outside an isolate, or an isolate that's left open.
-pub fn can_reorder(text: Str) -> Bool {
+fn can_reorder(text: Str) -> Bool {
   var depth = 0
   for c in text.chars {
     match c {
@@ -99,6 +101,16 @@ pub fn can_reorder(text: Str) -> Bool {
   }
 
   depth > 0
+}
+
+test "no mix of direction controls gets out of an isolate, and no letter is lost" (
+  picks: List<u8>,
+) {
+  pieces = "a1 \n\u{5d0}\u{200f}\u{2029}\u{202b}\u{202c}\u{202e}\u{2066}\u{2067}\u{2068}\u{2069}".chars.list()
+  text = picks.map(pick => "{pieces[Int(pick) % pieces.size]}").join("")
+  expect not can_reorder(isolated(text))
+  expect isolated(text).chars.list().filter(unicode.is_letter)
+    == text.chars.list().filter(unicode.is_letter)
 }
 
 // The elements whose text runs on together, since they hold no block.

@@ -3,6 +3,7 @@ import calls { Edit, Seen }
 import unicode
 import server/backend { Tx, User }
 import ../share/report { CatchLine, Report }
+import ../share/typed_text { isolated }
 import ./access
 import ./state { State, max_unaccepted_entries }
 import ./trip { Version }
@@ -56,7 +57,10 @@ fn check_allowance(db: State, observer_id: Str) {
 fn check_gear(db: State, gear_id: Str) {
   gear = db.gear.get(gear_id) else fail calls.invalid("Choose a kind of gear.", field: "gear_id")
   if gear.is_retired {
-    fail calls.invalid("{gear.name} has been retired, so it takes no new trips.", field: "gear_id")
+    fail calls.invalid(
+      "{isolated(gear.name)} has been retired, so it takes no new trips.",
+      field: "gear_id",
+    )
   }
 }
 

@@ -1,4 +1,5 @@
 // The user's own card, and anyone's card as a coordinator sees it.
+import ../../share/typed_text { isolated }
 import ../../src/account
 import ../../src/cards
 import ../../src/logbook
@@ -23,7 +24,7 @@ view MyCardScreen() at "/" in Shell {
   for trip in @trips if trip.status is :rejected {
     <p class="alert danger">
       <span>
-        "Your trip on {trip.vessel} ({wording.date_range(trip.dates)}) was rejected. "
+        "Your trip on {isolated(trip.vessel)} ({wording.date_range(trip.dates)}) was rejected. "
         <a href="/trips/{trip.id}">"Correct or withdraw it"</a>
       </span>
     </p>
@@ -54,10 +55,10 @@ view CardScreen(observer_id: Text) at "/roster/{observer_id}" in Shell {
   live trips = await Server.logbook.list(observer_id)
 
   <Heading
-    title="{@card.name}'s card"
+    title="{isolated(@card.name)}'s card"
     detail="Only accepted trips count, and each calendar day counts once."
   />
   <SeaCard card={@card}/>
   <h2>"Logbook"</h2>
-  <TripTable trips={@trips} empty="{@card.name} hasn't logged a trip yet."/>
+  <TripTable trips={@trips} empty="{isolated(@card.name)} hasn't logged a trip yet."/>
 }

@@ -1,5 +1,6 @@
 // What a trip would do for its observer's card, and anything in it that deserves a second look.
 import icons { Icon }
+import ../../share/typed_text { isolated }
 import ../../src/logbook { TripDetail }
 import ../../src/trip_checks { TripChecks }
 import ./standing_view { outcome }
@@ -20,8 +21,10 @@ pub view Checks(trip: TripDetail, checks: TripChecks) {
       other = overlap.other
       <Concern>
         "It shares {wording.days(overlap.shared_days)} with "
-        <a href="/trips/{other.id}">"{other.vessel}, {wording.date_range(other.dates)}"</a>
-        " ({other.gear}, {other.status.name})."
+        <a href="/trips/{other.id}">
+          "{isolated(other.vessel)}, {wording.date_range(other.dates)}"
+        </a>
+        " ({isolated(other.gear)}, {other.status.name})."
       </Concern>
     }
     if @hauls.sampled == 0 { <Concern>"No hauls were sampled."</Concern> }
@@ -39,5 +42,5 @@ fn effect(trip: TripDetail, checks: TripChecks) -> Text {
   opening = if trip.summary.status is :accepted { "It adds" } else { "If it's accepted, it adds" }
   added = "{opening} {wording.sea_days(checks.new_days)}"
   if checks.with_it == checks.without_it { return "{added}, which changes no date on the card." }
-  "{added}, and {trip.summary.gear} is {outcome(checks.with_it)}."
+  "{added}, and {isolated(trip.summary.gear)} is {outcome(checks.with_it)}."
 }

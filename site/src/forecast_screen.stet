@@ -4,6 +4,7 @@ import time { Date }
 import ../../share/report { max_trip_days }
 import ../../share/sea_days { SeaDays }
 import ../../share/standing { Standing, date_of }
+import ../../share/typed_text { isolated }
 import ../../src/cards
 import ./forecast_chart { ForecastChart }
 import ./layout { Field, Heading, Shell }
@@ -29,7 +30,7 @@ view ForecastScreen(
 
   <Heading
     title={@found.kind.gear.name}
-    detail="{@found.name} needs {@requirements.latest().describe()}."
+    detail="{isolated(@found.name)} needs {@requirements.latest().describe()}."
   >
     <a class="button" href="/roster/{observer_id}">"See the whole card"</a>
   </Heading>

@@ -3,6 +3,7 @@ import editing { Draft }
 import locale
 import widgets/dialog
 import ../../share/requirement { Requirement }
+import ../../share/typed_text { isolated }
 import ../../src/gear { Gear, GearKind }
 import ../../src/roster { Impact }
 import ./layout { Field }
@@ -66,10 +67,12 @@ view ImpactPreview(gear_id: Text, proposed: Requirement) {
 }
 
 fn describe(impact: Impact) -> Text {
-  losing = if impact.losing.is_empty() { "Nobody" } else { locale.list(impact.losing) }
+  losing = if impact.losing.is_empty() { "Nobody" } else { listed(impact.losing) }
   if impact.gaining.is_empty() { return "{losing} would lose this qualification today." }
-  "{losing} would lose this qualification today, and {locale.list(impact.gaining)} would gain it."
+  "{losing} would lose this qualification today, and {listed(impact.gaining)} would gain it."
 }
+
+fn listed(names: [Text]) -> Text { locale.list(names.map(name => isolated(name))) }
 
 view GearFields(edit draft: Draft<Gear>) {
   <Field label="Name" value={edit @draft.name} placeholder="Bottom trawl" required/>

@@ -3,6 +3,7 @@ import fields
 import icons { Icon }
 import locale
 import extra/data_table { column }
+import ../../share/typed_text { isolated }
 import ../../src/account
 import ../../src/gear { Gear, GearKind, GearRecord }
 import ../../src/program_time
@@ -46,7 +47,7 @@ view Records(records: List<GearRecord>) {
               <strong>{entry.requirement.describe()}</strong>
               <span class="muted">
                 match entry.set_by {
-                  some(author) => "Set by {author.name} on {locale.date(author.on)}"
+                  some(author) => "Set by {isolated(author.name)} on {locale.date(author.on)}"
                   none => "Set before this record began"
                 }
               </span>

@@ -1,6 +1,7 @@
 // What has happened to a trip, with the latest first.
 import locale
 import ../../share/report { Report }
+import ../../share/typed_text { isolated }
 import ../../src/gear { GearKind }
 import ../../src/logbook { HistoryEntry }
 import ../../src/trip { Action }
@@ -24,7 +25,7 @@ pub view History(entries: List<HistoryEntry>, kinds: List<GearKind>, since: Int 
     for i, entry in reverse entries key i {
       if i < since { continue }
       <li class={verb(entry.action)}>
-        <strong>"{entry.by} {verb(entry.action)} it"</strong>
+        <strong>"{isolated(entry.by)} {verb(entry.action)} it"</strong>
         <time class="muted">{locale.date_time(entry.at)}</time>
         if entry.action is :accepted(note) | :rejected(note) and not note.is_blank() {
           <p class="written">{note}</p>
@@ -42,7 +43,10 @@ view Differences(changed: List<Difference>) {
   if changed.is_empty() { <p>"Its data didn't change."</p> }
   for part in changed {
     <p class="written">
-      "{part.label}: " <del>{part.was else "none"}</del> " → " <ins>{part.now else "none"}</ins>
+      "{isolated(part.label)}: "
+      <del>{isolated(part.was else "none")}</del>
+      " → "
+      <ins>{isolated(part.now else "none")}</ins>
     </p>
   }
 }

@@ -5,6 +5,7 @@ import icons { Icon }
 import router
 import widgets/dialog
 import widgets/toasts
+import ../../share/typed_text { isolated }
 import ../../src/account { Profile }
 import ../../src/people
 import ../../src/reviews
@@ -38,7 +39,7 @@ pub view Shell(children: view()) in Layout {
       <div class="row account">
         <a href="/account" aria-label="Your account">
           <Avatar name={@me.name}/>
-          <span class="wide-only">{@me.name}</span>
+          <span class="wide-only">{isolated(@me.name)}</span>
         </a>
         <button class="ghost icon" aria-label="Sign out" on.click={Server.sign_out("/")}>
           <Icon name={icons.log_out}/>

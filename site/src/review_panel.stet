@@ -3,6 +3,7 @@ import calls { Seen }
 import router
 import widgets/toasts
 import ../../share/report { Notes }
+import ../../share/typed_text { isolated }
 import ../../src/gear { GearKind }
 import ../../src/logbook { TripDetail }
 import ../../src/reviews { Reason }
@@ -54,7 +55,7 @@ view DecisionForm(trip: TripDetail, looked_at: Version) {
     }
 
     last_look.forget(looked_at.id)
-    toasts.show("You've {verdict.name}ed {trip.summary.observer}'s trip.", kind: :success)
+    toasts.show("You've {verdict.name}ed {isolated(trip.summary.observer)}'s trip.", kind: :success)
     router.push("/review")
   }
 

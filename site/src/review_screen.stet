@@ -3,6 +3,7 @@ import fields
 import time { Date }
 import extra/data_table { DataTable, column }
 import widgets/relative_time { RelativeTime }
+import ../../share/typed_text { isolated }
 import ../../src/logbook { TripSummary }
 import ../../src/reviews { WaitingTrip }
 import ./layout { Heading, Shell }
@@ -73,7 +74,7 @@ view ReviewScreen() at "/review" in Shell {
 }
 
 view ObserverCell(row: QueueRow) {
-  <a class="row-link" href="/review/{row.id}">{row.observer}</a>
+  <a class="row-link" href="/review/{row.id}">{isolated(row.observer)}</a>
   if not row.may_decide {
     " " <span class="badge">"For another coordinator"</span>
   } else if row.is_edited {

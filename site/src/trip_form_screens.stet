@@ -5,6 +5,7 @@ import editing { Draft }
 import router
 import widgets/toasts
 import ../../share/report { Report }
+import ../../share/typed_text { isolated }
 import ../../src/gear { GearKind }
 import ../../src/logbook { TripDetail }
 import ../../src/trips
@@ -84,7 +85,9 @@ view EditTripForm(trip: TripDetail, kinds: List<GearKind>) {
       some(:accepted(_)) => <p class="alert warning">
         "This trip has been accepted. If you change it, its days stop counting until it's accepted again."
       </p>
-      some(:rejected(reason)) => <p class="alert danger written">"It was rejected: {reason}"</p>
+      some(:rejected(reason)) => <p class="alert danger written">
+        "It was rejected: {isolated(reason)}"
+      </p>
       else => {}
     }
     <ReportFields draft={edit @draft} kinds={kinds}/>

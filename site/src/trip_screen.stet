@@ -1,6 +1,7 @@
 // One trip: what was logged, what has happened to it, and what the user can do about it.
 import calls
 import widgets/dialog
+import ../../share/typed_text { isolated }
 import ../../src/gear { GearKind }
 import ../../src/logbook { TripDetail }
 import ../../src/trip_checks { TripChecks }
@@ -33,7 +34,9 @@ view TripToReviewScreen(id: Text) at "/review/{id}" in Shell {
 view TripPage(trip: TripDetail, checks: TripChecks, kinds: List<GearKind>) {
   <TripHeader trip={trip}/>
   if trip.history.last() is some(latest) and latest.action is :rejected(reason) {
-    <p class="alert danger written">"{latest.by} rejected this trip: {reason}"</p>
+    <p class="alert danger written">
+      "{isolated(latest.by)} rejected this trip: {isolated(reason)}"
+    </p>
   }
   <ReportFigures report={trip.report}/>
   <div class="with-aside">
@@ -58,13 +61,13 @@ view TripPage(trip: TripDetail, checks: TripChecks, kinds: List<GearKind>) {
 view TripHeader(trip: TripDetail) {
   live summary = trip.summary
 
-  <title>"{@summary.vessel}, {wording.date_range(@summary.dates)}"</title>
+  <title>"{isolated(@summary.vessel)}, {wording.date_range(@summary.dates)}"</title>
   <header>
     <hgroup>
-      <h1 class="row">{@summary.vessel} <StatusBadge status={@summary.status}/></h1>
+      <h1 class="row">{isolated(@summary.vessel)} <StatusBadge status={@summary.status}/></h1>
       <p>
-        <a href="/roster/{@summary.observer_id}">{@summary.observer}</a>
-        " · {@summary.gear} from {@summary.port} · {wording.date_range(@summary.dates)}"
+        <a href="/roster/{@summary.observer_id}">{isolated(@summary.observer)}</a>
+        " · {isolated(@summary.gear)} from {isolated(@summary.port)} · {wording.date_range(@summary.dates)}"
       </p>
     </hgroup>
     if trip.allowed.has(:withdraw) { <WithdrawButton trip={trip}/> }
