@@ -66,3 +66,16 @@ test "an override in a port's name is closed before the dates beside it" {
       == ["ann · Trawl from \u{2068}Kod\u{202e}iak\u{2069} · Feb 1 – Feb 15, 2027"]
   })
 }
+
+test "the whole of a vessel's longest name is in view on its trip's screen" {
+  play(() => {
+    (trawl, ann) = (add_gear(signed_in("admin"), "Trawl"), joined("ann"))
+    tab = ann.open_tab(
+      "/trips/{ann.send(Server.trips.log(sample_report(trawl, vessel: "W".repeat(60))))}"
+    )
+    for width in [390, 1_280] {
+      tab.resize(width, 800)
+      expect not tab.overflows_horizontally(css("html, h1"))
+    }
+  })
+}
