@@ -134,3 +134,20 @@ test "on every screen, typed text is alone or can't reorder what's beside it" {
       and not can_reorder(e.message)
   })
 }
+
+test "on every screen, the longest unbroken text stays in view" {
+  set_time_limit(5m)
+  play(() => {
+    tour(
+      length => "W".repeat(length),
+      tab => {
+        for width in [390, 1_280] {
+          tab.resize(width, 800)
+          expect not tab.overflows_horizontally(
+            css("html, main, dialog, :is(main, dialog) :is(h1, h2, h3, p, li, td)")
+          )
+        }
+      },
+    )
+  })
+}
