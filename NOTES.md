@@ -64,3 +64,4 @@ Qualifications:
 - Disabling a waiting account turns it away, and it no longer counts as waiting. If it's enabled, it waits again.
 - A trip's history and a kind's record show the names that people have now.
 - On every screen, typed text leaves the text beside it as it is. An override still applies to the rest of the name or note that it's in.
+- A name or a note that's one long word wraps.

@@ -9,6 +9,8 @@
 }
 
 /* The frame */
+/* A name may be one long word. */
+body { overflow-wrap: anywhere }
 .account { flex-wrap: nowrap; justify-content: space-between }
 .account > a { display: flex; align-items: center; gap: .5rem; min-width: 0; color: inherit; text-decoration: none }
 .account > a > .wide-only { overflow: hidden; text-overflow: ellipsis; white-space: nowrap }
@@ -17,7 +19,7 @@
 .alert { max-width: none }
 h1 > .badge { letter-spacing: normal }
 .standing + .with-aside { margin-block: 1rem 2rem }
-.written { white-space: pre-wrap; overflow-wrap: anywhere }
+.written { white-space: pre-wrap }
 
 /* Forms */
 .fields { display: grid; grid-template-columns: repeat(auto-fit, minmax(9rem, 1fr)); gap: 1rem }
@@ -52,12 +54,13 @@ h1 > .badge { letter-spacing: normal }
 /* The roster */
 .coverage { display: grid; grid-template-columns: repeat(auto-fill, minmax(min(13rem, 45%), 1fr)); gap: 1rem; max-width: none; margin-bottom: 1.5rem; padding: 0; list-style: none }
 .coverage > li { margin: 0 }
-.coverage h2 { overflow-wrap: anywhere }
 .coverage p, .coverage dt { color: var(--muted-foreground) }
 .coverage strong { font-size: 2rem; color: var(--foreground) }
 .coverage dl { display: block; margin: .25rem 0 0 }
 .coverage dd { margin: 0; font-weight: 600 }
 .coverage dl > div { display: flex; align-items: baseline; justify-content: space-between; padding-block: .125rem }
+/* On a phone, each standing is labeled with its kind of gear. */
+td::before { max-width: 100%; white-space: normal }
 .roster-cell { display: grid; justify-items: start; gap: .125rem }
 
 /* Signing in */

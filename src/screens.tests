@@ -135,18 +135,22 @@ test "on every screen, typed text is alone or can't reorder what's beside it" {
   })
 }
 
+// A cell that holds a button has no typed text, and the button overhangs it.
+const text_boxes =
+  "html, main, dialog, :is(main, dialog) :is(h1, h2, h3, p, li, td:not(:has(button)))"
+
 test "on every screen, the longest unbroken text stays in view" {
   set_time_limit(5m)
   play(() => {
     tour(
       length => "W".repeat(length),
       tab => {
-        for width in [390, 1_280] {
-          tab.resize(width, 800)
-          expect not tab.overflows_horizontally(
-            css("html, main, dialog, :is(main, dialog) :is(h1, h2, h3, p, li, td)")
-          )
-        }
+        tab.resize(390, 800)
+        expect not tab.overflows_horizontally(css(text_boxes))
+
+        // A table may scroll sideways on a phone, whatever is in it.
+        tab.resize(1_280, 800)
+        expect not tab.overflows_horizontally(css("{text_boxes}, :has(> table)"))
       },
     )
   })

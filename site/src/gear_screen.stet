@@ -70,7 +70,7 @@ fn GearRow.new(kind: GearKind) -> GearRow {
 
 fn gear_columns(may_edit: Bool) -> List<data_table.Column> {
   var columns: List<data_table.Column> = [
-    column("name", "Gear"),
+    column("name", "Gear", cell_class: "wrap"),
     column("days", "Sea days"),
     column("period", "Within the last"),
     column("is_retired", "Status"),

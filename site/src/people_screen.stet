@@ -43,8 +43,8 @@ view PeopleScreen() at "/people" in Shell {
   var admitting: Person? = none
   var renaming_id: Text? = none
   live columns = [
-    column("name", "Name"),
-    column("email", "Email"),
+    column("name", "Name", cell_class: "wrap"),
+    column("email", "Email", cell_class: "wrap"),
     column("role", "Role", filter: true),
     column("status", "Status", filter: true),
     column("is_waiting", "Waiting", hidden: true, searchable: false),

@@ -43,9 +43,9 @@ fn QueueRow.new(waiting: WaitingTrip) -> QueueRow {
 view ReviewScreen() at "/review" in Shell {
   live queue = await Server.reviews.queue()
   live columns = [
-    column("observer", "Observer", filter: true),
-    column("vessel", "Vessel"),
-    column("gear", "Gear", filter: true),
+    column("observer", "Observer", filter: true, cell_class: "wrap"),
+    column("vessel", "Vessel", cell_class: "wrap"),
+    column("gear", "Gear", filter: true, cell_class: "wrap"),
     column("sailed", "Dates", also_shows: ["dates"]),
     column("days", "Days"),
     column("sent_at", "Sent"),

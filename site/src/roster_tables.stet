@@ -14,7 +14,7 @@ ObserverRow is fields.Fields
 // This has a row for each observer, and a column for each kind of gear.
 pub view ObserverTable(everyone: Roster) {
   live rows = everyone.entries.map(entry => ObserverRow { id: entry.id, name: entry.name })
-  live columns = [column("name", "Observer")]
+  live columns = [column("name", "Observer", cell_class: "wrap")]
     + everyone.kinds.map(kind => column(kind.id, kind.gear.name, has_data: false))
   live table = data_table.table(@rows, row => row.id, @columns, default_sort: "name")
 
@@ -72,8 +72,8 @@ fn lapse_rows(everyone: Roster) -> List<LapseRow> {
 // This has every current qualification, so that whoever lapses next can be sent out first.
 pub view LapseTable(everyone: Roster) {
   live columns = [
-    column("name", "Observer"),
-    column("gear", "Gear", filter: true),
+    column("name", "Observer", cell_class: "wrap"),
+    column("gear", "Gear", filter: true, cell_class: "wrap"),
     column("lapses_on", "Lapses"),
     column("days_left", "Days left"),
     column("standing", "Standing", cell_class: "card-top", has_data: false),

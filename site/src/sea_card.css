@@ -8,7 +8,7 @@ header::after { content: ""; position: absolute; inset: auto 0 -1px; height: 10p
 .emblem { width: 2.75rem; height: 2.75rem; stroke-width: 1.5 }
 .holder { flex: 1 1 12rem; min-width: 0 }
 .holder p { font-size: .75rem; letter-spacing: .12em; text-transform: uppercase }
-.holder h2 { font-size: 1.625rem; overflow-wrap: anywhere }
+.holder h2 { font-size: 1.625rem }
 .tally strong { font-size: 1.25rem }
 .no-gear { padding: 2rem 1.5rem; color: var(--muted-foreground) }
 
@@ -17,7 +17,7 @@ ul { margin: 0; padding: 0; list-style: none }
 .qualification + .qualification { border-top: 1px solid var(--border) }
 .qualification > :first-child { display: flex; align-items: center; justify-content: space-between; gap: .25rem }
 .qualification p { color: var(--muted-foreground); font-size: .8125rem }
-.qualification strong, h3 { color: var(--foreground); font-size: 1rem; overflow-wrap: anywhere }
+.qualification strong, h3 { color: var(--foreground); font-size: 1rem }
 .qualification:hover { background: var(--muted) }
 h3 > a { display: inline-flex; align-items: center; gap: .25rem; color: inherit; text-decoration: none }
 /* The link covers its whole row. */

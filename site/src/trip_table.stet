@@ -49,10 +49,10 @@ fn TripRow.new(summary: TripSummary) -> TripRow {
 pub view TripTable(trips: List<TripSummary>, empty: Str) {
   live statuses = Status.all.map(it => FilterOption { value: it.name, label: look_of(it).0 })
   live columns = [
-    column("vessel", "Vessel"),
+    column("vessel", "Vessel", cell_class: "wrap"),
     column("sailed", "Dates", also_shows: ["dates"]),
-    column("gear", "Gear", filter: true),
-    column("port", "Port"),
+    column("gear", "Gear", filter: true, cell_class: "wrap"),
+    column("port", "Port", cell_class: "wrap"),
     column("days", "Days"),
     column("status", "Status", options: @statuses, cell_class: "card-top"),
   ]
