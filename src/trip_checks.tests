@@ -3,7 +3,7 @@ import server/scenarios
 import ../share/report { Hauls, Report, sample_report }
 import ./account { joined, signed_in }
 import ./cards { sail }
-import ./gear { add_gear }
+import ./gear { add_gear, edit_gear, retire }
 import ./main { play }
 import ./trips { as_seen }
 import ./reviews
@@ -72,5 +72,21 @@ test "a waiting trip is an overlap and a rejected one isn't, and neither one's d
       "If it's accepted, it adds 5 sea days, and Trawl is 3 sea days short.",
       "It shares 2 days with Tern, Jan 25 – Feb 2, 2027 (Trawl, waiting).",
     ]
+  })
+}
+
+test "a trip with retired gear adds its days and gives no date, until the gear is brought back" {
+  play(() => {
+    (admin, ann) = (signed_in("admin"), joined("ann"))
+    trawl = add_gear(admin, "Trawl")
+    id = ann.send(Server.trips.log(sample_report(trawl, landed: "2027-02-15")))
+    retire(admin, trawl)
+    tab = admin.open_tab("/review/{id}")
+    expect tab.texts(css(".checks li"))[0]
+      == "If it's accepted, it adds 15 sea days. Trawl is retired, so it's on no card."
+    edit_gear(admin, trawl, gear => { gear.is_retired = false })
+    tab.reload()
+    expect tab.texts(css(".checks li"))[0]
+      == "If it's accepted, it adds 15 sea days, and Trawl is current until it lapses on May 7, 2027."
   })
 }
