@@ -6,7 +6,7 @@ import ./cards { sail }
 import ./gear { add_gear, edit_gear, retire }
 import ./main { play }
 import ./trips { as_seen }
-import ./reviews
+import ./reviews { accept_trip }
 
 with scenarios, test_tabs
 
@@ -88,5 +88,32 @@ test "a trip with retired gear adds its days and gives no date, until the gear i
     tab.reload()
     expect tab.texts(css(".checks li"))[0]
       == "If it's accepted, it adds 15 sea days, and Trawl is current until it lapses on May 7, 2027."
+  })
+}
+
+// The trips would leave her current, short, lapsed, and as she was.
+test "the checks give a date or a shortfall only for gear that's on the card" {
+  set_time_limit(2m)
+  (is_retired, is_accepted) = (each(true, false), each(true, false))
+  play(() => {
+    (admin, ann) = (signed_in("admin"), joined("ann"))
+    trips: List<(Text, Text, Int)> = [
+      ("2027-02-01", "2027-02-15", 15),
+      ("2027-02-01", "2027-02-03", 3),
+      ("2026-02-01", "2026-02-15", 15),
+      ("2026-02-01", "2026-02-03", 3),
+    ]
+    tab = ann.open_tab("/account")
+    for i, (sailed, landed, days) in trips {
+      gear_id = add_gear(admin, "Net {i}")
+      id = ann.send(Server.trips.log(sample_report(gear_id, sailed, landed)))
+      if is_accepted { accept_trip(admin, id) }
+      if is_retired { retire(admin, gear_id) }
+      tab.visit("/trips/{id}")
+      some(rest) = tab.texts(css(".checks li"))[0].cut_text("adds {days} sea days").1
+        else panic("it gives the days")
+      is_on_card = ann.send(Server.cards.one(none)).qualifications.any(it => it.kind.id == gear_id)
+      expect (rest == ". Net {i} is retired, so it's on no card.") == not is_on_card
+    }
   })
 }
