@@ -227,8 +227,9 @@ fn Model.compare_trips(self) {
     // What a coordinator is told that accepting it would do.
     kind = if trip.report.gear_id == @gear_ids[Int(Kind.pots)] { Kind.pots } else { Kind.trawl }
     with_it = @spans(trip.owner, kind, [:accepted]) + [trip.span()]
-    expect office.send(Server.trip_checks.one(trip.id)).with_it
-      == standing_by_hand(with_it, @record_of(kind), @today())
+    standing = standing_by_hand(with_it, @record_of(kind), @today())
+    expect office.send(Server.trip_checks.one(trip.id)).effect?.with_it
+      == if @kinds[Int(kind)].is_retired { none } else { some(standing) }
   }
 
   expect Set.of(office.send(Server.reviews.queue()).map(it => it.summary.id))

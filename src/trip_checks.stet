@@ -10,11 +10,12 @@ import ./trip { LoggedTrip }
 
 pub data Overlap { other: TripSummary, shared_days: Int }
 
+pub data Effect { without_it: Standing, with_it: Standing }
+
 pub data TripChecks {
   overlaps: List<Overlap>,
-  new_days: Int,  // those that no other accepted trip with this gear has
-  without_it: Standing,
-  with_it: Standing,
+  new_days: Int,    // those that no other accepted trip with this gear has
+  effect: Effect?,  // none if its gear is retired, and so on no card
 }
 
 export query one(user: User, db: State, now: Now, id: Text) -> TripChecks {
@@ -29,8 +30,14 @@ export query one(user: User, db: State, now: Now, id: Text) -> TripChecks {
   TripChecks {
     overlaps: others.filter_map(other => overlap(db, logged, other)),
     new_days: with_it.days.size - without_it.days.size,
-    without_it: Standing(without_it, kind.requirements, db.today(now)),
-    with_it: Standing(with_it, kind.requirements, db.today(now)),
+    effect: if kind.gear.is_retired {
+      none
+    } else {
+      Effect {
+        without_it: Standing(without_it, kind.requirements, db.today(now)),
+        with_it: Standing(with_it, kind.requirements, db.today(now)),
+      }
+    },
   }
 }
 

@@ -41,6 +41,8 @@ view Concern(children: view()) {
 fn effect(trip: TripDetail, checks: TripChecks) -> Text {
   opening = if trip.summary.status is :accepted { "It adds" } else { "If it's accepted, it adds" }
   added = "{opening} {wording.sea_days(checks.new_days)}"
-  if checks.with_it == checks.without_it { return "{added}, which changes no date on the card." }
-  "{added}, and {isolated(trip.summary.gear)} is {outcome(checks.with_it)}."
+  gear = isolated(trip.summary.gear)
+  on_card = checks.effect else return "{added}. {gear} is retired, so it's on no card."
+  if on_card.with_it == on_card.without_it { return "{added}, which changes no date on the card." }
+  "{added}, and {gear} is {outcome(on_card.with_it)}."
 }
