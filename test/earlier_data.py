@@ -1,0 +1,35 @@
+#!/usr/bin/env python3
+"""Starts the built server on data from before accounts were admitted or requirements recorded. In
+it, Trawl needs 10 sea days in 90, and Ann has joined and has November 1 to 12, 2020 accepted."""
+import shutil
+from pathlib import Path
+
+from built_server import PASSWORD, Client, running_server
+
+
+def check_card(observer, days_needed):
+    [held] = observer.call("cards/one", observer_id=None)["qualifications"]
+    lapsed_on, needs = held["standing"]["lapsed"]
+    assert (lapsed_on, needs["days"]) == ("2021-02-01", days_needed), held
+
+
+def main():
+    shutil.unpack_archive(Path(__file__).with_name("before_admission.tar.gz"))
+    with running_server() as admin:
+        ann = Client()
+        ann.call("account/sign_in", email="ann@example.com", password=PASSWORD)
+        check_card(ann, days_needed=10)
+        [trip] = ann.call("logbook/list", observer_id=None)
+        ann.call("trips/log", report=ann.call("logbook/one", id=trip["id"])["report"])
+        assert admin.call("people/count_waiting") == 0
+
+        [kind] = admin.call("gear/list")
+        stricter = kind["gear"] | {"requirement": {"days": 15, "period": 90}}
+        admin.call("gear/update", id=kind["id"], change={"was": kind["gear"], "now": stricter})
+        check_card(ann, days_needed=15)
+        [latest, first] = ann.call("gear/records")[0]["entries"]
+        assert latest["set_by"]["name"] == "Admin", latest
+        assert first == {"requirement": {"days": 10, "period": 90}}, first
+
+
+main()
