@@ -1,13 +1,9 @@
 # Notes
 
 ## Open questions
-The brief doesn't settle these. Each says what the app does until the owner decides otherwise.
+The brief doesn't settle this. It says what the app does until the owner decides otherwise.
 
-- **Is an allowance of 1,000 enough?** Someone who enters more old trips than that has to wait for some to be accepted. The rule is under Trips, below.
-- **What are "the days needed to regain" a qualification?** Old days leave the rolling period while an observer is out earning new ones, so today's shortfall can be too few. The card gives the days that are really needed by someone who sails from today without a break, and shows today's count beside that. It leaves out any of those days that's already accepted.
-- **What if the time zone is put back, so that an accepted day is after today?** That day counts once it comes again, and meanwhile the card doesn't ask for it. So for a day or two, a qualification may be neither current nor in need of any more sea days.
-- **Can one day count toward two kinds of gear?** Yes, once toward each, if an accepted trip with each touches it. A trip has one kind of gear.
-- **Who may join?** Anyone who can show that an email address is theirs. They join as an observer, and see nobody else's data. But each account can save about 50 MB, which is never deleted, and its waiting trips stay in the queue even if it's disabled. So a stranger with enough addresses could fill the server. To admit people only by invitation, change share/joining.stet.
+- **Should putting the time zone back reopen a day?** It does, since a change of requirement goes by the program's date. So for up to 26 hours after a day ends, a coordinator can put the date back to it and change what it required. If that's a kind's first day, this changes every day before it too. The change is on the record under that date, but the change of time zone isn't recorded.
 
 ## Rules that always hold
 Who may see and do what:
@@ -43,10 +39,15 @@ Qualifications:
 - A kind of gear is never deleted, so every trip has one. A retired kind takes no new trips, though one that it already has can be corrected.
 
 ## Other rules
+- Anyone who can show that an email address is theirs may join, as an observer. To take people only by invitation, change share/joining.stet.
 - The day of sailing and the day of landing are both whole sea days.
 - A period is a number of days, up to 3,650, and includes today. It can't be shorter than the sea days that it requires.
 - A qualification's lapse date is the first day on which it isn't current. It's "lapsing soon" in the 30 days before that.
+- The days needed to regain a qualification are those that someone who sails from today without a break really needs, less any that are already accepted. That can be more than today's shortfall, since old days leave the period meanwhile, so the card shows today's count beside it.
+- A trip has one kind of gear. One day counts toward two kinds if an accepted trip with each touches it.
 - "Today" is the date in the program's time zone, which is UTC until a coordinator sets it.
+- If the time zone is put back so that an accepted day is after today, that day counts once it comes again, and meanwhile the card doesn't ask for it. So for a day or two, a qualification may be neither current nor in need of any more sea days.
+- Someone who enters more old trips than their allowance has to wait for some to be accepted. A disabled account's waiting trips stay in the queue.
 - A trip lasts at most 366 days, sails in 2000 or later, and lists at most 60 species, each of them once.
 - Trips may overlap. The coordinator is shown the overlap, and decides.
 - An observer sees why their trip was rejected. They can then correct it and send it again.

@@ -4,15 +4,17 @@ A logbook that keeps fisheries observers qualified through recent days at sea.
 
 - **Observers** log their trips. Their card shows which kinds of gear they're qualified for, when each will lapse, and how many sea days would regain one. Each has a chart, and a planner for trying out the next trip.
 - **Coordinators** set what each kind of gear requires, and accept or reject trips, with the overlaps and every edit in front of them. Their roster shows who is qualified and who lapses next.
-- **Admins** are coordinators who also give out roles. Any admin can demote or disable another.
+- **Admins** are coordinators who also admit new accounts, set names and give out roles. Any admin can demote or disable another.
 
-NOTES.md has the rules, and the questions that the brief left open.
+The program can't tell who is behind an address, so it relies on admins to keep each person to one account. **An admin can still admit a second account of their own,** and accept its trips.
+
+NOTES.md has the rules, and a question that's still open.
 
 ## Starting it
 
     ADMIN_EMAIL=you@example.com ADMIN_PASSWORD=a-long-password stet run --watch
 
-Open http://127.0.0.1:8081, sign in, and add the kinds of gear and the time zone under Gear. Observers can then join, or be invited from People. `stet run` prints the mail that it would send. It and the tests need Node 22.15 or later, and the page tests need Chromium. One script needs Python 3.9 or later, and is skipped without 4 GB of free disk.
+Open http://127.0.0.1:8081, sign in, and add the kinds of gear and the time zone under Gear. Observers can then be invited from People, or join and be admitted there. `stet run` prints the mail that it would send. It and the tests need Node 22.15 or later, and the page tests need Chromium. Two scripts need Python 3.9 or later, and one of them is skipped without 4 GB of free disk.
 
     stet prove --thorough
     stet test --thorough --scripts
@@ -22,13 +24,17 @@ Open http://127.0.0.1:8081, sign in, and add the kinds of gear and the time zone
 The proofs are about calls that return, and they take Stet's store and sign-in on trust.
 
 ### Saved data
-These are proved for every mutation, and are also checked on every save (src/state.stet and src/trip_rules.stet). They're about changes, so they say nothing of rows that an earlier release saved. Who is given which role, and that a mutation saves what was typed, are only tested.
-- No account accepts or rejects its own trip, and only a coordinator's decides anyone's. Nothing stops one person from having two accounts.
+These are proved for every mutation, and are also checked on every save (src/state.stet, src/account_rules.stet and src/trip_rules.stet). They're about changes, so they say nothing of rows that an earlier release saved. Who is given which role, and that a mutation saves what was typed, are only tested.
+- No account accepts or rejects its own trip, and only a coordinator's decides anyone's.
+- An account that isn't admitted logs or changes no trip. A new account isn't admitted unless an admin made it, and only an admin admits one. These rules know an account by its saved name, and that each account has one is only tested.
+- Only an admin renames someone else, or an account that's admitted.
 - A withdrawn trip can't be accepted or rejected, and a rejection has a reason.
 - Only its observer logs, edits or withdraws a trip, and a new or edited trip waits for a decision.
 - A trip is never deleted or given to someone else. Each change to one raises its revision and adds one entry to its history, which has the person who made the change, its time and what they did. No entry is added otherwise, and none is rewritten.
 - No trip is logged as landing after today. Working out today from the time zone, and comparing a date with it, are only tested.
-- Only a coordinator sets a requirement, the time zone or someone else's name. The time zone is only set to one that exists.
+- Only a coordinator sets a requirement or the time zone. The time zone is only set to one that exists.
+- Each new requirement adds one entry to its kind's record, with who set it and the program's date. No entry is added otherwise, and none is rewritten.
+- A change that's dated after a kind's first day leaves every earlier day judged by the same requirement.
 - A trip is only given a kind of gear that exists and isn't retired, and no kind is deleted.
 - No trip is logged or edited if that leaves its observer over their allowance. Adding up what they've used is only tested.
 
@@ -36,11 +42,12 @@ These are proved for every mutation, and are also checked on every save (src/sta
 It's proved that Accept only accepts and Reject only rejects, and only the trip and the revision that their caller says they saw (src/reviews.stet). Any other mutation that decides a trip has to pass `State.change_trip` a `Seen` of its revision. The compiler checks that no other function changes a trip, and that the server doesn't call `Seen.of`, but a new mutation could still decode a `Seen` of its own. That the page remembers what was opened, and holds back a decision until the coordinator says that they've looked again, is only tested.
 
 ### Cards and the roster
-- A card has its observer's name, and every kind of gear that's in use. Each is worked out from that kind's saved requirement, and from all of that observer's saved trips and nobody else's. So is each standing on the roster, and it's beside the right name and in the right column.
+- A card has its observer's name, and every kind of gear that's in use. Each is worked out from that kind's saved requirements, and from all of that observer's saved trips and nobody else's. So is each standing on the roster, and it's beside the right name and in the right column.
 - The days that count toward a kind of gear are exactly those that an accepted trip with that gear touches, and each counts once. Waiting trips only add to the figures for what would be, if they were accepted.
-- A qualification is current exactly when its period has the required days. It's current on every day from today until its lapse date, and not on that date. One that was lost lapsed on the day after it was last current.
+- A qualification is current exactly when its period has the days that the latest requirement asks for. It's current on every day from today until its lapse date, and not on that date.
+- One that was lost lapsed on the day after it was last current. That's judged by the last requirement that was set on or before each day, or for a day before the kind was added, by the end of its first day. That each date is read correctly from the record is only tested.
 - If it isn't current, someone who is at sea from today until the date that it gives meets the requirement on that date, and no way of sailing from today on would do so sooner. The days to regain it are just those days, less any that they already have.
-- The chart and the planner are sent the same days and requirement.
+- The chart and the planner are sent the same days and requirements.
 
 These proofs stop at what the server returns. For the roster they stop at `Roster.new`, so who is listed, and the line that calls it, are only tested.
 
@@ -48,14 +55,17 @@ These proofs stop at what the server returns. For the roster they stop at `Roste
 An observer can't open another's saved trip or its history. The compiler checks that queries and mutations have no other way in. That doesn't cover whose a trip is, whether it's waiting or accepted, or how long its history is, which indexes and keys show, so keeping those secret is only tested.
 
 ## What's only tested
-Everything else, including all of the page, the preview of a changed requirement, a trip's overlaps and effect, and that a fair request succeeds.
+Everything else, including all of the page, withdrawing a sender's invitations, what else a waiting account is refused, the record as Gear shows it, the preview of a changed requirement, a trip's overlaps and effect, and that a fair request succeeds.
 - A plain model of the rules takes the same generated steps as the server (src/model.tests). Each call has to succeed exactly when the model allows it, and the cards, histories and roster have to agree afterward.
-- Standings are compared with counting on a calendar, with sea days before, on and after today (share/standing.tests).
+- A second model does the same for inviting, admitting, renaming, demoting and disabling, and then tries every link that was mailed (src/people_model.tests).
+- Standings are compared with counting on a calendar, with sea days and changes of requirement before, on and after today (share/standing.tests).
+- The screens that show typed text are opened with direction controls in every name and note, and measured with the longest unbroken ones (src/screens.tests).
+- The built server opens data from before accounts were admitted or requirements recorded (test/earlier_data.py).
 - Scenes run the real server and page for several people, with stale screens, races, lost replies, crashes and midnight.
 - The built server answers every query about trips after a dozen accounts have filled their allowances with the largest ones (test/full_accounts.py).
 - Three tests look for anything that another observer could learn about a trip. A trip's id does reveal roughly when it was logged.
 
-Cards are worked out afresh from the trips each time. With 100 observers and 15,000 trips, the roster took about 50 ms and a newly started server used about 40 MB, measured once by hand.
+Cards are worked out afresh from the trips each time. With 100 observers and 15,000 trips, the roster took about 50 ms and a newly started server used about 40 MB, measured once by hand. A kind's record has no limit, and slows the roster as it grows: 20 changes made no difference, and with 1,000 it took about 200 ms.
 
 ## Where things are
 - share/ has the counting and the forecasts, which the server and the planner both use.
