@@ -49,6 +49,10 @@ pub fn last_current_day(at_sea: SeaDays, requirements: Requirements, today: Int)
 
 // For a day before today.
 pub fn was_current(at_sea: SeaDays, requirements: Requirements, day: Int) -> Bool {
+  spec required = requirements.on_earlier_day(day)
+  claim result
+    == (at_sea.days.count(sea_day => day - required.period < sea_day <= day) >= required.days)
+
   is_current(at_sea, requirements.on_earlier_day(day), day)
 }
 

@@ -39,6 +39,9 @@ pub data SavedGear {
 
 // Every requirement that it has had, in the order that they were set.
 pub fn SavedGear.record(self) -> List<SavedRequirement> {
+  claim result.size == @earlier.size + 1 and result[..@earlier.size] == @earlier
+  claim result.last()?.requirement == @requirement and result.last()?.signed == @signed
+
   @earlier + [SavedRequirement { requirement: @requirement, signed: @signed }]
 }
 
