@@ -154,6 +154,20 @@ pub fn State.change_trip(
   action: Action,
   seen: Seen<Version>? = none,
 ) {
+  // The rules' proofs know only these claims about it, which keeps them short.
+  spec entry_key = (logged.id, logged.trip.revision + 1)
+  claim identical(self, State { ..old self, trips: @trips, history: @history })
+  claim @trips.differs_only_at(old @trips, logged.id)
+  claim @trips.row(logged.id) is some(stored)
+    and stored.owner == logged.observer_id
+    and follows(opened(stored), logged.trip, action)
+  claim @history.differs_only_at(old @history, entry_key) and (old @history).row(entry_key) is none
+  claim @history.row(entry_key) is some(entry)
+    and entry.owner == logged.observer_id
+    and identical(opened(entry).action, action)
+    and opened(entry).by_id == tx.user_id
+    and opened(entry).at == tx.now
+
   // Whichever mutation makes a decision, it's about the revision that the coordinator opened.
   proved require if action is :accepted(_) | :rejected(_) {
     seen is some(shown)
@@ -164,6 +178,15 @@ pub fn State.change_trip(
   trip = logged.trip.after(action, tx.now)
   @trips.put(logged.id, Private(logged.observer_id, trip))
   @history.insert((logged.id, trip.revision), Private(logged.observer_id, event_for(tx, action)))
+}
+
+spec fn follows(trip: Trip, was: Trip, action: Action) -> Bool {
+  trip.revision == was.revision + 1 and match action {
+    :logged(report) | :edited(report) => trip.status is :waiting and identical(trip.report, report)
+    :accepted(_) => trip.status is :accepted and identical(trip.report, was.report)
+    :rejected(_) => trip.status is :rejected and identical(trip.report, was.report)
+    :withdrew => trip.status is :withdrawn and identical(trip.report, was.report)
+  }
 }
 
 fn event_for(tx: saved_state.Tx, action: Action) -> Event {

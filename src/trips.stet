@@ -34,12 +34,6 @@ export mutation update(
   // A trip may keep a kind of gear that has been retired since it was logged.
   if report.gear_id != saved.report.gear_id { check_gear(db, report.gear_id) }
   check_report(db, report, tx.now)
-
-  // This shortens the proof of the rule that nobody logs a day that hasn't come.
-  prove if saved.after(:edited(report), tx.now) returns edited {
-    db.has_come(edited.report.dates.landed, tx.now)
-  }
-
   db.change_trip(tx, logged, :edited(report))
   check_allowance(db, logged.observer_id)
   report
