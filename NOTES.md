@@ -1,9 +1,7 @@
 # Notes
 
 ## Open questions
-The brief doesn't settle this. It says what the app does until the owner decides otherwise.
-
-- **Should putting the time zone back reopen a day?** It does, since a change of requirement goes by the program's date. So for up to 26 hours after a day ends, a coordinator can put the date back to it and change what it required. If that's a kind's first day, this changes every day before it too. The change is on the record under that date, but the change of time zone isn't recorded.
+None.
 
 ## Rules that always hold
 Who may see and do what:
@@ -33,10 +31,22 @@ Qualifications:
 - A qualification is current on a day exactly when the period that ends on that day has the sea days that were required on it.
 - Today and later days are judged by the latest requirement. An earlier day is judged by the last one that was set on or before it, going by the program's date when it was set.
 - Days before a kind was added are judged by what it required at the end of its first day. A requirement from before the record began has always held, until the next change.
-- After a kind's first day, no change of requirement alters who was current on an earlier day.
+- After a kind's first day, no change of requirement alters who was current on an earlier day. That goes by the program's date, so putting the time zone back may reopen a day.
 - Only a coordinator sets a requirement or the time zone. They may change any requirement, even one that they're judged by.
 - Every change of requirement is on its kind's record, with who set it and when. The record is never rewritten, and everyone who is admitted sees it.
 - A kind of gear is never deleted, so every trip has one. A retired kind takes no new trips, though one that it already has can be corrected.
+
+Bookings:
+- Nobody has two open bookings that clash, even when two coordinators book at once. Two clash unless one lands on or before the day the other sails.
+- A booking is never a sea day. Only accepted trips change who is current.
+- Only a coordinator makes, changes or cancels a booking, and a cancellation has a reason. Nothing cancels one by itself.
+- Only its observer logs a booking, from its sailing day, and at most once. Every rule for trips applies.
+- No other observer sees a booking.
+- A booking is open until it's logged or cancelled, and then never changes, whatever becomes of its trip. It's never deleted, and never becomes someone else's.
+- A booking is made or changed only for someone on the roster, with gear that's in use, and within a trip's limits. It sails from today to 730 days ahead, though an unchanged sailing day may have passed.
+- An open booking is judged afresh for its gear, on its sailing day, by that day's requirement. It's Qualified if the observer is current by accepted trips alone, Provisional if that takes their waiting trips and other open bookings with that gear, and otherwise Not qualified. With retired gear it has no verdict.
+- Saving a booking that's Not qualified is refused, unless it's marked as training.
+- An open booking needs attention if it's Not qualified and not training, its observer is disabled, or its gear is retired.
 
 ## Other rules
 - Anyone who can show that an email address is theirs may join, as an observer. To take people only by invitation, change share/joining.stet.
@@ -66,3 +76,13 @@ Qualifications:
 - A trip's history and a kind's record show the names that people have now.
 - On every screen, typed text leaves the text beside it as it is. An override still applies to the rest of the name or note that it's in.
 - A name or a note that's one long word wraps.
+- Every other open booking with the same gear counts toward Provisional, even one that's training, Not qualified or Overdue. A booking's own days don't.
+- Bookings with different gear clash too. A booking of one day doesn't clash with another that sails or lands on that day, even a second of one day. A booking never clashes with a trip.
+- A booking whose observer has left the roster, by being disabled or by becoming a coordinator with no trips, can be cancelled but not changed. One with retired gear is changed or logged only by giving it other gear.
+- Changing or cancelling a booking isn't refused for what it does to the verdicts of others.
+- The list of who could go takes only the gear and dates that a new booking could have. It has the Qualified and then the Provisional, each by who lapses soonest without the trip, and then the Not qualified and those with a clash. Ties and those last two groups go by name.
+- That list counts waiting trips and open bookings. Its shortfall is what the period lacks on the day of landing, and not the days that a card would ask for.
+- The board has the bookings that need attention first, and each part goes by sailing day. A booking is Booked, At sea from its sailing day to its landing day, and then Overdue. Being Overdue doesn't need attention.
+- The review queue marks each waiting trip whose observer has a Provisional booking with that gear, whether or not the booking depends on that trip.
+- The roster has someone at sea while an open booking covers today, until it lands. If two cover today, it gives the later landing.
+- A trip's checks compare it, as it is now, with the booking that it was logged from. Logging a trip in the ordinary way closes no booking.
