@@ -1,6 +1,7 @@
 // What the server saves, and the rules that it follows. Rows are held in memory, and each change is
 // synced to a log on disk before the reply is sent.
 part account_rules
+part booking_rules
 part trip_rules
 
 import calls { Seen }
@@ -13,6 +14,8 @@ import server/store
 import ../share/report { Report }
 import ../share/requirement { Requirement }
 import ../share/requirements { Requirements, Setting }
+import ../share/sailing { may_sail_on }
+import ./booking { Booked, Booking, clash }
 import ./roles { Role }
 import ./trip { Action, Event, LoggedTrip, Trip, Version }
 
@@ -87,6 +90,23 @@ pub TripIndexes is store.Indexes<Text, Private<Trip>> {
   }
 }
 
+pub data BookingIndexes {
+  owner: store.Index<Text>,
+  open: store.Index<Text>,  // by owner
+  trip: store.Index<Text>,  // those that are logged, by their trip's id
+}
+
+pub BookingIndexes is store.Indexes<Text, Private<Booking>> {
+  fn add_keys(edit self, _id: Text, stored: Private<Booking>) {
+    @owner.add(stored.owner)
+    match stored.read_for_index(@open).status {
+      :open => @open.add(stored.owner)
+      :logged(trip_id) => @trip.add_unique(trip_id)
+      :cancelled(_) => {}
+    }
+  }
+}
+
 pub type State {
   // By user id. Show these to others, and not email addresses.
   pub names: store.Table<Text, UserName> = store.Table(),
@@ -106,6 +126,10 @@ pub type State {
 
   // By trip and revision.
   pub readonly history: store.Table<(Text, Int), Private<Event>> = store.Table(),
+
+  // By id. A booking is private to its observer, as a trip is.
+  pub readonly bookings: store.Table<Text, Private<Booking>, store.InMemory, BookingIndexes> =
+    store.Table(),
 }
 
 pub State is store.Tables
@@ -193,6 +217,13 @@ fn event_for(tx: saved_state.Tx, action: Action) -> Event {
   Event { action, by_id: tx.user_id, at: tx.now }
 }
 
+pub fn State.save_booking(edit self, booked: Booked) {
+  // main.stet lets this make a private row, so it mustn't be a way to save a trip.
+  claim identical(self, State { ..old self, bookings: @bookings })
+
+  @bookings.put(booked.id, Private(booked.observer_id, booked.booking))
+}
+
 pub const database = saved_state.Database<State>.new()
 
 // Users sign in with an email address that they've shown is theirs. Their session is in a cookie.
@@ -214,7 +245,17 @@ pub State is saved_state.Stored {
   // This runs after every change, whichever mutation, job or sign-up made it. If a rule is broken,
   // nothing is saved. Each `proved require` has `stet prove` show that no mutation breaks its rule.
   fn rules(before: State, after: State, edit tx: saved_state.Tx) {
-    State { names: _, unadmitted: _, invited_by: _, gear, time_zone, trips: _, history: _ } = after
+    State {
+      names: _,
+      unadmitted: _,
+      invited_by: _,
+      gear,
+      time_zone,
+      trips: _,
+      history: _,
+      bookings: _,
+    } = after
+
     is_coordinator = tx.role >= Role.coordinator.rank()
 
     is_same_gear = gear.all_changes(before.gear, (_, _, _) => false)
@@ -255,5 +296,8 @@ pub State is saved_state.Stored {
     check_history(before, after, edit tx)
     check_new_entries(before, after, edit tx)
     check_allowances(before, after, edit tx)
+    check_who_changes_bookings(before, after, edit tx)
+    check_closings(before, after, edit tx)
+    check_plans(before, after, edit tx)
   }
 }

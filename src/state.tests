@@ -2,6 +2,7 @@
 // would notice if a rule were weakened or removed.
 
 import ../share/report { Report, day, sample_report }
+import ./booking { BookingStatus, Plan, sample_plan }
 import ./trip { Status }
 
 const trawl = SavedGear { name: "Trawl", requirement: Requirement { days: 10, period: 90 } }
@@ -322,4 +323,139 @@ test "the allowance doesn't count accepted trips, or stop a withdrawal or a deci
   expect broken_with_history(:waiting, 20_000, "ann", "waiting", :withdrawn) is none
   decided = each(Status.accepted, Status.rejected)
   expect broken_with_history(:waiting, 20_000, "cora", "waiting", decided) is none
+}
+
+// ## Bookings
+
+const todays_plan = sample_plan("trawl", "2027-03-01", "2027-03-05")
+const later_plan = sample_plan("trawl", "2027-03-10", "2027-03-17")
+const free_plan = sample_plan("trawl", "2027-04-01", "2027-04-05")
+const called_off: BookingStatus = :cancelled("No fuel")
+
+fn force_booking(
+  edit db: State,
+  id: Str,
+  plan: Plan,
+  status: BookingStatus = :open,
+  owner: Str = "ann",
+) {
+  db.bookings.put(id, Private(owner, Booking { plan, status }))
+}
+
+// Saves a new trip for `owner`, and closes their booking with it.
+fn force_logging(edit db: State, id: Str, plan: Plan, owner: Str = "ann") {
+  force(edit db, "new", :waiting, owner: owner)
+  force_booking(edit db, id, plan, :logged("new"), owner: owner)
+}
+
+// Like `broken_rule`. Ann has three bookings that are open, and two for April that are closed.
+fn broken_booking_rule(user_id: Str, make_edit: fn(edit State)) -> Text? {
+  var before = State {}
+  before.gear.insert("trawl", trawl)
+  before.gear.insert("weir", SavedGear { ..trawl, name: "Weir", is_retired: true })
+  force(edit before, "old trip", :waiting)
+  force(edit before, "logged trip", :waiting)
+  force_booking(edit before, "overdue", sample_plan("weir", "2027-02-01", "2027-02-05"))
+  force_booking(edit before, "today's", todays_plan)
+  force_booking(edit before, "later", later_plan)
+  force_booking(edit before, "logged", free_plan, :logged("logged trip"))
+  force_booking(edit before, "cancelled", free_plan, called_off)
+  broken_rule_from(before, user_id, make_edit)
+}
+
+test "only a coordinator makes, changes or cancels a booking" {
+  (id, plan, status) = each(
+    ("new", free_plan, BookingStatus.open),
+    ("later", free_plan, BookingStatus.open),
+    ("later", later_plan, called_off),
+  )
+  expect broken_booking_rule("cora", db => force_booking(edit db, id, plan, status)) is none
+  expect broken_booking_rule(each("ann", "bo"), db => force_booking(edit db, id, plan, status))
+    == "only a coordinator makes, changes or cancels a booking"
+}
+
+test "only its observer logs a booking" {
+  expect broken_booking_rule("ann", db => force_logging(edit db, "today's", todays_plan)) is none
+  by_another = broken_booking_rule(each("bo", "cora"), db => {
+    force_booking(edit db, "today's", todays_plan, :logged("old trip"))
+  })
+
+  expect by_another == "only its observer logs a booking"
+}
+
+test "a booking is never deleted or given to someone else" {
+  (rule, id) = ("a booking is never deleted or given to someone else", each("later", "cancelled"))
+  expect broken_booking_rule("cora", db => db.bookings.remove(id)) == rule
+  expect broken_booking_rule("cora", db => force_booking(edit db, id, later_plan, owner: "bo"))
+    == rule
+}
+
+test "a logged or cancelled booking never changes" {
+  (rule, id) = ("a logged or cancelled booking never changes", each("logged", "cancelled"))
+  status = each(BookingStatus.open, BookingStatus.cancelled("Another reason"))
+  expect broken_booking_rule("cora", db => force_booking(edit db, id, free_plan, status)) == rule
+  expect broken_booking_rule("ann", db => force_logging(edit db, id, free_plan)) == rule
+}
+
+test "a booking is logged or cancelled as it was booked" {
+  (rule, id) = ("a booking is logged or cancelled as it was booked", each("today's", "new"))
+  moved = Plan { ..todays_plan, port: "Homer" }
+  expect broken_booking_rule("ann", db => force_logging(edit db, id, moved)) == rule
+  expect broken_booking_rule("cora", db => force_booking(edit db, id, moved, called_off)) == rule
+}
+
+test "a booking is logged as a new trip, from its sailing day" {
+  rule = "a booking is logged as a new trip, from its sailing day"
+  expect broken_booking_rule("ann", db => force_logging(edit db, "later", later_plan)) == rule
+  logged = BookingStatus.logged(each("old trip", "no trip"))
+  expect broken_booking_rule("ann", db => force_booking(edit db, "today's", todays_plan, logged))
+    == rule
+}
+
+test "a new sailing day is from today to 730 days ahead" {
+  (rule, id) = ("a new sailing day is from today to 730 days ahead", each("new", "overdue"))
+  for (sailing, broken) in [
+    ("2027-02-28", some(rule)),
+    ("2027-03-01", none),
+    ("2029-02-28", none),
+    ("2029-03-01", some(rule)),
+  ] {
+    plan = sample_plan("trawl", sailing, sailing)
+    expect broken_booking_rule("cora", db => force_booking(edit db, id, plan)) == broken
+  }
+
+  longer = sample_plan("trawl", "2027-02-01", "2027-02-20")
+  expect broken_booking_rule("cora", db => force_booking(edit db, "overdue", longer)) is none
+}
+
+test "a booking is made or changed with gear that's in use, and cancelled with any" {
+  (id, plan) = (each("new", "later"), Plan { ..free_plan, gear_id: each("weir", "harpoon") })
+  expect broken_booking_rule("cora", db => force_booking(edit db, id, plan))
+    == "a booking is made or changed with gear that's in use"
+  retired = sample_plan("weir", "2027-02-01", "2027-02-05")
+  expect broken_booking_rule("cora", db => force_booking(edit db, "overdue", retired, called_off))
+    is none
+}
+
+test "nobody has two open bookings that clash" {
+  (rule, id) = ("nobody has two open bookings that clash", each("new", "overdue"))
+  for (sailing, landing, broken) in [
+    ("2027-03-05", "2027-03-10", none),
+    ("2027-03-17", "2027-03-17", none),
+    ("2027-03-06", "2027-03-11", some(rule)),
+    ("2027-03-12", "2027-03-12", some(rule)),
+    ("2027-03-16", "2027-03-20", some(rule)),
+    ("2027-03-09", "2027-03-18", some(rule)),
+  ] {
+    plan = sample_plan("trawl", sailing, landing)
+    expect broken_booking_rule("cora", db => force_booking(edit db, id, plan)) == broken
+    expect broken_booking_rule("cora", db => force_booking(edit db, "bo's", plan, owner: "bo"))
+      is none
+  }
+
+  both_new = broken_booking_rule("cora", db => {
+    for new_id in ["one", "other"] { force_booking(edit db, new_id, free_plan) }
+  })
+
+  expect both_new == rule
 }

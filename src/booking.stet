@@ -1,0 +1,21 @@
+// A saved booking, which puts an observer on a boat.
+import ../share/report { Dates, Name, Notes }
+
+// All that a coordinator gives, and may change.
+pub data Plan { vessel: Name, port: Name, gear_id: Text, dates: Dates, is_training: Bool = false }
+
+pub type CancelReason = Notes where not it.is_blank(), "Say why it's cancelled."
+
+pub type BookingStatus = open | logged(trip_id: Text) | cancelled(reason: CancelReason)
+
+pub data Booking { plan: Plan, status: BookingStatus = :open }
+
+// A booking that has been read from the store, with its key and its owner.
+pub data Booked { id: Text, observer_id: Text, booking: Booking }
+
+// Someone can land and sail again on the same day.
+pub fn clash(one: Dates, other: Dates) -> Bool {
+  claim result == not (one.landed <= other.sailed or other.landed <= one.sailed)
+
+  one.sailed < other.landed and other.sailed < one.landed
+}
