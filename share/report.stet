@@ -21,6 +21,7 @@ pub data Dates { sailed: TripDate, landed: TripDate }
 pub fn Dates.first_day(self) -> Int { @sailed.day_number() }
 pub fn Dates.last_day(self) -> Int { @landed.day_number() }
 pub fn Dates.day_count(self) -> Int { @last_day() - @first_day() + 1 }
+pub fn Dates.covers(self, day: Int) -> Bool { @first_day() <= day <= @last_day() }
 
 pub fn Dates.days_shared_with(self, other: Dates) -> Int {
   max(0, min(@last_day(), other.last_day()) - max(@first_day(), other.first_day()) + 1)
