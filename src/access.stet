@@ -3,6 +3,7 @@
 import calls
 import server/backend { User }
 import server/private_rows { Private }
+import ./booking { Booked }
 import ./roles { Role }
 import ./state { State }
 import ./trip { Event, LoggedTrip, Status }
@@ -127,4 +128,36 @@ pub fn trip_to_change(db: State, user: User, id: Str, change: Change) -> LoggedT
   logged = visible_trip(db, user, id)
   if refusal(user, logged, change) is some(reason) { fail calls.forbidden(reason) }
   logged
+}
+
+// Someone who may not see a booking can't tell whether it exists.
+pub fn visible_booking(db: State, user: User, id: Str) -> Booked {
+  check_admitted(db, user)
+  if db.bookings.get(id) is some(stored) and open(user, stored) is some(booking) {
+    return Booked { id, observer_id: stored.owner, booking }
+  }
+
+  fail calls.not_found("There's no such booking.")
+}
+
+// Returns a booking that can still be changed, cancelled or logged.
+pub fn open_booking(db: State, user: User, id: Str) -> Booked {
+  booked = visible_booking(db, user, id)
+  match booked.booking.status {
+    :open => booked
+    :logged(_) => fail calls.forbidden("This booking has already been logged.")
+    :cancelled(_) => fail calls.forbidden("This booking has been cancelled.")
+  }
+}
+
+pub fn open_bookings_of(db: State, user: User, observer_id: Str) -> List<Booked> {
+  check_admitted(db, user)
+  if not may_see(user, observer_id) { fail calls.not_found("There's no such observer.") }
+  ids = db.bookings.all_with_key(it => it.open, observer_id).keys()
+  ids.map(id => visible_booking(db, user, id))
+}
+
+pub fn own_closed_bookings(db: State, user: User) -> List<Booked> {
+  ids = db.bookings.all_with_key(it => it.owner, user.id).keys()
+  ids.map(id => visible_booking(db, user, id)).filter(booked => booked.booking.status is not :open)
 }

@@ -4,6 +4,8 @@ import server/scenarios { TestClient, anonymous }
 import server/two_worlds
 import ../share/report { Report, sample_report }
 import ./account { UserName, joined, signed_in, waiting }
+import ./booking { Plan, sample_plan }
+import ./bookings { SeenBooking, call_off, change_booking }
 import ./cards
 import ./gear { add_gear }
 import ./logbook
@@ -43,7 +45,7 @@ test "only coordinators can tell what an observer's email address is" with scena
       () => admin.post_call(Server.people.invite("Ann", "ann@example.com", :observer)),
       () => admin.post_call(Server.people.invite("Ann", "amy@example.com", :observer)),
     )
-    try_setting_the_zone([bo, anonymous()])
+    try_coordinating([bo, anonymous()])
   })
 }
 
@@ -110,12 +112,15 @@ fn try_reaching_the_trip(outsiders: [TestClient], owner: TestClient, id: Str, re
     _ = outsider.post_call(Server.reviews.reject(seen, "No"))
   }
 
-  try_setting_the_zone(outsiders)
+  try_coordinating(outsiders)
 }
 
-// two_worlds can't make up this call's arguments.
-fn try_setting_the_zone(outsiders: [TestClient]) {
+// two_worlds can't make up these calls' arguments.
+fn try_coordinating(outsiders: [TestClient]) {
+  plan = sample_plan("trawl", "2027-03-01", "2027-03-01")
   for outsider in outsiders {
+    _ = outsider.post_call(Server.bookings.add("ann", plan))
+    _ = outsider.post_call(Server.bookings.cancel(Seen.of(SeenBooking { id: "any", plan }), "No"))
     _ = outsider.post_call(Server.program_time.set_zone(Edit<Text?>.of("UTC", "Europe/Oslo")))
   }
 }
@@ -143,9 +148,11 @@ fn set_up_users(name: Str) -> Customer {
   (newcomer, signed_out, admin) = (waiting("new-{name}"), waiting("old-{name}"), signed_in("admin"))
   _ = newcomer.send(Server.account.rename(Edit<UserName>.of("new-{name}", "newer-{name}")))
   expect signed_out.post("/_calls/sign_out", "").status() == 204
-  ((user, _), (clerk, _), (leaver, leaver_id)) =
+  ((user, user_id), (clerk, _), (leaver, leaver_id)) =
     (invited(name), invited("clerk-{name}", :coordinator), invited("left-{name}", :coordinator))
-  log_trips(user, admin.send(Server.gear.list())[0].id, name)
+  gear_id = copy admin.send(Server.gear.list())[0].id
+  log_trips(user, gear_id, name)
+  book_trips(clerk, user_id, gear_id, name)
   clerk.send(Server.people.invite("Unsure", "unsure-{name}@example.com", :observer))
   unsure_id = id_of(admin, "unsure-{name}")
   admin.send(Server.people.admit(unsure_id, "Unsure"))
@@ -156,7 +163,7 @@ fn set_up_users(name: Str) -> Customer {
     staff_only: [
       "/_calls/people/*", "/_calls/gear/add", "/_calls/gear/update",
       "/_calls/program_time/zone_names", "/_calls/program_time/set_zone", "/_calls/reviews/*",
-      "/_calls/roster/*",
+      "/_calls/roster/*", "/_calls/bookings/*",
     ],
     refused: [
       (signed_out, "/_calls/account/me"),
@@ -173,4 +180,17 @@ fn log_trips(observer: TestClient, gear_id: Str, name: Str) {
   rewrite(observer, id, sample_report(gear_id, vessel: "{name} II"))
   observer.send(Server.trips.withdraw(as_seen(observer, id)))
   _ = observer.send(Server.trips.log(sample_report(gear_id, vessel: "{name} III")))
+}
+
+// Makes two bookings that have the observer's name in them, and changes and cancels one.
+fn book_trips(coordinator: TestClient, observer_id: Str, gear_id: Str, name: Str) {
+  plan = Plan {
+    ..sample_plan(gear_id, "2027-03-01", "2027-03-01", is_training: true),
+    vessel: name,
+  }
+
+  id = coordinator.send(Server.bookings.add(observer_id, plan))
+  change_booking(coordinator, id, it => { it.port = "Port {name}" })
+  call_off(coordinator, id, "Not {name}")
+  _ = coordinator.send(Server.bookings.add(observer_id, plan))
 }

@@ -96,14 +96,12 @@ export query impact(
   })
 }
 
-// Those who are admitted and can sign in, apart from coordinators and admins who don't go to sea.
 fn observer_ids(db: State, accounts: [Member]) -> List<Text> {
-  var ids = List<Text>()
-  for member in accounts {
-    if member.disabled or member.invited or not db.is_admitted(member.id) { continue }
-    has_trips = db.trips.count_by(it => it.owner, member.id) > 0
-    if has_trips or roles.with_rank(member.role) is :observer { ids.push(member.id) }
-  }
+  accounts.filter(member => is_listed(db, member)).map(member => member.id)
+}
 
-  ids
+// Those who are admitted and can sign in, apart from coordinators and admins who don't go to sea.
+pub fn is_listed(db: State, member: Member) -> Bool {
+  if member.disabled or member.invited or not db.is_admitted(member.id) { return false }
+  db.trips.count_by(it => it.owner, member.id) > 0 or roles.with_rank(member.role) is :observer
 }

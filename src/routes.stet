@@ -3,6 +3,7 @@ import server/backend
 import server/http
 import ./account
 import ./account_mail
+import ./bookings
 import ./cards
 import ./gear
 import ./logbook
@@ -11,6 +12,7 @@ import ./program_time
 import ./reset
 import ./reviews
 import ./roster
+import ./schedule
 import ./state { database }
 import ./trip_checks
 import ./trips
@@ -25,6 +27,7 @@ pub fn config() -> http.Config {
 // A file's add_routes serves its queries and mutations.
 pub fn add(edit router: backend.Router) {
   account.add_routes(edit router)
+  bookings.add_routes(edit router)
   cards.add_routes(edit router)
   gear.add_routes(edit router)
   logbook.add_routes(edit router)
@@ -33,6 +36,7 @@ pub fn add(edit router: backend.Router) {
   reset.add_routes(edit router)
   reviews.add_routes(edit router)
   roster.add_routes(edit router)
+  schedule.add_routes(edit router)
   trip_checks.add_routes(edit router)
   trips.add_routes(edit router)
   backend.add_sign_out(edit router, database)

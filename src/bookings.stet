@@ -1,0 +1,128 @@
+// What a coordinator does with a booking: make it, change it, and cancel it.
+import calls { Edit, Seen }
+import time { Date }
+import zone
+import server/backend { Staff, Tx, User }
+import ../share/report { Dates }
+import ../share/sailing { max_days_ahead, may_sail_on }
+import ../share/typed_text { isolated }
+import ./access
+import ./account
+import ./booking { Booked, Booking, CancelReason, Plan, clash }
+import ./gear
+import ./roster
+import ./schedule
+import ./state { State }
+
+export mutation add(
+  staff: Staff,
+  edit db: State,
+  edit tx: Tx,
+  observer_id: Text,
+  plan: Plan,
+) -> Text {
+  check_sailing_day(plan.dates.sailed, db.today(tx.now))
+  id = tx.new_id()
+  save_plan(edit db, tx, User.of_staff(staff), Booked {
+    id,
+    observer_id,
+    booking: Booking { plan },
+  })
+
+  id
+}
+
+export mutation update(
+  staff: Staff,
+  edit db: State,
+  edit tx: Tx,
+  id: Text,
+  change: Edit<Plan>,
+) -> Plan {
+  user = User.of_staff(staff)
+  booked = access.open_booking(db, user, id)
+  plan = change.over(booked.booking.plan)
+  if plan.dates.sailed != booked.booking.plan.dates.sailed {
+    check_sailing_day(plan.dates.sailed, db.today(tx.now))
+  }
+
+  save_plan(edit db, tx, user, Booked { ..booked, booking: Booking { plan } })
+  plan
+}
+
+// A booking as the coordinator saw it.
+pub data SeenBooking { id: Text, plan: Plan }
+
+export mutation cancel(
+  staff: Staff,
+  edit db: State,
+  seen: Seen<SeenBooking>,
+  reason: CancelReason,
+) {
+  booked = access.open_booking(db, User.of_staff(staff), seen.value.id)
+  plan = booked.booking.plan
+  seen.check_unchanged(SeenBooking { id: booked.id, plan })
+  db.save_booking(Booked { ..booked, booking: Booking { plan, status: :cancelled(reason) } })
+}
+
+// The last checks are given the State with the booking already in it. If one fails, none of that is
+// saved.
+fn save_plan(edit db: State, tx: Tx, user: User, booked: Booked) {
+  if not (tx.members.get(booked.observer_id) is some(member) and roster.is_listed(db, member)) {
+    fail calls.forbidden("Only someone who is on the roster can be booked.")
+  }
+
+  check_gear(db, booked.booking.plan.gear_id)
+  db.save_booking(booked)
+  check_no_clash(db, user, booked)
+  check_verdict(db, user, booked, db.today(tx.now))
+}
+
+pub fn check_sailing_day(day: Date, today: Date) {
+  if not may_sail_on(day, today) {
+    fail calls.invalid(
+      "A booking sails from today to {max_days_ahead} days ahead.",
+      field: "dates.sailed",
+    )
+  }
+}
+
+pub fn check_gear(db: State, gear_id: Str) {
+  kind = db.gear.get(gear_id) else fail calls.invalid("Choose a kind of gear.", field: "gear_id")
+  if kind.is_retired {
+    fail calls.invalid(
+      "{isolated(kind.name)} has been retired. Choose gear that's in use.",
+      field: "gear_id",
+    )
+  }
+}
+
+fn check_no_clash(db: State, user: User, booked: Booked) {
+  for other in access.open_bookings_of(db, user, booked.observer_id) {
+    Plan { vessel, dates, .. } = other.booking.plan
+    if other.id != booked.id and clash(booked.booking.plan.dates, dates) {
+      name = isolated(account.name_of(db, booked.observer_id))
+      fail calls.invalid(
+        "That clashes with {name}'s booking on {isolated(vessel)}, {in_words(dates)}."
+      )
+    }
+  }
+}
+
+fn in_words(dates: Dates) -> Text {
+  landing = zone.format("%b %-d, %Y", dates.landed.start_of_day())
+  if dates.sailed == dates.landed { return landing }
+  "{zone.format("%b %-d, %Y", dates.sailed.start_of_day())} – {landing}"
+}
+
+fn check_verdict(db: State, user: User, booked: Booked, today: Date) {
+  if booked.booking.plan.is_training { return }
+  judged = schedule.judged_for(db, user, booked.observer_id, gear.kinds_in_use(db), today)
+  if judged.any(it => it.booked.id == booked.id and it.verdict == :not_qualified) {
+    name = isolated(account.name_of(db, booked.observer_id))
+    fail calls.invalid(
+      "{name} isn't qualified on the sailing day, so this has to be marked as training.",
+      field: "is_training",
+    )
+  }
+}

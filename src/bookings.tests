@@ -1,0 +1,225 @@
+import tasks
+import server/scenarios { TestClient, kill, start, wait }
+import ../share/report { between, day, sample_report }
+import ./account { signed_in, waiting }
+import ./booking { sample_plan }
+import ./cards { sail }
+import ./gear { add_gear, retire, set_requirement }
+import ./main { play }
+import ./people { id_of, invited }
+import ./schedule { BookingSummary }
+import ./trips
+
+with scenarios
+
+// The people in the owner's cases. Trawl needs 10 sea days in 90.
+pub data Crew {
+  admin: TestClient,
+  cora: TestClient,
+  ann: TestClient,
+  bo: TestClient,
+  cy: TestClient,
+  di: TestClient,
+  trawl: Text,
+  waiting_trip: Text,  // Cy's
+}
+
+pub fn Crew.new() -> Crew {
+  (admin, cora) = (signed_in("admin"), invited("cora", :coordinator).0)
+  (di, cy, bo, ann) = (invited("di").0, invited("cy").0, invited("bo").0, invited("ann").0)
+  trawl = add_gear(cora, "Trawl", 10, 90)
+  _ = sail(ann, trawl, "2027-02-01", "2027-02-12")
+  _ = sail(bo, trawl, "2026-12-10", "2026-12-21")
+  _ = sail(cy, trawl, "2027-01-01", "2027-01-06")
+  waiting_trip = cy.send(Server.trips.log(sample_report(trawl, "2027-01-06", "2027-01-10")))
+  Crew { admin, cora, ann, bo, cy, di, trawl, waiting_trip }
+}
+
+// Has Cora book someone, and returns the booking's id.
+pub fn Crew.book(self, name: Str, sailing: Str, landing: Str, is_training: Bool = false) -> Text {
+  plan = sample_plan(@trawl, sailing, landing, is_training)
+  @cora.send(Server.bookings.add(id_of(@admin, name), plan))
+}
+
+pub fn booking_seen_by(client: TestClient, id: Str) -> BookingSummary {
+  client.send(Server.schedule.one(id)).summary
+}
+
+pub fn change_booking(client: TestClient, id: Str, change: fn(edit Plan)) {
+  was = booking_seen_by(client, id).plan
+  var plan = copy was
+  change(edit plan)
+  _ = client.send(Server.bookings.update(id, Edit.of(was, plan)))
+}
+
+pub fn move_booking(client: TestClient, id: Str, sailing: Str, landing: Str) {
+  change_booking(client, id, plan => { plan.dates = between(sailing, landing) })
+}
+
+pub fn call_off(client: TestClient, id: Str, reason: Str = "No fuel") {
+  seen = Seen.of(SeenBooking { id, plan: booking_seen_by(client, id).plan })
+  client.send(Server.bookings.cancel(seen, reason))
+}
+
+test "a clash is refused, naming the other booking, until that's cancelled" {
+  play(() => {
+    crew = Crew()
+    first = crew.book("ann", "2027-03-10", "2027-03-17")
+    for (sailing, landing) in [("2027-03-16", "2027-03-20"), ("2027-03-12", "2027-03-12")] {
+      expect crew.book("ann", sailing, landing) fails e
+        and e.message == "That clashes with ann's booking on Kestrel, Mar 10, 2027 – Mar 17, 2027."
+    }
+
+    _ = crew.book("ann", "2027-03-05", "2027-03-10")
+    last = crew.book("ann", "2027-03-17", "2027-03-20")
+    expect move_booking(crew.cora, first, "2027-03-10", "2027-03-18") fails e
+      and e.message == "That clashes with ann's booking on Kestrel, Mar 17, 2027 – Mar 20, 2027."
+    call_off(crew.cora, last)
+    move_booking(crew.cora, first, "2027-03-10", "2027-03-18")
+
+    shown = crew.ann.send(Server.schedule.mine())
+    expect shown.map(it => (it.plan.dates, it.status, it.verdict)) == [
+      (between("2027-03-05", "2027-03-10"), :open, some(:qualified)),
+      (between("2027-03-10", "2027-03-18"), :open, some(:qualified)),
+      (between("2027-03-17", "2027-03-20"), :cancelled("No fuel"), none),
+    ]
+    kill()
+    start([])
+    expect crew.ann.send(Server.schedule.mine()) == shown
+  })
+}
+
+test "a booking sails from today to 730 days ahead, and keeps a sailing day that has passed" {
+  play(() => {
+    crew = Crew()
+    _ = crew.book("ann", "2029-02-28", "2029-03-05", is_training: true)
+    for sailing in ["2029-03-01", "2027-02-28"] {
+      expect crew.book("bo", sailing, sailing, is_training: true) fails e
+        and e.field == "dates.sailed"
+    }
+
+    id = crew.book("ann", "2027-03-01", "2027-03-06")
+    wait(72h)
+    move_booking(crew.cora, id, "2027-03-01", "2027-03-02")
+    expect move_booking(crew.cora, id, "2027-03-03", "2027-03-06") fails e
+      and e.field == "dates.sailed"
+    move_booking(crew.cora, id, "2027-03-04", "2027-03-06")
+  })
+}
+
+test "when two coordinators book someone at once, exactly one succeeds" {
+  play(() => {
+    crew = Crew()
+    plan = sample_plan(crew.trawl, "2027-03-02", "2027-03-06")
+    (racing, call) = ([crew.cora, crew.admin], Server.bookings.add(id_of(crew.admin, "bo"), plan))
+    simulate(only: [], () => {
+      statuses = tasks.map_index(2, i => racing[i].post_call(call).status())
+      expect statuses.sorted() == [200, 400] and crew.bo.send(Server.schedule.mine()).size == 1
+    })
+  })
+}
+
+test "someone who isn't qualified is booked only for training, and no booking is a sea day" {
+  play(() => {
+    crew = Crew()
+    card = crew.di.send(Server.cards.one(none))
+    expect crew.book("di", "2027-03-02", "2027-03-06") fails e and e.field == "is_training"
+    first = crew.book("di", "2027-03-02", "2027-03-06", is_training: true)
+    second = crew.book("di", "2027-03-06", "2027-03-10", is_training: true)
+    expect crew.book("di", "2027-03-20", "2027-03-25") fails e and e.field == "is_training"
+    move_booking(crew.cora, second, "2027-03-06", "2027-03-11")
+    third = crew.book("di", "2027-03-20", "2027-03-25")
+    expect booking_seen_by(crew.di, third).verdict == :provisional
+    expect crew.di.send(Server.cards.one(none)) == card
+    expect card.qualifications[0].standing is :unearned(_)
+      and card.qualifications[0].days_counted == 0
+
+    call_off(crew.cora, first)
+    expect booking_seen_by(crew.di, third).verdict == :not_qualified
+  })
+}
+
+test "a booking that's moved isn't qualified by the days that it had" {
+  play(() => {
+    crew = Crew()
+    id = crew.book("di", "2027-03-02", "2027-03-15", is_training: true)
+    later = sample_plan(crew.trawl, "2027-03-20", "2027-03-25")
+    expect change_booking(crew.cora, id, plan => { plan = later }) fails e
+      and e.field == "is_training"
+  })
+}
+
+test "a booking is judged by what its sailing day required" {
+  play(() => {
+    crew = Crew()
+    (sailed, later) =
+      (crew.book("ann", "2027-03-02", "2027-03-06"), crew.book("bo", "2027-03-10", "2027-03-17"))
+    wait(48h)
+    set_requirement(crew.cora, crew.trawl, 15)
+    shown = [sailed, later].map(id => booking_seen_by(crew.cora, id))
+    expect shown.map(it => (it.stage, it.verdict))
+      == [(:at_sea, some(:qualified)), (:booked, some(:not_qualified))]
+    move_booking(crew.cora, sailed, "2027-03-02", "2027-03-07")
+    expect change_booking(crew.cora, later, plan => { plan.port = "Homer" }) fails e
+      and e.field == "is_training"
+
+    wait(96h)
+    expect booking_seen_by(crew.cora, sailed).stage is :at_sea
+    wait(24h)
+    expect booking_seen_by(crew.cora, sailed).stage is :overdue
+  })
+}
+
+test "only someone on the roster is booked, and only with gear that's in use" {
+  play(() => {
+    (crew, _) = (Crew(), waiting("wes"))
+    (bos, anns) =
+      (crew.book("bo", "2027-03-02", "2027-03-06"), crew.book("ann", "2027-03-02", "2027-03-06"))
+    crew.cora.send(Server.people.set_disabled(id_of(crew.admin, "bo"), true))
+    crew.admin.send(Server.people.invite("Eve", "eve@example.com", :observer))
+    for name in ["bo", "wes", "eve", "cora"] {
+      expect crew.book(name, "2027-04-01", "2027-04-05", is_training: true) fails e
+        and e.message == "Only someone who is on the roster can be booked."
+    }
+
+    expect move_booking(crew.cora, bos, "2027-03-02", "2027-03-07") fails e and e.kind is :forbidden
+
+    retire(crew.cora, crew.trawl)
+    expect crew.book("ann", "2027-04-01", "2027-04-05", is_training: true) fails e
+      and e.field == "gear_id"
+    expect move_booking(crew.cora, anns, "2027-03-02", "2027-03-07") fails e
+      and e.field == "gear_id"
+    for id in [bos, anns] { call_off(crew.cora, id) }
+  })
+}
+
+test "an observer makes, changes and cancels no booking, and sees nobody else's" {
+  play(() => {
+    crew = Crew()
+    id = crew.book("ann", "2027-03-01", "2027-03-01")
+    expect booking_seen_by(crew.bo, id) fails e and e.kind is :not_found
+    expect crew.bo.send(Server.schedule.mine()) == []
+    expect move_booking(crew.ann, id, "2027-03-01", "2027-03-02") fails e and e.kind is :forbidden
+    expect call_off(crew.ann, id) fails e and e.kind is :forbidden
+    plan = sample_plan(crew.trawl, "2027-03-10", "2027-03-17")
+    expect crew.ann.send(Server.bookings.add(id_of(crew.admin, "ann"), plan)) fails e
+      and e.kind is :forbidden
+  })
+}
+
+test "a booking isn't changed or cancelled from a screen that's out of date, or once it's cancelled" {
+  play(() => {
+    crew = Crew()
+    id = crew.book("ann", "2027-03-10", "2027-03-17")
+    plan = booking_seen_by(crew.cora, id).plan
+    move_booking(crew.admin, id, "2027-03-11", "2027-03-17")
+    cancelling = Server.bookings.cancel(Seen.of(SeenBooking { id, plan }), "No fuel")
+    expect crew.cora.send(cancelling) fails e and e.code == "changed_elsewhere"
+    changing = Server.bookings.update(id, Edit.of(plan, Plan { ..plan, port: "Homer" }))
+    expect crew.cora.send(changing) fails e and e.code == "changed_elsewhere"
+
+    call_off(crew.cora, id)
+    expect call_off(crew.cora, id) fails e and e.message == "This booking has been cancelled."
+    expect move_booking(crew.cora, id, "2027-03-10", "2027-03-17") fails e and e.kind is :forbidden
+  })
+}

@@ -1,0 +1,73 @@
+// Reading bookings: an observer's own, and one by itself.
+import time { Date }
+import server/backend { Now, User }
+import ./access
+import ./account
+import ./booking { Booked, BookingStatus, Plan }
+import ./gear { GearKind }
+import ./state { State }
+import ./verdict { Judged, Verdict, judge }
+
+pub type Stage = booked | at_sea | overdue | logged | cancelled
+
+fn stage_of(booked: Booked, today: Date) -> Stage {
+  dates = booked.booking.plan.dates
+  match booked.booking.status {
+    :open if today < dates.sailed => :booked
+    :open if today <= dates.landed => :at_sea
+    :open => :overdue
+    :logged(_) => :logged
+    :cancelled(_) => :cancelled
+  }
+}
+
+pub data BookingSummary {
+  key id: Text,
+  observer_id: Text,
+  observer: Text,
+  gear: Text,
+  plan: Plan,
+  status: BookingStatus,
+  stage: Stage,
+  verdict: Verdict?,  // none if it's closed, or its gear is retired
+}
+
+pub fn BookingSummary.new(db: State, booked: Booked, verdict: Verdict?, today: Date) -> BookingSummary {
+  plan = booked.booking.plan
+  BookingSummary {
+    id: booked.id,
+    observer_id: booked.observer_id,
+    observer: account.name_of(db, booked.observer_id),
+    gear: db.gear.get(plan.gear_id)?.name else panic("a booking's gear exists"),
+    plan,
+    status: booked.booking.status,
+    stage: stage_of(booked, today),
+    verdict,
+  }
+}
+
+// An observer's open bookings. Verdicts are worked out whenever they're read, so none goes stale.
+pub fn judged_for(db: State, user: User, observer_id: Str, in_use: [GearKind], today: Date) -> List<Judged> {
+  open = access.open_bookings_of(db, user, observer_id)
+  judge(access.trips_of(db, user, observer_id), open, in_use, today)
+}
+
+// The open ones come first, by sailing day, and then the rest, with the latest first.
+export query mine(user: User, db: State, now: Now) -> List<BookingSummary> {
+  today = db.today(now)
+  open = judged_for(db, user, user.id, gear.kinds_in_use(db), today)
+    .map(it => BookingSummary(db, it.booked, it.verdict, today))
+  closed = access.own_closed_bookings(db, user).map(booked => BookingSummary(db, booked, none, today))
+  open.sorted_by(it => it.plan.dates.first_day()) + closed.sorted_by(it => -it.plan.dates.first_day())
+}
+
+pub data BookingDetail { summary: BookingSummary, may_change: Bool }
+
+export query one(user: User, db: State, now: Now, id: Text) -> BookingDetail {
+  (booked, today) = (access.visible_booking(db, user, id), db.today(now))
+  judged = judged_for(db, user, booked.observer_id, gear.kinds_in_use(db), today)
+  BookingDetail {
+    summary: BookingSummary(db, booked, judged.first_where(it => it.booked.id == id)?.verdict, today),
+    may_change: access.is_coordinator(user) and booked.booking.status is :open,
+  }
+}
