@@ -1,6 +1,7 @@
 // Who may see and do what. Queries and mutations get their rows from these functions, and don't
 // test the user themselves.
 import calls
+import time { Date }
 import server/backend { User }
 import server/private_rows { Private }
 import ./booking { Booked }
@@ -148,6 +149,22 @@ pub fn open_booking(db: State, user: User, id: Str) -> Booked {
     :logged(_) => fail calls.forbidden("This booking has already been logged.")
     :cancelled(_) => fail calls.forbidden("This booking has been cancelled.")
   }
+}
+
+// Returns why `user` may not log this open booking today, or none if they may.
+pub fn refusal_to_log(user: User, booked: Booked, today: Date) -> Str? {
+  if booked.observer_id != user.id { return "Only the observer who is booked can log this trip." }
+  if today < booked.booking.plan.dates.sailed {
+    return "A booking can't be logged before it sails."
+  }
+
+  none
+}
+
+// The booking that a trip was logged from, if any.
+pub fn booking_for(db: State, user: User, logged: LoggedTrip) -> Booked? {
+  (id, _) = try db.bookings.find(it => it.trip, logged.id)
+  visible_booking(db, user, id)
 }
 
 pub fn open_bookings_of(db: State, user: User, observer_id: Str) -> List<Booked> {

@@ -15,6 +15,7 @@ import ./program_time
 import ./reviews
 import ./trip { Version }
 import ./trips { as_seen, rewrite }
+import ./schedule
 
 // This fails if a user can see or change what's another's, or use what's only for staff. It finds
 // each export by itself. If the app is meant to share something, list that here.
@@ -29,6 +30,7 @@ test "each route keeps users apart" with scenarios {
     // The kinds of gear are one catalog, which every observer picks from.
     :shared_input("POST /_calls/cards/forecast", "gear_id"),
     :shared_input("POST /_calls/trips/log", "gear_id"),
+    :shared_input("POST /_calls/trips/log_booking", "gear_id"),
     :shared_input("POST /_calls/trips/update", "gear_id"),
   ])
 }
@@ -93,6 +95,29 @@ test "no other observer can tell how many trips someone has, or which are waitin
   })
 }
 
+// A booking's owner and whether it's open are in indexes, which any query can read.
+test "no other observer can tell that someone is booked, or what became of it" with scenarios {
+  set_time_limit(5m)
+  two_worlds.run(play, worlds => {
+    (admin, (ann, ann_id), (bo, _)) = (signed_in("admin"), invited("ann"), invited("bo"))
+    trawl = add_gear(admin, "Trawl")
+    plan = sample_plan(trawl, "2027-03-01", "2027-03-01", is_training: true)
+    id = admin.send(Server.bookings.add(ann_id, plan))
+    _ = worlds.secretly(
+      owner: admin,
+      outsiders: [bo, anonymous()],
+      () => admin.post_call(Server.bookings.add(ann_id, Plan { ..plan, vessel: "Petrel" })),
+    )
+    _ = worlds.secretly(
+      owner: admin,
+      outsiders: [bo, anonymous()],
+      () => admin.post_call(Server.bookings.cancel(Seen.of(SeenBooking { id, plan }), "No fuel")),
+    )
+    for outsider in [bo, anonymous()] { _ = outsider.post_call(Server.schedule.one(id)) }
+    try_reaching_the_trip([bo, anonymous()], ann, id, sample_report(trawl))
+  })
+}
+
 // Makes the calls whose arguments have to agree with one another.
 fn try_reaching_the_trip(outsiders: [TestClient], owner: TestClient, id: Str, report: Report) {
   seen = Seen.of(Version { id, revision: 1 })
@@ -101,6 +126,7 @@ fn try_reaching_the_trip(outsiders: [TestClient], owner: TestClient, id: Str, re
       Server.cards.forecast(owner.send(Server.account.me()).id, report.gear_id)
     )
     _ = outsider.post_call(Server.trips.log(report))
+    _ = outsider.post_call(Server.trips.log_booking(id, report))
     _ = outsider.post_call(
       Server.trips.update(
         id,
@@ -148,11 +174,12 @@ fn set_up_users(name: Str) -> Customer {
   (newcomer, signed_out, admin) = (waiting("new-{name}"), waiting("old-{name}"), signed_in("admin"))
   _ = newcomer.send(Server.account.rename(Edit<UserName>.of("new-{name}", "newer-{name}")))
   expect signed_out.post("/_calls/sign_out", "").status() == 204
-  ((user, user_id), (clerk, _), (leaver, leaver_id)) =
+  ((user, _), (clerk, _), (leaver, leaver_id)) =
     (invited(name), invited("clerk-{name}", :coordinator), invited("left-{name}", :coordinator))
-  gear_id = copy admin.send(Server.gear.list())[0].id
+  gear_id = admin.send(Server.gear.list()).first_where(it => it.gear.name == "Trawl")?.id
+    else panic("it was added")
   log_trips(user, gear_id, name)
-  book_trips(clerk, user_id, gear_id, name)
+  book_trips(clerk, user, gear_id, name)
   clerk.send(Server.people.invite("Unsure", "unsure-{name}@example.com", :observer))
   unsure_id = id_of(admin, "unsure-{name}")
   admin.send(Server.people.admit(unsure_id, "Unsure"))
@@ -182,15 +209,16 @@ fn log_trips(observer: TestClient, gear_id: Str, name: Str) {
   _ = observer.send(Server.trips.log(sample_report(gear_id, vessel: "{name} III")))
 }
 
-// Makes two bookings that have the observer's name in them, and changes and cancels one.
-fn book_trips(coordinator: TestClient, observer_id: Str, gear_id: Str, name: Str) {
-  plan = Plan {
-    ..sample_plan(gear_id, "2027-03-01", "2027-03-01", is_training: true),
-    vessel: name,
-  }
-
-  id = coordinator.send(Server.bookings.add(observer_id, plan))
+// Makes three bookings that have the observer's name in them. One is changed and cancelled, and one
+// is logged with enough days that the last needn't be training.
+fn book_trips(coordinator: TestClient, observer: TestClient, gear_id: Str, name: Str) {
+  observer_id = observer.send(Server.account.me()).id
+  plan = Plan { ..sample_plan(gear_id, "2027-03-01", "2027-03-01"), vessel: name }
+  training = Server.bookings.add(observer_id, Plan { ..plan, is_training: true })
+  id = coordinator.send(training)
   change_booking(coordinator, id, it => { it.port = "Port {name}" })
   call_off(coordinator, id, "Not {name}")
+  report = sample_report(gear_id, landed: "2027-02-15", vessel: name)
+  _ = observer.send(Server.trips.log_booking(coordinator.send(training), report))
   _ = coordinator.send(Server.bookings.add(observer_id, plan))
 }

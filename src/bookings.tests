@@ -7,8 +7,10 @@ import ./cards { sail }
 import ./gear { add_gear, retire, set_requirement }
 import ./main { play }
 import ./people { id_of, invited }
+import ./reviews { accept_trip }
 import ./schedule { BookingSummary }
-import ./trips
+import ./trips { as_seen, look_at }
+import ./logbook
 
 with scenarios
 
@@ -221,5 +223,96 @@ test "a booking isn't changed or cancelled from a screen that's out of date, or 
     call_off(crew.cora, id)
     expect call_off(crew.cora, id) fails e and e.message == "This booking has been cancelled."
     expect move_booking(crew.cora, id, "2027-03-10", "2027-03-17") fails e and e.kind is :forbidden
+  })
+}
+
+// ## Logging
+
+test "a booking is logged from its sailing day, by a trip's rules, and is then closed for good" {
+  play(() => {
+    crew = Crew()
+    id = crew.book("bo", "2027-03-10", "2027-03-17")
+    logging = Server.trips.log_booking(id, sample_report(crew.trawl, "2027-03-08", "2027-03-09"))
+    wait(24h * 8)
+    expect crew.bo.send(logging) fails e
+      and e.message == "A booking can't be logged before it sails."
+
+    wait(24h * 6)
+    expect crew.bo.send(Server.cards.one(none)).qualifications[0].standing is :lapsed(lapsed_on, _)
+      and lapsed_on == day("2027-03-12")
+    as_booked = sample_report(crew.trawl, "2027-03-10", "2027-03-17")
+    expect crew.bo.send(Server.trips.log_booking(id, as_booked)) fails e
+      and e.field == "dates.landed"
+    expect booking_seen_by(crew.bo, id).status is :open
+
+    corrected = sample_report(crew.trawl, "2027-03-10", "2027-03-15")
+    trip_id = crew.bo.send(Server.trips.log_booking(id, corrected))
+    expect look_at(crew.bo, trip_id).summary.status is :waiting
+    next = crew.book("bo", "2027-03-16", "2027-03-20")
+    expect booking_seen_by(crew.bo, next).verdict == :provisional
+    accept_trip(crew.cora, trip_id)
+    expect crew.bo.send(Server.cards.one(none)).qualifications[0].standing
+      == :current(day("2027-03-18"))
+
+    for is_withdrawn in [false, true] {
+      if is_withdrawn {
+        crew.bo.send(Server.trips.withdraw(as_seen(crew.bo, trip_id)))
+      }
+
+      closed = "This booking has already been logged."
+      expect move_booking(crew.cora, id, "2027-03-10", "2027-03-15") fails e and e.message == closed
+      expect call_off(crew.cora, id) fails e and e.message == closed
+      expect crew.bo.send(logging) fails e and e.message == closed
+      expect booking_seen_by(crew.bo, id).status == :logged(trip_id)
+    }
+  })
+}
+
+test "only its observer logs a booking, and from two tabs at once that makes one trip" {
+  play(() => {
+    crew = Crew()
+    id = crew.book("ann", "2027-03-01", "2027-03-01")
+    logging = Server.trips.log_booking(id, sample_report(crew.trawl, "2027-03-01", "2027-03-01"))
+    expect crew.bo.send(logging) fails e and e.kind is :not_found
+    expect crew.cora.send(logging) fails e and e.kind is :forbidden
+    simulate(only: [], () => {
+      expect tasks.map_index(2, _ => crew.ann.post_call(logging).status()).sorted() == [200, 403]
+      expect crew.ann.send(Server.logbook.list(none)).size == 2
+    })
+  })
+}
+
+test "when logging races a cancellation, there's a trip exactly if the booking is logged" {
+  play(() => {
+    crew = Crew()
+    id = crew.book("ann", "2027-03-01", "2027-03-01")
+    seen = Seen.of(SeenBooking { id, plan: booking_seen_by(crew.cora, id).plan })
+    logging = Server.trips.log_booking(id, sample_report(crew.trawl, "2027-03-01", "2027-03-01"))
+    logger = each(0, 1)
+    simulate(only: [], () => {
+      statuses = tasks.map_index(2, i => {
+        if i == logger { return crew.ann.post_call(logging).status() }
+        crew.cora.post_call(Server.bookings.cancel(seen, "No fuel")).status()
+      })
+
+      is_logged = statuses[logger] == 200
+      expect statuses.sorted() == [200, 403]
+      expect booking_seen_by(crew.ann, id).stage == if is_logged { :logged } else { :cancelled }
+      expect crew.ann.send(Server.logbook.list(none)).size == 1 + Int(is_logged)
+    })
+  })
+}
+
+test "a crash or a failing disk never parts a logged booking from its trip" {
+  play(() => {
+    crew = Crew()
+    id = crew.book("di", "2027-03-01", "2027-03-01", is_training: true)
+    logging = Server.trips.log_booking(id, sample_report(crew.trawl, "2027-03-01", "2027-03-01"))
+    _ = simulate(() => crew.di.post_call(logging))
+    _ = crew.di.post_call(logging)
+    kill()
+    start([])
+    [trip] = crew.di.send(Server.logbook.list(none)) else panic("there's exactly one trip")
+    expect booking_seen_by(crew.di, id).status == :logged(trip.id)
   })
 }

@@ -61,13 +61,15 @@ export query mine(user: User, db: State, now: Now) -> List<BookingSummary> {
   open.sorted_by(it => it.plan.dates.first_day()) + closed.sorted_by(it => -it.plan.dates.first_day())
 }
 
-pub data BookingDetail { summary: BookingSummary, may_change: Bool }
+pub data BookingDetail { summary: BookingSummary, may_change: Bool, may_log: Bool }
 
 export query one(user: User, db: State, now: Now, id: Text) -> BookingDetail {
   (booked, today) = (access.visible_booking(db, user, id), db.today(now))
   judged = judged_for(db, user, booked.observer_id, gear.kinds_in_use(db), today)
+  is_open = booked.booking.status is :open
   BookingDetail {
     summary: BookingSummary(db, booked, judged.first_where(it => it.booked.id == id)?.verdict, today),
-    may_change: access.is_coordinator(user) and booked.booking.status is :open,
+    may_change: access.is_coordinator(user) and is_open,
+    may_log: access.refusal_to_log(user, booked, today) is none and is_open,
   }
 }

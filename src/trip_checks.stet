@@ -5,6 +5,7 @@ import ./access
 import ./gear
 import ./logbook { TripSummary }
 import ./qualification { accepted_days }
+import ./schedule { BookingSummary }
 import ./state { State }
 import ./trip { LoggedTrip }
 
@@ -14,8 +15,9 @@ pub data Effect { without_it: Standing, with_it: Standing }
 
 pub data TripChecks {
   overlaps: List<Overlap>,
-  new_days: Int,    // those that no other accepted trip with this gear has
-  effect: Effect?,  // none if its gear is retired, and so on no card
+  new_days: Int,             // those that no other accepted trip with this gear has
+  effect: Effect?,           // none if its gear is retired, and so on no card
+  booking: BookingSummary?,  // the one that it was logged from
 }
 
 export query one(user: User, db: State, now: Now, id: Text) -> TripChecks {
@@ -38,6 +40,8 @@ export query one(user: User, db: State, now: Now, id: Text) -> TripChecks {
         with_it: Standing(with_it, kind.requirements, db.today(now)),
       }
     },
+    booking: access.booking_for(db, user, logged)
+      .map(booked => BookingSummary(db, booked, none, db.today(now))),
   }
 }
 

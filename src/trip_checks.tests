@@ -2,10 +2,11 @@ import test_tabs { css }
 import server/scenarios
 import ../share/report { Hauls, Report, sample_report }
 import ./account { joined, signed_in }
+import ./bookings { Crew }
 import ./cards { sail }
 import ./gear { add_gear, edit_gear, retire }
 import ./main { play }
-import ./trips { as_seen }
+import ./trips { as_seen, rewrite }
 import ./reviews { accept_trip }
 
 with scenarios, test_tabs
@@ -115,5 +116,31 @@ test "the checks give a date or a shortfall only for gear that's on the card" {
       is_on_card = ann.send(Server.cards.one(none)).qualifications.any(it => it.kind.id == gear_id)
       expect (rest == ". Net {i} is retired, so it's on no card.") == not is_on_card
     }
+  })
+}
+
+test "the checks show where a trip differs from its booking, as it's edited" {
+  play(() => {
+    crew = Crew()
+    booking_id = crew.book("ann", "2027-03-01", "2027-03-01")
+    as_booked = sample_report(crew.trawl, "2027-03-01", "2027-03-01")
+    id = crew.ann.send(Server.trips.log_booking(booking_id, as_booked))
+    tab = crew.cora.open_tab("/review/{id}")
+    expect tab.texts(css(".checks li"))[1..] == [
+      "Its vessel, port, gear and dates are as booked.",
+      "It overlaps no trip that's accepted or waiting.",
+    ]
+
+    other = sample_report(add_gear(crew.cora, "Pots"), "2027-02-26", "2027-02-28", "Petrel")
+    rewrite(crew.ann, id, Report { ..other, port: "Homer" })
+    tab.reload()
+    expect tab.texts(css(".checks li"))[1..] == [
+      "It was on Petrel, and was booked on Kestrel.",
+      "It was from Homer, and was booked from Kodiak.",
+      "It used Pots, and was booked for Trawl.",
+      "It sailed on Feb 26, 2027, and was booked to sail on Mar 1, 2027.",
+      "It landed on Feb 28, 2027, and was booked to land on Mar 1, 2027.",
+      "It overlaps no trip that's accepted or waiting.",
+    ]
   })
 }

@@ -5,11 +5,28 @@ import server/backend { Tx, User }
 import ../share/report { CatchLine, Report }
 import ../share/typed_text { isolated }
 import ./access
+import ./booking { Booked, Booking }
 import ./state { State, max_unaccepted_entries }
 import ./trip { Version }
 
 export mutation log(user: User, edit db: State, edit tx: Tx, report: Report) -> Text {
   access.check_admitted(db, user)
+  add_checked_trip(edit db, edit tx, report)
+}
+
+// Logs a trip, and closes the booking for it. The report may differ from what was booked.
+export mutation log_booking(user: User, edit db: State, edit tx: Tx, booking_id: Text, report: Report) -> Text {
+  booked = access.open_booking(db, user, booking_id)
+  if access.refusal_to_log(user, booked, db.today(tx.now)) is some(reason) {
+    fail calls.forbidden(reason)
+  }
+
+  id = add_checked_trip(edit db, edit tx, report)
+  db.save_booking(Booked { ..booked, booking: Booking { ..booked.booking, status: :logged(id) } })
+  id
+}
+
+fn add_checked_trip(edit db: State, edit tx: Tx, report: Report) -> Text {
   check_gear(db, report.gear_id)
   check_report(db, report, tx.now)
   id = tx.new_id()

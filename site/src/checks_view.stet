@@ -1,7 +1,9 @@
 // What a trip would do for its observer's card, and anything in it that deserves a second look.
 import icons { Icon }
+import locale
 import ../../share/typed_text { isolated }
 import ../../src/logbook { TripDetail }
+import ../../src/schedule { BookingSummary }
 import ../../src/trip_checks { TripChecks }
 import ./standing_view { outcome }
 import ./wording
@@ -11,6 +13,7 @@ pub view Checks(trip: TripDetail, checks: TripChecks) {
 
   <ul class="checks">
     <li><Icon name={icons.calendar_check}/><span>{effect(trip, checks)}</span></li>
+    if checks.booking is some(booking) { <BookingChecks trip={trip} booking={booking}/> }
     if checks.overlaps.is_empty() {
       <li>
         <Icon name={icons.check} class="success"/>
@@ -32,6 +35,46 @@ pub view Checks(trip: TripDetail, checks: TripChecks) {
       <Concern>"Hauls were sampled, but no catch is listed."</Concern>
     }
   </ul>
+}
+
+view BookingChecks(trip: TripDetail, booking: BookingSummary) {
+  changes = unlike_booking(trip, booking)
+
+  if changes.is_empty() {
+    <li>
+      <Icon name={icons.check} class="success"/>
+      <span>"Its vessel, port, gear and dates are as booked."</span>
+    </li>
+  }
+  for change in changes { <Concern>{change}</Concern> }
+}
+
+fn unlike_booking(trip: TripDetail, booking: BookingSummary) -> List<Text> {
+  (report, plan) = (trip.report, booking.plan)
+  var changes = List<Text>()
+  if report.vessel != plan.vessel {
+    changes.push("It was on {isolated(report.vessel)}, and was booked on {isolated(plan.vessel)}.")
+  }
+
+  if report.port != plan.port {
+    changes.push("It was from {isolated(report.port)}, and was booked from {isolated(plan.port)}.")
+  }
+
+  if report.gear_id != plan.gear_id {
+    changes.push("It used {isolated(trip.summary.gear)}, and was booked for {isolated(booking.gear)}.")
+  }
+
+  if report.dates.sailed != plan.dates.sailed {
+    (real, booked) = (locale.date(report.dates.sailed), locale.date(plan.dates.sailed))
+    changes.push("It sailed on {real}, and was booked to sail on {booked}.")
+  }
+
+  if report.dates.landed != plan.dates.landed {
+    (real, booked) = (locale.date(report.dates.landed), locale.date(plan.dates.landed))
+    changes.push("It landed on {real}, and was booked to land on {booked}.")
+  }
+
+  changes
 }
 
 view Concern(children: view()) {
