@@ -32,7 +32,12 @@ pub data BookingSummary {
   verdict: Verdict?,  // none if it's closed, or its gear is retired
 }
 
-pub fn BookingSummary.new(db: State, booked: Booked, verdict: Verdict?, today: Date) -> BookingSummary {
+pub fn BookingSummary.new(
+  db: State,
+  booked: Booked,
+  verdict: Verdict?,
+  today: Date,
+) -> BookingSummary {
   plan = booked.booking.plan
   BookingSummary {
     id: booked.id,
@@ -47,7 +52,13 @@ pub fn BookingSummary.new(db: State, booked: Booked, verdict: Verdict?, today: D
 }
 
 // An observer's open bookings. Verdicts are worked out whenever they're read, so none goes stale.
-pub fn judged_for(db: State, user: User, observer_id: Str, in_use: [GearKind], today: Date) -> List<Judged> {
+pub fn judged_for(
+  db: State,
+  user: User,
+  observer_id: Str,
+  in_use: [GearKind],
+  today: Date,
+) -> List<Judged> {
   open = access.open_bookings_of(db, user, observer_id)
   judge(access.trips_of(db, user, observer_id), open, in_use, today)
 }
@@ -57,8 +68,10 @@ export query mine(user: User, db: State, now: Now) -> List<BookingSummary> {
   today = db.today(now)
   open = judged_for(db, user, user.id, gear.kinds_in_use(db), today)
     .map(it => BookingSummary(db, it.booked, it.verdict, today))
-  closed = access.own_closed_bookings(db, user).map(booked => BookingSummary(db, booked, none, today))
-  open.sorted_by(it => it.plan.dates.first_day()) + closed.sorted_by(it => -it.plan.dates.first_day())
+  closed =
+    access.own_closed_bookings(db, user).map(booked => BookingSummary(db, booked, none, today))
+  open.sorted_by(it => it.plan.dates.first_day())
+    + closed.sorted_by(it => -it.plan.dates.first_day())
 }
 
 pub data BookingDetail { summary: BookingSummary, may_change: Bool, may_log: Bool }
@@ -68,7 +81,12 @@ export query one(user: User, db: State, now: Now, id: Text) -> BookingDetail {
   judged = judged_for(db, user, booked.observer_id, gear.kinds_in_use(db), today)
   is_open = booked.booking.status is :open
   BookingDetail {
-    summary: BookingSummary(db, booked, judged.first_where(it => it.booked.id == id)?.verdict, today),
+    summary: BookingSummary(
+      db,
+      booked,
+      judged.first_where(it => it.booked.id == id)?.verdict,
+      today,
+    ),
     may_change: access.is_coordinator(user) and is_open,
     may_log: access.refusal_to_log(user, booked, today) is none and is_open,
   }

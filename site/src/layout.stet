@@ -59,6 +59,7 @@ view Navigation(me: Profile) {
   <nav>
     <NavLink to="/"><Icon name={icons.id_card}/>"My card"</NavLink>
     <NavLink to="/trips"><Icon name={icons.book_open}/>"Logbook"</NavLink>
+    <NavLink to="/bookings"><Icon name={icons.sailboat}/>"Bookings"</NavLink>
     if me.is_coordinator {
       <ReviewLink/>
       <NavLink to="/roster"><Icon name={icons.calendar_clock}/>"Roster"</NavLink>

@@ -8,6 +8,7 @@ import ../../share/report { Report }
 import ../../share/typed_text { isolated }
 import ../../src/gear { GearKind }
 import ../../src/logbook { TripDetail }
+import ../../src/schedule { BookingSummary }
 import ../../src/trips
 import ./layout { Heading, Shell }
 import ./report_fields { ReportFields }
@@ -46,6 +47,61 @@ view NewTripForm(kinds: List<GearKind>) {
         on.click={
           form.reset()
           router.push("/trips")
+        }
+      >
+        "Cancel"
+      </button>
+      <button class="primary">"Send for review"</button>
+    </footer>
+  </form>
+}
+
+view LogBookingScreen(id: Text) at "/bookings/{id}/log" in Shell {
+  live detail = await Server.schedule.one(id)
+  live kinds = await Server.gear.list()
+
+  <Heading title="Log a booked trip" detail="Correct anything that didn't go as it was booked."/>
+  if @detail.may_log {
+    <LogBookingForm booking={@detail.summary} kinds={@kinds.filter(kind => not kind.gear.is_retired)}/>
+  } else {
+    <div class="empty">
+      <p>"Only its observer can log a booking, from its sailing day and while it's open."</p>
+      <a href="/bookings/{id}">"See the booking"</a>
+    </div>
+  }
+}
+
+view LogBookingForm(booking: BookingSummary, kinds: List<GearKind>) {
+  live is_in_use = kinds.any(kind => kind.id == booking.plan.gear_id)
+  var draft = Draft<Report>.blank().preset((edit new) => {
+    new.vessel.set(booking.plan.vessel)
+    new.port.set(booking.plan.port)
+    new.dates.set(booking.plan.dates)
+    if @is_in_use { new.gear_id.set(booking.plan.gear_id) }
+  })
+
+  <form
+    class="trip-form"
+    edits={edit @draft}
+    key={booking.id}
+    on.submit={
+      id = await Server.trips.log_booking(booking.id, form)
+      form.reset()
+      toasts.show("Your trip has been sent for review.", kind: :success)
+      router.push("/trips/{id}")
+    }
+  >
+    if not @is_in_use {
+      <p class="alert warning">"{isolated(booking.gear)} has been retired, so it takes no new trips."</p>
+    }
+    <ReportFields draft={edit @draft} kinds={kinds}/>
+    <drafts.Autosave name="booking {booking.id}"/>
+    <footer>
+      <button
+        type="button"
+        on.click={
+          form.reset()
+          router.push("/bookings/{booking.id}")
         }
       >
         "Cancel"
