@@ -23,12 +23,21 @@ import ./state { database }
 // Only the rules, the indexes and `access.open` can look inside a saved trip, its history or a
 // booking.
 claim never uses private_rows.read_as except [state.State.rules, access.open]
-claim never uses private_rows.Private.read_for_index except [state.TripIndexes.add_keys, state.BookingIndexes.add_keys]
+
+claim never uses private_rows.Private.read_for_index except [
+  state.TripIndexes.add_keys,
+  state.BookingIndexes.add_keys,
+]
 
 // A decision can't get round what `change_trip` requires, by saving a trip some other way or by
 // calling `Seen.of`. Decoding makes a Seen too, and can't be ruled out, since requests need it. So
 // each mutation that decides also claims that it uses its own caller's.
-claim never uses private_rows.Private.new except [state.State.add_trip, state.State.change_trip, state.State.save_booking]
+claim never uses private_rows.Private.new except [
+  state.State.add_trip,
+  state.State.change_trip,
+  state.State.save_booking,
+]
+
 claim never uses calls.Seen.of
 
 // Only people.stet invites, disables or demotes anyone, and it withdraws a sender's invitations.

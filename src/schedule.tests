@@ -1,9 +1,7 @@
 import test_tabs { BrowserTab, css }
 import server/scenarios { wait }
-import ../share/report { between }
 import ./bookings { Crew, booking_seen_by, call_off }
 import ./gear { add_gear, retire }
-import ./logbook
 import ./main { play }
 
 with scenarios, test_tabs

@@ -15,7 +15,13 @@ export mutation log(user: User, edit db: State, edit tx: Tx, report: Report) -> 
 }
 
 // Logs a trip, and closes the booking for it. The report may differ from what was booked.
-export mutation log_booking(user: User, edit db: State, edit tx: Tx, booking_id: Text, report: Report) -> Text {
+export mutation log_booking(
+  user: User,
+  edit db: State,
+  edit tx: Tx,
+  booking_id: Text,
+  report: Report,
+) -> Text {
   booked = access.open_booking(db, user, booking_id)
   if access.refusal_to_log(user, booked, db.today(tx.now)) is some(reason) {
     fail calls.forbidden(reason)

@@ -5,6 +5,7 @@ import site
 import ../../src/account
 import ./layout { Layout }
 import ./account_screen { Waiting }
+import ./board_screen
 import ./booking_screens
 import ./card_screens
 import ./forecast_screen

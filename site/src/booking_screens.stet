@@ -16,8 +16,19 @@ view MyBookingsScreen() at "/bookings" in Shell {
 view BookingScreen(id: Text) at "/bookings/{id}" in Shell {
   live detail = await Server.schedule.one(id)
 
-  <BookingHeader detail={@detail}/>
-  <Outcome booking={@detail.summary}/>
+  <BookingPage detail={@detail}/>
+}
+
+// This is the same screen, at an address that keeps Board marked in the navigation.
+view BookingOnBoardScreen(id: Text) at "/board/{id}" in Shell {
+  live detail = await Server.schedule.one(id)
+
+  <BookingPage detail={@detail}/>
+}
+
+view BookingPage(detail: BookingDetail) {
+  <BookingHeader detail={detail}/>
+  <Outcome booking={detail.summary}/>
 }
 
 view BookingHeader(detail: BookingDetail) {
@@ -32,7 +43,9 @@ view BookingHeader(detail: BookingDetail) {
         " · {isolated(gear)} from {isolated(plan.port)} · {wording.date_range(plan.dates)}"
       </p>
     </hgroup>
-    if detail.may_log { <a class="button primary" href="/bookings/{id}/log">"Log this trip"</a> }
+    if detail.may_log {
+      <a class="button primary" href="/bookings/{id}/log">"Log this trip"</a>
+    }
   </header>
 }
 
@@ -41,7 +54,9 @@ view Outcome(booking: BookingSummary) {
     :open => <div class="card stack outcome">
       <p><VerdictBadge verdict={booking.verdict} is_training={booking.plan.is_training}/></p>
       <p>{meaning_of(booking.verdict)}</p>
-      <p class="muted">"A booking isn't a sea day. Its days count once its trip is logged and accepted."</p>
+      <p class="muted">
+        "A booking isn't a sea day. Its days count once its trip is logged and accepted."
+      </p>
     </div>
     :logged(trip_id) => <p class="alert success">
       <span>"This booking has been logged. " <a href="/trips/{trip_id}">"See the trip"</a></span>

@@ -1,6 +1,7 @@
 // The user's own card, and anyone's card as a coordinator sees it.
 import ../../share/typed_text { isolated }
 import ../../src/account
+import ../../src/board
 import ../../src/cards
 import ../../src/logbook
 import ../../src/reviews
@@ -34,6 +35,7 @@ view MyCardScreen() at "/" in Shell {
 
 view CoordinatorReminders(has_gear: Bool) {
   live count = Server.reviews.count_to_decide()
+  live attention = Server.board.count_needing_attention()
 
   if not has_gear {
     <p class="alert primary">
@@ -45,6 +47,14 @@ view CoordinatorReminders(has_gear: Bool) {
       <span>
         "{waiting.with_noun("trip is", "trips are")} waiting for a decision. "
         <a href="/review">"Start reviewing"</a>
+      </span>
+    </p>
+  }
+  if @attention is some(needing) and needing > 0 {
+    <p class="alert warning">
+      <span>
+        "{needing.with_noun("booking needs", "bookings need")} attention. "
+        <a href="/board">"Open the board"</a>
       </span>
     </p>
   }

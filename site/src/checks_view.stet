@@ -61,7 +61,9 @@ fn unlike_booking(trip: TripDetail, booking: BookingSummary) -> List<Text> {
   }
 
   if report.gear_id != plan.gear_id {
-    changes.push("It used {isolated(trip.summary.gear)}, and was booked for {isolated(booking.gear)}.")
+    changes.push(
+      "It used {isolated(trip.summary.gear)}, and was booked for {isolated(booking.gear)}."
+    )
   }
 
   if report.dates.sailed != plan.dates.sailed {

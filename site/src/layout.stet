@@ -7,6 +7,7 @@ import widgets/dialog
 import widgets/toasts
 import ../../share/typed_text { isolated }
 import ../../src/account { Profile }
+import ../../src/board
 import ../../src/people
 import ../../src/reviews
 import ./sign_in { SignInAgain }
@@ -59,10 +60,12 @@ view Navigation(me: Profile) {
   <nav>
     <NavLink to="/"><Icon name={icons.id_card}/>"My card"</NavLink>
     <NavLink to="/trips"><Icon name={icons.book_open}/>"Logbook"</NavLink>
-    <NavLink to="/bookings"><Icon name={icons.sailboat}/>"Bookings"</NavLink>
     if me.is_coordinator {
       <ReviewLink/>
+      <BoardLink/>
       <NavLink to="/roster"><Icon name={icons.calendar_clock}/>"Roster"</NavLink>
+    } else {
+      <NavLink to="/bookings"><Icon name={icons.sailboat}/>"Bookings"</NavLink>
     }
     <NavLink to="/gear"><Icon name={icons.anchor}/>"Gear"</NavLink>
     if me.is_coordinator {
@@ -80,6 +83,22 @@ view ReviewLink() {
   <NavLink to="/review">
     <Icon name={icons.clipboard_check}/>"Review"
     if @count is some(waiting) and waiting > 0 { <span class="badge primary">"{waiting}"</span> }
+  </NavLink>
+}
+
+view BoardLink() {
+  live count = Server.board.count_needing_attention()
+
+  <NavLink to="/board">
+    <Icon name={icons.sailboat}/>"Board"
+    if @count is some(needing) and needing > 0 {
+      <span
+        class="badge danger"
+        title="{needing.with_noun("booking needs", "bookings need")} attention"
+      >
+        "{needing}"
+      </span>
+    }
   </NavLink>
 }
 

@@ -62,7 +62,10 @@ view LogBookingScreen(id: Text) at "/bookings/{id}/log" in Shell {
 
   <Heading title="Log a booked trip" detail="Correct anything that didn't go as it was booked."/>
   if @detail.may_log {
-    <LogBookingForm booking={@detail.summary} kinds={@kinds.filter(kind => not kind.gear.is_retired)}/>
+    <LogBookingForm
+      booking={@detail.summary}
+      kinds={@kinds.filter(kind => not kind.gear.is_retired)}
+    />
   } else {
     <div class="empty">
       <p>"Only its observer can log a booking, from its sailing day and while it's open."</p>
@@ -92,7 +95,9 @@ view LogBookingForm(booking: BookingSummary, kinds: List<GearKind>) {
     }
   >
     if not @is_in_use {
-      <p class="alert warning">"{isolated(booking.gear)} has been retired, so it takes no new trips."</p>
+      <p class="alert warning">
+        "{isolated(booking.gear)} has been retired, so it takes no new trips."
+      </p>
     }
     <ReportFields draft={edit @draft} kinds={kinds}/>
     <drafts.Autosave name="booking {booking.id}"/>

@@ -1,0 +1,101 @@
+// The board's two tables.
+import extra/data_table { DataTable, FilterOption, Query, column }
+import ../../share/typed_text { isolated }
+import ../../src/board { BoardEntry, Concern }
+import ../../src/schedule { Stage }
+import ./booking_table { BookingRow }
+import ./booking_view { StageBadge, VerdictBadge, look_of }
+
+table in_words(concern: Concern) -> Str {
+  :not_qualified     => "Not qualified, and not training"
+  :observer_disabled => "The observer is disabled"
+  :gear_retired      => "The gear is retired"
+}
+
+fn options_for(stages: [Stage]) -> List<FilterOption> {
+  stages.map(stage => FilterOption { value: stage.name, label: look_of(stage).0 })
+}
+
+// This starts in the order that the server gave.
+pub view OpenTable(entries: List<BoardEntry>) {
+  live concerns = Map.of(entries, entry => (entry.summary.id, entry.concerns))
+  live columns = [
+    column("observer", "Observer", cell_class: "wrap"),
+    column("vessel", "Vessel", cell_class: "wrap", also_shows: ["port"]),
+    column("gear", "Gear", filter: true, cell_class: "wrap"),
+    column("sailed", "Dates", cell_class: "wrap", also_shows: ["dates"]),
+    column(
+      "stage",
+      "Status",
+      options: options_for([:booked, :at_sea, :overdue]),
+      cell_class: "card-top",
+    ),
+    column("verdict", "Verdict", sortable: false, cell_class: "wrap"),
+  ]
+  live table = data_table.table(entries.map(it => BookingRow(it.summary)), row => row.id, @columns)
+
+  <DataTable table={@table} label="Open bookings" empty="No bookings are open.">
+    view cell(row, field) {
+      if field == "verdict" {
+        <div class="roster-cell">
+          <div><VerdictBadge verdict={row.verdict} is_training={row.is_training}/></div>
+          for concern in @concerns.get(row.id) else [] {
+            <small class="danger concern">" Needs attention: {in_words(concern)}."</small>
+          }
+        </div>
+      } else {
+        <BookingCell row={row} field={field}/>
+      }
+    }
+  </DataTable>
+}
+
+pub view ClosedTable() {
+  var query = Query {}
+  live found = Server.board.closed(@query)
+  live columns = [
+    column("observer", "Observer", sortable: false, cell_class: "wrap"),
+    column("vessel", "Vessel", sortable: false, cell_class: "wrap"),
+    column("gear", "Gear", sortable: false, cell_class: "wrap"),
+    column("sailed", "Dates", cell_class: "wrap"),
+    column(
+      "stage",
+      "Status",
+      sortable: false,
+      options: options_for([:logged, :cancelled]),
+      cell_class: "card-top",
+    ),
+    column("reason", "Reason", sortable: false, cell_class: "wrap"),
+  ]
+  live table = data_table.table(
+    @found.map(page => page.rows.map(it => BookingRow(it))),
+    row => row.id,
+    @columns,
+    @query,
+    default_sort: "-sailed",
+    server_total: @found?.total else 0,
+    on.query: @query = value,
+  )
+
+  <DataTable
+    table={@table}
+    label="Closed bookings"
+    empty="No booking has been logged or cancelled."
+  >
+    view cell(row, field) { <BookingCell row={row} field={field}/> }
+  </DataTable>
+}
+
+view BookingCell(row: BookingRow, field: Str) {
+  match field {
+    "observer" => <a class="row-link" href="/board/{row.id}"><strong>{row.observer}</strong></a>
+    "vessel" => <div class="roster-cell">
+      <span>{isolated(row.vessel)}</span>
+      <small class="muted">" from {isolated(row.port)}"</small>
+    </div>
+    "gear" => "{row.gear}"
+    "sailed" => "{row.dates}"
+    "stage" => <StageBadge stage={row.stage}/>
+    else => "{row.reason}"
+  }
+}

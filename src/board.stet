@@ -1,0 +1,95 @@
+// Everyone's bookings at once, for coordinators.
+import text_search
+import extra/data_table { Query, ServerPage }
+import server/backend { Now, Request, Staff, User }
+import ./access
+import ./gear
+import ./schedule { BookingSummary, judged_for }
+import ./state { State, database }
+import ./verdict { Judged }
+
+// Why an open booking needs attention.
+pub type Concern = not_qualified | observer_disabled | gear_retired
+
+fn concerns_about(judged: Judged, is_disabled: Bool) -> List<Concern> {
+  Concern.all.filter(concern => match concern {
+    :not_qualified =>
+      judged.verdict == :not_qualified and not judged.booked.booking.plan.is_training
+    :observer_disabled => is_disabled
+    :gear_retired => judged.verdict is none
+  })
+}
+
+pub data BoardEntry { summary: BookingSummary, concerns: List<Concern> }
+
+// Those that need attention come first, and each part goes by sailing day.
+export query open(staff: Staff, request: Request, now: Now) -> List<BoardEntry> {
+  disabled = disabled_ids()
+  entries = database.read(request, db => {
+    today = db.today(now)
+    map_open_bookings(db, User.of_staff(staff), now, judged => BoardEntry {
+      summary: BookingSummary(db, judged.booked, judged.verdict, today),
+      concerns: concerns_about(judged, disabled.has(judged.booked.observer_id)),
+    })
+  })
+
+  entries.sorted_by(
+    it => (it.concerns.is_empty(), it.summary.plan.dates.first_day(), it.summary.id[..])
+  )
+}
+
+export query count_needing_attention(staff: Staff, request: Request, now: Now) -> Int {
+  disabled = disabled_ids()
+  database.read(request, db => {
+    map_open_bookings(db, User.of_staff(staff), now, judged => {
+      not concerns_about(judged, disabled.has(judged.booked.observer_id)).is_empty()
+    }).count(needs_attention => needs_attention)
+  })
+}
+
+fn disabled_ids() -> Set<Text> {
+  Set.of(database.members().list().items.filter(member => member.disabled).map(member => member.id))
+}
+
+// Everyone's trips may not fit in a request's memory, so this holds one observer's at a time.
+pub fn map_open_bookings<T: Owned>(
+  db: State,
+  user: User,
+  now: Moment,
+  keep: fn(Judged) -> T,
+) -> List<T> {
+  (in_use, today) = (gear.kinds_in_use(db), db.today(now))
+  var kept = List<T>()
+  for id in Set.of(db.bookings.all_by(it => it.open).map(row => row.value().owner)) {
+    for judged in judged_for(db, user, id, in_use, today) { kept.push(keep(judged)) }
+  }
+
+  kept
+}
+
+// The logged and the cancelled, with the latest first. None is ever deleted, so they come a page at
+// a time.
+export query closed(staff: Staff, db: State, now: Now, query: Query) -> ServerPage<BookingSummary> {
+  (user, today) = (User.of_staff(staff), db.today(now))
+  (words, stages) = (query.search_words(), query.filter_values("stage"))
+  var found = List<(Int, Text)>()
+  for id in db.bookings.all().keys() {
+    booked = access.visible_booking(db, user, id)
+    if booked.booking.status is :open { continue }
+    BookingSummary { observer, gear: gear_name, plan, stage, .. } =
+      BookingSummary(db, booked, none, today)
+    names = "{observer} {plan.vessel} {plan.port} {gear_name}"
+    if (stages.is_empty() or stages.has(stage.name))
+        and words.all(word => text_search.contains(names, word)) {
+      found.push((plan.dates.first_day(), id))
+    }
+  }
+
+  found.sort()
+  if query.order("-sailed").is_descending { found.reverse() }
+  page = query.page_of(found)
+  rows = page.rows.map(
+    ((_, id)) => BookingSummary(db, access.visible_booking(db, user, id), none, today)
+  )
+  ServerPage { rows, total: page.total, query: page.query }
+}

@@ -1,0 +1,114 @@
+import test_tabs { css }
+import server/scenarios { wait }
+import ../share/report { sample_report }
+import ./bookings { Crew, call_off, change_booking, move_booking }
+import ./gear { edit_gear, retire, set_requirement }
+import ./main { play }
+import ./people { id_of }
+import ./reviews { accept_trip }
+import ./schedule { rows_in }
+import ./trips { as_seen, look_at, rewrite }
+import ./verdict { Verdict }
+
+with scenarios
+
+// Each open booking's id, verdict and concerns. The count has to agree with them.
+fn Crew.board(self) -> List<(Text, Verdict?, List<Concern>)> {
+  entries = @cora.send(Server.board.open())
+  expect @cora.send(Server.board.count_needing_attention())
+    == entries.count(entry => not entry.concerns.is_empty())
+  entries.map(entry => (entry.summary.id, entry.summary.verdict, entry.concerns))
+}
+
+test "a booking needs attention while it's not qualified, or its observer or gear is gone" {
+  play(() => {
+    crew = Crew()
+    id = crew.book("cy", "2027-03-10", "2027-03-17")
+    expect crew.board() == [(id, some(:provisional), [])]
+    crew.cora.send(Server.reviews.reject(as_seen(crew.cora, crew.waiting_trip), "Wrong vessel"))
+    expect crew.board() == [(id, some(:not_qualified), [:not_qualified])]
+    rewrite(crew.cy, crew.waiting_trip, look_at(crew.cy, crew.waiting_trip).report)
+    accept_trip(crew.cora, crew.waiting_trip)
+    expect crew.board() == [(id, some(:qualified), [])]
+
+    cy_id = id_of(crew.admin, "cy")
+    crew.cora.send(Server.people.set_disabled(cy_id, true))
+    expect crew.board() == [(id, some(:qualified), [:observer_disabled])]
+    retire(crew.cora, crew.trawl)
+    expect crew.board() == [(id, none, [:observer_disabled, :gear_retired])]
+    crew.cora.send(Server.people.set_disabled(cy_id, false))
+    expect crew.board() == [(id, none, [:gear_retired])]
+    edit_gear(crew.cora, crew.trawl, kind => { kind.is_retired = false })
+    expect crew.board() == [(id, some(:qualified), [])]
+  })
+}
+
+test "a booking that a new requirement fails is first on the board, until it's marked as training" {
+  play(() => {
+    crew = Crew()
+    (bos, anns) =
+      (crew.book("bo", "2027-03-10", "2027-03-17"), crew.book("ann", "2027-03-02", "2027-03-06"))
+    wait(48h)
+    set_requirement(crew.cora, crew.trawl, 15)
+    expect crew.board()
+      == [(bos, some(:not_qualified), [:not_qualified]), (anns, some(:qualified), [])]
+    change_booking(crew.cora, bos, plan => { plan.is_training = true })
+    expect crew.board() == [(anns, some(:qualified), []), (bos, some(:not_qualified), [])]
+  })
+}
+
+test "a coordinator sees how many bookings need attention, and the board says why" with test_tabs {
+  play(() => {
+    crew = Crew()
+    tab = crew.cora.open_tab("/board")
+    expect tab.is_visible("No bookings are open.")
+    first = crew.book("di", "2027-03-02", "2027-03-06", is_training: true)
+    _ = crew.book("di", "2027-03-06", "2027-03-11", is_training: true)
+    _ = crew.book("di", "2027-03-20", "2027-03-25")
+    _ = crew.book("ann", "2027-03-01", "2027-03-04")
+    tab.visit("/")
+    expect tab.count(css("nav .badge.danger")) == 0
+
+    call_off(crew.cora, first)
+    tab.reload()
+    expect tab.texts(css("nav .badge.danger")) == ["1"]
+    expect tab.is_visible("1 booking needs attention. Open the board")
+    tab.click("Open the board")
+    expect rows_in(tab) == [
+      "di; Kestrel from Kodiak; Trawl; Mar 20 – Mar 25, 2027; Booked; Not qualified Needs attention: Not qualified, and not training.",
+      "ann; Kestrel from Kodiak; Trawl; Mar 1 – Mar 4, 2027; At sea; Qualified",
+      "di; Kestrel from Kodiak; Trawl; Mar 6 – Mar 11, 2027; Booked; Not qualified Training",
+    ]
+    expect crew.ann.send(Server.board.open()) fails e and e.kind is :forbidden
+    expect crew.ann.open_tab("/board").count(css("table")) == 0
+  })
+}
+
+test "logged and cancelled bookings can be looked up" with test_tabs {
+  play(() => {
+    crew = Crew()
+    report = sample_report(crew.trawl, "2027-03-01", "2027-03-01")
+    _ = crew.ann.send(
+      Server.trips.log_booking(crew.book("ann", "2027-03-01", "2027-03-01"), report)
+    )
+    call_off(crew.cora, crew.book("bo", "2027-03-02", "2027-03-06"))
+    _ = crew.book("cy", "2027-03-02", "2027-03-06")
+    tab = crew.cora.open_tab("/board")
+    tab.click("Logged and cancelled")
+    (bos, anns) = (
+      "bo; Kestrel from Kodiak; Trawl; Mar 2 – Mar 6, 2027; Cancelled; No fuel",
+      "ann; Kestrel from Kodiak; Trawl; Mar 1, 2027; Logged; ",
+    )
+    expect rows_in(tab) == [bos, anns]
+    tab.click("Dates")
+    expect rows_in(tab) == [anns, bos]
+    tab.type(css("input[type=search]"), "kes ANN")
+    wait(2s)
+    expect rows_in(tab) == [anns]
+    tab.click("ann")
+    expect tab.is_visible("See the trip")
+
+    cancelled = Query {}.with_filter_value("stage", "cancelled")
+    expect crew.cora.send(Server.board.closed(cancelled)).rows.map(it => it.observer) == ["bo"]
+  })
+}
