@@ -112,3 +112,60 @@ test "logged and cancelled bookings can be looked up" with test_tabs {
     expect crew.cora.send(Server.board.closed(cancelled)).rows.map(it => it.observer) == ["bo"]
   })
 }
+
+test "a coordinator changes a booking from the board, and cancels one with a reason"
+    with test_tabs {
+  play(() => {
+    crew = Crew()
+    _ = crew.book("ann", "2027-03-10", "2027-03-17")
+    last = crew.book("ann", "2027-03-17", "2027-03-20")
+    tab = crew.cora.open_tab("/board")
+    tab.click(css("tbody tr:first-child a"))
+    tab.click("Change")
+    tab.type("Lands", "2027-03-18")
+    tab.click("Save")
+    expect tab.is_visible(
+      "That clashes with ann's booking on Kestrel, Mar 17, 2027 – Mar 20, 2027."
+    )
+
+    other = crew.admin.open_tab("/board/{last}")
+    other.click("Cancel booking")
+    other.click("Cancel it")
+    expect other.is_visible("Say why it's cancelled.")
+    other.type("Reason", "No fuel")
+    other.click("Cancel it")
+    expect other.is_visible("It was cancelled: No fuel") and not other.is_visible("Change")
+
+    tab.type("Port", "Homer")
+    tab.click("Save")
+    expect tab.texts(css("hgroup p")) == ["ann · Trawl from Homer · Mar 10 – Mar 18, 2027"]
+
+    tab.click("Change")
+    tab.type("Sails", "2027-06-01")
+    tab.type("Lands", "2027-06-02")
+    tab.click("Save")
+    expect tab.is_visible(
+      "ann isn't qualified on the sailing day, so this has to be marked as training."
+    )
+    tab.click("Training")
+    tab.click("Save")
+    expect tab.texts(css(".outcome p"))[0] == "Not qualified Training"
+  })
+}
+
+test "a cancellation is stopped once if the booking changes while it's being written"
+    with test_tabs {
+  play(() => {
+    crew = Crew()
+    id = crew.book("ann", "2027-03-10", "2027-03-17")
+    tab = crew.cora.open_tab("/board/{id}")
+    tab.click("Cancel booking")
+    tab.type("Reason", "No fuel")
+    move_booking(crew.admin, id, "2027-03-11", "2027-03-17")
+    wait(5s)
+    tab.click("Cancel it")
+    expect crew.board().size == 1
+    tab.click("Cancel it")
+    expect crew.board() == []
+  })
+}

@@ -1,6 +1,10 @@
 // The user's own bookings, and one booking with what the user can do about it.
+import calls
 import ../../share/typed_text { isolated }
+import ../../src/bookings { SeenBooking }
+import ../../src/gear
 import ../../src/schedule { BookingDetail, BookingSummary }
+import ./booking_dialogs { CancelBookingDialog, ChangeBookingDialog }
 import ./booking_table { OwnBookingTable }
 import ./booking_view { StageBadge, VerdictBadge, meaning_of }
 import ./layout { Heading, Shell }
@@ -43,10 +47,27 @@ view BookingHeader(detail: BookingDetail) {
         " · {isolated(gear)} from {isolated(plan.port)} · {wording.date_range(plan.dates)}"
       </p>
     </hgroup>
+    if detail.may_change { <CoordinatorButtons booking={detail.summary}/> }
     if detail.may_log {
       <a class="button primary" href="/bookings/{id}/log">"Log this trip"</a>
     }
   </header>
+}
+
+view CoordinatorButtons(booking: BookingSummary) {
+  live kinds = Server.gear.list()
+  live decision = calls.deciding_on(SeenBooking { id: booking.id, plan: booking.plan })
+  var is_changing = false
+  var is_cancelling = false
+
+  <button class="ghost" on.click={@is_cancelling = true}>"Cancel booking"</button>
+  <button on.click={@is_changing = true}>"Change"</button>
+  if @is_changing and @kinds is some(kinds) {
+    <ChangeBookingDialog booking={booking} kinds={kinds} on.close={@is_changing = false}/>
+  }
+  if @is_cancelling {
+    <CancelBookingDialog booking={booking} seen={@decision.seen} on.close={@is_cancelling = false}/>
+  }
 }
 
 view Outcome(booking: BookingSummary) {
