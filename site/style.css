@@ -63,6 +63,10 @@ h1 > .badge { letter-spacing: normal }
 td::before { max-width: 100%; white-space: normal }
 .roster-cell { display: grid; justify-items: start; gap: .125rem }
 
+/* Bookings */
+.search { max-width: 40rem }
+.outcome { max-width: 40rem }
+
 /* Signing in */
 .welcome { display: grid; grid-template-columns: repeat(auto-fit, minmax(min(24rem, 100%), 1fr)); min-height: 100dvh }
 .welcome > .sign-in { align-self: center; width: calc(100% - 2rem); margin-block: 2rem }

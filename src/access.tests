@@ -190,7 +190,7 @@ fn set_up_users(name: Str) -> Customer {
     staff_only: [
       "/_calls/people/*", "/_calls/gear/add", "/_calls/gear/update",
       "/_calls/program_time/zone_names", "/_calls/program_time/set_zone", "/_calls/reviews/*",
-      "/_calls/roster/*", "/_calls/bookings/*", "/_calls/board/*",
+      "/_calls/roster/*", "/_calls/bookings/*", "/_calls/board/*", "/_calls/candidates/*",
     ],
     refused: [
       (signed_out, "/_calls/account/me"),

@@ -96,7 +96,7 @@ export query impact(
   })
 }
 
-fn observer_ids(db: State, accounts: [Member]) -> List<Text> {
+pub fn observer_ids(db: State, accounts: [Member]) -> List<Text> {
   accounts.filter(member => is_listed(db, member)).map(member => member.id)
 }
 

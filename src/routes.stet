@@ -5,6 +5,7 @@ import ./account
 import ./account_mail
 import ./board
 import ./bookings
+import ./candidates
 import ./cards
 import ./gear
 import ./logbook
@@ -30,6 +31,7 @@ pub fn add(edit router: backend.Router) {
   account.add_routes(edit router)
   board.add_routes(edit router)
   bookings.add_routes(edit router)
+  candidates.add_routes(edit router)
   cards.add_routes(edit router)
   gear.add_routes(edit router)
   logbook.add_routes(edit router)

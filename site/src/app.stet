@@ -8,6 +8,7 @@ import ./account_screen { Waiting }
 import ./board_screen
 import ./booking_screens
 import ./card_screens
+import ./find_screen
 import ./forecast_screen
 import ./gear_screen
 import ./logbook_screen

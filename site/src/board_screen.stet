@@ -1,4 +1,5 @@
 // Everyone's bookings, for coordinators.
+import icons { Icon }
 import widgets/tabs
 import ../../src/board
 import ./board_tables { ClosedTable, OpenTable }
@@ -17,6 +18,7 @@ view BoardScreen(edit show: Part = :open) at "/board" in Shell {
     detail="Who is booked on which boat. Those that need attention come first."
   >
     <a class="button" href="/bookings">"My bookings"</a>
+    <a class="button primary" href="/board/find"><Icon name={icons.search}/>"Find someone"</a>
   </Heading>
   <tabs.Tabs
     id="board"

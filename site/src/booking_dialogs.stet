@@ -2,6 +2,8 @@
 import calls { Seen }
 import editing { Draft }
 import widgets/dialog
+import widgets/toasts
+import ../../share/report { Dates }
 import ../../share/typed_text { isolated }
 import ../../src/booking { Plan }
 import ../../src/bookings { SeenBooking }
@@ -9,6 +11,39 @@ import ../../src/gear { GearKind }
 import ../../src/schedule { BookingSummary }
 import ./layout { Field }
 import ./wording
+
+pub view NewBookingDialog(
+  observer_id: Text,
+  name: Text,
+  gear_id: Text,
+  dates: Dates,
+  kinds: List<GearKind>,
+  on.close,
+) {
+  var draft = Draft<Plan>.blank().preset((edit new) => {
+    new.gear_id.set(gear_id)
+    new.dates.set(dates)
+  })
+
+  <dialog.Dialog aria-label="Book someone" on.close={on.close()}>
+    <form
+      edits={edit @draft}
+      key={observer_id}
+      on.submit={
+        _ = await Server.bookings.add(observer_id, form)
+        toasts.show("You've booked {isolated(name)}.", kind: :success)
+        on.close()
+      }
+    >
+      <h2>"Book {isolated(name)}"</h2>
+      <PlanFields draft={edit @draft} kinds={kinds}/>
+      <footer>
+        <button type="button" on.click={on.close()}>"Close"</button>
+        <button class="primary">"Make the booking"</button>
+      </footer>
+    </form>
+  </dialog.Dialog>
+}
 
 pub view ChangeBookingDialog(booking: BookingSummary, kinds: List<GearKind>, on.close) {
   var draft = Draft.of(booking.plan)
