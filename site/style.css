@@ -62,6 +62,7 @@ h1 > .badge { letter-spacing: normal }
 /* On a phone, each standing is labeled with its kind of gear. */
 td::before { max-width: 100%; white-space: normal }
 .roster-cell { display: grid; justify-items: start; gap: .125rem }
+.at-sea { color: var(--primary); font-weight: 600 }
 
 /* Bookings */
 .search { max-width: 40rem }

@@ -47,12 +47,21 @@ export query count_needing_attention(staff: Staff, request: Request, now: Now) -
   })
 }
 
+// The observer and the gear of each booking that's Provisional.
+pub fn provisional_gear(db: State, user: User, now: Moment) -> Set<(Text, Text)> {
+  found = map_open_bookings(db, user, now, judged => {
+    (judged.verdict, judged.booked.observer_id, judged.booked.booking.plan.gear_id)
+  })
+
+  Set.of(found.filter(it => it.0 == :provisional).map(it => (it.1, it.2)))
+}
+
 fn disabled_ids() -> Set<Text> {
   Set.of(database.members().list().items.filter(member => member.disabled).map(member => member.id))
 }
 
 // Everyone's trips may not fit in a request's memory, so this holds one observer's at a time.
-pub fn map_open_bookings<T: Owned>(
+fn map_open_bookings<T: Owned>(
   db: State,
   user: User,
   now: Moment,

@@ -2,7 +2,7 @@ import test_tabs { css }
 import server/scenarios { wait }
 import ../share/report { sample_report }
 import ./bookings { Crew, call_off, change_booking, move_booking }
-import ./gear { edit_gear, retire, set_requirement }
+import ./gear { add_gear, edit_gear, retire, set_requirement }
 import ./main { play }
 import ./people { id_of }
 import ./reviews { accept_trip }
@@ -167,5 +167,21 @@ test "a cancellation is stopped once if the booking changes while it's being wri
     expect crew.board().size == 1
     tab.click("Cancel it")
     expect crew.board() == []
+  })
+}
+
+test "the queue marks a waiting trip while its observer has a Provisional booking with its gear"
+    with test_tabs {
+  play(() => {
+    crew = Crew()
+    _ = crew.cy.send(Server.trips.log(sample_report(add_gear(crew.cora, "Pots"))))
+    _ = crew.ann.send(Server.trips.log(sample_report(crew.trawl)))
+    (id, _) =
+      (crew.book("cy", "2027-03-10", "2027-03-17"), crew.book("ann", "2027-03-10", "2027-03-17"))
+    tab = crew.cora.open_tab("/review")
+    expect tab.texts(css("tbody td:first-child")) == ["cy Provisional booking", "cy", "ann"]
+    call_off(crew.cora, id)
+    tab.reload()
+    expect tab.texts(css("tbody td:first-child")) == ["cy", "cy", "ann"]
   })
 }

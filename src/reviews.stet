@@ -1,23 +1,31 @@
 // What a coordinator does with other people's trips: see which are waiting, and decide each.
 import calls { Seen }
-import server/backend { Staff, Tx, User }
+import server/backend { Now, Staff, Tx, User }
 import ../share/report { Notes }
 import ./access { Change }
+import ./board
 import ./logbook { TripSummary }
 import ./state { State }
 import ./trip { LoggedTrip, Version }
 
 pub type Reason = Notes where not it.is_blank(), "Say what's wrong, so that it can be corrected."
 
-pub data WaitingTrip { summary: TripSummary, may_decide: Bool, is_edited: Bool }
+pub data WaitingTrip {
+  summary: TripSummary,
+  may_decide: Bool,
+  is_edited: Bool,
+  has_provisional_booking: Bool,
+}
 
 // The trip that has waited longest comes first.
-export query queue(staff: Staff, db: State) -> List<WaitingTrip> {
+export query queue(staff: Staff, db: State, now: Now) -> List<WaitingTrip> {
   user = User.of_staff(staff)
+  provisional = board.provisional_gear(db, user, now)
   access.map_waiting_trips(db, user, logged => WaitingTrip {
     summary: TripSummary(db, logged),
     may_decide: access.refusal(user, logged, :accept) is none,
     is_edited: logged.trip.revision > 1,
+    has_provisional_booking: provisional.has((logged.observer_id, logged.trip.report.gear_id)),
   })
 }
 

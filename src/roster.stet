@@ -7,6 +7,7 @@ import ../share/requirement { Requirement }
 import ../share/standing { Standing }
 import ./access
 import ./account
+import ./booking { Booked }
 import ./gear { GearKind }
 import ./qualification { accepted_days, is_qualified }
 import ./roles
@@ -14,7 +15,7 @@ import ./state { State, database }
 import ./trip { LoggedTrip }
 
 // There's a standing for each of the roster's kinds. It's none if no trip with it is accepted.
-pub data RosterEntry { id: Text, name: Text, standings: List<Standing?> }
+pub data RosterEntry { id: Text, name: Text, standings: List<Standing?>, at_sea_until: Date? }
 
 pub data Roster { today: Date, kinds: List<GearKind>, entries: List<RosterEntry> }
 
@@ -51,7 +52,15 @@ fn RosterEntry.new(db: State, user: User, id: Str, kinds: [GearKind], today: Dat
 
   trips = access.trips_of(db, user, id)
   standings = kinds.map(kind => standing_with(kind, trips, today))
-  RosterEntry { id, name: account.name_of(db, id), standings }
+  at_sea_until = landing_due(access.open_bookings_of(db, user, id), today)
+  RosterEntry { id, name: account.name_of(db, id), standings, at_sea_until }
+}
+
+// It's none if no booking is at sea. Two can be, if one lands on the day that the other sails.
+fn landing_due(open: [Booked], today: Date) -> Date? {
+  booked_dates = open.map(booked => booked.booking.plan.dates)
+  at_sea = booked_dates.filter(dates => dates.covers(today.day_number()))
+  at_sea.max_by(dates => dates.last_day())?.landed
 }
 
 fn standing_with(kind: GearKind, trips: [LoggedTrip], today: Date) -> Standing? {

@@ -1,10 +1,13 @@
 import test_tabs { css }
-import server/scenarios
+import server/scenarios { wait }
+import ../share/report { day, sample_report }
 import ./account { joined, signed_in }
+import ./bookings { Crew }
 import ./cards { sail, seasoned_observer }
 import ./gear { add_gear }
 import ./main { play }
 import ./people { invited }
+import ./trips
 
 with scenarios
 
@@ -64,5 +67,29 @@ test "before a requirement is changed, the form names those whom it would affect
     tab.type("Rolling period, in days", "58")
     tab.type("Sea days required", "4")
     expect tab.is_visible("ann would lose this qualification today, and bo would gain it.")
+  })
+}
+
+test "the roster has someone at sea from a booking's sailing day, until it lands or is logged"
+    with test_tabs {
+  play(() => {
+    crew = Crew()
+    id = crew.book("bo", "2027-03-10", "2027-03-17")
+    for (sailing, landing) in [("2027-03-15", "2027-03-20"), ("2027-03-11", "2027-03-15")] {
+      _ = crew.book("ann", sailing, landing)
+    }
+
+    _ = crew.book("cy", "2027-03-10", "2027-03-14")
+    _ = crew.book("di", "2027-03-16", "2027-03-20", is_training: true)
+    wait(24h * 14)
+    tab = crew.cora.open_tab("/roster")
+    expect tab.texts(css("tbody td:first-child"))
+      == ["ann At sea until Mar 20, 2027", "bo At sea until Mar 17, 2027", "cy", "di"]
+
+    _ = crew.bo.send(
+      Server.trips.log_booking(id, sample_report(crew.trawl, "2027-03-10", "2027-03-15"))
+    )
+    tab.reload()
+    expect tab.texts(css("tbody td:first-child"))[1] == "bo"
   })
 }

@@ -20,6 +20,7 @@ data QueueRow {
   sent_at: Moment,
   may_decide: Bool,
   is_edited: Bool,
+  has_provisional_booking: Bool,
 }
 
 QueueRow is fields.Fields
@@ -37,6 +38,7 @@ fn QueueRow.new(waiting: WaitingTrip) -> QueueRow {
     sent_at,
     may_decide: waiting.may_decide,
     is_edited: waiting.is_edited,
+    has_provisional_booking: waiting.has_provisional_booking,
   }
 }
 
@@ -80,4 +82,5 @@ view ObserverCell(row: QueueRow) {
   } else if row.is_edited {
     " " <span class="badge primary">"Sent again"</span>
   }
+  if row.has_provisional_booking { " " <span class="badge warning">"Provisional booking"</span> }
 }

@@ -7,13 +7,18 @@ import ../../share/standing { Standing }
 import ../../src/roster { Roster }
 import ./standing_view { HealthBadge, days_until, headline, health_of }
 
-data ObserverRow { id: Text, name: Text }
+data ObserverRow { id: Text, name: Text, at_sea_until: Date? }
 
 ObserverRow is fields.Fields
 
 // This has a row for each observer, and a column for each kind of gear.
 pub view ObserverTable(everyone: Roster) {
-  live rows = everyone.entries.map(entry => ObserverRow { id: entry.id, name: entry.name })
+  live rows = everyone.entries.map(entry => ObserverRow {
+    id: entry.id,
+    name: entry.name,
+    at_sea_until: entry.at_sea_until,
+  })
+
   live columns = [column("name", "Observer", cell_class: "wrap")]
     + everyone.kinds.map(kind => column(kind.id, kind.gear.name, has_data: false))
   live table = data_table.table(@rows, row => row.id, @columns, default_sort: "name")
@@ -21,7 +26,12 @@ pub view ObserverTable(everyone: Roster) {
   <DataTable table={@table} label="Observers" empty="No observers have joined yet.">
     view cell(row, field) {
       if field == "name" {
-        <a class="row-link" href="/roster/{row.id}"><strong>{row.name}</strong></a>
+        <div class="roster-cell">
+          <a class="row-link" href="/roster/{row.id}"><strong>{row.name}</strong></a>
+          if row.at_sea_until is some(landing) {
+            <small class="at-sea">" At sea until {locale.date(landing)}"</small>
+          }
+        </div>
       } else if standing_of(everyone, row.id, field) is some(standing) {
         <div class="roster-cell">
           <HealthBadge health={health_of(standing, everyone.today)}/>
