@@ -52,13 +52,11 @@ h1 > .badge { letter-spacing: normal }
 .records { display: grid; grid-template-columns: repeat(auto-fill, minmax(min(18rem, 100%), 1fr)); gap: 1rem; align-items: start }
 
 /* The roster */
-.coverage { display: grid; grid-template-columns: repeat(auto-fill, minmax(min(13rem, 45%), 1fr)); gap: 1rem; max-width: none; margin-bottom: 1.5rem; padding: 0; list-style: none }
-.coverage > li { margin: 0 }
-.coverage p, .coverage dt { color: var(--muted-foreground) }
-.coverage strong { font-size: 2rem; color: var(--foreground) }
-.coverage dl { display: block; margin: .25rem 0 0 }
-.coverage dd { margin: 0; font-weight: 600 }
-.coverage dl > div { display: flex; align-items: baseline; justify-content: space-between; padding-block: .125rem }
+.coverage { display: grid; grid-template-columns: repeat(auto-fill, minmax(min(11.5rem, 45%), 1fr)); gap: .5rem; max-width: none; padding: 0; list-style: none }
+.coverage > li { margin: 0; padding: .75rem }
+.coverage h3 { margin: 0 0 .25rem }
+.coverage p { margin: 0; color: var(--muted-foreground); font-size: .8125rem }
+.coverage strong:not(.danger) { color: var(--foreground) }
 /* On a phone, each standing is labeled with its kind of gear. */
 td::before { max-width: 100%; white-space: normal }
 .roster-cell { display: grid; justify-items: start; gap: .125rem }

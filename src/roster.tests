@@ -18,11 +18,10 @@ test "the roster shows each standing, who lapses next, and how many are left" wi
     _ = sail(bo, longline, "2027-02-25", "2027-03-01")
     _ = sail(bo, add_gear(admin, "Weir", 2, 120), "2027-02-01", "2027-02-02")
     tab = admin.open_tab("/roster")
-    expect tab.texts(css(".coverage :is(h2, strong, dd)")).chunks(5).map(tile => tile.join(" "))
-      == [
-        "Dredge 0 0 0 0", "Gillnet 1 1 0 0", "Longline 2 1 0 0", "Pots 0 0 0 0", "Trawl 0 0 0 0",
-        "Weir 1 1 1 0",
-      ]
+    expect tab.texts(css(".coverage :is(h3, strong)")).chunks(5).map(tile => tile.join(" ")) == [
+      "Dredge 0 0 0 0", "Gillnet 1 1 0 0", "Longline 2 1 0 0", "Pots 0 0 0 0", "Trawl 0 0 0 0",
+      "Weir 1 1 1 0",
+    ]
     expect tab.texts(css("tbody td"))[..8] == [
       "ann", "No sea days", "Current Lapses Apr 2, 2027", "Lapsing soon Lapses Mar 31, 2027",
       "Lapsed 10 sea days to regain", "Not yet earned 7 sea days to earn", "No sea days", "bo",
@@ -91,5 +90,31 @@ test "the roster has someone at sea from a booking's sailing day, until it lands
     )
     tab.reload()
     expect tab.texts(css("tbody td:first-child"))[1] == "bo"
+  })
+}
+
+test "with five kinds of gear, the observers are in view, and the counts say what they mean"
+    with test_tabs {
+  play(() => {
+    crew = Crew()
+    for name in ["Dredge", "Gillnet", "Longline", "Pots"] { _ = add_gear(crew.cora, name) }
+    _ = crew.book("ann", "2027-03-01", "2027-03-05")
+    tab = crew.cora.open_tab("/roster")
+    expect tab.texts(css(".coverage li:last-child :is(h3, p)")) == [
+      "Trawl",
+      "2 qualified today",
+      "1 would still be in 30 days",
+      "0 would still be in 90 days",
+      "0 would still be in 180 days",
+    ]
+
+    tab.resize(1_280, 800)
+    rows = tab.bounding_boxes(css("tbody tr"))
+    expect rows.size == 4 and rows.all(row => row.y + row.height <= 800.0)
+
+    // On a phone, the navigation is along the bottom.
+    tab.resize(390, 800)
+    first = tab.bounding_boxes(css("tbody tr"))[0]
+    expect first.y + first.height <= tab.bounding_box(css("header nav")).y
   })
 }

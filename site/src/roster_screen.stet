@@ -17,22 +17,6 @@ view RosterScreen(edit show: Arrangement = :observers) at "/roster" in Shell {
     title="Roster"
     detail="Who is qualified today, and who still would be without more sea days."
   />
-  <ul class="coverage">
-    for position, kind in @everyone.kinds {
-      <li class="card">
-        <h2>{kind.gear.name}</h2>
-        <p><strong>"{qualified_after(@everyone, position, 0)}"</strong> " qualified today"</p>
-        <dl>
-          for days in [30, 90, 180] {
-            left = qualified_after(@everyone, position, days)
-            <div>
-              <dt>"In {days} days"</dt><dd class.danger={left == 0}>"{left}"</dd>
-            </div>
-          }
-        </dl>
-      </li>
-    }
-  </ul>
   <tabs.Tabs
     id="roster"
     aria-label="Arrangement"
@@ -48,6 +32,23 @@ view RosterScreen(edit show: Arrangement = :observers) at "/roster" in Shell {
       :lapses => <LapseTable everyone={@everyone}/>
     }
   </tabs.Panel>
+  if not @everyone.kinds.is_empty() { <Coverage everyone={@everyone}/> }
+}
+
+view Coverage(everyone: Roster) {
+  <h2>"How many are qualified, without more sea days"</h2>
+  <ul class="coverage">
+    for position, kind in everyone.kinds {
+      <li class="card">
+        <h3>{kind.gear.name}</h3>
+        <p><strong>"{qualified_after(everyone, position, 0)}"</strong> " qualified today"</p>
+        for days in [30, 90, 180] {
+          left = qualified_after(everyone, position, days)
+          <p><strong class.danger={left == 0}>"{left}"</strong> " would still be in {days} days"</p>
+        }
+      </li>
+    }
+  </ul>
 }
 
 // How many will still be current in `days`, with the kind of gear at this position.
