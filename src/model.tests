@@ -1,11 +1,17 @@
 // Has several people take generated steps on the real server and in a plain model of NOTES.md. A
 // step has to succeed exactly when the model allows it, which the proved rules don't say.
 import calls { Edit, Seen }
+import time
 import server/scenarios { TestClient, kill, start, wait }
+import ../share/forecast { is_current_by_hand }
 import ../share/report { Dates, Report, day, sample_report }
 import ../share/requirement { Requirement }
-import ../share/standing { Standing, date_of, standing_by_hand }
+import ../share/standing { Standing, date_of, required_by_hand, standing_by_hand }
 import ./account { joined, signed_in }
+import ./board { Concern }
+import ./booking { BookingStatus, Plan, sample_plan }
+import ./bookings { SeenBooking }
+import ./candidates { Availability, Landing, Prospect }
 import ./cards
 import ./gear { Author, Gear, RecordEntry, add_gear }
 import ./main { play }
@@ -13,9 +19,11 @@ import ./people { invited }
 import ./program_time
 import ./reviews
 import ./roster
+import ./schedule { Stage }
 import ./trip { Action, Status, Version }
 import ./trip_checks
 import ./trips { look_at }
+import ./verdict as verdicts
 
 type Person = ann | cora | admin  // an observer, a coordinator and an admin
 type Kind = pots | trawl
@@ -32,7 +40,18 @@ data Voyage { kind: Kind, ago: Few, nights: Few }
 
 type Verdict = accept | reject | withdraw
 
+// It sails `ahead` days after yesterday, so 0 is too soon.
+data Berth { kind: Kind, ahead: Few, nights: Few, is_training: Bool }
+
+// The first person is whoever tries it.
+type BookingStep =
+  | book(Person, observer: Person, Berth)
+  | change(Person, booking: Few, Berth, keeps_sailing: Bool)
+  | cancel(Person, booking: Few)
+  | log(Person, booking: Few, Voyage)
+
 type Step =
+  | booking(BookingStep)
   | log(Person, Voyage)
   | correct(Person, trip: Few, Voyage?)  // With no voyage, it's sent as it was.
   | settle(Person, trip: Few, Verdict, is_stale: Bool)
@@ -51,6 +70,8 @@ data ModelTrip {
   history: List<(Text, Action)>,
 }
 
+data ModelBooking { id: Text, owner: Person, plan: Plan, status: BookingStatus = :open }
+
 // The lists of people and of gear are in the order of their cases.
 data Model {
   clients: List<TestClient>,
@@ -59,6 +80,7 @@ data Model {
   kinds: List<Gear>,
   records: List<List<(Text, Int, Requirement)>>,  // who set each requirement, and on which day
   logged: List<ModelTrip> = [],
+  booked: List<ModelBooking> = [],
   zone: Zone = :utc,
   hour: Int = 9,  // since March 1 began in UTC
 }
@@ -108,7 +130,10 @@ fn Model.log(edit self, who: Person, voyage: Voyage) {
     return expect_reply(client.post_call(Server.trips.log(report)).status(), false)
   }
 
-  id = client.send(Server.trips.log(report))
+  @add_trip(client.send(Server.trips.log(report)), who, report)
+}
+
+fn Model.add_trip(edit self, id: Text, who: Person, report: Report) {
   @logged.push(ModelTrip {
     id,
     owner: who,
@@ -162,6 +187,7 @@ fn Model.record(edit self, position: Int, who: Person, action: Action, status: S
 
 fn Model.take_step(edit self, step: Step) {
   match step {
+    :booking(booking_step) => @take_booking_step(booking_step)
     :log(who, voyage) => @log(who, voyage)
     :correct(who, trip, voyage) => @correct(who, trip % @logged.size, voyage)
     :settle(who, trip, verdict, is_stale) => @settle(who, trip % @logged.size, verdict, is_stale)
@@ -283,13 +309,224 @@ fn Model.compare_forecasts(self, kind: Kind) {
   }
 }
 
-// Every run starts with a trip that's accepted for Ann and for Cora, and one that's waiting.
+// ## Bookings
+
+fn span_of(dates: Dates) -> (Int, Int) { (dates.sailed.day_number(), dates.landed.day_number()) }
+
+fn Model.kind_of(self, gear_id: Str) -> Kind {
+  if gear_id == @gear_ids[Int(Kind.pots)] { :pots } else { :trawl }
+}
+
+fn Model.plan_of(self, berth: Berth, sailing: Int) -> Plan {
+  sample = sample_plan(@gear_ids[Int(berth.kind)], "2027-03-01", "2027-03-01", berth.is_training)
+  Plan {
+    ..sample,
+    dates: Dates { sailed: date_of(sailing), landed: date_of(sailing + berth.nights) },
+  }
+}
+
+fn Model.is_on_roster(self, who: Person) -> Bool {
+  who == :ann or @logged.any(trip => trip.owner == who)
+}
+
+// The plans of their open bookings, other than `own_id`.
+fn Model.open_plans(self, who: Person, own_id: Str = "") -> List<Plan> {
+  @booked
+    .filter(it => it.owner == who and it.status is :open and it.id != own_id)
+    .map(it => it.plan)
+}
+
+fn Model.clashing(self, who: Person, dates: Dates, own_id: Str = "") -> List<Plan> {
+  @open_plans(who, own_id)
+    .filter(other => not (other.dates.landed <= dates.sailed or dates.landed <= other.dates.sailed))
+}
+
+// Their waiting trips and other open bookings with this gear.
+fn Model.unsure_spans(self, who: Person, kind: Kind, own_id: Str = "") -> List<(Int, Int)> {
+  with_gear = @open_plans(who, own_id).filter(plan => @kind_of(plan.gear_id) == kind)
+  @spans(who, kind, [:waiting]) + with_gear.map(plan => span_of(plan.dates))
+}
+
+fn Model.verdict_on(self, booked: ModelBooking) -> verdicts.Verdict? {
+  (kind, sailing) = (@kind_of(booked.plan.gear_id), span_of(booked.plan.dates).0)
+  if booked.status is not :open or @kinds[Int(kind)].is_retired { return none }
+  required = if sailing < @today() {
+    required_by_hand(@record_of(kind), sailing)
+  } else {
+    @kinds[Int(kind)].requirement
+  }
+
+  unsure = @unsure_spans(booked.owner, kind, booked.id)
+  verdicts.verdict_by_hand(@spans(booked.owner, kind, [:accepted]), unsure, required, sailing)
+}
+
+fn Model.may_save(self, who: Person, booked: ModelBooking) -> Bool {
+  who != :ann
+    and booked.status is :open
+    and @is_on_roster(booked.owner)
+    and not @is_retired(booked.plan.gear_id)
+    and @clashing(booked.owner, booked.plan.dates, booked.id).is_empty()
+    and (booked.plan.is_training or @verdict_on(booked) != :not_qualified)
+}
+
+fn Model.take_booking_step(edit self, step: BookingStep) {
+  match step {
+    :book(who, owner, berth) => {
+      plan = @plan_of(berth, @today() - 1 + berth.ahead)
+      call = Server.bookings.add(@user_ids[Int(owner)], plan)
+      if berth.ahead == 0 or not @may_save(who, ModelBooking { id: "", owner, plan }) {
+        return expect_reply(@clients[Int(who)].post_call(call).status(), false)
+      }
+
+      @booked.push(ModelBooking { id: @clients[Int(who)].send(call), owner, plan })
+    }
+    :change(who, position, berth, keeps_sailing) => {
+      was = copy @booked[position % @booked.size]
+      old_sailing = span_of(was.plan.dates).0
+      sailing = if keeps_sailing { old_sailing } else { @today() - 1 + berth.ahead }
+      changed = ModelBooking { ..was, plan: @plan_of(berth, sailing) }
+      is_allowed = @may_save(who, changed) and (sailing == old_sailing or sailing >= @today())
+      call = Server.bookings.update(was.id, Edit.of(was.plan, changed.plan))
+      expect_reply(@clients[Int(who)].post_call(call).status(), is_allowed)
+      if is_allowed { @booked[position % @booked.size] = changed }
+    }
+    :cancel(who, position) => {
+      ModelBooking { id, plan, status, .. } = copy @booked[position % @booked.size]
+      is_allowed = who != :ann and status is :open
+      call = Server.bookings.cancel(Seen.of(SeenBooking { id, plan }), "No fuel")
+      expect_reply(@clients[Int(who)].post_call(call).status(), is_allowed)
+      if is_allowed {
+        @booked[position % @booked.size].status = :cancelled("No fuel")
+      }
+    }
+    :log(who, position, voyage) => @log_booking(who, position % @booked.size, voyage)
+  }
+}
+
+fn Model.log_booking(edit self, who: Person, position: Int, voyage: Voyage) {
+  (booked, report) = (copy @booked[position], @report_of(voyage))
+  call = Server.trips.log_booking(booked.id, report)
+  is_allowed = who == booked.owner
+    and booked.status is :open
+    and span_of(booked.plan.dates).0 <= @today()
+    and voyage.ago > 0
+    and not @is_retired(report.gear_id)
+  if not is_allowed {
+    return expect_reply(@clients[Int(who)].post_call(call).status(), false)
+  }
+
+  id = @clients[Int(who)].send(call)
+  @add_trip(id, who, report)
+  @booked[position].status = :logged(id)
+}
+
+fn Model.stage_of(self, booked: ModelBooking) -> Stage {
+  (first, last) = span_of(booked.plan.dates)
+  match booked.status {
+    :logged(_) => :logged
+    :cancelled(_) => :cancelled
+    :open if first <= @today() <= last => :at_sea
+    :open => if @today() > last { :overdue } else { :booked }
+  }
+}
+
+fn Model.concerns_about(self, booked: ModelBooking) -> List<Concern> {
+  if @is_retired(booked.plan.gear_id) { return [:gear_retired] }
+  if @verdict_on(booked) == :not_qualified and not booked.plan.is_training {
+    [:not_qualified]
+  } else {
+    []
+  }
+}
+
+fn Model.compare_bookings(self) {
+  office = @clients[Int(Person.admin)]
+  entries = office.send(Server.roster.everyone()).entries
+  for who in Person.all {
+    shown = @clients[Int(who)].send(Server.schedule.mine()).sorted_by(it => it.id[..])
+    expect shown.map(it => (it.id, it.plan, it.status, it.stage, it.verdict))
+      == @booked
+        .filter(it => it.owner == who)
+        .sorted_by(it => it.id[..])
+        .map(it => (it.id, it.plan, it.status, @stage_of(it), @verdict_on(it)))
+
+    at_sea = @booked.filter(it => it.owner == who and @stage_of(it) is :at_sea)
+    expect entries.first_where(it => it.id == @user_ids[Int(who)])?.at_sea_until
+      == at_sea.map(it => span_of(it.plan.dates).1).max().map(last => date_of(last))
+  }
+
+  open =
+    @booked.filter(it => it.status is :open).sorted_by(it => (span_of(it.plan.dates).0, it.id[..]))
+  needing = open.filter(it => not @concerns_about(it).is_empty())
+  in_order = needing + open.filter(it => @concerns_about(it).is_empty())
+  expect office.send(Server.board.open()).map(it => (it.summary.id, it.concerns))
+    == in_order.map(it => (it.id, @concerns_about(it)))
+  expect office.send(Server.board.count_needing_attention()) == needing.size
+
+  provisional = open.filter(it => @verdict_on(it) == :provisional)
+  marked = @logged.filter(trip => {
+    trip.status is :waiting
+      and provisional.any(it => it.owner == trip.owner and it.plan.gear_id == trip.report.gear_id)
+  })
+
+  queue = office.send(Server.reviews.queue())
+  expect Set.of(queue.filter(it => it.has_provisional_booking).map(it => it.summary.id))
+    == Set.of(marked.map(it => it.id))
+}
+
+fn first_lapse(spans: [(Int, Int)], required: Requirement, from: Int) -> time.Date {
+  var lapse = from
+  while is_current_by_hand(spans, required, lapse) { lapse += 1 }
+  date_of(lapse)
+}
+
+fn Model.availability(self, who: Person, kind: Kind, dates: Dates) -> Availability {
+  if @clashing(who, dates).min_by(it => span_of(it.dates).0) is some(other) {
+    return :clashes_with(other)
+  }
+
+  ((sailing, landing), required) = (span_of(dates), @kinds[Int(kind)].requirement)
+  (accepted, unsure) = (@spans(who, kind, [:accepted]), @unsure_spans(who, kind))
+  verdict = verdicts.verdict_by_hand(accepted, unsure, required, sailing)
+  with_it = accepted + unsure + [(sailing, landing)]
+  period = List.filled_by(required.period, ago => landing - ago)
+  short = required.days - period.count(it => with_it.any(((first, last)) => first <= it <= last))
+  :free(Prospect {
+    verdict,
+    lapses_without: if verdict is :not_qualified {
+      none
+    } else {
+      first_lapse(accepted + unsure, required, sailing)
+    },
+    with_trip: if short > 0 {
+      :short(short)
+    } else {
+      :lapses_on(first_lapse(with_it, required, landing))
+    },
+  })
+}
+
+fn Model.compare_candidates(self, kind: Kind) {
+  if @kinds[Int(kind)].is_retired { return }
+  dates = Dates { sailed: date_of(@today() + 1), landed: date_of(@today() + 2) }
+  found = @clients[Int(Person.admin)].send(Server.candidates.list(@gear_ids[Int(kind)], dates))
+  expect Map.of(found, it => (it.name, it.availability)) == Map.of(
+    Person.all.filter(who => @is_on_roster(who)),
+    who => (who.shown(), @availability(who, kind, dates)),
+  )
+}
+
+// ## The runs
+
+// Every run starts with a trip that's accepted for Ann and for Cora, one that's waiting, and a
+// booking.
 const opening: List<Step> = [
   :log(:ann, Voyage { kind: :trawl, ago: 1, nights: 1 }),
   :log(:cora, Voyage { kind: :pots, ago: 2, nights: 2 }),
   :log(:ann, Voyage { kind: :trawl, ago: 2, nights: 2 }),
   :settle(:cora, 0, :accept, false),
   :settle(:admin, 1, :accept, false),
+  :booking(:book(:cora, :ann, Berth { kind: :trawl, ahead: 1, nights: 1, is_training: false })),
 ]
 
 fn run_both(steps: [Step]) {
@@ -301,7 +538,11 @@ fn run_both(steps: [Step]) {
       model.compare_trips()
       model.compare_standings()
       model.compare_records()
-      for kind in Kind.all { model.compare_forecasts(kind) }
+      model.compare_bookings()
+      for kind in Kind.all {
+        model.compare_forecasts(kind)
+        model.compare_candidates(kind)
+      }
     }
   })
 }
@@ -309,6 +550,27 @@ fn run_both(steps: [Step]) {
 test "the server agrees with a plain model" (steps: Steps) with scenarios {
   set_time_limit(5m)
   run_both(steps)
+}
+
+type MixedSteps = List<(BookingStep, Step?)> where it.size <= 10
+
+test "the server agrees with the model when most steps are about bookings" (steps: MixedSteps)
+    with scenarios {
+  set_time_limit(5m)
+  run_both(steps.flat_map(((first, second)) => [Step.booking(first), second else :pass_time]))
+}
+
+test "each person tries each change on a booking in each status" with scenarios {
+  set_time_limit(5m)
+  voyage = Voyage { kind: :trawl, ago: 1, nights: 0 }
+  first = each(Step.pass_time, Step.booking(:cancel(:cora, 0)), Step.booking(:log(:ann, 0, voyage)))
+  who = each(Person.ann, Person.cora)
+  second: BookingStep = each(
+    :change(who, 0, Berth { kind: :pots, ahead: 0, nights: 3, is_training: true }, true),
+    :cancel(who, 0),
+    :log(who, 0, voyage),
+  )
+  run_both([first, :booking(second)])
 }
 
 test "each person tries each change on a trip in each status" with scenarios {
