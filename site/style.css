@@ -64,6 +64,7 @@ td::before { max-width: 100%; white-space: normal }
 
 /* Bookings */
 .search { max-width: 40rem }
+@media (max-width: 40rem) { .search > :first-child { grid-column: 1 / -1 } }
 .outcome { max-width: 40rem }
 
 /* Signing in */

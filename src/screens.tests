@@ -6,6 +6,8 @@ import server/scenarios
 import ../share/report { CatchLine, Report, sample_report }
 import ../share/typed_text { isolated }
 import ./account { UserName, signed_in, waiting }
+import ./booking { Plan, sample_plan }
+import ./bookings { call_off }
 import ./gear { add_gear, retire }
 import ./main { play }
 import ./people { id_of, invited }
@@ -86,6 +88,66 @@ fn tour(typed: fn(Int) -> Text, check: fn(BrowserTab)) {
   check(tab)
 }
 
+// Does the same for the screens that show bookings.
+fn tour_bookings(typed: fn(Int) -> Text, check: fn(BrowserTab)) {
+  (admin, (bo, bo_id)) = (signed_in("admin"), invited("bo"))
+  _ = admin.send(Server.people.rename(bo_id, Edit<UserName>.of("bo", typed(100))))
+  gear_id = add_gear(admin, typed(40), 5)
+  _ = bo.send(Server.trips.log(sample_report(gear_id)))
+  plan = Plan {
+    ..sample_plan(gear_id, "2027-03-01", "2027-03-05"),
+    vessel: typed(60),
+    port: typed(60),
+  }
+
+  cancelled = admin.send(Server.bookings.add(bo_id, plan))
+  call_off(admin, cancelled, typed(200))
+  logged = admin.send(Server.bookings.add(bo_id, plan))
+  trip_id = bo.send(Server.trips.log_booking(logged, sample_report(add_gear(admin, "Pots"))))
+  open = admin.send(Server.bookings.add(bo_id, plan))
+
+  office = admin.open_tab("/account")
+  finding = "/board/find?gear_id={gear_id}&lands=2027-03-09&sails="
+  for address in ["/roster", "/review", "/board", "/board?show=closed", "{finding}2027-03-02"] {
+    office.visit(address)
+    check(office)
+  }
+
+  office.visit("{finding}2027-03-05")
+  office.click(css("tbody button"))
+  office.type("Vessel", "Tern")
+  office.type("Port", "Homer")
+  for (sailing, landing) in [("2027-03-02", "2027-03-09"), ("2027-09-01", "2027-09-01")] {
+    office.type("Sails", sailing)
+    office.type("Lands", landing)
+    office.click("Make the booking")
+    check(office)
+  }
+
+  office.click("Training")
+  office.click("Make the booking")
+  check(office)
+  for button in ["Change", "Cancel booking"] {
+    office.visit("/board/{open}")
+    office.click(button)
+    check(office)
+  }
+
+  retire(admin, gear_id)
+  office.visit("/board")
+  check(office)
+  tab = bo.open_tab("/account")
+  for address in [
+    "/bookings",
+    "/bookings/{cancelled}",
+    "/bookings/{open}/log",
+    "/trips/{trip_id}",
+  ] {
+    tab.visit(address)
+    check(tab)
+  }
+}
+
 // Whether anything here could reorder what's beside it. By Unicode's rules for direction, that's a
 // control or a right-to-left letter outside an isolate, or an isolate that's left open.
 fn can_reorder(text: Str) -> Bool {
@@ -116,17 +178,17 @@ test "no mix of direction controls gets out of an isolate, and no letter is lost
 // The elements whose text runs on together, since they hold no block.
 const runs = "body *:not(:has(div, p, li, td, th, h1, h2, h3, time, option))"
 
+const awkward = "a\u{5d0}\u{2069}\u{202e}b\u{2067}c"
+
+fn check_order(tab: BrowserTab) {
+  shown = tab.texts(css(runs)) + [tab.title()]
+  expect shown.filter(text => text != awkward and can_reorder(text)) == []
+}
+
 test "on every screen, typed text is alone or can't reorder what's beside it" {
   set_time_limit(5m)
-  awkward = "a\u{5d0}\u{2069}\u{202e}b\u{2067}c"
   play(() => {
-    tour(
-      _ => awkward,
-      tab => {
-        shown = tab.texts(css(runs)) + [tab.title()]
-        expect shown.filter(text => text != awkward and can_reorder(text)) == []
-      },
-    )
+    tour(_ => awkward, tab => check_order(tab))
 
     gear_id = signed_in("admin").send(Server.gear.list())[0].id
     expect signed_in("ann").send(Server.trips.log(sample_report(gear_id))) fails e
@@ -135,23 +197,30 @@ test "on every screen, typed text is alone or can't reorder what's beside it" {
   })
 }
 
+test "on every screen for bookings, typed text is alone or can't reorder what's beside it" {
+  set_time_limit(5m)
+  play(() => tour_bookings(_ => awkward, tab => check_order(tab)))
+}
+
 // A cell that holds a button has no typed text, and the button overhangs it.
 const text_boxes =
   "html, main, dialog, :is(main, dialog) :is(h1, h2, h3, p, li, td:not(:has(button)))"
 
+fn check_widths(tab: BrowserTab) {
+  tab.resize(390, 800)
+  expect not tab.overflows_horizontally(css(text_boxes))
+
+  // A table may scroll sideways on a phone, whatever is in it.
+  tab.resize(1_280, 800)
+  expect not tab.overflows_horizontally(css("{text_boxes}, :has(> table)"))
+}
+
 test "on every screen, the longest unbroken text stays in view" {
   set_time_limit(5m)
-  play(() => {
-    tour(
-      length => "W".repeat(length),
-      tab => {
-        tab.resize(390, 800)
-        expect not tab.overflows_horizontally(css(text_boxes))
+  play(() => tour(length => "W".repeat(length), tab => check_widths(tab)))
+}
 
-        // A table may scroll sideways on a phone, whatever is in it.
-        tab.resize(1_280, 800)
-        expect not tab.overflows_horizontally(css("{text_boxes}, :has(> table)"))
-      },
-    )
-  })
+test "on every screen for bookings, the longest unbroken text stays in view" {
+  set_time_limit(5m)
+  play(() => tour_bookings(length => "W".repeat(length), tab => check_widths(tab)))
 }

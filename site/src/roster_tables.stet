@@ -4,6 +4,7 @@ import locale
 import time { Date }
 import extra/data_table { DataTable, column }
 import ../../share/standing { Standing }
+import ../../share/typed_text { isolated }
 import ../../src/roster { Roster }
 import ./standing_view { HealthBadge, days_until, headline, health_of }
 
@@ -27,7 +28,7 @@ pub view ObserverTable(everyone: Roster) {
     view cell(row, field) {
       if field == "name" {
         <div class="roster-cell">
-          <a class="row-link" href="/roster/{row.id}"><strong>{row.name}</strong></a>
+          <a class="row-link" href="/roster/{row.id}"><strong>{isolated(row.name)}</strong></a>
           if row.at_sea_until is some(landing) {
             <small class="at-sea">" At sea until {locale.date(landing)}"</small>
           }
