@@ -1,7 +1,9 @@
 #!/usr/bin/env python3
-"""Starts the built server on data from before accounts were admitted or requirements recorded. In
-it, Trawl needs 10 sea days in 90, and Ann has joined and has November 1 to 12, 2020 accepted."""
+"""Starts the built server on data from before accounts were admitted or requirements recorded, and
+on data from before bookings. In each, Trawl needs 10 sea days in 90, and Ann has joined and has
+November 1 to 12, 2020 accepted."""
 import shutil
+from datetime import date, timedelta
 from pathlib import Path
 
 from built_server import PASSWORD, Client, running_server
@@ -13,7 +15,7 @@ def check_card(observer, days_needed):
     assert (lapsed_on, needs["days"]) == ("2021-02-01", days_needed), held
 
 
-def main():
+def from_before_admission():
     shutil.unpack_archive(Path(__file__).with_name("before_admission.tar.gz"))
     with running_server() as admin:
         ann = Client()
@@ -32,4 +34,27 @@ def main():
         assert first == {"requirement": {"days": 10, "period": 90}}, first
 
 
-main()
+def from_before_bookings():
+    shutil.unpack_archive(Path(__file__).with_name("before_bookings.tar.gz"))
+    with running_server() as admin:
+        ann = Client()
+        ann.call("account/sign_in", email="ann@example.com", password=PASSWORD)
+        check_card(ann, days_needed=10)
+        assert ann.call("schedule/mine") == [] and admin.call("board/open") == []
+
+        card = ann.call("cards/one", observer_id=None)
+        tomorrow = str(date.fromisoformat(card["today"]) + timedelta(1))
+        plan = {
+            "vessel": "Kestrel",
+            "port": "Kodiak",
+            "gear_id": card["qualifications"][0]["kind"]["id"],
+            "dates": {"sailed": tomorrow, "landed": tomorrow},
+            "is_training": True,
+        }
+        admin.call("bookings/add", observer_id=card["observer_id"], plan=plan)
+        assert [booking["plan"] for booking in ann.call("schedule/mine")] == [plan]
+
+
+from_before_admission()
+shutil.rmtree("data")
+from_before_bookings()

@@ -1,9 +1,11 @@
 #!/usr/bin/env python3
 """Has a dozen observers fill their allowances with the largest trips, on the built server. That's
-more than one request may hold in memory, and every query that reads trips still has to work."""
+more than one request may hold in memory, and every query that reads trips still has to work. Each
+is then booked for every day that a booking may sail on."""
 import os
 import shutil
 from concurrent.futures import ThreadPoolExecutor
+from datetime import date, timedelta
 from pathlib import Path
 
 from built_server import PASSWORD, Client, running_server, wait_for_log
@@ -48,6 +50,31 @@ def fill_with_edits(observer, report):
     return trip_id
 
 
+def fill_with_bookings(admin, observer_id, report, days):
+    coordinator = Client()
+    coordinator.cookie = admin.cookie
+    plan = {field: report[field] for field in ["vessel", "port", "gear_id"]} | {"is_training": True}
+    for day in days:
+        dates = {"sailed": day, "landed": day}
+        coordinator.call("bookings/add", observer_id=observer_id, plan=plan | {"dates": dates})
+
+
+def read_bookings(admin, gear_id, days):
+    board = admin.call("board/open")
+    assert len(board) == OBSERVERS * len(days)
+    assert admin.call("board/count_needing_attention") == 0
+    dates = {"sailed": days[-1], "landed": days[-1]}
+    assert len(admin.call("candidates/list", gear_id=gear_id, dates=dates)) == OBSERVERS + 1
+
+    # Saving one that isn't training reads the observer's trips too.
+    last = admin.call("schedule/one", id=board[-1]["summary"]["id"])["summary"]
+    assert last["verdict"] == "provisional", last
+    plan = last["plan"] | {"is_training": False}
+    admin.call("bookings/update", id=last["id"], change={"was": last["plan"], "now": plan})
+    admin.call("bookings/cancel", seen={"id": last["id"], "plan": plan}, reason="🐟" * 2000)
+    assert admin.call("board/closed", query={})["total"] == 1
+
+
 def read_everyones(admin, gear_id):
     waiting = OBSERVERS * ALLOWANCE + 1
     assert len(admin.call("roster/everyone")["entries"]) == OBSERVERS + 1
@@ -83,7 +110,16 @@ def main():
             logged_id = list(logbooks)[0][0]
         assert len(observers[0].call("logbook/names_used")["species"]) == 60
 
+        # These begin tomorrow, in case midnight comes meanwhile.
+        today = date.fromisoformat(admin.call("program_time/current")["today"])
+        days = [str(today + timedelta(ahead)) for ahead in range(1, 731)]
+        ids = [observer.call("account/me")["id"] for observer in observers]
+        with ThreadPoolExecutor(OBSERVERS) as pool:
+            list(pool.map(lambda id: fill_with_bookings(admin, id, report, days), ids))
+        assert len(observers[0].call("schedule/mine")) == len(days)
+
     with running_server() as admin:
+        read_bookings(admin, report["gear_id"], days)
         read_everyones(admin, report["gear_id"])
         read_and_reject(admin, logged_id, trip_count=ALLOWANCE)
         read_and_reject(admin, edited_id, trip_count=1)
