@@ -133,6 +133,12 @@ pub fn trip_to_change(db: State, user: User, id: Str, change: Change) -> LoggedT
 
 // Someone who may not see a booking can't tell whether it exists.
 pub fn visible_booking(db: State, user: User, id: Str) -> Booked {
+  claim if succeeds {
+    result.id == id and db.holds(result) and db.is_admitted(user.id)
+  }
+
+  claim if succeeds { result.observer_id == user.id or user.role > 0 }
+
   check_admitted(db, user)
   if db.bookings.get(id) is some(stored) and open(user, stored) is some(booking) {
     return Booked { id, observer_id: stored.owner, booking }
@@ -143,6 +149,13 @@ pub fn visible_booking(db: State, user: User, id: Str) -> Booked {
 
 // Returns a booking that can still be changed, cancelled or logged.
 pub fn open_booking(db: State, user: User, id: Str) -> Booked {
+  claim if succeeds {
+    result.id == id
+      and db.holds(result)
+      and result.booking.status is :open
+      and db.is_admitted(user.id)
+  }
+
   booked = visible_booking(db, user, id)
   match booked.booking.status {
     :open => booked
@@ -168,6 +181,18 @@ pub fn booking_for(db: State, user: User, logged: LoggedTrip) -> Booked? {
 }
 
 pub fn open_bookings_of(db: State, user: User, observer_id: Str) -> List<Booked> {
+  // These are all of the observer's open bookings, and no others.
+  claim if succeeds {
+    (every booked in result {
+      db.holds(booked) and db.is_open_booking(booked.id, observer_id)
+    })
+      and every id: Text {
+        if db.is_open_booking(id, observer_id) {
+          any booked in result { booked.id == id }
+        }
+      }
+  }
+
   check_admitted(db, user)
   if not may_see(user, observer_id) { fail calls.not_found("There's no such observer.") }
   ids = db.bookings.all_with_key(it => it.open, observer_id).keys()

@@ -33,6 +33,13 @@ fn check_who_changes_bookings(before: State, after: State, edit tx: saved_state.
   proved require kept_by_observer
 }
 
+fn has_same_plan(was: Booking?, booking: Booking) -> Bool {
+  claim if result { was is some(earlier) and earlier.plan == booking.plan }
+  claim if was is some(earlier) and identical(earlier.plan, booking.plan) { result }
+
+  was?.plan == booking.plan
+}
+
 fn check_closings(before: State, after: State, edit tx: saved_state.Tx) {
   stays = after.bookings.all_changes(before.bookings, (_, old_row, new_row) => {
     old_row is none or new_row?.owner == old_row?.owner
@@ -46,7 +53,7 @@ fn check_closings(before: State, after: State, edit tx: saved_state.Tx) {
   proved require kept_closed
 
   same_plan = all_saved_bookings(before, after, (_, was, booking) => {
-    booking.status is :open or was?.plan == booking.plan
+    booking.status is :open or has_same_plan(was, booking)
   })
 
   kept_plan = tx.keeps_rule("a booking is logged or cancelled as it was booked", same_plan)
@@ -84,15 +91,22 @@ fn check_plans(before: State, after: State, edit tx: saved_state.Tx) {
   are_apart = after.bookings.all_changes(before.bookings, (id, _, new_row) => {
     saved = new_row else return true
     booking = opened(saved)
-    booking.status is not :open
-      or after.bookings
-        .all_with_key(it => it.open, saved.owner)
-        .to_list()
-        .all(((other_id, other)) => {
-          other_id == id or not clash(booking.plan.dates, opened(other).plan.dates)
-        })
+    booking.status is not :open or has_no_clash(after, saved.owner, id, booking.plan.dates)
   })
 
   kept_apart = tx.keeps_rule("nobody has two open bookings that clash", are_apart)
   proved require kept_apart
+}
+
+fn has_no_clash(db: State, observer_id: Str, own_id: Str, dates: Dates) -> Bool {
+  claim result == db.is_free(observer_id, own_id, dates)
+
+  ids = db.bookings.all_with_key(it => it.open, observer_id).keys()
+  prove every id: Text { ids.has(id) == db.is_open_booking(id, observer_id) }
+  for id in ids {
+    other = opened(db.bookings.get(id) else panic("it has just been listed"))
+    if id != own_id and clash(dates, other.plan.dates) { return false }
+  }
+
+  true
 }

@@ -23,6 +23,7 @@ export mutation add(
 ) -> Text {
   check_sailing_day(plan.dates.sailed, db.today(tx.now))
   id = tx.new_id()
+  if db.bookings.has(id) { panic("a new id is unused") }
   save_plan(edit db, tx, User.of_staff(staff), Booked {
     id,
     observer_id,
@@ -79,6 +80,8 @@ fn save_plan(edit db: State, tx: Tx, user: User, booked: Booked) {
 }
 
 pub fn check_sailing_day(day: Date, today: Date) {
+  claim succeeds == may_sail_on(day, today)
+
   if not may_sail_on(day, today) {
     fail calls.invalid(
       "A booking sails from today to {max_days_ahead} days ahead.",
@@ -88,6 +91,8 @@ pub fn check_sailing_day(day: Date, today: Date) {
 }
 
 pub fn check_gear(db: State, gear_id: Str) {
+  claim succeeds == (db.gear.row(gear_id)?.is_retired == false)
+
   kind = db.gear.get(gear_id) else fail calls.invalid("Choose a kind of gear.", field: "gear_id")
   if kind.is_retired {
     fail calls.invalid(
@@ -98,6 +103,10 @@ pub fn check_gear(db: State, gear_id: Str) {
 }
 
 fn check_no_clash(db: State, user: User, booked: Booked) {
+  claim if succeeds {
+    db.is_free(booked.observer_id, booked.id, booked.booking.plan.dates)
+  }
+
   for other in access.open_bookings_of(db, user, booked.observer_id) {
     Plan { vessel, dates, .. } = other.booking.plan
     if other.id != booked.id and clash(booked.booking.plan.dates, dates) {

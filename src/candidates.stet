@@ -15,7 +15,7 @@ import ./gear { GearKind }
 import ./roster
 import ./state { State, database }
 import ./trip { LoggedTrip }
-import ./verdict { Outlook, Verdict }
+import ./verdict { Outlook, Verdict, verdict_follows_the_calendar, verdict_on_calendar }
 
 // How someone would stand on the day of landing, with the trip.
 pub type Landing = lapses_on(Date) | short(sea_days: Int)
@@ -70,10 +70,20 @@ fn Availability.new(
   kind: GearKind,
   dates: Dates,
 ) -> Availability {
+  spec sailing = dates.sailed.day_number()
+
+  // Nobody is offered for a boat while they're booked on another.
+  claim (result is :free(_)) == every booked in open { not clash(booked.booking.plan.dates, dates) }
+  claim if result is :free(prospect) {
+    prospect.verdict
+      == verdict_on_calendar(trips, open, kind.id, none, kind.requirements.latest(), sailing)
+  }
+
   clashing = open.map(booked => booked.booking.plan).filter(plan => clash(plan.dates, dates))
   if clashing.min_by(plan => plan.dates.first_day()) is some(first) { return :clashes_with(first) }
 
   (outlook, required) = (Outlook(trips, open, kind.id), kind.requirements.latest())
+  proof verdict_follows_the_calendar(outlook, trips, open, none, required, dates.sailed)
   verdict = outlook.verdict(open, none, required, dates.sailed)
   :free(Prospect {
     verdict,

@@ -6,7 +6,7 @@ import ./account
 import ./booking { Booked, BookingStatus, Plan }
 import ./gear { GearKind }
 import ./state { State }
-import ./verdict { Judged, Verdict, judge }
+import ./verdict { Judged, Verdict, is_verdict, judge }
 
 pub type Stage = booked | at_sea | overdue | logged | cancelled
 
@@ -59,6 +59,21 @@ pub fn judged_for(
   in_use: [GearKind],
   today: Date,
 ) -> List<Judged> {
+  claim if succeeds {
+    result.size == access.open_bookings_of(db, user, observer_id).size
+      and every i, booked in access.open_bookings_of(db, user, observer_id) {
+        identical(result[i].booked, booked)
+          and is_verdict(
+            result[i].verdict,
+            booked,
+            access.trips_of(db, user, observer_id),
+            access.open_bookings_of(db, user, observer_id),
+            in_use,
+            today,
+          )
+      }
+  }
+
   open = access.open_bookings_of(db, user, observer_id)
   judge(access.trips_of(db, user, observer_id), open, in_use, today)
 }

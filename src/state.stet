@@ -11,7 +11,7 @@ import server/members
 import server/private_rows { Private }
 import server/saved_state
 import server/store
-import ../share/report { Report }
+import ../share/report { Dates, Report }
 import ../share/requirement { Requirement }
 import ../share/requirements { Requirements, Setting }
 import ../share/sailing { may_sail_on }
@@ -217,9 +217,32 @@ fn event_for(tx: saved_state.Tx, action: Action) -> Event {
   Event { action, by_id: tx.user_id, at: tx.now }
 }
 
+// Whether this is what's saved under the booking's id.
+pub spec fn State.holds(self, booked: Booked) -> Bool {
+  @bookings.row(booked.id) is some(stored)
+    and stored.owner == booked.observer_id
+    and identical(opened(stored), booked.booking)
+}
+
+pub spec fn State.is_open_booking(self, id: Str, observer_id: Str) -> Bool {
+  @bookings.row(id) is some(stored)
+    and stored.owner == observer_id
+    and opened(stored).status is :open
+}
+
+// Whether the observer has no open booking, other than `own_id`, that clashes with these dates.
+pub spec fn State.is_free(self, observer_id: Str, own_id: Str, dates: Dates) -> Bool {
+  every id: Text {
+    if id != own_id and @is_open_booking(id, observer_id) and @bookings.row(id) is some(stored) {
+      not clash(dates, opened(stored).plan.dates)
+    }
+  }
+}
+
 pub fn State.save_booking(edit self, booked: Booked) {
   // main.stet lets this make a private row, so it mustn't be a way to save a trip.
   claim identical(self, State { ..old self, bookings: @bookings })
+  claim @bookings.differs_only_at(old @bookings, booked.id) and @holds(booked)
 
   @bookings.put(booked.id, Private(booked.observer_id, booked.booking))
 }

@@ -21,6 +21,18 @@ pub spec fn has_booking_on(open: [Booked], gear_id: Str, own_id: Text?, day: Int
   }
 }
 
+spec fn may_count(
+  trips: [LoggedTrip],
+  open: [Booked],
+  gear_id: Str,
+  own_id: Text?,
+  day: Int,
+) -> Bool {
+  has_trip_on(trips, gear_id, :accepted, day)
+    or has_trip_on(trips, gear_id, :waiting, day)
+    or has_booking_on(open, gear_id, own_id, day)
+}
+
 // The owner's rule, which shares no code with `Outlook`: go through the period on a calendar.
 pub spec fn verdict_on_calendar(
   trips: [LoggedTrip],
@@ -31,12 +43,8 @@ pub spec fn verdict_on_calendar(
   sailing: Int,
 ) -> Verdict {
   if is_qualified(trips, gear_id, required, sailing) { return :qualified }
-  counted = range_list(sailing - required.period + 1, sailing + 1).count(day => {
-    has_trip_on(trips, gear_id, :accepted, day)
-      or has_trip_on(trips, gear_id, :waiting, day)
-      or has_booking_on(open, gear_id, own_id, day)
-  })
-
+  period = range_list(sailing - required.period + 1, sailing + 1)
+  counted = period.count(day => may_count(trips, open, gear_id, own_id, day))
   if counted >= required.days { :provisional } else { :not_qualified }
 }
 
@@ -48,7 +56,19 @@ pub data Outlook {
   expected: SeaDays,   // with open bookings too
 }
 
+pub spec fn Outlook.is_made_from(self, trips: [LoggedTrip], open: [Booked], gear_id: Str) -> Bool {
+  @gear_id == gear_id and every day: Int {
+    @accepted.days.has(day) == has_trip_on(trips, gear_id, :accepted, day)
+      and @hoped_for.days.has(day)
+        == (@accepted.days.has(day) or has_trip_on(trips, gear_id, :waiting, day))
+      and @expected.days.has(day)
+        == (@hoped_for.days.has(day) or has_booking_on(open, gear_id, none, day))
+  }
+}
+
 pub fn Outlook.new(trips: [LoggedTrip], open: [Booked], gear_id: Str) -> Outlook {
+  claim result.is_made_from(trips, open, gear_id)
+
   hoped_for = hoped_for_days(trips, gear_id)
   var expected = copy hoped_for
   for booked in open {
@@ -78,10 +98,47 @@ pub fn Outlook.verdict(
 }
 
 fn Outlook.is_at_sea_anyway(self, open: [Booked], own_id: Text?, day: Int) -> Bool {
+  claim result == (@hoped_for.days.has(day) or has_booking_on(open, @gear_id, own_id, day))
+
   @hoped_for.days.has(day) or open.any(other => {
     plan = other.booking.plan
     plan.dates.covers(day) and plan.gear_id == @gear_id and other.id != own_id
   })
+}
+
+pub proof fn verdict_follows_the_calendar(
+  outlook: Outlook,
+  trips: [LoggedTrip],
+  open: [Booked],
+  own_id: Text?,
+  required: Requirement,
+  sailing: Date,
+) {
+  require outlook.is_made_from(trips, open, outlook.gear_id)
+  require every booked in open {
+    booked.id != own_id or booked.booking.plan.dates.sailed == sailing
+  }
+
+  spec day = sailing.day_number()
+  claim outlook.verdict(open, own_id, required, sailing)
+    == verdict_on_calendar(trips, open, outlook.gear_id, own_id, required, day)
+
+  qualification.current_means_qualified(outlook.accepted, trips, outlook.gear_id, required, day)
+  sea_days.each_day_counts_once(outlook.expected, day - required.period, day - 1)
+
+  // Split the period into its last day and the rest, where the booking has no days of its own.
+  first = day - required.period + 1
+  prove every earlier in first..day {
+    outlook.expected.days.has(earlier) == may_count(trips, open, outlook.gear_id, own_id, earlier)
+  }
+
+  prove outlook.expected.on_calendar(first, day)
+    == range_list(first, day).count(it => may_count(trips, open, outlook.gear_id, own_id, it))
+  prove outlook.is_at_sea_anyway(open, own_id, day)
+    == may_count(trips, open, outlook.gear_id, own_id, day)
+  prove range_list(first, day + 1).count(it => may_count(trips, open, outlook.gear_id, own_id, it))
+    == outlook.expected.on_calendar(first, day)
+      + Int(may_count(trips, open, outlook.gear_id, own_id, day))
 }
 
 // The verdict is none if the booking's gear is retired.
@@ -89,13 +146,75 @@ pub data Judged { booked: Booked, verdict: Verdict? }
 
 // Judges all of one observer's open bookings.
 pub fn judge(trips: [LoggedTrip], open: [Booked], in_use: [GearKind], today: Date) -> List<Judged> {
+  proved require has_distinct_ids(open)
+
+  claim result.size == open.size
+  claim every i, booked in open {
+    identical(result[i].booked, booked)
+      and is_verdict(result[i].verdict, booked, trips, open, in_use, today)
+  }
+
   kinds = in_use.filter(kind => open.any(booked => booked.booking.plan.gear_id == kind.id))
   outlooks = kinds.map(kind => Outlook(trips, open, kind.id))
-  open.map(booked => {
+  var judged = List<Judged>()
+  for done, booked in open {
+    invariant judged.size == done
+    invariant every i in 0..done {
+      identical(judged[i].booked, open[i])
+        and is_verdict(judged[i].verdict, open[i], trips, open, in_use, today)
+    }
+
     plan = booked.booking.plan
-    i = kinds.find_where(kind => kind.id == plan.gear_id)
-      else return Judged { booked, verdict: none }
-    required = kinds[i].requirements.on(plan.dates.first_day(), today.day_number())
-    Judged { booked, verdict: outlooks[i].verdict(open, booked.id, required, plan.dates.sailed) }
-  })
+    var verdict: Verdict? = none
+    if kinds.find_where(kind => kind.id == plan.gear_id) is some(k) {
+      required = kinds[k].requirements.on(plan.dates.first_day(), today.day_number())
+      proof verdict_follows_the_calendar(
+        outlooks[k],
+        trips,
+        open,
+        booked.id,
+        required,
+        plan.dates.sailed,
+      )
+      verdict = outlooks[k].verdict(open, booked.id, required, plan.dates.sailed)
+    }
+
+    prove is_verdict(verdict, booked, trips, open, in_use, today)
+    judged.push(Judged { booked, verdict })
+  }
+
+  judged
+}
+
+pub spec fn has_distinct_ids(open: [Booked]) -> Bool {
+  every one in open {
+    every other in open { one.id != other.id or identical(one.booking, other.booking) }
+  }
+}
+
+// Whether it's the calendar's verdict for the booking's gear, by its sailing day's requirement.
+pub spec fn is_verdict(
+  verdict: Verdict?,
+  booked: Booked,
+  trips: [LoggedTrip],
+  open: [Booked],
+  in_use: [GearKind],
+  today: Date,
+) -> Bool {
+  (gear_id, sailing) = (booked.booking.plan.gear_id, booked.booking.plan.dates.sailed.day_number())
+  if verdict is none {
+    return every kind in in_use { kind.id != gear_id }
+  }
+
+  any kind in in_use {
+    kind.id == gear_id
+      and verdict == verdict_on_calendar(
+        trips,
+        open,
+        gear_id,
+        booked.id,
+        kind.requirements.on(sailing, today.day_number()),
+        sailing,
+      )
+  }
 }
