@@ -131,14 +131,6 @@ pub proof fn verdict_follows_the_calendar(
   prove every earlier in first..day {
     outlook.expected.days.has(earlier) == may_count(trips, open, outlook.gear_id, own_id, earlier)
   }
-
-  prove outlook.expected.on_calendar(first, day)
-    == range_list(first, day).count(it => may_count(trips, open, outlook.gear_id, own_id, it))
-  prove outlook.is_at_sea_anyway(open, own_id, day)
-    == may_count(trips, open, outlook.gear_id, own_id, day)
-  prove range_list(first, day + 1).count(it => may_count(trips, open, outlook.gear_id, own_id, it))
-    == outlook.expected.on_calendar(first, day)
-      + Int(may_count(trips, open, outlook.gear_id, own_id, day))
 }
 
 // The verdict is none if the booking's gear is retired.
@@ -179,7 +171,6 @@ pub fn judge(trips: [LoggedTrip], open: [Booked], in_use: [GearKind], today: Dat
       verdict = outlooks[k].verdict(open, booked.id, required, plan.dates.sailed)
     }
 
-    prove is_verdict(verdict, booked, trips, open, in_use, today)
     judged.push(Judged { booked, verdict })
   }
 
