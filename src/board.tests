@@ -113,6 +113,21 @@ test "logged and cancelled bookings can be looked up" with test_tabs {
   })
 }
 
+test "closed bookings come a page at a time" with test_tabs {
+  play(() => {
+    crew = Crew()
+    for day in 1..=27 {
+      date = "2027-03-{day.zero_pad(2)}"
+      call_off(crew.cora, crew.book("ann", date, date), "Reason {day}")
+    }
+
+    tab = crew.cora.open_tab("/board?show=closed")
+    expect tab.count(css("tbody tr")) == 25
+    tab.click("Next page")
+    expect tab.texts(css("tbody td:last-child")) == ["Reason 2", "Reason 1"]
+  })
+}
+
 test "a coordinator changes a booking from the board, and cancels one with a reason"
     with test_tabs {
   play(() => {
