@@ -2,13 +2,15 @@
 
 A logbook that keeps fisheries observers qualified through recent days at sea.
 
-- **Observers** log their trips. Their card shows which kinds of gear they're qualified for, when each will lapse, and how many sea days would regain one. Each has a chart, and a planner for trying out the next trip.
-- **Coordinators** set what each kind of gear requires, and accept or reject trips, with the overlaps and every edit in front of them. Their roster shows who is qualified and who lapses next.
+- **Observers** log their trips. Their card shows which kinds of gear they're qualified for, when each will lapse, and how many sea days would regain one. Each has a chart, and a planner for trying out the next trip. They see their bookings, and log each from a form that comes filled in.
+- **Coordinators** set what each kind of gear requires, and accept or reject trips, with the overlaps and every edit in front of them. Their roster shows who is qualified, who lapses next and who is at sea. From Board they find someone for a boat, book them, and see which bookings need attention. Their own bookings are there too.
 - **Admins** are coordinators who also admit new accounts, set names and give out roles. Any admin can demote or disable another.
 
 The program can't tell who is behind an address, so it relies on admins to keep each person to one account. **An admin can still admit a second account of their own,** and accept its trips.
 
-NOTES.md has the rules, and a question that's still open.
+**Putting the time zone back may reopen a day.** A change of requirement goes by the program's date, so for up to 26 hours after a day ends, a coordinator can put the date back to it and change what it required. If that's a kind's first day, this changes every day before it too. The change is on the record under that date, but the change of time zone isn't recorded.
+
+NOTES.md has the rules.
 
 ## Starting it
 
@@ -24,7 +26,7 @@ Open http://127.0.0.1:8081, sign in, and add the kinds of gear and the time zone
 The proofs are about calls that return, and they take Stet's store and sign-in on trust.
 
 ### Saved data
-These are proved for every mutation, and are also checked on every save (src/state.stet, src/account_rules.stet and src/trip_rules.stet). They're about changes, so they say nothing of rows that an earlier release saved. Who is given which role, and that a mutation saves what was typed, are only tested.
+These are proved for every mutation, and are also checked on every save (src/state.stet, src/account_rules.stet, src/trip_rules.stet and src/booking_rules.stet). They're about changes, so they say nothing of rows that an earlier release saved. Who is given which role, and that a mutation saves what was typed, are only tested.
 - No account accepts or rejects its own trip, and only a coordinator's decides anyone's.
 - An account that isn't admitted logs or changes no trip. A new account isn't admitted unless an admin made it, and only an admin admits one. These rules know an account by its saved name, and that each account has one is only tested.
 - Only an admin renames someone else, or an account that's admitted.
@@ -37,6 +39,10 @@ These are proved for every mutation, and are also checked on every save (src/sta
 - A change that's dated after a kind's first day leaves every earlier day judged by the same requirement.
 - A trip is only given a kind of gear that exists and isn't retired, and no kind is deleted.
 - No trip is logged or edited if that leaves its observer over their allowance. Adding up what they've used is only tested.
+- No booking is made or changed so that it clashes with another open booking of its observer's.
+- Only a coordinator makes, changes or cancels a booking. Only its observer logs it, from its sailing day, and together with a new trip of theirs.
+- A booking is never deleted or given to someone else. Logging or cancelling one leaves what was booked as it was, and after that it never changes, so it's logged at most once.
+- A booking is only made or changed with gear that's in use, and a new sailing day is from today to 730 days ahead.
 
 ### Looking again
 It's proved that Accept only accepts and Reject only rejects, and only the trip and the revision that their caller says they saw (src/reviews.stet). Any other mutation that decides a trip has to pass `State.change_trip` a `Seen` of its revision. The compiler checks that no other function changes a trip, and that the server doesn't call `Seen.of`, but a new mutation could still decode a `Seen` of its own. That the page remembers what was opened, and holds back a decision until the coordinator says that they've looked again, is only tested.
@@ -51,21 +57,30 @@ It's proved that Accept only accepts and Reject only rejects, and only the trip 
 
 These proofs stop at what the server returns. For the roster they stop at `Roster.new`, so who is listed, and the line that calls it, are only tested.
 
+### Bookings
+- No booking changes a card or a standing, since those are worked out from trips alone.
+- Each open booking's verdict is what counting on a calendar gives for its sailing day, from that observer's saved trips and other open bookings with its gear. It has none exactly when its gear isn't in use. That today and later days take the latest requirement is only tested.
+- In the list of who could go, someone is shown with a clash exactly when one of their open bookings clashes, and otherwise with the calendar's verdict.
+
+These proofs stop at `judged_for` and `Availability.new`, so the lines that call them are only tested. So are refusing someone who is Not qualified or off the roster, the list's order and forecasts, what needs attention, the queue's marks, and who is at sea.
+
 ### Privacy
-An observer can't open another's saved trip or its history. The compiler checks that queries and mutations have no other way in. That doesn't cover whose a trip is, whether it's waiting or accepted, or how long its history is, which indexes and keys show, so keeping those secret is only tested.
+An observer can't open another's saved trip, its history, or another's booking. The compiler checks that queries and mutations have no other way in. That doesn't cover whose a trip is, whether it's waiting or accepted, or how long its history is, nor whose a booking is, whether it's open, or which trip it became. Indexes and keys show those, so keeping those secret is only tested.
 
 ## What's only tested
 Everything else, including all of the page, withdrawing a sender's invitations, what else a waiting account is refused, the record as Gear shows it, the preview of a changed requirement, a trip's overlaps and effect, and that a fair request succeeds.
-- A plain model of the rules takes the same generated steps as the server (src/model.tests). Each call has to succeed exactly when the model allows it, and the cards, histories and roster have to agree afterward.
+- A plain model of the rules takes the same generated steps as the server (src/model.tests). Each call has to succeed exactly when the model allows it, and the cards, histories, roster, bookings, board, queue and list of who could go have to agree afterward.
 - A second model does the same for inviting, admitting, renaming, demoting and disabling, and then tries every link that was mailed (src/people_model.tests).
 - Standings are compared with counting on a calendar, with sea days and changes of requirement before, on and after today (share/standing.tests).
 - The screens that show typed text are opened with direction controls in every name and note, and measured with the longest unbroken ones (src/screens.tests).
-- The built server opens data from before accounts were admitted or requirements recorded (test/earlier_data.py).
+- The built server opens data from before accounts were admitted or requirements recorded, and from before bookings (test/earlier_data.py).
 - Scenes run the real server and page for several people, with stale screens, races, lost replies, crashes and midnight.
-- The built server answers every query about trips after a dozen accounts have filled their allowances with the largest ones (test/full_accounts.py).
-- Three tests look for anything that another observer could learn about a trip. A trip's id does reveal roughly when it was logged.
+- The built server answers every query about trips and bookings after a dozen accounts have filled their allowances with the largest trips, and been booked for 730 days each (test/full_accounts.py).
+- Four tests look for anything that another observer could learn about a trip or a booking. A trip's id does reveal roughly when it was logged.
 
 Cards are worked out afresh from the trips each time. With 100 observers and 15,000 trips, the roster took about 50 ms and a newly started server used about 40 MB, measured once by hand. A kind's record has no limit, and slows the roster as it grows: 20 changes made no difference, and with 1,000 it took about 200 ms.
+
+Verdicts are worked out afresh too. With those trips, 1,000 open bookings and 15,000 closed ones, the board, the queue and the list of who could go each took under 30 ms. Bookings have no limit, and the board sends every open one: with 73,000 it took about 1 s and sent about 30 MB before compression.
 
 ## Where things are
 - share/ has the counting and the forecasts, which the server and the planner both use.
