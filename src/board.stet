@@ -1,10 +1,9 @@
 // Everyone's bookings at once, for coordinators.
 import text_search
-import extra/data_table { Query, ServerPage }
 import server/backend { Now, Request, Staff, User }
 import ./access
 import ./gear
-import ./schedule { BookingSummary, judged_for }
+import ./schedule { BookingSummary, Stage, judged_for }
 import ./state { State, database }
 import ./verdict { Judged }
 
@@ -76,29 +75,42 @@ fn map_open_bookings<T: Owned>(
   kept
 }
 
-// The logged and the cancelled, with the latest first. None is ever deleted, so they come a page at
-// a time.
-export query closed(staff: Staff, db: State, now: Now, query: Query) -> ServerPage<BookingSummary> {
+// What the table of closed bookings is showing. With no stages, it has both.
+pub data Search {
+  words: List<Text> = [],
+  stages: List<Stage> = [],
+  is_oldest_first: Bool = false,
+  offset: Size = 0,
+  limit: Size = 25,
+}
+
+pub data ClosedPage { rows: List<BookingSummary>, total: Int }
+
+// The logged and the cancelled, by sailing day. None is ever deleted, so they come a page at a
+// time.
+export query closed(staff: Staff, db: State, now: Now, search: Search) -> ClosedPage {
   (user, today) = (User.of_staff(staff), db.today(now))
-  (words, stages) = (query.search_words(), query.filter_values("stage"))
   var found = List<(Int, Text)>()
   for id in db.bookings.all().keys() {
     booked = access.visible_booking(db, user, id)
-    if booked.booking.status is :open { continue }
-    BookingSummary { observer, gear: gear_name, plan, stage, .. } =
-      BookingSummary(db, booked, none, today)
-    names = "{observer} {plan.vessel} {plan.port} {gear_name}"
-    if (stages.is_empty() or stages.has(stage.name))
-        and words.all(word => text_search.contains(names, word)) {
-      found.push((plan.dates.first_day(), id))
+    if booked.booking.status is not :open
+        and search.finds(BookingSummary(db, booked, none, today)) {
+      found.push((booked.booking.plan.dates.first_day(), id))
     }
   }
 
   found.sort()
-  if query.order("-sailed").is_descending { found.reverse() }
-  page = query.page_of(found)
-  rows = page.rows.map(
-    ((_, id)) => BookingSummary(db, access.visible_booking(db, user, id), none, today)
-  )
-  ServerPage { rows, total: page.total, query: page.query }
+  if not search.is_oldest_first { found.reverse() }
+  start = min(search.offset, found.size)
+  rows = found[start..min(start + search.limit, found.size)].map(((_, id)) => {
+    BookingSummary(db, access.visible_booking(db, user, id), none, today)
+  })
+
+  ClosedPage { rows, total: found.size }
+}
+
+fn Search.finds(self, booking: BookingSummary) -> Bool {
+  names = "{booking.observer} {booking.plan.vessel} {booking.plan.port} {booking.gear}"
+  (@stages.is_empty() or @stages.has(booking.stage))
+    and @words.all(word => text_search.contains(names, word))
 }

@@ -108,7 +108,7 @@ test "logged and cancelled bookings can be looked up" with test_tabs {
     tab.click("ann")
     expect tab.is_visible("See the trip")
 
-    cancelled = Query {}.with_filter_value("stage", "cancelled")
+    cancelled = Search { stages: [:cancelled] }
     expect crew.cora.send(Server.board.closed(cancelled)).rows.map(it => it.observer) == ["bo"]
   })
 }

@@ -72,7 +72,7 @@ def read_bookings(admin, gear_id, days):
     plan = last["plan"] | {"is_training": False}
     admin.call("bookings/update", id=last["id"], change={"was": last["plan"], "now": plan})
     admin.call("bookings/cancel", seen={"id": last["id"], "plan": plan}, reason="🐟" * 2000)
-    assert admin.call("board/closed", query={})["total"] == 1
+    assert admin.call("board/closed", search={})["total"] == 1
 
 
 def read_everyones(admin, gear_id):

@@ -1,7 +1,7 @@
 // The board's two tables.
 import extra/data_table { DataTable, FilterOption, Query, column }
 import ../../share/typed_text { isolated }
-import ../../src/board { BoardEntry, Concern }
+import ../../src/board { BoardEntry, Concern, Search }
 import ../../src/schedule { Stage }
 import ./booking_table { BookingRow }
 import ./booking_view { StageBadge, VerdictBadge, look_of }
@@ -50,9 +50,19 @@ pub view OpenTable(entries: List<BoardEntry>) {
   </DataTable>
 }
 
+fn search_for(query: Query) -> Search {
+  Search {
+    words: query.search_words(),
+    stages: query.filter_values("stage").filter_map(name => Stage.from_name(name)),
+    is_oldest_first: not query.order("-sailed").is_descending,
+    offset: query.offset(),
+    limit: query.limit(),
+  }
+}
+
 pub view ClosedTable() {
   var query = Query {}
-  live found = Server.board.closed(@query)
+  live found = Server.board.closed(search_for(@query))
   live columns = [
     column("observer", "Observer", sortable: false, cell_class: "wrap"),
     column("vessel", "Vessel", sortable: false, cell_class: "wrap"),
