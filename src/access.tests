@@ -2,7 +2,7 @@ import calls { Edit, Seen }
 import server/access_test { Customer }
 import server/scenarios { TestClient, anonymous }
 import server/two_worlds
-import ../share/report { Report, sample_report }
+import ../share/report { Report, between, sample_report }
 import ./account { UserName, joined, signed_in, waiting }
 import ./booking { Plan, sample_plan }
 import ./bookings { SeenBooking, call_off, change_booking }
@@ -16,6 +16,7 @@ import ./reviews
 import ./trip { Version }
 import ./trips { as_seen, rewrite }
 import ./schedule
+import ./candidates
 
 // This fails if a user can see or change what's another's, or use what's only for staff. It finds
 // each export by itself. If the app is meant to share something, list that here.
@@ -124,6 +125,9 @@ fn try_reaching_the_trip(outsiders: [TestClient], owner: TestClient, id: Str, re
   for outsider in outsiders {
     _ = outsider.post_call(
       Server.cards.forecast(owner.send(Server.account.me()).id, report.gear_id)
+    )
+    _ = outsider.post_call(
+      Server.candidates.list(report.gear_id, between("2027-03-01", "2027-03-05"))
     )
     _ = outsider.post_call(Server.trips.log(report))
     _ = outsider.post_call(Server.trips.log_booking(id, report))
