@@ -21,6 +21,8 @@ Trips:
 - An edited trip waits for a new decision, even if it had been accepted.
 - A withdrawn trip counts for nothing and can't be decided, until its observer sends it again.
 - A rejection has a reason.
+- Accepting together only accepts trips that the coordinator ticked, and that are still waiting. So it never reverses a rejection.
+- Each trip that's accepted together gains exactly one entry in its history, even if the button is pressed twice or the reply is lost.
 - Nobody logs a day that hasn't come yet.
 - An observer can't log or edit a trip if that would leave them with over 1,000 history entries in trips that aren't accepted. They can still withdraw one, and a coordinator can still decide it.
 - A trip is never deleted. Each change to it is in its history, which is never rewritten. Each entry there says who made the change, when, and what they did.
@@ -62,7 +64,11 @@ Bookings:
 - Trips may overlap. The coordinator is shown the overlap, and decides.
 - An observer sees why their trip was rejected. They can then correct it and send it again.
 - A trip stays "opened" in a coordinator's browser until they decide it or sign out, even if they leave its screen, reload or close the tab. Opening it after that, or in another browser, is a first look.
-- A coordinator can reverse a decision, whether it was theirs or another's.
+- A coordinator can reverse a decision, whether it was theirs or another's. That and rejecting are only done from the trip's own screen.
+- A coordinator can tick any trips in the queue, opened or not, and accept from 1 to 100 of them together. They confirm how many, and may give a note that goes to each. With over 100 ticked, none is accepted.
+- One control ticks the trips that are showing on the page. Ticks last through sorting, searching, filtering and paging, and even if a trip leaves the queue. Accepting clears them all, and so does leaving the queue, even to open a trip.
+- A ticked trip is left as it is, and the rest go through, if it's the coordinator's own, is no longer waiting, or was edited after they opened or ticked it. Each of those is listed as it was when it was ticked, with why, until that's dismissed, more are accepted or they leave the queue.
+- Ticking isn't looking. A trip that was edited after it was opened isn't accepted together until they've said on its screen that they've looked again. One that was never opened only has to be ticked again.
 - Saving a waiting or an accepted trip with nothing changed leaves it as it was.
 - Adding a kind of gear is the first entry in its record, and renaming or retiring it adds none. An entry's date is the program's date when it was set. A requirement from before the record began has no author or date.
 - Two kinds of gear can't have the same name. A retired kind is left off cards and the roster, until it's brought back. Meanwhile a trip's checks give the sea days that it adds and say that the gear is retired, with no date or shortfall.
@@ -81,8 +87,9 @@ Bookings:
 - A booking whose observer has left the roster, by being disabled or by becoming a coordinator with no trips, can be cancelled but not changed. One with retired gear is changed or logged only by giving it other gear.
 - Changing or cancelling a booking isn't refused for what it does to the verdicts of others.
 - The list of who could go takes only the gear and dates that a new booking could have. It has the Qualified and then the Provisional, each by who lapses soonest without the trip, and then the Not qualified and those with a clash. Ties and those last two groups go by name.
+- That list names a booking that clashes beside the verdict, and gives no forecast for its observer.
 - That list counts waiting trips and open bookings. Its shortfall is what the period lacks on the day of landing, and not the days that a card would ask for.
 - The board has the bookings that need attention first, and each part goes by sailing day. A booking is Booked, At sea from its sailing day to its landing day, and then Overdue. Being Overdue doesn't need attention.
-- The review queue marks each waiting trip whose observer has a Provisional booking with that gear, whether or not the booking depends on that trip.
+- Beside each waiting trip, the review queue says if its observer has a Provisional booking with that gear, whether or not the booking depends on that trip.
 - The roster has someone at sea while an open booking covers today, until it lands. If two cover today, it gives the later landing.
 - A trip's checks compare it, as it is now, with the booking that it was logged from. Logging a trip in the ordinary way closes no booking.
