@@ -20,6 +20,7 @@ body { overflow-wrap: anywhere }
 h1 > .badge { letter-spacing: normal }
 .standing + .with-aside { margin-block: 1rem 2rem }
 .written { white-space: pre-wrap }
+.remark { display: block; margin-top: .125rem; font-weight: normal; white-space: normal }
 
 /* Forms */
 .fields { display: grid; grid-template-columns: repeat(auto-fit, minmax(9rem, 1fr)); gap: 1rem }
@@ -65,6 +66,7 @@ td::before { max-width: 100%; white-space: normal }
 /* Bookings */
 .search { max-width: 40rem }
 @media (max-width: 40rem) { .search > :first-child { grid-column: 1 / -1 } }
+@media (max-width: 40rem) { .card-top:has(.remark) { max-width: 10rem; text-align: end } }
 .outcome { max-width: 40rem }
 
 /* Signing in */

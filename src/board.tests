@@ -194,7 +194,8 @@ test "the queue marks a waiting trip while its observer has a Provisional bookin
     (id, _) =
       (crew.book("cy", "2027-03-10", "2027-03-17"), crew.book("ann", "2027-03-10", "2027-03-17"))
     tab = crew.cora.open_tab("/review")
-    expect tab.texts(css("tbody td:first-child")) == ["cy Provisional booking", "cy", "ann"]
+    expect tab.texts(css("tbody td:first-child"))
+      == ["cy cy has a Provisional booking", "cy", "ann"]
     call_off(crew.cora, id)
     tab.reload()
     expect tab.texts(css("tbody td:first-child")) == ["cy", "cy", "ann"]

@@ -63,8 +63,8 @@ test "a coordinator books from the list, and whoever then clashes comes last" wi
     tab.click("Make the booking")
     look_for(tab, "2027-03-12", "2027-03-12")
     expect rows_in(tab)[2..] == [
-      "ann; Clash; Booked on Kestrel, Mar 10 – Mar 17, 2027; ; ",
-      "di; Clash; Booked on Kestrel, Mar 10 – Mar 17, 2027; ; ",
+      "ann; Clash Booked on Kestrel, Mar 10 – Mar 17, 2027; ; ; ",
+      "di; Clash Booked on Kestrel, Mar 10 – Mar 17, 2027; ; ; ",
     ]
     tab.visit("/board")
     expect rows_in(tab) == [

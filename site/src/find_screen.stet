@@ -104,10 +104,11 @@ view Candidates(gear_id: Text, dates: Dates, kinds: List<GearKind>) {
 
 view CandidateCell(candidate: Candidate, field: Str, on.book) {
   match candidate.availability {
-    :clashes_with(other) => match field {
-      "verdict" => <span class="badge">"Clash"</span>
-      "without" => "Booked on {isolated(other.vessel)}, {wording.date_range(other.dates)}"
-      else => {}
+    :clashes_with(other) => if field == "verdict" {
+      <span class="badge">"Clash"</span>
+      <small class="remark">
+        "Booked on {isolated(other.vessel)}, {wording.date_range(other.dates)}"
+      </small>
     }
     :free(prospect) => match field {
       "verdict" => <VerdictBadge verdict={prospect.verdict}/>

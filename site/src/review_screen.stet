@@ -82,5 +82,7 @@ view ObserverCell(row: QueueRow) {
   } else if row.is_edited {
     " " <span class="badge primary">"Sent again"</span>
   }
-  if row.has_provisional_booking { " " <span class="badge warning">"Provisional booking"</span> }
+  if row.has_provisional_booking {
+    <small class="remark warning">"{isolated(row.observer)} has a Provisional booking"</small>
+  }
 }
