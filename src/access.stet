@@ -109,6 +109,12 @@ pub fn refusal(user: User, logged: LoggedTrip, change: Change) -> Str? {
   refusal_for_status(change, logged.trip.status)
 }
 
+// A rejection is only reversed from the trip's own screen.
+pub fn refusal_to_accept_together(user: User, logged: LoggedTrip) -> Str? {
+  if refusal(user, logged, :accept) is some(reason) { return reason }
+  refusal_for_status(:reject, logged.trip.status)
+}
+
 table refusal_for_user(change: Change, is_own: Bool, coordinates: Bool) -> Str? {
   :update or :withdraw | false | _     => "Only the observer who logged a trip can change it."
   :accept or :reject   | true  | _     => "Nobody can accept or reject their own trip."

@@ -12,7 +12,7 @@ import ./logbook
 import ./main { play }
 import ./people { id_of, invited }
 import ./program_time
-import ./reviews
+import ./reviews { as_ticked }
 import ./trip { Version }
 import ./trips { as_seen, rewrite }
 import ./schedule
@@ -139,6 +139,7 @@ fn try_reaching_the_trip(outsiders: [TestClient], owner: TestClient, id: Str, re
     )
     _ = outsider.post_call(Server.trips.withdraw(seen))
     _ = outsider.post_call(Server.reviews.accept(seen, ""))
+    _ = outsider.post_call(Server.reviews.accept_together(as_ticked([seen.value]), ""))
     _ = outsider.post_call(Server.reviews.reject(seen, "No"))
   }
 

@@ -17,7 +17,7 @@ import ./gear { Author, Gear, RecordEntry, add_gear }
 import ./main { play }
 import ./people { invited }
 import ./program_time
-import ./reviews
+import ./reviews { as_ticked }
 import ./roster
 import ./schedule { Stage }
 import ./trip { Action, Status, Version }
@@ -43,6 +43,11 @@ type Verdict = accept | reject | withdraw
 // It sails `ahead` days after yesterday, so 0 is too soon.
 data Berth { kind: Kind, ahead: Few, nights: Few, is_training: Bool }
 
+// A trip that's stale was ticked before its latest change.
+data Tick { trip: Few, is_stale: Bool = false }
+
+type FewTicks = List<Tick> where it.size <= 4
+
 // The first person is whoever tries it.
 type BookingStep =
   | book(Person, observer: Person, Berth)
@@ -55,6 +60,7 @@ type Step =
   | log(Person, Voyage)
   | correct(Person, trip: Few, Voyage?)  // With no voyage, it's sent as it was.
   | settle(Person, trip: Few, Verdict, is_stale: Bool)
+  | accept_together(Person, Tick, others: FewTicks)
   | set_gear(Person, Kind, days: Few, slack: Few, is_retired: Bool)
   | set_zone(Person, Zone)
   | pass_time
@@ -180,6 +186,28 @@ fn Model.settle(edit self, who: Person, position: Int, verdict: Verdict, is_stal
   if is_allowed { @record(position, who, action, status) }
 }
 
+fn Model.accept_together(edit self, who: Person, ticks: [Tick]) {
+  versions = ticks.map(tick => {
+    trip = @logged[tick.trip % @logged.size]
+    Version { id: trip.id, revision: trip.history.size - Int(tick.is_stale) }
+  })
+
+  call = Server.reviews.accept_together(as_ticked(versions), "Checked")
+  if who == :ann {
+    return expect_reply(@clients[Int(who)].post_call(call).status(), false)
+  }
+
+  outcomes = @clients[Int(who)].send(call)
+  expect outcomes.size == ticks.size
+  for i, tick in ticks {
+    position = tick.trip % @logged.size
+    is_allowed =
+      @logged[position].owner != who and @logged[position].status is :waiting and not tick.is_stale
+    expect (outcomes[i] is :accepted) == is_allowed
+    if is_allowed { @record(position, who, :accepted("Checked"), :accepted) }
+  }
+}
+
 fn Model.record(edit self, position: Int, who: Person, action: Action, status: Status) {
   @logged[position].status = status
   @logged[position].history.push((who.shown(), action))
@@ -191,6 +219,7 @@ fn Model.take_step(edit self, step: Step) {
     :log(who, voyage) => @log(who, voyage)
     :correct(who, trip, voyage) => @correct(who, trip % @logged.size, voyage)
     :settle(who, trip, verdict, is_stale) => @settle(who, trip % @logged.size, verdict, is_stale)
+    :accept_together(who, first, others) => @accept_together(who, [first] + others)
     :set_gear(who, kind, days, slack, is_retired) => {
       requirement = Requirement { days: days + 1, period: days + 1 + slack }
       wanted = Gear { name: kind.name, requirement, is_retired }
@@ -588,6 +617,7 @@ test "each person tries each change on a trip in each status" with scenarios {
     :settle(who, 2, :accept, false),
     :settle(who, 2, :reject, false),
     :settle(who, 2, :withdraw, false),
+    :accept_together(who, Tick { trip: 2 }, [Tick { trip: 1 }, Tick { trip: 2 }]),
   )
   run_both([first, second])
 }

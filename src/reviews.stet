@@ -1,4 +1,4 @@
-// What a coordinator does with other people's trips: see which are waiting, and decide each.
+// What a coordinator does with other people's trips: see which are waiting, and decide them.
 import calls { Seen }
 import server/backend { Now, Staff, Tx, User }
 import ../share/report { Notes }
@@ -6,7 +6,7 @@ import ./access { Change }
 import ./board
 import ./logbook { TripSummary }
 import ./state { State }
-import ./trip { LoggedTrip, Version }
+import ./trip { LoggedTrip, Ticks, Version }
 
 pub type Reason = Notes where not it.is_blank(), "Say what's wrong, so that it can be corrected."
 
@@ -42,7 +42,7 @@ export mutation accept(user: User, edit db: State, edit tx: Tx, seen: Seen<Versi
   }
 
   logged = trip_as_seen(db, user, seen, :accept)
-  db.change_trip(tx, logged, :accepted(note), seen: seen)
+  db.change_trip(tx, logged, :accepted(note), look: :opened(seen))
 }
 
 export mutation reject(user: User, edit db: State, edit tx: Tx, seen: Seen<Version>, note: Reason) {
@@ -51,7 +51,38 @@ export mutation reject(user: User, edit db: State, edit tx: Tx, seen: Seen<Versi
   }
 
   logged = trip_as_seen(db, user, seen, :reject)
-  db.change_trip(tx, logged, :rejected(note), seen: seen)
+  db.change_trip(tx, logged, :rejected(note), look: :opened(seen))
+}
+
+pub type Outcome = accepted | left(reason: Text)
+
+// Returns what became of each trip, in the order that they were given.
+export mutation accept_together(
+  staff: Staff,
+  edit db: State,
+  edit tx: Tx,
+  seen: Seen<Ticks>,
+  note: Notes,
+) -> List<Outcome> {
+  claim before State.change_trip(_, _, decided, action) {
+    (any tick in seen.value { is_version(decided, tick) }) and action is :accepted(_)
+  }
+
+  user = User.of_staff(staff)
+  var outcomes = List<Outcome>()
+  for tick in seen.value {
+    logged = access.visible_trip(db, user, tick.id)
+    if access.refusal_to_accept_together(user, logged) is some(reason) {
+      outcomes.push(:left(reason))
+    } else if Version(logged) != tick {
+      outcomes.push(:left("This trip has changed since you opened or ticked it. Look at it again."))
+    } else {
+      db.change_trip(tx, logged, :accepted(note), look: :ticked(seen))
+      outcomes.push(:accepted)
+    }
+  }
+
+  outcomes
 }
 
 spec fn is_version(logged: LoggedTrip, version: Version) -> Bool {

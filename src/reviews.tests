@@ -15,6 +15,10 @@ pub fn accept_trip(coordinator: TestClient, id: Str) {
   coordinator.send(Server.reviews.accept(as_seen(coordinator, id), ""))
 }
 
+pub fn as_ticked(versions: List<Version>) -> Seen<Ticks> {
+  Seen.of(Ticks.of(versions) else panic("that's too few or too many"))
+}
+
 // Returns the admin, Ann, and the id of a trip of hers that's waiting.
 pub fn with_a_waiting_trip() -> (TestClient, TestClient, Text) {
   (admin, ann) = (signed_in("admin"), joined("ann"))

@@ -17,7 +17,7 @@ import ../share/requirements { Requirements, Setting }
 import ../share/sailing { may_sail_on }
 import ./booking { Booked, Booking, clash }
 import ./roles { Role }
-import ./trip { Action, Event, LoggedTrip, Trip, Version }
+import ./trip { Action, Event, LoggedTrip, Ticks, Trip, Version }
 
 // A form shows the message that follows each `where`.
 pub type UserName = Text
@@ -170,13 +170,16 @@ pub fn State.add_trip(edit self, tx: saved_state.Tx, id: Str, report: Report) {
   @history.insert((id, 1), Private(tx.user_id, event_for(tx, :logged(report))))
 }
 
+// What a coordinator had in front of them when they decided.
+pub type Look = opened(Seen<Version>) | ticked(Seen<Ticks>)
+
 // Saves a trip's next revision, and the action that led to it.
 pub fn State.change_trip(
   edit self,
   tx: saved_state.Tx,
   logged: LoggedTrip,
   action: Action,
-  seen: Seen<Version>? = none,
+  look: Look? = none,
 ) {
   // The rules' proofs know only these claims about it, which keeps them short.
   spec entry_key = (logged.id, logged.trip.revision + 1)
@@ -192,11 +195,16 @@ pub fn State.change_trip(
     and opened(entry).by_id == tx.user_id
     and opened(entry).at == tx.now
 
-  // Whichever mutation makes a decision, it's about the revision that the coordinator opened.
+  // Whichever mutation makes a decision, it's about the revision that the coordinator saw. A tick
+  // only accepts a trip, and only one that's waiting.
   proved require if action is :accepted(_) | :rejected(_) {
-    seen is some(shown)
-      and shown.value.id == logged.id
-      and shown.value.revision == logged.trip.revision
+    match look {
+      some(:opened(seen)) => seen.value.id == logged.id and seen.value.revision == logged.trip.revision
+      some(:ticked(seen)) => action is :accepted(_)
+        and logged.trip.status is :waiting
+        and any tick in seen.value { tick.id == logged.id and tick.revision == logged.trip.revision }
+      none => false
+    }
   }
 
   trip = logged.trip.after(action, tx.now)

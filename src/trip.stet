@@ -1,5 +1,6 @@
 // A saved trip, and the events in its history.
 import ../share/report { Notes, Report }
+import ../share/ticks { max_ticks }
 
 pub type Status = waiting | accepted | rejected | withdrawn
 
@@ -34,3 +35,6 @@ pub data Version { id: Text, revision: Int }
 pub fn Version.new(logged: LoggedTrip) -> Version {
   Version { id: logged.id, revision: logged.trip.revision }
 }
+
+// The trips that a coordinator ticked in the queue, to accept together.
+pub type Ticks = List<Version> where 1 <= it.size <= max_ticks, "Tick from 1 to 100 trips."

@@ -1,0 +1,164 @@
+// Accepting the trips that are ticked in the queue.
+import calls { Edit, Seen }
+import tasks
+import server/scenarios { TestClient, anonymous, kill, start }
+import ../share/report { Report, sample_report }
+import ./account { signed_in }
+import ./gear { add_gear }
+import ./logbook
+import ./main { play }
+import ./people { invited }
+import ./reviews { accept_trip, as_ticked, rename_vessel }
+import ./trip { Ticks, Version }
+import ./trips { as_seen, look_at }
+
+with scenarios
+
+// The people in the owner's cases. Of the waiting trips, two are Ann's, and then Bo's and Cy's.
+data Office {
+  admin: TestClient,
+  cora: TestClient,
+  ann: TestClient,
+  bo: TestClient,
+  cy: TestClient,
+  trawl: Text,
+  ids: List<Text>,
+}
+
+fn Office.new() -> Office {
+  (admin, cora) = (signed_in("admin"), invited("cora", :coordinator).0)
+  (ann, bo, cy) = (invited("ann").0, invited("bo").0, invited("cy").0)
+  trawl = add_gear(cora, "Trawl", 10, 90)
+  ids: List<Text> = [
+    ann.send(Server.trips.log(sample_report(trawl, "2027-02-01", "2027-02-06"))),
+    ann.send(Server.trips.log(sample_report(trawl, "2027-02-06", "2027-02-10"))),
+    bo.send(Server.trips.log(sample_report(trawl, "2027-01-10", "2027-01-21"))),
+    cy.send(Server.trips.log(sample_report(trawl, "2027-02-15", "2027-02-18"))),
+  ]
+
+  Office { admin, cora, ann, bo, cy, trawl, ids }
+}
+
+fn Office.versions(self, ids: [Text]) -> List<Version> { ids.map(id => look_at(@cora, id).version) }
+fn Office.seen(self, ids: [Text]) -> Seen<Ticks> { as_ticked(@versions(ids)) }
+
+// What has happened to each of the four trips since it was logged.
+fn Office.histories(self) -> List<List<Text>> { @ids.map(id => @history(id)) }
+
+fn Office.history(self, id: Str) -> List<Text> {
+  look_at(@cora, id).history[1..].map(entry => match entry.action {
+    :accepted(note) => "{entry.by} accepted: {note}"
+    :rejected(_) => "{entry.by} rejected"
+    :withdrew => "{entry.by} withdrew"
+    :logged(_) | :edited(_) => "{entry.by} edited"
+  })
+}
+
+// ## Calling the server directly, as anyone could
+
+test "only a coordinator accepts trips together" {
+  play(() => {
+    office = Office()
+    accepting = Server.reviews.accept_together(office.seen(office.ids[2..]), "")
+    expect office.ann.send(accepting) fails e and e.kind is :forbidden
+    expect anonymous().send(accepting) fails e and e.kind is :signed_out
+    expect office.histories() == [[], [], [], []]
+  })
+}
+
+test "a trip that can't be accepted is left, with why, and the rest go through" {
+  play(() => {
+    office = Office()
+    own = office.cora.send(Server.trips.log(sample_report(office.trawl)))
+    fair = office.bo.send(Server.trips.log(sample_report(office.trawl)))
+    edited = office.versions(office.ids[..1])
+    for vessel in ["Petrel", "Kestrel"] { rename_vessel(office.ann, office.ids[0], vessel) }
+    accept_trip(office.admin, office.ids[1])
+    office.admin.send(Server.reviews.reject(as_seen(office.admin, office.ids[2]), "No"))
+    office.cy.send(Server.trips.withdraw(as_seen(office.cy, office.ids[3])))
+
+    // All but the first are the latest revisions, so only their status or owner holds them back.
+    ticks = as_ticked(edited + office.versions(office.ids[1..] + [own, fair, fair]))
+    before = office.histories()
+    expect office.cora.send(Server.reviews.accept_together(ticks, "Checked")) == [
+      :left("This trip has changed since you opened or ticked it. Look at it again."),
+      :left("This trip has already been accepted."),
+      :left("This trip has already been rejected."),
+      :left("This trip has been withdrawn."),
+      :left("Nobody can accept or reject their own trip."),
+      :accepted,
+      :left("This trip has already been accepted."),
+    ]
+    expect office.histories() == before and office.history(own) == []
+    expect office.history(fair) == ["cora accepted: Checked"]
+  })
+}
+
+test "the server refuses no trips, over 100, or one that doesn't exist" {
+  play(() => {
+    office = Office()
+    tick = `{"id":"` + office.ids[0] + `","revision":1}`
+    for count in [0, 101] {
+      var call = Server.reviews.accept_together(office.seen(office.ids[..1]), "")
+      call.body = call.body.replace(tick, List.filled(count, tick).join(","))
+      expect office.cora.send(call) fails e and e.kind is :invalid
+    }
+
+    ticks = as_ticked(office.versions(office.ids) + [Version { id: "unknown", revision: 1 }])
+    expect office.cora.send(Server.reviews.accept_together(ticks, "")) fails e
+      and e.kind is :not_found
+    expect office.histories() == [[], [], [], []]
+  })
+}
+
+test "trips are accepted once and the answer is the same, even if the server crashes" {
+  play(() => {
+    office = Office()
+    same_call = office.cora.with_header("idempotency-key", "k1")
+    accepting = Server.reviews.accept_together(office.seen(office.ids[..2]), "Once")
+    _ = simulate(() => same_call.post_call(accepting))
+    expect same_call.send(accepting) == [:accepted, :accepted]
+    kill()
+    start([])
+    expect same_call.send(accepting) == [:accepted, :accepted]
+
+    // Without the key it's a new request, which finds nothing to do.
+    expect office.cora.send(accepting).all(outcome => outcome is :left(_))
+    expect office.histories() == [["cora accepted: Once"], ["cora accepted: Once"], [], []]
+  })
+}
+
+test "when two coordinators accept the same trips at once, each is accepted by one of them" {
+  play(() => {
+    office = Office()
+    racing = [
+      (office.cora, Server.reviews.accept_together(office.seen(office.ids[..3]), "")),
+      (office.admin, Server.reviews.accept_together(office.seen(office.ids[1..].reversed()), "")),
+    ]
+    simulate(only: [], () => {
+      told = tasks.map_index(2, i => racing[i].0.send(racing[i].1).count(it => it is :accepted))
+      histories = office.histories()
+      expect histories.all(entries => entries.size == 1)
+      expect told == ["cora", "Admin"].map(name => histories.count(it => it[0].starts_with(name)))
+    })
+  })
+}
+
+test "when an edit races accepting together, the edited trip always ends up waiting" {
+  play(() => {
+    office = Office()
+    accepting = Server.reviews.accept_together(office.seen(office.ids), "")
+    report = look_at(office.ann, office.ids[1]).report
+    editing =
+      Server.trips.update(office.ids[1], Edit.of(report, Report { ..report, vessel: "Petrel" }))
+    editor = each(0, 1)
+    simulate(only: [], () => {
+      _ = tasks.map_index(2, i => {
+        if i == editor { office.ann.post_call(editing) } else { office.cora.post_call(accepting) }
+      })
+
+      queue = office.cora.send(Server.reviews.queue())
+      expect queue.map(it => (it.summary.id, it.summary.vessel)) == [(office.ids[1], "Petrel")]
+    })
+  })
+}
