@@ -67,7 +67,7 @@ Bookings:
 - A coordinator can reverse a decision, whether it was theirs or another's. That and rejecting are only done from the trip's own screen.
 - A coordinator can tick any trips in the queue, opened or not, and accept from 1 to 100 of them together. They confirm how many, and may give a note that goes to each. With over 100 ticked, none is accepted.
 - One control ticks the trips that are showing on the page. Ticks last through sorting, searching, filtering and paging, and even if a trip leaves the queue. Accepting clears them all, and so does leaving the queue, even to open a trip.
-- A ticked trip is left as it is, and the rest go through, if it's the coordinator's own, is no longer waiting, or was edited after they opened or ticked it. Each of those is listed as it was when it was ticked, with why, until that's dismissed, more are accepted or they leave the queue.
+- A ticked trip is left as it is, and the rest go through, if it's the coordinator's own, is no longer waiting, or was edited after they opened or ticked it. Each of those is listed as it was when it was ticked, with why, until that's dismissed or they leave the queue, even if they accept more meanwhile.
 - Ticking isn't looking. A trip that was edited after it was opened isn't accepted together until they've said on its screen that they've looked again. One that was never opened only has to be ticked again.
 - Saving a waiting or an accepted trip with nothing changed leaves it as it was.
 - Adding a kind of gear is the first entry in its record, and renaming or retiring it adds none. An entry's date is the program's date when it was set. A requirement from before the record began has no author or date.

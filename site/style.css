@@ -49,6 +49,14 @@ h1 > .badge { letter-spacing: normal }
 .history del { color: var(--muted-foreground) }
 .history ins { background: var(--warning-soft); text-decoration: none }
 
+/* The review queue */
+.tickable { display: flex; align-items: center; gap: .75rem }
+/* The row's link covers the row, so this lies over it, with room for a finger that's a little off. */
+.tickable > label { position: relative; z-index: 1; flex: none; margin: -.625rem; padding: .625rem }
+.tick-bar { justify-content: space-between }
+.receipt { display: grid; grid-template-columns: minmax(0, 1fr) auto; gap: .25rem 1rem; align-items: center }
+.receipt > :is(p, ul) { grid-column: 1 / -1; margin: 0 }
+
 /* The record of requirements */
 .records { display: grid; grid-template-columns: repeat(auto-fill, minmax(min(18rem, 100%), 1fr)); gap: 1rem; align-items: start }
 

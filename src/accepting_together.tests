@@ -1,9 +1,12 @@
 // Accepting the trips that are ticked in the queue.
 import calls { Edit, Seen }
 import tasks
-import server/scenarios { TestClient, anonymous, kill, start }
-import ../share/report { Report, sample_report }
+import test_tabs { BrowserTab, css }
+import server/scenarios { TestClient, anonymous, becomes_true, kill, start, wait }
+import ../share/report { Report, day, sample_report }
+import ../share/standing { Standing }
 import ./account { signed_in }
+import ./cards
 import ./gear { add_gear }
 import ./logbook
 import ./main { play }
@@ -160,5 +163,160 @@ test "when an edit races accepting together, the edited trip always ends up wait
       queue = office.cora.send(Server.reviews.queue())
       expect queue.map(it => (it.summary.id, it.summary.vessel)) == [(office.ids[1], "Petrel")]
     })
+  })
+}
+
+// ## Through the page
+
+const anns_first = "ann, Kestrel, Feb 1 – Feb 6, 2027"
+const anns_second = "ann, Kestrel, Feb 6 – Feb 10, 2027"
+const bos = "bo, Kestrel, Jan 10 – Jan 21, 2027"
+const cys = "cy, Kestrel, Feb 15 – Feb 18, 2027"
+
+fn tick(tab: BrowserTab, labels: [Str]) {
+  for label in labels { tab.click("Tick {label}") }
+}
+
+fn accept_ticked(tab: BrowserTab, question: Str) {
+  tab.click("Accept ticked")
+  expect tab.is_visible(question)
+  tab.click("Accept")
+}
+
+fn in_queue(tab: BrowserTab) -> List<Text> { tab.texts(css("tbody a")) }
+
+// The sea days that their card counts, and how they stand.
+fn card_of(observer: TestClient) -> (Int, Standing) {
+  trawl = observer.send(Server.cards.one(none)).qualifications[0]
+  (trawl.days_counted, trawl.standing)
+}
+
+test "three trips are accepted unopened, with a note, and count on their cards" with test_tabs {
+  play(() => {
+    office = Office()
+    tab = office.cora.open_tab("/review")
+    tick(tab, [anns_first, anns_second, bos])
+    tab.click("Accept ticked")
+    expect tab.is_visible("Accept 3 trips?")
+    tab.type("Note to the observers", "Checked against the paper log")
+    tab.click("Accept")
+    expect tab.is_visible("3 trips were accepted.") and tab.count(css(".receipt li")) == 0
+
+    entry: List<Text> = ["cora accepted: Checked against the paper log"]
+    for is_restarted in [false, true] {
+      if is_restarted {
+        kill()
+        start([])
+        tab.reload()
+      }
+
+      expect in_queue(tab) == ["cy"] and not tab.is_checked("Tick {cys}")
+      expect tab.is_visible("0 ticked") and tab.texts(css("nav .badge")) == ["1"]
+      expect card_of(office.ann) is (10, :current(lapse)) and lapse == day("2027-05-02")
+      expect card_of(office.bo) is (12, :current(lapse)) and lapse == day("2027-04-12")
+      expect office.histories() == [entry, entry, entry, []]
+    }
+  })
+}
+
+test "backing out keeps the ticks, and leaving the queue clears them" with test_tabs {
+  play(() => {
+    office = Office()
+    tab = office.cora.open_tab("/review")
+    expect tab.is_disabled("Accept ticked")
+    tick(tab, [bos])
+    tab.click("Accept ticked")
+    expect tab.is_visible("Accept 1 trip?")
+    tab.click("Cancel")
+    expect tab.is_checked("Tick {bos}") and office.histories() == [[], [], [], []]
+
+    tab.click("Roster")
+    if each(false, true) { tab.back() } else { tab.click(css("nav a[href='/review']")) }
+    expect not tab.is_checked("Tick {bos}") and tab.is_disabled("Accept ticked")
+  })
+}
+
+test "ticks last through searching and sorting" with test_tabs {
+  play(() => {
+    office = Office()
+    tab = office.cora.open_tab("/review")
+    tab.type("Search", "Ann")
+    wait(1s)
+    tab.click("Tick all on this page")
+    tab.type("Search", "")
+    wait(1s)
+    expect not tab.is_checked("Tick all on this page")
+    tab.click("Days")
+    expect in_queue(tab) == ["cy", "ann", "ann", "bo"]
+    tick(tab, [cys])
+    accept_ticked(tab, "Accept 3 trips?")
+    expect in_queue(tab) == ["bo"]
+    expect office.histories() == [["cora accepted: "], ["cora accepted: "], [], ["cora accepted: "]]
+    expect card_of(office.cy) is (4, :unearned(catch_up)) and catch_up.days == 6
+  })
+}
+
+test "trips that were decided or withdrawn meanwhile are listed until that's dismissed"
+    with test_tabs {
+  play(() => {
+    office = Office()
+    tab = office.cora.open_tab("/review")
+    tab.click("Tick all on this page")
+    tab.click("Accept ticked")
+    office.admin.send(Server.reviews.reject(as_seen(office.admin, office.ids[2]), "No"))
+    office.cy.send(Server.trips.withdraw(as_seen(office.cy, office.ids[3])))
+    if each(false, true) {
+      expect becomes_true(15s, () => tab.count(css("tbody tr")) == 2)
+    }
+
+    expect tab.is_visible("Accept 4 trips?")
+    tab.click("Accept")
+    wait(1m)
+    listed = ["{bos}: This trip has already been rejected.", "{cys}: This trip has been withdrawn."]
+    expect tab.is_visible("2 trips were accepted.") and tab.texts(css(".receipt li")) == listed
+    expect office.histories()
+      == [["cora accepted: "], ["cora accepted: "], ["Admin rejected"], ["cy withdrew"]]
+
+    // Accepting more doesn't take the list away.
+    _ = office.bo.send(Server.trips.log(sample_report(office.trawl)))
+    expect becomes_true(15s, () => in_queue(tab) == ["bo"])
+    wait(1s)
+    tab.click("Tick all on this page")
+    accept_ticked(tab, "Accept 1 trip?")
+    expect tab.texts(css(".receipt strong")) == ["1 trip was accepted.", "2 trips were accepted."]
+    tab.click(css(".receipt.warning button"))
+    expect tab.texts(css(".receipt strong")) == ["1 trip was accepted."]
+    tab.click("Roster")
+    tab.back()
+    expect tab.count(css(".receipt")) == 0
+  })
+}
+
+test "a trip that was edited after it was opened has to be looked at again, ticked or not"
+    with test_tabs {
+  play(() => {
+    office = Office()
+    tab = office.cora.open_tab("/review/{office.ids[2]}")
+    tab.visit("/review/{office.ids[3]}")
+    for vessel in ["Petrel", "Kestrel"] { rename_vessel(office.bo, office.ids[2], vessel) }
+    tab.visit("/review")
+    tick(tab, [bos, cys])
+    accept_ticked(tab, "Accept 2 trips?")
+    expect tab.texts(css(".receipt li"))
+      == ["{bos}: This trip has changed since you opened or ticked it. Look at it again."]
+    tick(tab, [bos])
+    accept_ticked(tab, "Accept 1 trip?")
+    expect tab.is_visible("0 trips were accepted.") and in_queue(tab) == ["ann", "ann", "bo"]
+
+    tab.click("bo")
+    tab.click("I've looked again")
+    tab.back()
+    tick(tab, [bos])
+    accept_ticked(tab, "Accept 1 trip?")
+    expect in_queue(tab) == ["ann", "ann"]
+
+    // Cy's has been decided, so opening it now is a first look.
+    tab.visit("/review/{office.ids[3]}")
+    expect tab.is_enabled("Reject")
   })
 }

@@ -5,13 +5,14 @@ import ../share/report { Notes }
 import ./access { Change }
 import ./board
 import ./logbook { TripSummary }
-import ./state { State }
+import ./state { Look, State }
 import ./trip { LoggedTrip, Ticks, Version }
 
 pub type Reason = Notes where not it.is_blank(), "Say what's wrong, so that it can be corrected."
 
 pub data WaitingTrip {
   summary: TripSummary,
+  revision: Int,
   may_decide: Bool,
   is_edited: Bool,
   has_provisional_booking: Bool,
@@ -23,6 +24,7 @@ export query queue(staff: Staff, db: State, now: Now) -> List<WaitingTrip> {
   provisional = board.provisional_gear(db, user, now)
   access.map_waiting_trips(db, user, logged => WaitingTrip {
     summary: TripSummary(db, logged),
+    revision: logged.trip.revision,
     may_decide: access.refusal(user, logged, :accept) is none,
     is_edited: logged.trip.revision > 1,
     has_provisional_booking: provisional.has((logged.observer_id, logged.trip.report.gear_id)),
@@ -68,7 +70,7 @@ export mutation accept_together(
     (any tick in seen.value { is_version(decided, tick) }) and action is :accepted(_)
   }
 
-  user = User.of_staff(staff)
+  (user, look) = (User.of_staff(staff), some(Look.ticked(seen)))
   var outcomes = List<Outcome>()
   for tick in seen.value {
     logged = access.visible_trip(db, user, tick.id)
@@ -77,7 +79,7 @@ export mutation accept_together(
     } else if Version(logged) != tick {
       outcomes.push(:left("This trip has changed since you opened or ticked it. Look at it again."))
     } else {
-      db.change_trip(tx, logged, :accepted(note), look: :ticked(seen))
+      db.change_trip(tx, logged, :accepted(note), look: look)
       outcomes.push(:accepted)
     }
   }

@@ -1,16 +1,20 @@
 // The trips that are waiting for a coordinator.
 import fields
 import time { Date }
-import extra/data_table { DataTable, column }
+import extra/data_table { column }
+import extra/data_table/selection
 import widgets/relative_time { RelativeTime }
 import ../../share/typed_text { isolated }
 import ../../src/logbook { TripSummary }
 import ../../src/reviews { WaitingTrip }
+import ../../src/trip { Version }
 import ./layout { Heading, Shell }
+import ./ticked_trips { TickBar, TickedTrip }
 import ./wording
 
 data QueueRow {
   id: Text,
+  revision: Int,
   observer: Text,
   vessel: Text,
   gear: Text,
@@ -29,6 +33,7 @@ fn QueueRow.new(waiting: WaitingTrip) -> QueueRow {
   TripSummary { id, observer, vessel, gear, dates, sent_at, .. } = waiting.summary
   QueueRow {
     id,
+    revision: waiting.revision,
     observer,
     vessel,
     gear,
@@ -39,6 +44,13 @@ fn QueueRow.new(waiting: WaitingTrip) -> QueueRow {
     may_decide: waiting.may_decide,
     is_edited: waiting.is_edited,
     has_provisional_booking: waiting.has_provisional_booking,
+  }
+}
+
+fn QueueRow.as_ticked(self) -> TickedTrip {
+  TickedTrip {
+    version: Version { id: @id, revision: @revision },
+    label: "{isolated(@observer)}, {isolated(@vessel)}, {@dates}",
   }
 }
 
@@ -59,30 +71,52 @@ view ReviewScreen() at "/review" in Shell {
     default_sort: "sent_at",
   )
 
+  // The table's own selection would be cleared by a search or a filter.
+  var ticked = selection.empty<TickedTrip>()
+
   <Heading
     title="Trips to review"
-    detail="Open a trip to check its data, and then accept or reject it."
+    detail="Open a trip to check its data and decide it, or tick several to accept them together."
   />
-  <DataTable table={@table} label="Trips to review" empty="All caught up. No trips are waiting.">
+  <data_table.Toolbar table={@table}/>
+  <TickBar ticked={edit @ticked} showing={@table.page.map(row => (row.id, row.record.as_ticked()))}/>
+  <data_table.Table table={@table} label="Trips to review" empty="All caught up. No trips are waiting.">
     view cell(row, field) {
       match field {
-        "observer" => <ObserverCell row={row}/>
+        "observer" => <ObserverCell
+          row={row}
+          is_ticked={@ticked.picked.has(row.id)}
+          on.tick={@ticked.set([(row.id, row.as_ticked())], value)}
+        />
         "sailed" => "{row.dates}"
         "sent_at" => <RelativeTime at={row.sent_at} is_past={true}/>
         else => "{@table.cell_text(row, field)}"
       }
     }
-  </DataTable>
+  </data_table.Table>
+  <data_table.Footer table={@table}/>
 }
 
-view ObserverCell(row: QueueRow) {
-  <a class="row-link" href="/review/{row.id}">{isolated(row.observer)}</a>
-  if not row.may_decide {
-    " " <span class="badge">"For another coordinator"</span>
-  } else if row.is_edited {
-    " " <span class="badge primary">"Sent again"</span>
-  }
-  if row.has_provisional_booking {
-    <small class="remark warning">"{isolated(row.observer)} has a Provisional booking"</small>
-  }
+view ObserverCell(row: QueueRow, is_ticked: Bool, on.tick: Bool) {
+  <div class="tickable">
+    <label>
+      <input
+        type="checkbox"
+        aria-label="Tick {row.as_ticked().label}"
+        checked={is_ticked}
+        on.change={on.tick(checked)}
+      />
+    </label>
+    <div>
+      <a class="row-link" href="/review/{row.id}">{isolated(row.observer)}</a>
+      if not row.may_decide {
+        " " <span class="badge">"For another coordinator"</span>
+      } else if row.is_edited {
+        " " <span class="badge primary">"Sent again"</span>
+      }
+      if row.has_provisional_booking {
+        <small class="remark warning">"{isolated(row.observer)} has a Provisional booking"</small>
+      }
+    </div>
+  </div>
 }
