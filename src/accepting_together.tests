@@ -6,12 +6,15 @@ import server/scenarios { TestClient, anonymous, becomes_true, kill, start, wait
 import ../share/report { Report, day, sample_report }
 import ../share/standing { Standing }
 import ./account { signed_in }
+import ./booking { sample_plan }
+import ./bookings { booking_seen_by }
 import ./cards
 import ./gear { add_gear }
 import ./logbook
 import ./main { play }
-import ./people { invited }
+import ./people { id_of, invited }
 import ./reviews { accept_trip, as_ticked, rename_vessel }
+import ./schedule { rows_in }
 import ./trip { Ticks, Version }
 import ./trips { as_seen, look_at }
 
@@ -318,5 +321,175 @@ test "a trip that was edited after it was opened has to be looked at again, tick
     // Cy's has been decided, so opening it now is a first look.
     tab.visit("/review/{office.ids[3]}")
     expect tab.is_enabled("Reject")
+  })
+}
+
+test "a trip that's edited after it was ticked is left, and so is the coordinator's own"
+    with test_tabs {
+  play(() => {
+    office = Office()
+    own = office.cora.send(Server.trips.log(sample_report(office.trawl)))
+    tab = office.cora.open_tab("/review")
+    tick(tab, [bos])
+    rename_vessel(office.bo, office.ids[2], "Petrel")
+    expect becomes_true(15s, () => tab.is_visible("Sent again"))
+    wait(1s)
+
+    // This doesn't renew the tick on Bo's.
+    tab.click("Tick all on this page")
+    accept_ticked(tab, "Accept 5 trips?")
+    expect tab.is_visible("3 trips were accepted.") and tab.is_visible("0 ticked")
+    expect tab.texts(css(".receipt li")) == [
+      "{bos}: This trip has changed since you opened or ticked it. Look at it again.",
+      "cora, Kestrel, Feb 1 – Feb 5, 2027: Nobody can accept or reject their own trip.",
+    ]
+    expect office.history(office.ids[2]) == ["bo edited"] and office.history(own) == []
+
+    tick(tab, ["bo, Petrel, Jan 10 – Jan 21, 2027"])
+    accept_ticked(tab, "Accept 1 trip?")
+    expect in_queue(tab) == ["cora"]
+  })
+}
+
+test "ticks last through filtering, and a trip that's unticked isn't accepted" with test_tabs {
+  play(() => {
+    office = Office()
+    tab = office.cora.open_tab("/review")
+    tick(tab, [anns_first, bos])
+    tab.click("Untick all")
+    expect tab.is_visible("0 ticked") and not tab.is_checked("Tick {bos}")
+    tab.click("Tick all on this page")
+    tick(tab, [cys])
+    tab.click("Filter by Observer")
+    tab.click(css("label", showing: "ann"))
+    tab.press("escape")
+    expect in_queue(tab) == ["ann", "ann"] and tab.is_visible("3 ticked")
+
+    // This unticks only those that are showing.
+    tab.click("Tick all on this page")
+    accept_ticked(tab, "Accept 1 trip?")
+    expect office.histories() == [[], [], ["cora accepted: "], []]
+  })
+}
+
+test "accepting together makes a Provisional booking Qualified, until a trip is rejected"
+    with test_tabs {
+  play(() => {
+    office = Office()
+    plan = sample_plan(office.trawl, "2027-03-10", "2027-03-17")
+    booking = office.cora.send(Server.bookings.add(id_of(office.admin, "ann"), plan))
+    expect booking_seen_by(office.cora, booking).verdict == :provisional
+    tab = office.cora.open_tab("/review")
+    marked = "ann ann has a Provisional booking"
+    expect tab.texts(css("tbody td:first-child")) == [marked, marked, "bo", "cy"]
+    tick(tab, [anns_first, anns_second])
+    accept_ticked(tab, "Accept 2 trips?")
+    expect booking_seen_by(office.cora, booking).verdict == :qualified
+
+    tab.visit("/review/{office.ids[1]}")
+    tab.type("Note to the observer", "Not in the paper log")
+    tab.click("Reject")
+    expect booking_seen_by(office.cora, booking).verdict == :not_qualified
+    tab.visit("/board/find?gear_id={office.trawl}&sails=2027-03-12&lands=2027-03-19")
+    expect tab.texts(css("th"))[1..3] == ["Verdict", "Without this trip"]
+    expect rows_in(tab).last() == "ann; Clash Booked on Kestrel, Mar 10 – Mar 17, 2027; ; ; "
+  })
+}
+
+test "101 trips are refused, and 100 are accepted once even if the reply is lost" with test_tabs {
+  set_time_limit(2m)
+  play(() => {
+    office = Office()
+    more = List.filled_by(100, _ => office.bo.send(Server.trips.log(sample_report(office.trawl))))
+    tab = office.cora.open_tab("/review")
+    tab.type("Search", "bo")
+    wait(1s)
+    for page in 1..=5 {
+      if page > 1 { tab.click("Next page") }
+      tab.click("Tick all on this page")
+    }
+
+    tab.click("Accept ticked")
+    expect tab.texts(css(".alert"))
+      == ["None was accepted, since you can accept at most 100 trips at once. Untick 1 of the 101."]
+    expect tab.count(css("dialog")) == 0
+      and office.cora.send(Server.reviews.count_to_decide()) == 104
+
+    tab.click("Page 1")
+    tick(tab, [bos])
+    expect tab.count(css(".alert")) == 0
+    tab.set_network(:lost_reply(1), only: "/_calls/reviews/accept_together")
+    accept_ticked(tab, "Accept 100 trips?")
+    expect becomes_true(45s, () => tab.is_visible("100 trips were accepted."))
+    expect more.all(id => office.history(id) == ["cora accepted: "])
+    expect office.histories() == [[], [], [], []]
+  })
+}
+
+type SecondPress = at_once | after_an_outage | after_backing_out
+
+test "however Accept is pressed twice, each trip gains one entry and the count is right"
+    with test_tabs {
+  play(() => {
+    office = Office()
+    tab = office.cora.open_tab("/review")
+    tick(tab, [bos, cys])
+    tab.click("Accept ticked")
+    second = SecondPress.all[each(0..SecondPress.all.size)]
+    if second is :at_once {
+      tab.double_click("Accept")
+    } else {
+      tab.set_network(:lost_reply(1_000), only: "/_calls/reviews/accept_together")
+      tab.click("Accept")
+      wait(2m)
+      tab.set_network(:ok)
+      if second is :after_backing_out {
+        tab.click("Cancel")
+        tab.click("Accept ticked")
+      }
+
+      tab.click("Accept")
+    }
+
+    wait(1m)
+    expect tab.texts(css(".receipt strong")) == ["2 trips were accepted."]
+    expect office.histories() == [[], [], ["cora accepted: "], ["cora accepted: "]]
+  })
+}
+
+test "a note goes only to the trips that it was written for" with test_tabs {
+  play(() => {
+    office = Office()
+    tab = office.cora.open_tab("/review")
+    tick(tab, [bos])
+    tab.click("Accept ticked")
+    tab.type("Note to the observers", "For Bo")
+    tab.click(each("Accept", "Cancel"))
+    if each(false, true) { tab.reload() }
+    tick(tab, [cys])
+    tab.click("Accept ticked")
+    expect tab.value("Note to the observers") == ""
+  })
+}
+
+// This fails if something else lies on top there.
+fn click_middle(tab: BrowserTab, target: Str) {
+  area = tab.bounding_box(target)
+  tab.point_at(target, area.width / 2.0, area.height / 2.0)
+  tab.pointer_down()
+  tab.pointer_up()
+}
+
+test "at either width, ticking a trip doesn't open it, and the rest of its row does"
+    with test_tabs {
+  play(() => {
+    office = Office()
+    tab = office.cora.open_tab("/review")
+    tab.resize(each(1_280, 390), 800)
+
+    click_middle(tab, "Tick {anns_first}")
+    expect tab.address() == "/review" and tab.is_visible("1 ticked")
+    click_middle(tab, css("tbody tr:first-child"))
+    expect tab.address() == "/review/{office.ids[0]}"
   })
 }
