@@ -73,6 +73,12 @@ fn tour(typed: fn(Int) -> Text, check: fn(BrowserTab)) {
 
   office.click("Accept")
   check(office)
+
+  // Only her own trip is still waiting, so it's listed as left.
+  for button in ["Tick all on this page", "Accept ticked", "Accept"] { office.click(button) }
+  expect office.count(css(".receipt li")) == 1
+  check(office)
+
   office.visit("/gear")
   office.click(css("tbody button"))
   office.type("Sea days required", "6")

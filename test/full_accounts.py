@@ -1,7 +1,7 @@
 #!/usr/bin/env python3
 """Has a dozen observers fill their allowances with the largest trips, on the built server. That's
 more than one request may hold in memory, and every query that reads trips still has to work. Each
-is then booked for every day that a booking may sail on."""
+is then booked for every day that a booking may sail on, and 100 of the trips are accepted together."""
 import os
 import shutil
 from concurrent.futures import ThreadPoolExecutor
@@ -95,6 +95,15 @@ def read_and_reject(admin, trip_id, trip_count):
     admin.call("reviews/reject", seen=trip["version"], note="No")
 
 
+def accept_the_most(admin):
+    queue = admin.call("reviews/queue")
+    # The ticks are spread through the queue, so that they reach every observer's trips.
+    ticks = [{"id": trip["summary"]["id"], "revision": trip["revision"]} for trip in queue[::100]]
+    outcomes = admin.call("reviews/accept_together", seen=ticks[:100], note="🐟" * 2000)
+    assert outcomes == ["accepted"] * 100, outcomes
+    assert admin.call("reviews/count_to_decide") == len(queue) - 100
+
+
 def main():
     if shutil.disk_usage(".").free < 4 << 30:
         Path(os.environ["SKIP_FILE"]).write_text("it needs 4 GB of free disk")
@@ -123,6 +132,7 @@ def main():
         read_everyones(admin, report["gear_id"])
         read_and_reject(admin, logged_id, trip_count=ALLOWANCE)
         read_and_reject(admin, edited_id, trip_count=1)
+        accept_the_most(admin)
 
 
 main()
