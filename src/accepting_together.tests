@@ -10,7 +10,6 @@ import ./booking { sample_plan }
 import ./bookings { booking_seen_by }
 import ./cards
 import ./gear { add_gear }
-import ./logbook
 import ./main { play }
 import ./people { id_of, invited }
 import ./reviews { accept_trip, as_ticked, rename_vessel }

@@ -22,6 +22,13 @@ pub fn check_admitted(db: State, user: User) {
   }
 }
 
+pub fn check_may_decide(db: State, user: User) {
+  check_admitted(db, user)
+  if not is_coordinator(user) {
+    fail calls.forbidden("Only a coordinator can accept or reject a trip.")
+  }
+}
+
 pub fn may_rename_self(db: State, user: User) -> Bool {
   is_admin(user) or not db.is_admitted(user.id)
 }

@@ -6,7 +6,7 @@ import ./access { Change }
 import ./board
 import ./logbook { TripSummary }
 import ./state { Look, State }
-import ./trip { LoggedTrip, Ticks, Version }
+import ./trip { Event, LoggedTrip, Ticks, Version }
 
 pub type Reason = Notes where not it.is_blank(), "Say what's wrong, so that it can be corrected."
 
@@ -60,19 +60,28 @@ pub type Outcome = accepted | left(reason: Text)
 
 // Returns what became of each trip, in the order that they were given.
 export mutation accept_together(
-  staff: Staff,
+  user: User,
   edit db: State,
   edit tx: Tx,
   seen: Seen<Ticks>,
   note: Notes,
 ) -> List<Outcome> {
+  spec event = Event { action: :accepted(note), by_id: (old tx).user_id, at: (old tx).now }
+
   claim before State.change_trip(_, _, decided, action) {
     (any tick in seen.value { is_version(decided, tick) }) and action is :accepted(_)
   }
 
-  (user, look) = (User.of_staff(staff), some(Look.ticked(seen)))
+  claim if succeeds { db.has_accepted_just(old db, seen.value, user.id, event) }
+  claim if succeeds { is_told(old db, seen.value, user.id, result) }
+
+  access.check_may_decide(db, user)
+  look = some(Look.ticked(seen))
   var outcomes = List<Outcome>()
-  for tick in seen.value {
+  for done, tick in seen.value {
+    invariant db.has_accepted_just(old db, seen.value[..done], user.id, event)
+    invariant is_told(old db, seen.value[..done], user.id, outcomes)
+
     logged = access.visible_trip(db, user, tick.id)
     if access.refusal_to_accept_together(user, logged) is some(reason) {
       outcomes.push(:left(reason))
@@ -85,6 +94,14 @@ export mutation accept_together(
   }
 
   outcomes
+}
+
+// A trip that's ticked twice is reported as accepted only the first time.
+spec fn is_told(before: State, ticks: [Version], user_id: Str, outcomes: [Outcome]) -> Bool {
+  outcomes.size == ticks.size and every i in 0..ticks.size {
+    (outcomes[i] is :accepted)
+      == (before.awaits(ticks[i], user_id) and every j in 0..i { ticks[j] != ticks[i] })
+  }
 }
 
 spec fn is_version(logged: LoggedTrip, version: Version) -> Bool {

@@ -199,10 +199,13 @@ pub fn State.change_trip(
   // only accepts a trip, and only one that's waiting.
   proved require if action is :accepted(_) | :rejected(_) {
     match look {
-      some(:opened(seen)) => seen.value.id == logged.id and seen.value.revision == logged.trip.revision
+      some(:opened(seen)) =>
+        seen.value.id == logged.id and seen.value.revision == logged.trip.revision
       some(:ticked(seen)) => action is :accepted(_)
         and logged.trip.status is :waiting
-        and any tick in seen.value { tick.id == logged.id and tick.revision == logged.trip.revision }
+        and any tick in seen.value {
+          tick.id == logged.id and tick.revision == logged.trip.revision
+        }
       none => false
     }
   }
@@ -219,6 +222,52 @@ spec fn follows(trip: Trip, was: Trip, action: Action) -> Bool {
     :rejected(_) => trip.status is :rejected and identical(trip.report, was.report)
     :withdrew => trip.status is :withdrawn and identical(trip.report, was.report)
   }
+}
+
+// Whether the trip is waiting at this revision, and isn't the user's own.
+pub spec fn State.awaits(self, version: Version, user_id: Str) -> Bool {
+  @trips.row(version.id) is some(stored)
+    and stored.owner != user_id
+    and opened(stored).status is :waiting
+    and opened(stored).revision == version.revision
+}
+
+// Whether the trip has gone on by one revision since `before`, with this new entry in its history.
+spec fn State.has_stepped(self, before: State, id: Str, event: Event) -> Bool {
+  before.trips.row(id) is some(was)
+    and @trips.row(id) is some(stored)
+    and stored.owner == was.owner
+    and follows(opened(stored), opened(was), event.action)
+    and before.history.row((id, opened(stored).revision)) is none
+    and @history.row((id, opened(stored).revision)) is some(entry)
+    and entry.owner == was.owner
+    and identical(opened(entry), event)
+}
+
+// Each ticked trip that was waiting as it was seen gains this one entry, and nothing else changes.
+pub spec fn State.has_accepted_just(
+  self,
+  before: State,
+  ticks: [Version],
+  user_id: Str,
+  event: Event,
+) -> Bool {
+  identical(self, State { ..before, trips: @trips, history: @history })
+    and (every id: Text {
+      if any tick in ticks { tick.id == id and before.awaits(tick, user_id) } {
+        @has_stepped(before, id, event)
+      } else {
+        identical(@trips.row(id), before.trips.row(id))
+      }
+    })
+    and every id: Text {
+      every revision: Int {
+        identical(@history.row((id, revision)), before.history.row((id, revision)))
+          or any tick in ticks {
+            tick.id == id and tick.revision + 1 == revision and before.awaits(tick, user_id)
+          }
+      }
+    }
 }
 
 fn event_for(tx: saved_state.Tx, action: Action) -> Event {

@@ -79,8 +79,15 @@ view ReviewScreen() at "/review" in Shell {
     detail="Open a trip to check its data and decide it, or tick several to accept them together."
   />
   <data_table.Toolbar table={@table}/>
-  <TickBar ticked={edit @ticked} showing={@table.page.map(row => (row.id, row.record.as_ticked()))}/>
-  <data_table.Table table={@table} label="Trips to review" empty="All caught up. No trips are waiting.">
+  <TickBar
+    ticked={edit @ticked}
+    showing={@table.page.map(row => (row.id, row.record.as_ticked()))}
+  />
+  <data_table.Table
+    table={@table}
+    label="Trips to review"
+    empty="All caught up. No trips are waiting."
+  >
     view cell(row, field) {
       match field {
         "observer" => <ObserverCell
