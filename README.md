@@ -3,7 +3,7 @@
 A logbook that keeps fisheries observers qualified through recent days at sea.
 
 - **Observers** log their trips. Their card shows which kinds of gear they're qualified for, when each will lapse, and how many sea days would regain one. Each has a chart, and a planner for trying out the next trip. They see their bookings, and log each from a form that comes filled in.
-- **Coordinators** set what each kind of gear requires, and accept or reject trips, with the overlaps and every edit in front of them. Their roster shows who is qualified, who lapses next and who is at sea. From Board they find someone for a boat, book them, and see which bookings need attention. Their own bookings are there too.
+- **Coordinators** set what each kind of gear requires, and accept or reject trips, with the overlaps and every edit in front of them. They can also tick up to 100 trips in the queue, and accept them together. Their roster shows who is qualified, who lapses next and who is at sea. From Board they find someone for a boat, book them, and see which bookings need attention. Their own bookings are there too.
 - **Admins** are coordinators who also admit new accounts, set names and give out roles. Any admin can demote or disable another.
 
 The program can't tell who is behind an address, so it relies on admins to keep each person to one account. **An admin can still admit a second account of their own,** and accept its trips.
@@ -47,6 +47,13 @@ These are proved for every mutation, and are also checked on every save (src/sta
 ### Looking again
 It's proved that Accept only accepts and Reject only rejects, and only the trip and the revision that their caller says they saw (src/reviews.stet). Any other mutation that decides a trip has to pass `State.change_trip` a `Seen` of its revision. The compiler checks that no other function changes a trip, and that the server doesn't call `Seen.of`, but a new mutation could still decode a `Seen` of its own. That the page remembers what was opened, and holds back a decision until the coordinator says that they've looked again, is only tested.
 
+### Accepting together
+- It accepts exactly those trips that its caller lists which are still waiting at the listed revision, and aren't the caller's own. No other trip changes, and nor does any other table.
+- Each of those gains exactly one entry in its history, with the coordinator, the time and the note, even if it's listed twice. No other entry is added. An accepted trip isn't waiting, so the same request can't add a second.
+- The reply says of each listed trip whether this request accepted it.
+
+These proofs stop at the server. That the page lists just the ticked trips, each at the earlier of the revisions that were ticked and opened, is only tested. So are the reasons that it gives for the others, and that a request which is sent again gets its first answer.
+
 ### Cards and the roster
 - A card has its observer's name, and every kind of gear that's in use. Each is worked out from that kind's saved requirements, and from all of that observer's saved trips and nobody else's. So is each standing on the roster, and it's beside the right name and in the right column.
 - The days that count toward a kind of gear are exactly those that an accepted trip with that gear touches, and each counts once. Waiting trips only add to the figures for what would be, if they were accepted.
@@ -75,7 +82,7 @@ Everything else, including all of the page, withdrawing a sender's invitations, 
 - The screens that show typed text are opened with direction controls in every name and note, and measured with the longest unbroken ones (src/screens.tests).
 - The built server opens data from before accounts were admitted or requirements recorded, and from before bookings (test/earlier_data.py).
 - Scenes run the real server and page for several people, with stale screens, races, lost replies, crashes and midnight.
-- The built server answers every query about trips and bookings after a dozen accounts have filled their allowances with the largest trips, and been booked for 730 days each (test/full_accounts.py).
+- The built server answers every query about trips and bookings after a dozen accounts have filled their allowances with the largest trips, and been booked for 730 days each. It then accepts 100 of those trips together, with the longest note (test/full_accounts.py).
 - Four tests look for anything that another observer could learn about a trip or a booking. A trip's id does reveal roughly when it was logged.
 
 Cards are worked out afresh from the trips each time. With 100 observers and 15,000 trips, the roster took about 50 ms and a newly started server used about 40 MB, measured once by hand. A kind's record has no limit, and slows the roster as it grows: 20 changes made no difference, and with 1,000 it took about 200 ms.
@@ -88,10 +95,11 @@ Verdicts are worked out afresh too. With those trips, 1,000 open bookings and 15
 - site/ is the page, which starts in site/src/app.stet.
 
 The page uses Stet's look, data_table, dialog, toasts, tabs, menus, combobox and icons. It leaves out these parts, which might have fitted:
+- **data_table's own checkboxes,** since a search or a filter clears them. The queue draws its own, and keeps the ticks in data_table's `Selection`.
 - **diff_view** compares files and prose, and an edit to a trip reads better field by field.
 - **tooltips,** since every explanation is written out, where a phone can show it too.
 - **shortcuts,** since accepting a trip should take a look and not one key.
-- **`calls.deciding_on`,** for a coordinator's decision only. It lets a second press through, whereas here the buttons stay off until the coordinator says that they've looked again.
+- **`calls.deciding_on`,** for a coordinator's decision only. It lets a second press through, whereas here the buttons stay off until the coordinator says that they've looked again. Ticked trips don't use it either, since one that has changed is left and the rest go through.
 
 ## Putting it online
 Stet's pages are experimental, and `stet doc KNOWN.pages` lists their known bugs.
