@@ -185,6 +185,8 @@ fn set_up_users(name: Str) -> Customer {
     else panic("it was added")
   log_trips(user, gear_id, name)
   book_trips(clerk, user, gear_id, name)
+  ticked = as_seen(clerk, user.send(Server.trips.log(sample_report(gear_id, vessel: "{name} IV"))))
+  _ = clerk.send(Server.reviews.accept_together(as_ticked([ticked.value]), name))
   clerk.send(Server.people.invite("Unsure", "unsure-{name}@example.com", :observer))
   unsure_id = id_of(admin, "unsure-{name}")
   admin.send(Server.people.admit(unsure_id, "Unsure"))
