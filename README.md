@@ -23,59 +23,71 @@ Open http://127.0.0.1:8081, sign in, and add the kinds of gear and the time zone
     stet accept    # after changing a saved type
 
 ## What's proved
-The proofs are about calls that return, and they take Stet's store and sign-in on trust.
+The proofs cover the server, and not the page. They say what a request does if it succeeds, so it's only tested that a fair request isn't refused. They take Stet's store and sign-in on trust. Working out today from the time zone is only tested, wherever a rule below mentions it.
 
 ### Saved data
 These are proved for every mutation, and are also checked on every save (src/state.stet, src/account_rules.stet, src/trip_rules.stet and src/booking_rules.stet). They're about changes, so they say nothing of rows that an earlier release saved. Who is given which role, and that a mutation saves what was typed, are only tested.
-- No account accepts or rejects its own trip, and only a coordinator's decides anyone's.
+- Only a coordinator accepts or rejects a trip, and never one that the same account logged.
 - An account that isn't admitted logs or changes no trip. A new account isn't admitted unless an admin made it, and only an admin admits one. These rules know an account by its saved name, and that each account has one is only tested.
 - Only an admin renames someone else, or an account that's admitted.
 - A withdrawn trip can't be accepted or rejected, and a rejection has a reason.
 - Only its observer logs, edits or withdraws a trip, and a new or edited trip waits for a decision.
 - A trip is never deleted or given to someone else. Each change to one raises its revision and adds one entry to its history, which has the person who made the change, its time and what they did. No entry is added otherwise, and none is rewritten.
-- No trip is logged as landing after today. Working out today from the time zone, and comparing a date with it, are only tested.
+- No trip is logged as landing after today. Comparing a date with today, for this and for logging a booking, is only tested.
 - Only a coordinator sets a requirement or the time zone. The time zone is only set to one that exists.
 - Each new requirement adds one entry to its kind's record, with who set it and the program's date. No entry is added otherwise, and none is rewritten.
 - A change that's dated after a kind's first day leaves every earlier day judged by the same requirement.
 - A trip is only given a kind of gear that exists and isn't retired, and no kind is deleted.
-- No trip is logged or edited if that leaves its observer over their allowance. Adding up what they've used is only tested.
+- No trip is logged or edited if that leaves its observer over their allowance of 1,000 history entries in trips that aren't accepted. Adding up what they've used is only tested.
 - No booking is made or changed so that it clashes with another open booking of its observer's.
 - Only a coordinator makes, changes or cancels a booking. Only its observer logs it, from its sailing day, and together with a new trip of theirs.
 - A booking is never deleted or given to someone else. Logging or cancelling one leaves what was booked as it was, and after that it never changes, so it's logged at most once.
 - A booking is only made or changed with gear that's in use, and a new sailing day is from today to 730 days ahead.
 
 ### Looking again
-It's proved that Accept only accepts and Reject only rejects, and only the trip and the revision that their caller says they saw (src/reviews.stet). Any other mutation that decides a trip has to pass `State.change_trip` a `Seen` of its revision. The compiler checks that no other function changes a trip, and that the server doesn't call `Seen.of`, but a new mutation could still decode a `Seen` of its own. That the page remembers what was opened, and holds back a decision until the coordinator says that they've looked again, is only tested.
+A trip that's edited after a coordinator opened it has to be looked at again. Each change gives a trip a new revision, and a decision names the revision that it's about.
+- It's proved that a trip is only accepted or rejected at the revision that the request names, and that Accept only accepts and Reject only rejects (src/reviews.stet).
+- That the request names the revision that the coordinator opened is only tested. The server doesn't know what was opened, and only the browser remembers it.
+
+**So an edited trip can be ticked and accepted with no second look,** after signing out, in another browser, or if the browser's storage is full. REVIEWS.md has the steps.
 
 ### Accepting together
-- It accepts exactly those trips that its caller lists which are still waiting at the listed revision, and aren't the caller's own. No other trip changes, and nor does any other table.
-- Each of those gains exactly one entry in its history, with the coordinator, the time and the note, even if it's listed twice. No other entry is added. An accepted trip isn't waiting, so the same request can't add a second.
-- The reply says of each listed trip whether this request accepted it.
+The page sends a list of trips, each with a revision. If the request succeeds:
+- It accepts exactly the listed trips that are still waiting at that revision, and aren't the coordinator's own.
+- Each of those gains exactly one entry in its history, with the coordinator, the time and the note. Listing it twice, or sending the request again, adds no second entry.
+- No other trip, history or table changes.
+- The reply says which of the listed trips this request accepted.
 
-These proofs stop at the server. That the page lists just the ticked trips, each at the earlier of the revisions that were ticked and opened, is only tested. So are the reasons that it gives for the others, and that a request which is sent again gets its first answer.
+These are only tested:
+- A trip that can't be accepted doesn't get the whole request refused, and the reason given for it is right.
+- The page lists just the ticked trips, each as it was when it was ticked or opened, whichever is the earlier revision.
+- A request that's sent again gets its first answer.
 
 ### Cards and the roster
 - A card has its observer's name, and every kind of gear that's in use. Each is worked out from that kind's saved requirements, and from all of that observer's saved trips and nobody else's. So is each standing on the roster, and it's beside the right name and in the right column.
 - The days that count toward a kind of gear are exactly those that an accepted trip with that gear touches, and each counts once. Waiting trips only add to the figures for what would be, if they were accepted.
 - A qualification is current exactly when its period has the days that the latest requirement asks for. It's current on every day from today until its lapse date, and not on that date.
-- One that was lost lapsed on the day after it was last current. That's judged by the last requirement that was set on or before each day, or for a day before the kind was added, by the end of its first day. That each date is read correctly from the record is only tested.
+- One that was lost lapsed on the day after it was last current. That's judged by the last requirement that was set on or before each day, or for a day before the kind was added, by the end of its first day. Reading the earlier requirements and their dates from the record is only tested.
 - If it isn't current, someone who is at sea from today until the date that it gives meets the requirement on that date, and no way of sailing from today on would do so sooner. The days to regain it are just those days, less any that they already have.
 - The chart and the planner are sent the same days and requirements.
 
-These proofs stop at what the server returns. For the roster they stop at `Roster.new`, so who is listed, and the line that calls it, are only tested.
+For the roster, the proofs stop at `Roster.new`. So who is listed, and the query that sends its answer to the page, are only tested.
 
 ### Bookings
 - No booking changes a card or a standing, since those are worked out from trips alone.
-- Each open booking's verdict is what counting on a calendar gives for its sailing day, from that observer's saved trips and other open bookings with its gear. It has none exactly when its gear isn't in use. That today and later days take the latest requirement is only tested.
-- In the list of who could go, someone is shown with a clash exactly when one of their open bookings clashes, and otherwise with the calendar's verdict.
+- An open booking is Qualified if its observer's accepted trips with that gear meet the requirement on the sailing day. It's Provisional if that also takes their waiting trips or other open bookings, and otherwise Not qualified. Choosing which requirement applies on that day, past or future, is only tested.
+- An open booking has no verdict exactly when its gear isn't in use.
+- In the list of who could go, someone has a clash exactly when one of their open bookings clashes. Otherwise their verdict is counted in the same way, by the latest requirement.
 
-These proofs stop at `judged_for` and `Availability.new`, so the lines that call them are only tested. So are refusing someone who is Not qualified or off the roster, the list's order and forecasts, what needs attention, the queue's marks, and who is at sea.
+These proofs stop at `judged_for` and `Availability.new`, so the queries that call them are only tested. So are refusing someone who is Not qualified or off the roster, the list's order and forecasts, what needs attention, the queue's marks, and who is at sea.
 
 ### Privacy
-An observer can't open another's saved trip, its history, or another's booking. The compiler checks that queries and mutations have no other way in. That doesn't cover whose a trip is, whether it's waiting or accepted, or how long its history is, nor whose a booking is, whether it's open, or which trip it became. Indexes and keys show those, so keeping those secret is only tested.
+An observer can't open another's saved trip, its history, or another's booking. The compiler checks that queries and mutations have no other way in. A few facts are also in the store's keys and indexes, so keeping them secret is only tested:
+- for a trip, whose it is, whether it's waiting or accepted, when a waiting one was sent, and how long its history is
+- for a booking, whose it is, whether it's open, and which trip it became
 
 ## What's only tested
-Everything else, including all of the page, withdrawing a sender's invitations, what else a waiting account is refused, the record as Gear shows it, the preview of a changed requirement, a trip's overlaps and effect, and that a fair request succeeds.
+Everything else, including all of the page, withdrawing a sender's invitations, what else a waiting account is refused, the record as Gear shows it, the preview of a changed requirement, and a trip's overlaps and effect.
 - A plain model of the rules takes the same generated steps as the server (src/model.tests). Each call has to succeed exactly when the model allows it, and the cards, histories, roster, bookings, board, queue and list of who could go have to agree afterward.
 - A second model does the same for inviting, admitting, renaming, demoting and disabling, and then tries every link that was mailed (src/people_model.tests).
 - Standings are compared with counting on a calendar, with sea days and changes of requirement before, on and after today (share/standing.tests).
