@@ -5,7 +5,7 @@ import test_tabs { BrowserTab, css }
 import server/scenarios { TestClient, anonymous, becomes_true, kill, start, wait }
 import ../share/report { Report, day, sample_report }
 import ../share/standing { Standing }
-import ./account { signed_in }
+import ./account { sign_in_by_form, signed_in }
 import ./booking { sample_plan }
 import ./bookings { booking_seen_by }
 import ./cards
@@ -15,7 +15,7 @@ import ./people { id_of, invited }
 import ./reviews { accept_trip, as_ticked, rename_vessel }
 import ./schedule { rows_in }
 import ./trip { Ticks, Version }
-import ./trips { as_seen, look_at }
+import ./trips { as_seen, look_at, rewrite }
 
 with scenarios
 
@@ -58,6 +58,8 @@ fn Office.history(self, id: Str) -> List<Text> {
     :logged(_) | :edited(_) => "{entry.by} edited"
   })
 }
+
+const needs_a_look = "This trip has been edited or sent again. Decide it from its own screen."
 
 // ## Calling the server directly, as anyone could
 
@@ -320,6 +322,70 @@ test "a trip that was edited after it was opened has to be looked at again, tick
     // Cy's has been decided, so opening it now is a first look.
     tab.visit("/review/{office.ids[3]}")
     expect tab.is_enabled("Reject")
+  })
+}
+
+type Forgetting = signing_out | another_browser | full_storage
+
+test "an edited trip is left for its own screen, even if the browser forgot that it was opened"
+    with test_tabs {
+  set_time_limit(2m)
+  play(() => {
+    (office, forgetting) = (Office(), Forgetting.all[each(0..Forgetting.all.size)])
+    id = office.ids[3]
+    var tab = office.cora.open_tab("/review")
+    tab.set_storage_full(forgetting is :full_storage)
+    tab.click("cy")
+    rewrite(office.cy, id, sample_report(office.trawl, "2027-01-15", "2027-02-18"))
+    if forgetting is :signing_out { tab.click("Sign out") }
+    if forgetting is :another_browser { tab = test_tabs.open_tab("/", browser: "phone") }
+    if forgetting is not :full_storage { sign_in_by_form(tab, "cora", "a-password") }
+
+    longer = "cy, Kestrel, Jan 15 – Feb 18, 2027"
+    tab.visit("/review")
+    tick(tab, [bos, longer])
+    accept_ticked(tab, "Accept 2 trips?")
+    expect tab.is_visible("1 trip was accepted.")
+    expect tab.texts(css(".receipt li")) == ["{longer}: {needs_a_look}"]
+    expect office.admin.send(
+      Server.reviews.accept_together(as_ticked([look_at(office.cy, id).version]), "")
+    ) == [:left(needs_a_look)]
+    expect in_queue(tab) == ["ann", "ann", "cy"] and card_of(office.cy).0 == 0
+    expect look_at(office.cy, id).history.size == 2
+
+    tab.click("cy")
+    tab.click("Accept")
+    expect card_of(office.cy) is (35, :current(lapse)) and lapse == day("2027-05-10")
+  })
+}
+
+test "a trip that was edited or sent again is left, and one that was saved unchanged isn't"
+    with test_tabs {
+  play(() => {
+    office = Office()
+    (ann, cora) = (office.ann, office.cora)
+    ids = office.ids[..2] + ["Tern", "Auk"].map(vessel => {
+      ann.send(Server.trips.log(sample_report(office.trawl, vessel: vessel)))
+    })
+
+    accept_trip(cora, ids[0])
+    rename_vessel(ann, ids[0], "Petrel")
+    cora.send(Server.reviews.reject(as_seen(cora, ids[1]), "No"))
+    ann.send(Server.trips.withdraw(as_seen(ann, ids[2])))
+    for id in ids[1..] { rewrite(ann, id, look_at(ann, id).report) }
+
+    resent: [Str] = [
+      "ann, Petrel, Feb 1 – Feb 6, 2027",
+      anns_second,
+      "ann, Tern, Feb 1 – Feb 5, 2027",
+    ]
+    tab = cora.open_tab("/review")
+    tick(tab, resent)
+    tick(tab, ["ann, Auk, Feb 1 – Feb 5, 2027"])
+    accept_ticked(tab, "Accept 4 trips?")
+    expect tab.texts(css(".receipt li")) == resent.map(label => "{label}: {needs_a_look}")
+    expect ids.map(id => look_at(ann, id).summary.status)
+      == [:waiting, :waiting, :waiting, :accepted]
   })
 }
 
