@@ -201,8 +201,9 @@ fn Model.accept_together(edit self, who: Person, ticks: [Tick]) {
   expect outcomes.size == ticks.size
   for i, tick in ticks {
     position = tick.trip % @logged.size
-    is_allowed =
-      @logged[position].owner != who and @logged[position].status is :waiting and not tick.is_stale
+    ModelTrip { owner, status, history, .. } = copy @logged[position]
+    was_edited = history.any(entry => entry.1 is :edited(_))
+    is_allowed = owner != who and status is :waiting and not was_edited and not tick.is_stale
     expect (outcomes[i] is :accepted) == is_allowed
     if is_allowed { @record(position, who, :accepted("Checked"), :accepted) }
   }
@@ -620,6 +621,20 @@ test "each person tries each change on a trip in each status" with scenarios {
     :accept_together(who, Tick { trip: 2 }, [Tick { trip: 1 }, Tick { trip: 2 }]),
   )
   run_both([first, second])
+}
+
+test "whatever has happened to a trip, it's only accepted together as it was logged"
+    with scenarios {
+  set_time_limit(5m)
+  first: Step = each(
+    :correct(:ann, 2, none),
+    :correct(:ann, 2, Voyage { kind: :pots, ago: 1, nights: 0 }),
+    :settle(:cora, 2, :accept, false),
+    :settle(:cora, 2, :reject, false),
+    :settle(:ann, 2, :withdraw, false),
+  )
+  sent_as = each(none, some(Voyage { kind: :trawl, ago: 2, nights: 2 }))
+  run_both([first, :correct(:ann, 2, sent_as), :accept_together(:admin, Tick { trip: 2 }, [])])
 }
 
 // At 10:00 UTC, the date in Kiritimati is a day after UTC's, and in Pago Pago it's a day before.

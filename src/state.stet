@@ -196,13 +196,14 @@ pub fn State.change_trip(
     and opened(entry).at == tx.now
 
   // Whichever mutation makes a decision, it's about the revision that the coordinator saw. A tick
-  // only accepts a trip, and only one that's waiting.
+  // only accepts a trip, and only one that's waiting and has had no change since it was logged.
   proved require if action is :accepted(_) | :rejected(_) {
     match look {
       some(:opened(seen)) =>
         seen.value.id == logged.id and seen.value.revision == logged.trip.revision
       some(:ticked(seen)) => action is :accepted(_)
         and logged.trip.status is :waiting
+        and logged.trip.revision == 1
         and any tick in seen.value {
           tick.id == logged.id and tick.revision == logged.trip.revision
         }
@@ -224,12 +225,12 @@ spec fn follows(trip: Trip, was: Trip, action: Action) -> Bool {
   }
 }
 
-// Whether the trip is waiting at this revision, and isn't the user's own.
+// Whether the trip is waiting as it was first logged, at this revision, and isn't the user's own.
 pub spec fn State.awaits(self, version: Version, user_id: Str) -> Bool {
   @trips.row(version.id) is some(stored)
     and stored.owner != user_id
     and opened(stored).status is :waiting
-    and opened(stored).revision == version.revision
+    and opened(stored).revision == version.revision == 1
 }
 
 // Whether the trip has gone on by one revision since `before`, with this new entry in its history.
@@ -244,7 +245,7 @@ spec fn State.has_stepped(self, before: State, id: Str, event: Event) -> Bool {
     and identical(opened(entry), event)
 }
 
-// Each ticked trip that was waiting as it was seen gains this one entry, and nothing else changes.
+// Each ticked trip that was waiting as it was logged gains this entry, and nothing else changes.
 pub spec fn State.has_accepted_just(
   self,
   before: State,
