@@ -22,6 +22,7 @@ Trips:
 - A withdrawn trip counts for nothing and can't be decided, until its observer sends it again.
 - A rejection has a reason.
 - Accepting together only accepts trips that the coordinator ticked, and that are still waiting. So it never reverses a rejection.
+- A trip that was edited or sent again is never accepted together.
 - Each trip that's accepted together gains exactly one entry in its history, even if the button is pressed twice or the reply is lost.
 - Nobody logs a day that hasn't come yet.
 - An observer can't log or edit a trip if that would leave them with over 1,000 history entries in trips that aren't accepted. They can still withdraw one, and a coordinator can still decide it.
@@ -67,8 +68,8 @@ Bookings:
 - A coordinator can reverse a decision, whether it was theirs or another's. That and rejecting are only done from the trip's own screen.
 - A coordinator can tick any trips in the queue, opened or not, and accept from 1 to 100 of them together. They confirm how many, and may give a note that goes to each. With over 100 ticked, none is accepted.
 - One control ticks the trips that are showing on the page. Ticks last through sorting, searching, filtering and paging, and even if a trip leaves the queue. Accepting clears them all, and so does leaving the queue, even to open a trip.
-- A ticked trip is left as it is, and the rest go through, if it's the coordinator's own, is no longer waiting, or was edited after they opened or ticked it. Each of those is listed as it was when it was ticked, with why, until that's dismissed or they leave the queue, even if they accept more meanwhile.
-- Ticking isn't looking. A trip that was edited after it was opened isn't accepted together until they've said on its screen that they've looked again. One that was never opened only has to be ticked again.
+- A ticked trip is left as it is, and the rest go through, if it's the coordinator's own, is no longer waiting, or has been edited or sent again since it was logged. Each of those is listed as it was when it was ticked, with why, until that's dismissed or they leave the queue, even if they accept more meanwhile.
+- A trip that was edited or sent again is decided from its own screen, whoever has opened it and even if they've looked again.
 - Saving a waiting or an accepted trip with nothing changed leaves it as it was.
 - Adding a kind of gear is the first entry in its record, and renaming or retiring it adds none. An entry's date is the program's date when it was set. A requirement from before the record began has no author or date.
 - Two kinds of gear can't have the same name. A retired kind is left off cards and the roster, until it's brought back. Meanwhile a trip's checks give the sea days that it adds and say that the gear is retired, with no date or shortfall.

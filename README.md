@@ -48,19 +48,18 @@ These are proved for every mutation, and are also checked on every save (src/sta
 A trip that's edited after a coordinator opened it has to be looked at again. Each change gives a trip a new revision, and a decision names the revision that it's about.
 - It's proved that a trip is only accepted or rejected at the revision that the request names, and that Accept only accepts and Reject only rejects (src/reviews.stet).
 - That the request names the revision that the coordinator opened is only tested. The server doesn't know what was opened, and only the browser remembers it.
-
-**So an edited trip can be ticked and accepted with no second look,** after signing out, in another browser, or if the browser's storage is full. REVIEWS.md has the steps.
+- It's proved that a tick never accepts a trip that has been edited or sent again, so that doesn't depend on the browser (src/state.stet).
 
 ### Accepting together
 The page sends a list of trips, each with a revision. If the request succeeds:
-- It accepts exactly the listed trips that are still waiting at that revision, and aren't the coordinator's own.
+- It accepts exactly the listed trips that are still waiting at that revision, have had no change since they were logged, and aren't the coordinator's own.
 - Each of those gains exactly one entry in its history, with the coordinator, the time and the note. Listing it twice, or sending the request again, adds no second entry.
 - No other trip, history or table changes.
 - The reply says which of the listed trips this request accepted.
 
 These are only tested:
 - A trip that can't be accepted doesn't get the whole request refused, and the reason given for it is right.
-- The page lists just the ticked trips, each as it was when it was ticked or opened, whichever is the earlier revision.
+- The page lists just the ticked trips, each as it was when it was ticked.
 - A request that's sent again gets its first answer.
 
 ### Cards and the roster

@@ -88,7 +88,7 @@ test "a trip that can't be accepted is left, with why, and the rest go through" 
     ticks = as_ticked(edited + office.versions(office.ids[1..] + [own, fair, fair]))
     before = office.histories()
     expect office.cora.send(Server.reviews.accept_together(ticks, "Checked")) == [
-      :left("This trip has changed since you opened or ticked it. Look at it again."),
+      :left(needs_a_look),
       :left("This trip has already been accepted."),
       :left("This trip has already been rejected."),
       :left("This trip has been withdrawn."),
@@ -296,7 +296,7 @@ test "trips that were decided or withdrawn meanwhile are listed until that's dis
   })
 }
 
-test "a trip that was edited after it was opened has to be looked at again, ticked or not"
+test "a trip that was edited after it was opened is only accepted from its own screen"
     with test_tabs {
   play(() => {
     office = Office()
@@ -306,8 +306,7 @@ test "a trip that was edited after it was opened has to be looked at again, tick
     tab.visit("/review")
     tick(tab, [bos, cys])
     accept_ticked(tab, "Accept 2 trips?")
-    expect tab.texts(css(".receipt li"))
-      == ["{bos}: This trip has changed since you opened or ticked it. Look at it again."]
+    expect tab.texts(css(".receipt li")) == ["{bos}: {needs_a_look}"]
     tick(tab, [bos])
     accept_ticked(tab, "Accept 1 trip?")
     expect tab.is_visible("0 trips were accepted.") and in_queue(tab) == ["ann", "ann", "bo"]
@@ -317,6 +316,9 @@ test "a trip that was edited after it was opened has to be looked at again, tick
     tab.back()
     tick(tab, [bos])
     accept_ticked(tab, "Accept 1 trip?")
+    expect in_queue(tab) == ["ann", "ann", "bo"]
+    tab.click("bo")
+    tab.click("Accept")
     expect in_queue(tab) == ["ann", "ann"]
 
     // Cy's has been decided, so opening it now is a first look.
@@ -400,19 +402,18 @@ test "a trip that's edited after it was ticked is left, and so is the coordinato
     expect becomes_true(15s, () => tab.is_visible("Sent again"))
     wait(1s)
 
-    // This doesn't renew the tick on Bo's.
     tab.click("Tick all on this page")
     accept_ticked(tab, "Accept 5 trips?")
     expect tab.is_visible("3 trips were accepted.") and tab.is_visible("0 ticked")
     expect tab.texts(css(".receipt li")) == [
-      "{bos}: This trip has changed since you opened or ticked it. Look at it again.",
+      "{bos}: {needs_a_look}",
       "cora, Kestrel, Feb 1 – Feb 5, 2027: Nobody can accept or reject their own trip.",
     ]
     expect office.history(office.ids[2]) == ["bo edited"] and office.history(own) == []
 
     tick(tab, ["bo, Petrel, Jan 10 – Jan 21, 2027"])
     accept_ticked(tab, "Accept 1 trip?")
-    expect in_queue(tab) == ["cora"]
+    expect in_queue(tab) == ["cora", "bo"]
   })
 }
 

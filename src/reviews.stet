@@ -26,7 +26,7 @@ export query queue(staff: Staff, db: State, now: Now) -> List<WaitingTrip> {
     summary: TripSummary(db, logged),
     revision: logged.trip.revision,
     may_decide: access.refusal(user, logged, :accept) is none,
-    is_edited: logged.trip.revision > 1,
+    is_edited: logged.trip.has_changed(),
     has_provisional_booking: provisional.has((logged.observer_id, logged.trip.report.gear_id)),
   })
 }
@@ -85,8 +85,8 @@ export mutation accept_together(
     logged = access.visible_trip(db, user, tick.id)
     if access.refusal_to_accept_together(user, logged) is some(reason) {
       outcomes.push(:left(reason))
-    } else if Version(logged) != tick {
-      outcomes.push(:left("This trip has changed since you opened or ticked it. Look at it again."))
+    } else if logged.trip.has_changed() or Version(logged) != tick {
+      outcomes.push(:left("This trip has been edited or sent again. Decide it from its own screen."))
     } else {
       db.change_trip(tx, logged, :accepted(note), look: look)
       outcomes.push(:accepted)

@@ -16,12 +16,6 @@ data LeftTrip { key id: Text, label: Text, reason: Text }
 // What came of one confirmation.
 data Receipt { key number: Int, accepted: Int, left: List<LeftTrip> }
 
-// Ticking a trip isn't looking at it again, so one that was opened goes by that look too.
-fn version_seen(ticked: Version) -> Version {
-  opened = last_look.recall(ticked.id) else ticked
-  if opened.revision < ticked.revision { opened } else { ticked }
-}
-
 // `showing` has the trips on the table's page, by id.
 pub view TickBar(edit ticked: Selection<TickedTrip>, showing: List<(Text, TickedTrip)>) {
   var is_confirming = false
@@ -38,7 +32,7 @@ pub view TickBar(edit ticked: Selection<TickedTrip>, showing: List<(Text, Ticked
 
   fn accept(note: Notes) {
     trips = @ticked.picked.values()
-    ticks = Ticks.of(trips.map(it => version_seen(it.version))) else panic("`ask` counted them")
+    ticks = Ticks.of(trips.map(it => it.version)) else panic("`ask` counted them")
 
     // allow(unchecked-edit): No refresh changes what was ticked. Only the coordinator does.
     outcomes = await Server.reviews.accept_together(Seen.of(ticks), note)
