@@ -161,6 +161,48 @@ test "disabling an account turns it away, and enabling it doesn't admit it" with
   })
 }
 
+test "only an admin enables an account, whoever disabled it" with scenarios, test_tabs {
+  play(() => {
+    (admin, (cora, _)) = (signed_in("admin"), invited("cora", :coordinator))
+    logging = Server.trips.log(sample_report(add_gear(admin, "Trawl")))
+    ((_, ann_id), (_, bo_id)) = (invited("ann"), invited("bo"))
+    admin.send(Server.people.set_disabled(ann_id, true))
+    coras = cora.open_tab("/people")
+    coras.click("Manage bo@example.com")
+    coras.click("Disable")
+
+    office = admin.open_tab("/people")
+    for (name, id) in [("ann", ann_id), ("bo", bo_id)] {
+      expect cora.send(Server.people.set_disabled(id, false)) fails e and e.kind is :forbidden
+      expect not coras.is_visible("Manage {name}@example.com")
+      expect anonymous().send(Server.account.sign_in("{name}@example.com", "a-password")) fails e
+        and e.kind is :forbidden
+      office.click("Manage {name}@example.com")
+      office.click("Enable")
+      _ = signed_in(name).send(logging)
+    }
+  })
+}
+
+test "someone whom a coordinator invited and who was turned away waits again only by an admin"
+    with scenarios, test_tabs {
+  play(() => {
+    (admin, (cora, _)) = (signed_in("admin"), invited("cora", :coordinator))
+    _ = send_invitation(cora, "eve")
+    id = id_of(admin, "eve")
+    admin.send(Server.people.set_disabled(id, true))
+    tab = cora.open_tab("/people")
+    tab.click("Manage eve@example.com")
+    expect tab.texts(css("[role=menuitem]")) == ["Withdraw the invitation"]
+    expect cora.send(Server.people.set_disabled(id, false)) fails e and e.kind is :forbidden
+    expect cora.send(Server.people.invite("eve", "eve@example.com", :observer)) fails _
+    expect admin.send(Server.people.count_waiting()) == 0
+
+    admin.send(Server.people.set_disabled(id, false))
+    expect admin.send(Server.people.count_waiting()) == 1
+  })
+}
+
 const waiting_notice = "Your account is waiting for an admin to admit it."
 
 test "someone joins on the page and sees only that they're waiting, until they're admitted"
