@@ -146,8 +146,9 @@ fn Model.set_role(edit self, by: Who, who: Who, role: Role) {
 fn Model.set_disabled(edit self, by: Who, who: Who, is_disabled: Bool) {
   (client, actor, target) = @parties(by, who) else return
   call = Server.people.set_disabled(target.id, is_disabled)
-  expect_reply(client.post_call(call).status(), actor.may_change(target))
-  if not actor.may_change(target) { return }
+  is_allowed = actor.may_change(target) and (is_disabled or actor.role is :admin)
+  expect_reply(client.post_call(call).status(), is_allowed)
+  if not is_allowed { return }
   @accounts[who] = Account { ..target, is_disabled, has_link: target.has_link and not is_disabled }
   if is_disabled { @accounts.retain((_, it) => it.invited_by != who) }
 }
@@ -241,4 +242,16 @@ test "whatever has happened to an invitation, it goes with its last sender" {
     :set_role(:admin, sender, :admin),
   )
   run_both([first, second, :set_disabled(:admin, sender, false), :set_role(:admin, sender, :admin)])
+}
+
+test "whoever disabled an account, and whatever kind it is, only an admin enables it" {
+  set_time_limit(5m)
+  first: Step = each(:crash, :use_link(:gus), :admit(:dan, :gus))
+  (disabler, enabler) = (each(Who.dan, Who.cora), each(Who.admin, Who.cora))
+  run_both([
+    first,
+    :set_disabled(disabler, :gus, true),
+    :set_disabled(enabler, :gus, false),
+    :invite(:cora, :gus, :observer),
+  ])
 }
