@@ -11,6 +11,7 @@ Who may see and do what:
 - An observer sees the kinds of gear and their own card and trips. They log, edit and withdraw their own trips.
 - A coordinator may go to sea too, and does all that an observer does. They also see everyone's cards and trips, accept or reject other people's trips, set the requirements and the time zone, and invite or disable observers.
 - An admin is a coordinator who also admits people and gives out roles.
+- Only an admin enables a disabled account, whoever disabled it.
 - When someone is disabled or given a lower role, every unused invitation that they were the last to send is withdrawn. A withdrawn invitation lets nobody in, and restoring its sender doesn't bring it back.
 
 Trips:
@@ -79,7 +80,8 @@ Bookings:
 - Someone whom a coordinator invites waits from then on, and can be admitted before they choose a password.
 - If a coordinator sends an invitation again, it keeps its name, and stays admitted or waiting as it was. If an admin does, it's admitted under the name that they give.
 - An invitation that was sent before senders were recorded isn't withdrawn with its sender, unless it has been sent again since.
-- Disabling a waiting account turns it away, and it no longer counts as waiting. If it's enabled, it waits again.
+- Disabling a waiting account turns it away, and it no longer counts as waiting. If an admin enables it, it waits again.
+- A coordinator can withdraw an observer's unused invitation even if it's disabled. Inviting that address again makes a new account, which waits.
 - A trip's history and a kind's record show the names that people have now.
 - On every screen, typed text leaves the text beside it as it is. An override still applies to the rest of the name or note that it's in.
 - A name or a note that's one long word wraps.

@@ -4,7 +4,7 @@ A logbook that keeps fisheries observers qualified through recent days at sea.
 
 - **Observers** log their trips. Their card shows which kinds of gear they're qualified for, when each will lapse, and how many sea days would regain one. Each has a chart, and a planner for trying out the next trip. They see their bookings, and log each from a form that comes filled in.
 - **Coordinators** set what each kind of gear requires, and accept or reject trips, with the overlaps and every edit in front of them. They can also tick up to 100 trips in the queue, and accept them together. Their roster shows who is qualified, who lapses next and who is at sea. From Board they find someone for a boat, book them, and see which bookings need attention. Their own bookings are there too.
-- **Admins** are coordinators who also admit new accounts, set names and give out roles. Any admin can demote or disable another.
+- **Admins** are coordinators who also admit new accounts, enable disabled ones, set names and give out roles. Any admin can demote or disable another.
 
 The program can't tell who is behind an address, so it relies on admins to keep each person to one account. **An admin can still admit a second account of their own,** and accept its trips.
 
@@ -43,6 +43,9 @@ These are proved for every mutation, and are also checked on every save (src/sta
 - Only a coordinator makes, changes or cancels a booking. Only its observer logs it, from its sailing day, and together with a new trip of theirs.
 - A booking is never deleted or given to someone else. Logging or cancelling one leaves what was booked as it was, and after that it never changes, so it's logged at most once.
 - A booking is only made or changed with gear that's in use, and a new sailing day is from today to 730 days ahead.
+
+### Disabled accounts
+Only an admin's request enables an account (src/people.stet), and the compiler checks that no other code calls for one to be enabled. That a disabled account can't come back by joining, an invitation or a reset is left to Stet's sign-in.
 
 ### Looking again
 A trip that's edited after a coordinator opened it has to be looked at again. Each change gives a trip a new revision, and a decision names the revision that it's about.
@@ -88,7 +91,7 @@ An observer can't open another's saved trip, its history, or another's booking. 
 ## What's only tested
 Everything else, including all of the page, withdrawing a sender's invitations, what else a waiting account is refused, the record as Gear shows it, the preview of a changed requirement, and a trip's overlaps and effect.
 - A plain model of the rules takes the same generated steps as the server (src/model.tests). Each call has to succeed exactly when the model allows it, and the cards, histories, roster, bookings, board, queue and list of who could go have to agree afterward.
-- A second model does the same for inviting, admitting, renaming, demoting and disabling, and then tries every link that was mailed (src/people_model.tests).
+- A second model does the same for inviting, admitting, renaming, demoting, disabling and enabling, and then tries every link that was mailed (src/people_model.tests).
 - Standings are compared with counting on a calendar, with sea days and changes of requirement before, on and after today (share/standing.tests).
 - The screens that show typed text are opened with direction controls in every name and note, and measured with the longest unbroken ones (src/screens.tests).
 - The built server opens data from before accounts were admitted or requirements recorded, and from before bookings (test/earlier_data.py).

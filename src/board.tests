@@ -36,7 +36,7 @@ test "a booking needs attention while it's not qualified, or its observer or gea
     expect crew.board() == [(id, some(:qualified), [:observer_disabled])]
     retire(crew.cora, crew.trawl)
     expect crew.board() == [(id, none, [:observer_disabled, :gear_retired])]
-    crew.cora.send(Server.people.set_disabled(cy_id, false))
+    crew.admin.send(Server.people.set_disabled(cy_id, false))
     expect crew.board() == [(id, none, [:gear_retired])]
     edit_gear(crew.cora, crew.trawl, kind => { kind.is_retired = false })
     expect crew.board() == [(id, some(:qualified), [])]

@@ -45,7 +45,7 @@ claim never uses password_reset.invite except [people.Invitation.save]
 claim never uses members.disable except [people.set_disabled]
 claim never uses members.set_role except [people.set_role, people.Invitation.save]
 
-// That one claims that only an admin enables an account.
+// `set_disabled` claims that only an admin enables an account.
 claim never uses members.enable except [people.set_disabled]
 
 fn main() {

@@ -141,7 +141,7 @@ export mutation set_role(staff: Staff, edit db: State, edit tx: Tx, id: Text, ro
 }
 
 // For someone who has left, or is turned away. They're signed out and can't sign in, and their rows
-// stay.
+// stay. Only an admin undoes it, or a coordinator could bring back a second account of their own.
 export mutation set_disabled(
   staff: Staff,
   edit db: State,
@@ -155,6 +155,7 @@ export mutation set_disabled(
     members.disable(edit tx, id, members.as_staff(staff), database)
     withdraw_invitations_from(staff, edit db, edit tx, id)
   } else {
+    roles.check_at_least(staff.role, :admin)
     members.enable(edit tx, id, members.as_staff(staff), database)
   }
 }

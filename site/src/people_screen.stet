@@ -71,7 +71,7 @@ view PeopleScreen() at "/people" in Shell {
         <a href="/roster/{row.id}">{row.name}</a>
       } else if field != "actions" {
         "{@table.cell_text(row, field)}"
-      } else if @everyone.first_where(it => it.id == row.id and it.may_change) is some(person) {
+      } else if @everyone.first_where(it => it.id == row.id) is some(person) and has_menu(person, @me.is_admin) {
         <PersonMenu
           person={person}
           is_admin={@me.is_admin}
@@ -92,6 +92,11 @@ view PeopleScreen() at "/people" in Shell {
   }
 }
 
+// All that a coordinator can do with a disabled account is to withdraw its invitation.
+fn has_menu(person: Person, is_admin: Bool) -> Bool {
+  person.may_change and (is_admin or not person.is_disabled or person.is_invited)
+}
+
 view PersonMenu(person: Person, is_admin: Bool, on.admit, on.rename) {
   <Menu class="ghost icon" aria-label="Manage {person.email}">
     view label() { <Icon name={icons.ellipsis}/> }
@@ -106,9 +111,11 @@ view PersonMenu(person: Person, is_admin: Bool, on.admit, on.rename) {
         "Make {role.name}"
       </MenuItem>
     }
-    <MenuItem on.click={await Server.people.set_disabled(person.id, not person.is_disabled)}>
-      if person.is_disabled { "Enable" } else { "Disable" }
-    </MenuItem>
+    if is_admin or not person.is_disabled {
+      <MenuItem on.click={await Server.people.set_disabled(person.id, not person.is_disabled)}>
+        if person.is_disabled { "Enable" } else { "Disable" }
+      </MenuItem>
+    }
     if person.is_invited {
       <MenuItem on.click={await Server.people.withdraw(person.id)}>
         "Withdraw the invitation"
