@@ -7,7 +7,9 @@ import ./cards { sail }
 import ./gear { add_gear }
 import ./main { play }
 import ./people { invited }
-import ./reviews
+import ./reviews { accept_trip }
+import ./trip { Status }
+import ./trip_checks
 import ./trips { as_seen }
 
 with scenarios, test_tabs
@@ -67,5 +69,76 @@ test "the confirmation has the overlaps as they are now, even of a trip that isn
     expect becomes_true(15s, () => tab.is_visible("It overlaps a trip that's waiting or accepted."))
     ann.send(Server.trips.withdraw(as_seen(ann, other)))
     expect becomes_true(15s, () => tab.count(css("dialog p")) == 0)
+  })
+}
+
+type Start = Int where 1 <= it <= 9
+type Nights = Int where 0 <= it <= 5
+
+// With no status, it's waiting, so that most are.
+data Outing { is_anns: Bool, is_trawl: Bool, start: Start, nights: Nights, status: Status? }
+
+type Outings = List<Outing> where 4 <= it.size <= 8
+
+fn Outing.is_waiting(self) -> Bool { @status is none | some(:waiting) }
+
+fn Outing.has_on_calendar(self, day: Int) -> Bool {
+  @start <= day <= @start + @nights and (@is_waiting() or @status == :accepted)
+}
+
+test "whatever is logged, the queue and the confirmation agree with a calendar" (outings: Outings) {
+  set_time_limit(5m)
+  play(() => {
+    (admin, ann, bo) = (signed_in("admin"), invited("ann").0, invited("bo").0)
+    (trawl, pots) = (add_gear(admin, "Trawl"), add_gear(admin, "Pots"))
+    ids = outings.map(outing => {
+      (observer, gear_id) =
+        (if outing.is_anns { ann } else { bo }, if outing.is_trawl { trawl } else { pots })
+      sailed = "2027-02-{outing.start.zero_pad(2)}"
+      landed = "2027-02-{(outing.start + outing.nights).zero_pad(2)}"
+      id = observer.send(Server.trips.log(sample_report(gear_id, sailed, landed)))
+      match outing.status {
+        some(:accepted) => accept_trip(admin, id)
+        some(:rejected) => admin.send(Server.reviews.reject(as_seen(admin, id), "No"))
+        some(:withdrawn) => observer.send(Server.trips.withdraw(as_seen(observer, id)))
+        else => {}
+      }
+
+      id
+    })
+
+    var rows = List<Text>(), overlapping = 0
+    for i, outing in outings {
+      if not outing.is_waiting() { continue }
+      others = (outings[..i] + outings[i + 1..]).filter(other => other.is_anns == outing.is_anns)
+      shared = List
+        .filled_by(outing.nights + 1, night => outing.start + night)
+        .count(day => others.any(other => other.has_on_calendar(day)))
+      remark = if shared == 0 {
+        ""
+      } else {
+        " Shares {shared.with_noun("day", "days")} with other trips"
+      }
+
+      rows.push("{if outing.is_anns { "ann" } else { "bo" }}{remark}")
+      overlapping += Int(shared > 0)
+
+      // Nothing that its own screen warns of is hidden by ticking it.
+      expect admin.send(Server.trip_checks.one(ids[i])).overlaps.is_empty() == (shared == 0)
+    }
+
+    if rows.is_empty() { return }
+    tab = admin.open_tab("/review")
+    expect first_cells(tab) == rows
+    tab.click("Tick all on this page")
+    tab.click("Accept ticked")
+    opening = if rows.size == 1 {
+      "It overlaps"
+    } else {
+      "{overlapping} of the {rows.size} overlap"
+    }
+
+    expect tab.texts(css("dialog p")).map(it => it.starts_with(opening))
+      == if overlapping > 0 { [true] } else { [] }
   })
 }
