@@ -64,6 +64,7 @@ Bookings:
 - Someone who enters more old trips than their allowance has to wait for some to be accepted. A disabled account's waiting trips stay in the queue.
 - A trip lasts at most 366 days, sails in 2000 or later, and lists at most 60 species, each of them once.
 - Trips may overlap. The coordinator is shown the overlap, and decides.
+- A row in the queue says how many of its days are in its observer's other waiting or accepted trips, with any gear, and each day counts once. The confirmation says how many of the ticked trips overlap, going by the queue as it is now, so one that has left it doesn't count.
 - An observer sees why their trip was rejected. They can then correct it and send it again.
 - A trip stays "opened" in a coordinator's browser until they decide it or sign out, even if they leave its screen, reload or close the tab. Opening it after that, or in another browser, is a first look.
 - A coordinator can reverse a decision, whether it was theirs or another's. That and rejecting are only done from the trip's own screen.

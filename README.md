@@ -92,6 +92,7 @@ An observer can't open another's saved trip, its history, or another's booking. 
 Everything else, including all of the page, withdrawing a sender's invitations, what else a waiting account is refused, the record as Gear shows it, the preview of a changed requirement, and a trip's overlaps and effect.
 - A plain model of the rules takes the same generated steps as the server (src/model.tests). Each call has to succeed exactly when the model allows it, and the cards, histories, roster, bookings, board, queue and list of who could go have to agree afterward.
 - A second model does the same for inviting, admitting, renaming, demoting, disabling and enabling, and then tries every link that was mailed (src/people_model.tests).
+- The overlaps in the queue and its confirmation are compared with a calendar, for generated trips (src/overlaps.tests).
 - Standings are compared with counting on a calendar, with sea days and changes of requirement before, on and after today (share/standing.tests).
 - The screens that show typed text are opened with direction controls in every name and note, and measured with the longest unbroken ones (src/screens.tests).
 - The built server opens data from before accounts were admitted or requirements recorded, and from before bookings (test/earlier_data.py).

@@ -446,7 +446,7 @@ test "accepting together makes a Provisional booking Qualified, until a trip is 
     booking = office.cora.send(Server.bookings.add(id_of(office.admin, "ann"), plan))
     expect booking_seen_by(office.cora, booking).verdict == :provisional
     tab = office.cora.open_tab("/review")
-    marked = "ann ann has a Provisional booking"
+    marked = "ann Shares 1 day with other trips ann has a Provisional booking"
     expect tab.texts(css("tbody td:first-child")) == [marked, marked, "bo", "cy"]
     tick(tab, [anns_first, anns_second])
     accept_ticked(tab, "Accept 2 trips?")

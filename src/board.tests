@@ -194,10 +194,11 @@ test "the queue marks a waiting trip while its observer has a Provisional bookin
     (id, _) =
       (crew.book("cy", "2027-03-10", "2027-03-17"), crew.book("ann", "2027-03-10", "2027-03-17"))
     tab = crew.cora.open_tab("/review")
+    (cys, anns) = ("cy Shares 1 day with other trips", "ann Shares 5 days with other trips")
     expect tab.texts(css("tbody td:first-child"))
-      == ["cy cy has a Provisional booking", "cy", "ann"]
+      == ["{cys} cy has a Provisional booking", "cy", anns]
     call_off(crew.cora, id)
     tab.reload()
-    expect tab.texts(css("tbody td:first-child")) == ["cy", "cy", "ann"]
+    expect tab.texts(css("tbody td:first-child")) == [cys, "cy", anns]
   })
 }

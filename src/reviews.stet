@@ -7,6 +7,7 @@ import ./board
 import ./logbook { TripSummary }
 import ./state { Look, State }
 import ./trip { Event, LoggedTrip, Ticks, Version }
+import ./trip_checks
 
 pub type Reason = Notes where not it.is_blank(), "Say what's wrong, so that it can be corrected."
 
@@ -16,18 +17,21 @@ pub data WaitingTrip {
   may_decide: Bool,
   is_edited: Bool,
   has_provisional_booking: Bool,
+  shared_days: Int,  // those that are in another of its observer's waiting or accepted trips
 }
 
 // The trip that has waited longest comes first.
 export query queue(staff: Staff, db: State, now: Now) -> List<WaitingTrip> {
   user = User.of_staff(staff)
   provisional = board.provisional_gear(db, user, now)
+  shared = trip_checks.shared_days_of_waiting(db, user)
   access.map_waiting_trips(db, user, logged => WaitingTrip {
     summary: TripSummary(db, logged),
     revision: logged.trip.revision,
     may_decide: access.refusal(user, logged, :accept) is none,
     is_edited: logged.trip.has_changed(),
     has_provisional_booking: provisional.has((logged.observer_id, logged.trip.report.gear_id)),
+    shared_days: shared.get(logged.id) else panic("it's waiting"),
   })
 }
 

@@ -81,7 +81,8 @@ def read_everyones(admin, gear_id):
     impact = admin.call("roster/impact", gear_id=gear_id, proposed={"days": 1, "period": 3650})
     assert impact == {"losing": [], "gaining": []}
     assert admin.call("reviews/count_to_decide") == waiting
-    assert len(admin.call("reviews/queue")) == waiting
+    shared_days = sorted(trip["shared_days"] for trip in admin.call("reviews/queue"))
+    assert shared_days == [0] + [366] * (waiting - 1)
 
 
 def read_and_reject(admin, trip_id, trip_count):

@@ -25,6 +25,7 @@ data QueueRow {
   may_decide: Bool,
   is_edited: Bool,
   has_provisional_booking: Bool,
+  shared_days: Int,
 }
 
 QueueRow is fields.Fields
@@ -44,6 +45,7 @@ fn QueueRow.new(waiting: WaitingTrip) -> QueueRow {
     may_decide: waiting.may_decide,
     is_edited: waiting.is_edited,
     has_provisional_booking: waiting.has_provisional_booking,
+    shared_days: waiting.shared_days,
   }
 }
 
@@ -82,6 +84,7 @@ view ReviewScreen() at "/review" in Shell {
   <TickBar
     ticked={edit @ticked}
     showing={@table.page.map(row => (row.id, row.record.as_ticked()))}
+    overlapping={@queue.filter(it => it.shared_days > 0).map(it => it.summary.id)}
   />
   <data_table.Table
     table={@table}
@@ -120,6 +123,9 @@ view ObserverCell(row: QueueRow, is_ticked: Bool, on.tick: Bool) {
         " " <span class="badge">"For another coordinator"</span>
       } else if row.is_edited {
         " " <span class="badge primary">"Sent again"</span>
+      }
+      if row.shared_days > 0 {
+        <small class="remark warning">"Shares {wording.days(row.shared_days)} with other trips"</small>
       }
       if row.has_provisional_booking {
         <small class="remark warning">"{isolated(row.observer)} has a Provisional booking"</small>

@@ -16,13 +16,24 @@ data LeftTrip { key id: Text, label: Text, reason: Text }
 // What came of one confirmation.
 data Receipt { key number: Int, accepted: Int, left: List<LeftTrip> }
 
-// `showing` has the trips on the table's page, by id.
-pub view TickBar(edit ticked: Selection<TickedTrip>, showing: List<(Text, TickedTrip)>) {
+fn overlap_warning(overlaps: Int, ticked: Int) -> Text {
+  if ticked == 1 { return "It overlaps a trip that's waiting or accepted." }
+  if overlaps == 1 { return "1 of the {ticked} overlaps a trip that's waiting or accepted." }
+  "{overlaps} of the {ticked} overlap other trips that are waiting or accepted."
+}
+
+// `showing` has the trips on the table's page, by id. `overlapping` has ids from the whole queue.
+pub view TickBar(
+  edit ticked: Selection<TickedTrip>,
+  showing: List<(Text, TickedTrip)>,
+  overlapping: List<Text>,
+) {
   var is_confirming = false
   var is_refused = false
   var receipts = List<Receipt>()
   var confirmations = 0
   live count = @ticked.picked.size
+  live overlaps = overlapping.count(id => @ticked.picked.has(id))
   live unticked = showing.filter(((id, _)) => not @ticked.picked.has(id))
 
   fn ask() {
@@ -82,6 +93,9 @@ pub view TickBar(edit ticked: Selection<TickedTrip>, showing: List<(Text, Ticked
     <dialog.Dialog aria-label="Accept the ticked trips" on.close={@is_confirming = false}>
       <form on.submit={await accept(form)}>
         <h2>"Accept {@count.with_noun("trip", "trips")}?"</h2>
+        if @overlaps > 0 {
+          <p class="alert warning" role="status">{overlap_warning(@overlaps, @count)}</p>
+        }
         <div>
           <label>
             "Note to the observers"
