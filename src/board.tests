@@ -1,7 +1,7 @@
 import test_tabs { css }
 import server/scenarios { wait }
 import ../share/report { sample_report }
-import ./bookings { Crew, call_off, change_booking, move_booking }
+import ./bookings { Crew, booking_seen_by, call_off, change_booking, move_booking }
 import ./gear { add_gear, edit_gear, retire, set_requirement }
 import ./main { play }
 import ./people { id_of }
@@ -40,6 +40,63 @@ test "a booking needs attention while it's not qualified, or its observer or gea
     expect crew.board() == [(id, none, [:gear_retired])]
     edit_gear(crew.cora, crew.trawl, kind => { kind.is_retired = false })
     expect crew.board() == [(id, some(:qualified), [])]
+  })
+}
+
+// Di has no sea days, and it's March 13. Returns her bookings for March, as training, and April.
+fn Crew.book_di_twice(self) -> (Text, Text) {
+  march = @book("di", "2027-03-01", "2027-03-12", is_training: true)
+  april = @book("di", "2027-04-01", "2027-04-10")
+  wait(24h * 12)
+  (march, april)
+}
+
+fn Crew.reject_for_di(self, gear_id: Str, sailed: Str, landed: Str) {
+  id = @di.send(Server.trips.log(sample_report(gear_id, sailed, landed)))
+  @cora.send(Server.reviews.reject(as_seen(@cora, id), "Never sailed"))
+}
+
+test "booked days don't make another booking Provisional while they're rejected or withdrawn"
+    with test_tabs {
+  play(() => {
+    crew = Crew()
+    (march, april) = crew.book_di_twice()
+    training: (Text, Verdict?, List<Concern>) = (march, :not_qualified, [])
+    hopeful: List<(Text, Verdict?, List<Concern>)> = [training, (april, :provisional, [])]
+    failing: List<(Text, Verdict?, List<Concern>)> = [
+      (april, :not_qualified, [:not_qualified]),
+      training,
+    ]
+    report = sample_report(crew.trawl, "2027-03-01", "2027-03-12")
+    id = crew.di.send(Server.trips.log(report))
+    expect crew.board() == hopeful
+
+    crew.cora.send(Server.reviews.reject(as_seen(crew.cora, id), "Never sailed"))
+    expect crew.board() == failing and booking_seen_by(crew.cora, march).stage is :overdue
+    tab = crew.cora.open_tab("/board/find?gear_id={crew.trawl}&sails=2027-03-20&lands=2027-03-25")
+    expect rows_in(tab).last()
+      == "di; Not qualified; Not current on sailing; 4 sea days short on landing; Book"
+    expect crew.book("di", "2027-03-20", "2027-03-25") fails e and e.field == "is_training"
+
+    rewrite(crew.di, id, report)
+    expect crew.board() == hopeful
+    crew.di.send(Server.trips.withdraw(as_seen(crew.di, id)))
+    expect crew.board() == failing
+  })
+}
+
+test "a rejected trip takes away only its own days with its own gear, unless another has them" {
+  play(() => {
+    crew = Crew()
+    (_, april) = crew.book_di_twice()
+    crew.reject_for_di(add_gear(crew.cora, "Pots"), "2027-03-01", "2027-03-12")
+    expect booking_seen_by(crew.di, april).verdict == :provisional
+    crew.reject_for_di(crew.trawl, "2027-03-01", "2027-03-02")
+    expect booking_seen_by(crew.di, april).verdict == :provisional
+    crew.reject_for_di(crew.trawl, "2027-03-03", "2027-03-03")
+    expect booking_seen_by(crew.di, april).verdict == :not_qualified
+    _ = crew.di.send(Server.trips.log(sample_report(crew.trawl, "2027-03-03", "2027-03-03")))
+    expect booking_seen_by(crew.di, april).verdict == :provisional
   })
 }
 

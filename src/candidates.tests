@@ -1,6 +1,6 @@
 import test_tabs { BrowserTab, css, role }
 import server/scenarios
-import ../share/report { between, day }
+import ../share/report { between, day, sample_report }
 import ./account { signed_in, waiting }
 import ./bookings { Crew, move_booking }
 import ./cards { sail }
@@ -8,6 +8,7 @@ import ./gear { add_gear, retire }
 import ./main { play }
 import ./people { invited }
 import ./schedule { rows_in }
+import ./trips { as_seen }
 
 with scenarios
 
@@ -99,6 +100,16 @@ test "open bookings count toward the list's dates, and a day that two touch coun
       lapses_without: day("2027-05-31"),
       with_trip: :lapses_on(day("2027-06-06")),
     })
+  })
+}
+
+test "a day that was withdrawn doesn't count in the forecast for a trip that sails on it" {
+  play(() => {
+    crew = Crew()
+    id = crew.di.send(Server.trips.log(sample_report(crew.trawl, "2027-03-01", "2027-03-01")))
+    crew.di.send(Server.trips.withdraw(as_seen(crew.di, id)))
+    expect crew.candidates("2027-03-01", "2027-03-10")[3].availability is :free(prospect)
+      and prospect.with_trip == :short(1)
   })
 }
 
