@@ -371,10 +371,15 @@ fn Model.clashing(self, who: Person, dates: Dates, own_id: Str = "") -> List<Pla
     .filter(other => not (other.dates.landed <= dates.sailed or dates.landed <= other.dates.sailed))
 }
 
-// Their waiting trips and other open bookings with this gear.
+fn Model.unless_void(self, who: Person, kind: Kind, booked: [(Int, Int)]) -> List<(Int, Int)> {
+  verdicts.booked_by_hand(booked, @spans(who, kind, [:rejected, :withdrawn]))
+}
+
+// Their waiting trips, and the days that count from their other open bookings with this gear.
 fn Model.unsure_spans(self, who: Person, kind: Kind, own_id: Str = "") -> List<(Int, Int)> {
   with_gear = @open_plans(who, own_id).filter(plan => @kind_of(plan.gear_id) == kind)
-  @spans(who, kind, [:waiting]) + with_gear.map(plan => span_of(plan.dates))
+  @spans(who, kind, [:waiting])
+    + @unless_void(who, kind, with_gear.map(plan => span_of(plan.dates)))
 }
 
 fn Model.verdict_on(self, booked: ModelBooking) -> verdicts.Verdict? {
@@ -518,7 +523,7 @@ fn Model.availability(self, who: Person, kind: Kind, dates: Dates) -> Availabili
   ((sailing, landing), required) = (span_of(dates), @kinds[Int(kind)].requirement)
   (accepted, unsure) = (@spans(who, kind, [:accepted]), @unsure_spans(who, kind))
   verdict = verdicts.verdict_by_hand(accepted, unsure, required, sailing)
-  with_it = accepted + unsure + [(sailing, landing)]
+  with_it = accepted + unsure + @unless_void(who, kind, [(sailing, landing)])
   period = List.filled_by(required.period, ago => landing - ago)
   short = required.days - period.count(it => with_it.any(((first, last)) => first <= it <= last))
   :free(Prospect {
@@ -536,9 +541,9 @@ fn Model.availability(self, who: Person, kind: Kind, dates: Dates) -> Availabili
   })
 }
 
-fn Model.compare_candidates(self, kind: Kind) {
+fn Model.compare_candidates(self, kind: Kind, ahead: Int) {
   if @kinds[Int(kind)].is_retired { return }
-  dates = Dates { sailed: date_of(@today() + 1), landed: date_of(@today() + 2) }
+  dates = Dates { sailed: date_of(@today() + ahead), landed: date_of(@today() + ahead + 1) }
   found = @clients[Int(Person.admin)].send(Server.candidates.list(@gear_ids[Int(kind)], dates))
   expect Map.of(found, it => (it.name, it.availability)) == Map.of(
     Person.all.filter(who => @is_on_roster(who)),
@@ -571,7 +576,7 @@ fn run_both(steps: [Step]) {
       model.compare_bookings()
       for kind in Kind.all {
         model.compare_forecasts(kind)
-        model.compare_candidates(kind)
+        for ahead in 0..=1 { model.compare_candidates(kind, ahead) }
       }
     }
   })
@@ -635,6 +640,23 @@ test "whatever has happened to a trip, it's only accepted together as it was log
   )
   sent_as = each(none, some(Voyage { kind: :trawl, ago: 2, nights: 2 }))
   run_both([first, :correct(:ann, 2, sent_as), :accept_together(:admin, Tick { trip: 2 }, [])])
+}
+
+// Ann's first booking is for March 1 and 2, and she needs March 2 for one on March 3.
+test "whatever becomes of a trip on booked days, the other bookings agree with the model"
+    with scenarios {
+  set_time_limit(5m)
+  voyage = Voyage { kind: each(Kind.trawl, Kind.pots), ago: 1, nights: 0 }
+  settling: Step = each(:settle(:cora, 3, :reject, false), :settle(:ann, 3, :withdraw, false))
+  run_both([
+    :settle(:cora, 2, :reject, false),
+    :booking(:book(:cora, :ann, Berth { kind: :trawl, ahead: 3, nights: 1, is_training: false })),
+    :pass_time,
+    :log(:ann, voyage),
+    settling,
+    :log(:ann, voyage),
+    :booking(:cancel(:cora, 0)),
+  ])
 }
 
 // At 10:00 UTC, the date in Kiritimati is a day after UTC's, and in Pago Pago it's a day before.

@@ -21,7 +21,14 @@ pub spec fn has_booking_on(open: [Booked], gear_id: Str, own_id: Text?, day: Int
   }
 }
 
-spec fn may_count(
+// Whether the observer logged the day with this gear, but only in rejected or withdrawn trips.
+pub spec fn is_struck_out(trips: [LoggedTrip], gear_id: Str, day: Int) -> Bool {
+  (has_trip_on(trips, gear_id, :rejected, day) or has_trip_on(trips, gear_id, :withdrawn, day))
+    and not has_trip_on(trips, gear_id, :accepted, day)
+    and not has_trip_on(trips, gear_id, :waiting, day)
+}
+
+pub spec fn may_count(
   trips: [LoggedTrip],
   open: [Booked],
   gear_id: Str,
@@ -30,7 +37,7 @@ spec fn may_count(
 ) -> Bool {
   has_trip_on(trips, gear_id, :accepted, day)
     or has_trip_on(trips, gear_id, :waiting, day)
-    or has_booking_on(open, gear_id, own_id, day)
+    or (has_booking_on(open, gear_id, own_id, day) and not is_struck_out(trips, gear_id, day))
 }
 
 // The owner's rule, which shares no code with `Outlook`: go through the period on a calendar.
@@ -61,13 +68,15 @@ pub spec fn Outlook.is_made_from(self, trips: [LoggedTrip], open: [Booked], gear
     @accepted.days.has(day) == has_trip_on(trips, gear_id, :accepted, day)
       and @hoped_for.days.has(day)
         == (@accepted.days.has(day) or has_trip_on(trips, gear_id, :waiting, day))
-      and @expected.days.has(day)
-        == (@hoped_for.days.has(day) or has_booking_on(open, gear_id, none, day))
+      and @expected.days.has(day) == may_count(trips, open, gear_id, none, day)
   }
 }
 
 pub fn Outlook.new(trips: [LoggedTrip], open: [Booked], gear_id: Str) -> Outlook {
   claim result.is_made_from(trips, open, gear_id)
+
+  // Nobody is sent to sea on the strength of a day that was rejected or withdrawn.
+  claim every day in result.expected.days { not is_struck_out(trips, gear_id, day) }
 
   hoped_for = hoped_for_days(trips, gear_id)
   var expected = copy hoped_for

@@ -6,7 +6,14 @@ import ./booking { Booking, Plan, sample_plan }
 import ./gear { Gear }
 import ./trip { Status, Trip }
 
-// `unsure` has the waiting trips and the other open bookings.
+// The days of these bookings that none of the rejected or withdrawn trips has, each as a span.
+pub fn booked_by_hand(booked: [(Int, Int)], void: [(Int, Int)]) -> List<(Int, Int)> {
+  booked
+    .flat_map(((first, last)) => List.filled_by(last - first + 1, i => (first + i, first + i)))
+    .filter(((day, _)) => not void.any(((first, last)) => first <= day <= last))
+}
+
+// `unsure` has the waiting trips, and the days that count from other open bookings.
 pub fn verdict_by_hand(
   accepted: [(Int, Int)],
   unsure: [(Int, Int)],
@@ -74,7 +81,10 @@ test "a booking's own sailing day doesn't count, unless something else is at sea
     (:rejected, :not_qualified),
     (:withdrawn, :not_qualified),
   ] {
-    expect verdicts([(two_days, :accepted), (that_day, status)], [booked], three_days)[0] == verdict
+    for others in [List<Outing>(), [that_day]] {
+      trips = [(two_days, Status.accepted), (that_day, status)]
+      expect verdicts(trips, [booked] + others, three_days)[0] == verdict
+    }
   }
 }
 
@@ -92,10 +102,11 @@ test "each verdict agrees with counting on a calendar" (
   today = first_day + days_gone
   trawling = trips.filter(trip => trip.0.is_trawl)
   accepted = trawling.filter(trip => trip.1 is :accepted).map(trip => trip.0.span())
+  void = trawling.filter(trip => trip.1 is :rejected | :withdrawn).map(trip => trip.0.span())
   for i, verdict in verdicts(trips, booked, record, today) {
     var unsure = trawling.filter(trip => trip.1 is :waiting).map(trip => trip.0.span())
     for j, other in booked {
-      if j != i and other.is_trawl { unsure.push(other.span()) }
+      if j != i and other.is_trawl { unsure.extend(booked_by_hand([other.span()], void)) }
     }
 
     sailing = booked[i].span().0
