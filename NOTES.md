@@ -49,6 +49,7 @@ Bookings:
 - A booking is open until it's logged or cancelled, and then never changes, whatever becomes of its trip. It's never deleted, and never becomes someone else's.
 - A booking is made or changed only for someone on the roster, with gear that's in use, and within a trip's limits. It sails from today to 730 days ahead, though an unchanged sailing day may have passed.
 - An open booking is judged afresh for its gear, on its sailing day, by that day's requirement. It's Qualified if the observer is current by accepted trips alone, Provisional if that takes their waiting trips and other open bookings with that gear, and otherwise Not qualified. With retired gear it has no verdict.
+- A day that its observer logged only in rejected or withdrawn trips never helps a booking with that gear, even if another booking has that day. It counts again if a waiting or accepted trip with that gear has it.
 - Saving a booking that's Not qualified is refused, unless it's marked as training.
 - An open booking needs attention if it's Not qualified and not training, its observer is disabled, or its gear is retired.
 
@@ -86,13 +87,13 @@ Bookings:
 - A trip's history and a kind's record show the names that people have now.
 - On every screen, typed text leaves the text beside it as it is. An override still applies to the rest of the name or note that it's in.
 - A name or a note that's one long word wraps.
-- Every other open booking with the same gear counts toward Provisional, even one that's training, Not qualified or Overdue. A booking's own days don't.
+- Every other open booking with the same gear counts toward Provisional, even one that's training, Not qualified or Overdue. A booking's own days don't. A rejected or withdrawn trip takes away the days and the gear that it has now, and not those that it had before an edit.
 - Bookings with different gear clash too. A booking of one day doesn't clash with another that sails or lands on that day, even a second of one day. A booking never clashes with a trip.
 - A booking whose observer has left the roster, by being disabled or by becoming a coordinator with no trips, can be cancelled but not changed. One with retired gear is changed or logged only by giving it other gear.
 - Changing or cancelling a booking isn't refused for what it does to the verdicts of others.
 - The list of who could go takes only the gear and dates that a new booking could have. It has the Qualified and then the Provisional, each by who lapses soonest without the trip, and then the Not qualified and those with a clash. Ties and those last two groups go by name.
 - That list names a booking that clashes beside the verdict, and gives no forecast for its observer.
-- That list counts waiting trips and open bookings. Its shortfall is what the period lacks on the day of landing, and not the days that a card would ask for.
+- That list counts waiting trips and open bookings. A day that's only in rejected or withdrawn trips is left out of its verdicts and forecasts, even if the proposed trip sails on it. Its shortfall is what the period lacks on the day of landing, and not the days that a card would ask for.
 - The board has the bookings that need attention first, and each part goes by sailing day. A booking is Booked, At sea from its sailing day to its landing day, and then Overdue. Being Overdue doesn't need attention.
 - Beside each waiting trip, the review queue says if its observer has a Provisional booking with that gear, whether or not the booking depends on that trip.
 - The roster has someone at sea while an open booking covers today, until it lands. If two cover today, it gives the later landing.

@@ -77,7 +77,7 @@ For the roster, the proofs stop at `Roster.new`. So who is listed, and the query
 
 ### Bookings
 - No booking changes a card or a standing, since those are worked out from trips alone.
-- An open booking is Qualified if its observer's accepted trips with that gear meet the requirement on the sailing day. It's Provisional if that also takes their waiting trips or other open bookings, and otherwise Not qualified. Choosing which requirement applies on that day, past or future, is only tested.
+- An open booking is Qualified if its observer's accepted trips with that gear meet the requirement on the sailing day. It's Provisional if that also takes their waiting trips or other open bookings, and otherwise Not qualified. A booked day doesn't count if it was logged with that gear only in rejected or withdrawn trips. Choosing which requirement applies on that day, past or future, is only tested.
 - An open booking has no verdict exactly when its gear isn't in use.
 - In the list of who could go, someone has a clash exactly when one of their open bookings clashes. Otherwise their verdict is counted in the same way, by the latest requirement.
 

@@ -23,6 +23,23 @@ pub fn SeaDays.add(edit self, first: Int, last: Int) {
   for day in first..=last { @add_day(day) }
 }
 
+pub fn SeaDays.add_except(edit self, first: Int, last: Int, left_out: SeaDays) {
+  claim every day: Int {
+    @days.has(day) == ((old @days).has(day) or (first <= day <= last and not left_out.days.has(day)))
+  }
+
+  for day in first..=last {
+    if not left_out.has(day) { @add_day(day) }
+  }
+}
+
+// This is quicker than `days.has`.
+pub fn SeaDays.has(self, day: Int) -> Bool {
+  claim result == @days.has(day)
+
+  @days.get(@days.partition_point(other => other < day)) == day
+}
+
 fn SeaDays.add_day(edit self, day: Int) {
   claim every other: Int { @days.has(other) == ((old @days).has(other) or other == day) }
 

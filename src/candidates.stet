@@ -5,7 +5,6 @@ import server/backend { Now, Request, Staff, User }
 import ../share/forecast { days_counted, is_current, lapse_day }
 import ../share/report { Dates }
 import ../share/requirement { Requirement }
-import ../share/sea_days { SeaDays }
 import ../share/standing { date_of }
 import ./access
 import ./account
@@ -92,13 +91,14 @@ fn Availability.new(
     } else {
       date_of(lapse_day(outlook.expected, required, dates.first_day()))
     },
-    with_trip: Landing(outlook.expected, required, dates),
+    with_trip: Landing(outlook, required, dates),
   })
 }
 
-fn Landing.new(expected: SeaDays, required: Requirement, dates: Dates) -> Landing {
-  var at_sea = copy expected
-  at_sea.add(dates.first_day(), dates.last_day())
+// The trip's days count as they would once it was booked.
+fn Landing.new(outlook: Outlook, required: Requirement, dates: Dates) -> Landing {
+  var at_sea = copy outlook.expected
+  at_sea.add_except(dates.first_day(), dates.last_day(), outlook.void)
   if is_current(at_sea, required, dates.last_day()) {
     return :lapses_on(date_of(lapse_day(at_sea, required, dates.last_day())))
   }

@@ -53,6 +53,19 @@ pub fn hoped_for_days(trips: [LoggedTrip], gear_id: Str) -> SeaDays {
   at_sea
 }
 
+// The days of rejected and withdrawn trips, whether or not another trip has them.
+pub fn void_days(trips: [LoggedTrip], gear_id: Str) -> SeaDays {
+  claim every day: Int {
+    result.days.has(day)
+      == (has_trip_on(trips, gear_id, :rejected, day) or has_trip_on(trips, gear_id, :withdrawn, day))
+  }
+
+  var at_sea = SeaDays()
+  add_trips(edit at_sea, trips, gear_id, :rejected)
+  add_trips(edit at_sea, trips, gear_id, :withdrawn)
+  at_sea
+}
+
 fn add_trips(edit at_sea: SeaDays, trips: [LoggedTrip], gear_id: Str, status: Status) {
   claim every day: Int {
     at_sea.days.has(day) == ((old at_sea).days.has(day) or has_trip_on(trips, gear_id, status, day))

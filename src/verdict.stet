@@ -5,7 +5,7 @@ import ../share/requirement { Requirement }
 import ../share/sea_days { SeaDays }
 import ./booking { Booked }
 import ./gear { GearKind }
-import ./qualification { accepted_days, has_trip_on, hoped_for_days, is_qualified }
+import ./qualification { accepted_days, has_trip_on, hoped_for_days, is_qualified, void_days }
 import ./trip { LoggedTrip }
 
 pub type Verdict = qualified | provisional | not_qualified
@@ -55,12 +55,13 @@ pub spec fn verdict_on_calendar(
   if counted >= required.days { :provisional } else { :not_qualified }
 }
 
-// One observer's days with one kind of gear. Each set of days includes the one before it.
+// One observer's days with one kind of gear. Each of the first three includes the one before it.
 pub data Outlook {
   gear_id: Text,
   accepted: SeaDays,
   hoped_for: SeaDays,  // with waiting trips
   expected: SeaDays,   // with open bookings too
+  void: SeaDays,       // those of rejected and withdrawn trips, which no booking adds
 }
 
 pub spec fn Outlook.is_made_from(self, trips: [LoggedTrip], open: [Booked], gear_id: Str) -> Bool {
@@ -69,6 +70,9 @@ pub spec fn Outlook.is_made_from(self, trips: [LoggedTrip], open: [Booked], gear
       and @hoped_for.days.has(day)
         == (@accepted.days.has(day) or has_trip_on(trips, gear_id, :waiting, day))
       and @expected.days.has(day) == may_count(trips, open, gear_id, none, day)
+      and @void.days.has(day)
+        == (has_trip_on(trips, gear_id, :rejected, day)
+          or has_trip_on(trips, gear_id, :withdrawn, day))
   }
 }
 
@@ -78,14 +82,16 @@ pub fn Outlook.new(trips: [LoggedTrip], open: [Booked], gear_id: Str) -> Outlook
   // Nobody is sent to sea on the strength of a day that was rejected or withdrawn.
   claim every day in result.expected.days { not is_struck_out(trips, gear_id, day) }
 
-  hoped_for = hoped_for_days(trips, gear_id)
+  (hoped_for, void) = (hoped_for_days(trips, gear_id), void_days(trips, gear_id))
   var expected = copy hoped_for
   for booked in open {
     plan = booked.booking.plan
-    if plan.gear_id == gear_id { expected.add(plan.dates.first_day(), plan.dates.last_day()) }
+    if plan.gear_id == gear_id {
+      expected.add_except(plan.dates.first_day(), plan.dates.last_day(), void)
+    }
   }
 
-  Outlook { gear_id, accepted: accepted_days(trips, gear_id), hoped_for, expected }
+  Outlook { gear_id, accepted: accepted_days(trips, gear_id), hoped_for, expected, void }
 }
 
 // `open` is what this was made from. `own_id` is the booking that sails then, if it's one of them.
@@ -107,9 +113,12 @@ pub fn Outlook.verdict(
 }
 
 fn Outlook.is_at_sea_anyway(self, open: [Booked], own_id: Text?, day: Int) -> Bool {
-  claim result == (@hoped_for.days.has(day) or has_booking_on(open, @gear_id, own_id, day))
+  claim result
+    == (@hoped_for.days.has(day)
+      or (has_booking_on(open, @gear_id, own_id, day) and not @void.days.has(day)))
 
-  @hoped_for.days.has(day) or open.any(other => {
+  if @hoped_for.has(day) { return true }
+  not @void.has(day) and open.any(other => {
     plan = other.booking.plan
     plan.dates.covers(day) and plan.gear_id == @gear_id and other.id != own_id
   })
