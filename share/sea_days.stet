@@ -25,7 +25,8 @@ pub fn SeaDays.add(edit self, first: Int, last: Int) {
 
 pub fn SeaDays.add_except(edit self, first: Int, last: Int, left_out: SeaDays) {
   claim every day: Int {
-    @days.has(day) == ((old @days).has(day) or (first <= day <= last and not left_out.days.has(day)))
+    @days.has(day)
+      == ((old @days).has(day) or (first <= day <= last and not left_out.days.has(day)))
   }
 
   for day in first..=last {

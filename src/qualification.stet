@@ -57,7 +57,8 @@ pub fn hoped_for_days(trips: [LoggedTrip], gear_id: Str) -> SeaDays {
 pub fn void_days(trips: [LoggedTrip], gear_id: Str) -> SeaDays {
   claim every day: Int {
     result.days.has(day)
-      == (has_trip_on(trips, gear_id, :rejected, day) or has_trip_on(trips, gear_id, :withdrawn, day))
+      == (has_trip_on(trips, gear_id, :rejected, day)
+        or has_trip_on(trips, gear_id, :withdrawn, day))
   }
 
   var at_sea = SeaDays()

@@ -90,7 +90,9 @@ export mutation accept_together(
     if access.refusal_to_accept_together(user, logged) is some(reason) {
       outcomes.push(:left(reason))
     } else if logged.trip.has_changed() or Version(logged) != tick {
-      outcomes.push(:left("This trip has been edited or sent again. Decide it from its own screen."))
+      outcomes.push(
+        :left("This trip has been edited or sent again. Decide it from its own screen.")
+      )
     } else {
       db.change_trip(tx, logged, :accepted(note), look: look)
       outcomes.push(:accepted)

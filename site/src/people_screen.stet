@@ -71,7 +71,8 @@ view PeopleScreen() at "/people" in Shell {
         <a href="/roster/{row.id}">{row.name}</a>
       } else if field != "actions" {
         "{@table.cell_text(row, field)}"
-      } else if @everyone.first_where(it => it.id == row.id) is some(person) and has_menu(person, @me.is_admin) {
+      } else if @everyone.first_where(it => it.id == row.id) is some(person)
+          and has_menu(person, @me.is_admin) {
         <PersonMenu
           person={person}
           is_admin={@me.is_admin}

@@ -125,7 +125,9 @@ view ObserverCell(row: QueueRow, is_ticked: Bool, on.tick: Bool) {
         " " <span class="badge primary">"Sent again"</span>
       }
       if row.shared_days > 0 {
-        <small class="remark warning">"Shares {wording.days(row.shared_days)} with other trips"</small>
+        <small class="remark warning">
+          "Shares {wording.days(row.shared_days)} with other trips"
+        </small>
       }
       if row.has_provisional_booking {
         <small class="remark warning">"{isolated(row.observer)} has a Provisional booking"</small>

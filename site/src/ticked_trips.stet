@@ -18,7 +18,10 @@ data Receipt { key number: Int, accepted: Int, left: List<LeftTrip> }
 
 fn overlap_warning(overlaps: Int, ticked: Int) -> Text {
   if ticked == 1 { return "It overlaps a trip that's waiting or accepted." }
-  if overlaps == 1 { return "1 of the {ticked} overlaps a trip that's waiting or accepted." }
+  if overlaps == 1 {
+    return "1 of the {ticked} overlaps a trip that's waiting or accepted."
+  }
+
   "{overlaps} of the {ticked} overlap other trips that are waiting or accepted."
 }
 
