@@ -79,9 +79,9 @@ For the roster, the proofs stop at `Roster.new`. So who is listed, and the query
 - No booking changes a card or a standing, since those are worked out from trips alone.
 - An open booking is Qualified if its observer's accepted trips with that gear meet the requirement on the sailing day. It's Provisional if that also takes their waiting trips or other open bookings, and otherwise Not qualified. A booked day doesn't count if it was logged with that gear only in rejected or withdrawn trips. Choosing which requirement applies on that day, past or future, is only tested.
 - An open booking has no verdict exactly when its gear isn't in use.
-- In the list of who could go, someone has a clash exactly when one of their open bookings clashes. Otherwise their verdict is counted in the same way, by the latest requirement.
+- In the list of who could go, someone has a clash exactly when one of their open bookings clashes. Otherwise their verdict is counted in the same way, by the latest requirement. So is whether they would be short on landing, and by how many days.
 
-These proofs stop at `judged_for` and `Availability.new`, so the queries that call them are only tested. So are refusing someone who is Not qualified or off the roster, the list's order and forecasts, what needs attention, the queue's marks, and who is at sea.
+These proofs stop at `judged_for` and `Availability.new`, so the queries that call them are only tested. So are refusing someone who is Not qualified or off the roster, the list's order and lapse dates, what needs attention, the queue's marks, and who is at sea.
 
 ### Privacy
 An observer can't open another's saved trip, its history, or another's booking. The compiler checks that queries and mutations have no other way in. A few facts are also in the store's keys and indexes, so keeping them secret is only tested:

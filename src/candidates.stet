@@ -5,6 +5,7 @@ import server/backend { Now, Request, Staff, User }
 import ../share/forecast { days_counted, is_current, lapse_day }
 import ../share/report { Dates }
 import ../share/requirement { Requirement }
+import ../share/sea_days
 import ../share/standing { date_of }
 import ./access
 import ./account
@@ -14,7 +15,9 @@ import ./gear { GearKind }
 import ./roster
 import ./state { State, database }
 import ./trip { LoggedTrip }
-import ./verdict { Outlook, Verdict, verdict_follows_the_calendar, verdict_on_calendar }
+import ./verdict {
+  Outlook, Verdict, is_struck_out, may_count, verdict_follows_the_calendar, verdict_on_calendar,
+}
 
 // How someone would stand on the day of landing, with the trip.
 pub type Landing = lapses_on(Date) | short(sea_days: Int)
@@ -78,6 +81,11 @@ fn Availability.new(
       == verdict_on_calendar(trips, open, kind.id, none, kind.requirements.latest(), sailing)
   }
 
+  claim if result is :free(prospect) {
+    prospect.with_trip.shortfall()
+      == shortfall_on_calendar(trips, open, kind.id, kind.requirements.latest(), dates)
+  }
+
   clashing = open.map(booked => booked.booking.plan).filter(plan => clash(plan.dates, dates))
   if clashing.min_by(plan => plan.dates.first_day()) is some(first) { return :clashes_with(first) }
 
@@ -95,10 +103,32 @@ fn Availability.new(
   })
 }
 
+spec fn Landing.shortfall(self) -> Int? {
+  if self is :short(days) { days } else { none }
+}
+
+// What the period lacks on the day of landing, if anything, with the trip.
+spec fn shortfall_on_calendar(
+  trips: [LoggedTrip],
+  open: [Booked],
+  gear_id: Str,
+  required: Requirement,
+  dates: Dates,
+) -> Int? {
+  (sailing, landing) = (dates.sailed.day_number(), dates.landed.day_number())
+  counted = range_list(landing - required.period + 1, landing + 1).count(day => {
+    may_count(trips, open, gear_id, none, day)
+      or (sailing <= day and not is_struck_out(trips, gear_id, day))
+  })
+
+  if counted < required.days { required.days - counted } else { none }
+}
+
 // The trip's days count as they would once it was booked.
 fn Landing.new(outlook: Outlook, required: Requirement, dates: Dates) -> Landing {
   var at_sea = copy outlook.expected
   at_sea.add_except(dates.first_day(), dates.last_day(), outlook.void)
+  proof sea_days.each_day_counts_once(at_sea, dates.last_day() - required.period, dates.last_day())
   if is_current(at_sea, required, dates.last_day()) {
     return :lapses_on(date_of(lapse_day(at_sea, required, dates.last_day())))
   }
