@@ -1,10 +1,15 @@
 // Searching the three lists of bookings.
-import test_tabs { BrowserTab, css }
+import test_tabs { BrowserTab, css, open_blank_tab }
 import server/scenarios { wait }
+import ../share/report { sample_report }
+import ./account { sign_in_by_form }
 import ./booking { Plan, sample_plan }
 import ./bookings { Crew, call_off }
+import ./gear { add_gear, retire }
 import ./main { play }
 import ./people { id_of }
+import ./schedule { rows_in }
+import ./trips
 
 with scenarios, test_tabs
 
@@ -42,5 +47,67 @@ test "a booking is found by its training mark, dates, status or reason, whicheve
     own = crew.ann.open_tab("/bookings")
     expect found_by(own, "Engine") == ["Kestrel"]
     expect found_by(own, "fuel") == [] and found_by(own, "Training") == []
+  })
+}
+
+// Gives Cy a booking in each status, and with each verdict, mark and need for attention.
+fn book_one_of_each(crew: Crew) {
+  (cy_id, pots) = (id_of(crew.admin, "cy"), add_gear(crew.cora, "Pots", 1))
+  logged = crew.book("cy", "2027-03-01", "2027-03-01", is_training: true)
+  _ = crew.cy.send(Server.trips.log_booking(logged, sample_report(pots)))
+  call_off(crew.cora, crew.book("cy", "2027-03-05", "2027-03-06"), "Moteur cassé")
+  _ = crew.book("cy", "2027-03-01", "2027-03-01")
+  _ = crew.book("cy", "2027-03-02", "2027-03-04")
+  _ = crew.book("cy", "2027-12-28", "2028-01-03", is_training: true)
+  _ = crew.book("cy", "2028-01-20", "2028-01-21", is_training: true)
+  _ = crew.book("ann", "2027-03-10", "2027-03-17")
+  plan = Plan { ..sample_plan(pots, "2027-04-01", "2027-04-02"), vessel: "Tern", port: "Homer" }
+  _ = crew.cora.send(Server.bookings.add(cy_id, plan))
+  retire(crew.cora, pots)
+  training = crew.book("di", "2027-03-02", "2027-03-12", is_training: true)
+  _ = crew.book("di", "2027-03-20", "2027-03-25")
+  call_off(crew.cora, training)
+  wait(24h)
+}
+
+// Searches for the text of each cell. That has to find every row that shows it, and no row that
+// lacks one of its words. A row needn't show its numbers, since dates are searched in two forms.
+fn search_each_cell(tab: BrowserTab) {
+  rows = rows_in(tab)
+  for cell in Set.of(tab.texts(css("tbody td")).filter(text => text != "")) {
+    search(tab, cell)
+    found = if tab.count(css("tbody a")) == 0 { [] } else { rows_in(tab) }
+    expect rows.filter(row => row.contains(cell) and not found.has(row)) == []
+    words = cell.words().list().filter(word => not word.chars.any(c => c.is_digit()))
+    expect found.all(row => words.all(word => row.lower_ascii().contains(word.lower_ascii())))
+  }
+}
+
+test "in each list, whatever a cell shows finds its row" {
+  set_time_limit(5m)
+  play(() => {
+    crew = Crew()
+    book_one_of_each(crew)
+    (reader, address) =
+      each((crew.cora, "/board"), (crew.cora, "/board?show=closed"), (crew.cy, "/bookings"))
+    search_each_cell(reader.open_tab(address))
+  })
+}
+
+test "a closed booking is found by its dates in each month, however its reader spells them" {
+  set_time_limit(5m)
+  play(() => {
+    crew = Crew()
+    for month in 1..=12 {
+      start = "2028-{month.zero_pad(2)}"
+      call_off(crew.cora, crew.book("di", "{start}-09", "{start}-11", is_training: true))
+    }
+
+    call_off(crew.cora, crew.book("di", "2027-12-28", "2028-01-03", is_training: true))
+    tab = open_blank_tab(browser: "abroad")
+    tab.set_language(each("en-US", "en-AU", "de"))
+    tab.visit("/board?show=closed")
+    sign_in_by_form(tab, "cora", "a-password")
+    search_each_cell(tab)
   })
 }
