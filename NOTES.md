@@ -95,6 +95,7 @@ Bookings:
 - That list names a booking that clashes beside the verdict, and gives no forecast for its observer.
 - That list counts waiting trips and open bookings. A day that's only in rejected or withdrawn trips is left out of its verdicts and forecasts, even if the proposed trip sails on it. Its shortfall is what the period lacks on the day of landing, and not the days that a card would ask for.
 - The board has the bookings that need attention first, and each part goes by sailing day. A booking is Booked, At sea from its sailing day to its landing day, and then Overdue. Being Overdue doesn't need attention.
+- On both of the board's tabs and in an observer's own list, a search finds the bookings whose rows show all of its words, on any page. A word may be part of a longer one, and may be in any cell. So "Qualified" also finds "Not qualified", and "Training" also finds a row that needs attention for being "not training".
 - Beside each waiting trip, the review queue says if its observer has a Provisional booking with that gear, whether or not the booking depends on that trip.
 - The roster has someone at sea while an open booking covers today, until it lands. If two cover today, it gives the later landing.
 - A trip's checks compare it, as it is now, with the booking that it was logged from. Logging a trip in the ordinary way closes no booking.

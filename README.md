@@ -10,6 +10,10 @@ The program can't tell who is behind an address, so it relies on admins to keep 
 
 **Putting the time zone back may reopen a day.** A change of requirement goes by the program's date, so for up to 26 hours after a day ends, a coordinator can put the date back to it and change what it required. If that's a kind's first day, this changes every day before it too. The change is on the record under that date, but the change of time zone isn't recorded.
 
+## Limits
+- **Dates are only found in English,** with the month's short name, as in "Apr 10" or "17 Sept 2027". That's how the page writes them, whatever the browser's language.
+- **Only the three lists of bookings search all that their rows show.** Other tables leave out remarks, standings and forecasts, so that a search of the queue for Bo doesn't find everyone who has a Provisional booking.
+
 NOTES.md has the rules.
 
 ## Starting it
@@ -93,6 +97,7 @@ Everything else, including all of the page, withdrawing a sender's invitations, 
 - A plain model of the rules takes the same generated steps as the server (src/model.tests). Each call has to succeed exactly when the model allows it, and the cards, histories, roster, bookings, board, queue and list of who could go have to agree afterward.
 - A second model does the same for inviting, admitting, renaming, demoting, disabling and enabling, and then tries every link that was mailed (src/people_model.tests).
 - The overlaps in the queue and its confirmation are compared with a calendar, for generated trips (src/overlaps.tests).
+- Each list of bookings is searched for the text of each of its cells (src/searching.tests).
 - Standings are compared with counting on a calendar, with sea days and changes of requirement before, on and after today (share/standing.tests).
 - The screens that show typed text are opened with direction controls in every name and note, and measured with the longest unbroken ones (src/screens.tests).
 - The built server opens data from before accounts were admitted or requirements recorded, and from before bookings (test/earlier_data.py).

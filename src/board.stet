@@ -1,7 +1,9 @@
 // Everyone's bookings at once, for coordinators.
 import text_search
+import time { Date }
 import server/backend { Now, Request, Staff, User }
 import ./access
+import ./booking { Plan }
 import ./gear
 import ./schedule { BookingSummary, Stage, judged_for }
 import ./state { State, database }
@@ -110,7 +112,23 @@ export query closed(staff: Staff, db: State, now: Now, search: Search) -> Closed
 }
 
 fn Search.finds(self, booking: BookingSummary) -> Bool {
-  names = "{booking.observer} {booking.plan.vessel} {booking.plan.port} {booking.gear}"
-  (@stages.is_empty() or @stages.has(booking.stage))
-    and @words.all(word => text_search.contains(names, word))
+  if not (@stages.is_empty() or @stages.has(booking.stage)) { return false }
+  if @words.is_empty() { return true }
+  shown = text_search.fold(row_text(booking))
+  @words.all(word => shown.contains(text_search.fold(word)))
 }
+
+// Every word that the page draws in a closed booking's row.
+fn row_text(booking: BookingSummary) -> Text {
+  Plan { vessel, port, dates, .. } = booking.plan
+  names = "{booking.observer} {vessel} from {port} {booking.gear}"
+  reason: Str = if booking.status is :cancelled(why) { why } else { "" }
+  "{names} {date_text(dates.sailed)} – {date_text(dates.landed)} {booking.stage.name} {reason}"
+}
+
+// A browser shortens a month as its region does, as in "Sep" or "Sept". These contain each form.
+const months: List<Text> = [
+  "Jan", "Feb", "Mar", "Apr", "May", "June", "July", "Aug", "Sept", "Oct", "Nov", "Dec",
+]
+
+fn date_text(date: Date) -> Text { "{months[date.month - 1]} {date.day}, {date.year}" }

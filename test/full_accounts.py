@@ -72,7 +72,8 @@ def read_bookings(admin, gear_id, days):
     plan = last["plan"] | {"is_training": False}
     admin.call("bookings/update", id=last["id"], change={"was": last["plan"], "now": plan})
     admin.call("bookings/cancel", seen={"id": last["id"], "plan": plan}, reason="🐟" * 2000)
-    assert admin.call("board/closed", search={})["total"] == 1
+    for search in [{}, {"words": ["🐟", "cancelled", days[-1][:4]]}]:
+        assert admin.call("board/closed", search=search)["total"] == 1
 
 
 def read_everyones(admin, gear_id):

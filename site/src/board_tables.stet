@@ -12,6 +12,14 @@ table in_words(concern: Concern) -> Str {
   :gear_retired      => "The gear is retired"
 }
 
+fn warning_of(concern: Concern) -> Text { " Needs attention: {in_words(concern)}." }
+
+fn row_for(entry: BoardEntry) -> BookingRow {
+  var row = BookingRow(entry.summary)
+  for concern in entry.concerns { row.remarks.add(warning_of(concern)) }
+  row
+}
+
 fn options_for(stages: [Stage]) -> List<FilterOption> {
   stages.map(stage => FilterOption { value: stage.name, label: look_of(stage).0 })
 }
@@ -21,7 +29,7 @@ pub view OpenTable(entries: List<BoardEntry>) {
   live concerns = Map.of(entries, entry => (entry.summary.id, entry.concerns))
   live columns = [
     column("observer", "Observer", cell_class: "wrap"),
-    column("vessel", "Vessel", cell_class: "wrap", also_shows: ["port"]),
+    column("vessel", "Vessel", cell_class: "wrap", also_shows: ["from_port"]),
     column("gear", "Gear", filter: true, cell_class: "wrap"),
     column("sailed", "Dates", cell_class: "wrap", also_shows: ["dates"]),
     column(
@@ -30,9 +38,9 @@ pub view OpenTable(entries: List<BoardEntry>) {
       options: options_for([:booked, :at_sea, :overdue]),
       cell_class: "card-top",
     ),
-    column("verdict", "Verdict", sortable: false, cell_class: "wrap"),
+    column("verdict", "Verdict", sortable: false, cell_class: "wrap", also_shows: ["remarks"]),
   ]
-  live table = data_table.table(entries.map(it => BookingRow(it.summary)), row => row.id, @columns)
+  live table = data_table.table(entries.map(it => row_for(it)), row => row.id, @columns)
 
   <DataTable table={@table} label="Open bookings" empty="No bookings are open.">
     view cell(row, field) {
@@ -40,7 +48,7 @@ pub view OpenTable(entries: List<BoardEntry>) {
         <div class="roster-cell">
           <div><VerdictBadge verdict={row.verdict} is_training={row.is_training}/></div>
           for concern in @concerns.get(row.id) else [] {
-            <small class="danger concern">" Needs attention: {in_words(concern)}."</small>
+            <small class="danger concern">{warning_of(concern)}</small>
           }
         </div>
       } else {
@@ -101,7 +109,7 @@ view BookingCell(row: BookingRow, field: Str) {
     "observer" => <a class="row-link" href="/board/{row.id}"><strong>{row.observer}</strong></a>
     "vessel" => <div class="roster-cell">
       <span>{isolated(row.vessel)}</span>
-      <small class="muted">" from {isolated(row.port)}"</small>
+      <small class="muted">" {row.from_port}"</small>
     </div>
     "gear" => "{row.gear}"
     "sailed" => "{row.dates}"

@@ -5,7 +5,7 @@ import extra/data_table { DataTable, column }
 import ../../share/typed_text { isolated }
 import ../../src/schedule { BookingSummary, Stage }
 import ../../src/verdict { Verdict }
-import ./booking_view { StageBadge, VerdictBadge }
+import ./booking_view { StageBadge, VerdictBadge, verdict_words }
 import ./wording
 
 pub data BookingRow {
@@ -13,13 +13,15 @@ pub data BookingRow {
   observer: Text,
   vessel: Text,
   port: Text,
+  from_port: Text,
   gear: Text,
   sailed: Date,
   dates: Text,
   stage: Stage,
   verdict: Verdict?,
   is_training: Bool,
-  reason: Text,  // why it was cancelled
+  reason: Text,   // why it was cancelled
+  remarks: Text,  // all that an open booking's verdict cell says
 }
 
 pub BookingRow is fields.Fields
@@ -31,6 +33,7 @@ pub fn BookingRow.new(summary: BookingSummary) -> BookingRow {
     observer,
     vessel: plan.vessel,
     port: plan.port,
+    from_port: "from {isolated(plan.port)}",
     gear,
     sailed: plan.dates.sailed,
     dates: wording.date_range(plan.dates),
@@ -38,6 +41,7 @@ pub fn BookingRow.new(summary: BookingSummary) -> BookingRow {
     verdict,
     is_training: plan.is_training,
     reason: if status is :cancelled(reason) { reason } else { "" },
+    remarks: if status is :open { verdict_words(verdict, plan.is_training) } else { "" },
   }
 }
 
@@ -48,7 +52,9 @@ pub view OwnBookingTable(bookings: List<BookingSummary>) {
     column("gear", "Gear", cell_class: "wrap"),
     column("port", "Port", cell_class: "wrap"),
     column("stage", "Status", cell_class: "card-top"),
-    column("verdict", "Verdict or reason", sortable: false, cell_class: "wrap"),
+    column("verdict", "Verdict or reason", sortable: false, cell_class: "wrap", also_shows: [
+      "remarks", "reason",
+    ]),
   ]
   live table = data_table.table(bookings.map(it => BookingRow(it)), row => row.id, @columns)
 

@@ -16,21 +16,27 @@ pub view StageBadge(stage: Stage) {
   <span class="badge {tone}">{label}</span>
 }
 
-table verdict_look(verdict: Verdict) -> (Str, Literal) {
-  :qualified     => ("Qualified", "success")
-  :provisional   => ("Provisional", "warning")
-  :not_qualified => ("Not qualified", "danger")
+// With no verdict, an open booking's gear is retired.
+table verdict_look(verdict: Verdict?) -> (Str, Literal) {
+  some(:qualified)     => ("Qualified", "badge success")
+  some(:provisional)   => ("Provisional", "badge warning")
+  some(:not_qualified) => ("Not qualified", "badge danger")
+  none                 => ("No verdict", "muted")
 }
 
-// With no verdict, an open booking's gear is retired.
+const training_mark = "Training"
+
 pub view VerdictBadge(verdict: Verdict?, is_training: Bool = false) {
-  if verdict is some(given) {
-    (label, tone) = verdict_look(given)
-    <span class="badge {tone}">{label}</span>
-  } else {
-    <span class="muted">"No verdict"</span>
-  }
-  if is_training { " " <span class="badge">"Training"</span> }
+  (label, classes) = verdict_look(verdict)
+
+  <span class={classes}>{label}</span>
+  if is_training { " " <span class="badge">{training_mark}</span> }
+}
+
+// What `VerdictBadge` says, for a search to read.
+pub fn verdict_words(verdict: Verdict?, is_training: Bool) -> Text {
+  label = verdict_look(verdict).0
+  if is_training { "{label} {training_mark}" } else { label }
 }
 
 pub table meaning_of(verdict: Verdict?) -> Str {
