@@ -6,7 +6,7 @@ import ../share/report { day, sample_report }
 import ../share/requirement { Requirement }
 import ../share/standing { CatchUp, Standing }
 import ./account { joined, signed_in }
-import ./gear { Gear, add_gear, retire, set_requirement }
+import ./gear { Gear, add_gear, edit_gear, retire, set_requirement }
 import ./main { play }
 import ./people { invited }
 import ./program_time
@@ -310,6 +310,31 @@ test "a qualification's own screen counts only accepted trips" with test_tabs {
     expect tab.texts(css(".standing .badge")) == ["Lapsed"]
     expect tab.has_text(css(".standing"), "10 sea days to regain")
     expect tab.texts(css(".plot span")) == ["10 required", "Today: 4"]
+  })
+}
+
+test "a retired kind's chart says only that it's retired, and still lists the trips"
+    with test_tabs {
+  play(() => {
+    ((cora, _), ann) = (invited("cora", :coordinator), joined("ann"))
+    trawl = add_gear(cora, "Trawl")
+    _ = sail(ann, trawl, "2027-02-01", "2027-02-12")
+    tab = ann.open_tab("/")
+    tab.click("Trawl")
+    retire(cora, trawl)
+    wait(5s)
+    for is_reloaded in [false, true] {
+      if is_reloaded { tab.reload() }
+      expect tab.texts(css("main p"))[0] == "Trawl is retired, so it isn't on ann's card."
+      expect ["Current", "Lapses", "Plan a trip", "needs"].all(it => not tab.screen().contains(it))
+      expect tab.count(css(".plot, .plan")) == 0
+      expect tab.texts(css("tbody td"))[..2] == ["Kestrel", "Feb 1 – Feb 12, 2027"]
+    }
+
+    edit_gear(cora, trawl, kind => { kind.is_retired = false })
+    wait(5s)
+    expect tab.has_text(css(".standing"), "Current Lapses May 4, 2027.")
+    expect tab.value("Sailing on") == "2027-03-01"
   })
 }
 
