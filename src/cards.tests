@@ -1,11 +1,12 @@
 // Every scene starts on March 1, 2027, when a period of 30 days goes back to January 31.
 import calls { Edit }
-import test_tabs { css }
+import test_tabs { BrowserTab, css }
 import server/scenarios { TestClient, anonymous, kill, start, wait }
 import ../share/report { day, sample_report }
 import ../share/requirement { Requirement }
 import ../share/standing { CatchUp, Standing }
 import ./account { joined, signed_in }
+import ./booking { sample_plan }
 import ./gear { Gear, add_gear, edit_gear, retire, set_requirement }
 import ./main { play }
 import ./people { invited }
@@ -13,6 +14,7 @@ import ./program_time
 import ./reviews { accept_trip, rename_vessel }
 import ./roster
 import ./trips { as_seen }
+import ./bookings
 
 with scenarios
 
@@ -335,6 +337,53 @@ test "a retired kind's chart says only that it's retired, and still lists the tr
     wait(5s)
     expect tab.has_text(css(".standing"), "Current Lapses May 4, 2027.")
     expect tab.value("Sailing on") == "2027-03-01"
+  })
+}
+
+// The words in which a screen gives a standing, a verdict or a forecast.
+const judgments: List<Text> = [
+  "Current", "is current", "be current", "Lapses ", "Lapsing", "Lapsed", "Not yet earned",
+  "to regain", "to earn", " short", "Qualified", "Provisional", "Not qualified", "Plan a trip",
+  "would lose",
+]
+
+fn expect_no_judgment(tab: BrowserTab) {
+  shown = tab.screen()
+  expect judgments.filter(words => shown.contains(words)) == []
+}
+
+test "however someone stood, no screen judges them by gear that's retired" with test_tabs {
+  set_time_limit(5m)
+  play(() => {
+    (ann, admin) = (seasoned_observer(), signed_in("admin"))
+    ann_id = ann.send(Server.account.me()).id
+    var addresses: List<Text> = [
+      "/roster",
+      "/roster?show=lapses",
+      "/roster/{ann_id}",
+      "/review",
+      "/board",
+    ]
+    for i, kind in admin.send(Server.gear.list()) {
+      plan = sample_plan(kind.id, "2027-03-1{i}", "2027-03-1{i}", is_training: true)
+      addresses.push("/board/{admin.send(Server.bookings.add(ann_id, plan))}")
+      addresses.push("/board/find?gear_id={kind.id}&sails=2027-03-02&lands=2027-03-03")
+      addresses.push("/roster/{ann_id}/{kind.id}")
+      retire(admin, kind.id)
+    }
+
+    for trip in ann.send(Server.logbook.list(none)) { addresses.push("/trips/{trip.id}") }
+    for address in ["/", "/bookings"] { expect_no_judgment(ann.open_tab(address)) }
+    tab = admin.open_tab("/gear")
+    tab.click("Edit Gillnet")
+    tab.type("Sea days required", "30")
+    wait(2s)
+    expect_no_judgment(tab)
+    tab.click("Cancel")
+    for address in addresses {
+      tab.visit(address)
+      expect_no_judgment(tab)
+    }
   })
 }
 
