@@ -75,7 +75,7 @@ Bookings:
 - A trip that was edited or sent again is decided from its own screen, whoever has opened it and even if they've looked again.
 - Saving a waiting or an accepted trip with nothing changed leaves it as it was.
 - Adding a kind of gear is the first entry in its record, and renaming or retiring it adds none. An entry's date is the program's date when it was set. A requirement from before the record began has no author or date.
-- Two kinds of gear can't have the same name. A retired kind is left off cards and the roster, until it's brought back. Meanwhile a trip's checks give the sea days that it adds and say that the gear is retired, with no date or shortfall.
+- Two kinds of gear can't have the same name. A retired kind is left off cards and the roster, until it's brought back. Meanwhile a trip's checks give the sea days that it adds and say that the gear is retired, with no date or shortfall. Its chart says that it's retired and lists the trips, with no standing, forecast or planner. Changing its requirement previews nothing, unless it's being brought back.
 - The roster lists every admitted observer who can sign in, and any coordinator or admin who has logged a trip.
 - Admins made at startup, people invited by an admin, and accounts from before admission began count as admitted.
 - On admitting an account, the admin confirms or corrects its name. An admin can change any name, including their own.

@@ -98,6 +98,7 @@ Everything else, including all of the page, withdrawing a sender's invitations, 
 - A second model does the same for inviting, admitting, renaming, demoting, disabling and enabling, and then tries every link that was mailed (src/people_model.tests).
 - The overlaps in the queue and its confirmation are compared with a calendar, for generated trips (src/overlaps.tests).
 - Each list of bookings is searched for the text of each of its cells (src/searching.tests).
+- The screens that judge an observer are searched for a standing, a verdict or a forecast once their gear is retired (src/cards.tests).
 - Standings are compared with counting on a calendar, with sea days and changes of requirement before, on and after today (share/standing.tests).
 - The screens that show typed text are opened with direction controls in every name and note, and measured with the longest unbroken ones (src/screens.tests).
 - The built server opens data from before accounts were admitted or requirements recorded, and from before bookings (test/earlier_data.py).

@@ -348,7 +348,8 @@ const judgments: List<Text> = [
 ]
 
 fn expect_no_judgment(tab: BrowserTab) {
-  shown = tab.screen()
+  // The line under the heading of Find someone is always there, and is about nobody.
+  shown = tab.screen().replace("Lapses and shortfalls here count", "")
   expect judgments.filter(words => shown.contains(words)) == []
 }
 
@@ -379,6 +380,9 @@ test "however someone stood, no screen judges them by gear that's retired" with 
     tab.type("Sea days required", "30")
     wait(2s)
     expect_no_judgment(tab)
+    tab.click("Retired")
+    wait(2s)
+    expect tab.is_visible("ann would lose this qualification today.")
     tab.click("Cancel")
     for address in addresses {
       tab.visit(address)

@@ -90,8 +90,10 @@ fn tour(typed: fn(Int) -> Text, check: fn(BrowserTab)) {
   check(people_tab)
 
   retire(cora, gear_id)
-  tab.visit("/trips/{rejected}")
-  check(tab)
+  for address in ["/trips/{rejected}", "/roster/{ann_id}/{gear_id}"] {
+    tab.visit(address)
+    check(tab)
+  }
 }
 
 // Does the same for the screens that show bookings.

@@ -21,30 +21,43 @@ view ForecastScreen(
   gear_id: Text,
 ) at "/roster/{observer_id}/{gear_id}" in Shell {
   live found = await Server.cards.forecast(observer_id, gear_id)
-  var sails_on: Date? = @found.today
-  var length: Int? = none
-  live requirements = @found.kind.requirements
-  live accepted = SeaDays.on(@found.accepted_days)
-  live standing = Standing(@accepted, @requirements, @found.today)
-  live plan = plan_for(@sails_on, @length, @found.today)
 
-  <Heading
-    title={@found.kind.gear.name}
-    detail="{isolated(@found.name)} needs {@requirements.latest().describe()}."
-  >
+  <Heading title={@found.kind.gear.name} detail={what_it_asks(@found)}>
     <a class="button" href="/roster/{observer_id}">"See the whole card"</a>
   </Heading>
+  if not @found.kind.gear.is_retired { <ChartAndPlanner found={@found}/> }
+  <h2>"Trips with this gear"</h2>
+  <TripTable trips={@found.trips} empty="None has been logged yet."/>
+}
+
+fn what_it_asks(found: cards.Forecast) -> Text {
+  (name, gear) = (isolated(found.name), found.kind.gear)
+  if gear.is_retired {
+    return "{isolated(gear.name)} is retired, so it isn't on {name}'s card."
+  }
+
+  "{name} needs {gear.requirement.describe()}."
+}
+
+view ChartAndPlanner(found: cards.Forecast) {
+  var sails_on: Date? = found.today
+  var length: Int? = none
+  live requirements = found.kind.requirements
+  live accepted = SeaDays.on(found.accepted_days)
+  live standing = Standing(@accepted, @requirements, found.today)
+  live plan = plan_for(@sails_on, @length, found.today)
+
   <p class="standing">
-    <HealthBadge health={health_of(@standing, @found.today)}/>
+    <HealthBadge health={health_of(@standing, found.today)}/>
     <strong>" {headline(@standing)}. "</strong>
-    {explanation(@standing, @found.today)}
+    {explanation(@standing, found.today)}
   </p>
   <div class="with-aside">
     <ForecastChart
       accepted={@accepted}
-      expected={with_plan(SeaDays.on(@found.hoped_for_days), @plan)}
+      expected={with_plan(SeaDays.on(found.hoped_for_days), @plan)}
       requirements={@requirements}
-      today={@found.today.day_number()}
+      today={found.today.day_number()}
     />
     <aside class="card stack">
       <h2>"Plan a trip"</h2>
@@ -52,7 +65,7 @@ view ForecastScreen(
       <Field label="Days at sea" inputmode="numeric" value={edit @length}/>
       <div class="stack plan" role="status">
         if @plan is some(plan) {
-          <PlanOutcome plan={plan} found={@found}/>
+          <PlanOutcome plan={plan} found={found}/>
         } else {
           <p class="muted">
             "Try a trip of up to {max_trip_days} days that sails in the next two years. Nothing is saved."
@@ -61,8 +74,6 @@ view ForecastScreen(
       </div>
     </aside>
   </div>
-  <h2>"Trips with this gear"</h2>
-  <TripTable trips={@found.trips} empty="None has been logged yet."/>
 }
 
 view PlanOutcome(plan: Plan, found: cards.Forecast) {

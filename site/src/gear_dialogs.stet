@@ -29,6 +29,7 @@ pub view NewGearDialog(on.close) {
 
 pub view EditGearDialog(kind: GearKind, on.close) {
   var draft = Draft.of(kind.gear)
+  live stays_retired = kind.gear.is_retired and @draft.is_retired.value() == true
 
   <dialog.Dialog aria-label="Edit a kind of gear" on.close={on.close()}>
     <form
@@ -41,7 +42,9 @@ pub view EditGearDialog(kind: GearKind, on.close) {
     >
       <h2>{kind.gear.name}</h2>
       <GearFields draft={edit @draft}/>
-      if @draft.requirement.value() is some(proposed) and proposed != kind.gear.requirement {
+      if @draft.requirement.value() is some(proposed)
+          and proposed != kind.gear.requirement
+          and not @stays_retired {
         <ImpactPreview gear_id={kind.id} proposed={proposed}/>
       }
       <label>
