@@ -75,6 +75,7 @@ Bookings:
 - A trip that was edited or sent again is decided from its own screen, whoever has opened it and even if they've looked again.
 - Saving a waiting or an accepted trip with nothing changed leaves it as it was.
 - Adding a kind of gear is the first entry in its record, and renaming or retiring it adds none. An entry's date is the program's date when it was set. A requirement from before the record began has no author or date.
+- Two names are the same if they differ only in case, in how an accent was typed, in invisible characters, or in the number or kind of spaces in a gap or at their ends. That goes for kinds of gear, the species in a catch and a form's suggestions. A pair of kinds or species that's already saved can stay, and is only refused when that name or that catch is changed.
 - Two kinds of gear can't have the same name. A retired kind is left off cards and the roster, until it's brought back. Meanwhile a trip's checks give the sea days that it adds and say that the gear is retired, with no date or shortfall. Its chart says that it's retired and lists the trips, with no standing, forecast or planner. Changing its requirement previews nothing, unless it's being brought back.
 - The roster lists every admitted observer who can sign in, and any coordinator or admin who has logged a trip.
 - Admins made at startup, people invited by an admin, and accounts from before admission began count as admitted.

@@ -12,6 +12,7 @@ The program can't tell who is behind an address, so it relies on admins to keep 
 
 ## Limits
 - **Dates are only found in English,** with the month's short name, as in "Apr 10" or "17 Sept 2027". That's how the page writes them, whatever the browser's language.
+- **Names that look alike by their letters still differ,** such as Trawl with a Cyrillic "а".
 - **Only the three lists of bookings search all that their rows show.** Other tables leave out remarks, standings and forecasts, so that a search of the queue for Bo doesn't find everyone who has a Provisional booking.
 
 NOTES.md has the rules.
@@ -99,9 +100,10 @@ Everything else, including all of the page, withdrawing a sender's invitations, 
 - The overlaps in the queue and its confirmation are compared with a calendar, for generated trips (src/overlaps.tests).
 - Each list of bookings is searched for the text of each of its cells (src/searching.tests).
 - The screens that judge an observer are searched for a standing, a verdict or a forecast once their gear is retired (src/cards.tests).
+- Names with invisible characters anywhere in them are tried as kinds of gear and as species (src/lookalikes.tests).
 - Standings are compared with counting on a calendar, with sea days and changes of requirement before, on and after today (share/standing.tests).
 - The screens that show typed text are opened with direction controls in every name and note, and measured with the longest unbroken ones (src/screens.tests).
-- The built server opens data from before accounts were admitted or requirements recorded, and from before bookings (test/earlier_data.py).
+- The built server opens data from before accounts were admitted or requirements recorded, from before bookings, and with names that look alike (test/earlier_data.py).
 - Scenes run the real server and page for several people, with stale screens, races, lost replies, crashes and midnight.
 - The built server answers every query about trips and bookings after a dozen accounts have filled their allowances with the largest trips, and been booked for 730 days each. It then accepts 100 of those trips together, with the longest note (test/full_accounts.py).
 - Four tests look for anything that another observer could learn about a trip or a booking. A trip's id does reveal roughly when it was logged.

@@ -1,12 +1,12 @@
 // The kinds of fishing gear. Everyone sees what each requires, and coordinators set that.
 import calls { Edit }
 import time { Date }
-import unicode
 import server/backend { Staff, Tx, User }
 import ../share/requirement { Requirement }
 import ../share/requirements { Requirements }
 import ./access
 import ./account
+import ./names
 import ./state { GearName, SavedGear, Signature, State }
 
 pub data Gear { name: GearName, requirement: Requirement, is_retired: Bool = false }
@@ -62,7 +62,7 @@ fn all_kinds(db: State) -> List<GearKind> {
   }
 
   kinds = db.gear.all().to_list().map(((id, saved)) => GearKind(id, saved))
-  kinds.sorted_by(kind => unicode.name_key(kind.gear.name))
+  kinds.sorted_by(kind => names.key_of(kind.gear.name))
 }
 
 pub fn kinds_in_use(db: State) -> List<GearKind> {
@@ -113,15 +113,18 @@ export mutation update(
   id: Text,
   change: Edit<Gear>,
 ) -> Gear {
-  gear = change.over(find(db, id).gear)
-  check_name_is_free(db, id, gear.name)
+  was = find(db, id).gear
+  gear = change.over(was)
+
+  // An earlier release may have saved two names that look alike, and each may keep its own.
+  if gear.name != was.name { check_name_is_free(db, id, gear.name) }
   db.gear.put(id, gear.to_save(db.gear.get(id), signature_for(db, tx)))
   gear
 }
 
 fn check_name_is_free(db: State, id: Str, name: Str) {
-  wanted = unicode.name_key(name)
-  if all_kinds(db).any(kind => kind.id != id and unicode.name_key(kind.gear.name) == wanted) {
+  wanted = names.key_of(name)
+  if all_kinds(db).any(kind => kind.id != id and names.key_of(kind.gear.name) == wanted) {
     fail calls.invalid("There's already a kind of gear with that name.", field: "name")
   }
 }

@@ -1,9 +1,9 @@
 // Reading trips: an observer's logbook, and one trip with its history.
-import unicode
 import server/backend { User }
 import ../share/report { Dates, Report }
 import ./access { Change }
 import ./account
+import ./names
 import ./state { State }
 import ./trip { Action, LoggedTrip, Status, Version }
 
@@ -80,6 +80,6 @@ export query names_used(user: User, db: State) -> NamesUsed {
   }
 }
 
-fn distinct(names: [Text]) -> List<Text> {
-  Map.of(names, name => (unicode.name_key(name), name)).values().sorted()
+fn distinct(typed: [Text]) -> List<Text> {
+  Map.of(typed, name => (names.key_of(name), name)).values().sorted()
 }

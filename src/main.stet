@@ -5,6 +5,7 @@ import calls
 import cores
 import settings
 import system
+import unicode
 import server/backend
 import server/built_page
 import server/compression
@@ -16,6 +17,7 @@ import server/password_reset
 import server/private_rows
 import server/saved_state
 import ./access
+import ./names
 import ./people
 import ./routes
 import ./state { database }
@@ -47,6 +49,9 @@ claim never uses members.set_role except [people.set_role, people.Invitation.sav
 
 // `set_disabled` claims that only an admin enables an account.
 claim never uses members.enable except [people.set_disabled]
+
+// By itself, that key tells apart names that look the same.
+claim never uses unicode.name_key except [names.key_of]
 
 fn main() {
   system.private_file_modes()  // so that this machine's other users can't read what it saves

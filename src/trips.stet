@@ -1,11 +1,11 @@
 // What an observer does to their own trips: log one, edit it, and withdraw it.
 import calls { Edit, Seen }
-import unicode
 import server/backend { Tx, User }
 import ../share/report { CatchLine, Report }
 import ../share/typed_text { isolated }
 import ./access
 import ./booking { Booked, Booking }
+import ./names
 import ./state { State, max_unaccepted_entries }
 import ./trip { Version }
 
@@ -34,7 +34,8 @@ export mutation log_booking(
 
 fn add_checked_trip(edit db: State, edit tx: Tx, report: Report) -> Text {
   check_gear(db, report.gear_id)
-  check_report(db, report, tx.now)
+  check_landing(db, report, tx.now)
+  check_catch(report.catch_lines)
   id = tx.new_id()
   db.add_trip(tx, id, report)
   check_allowance(db, tx.user_id)
@@ -56,7 +57,10 @@ export mutation update(
 
   // A trip may keep a kind of gear that has been retired since it was logged.
   if report.gear_id != saved.report.gear_id { check_gear(db, report.gear_id) }
-  check_report(db, report, tx.now)
+  check_landing(db, report, tx.now)
+
+  // It may also keep two species that look alike, which an earlier release allowed.
+  if report.catch_lines != saved.report.catch_lines { check_catch(report.catch_lines) }
   db.change_trip(tx, logged, :edited(report))
   check_allowance(db, logged.observer_id)
   report
@@ -87,7 +91,7 @@ fn check_gear(db: State, gear_id: Str) {
   }
 }
 
-fn check_report(db: State, report: Report, now: Moment) {
+fn check_landing(db: State, report: Report, now: Moment) {
   claim if succeeds { db.has_come(report.dates.landed, now) }
 
   if not db.has_come(report.dates.landed, now) {
@@ -96,14 +100,12 @@ fn check_report(db: State, report: Report, now: Moment) {
       field: "dates.landed",
     )
   }
-
-  check_catch(report.catch_lines)
 }
 
 fn check_catch(lines: [CatchLine]) {
   var species = Set<Text>(), ids = Set<Int>()
   for i, line in lines {
-    name = unicode.name_key(line.species)
+    name = names.key_of(line.species)
     if species.has(name) or ids.has(line.id) {
       fail calls.invalid("This is already in the list.", field: "catch_lines[{i}].species")
     }

@@ -1,7 +1,8 @@
 #!/usr/bin/env python3
 """Starts the built server on data from before accounts were admitted or requirements recorded, and
 on data from before bookings. In each, Trawl needs 10 sea days in 90, and Ann has joined and has
-November 1 to 12, 2020 accepted."""
+November 1 to 12, 2020 accepted. A third has two kinds, and a trip of the admin's with two species,
+whose names differ only by a zero-width space."""
 import shutil
 from datetime import date, timedelta
 from pathlib import Path
@@ -55,6 +56,26 @@ def from_before_bookings():
         assert [booking["plan"] for booking in ann.call("schedule/mine")] == [plan]
 
 
-from_before_admission()
-shutil.rmtree("data")
-from_before_bookings()
+def with_lookalike_names():
+    shutil.unpack_archive(Path(__file__).with_name("with_lookalike_names.tar.gz"))
+    with running_server() as admin:
+        kinds = admin.call("gear/list")
+        assert sorted(kind["gear"]["name"] for kind in kinds) == ["Trawl", "Tr\u200bawl"], kinds
+        stricter = {"requirement": {"days": 15, "period": 90}}
+        for changes in [stricter, {"is_retired": True}, {"is_retired": False}]:
+            for kind in kinds:
+                change = {"was": kind["gear"], "now": kind["gear"] | changes}
+                kind["gear"] = admin.call("gear/update", id=kind["id"], change=change)
+                assert kind["gear"] == change["now"], kind
+        change = {"was": kinds[1]["gear"], "now": kinds[1]["gear"] | {"name": "Old trawl"}}
+        admin.call("gear/update", id=kinds[1]["id"], change=change)
+
+        [trip] = admin.call("logbook/list", observer_id=None)
+        report = admin.call("logbook/one", id=trip["id"])["report"]
+        change = {"was": report, "now": report | {"vessel": "Petrel"}}
+        admin.call("trips/update", id=trip["id"], change=change)
+
+
+for check in [from_before_admission, from_before_bookings, with_lookalike_names]:
+    check()
+    shutil.rmtree("data")
