@@ -74,7 +74,9 @@ fn days_logged_twice(trips: [LoggedTrip]) -> SeaDays {
   spans = trips.filter(it => not it.trip.status.is_void()).map(it => it.trip.report.dates)
   var twice = SeaDays(), last_landing: Int? = none
   for dates in spans.sorted_by(it => it.first_day()) {
-    if last_landing is some(last) { twice.add(dates.first_day(), min(dates.last_day(), last)) }
+    // Its days up to the latest that's been found are all there, so they needn't be added again.
+    first = max(dates.first_day(), twice.days.last() else dates.first_day())
+    if last_landing is some(last) { twice.add(first, min(dates.last_day(), last)) }
     last_landing = max(dates.last_day(), last_landing else dates.last_day())
   }
 
