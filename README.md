@@ -11,6 +11,11 @@ The program can't tell who is behind an address, so it relies on admins to keep 
 **Putting the time zone back may reopen a day.** A change of requirement goes by the program's date, so for up to 26 hours after a day ends, a coordinator can put the date back to it and change what it required. If that's a kind's first day, this changes every day before it too. The change is on the record under that date, but the change of time zone isn't recorded.
 
 ## Limits
+- **Withdrawn trips use up an observer's allowance for good.** Someone who has logged and withdrawn 500 trips can't log another or send one again. They're told to wait for some to be accepted, but a withdrawn trip can't be, so nobody can free them.
+- **A Provisional booking may rest only on another booking,** and needs no attention. Someone with no sea days who is booked for enough training can be booked, not as training, from the day that it lands.
+- **An observer can close a booking with no trip to show for it,** by logging it with other dates and withdrawing the trip. It leaves the open board, and no coordinator is told.
+- **Two bookings for the same single day can make each other Provisional.** They don't clash, so someone who is one sea day short can have both, with neither marked as training or needing attention.
+- **Two observers with one name look the same** in the queue, its filter and the list of who could go. An admin can rename one of them.
 - **Dates are only found in English,** with the month's short name, as in "Apr 10" or "17 Sept 2027". That's how the page writes them, whatever the browser's language.
 - **Names that look alike by their letters still differ,** such as Trawl with a Cyrillic "а".
 - **Only the three lists of bookings search all that their rows show.** Other tables leave out remarks, standings and forecasts, so that a search of the queue for Bo doesn't find everyone who has a Provisional booking.
@@ -94,7 +99,7 @@ An observer can't open another's saved trip, its history, or another's booking. 
 - for a booking, whose it is, whether it's open, and which trip it became
 
 ## What's only tested
-Everything else, including all of the page, withdrawing a sender's invitations, what else a waiting account is refused, the record as Gear shows it, the preview of a changed requirement, and a trip's overlaps and effect.
+Everything else, including all of the page, withdrawing a sender's invitations, what else a waiting account is refused, the record as Gear shows it, the preview of a changed requirement, and a trip's overlaps and effect, searching, and which names are the same.
 - A plain model of the rules takes the same generated steps as the server (src/model.tests). Each call has to succeed exactly when the model allows it, and the cards, histories, roster, bookings, board, queue and list of who could go have to agree afterward.
 - A second model does the same for inviting, admitting, renaming, demoting, disabling and enabling, and then tries every link that was mailed (src/people_model.tests).
 - The overlaps in the queue and its confirmation are compared with a calendar, for generated trips (src/overlaps.tests).
@@ -110,7 +115,7 @@ Everything else, including all of the page, withdrawing a sender's invitations, 
 
 Cards are worked out afresh from the trips each time. With 100 observers and 15,000 trips, the roster took about 50 ms and a newly started server used about 40 MB, measured once by hand. A kind's record has no limit, and slows the roster as it grows: 20 changes made no difference, and with 1,000 it took about 200 ms.
 
-Verdicts are worked out afresh too. With those trips, 1,000 open bookings and 15,000 closed ones, the board, the queue and the list of who could go each took under 30 ms. Bookings have no limit, and the board sends every open one: with 73,000 it took about 1 s and sent about 30 MB before compression.
+Verdicts are worked out afresh too. With those trips, 1,000 open bookings and 15,000 closed ones, the board and the list of who could go each took under 30 ms. The queue reads the trips of everyone who has one waiting, to find overlaps, and took about 40 ms. Searching the closed bookings took about 20 ms, or 250 ms when 8,000 of them had the longest reason. Bookings have no limit, and the board sends every open one: with 73,000 it took about 1 s and sent about 30 MB before compression.
 
 ## Where things are
 - share/ has the counting and the forecasts, which the server and the planner both use.

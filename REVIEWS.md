@@ -1,4 +1,5 @@
 # Reviews
+Each review is of the commit that it names. Both bugs below, and the first two questions of each review, have since been mended. README.md gives the other questions as limits.
 
 ## 2027-01-08, of 3380a4f
 I read the server, the shared code and the page, and looked hardest at accepting trips together.
