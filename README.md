@@ -60,7 +60,7 @@ Only an admin's request enables an account (src/people.stet), and the compiler c
 ### Looking again
 A trip that's edited after a coordinator opened it has to be looked at again. Each change gives a trip a new revision, and a decision names the revision that it's about.
 - It's proved that a trip is only accepted or rejected at the revision that the request names, and that Accept only accepts and Reject only rejects (src/reviews.stet).
-- That the request names the revision that the coordinator opened is only tested. The server doesn't know what was opened, and only the browser remembers it.
+- On a trip's own screen, that the request names the revision that the coordinator opened is only tested. The server doesn't know what was opened, and only the browser remembers it. So after signing out, or in another browser, opening the trip counts as the look.
 - It's proved that a tick never accepts a trip that has been edited or sent again, so that doesn't depend on the browser (src/state.stet).
 
 ### Accepting together

@@ -62,7 +62,8 @@ export mutation reject(user: User, edit db: State, edit tx: Tx, seen: Seen<Versi
 
 pub type Outcome = accepted | left(reason: Text)
 
-// Returns what became of each trip, in the order that they were given.
+// Returns what became of each trip, in the order that they were given. The server doesn't know who
+// has opened a trip, so it leaves any that has changed since it was logged.
 export mutation accept_together(
   user: User,
   edit db: State,
