@@ -5,17 +5,17 @@ import test_tabs { BrowserTab, css }
 import server/scenarios { TestClient, anonymous, becomes_true, kill, start, wait }
 import ../share/report { Report, day, sample_report }
 import ../share/standing { Standing }
-import ./account { sign_in_by_form, signed_in }
 import ./booking { sample_plan }
-import ./bookings { booking_seen_by }
+import ./bookings
 import ./cards
-import ./gear { add_gear }
+import ./helpers {
+  accept_trip, add_gear, as_seen, as_ticked, booking_seen_by, id_of, invited, look_at,
+  rename_vessel, rewrite, rows_in, sign_in_by_form, signed_in,
+}
 import ./main { play }
-import ./people { id_of, invited }
-import ./reviews { accept_trip, as_ticked, rename_vessel }
-import ./schedule { rows_in }
+import ./reviews
 import ./trip { Ticks, Version }
-import ./trips { as_seen, look_at, rewrite }
+import ./trips
 
 with scenarios
 

@@ -3,20 +3,24 @@ import server/access_test { Customer }
 import server/scenarios { TestClient, anonymous }
 import server/two_worlds
 import ../share/report { Report, between, sample_report }
-import ./account { UserName, joined, signed_in, waiting }
+import ./account { UserName }
 import ./booking { Plan, sample_plan }
-import ./bookings { SeenBooking, call_off, change_booking }
+import ./bookings { SeenBooking }
+import ./candidates
 import ./cards
-import ./gear { add_gear }
+import ./gear
+import ./helpers {
+  add_gear, as_seen, as_ticked, call_off, change_booking, id_of, invited, joined, rewrite,
+  signed_in, waiting,
+}
 import ./logbook
 import ./main { play }
-import ./people { id_of, invited }
+import ./people
 import ./program_time
-import ./reviews { as_ticked }
-import ./trip { Version }
-import ./trips { as_seen, rewrite }
+import ./reviews
 import ./schedule
-import ./candidates
+import ./trip { Version }
+import ./trips
 
 // This fails if a user can see or change what's another's, or use what's only for staff. It finds
 // each export by itself. If the app is meant to share something, list that here.

@@ -1,13 +1,15 @@
 import test_tabs { css }
 import server/scenarios { wait }
 import ../share/report { sample_report }
-import ./bookings { Crew, booking_seen_by, call_off, change_booking, move_booking }
-import ./gear { add_gear, edit_gear, retire, set_requirement }
+import ./bookings { Crew }
+import ./helpers {
+  accept_trip, add_gear, as_seen, booking_seen_by, call_off, change_booking, edit_gear, id_of,
+  look_at, move_booking, retire, rewrite, rows_in, set_requirement,
+}
 import ./main { play }
-import ./people { id_of }
-import ./reviews { accept_trip }
-import ./schedule { rows_in }
-import ./trips { as_seen, look_at, rewrite }
+import ./people
+import ./reviews
+import ./trips
 import ./verdict { Verdict }
 
 with scenarios

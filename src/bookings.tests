@@ -1,16 +1,17 @@
 import tasks
 import server/scenarios { TestClient, kill, start, wait }
 import ../share/report { between, day, sample_report }
-import ./account { signed_in, waiting }
 import ./booking { sample_plan }
-import ./cards { sail }
-import ./gear { add_gear, retire, set_requirement }
-import ./main { play }
-import ./people { id_of, invited }
-import ./reviews { accept_trip }
-import ./schedule { BookingSummary }
-import ./trips { as_seen, look_at }
+import ./cards
+import ./helpers {
+  accept_trip, add_gear, as_seen, booking_seen_by, call_off, change_booking, id_of, invited,
+  look_at, move_booking, retire, sail, set_requirement, signed_in, waiting,
+}
 import ./logbook
+import ./main { play }
+import ./people
+import ./schedule { BookingSummary }
+import ./trips
 
 with scenarios
 
@@ -41,26 +42,6 @@ pub fn Crew.new() -> Crew {
 pub fn Crew.book(self, name: Str, sailing: Str, landing: Str, is_training: Bool = false) -> Text {
   plan = sample_plan(@trawl, sailing, landing, is_training)
   @cora.send(Server.bookings.add(id_of(@admin, name), plan))
-}
-
-pub fn booking_seen_by(client: TestClient, id: Str) -> BookingSummary {
-  client.send(Server.schedule.one(id)).summary
-}
-
-pub fn change_booking(client: TestClient, id: Str, change: fn(edit Plan)) {
-  was = booking_seen_by(client, id).plan
-  var plan = copy was
-  change(edit plan)
-  _ = client.send(Server.bookings.update(id, Edit.of(was, plan)))
-}
-
-pub fn move_booking(client: TestClient, id: Str, sailing: Str, landing: Str) {
-  change_booking(client, id, plan => { plan.dates = between(sailing, landing) })
-}
-
-pub fn call_off(client: TestClient, id: Str, reason: Str = "No fuel") {
-  seen = Seen.of(SeenBooking { id, plan: booking_seen_by(client, id).plan })
-  client.send(Server.bookings.cancel(seen, reason))
 }
 
 test "a clash is refused, naming the other booking, until that's cancelled" {

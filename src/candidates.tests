@@ -1,14 +1,12 @@
 import test_tabs { BrowserTab, css, role }
 import server/scenarios
 import ../share/report { between, day, sample_report }
-import ./account { signed_in, waiting }
-import ./bookings { Crew, move_booking }
-import ./cards { sail }
-import ./gear { add_gear, retire }
+import ./account
+import ./bookings { Crew }
+import ./helpers { as_seen, move_booking, retire, rows_in, sail, signed_in, waiting }
 import ./main { play }
-import ./people { invited }
-import ./schedule { rows_in }
-import ./trips { as_seen }
+import ./people
+import ./trips
 
 with scenarios
 

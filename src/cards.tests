@@ -5,25 +5,21 @@ import server/scenarios { TestClient, anonymous, kill, start, wait }
 import ../share/report { day, sample_report }
 import ../share/requirement { Requirement }
 import ../share/standing { CatchUp, Standing }
-import ./account { joined, signed_in }
+import ./account
 import ./booking { sample_plan }
-import ./gear { Gear, add_gear, edit_gear, retire, set_requirement }
-import ./main { play }
-import ./people { invited }
-import ./program_time
-import ./reviews { accept_trip, rename_vessel }
-import ./roster
-import ./trips { as_seen }
 import ./bookings
+import ./gear { Gear }
+import ./helpers {
+  accept_trip, add_gear, as_seen, edit_gear, invited, joined, rename_vessel, retire, sail,
+  set_requirement, signed_in,
+}
+import ./main { play }
+import ./program_time
+import ./reviews
+import ./roster
+import ./trips
 
 with scenarios
-
-// Logs a trip, has the admin accept it, and returns its id.
-pub fn sail(observer: TestClient, gear_id: Str, sailed: Str, landed: Str) -> Text {
-  id = observer.send(Server.trips.log(sample_report(gear_id, sailed, landed)))
-  accept_trip(signed_in("admin"), id)
-  id
-}
 
 fn qualifications(observer: TestClient) -> List<Qualification> {
   observer.send(Server.cards.one(none)).qualifications

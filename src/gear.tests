@@ -1,35 +1,13 @@
 import test_tabs { css }
 import server/scenarios { TestClient, anonymous, wait }
 import ../share/requirement { Requirement }
-import ./account { joined, signed_in }
+import ./helpers { add_gear, edit_gear, invited, joined, retire, set_requirement, signed_in }
 import ./main { play }
-import ./people { invited }
 
 with scenarios
 
 fn requiring(name: Str, days: Int, period: Int) -> Gear {
   Gear { name, requirement: Requirement { days, period } }
-}
-
-// Returns the new kind's id.
-pub fn add_gear(coordinator: TestClient, name: Str, days: Int = 10, period: Int = 90) -> Text {
-  coordinator.send(Server.gear.add(requiring(name, days, period)))
-}
-
-pub fn edit_gear(coordinator: TestClient, id: Str, change: fn(edit Gear)) {
-  kinds = coordinator.send(Server.gear.list())
-  was = kinds.first_where(kind => kind.id == id)?.gear else panic("it isn't listed")
-  var gear = copy was
-  change(edit gear)
-  _ = coordinator.send(Server.gear.update(id, Edit.of(was, gear)))
-}
-
-pub fn retire(coordinator: TestClient, id: Str) {
-  edit_gear(coordinator, id, gear => { gear.is_retired = true })
-}
-
-pub fn set_requirement(coordinator: TestClient, id: Str, days: Int, period: Int = 90) {
-  edit_gear(coordinator, id, gear => { gear.requirement = Requirement { days, period } })
 }
 
 test "a coordinator adds a kind of gear, changes what it requires, and retires it" with test_tabs {

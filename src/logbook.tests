@@ -1,10 +1,9 @@
 import test_tabs { css }
 import server/scenarios
 import ../share/report { CatchLine, Report, sample_report }
-import ./account { joined, signed_in }
-import ./gear { add_gear }
+import ./helpers { add_gear, joined, rewrite, signed_in }
 import ./main { play }
-import ./trips { rewrite }
+import ./trips
 
 with scenarios, test_tabs
 

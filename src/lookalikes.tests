@@ -1,11 +1,10 @@
 // Names that can't be told apart on a screen.
 import server/scenarios
 import ../share/report { CatchLine, Report, sample_report }
-import ./account { joined, signed_in }
-import ./gear { add_gear, edit_gear }
+import ./helpers { add_gear, edit_gear, joined, rewrite, signed_in }
 import ./logbook
 import ./main { play }
-import ./trips { rewrite }
+import ./trips
 
 with scenarios
 

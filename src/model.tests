@@ -7,22 +7,22 @@ import ../share/forecast { is_current_by_hand }
 import ../share/report { Dates, Report, day, sample_report }
 import ../share/requirement { Requirement }
 import ../share/standing { Standing, date_of, required_by_hand, standing_by_hand }
-import ./account { joined, signed_in }
+import ./account
 import ./board { Concern }
 import ./booking { BookingStatus, Plan, sample_plan }
 import ./bookings { SeenBooking }
 import ./candidates { Availability, Landing, Prospect }
 import ./cards
-import ./gear { Author, Gear, RecordEntry, add_gear }
+import ./gear { Author, Gear, RecordEntry }
+import ./helpers { add_gear, as_ticked, expect_reply, invited, joined, look_at, signed_in }
 import ./main { play }
-import ./people { invited }
 import ./program_time
-import ./reviews { as_ticked }
+import ./reviews
 import ./roster
 import ./schedule { Stage }
 import ./trip { Action, Status, Version }
 import ./trip_checks
-import ./trips { look_at }
+import ./trips
 import ./verdict as verdicts
 
 type Person = ann | cora | admin  // an observer, a coordinator and an admin
@@ -123,11 +123,6 @@ fn Model.report_of(self, voyage: Voyage) -> Report {
 
 fn Model.is_retired(self, gear_id: Str) -> Bool {
   Kind.all.any(kind => @gear_ids[Int(kind)] == gear_id and @kinds[Int(kind)].is_retired)
-}
-
-// A refusal has to be the mutation's own, and not the 500 of a broken rule.
-pub fn expect_reply(status: Int, is_allowed: Bool) {
-  if is_allowed { expect status == 200 } else { expect status is 400 | 403 | 404 | 409 | 422 }
 }
 
 fn Model.log(edit self, who: Person, voyage: Voyage) {

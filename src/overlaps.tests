@@ -2,15 +2,12 @@
 import test_tabs { BrowserTab, css }
 import server/scenarios { becomes_true, wait }
 import ../share/report { sample_report }
-import ./account { signed_in }
-import ./cards { sail }
-import ./gear { add_gear }
+import ./helpers { accept_trip, add_gear, as_seen, invited, sail, signed_in }
 import ./main { play }
-import ./people { invited }
-import ./reviews { accept_trip }
+import ./reviews
 import ./trip { Status }
 import ./trip_checks
-import ./trips { as_seen }
+import ./trips
 
 with scenarios, test_tabs
 

@@ -3,38 +3,18 @@ import tasks
 import test_tabs { css, open_tab }
 import server/scenarios { TestClient, anonymous, becomes_true, checkpoint, wait }
 import ../share/report { sample_report }
-import ./account { join_by_form, mailed_code, signed_in, waiting }
-import ./gear { add_gear }
+import ./account
+import ./cards
+import ./gear
+import ./helpers {
+  accept_invitation, add_gear, id_of, invited, join_by_form, mailed_code, send_invitation,
+  signed_in, waiting,
+}
 import ./main { play }
 import ./people
 import ./reset
-import ./roles { Role }
 import ./roster
 import ./trips
-import ./cards
-
-// Returns someone whom the admin has invited, and their account's id.
-pub fn invited(name: Str, role: Role = :observer) -> (TestClient, Text) {
-  admin = signed_in("admin")
-  (accept_invitation(name, send_invitation(admin, name, role)), id_of(admin, name))
-}
-
-// Returns the code in their link.
-pub fn send_invitation(sender: TestClient, name: Str, role: Role = :observer) -> Text {
-  since = checkpoint()
-  sender.send(Server.people.invite(name, "{name}@example.com", role))
-  mailed_code(name, since)
-}
-
-pub fn accept_invitation(name: Str, code: Str) -> TestClient {
-  anonymous().send(Server.reset.set_password(code, "a-password"))
-  signed_in(name)
-}
-
-pub fn id_of(staff: TestClient, name: Str) -> Text {
-  everyone = staff.send(Server.people.list())
-  copy (everyone.first_where(it => it.email == "{name}@example.com") else panic("not listed")).id
-}
 
 test "an admin invites someone as a coordinator, demotes them, and disables them"
     with scenarios, test_tabs {

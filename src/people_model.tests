@@ -3,11 +3,10 @@
 import calls { Edit }
 import server/scenarios { TestClient, anonymous, kill, start }
 import ../share/report { sample_report }
-import ./account { UserName, signed_in, waiting }
-import ./gear { add_gear }
+import ./account { UserName }
+import ./helpers { add_gear, expect_reply, id_of, invited, send_invitation, signed_in, waiting }
 import ./main { play }
-import ./model { expect_reply }
-import ./people { id_of, invited, send_invitation }
+import ./people
 import ./reset
 import ./roles { Role }
 import ./roster

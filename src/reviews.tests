@@ -3,31 +3,19 @@ import tasks
 import test_tabs { BrowserTab, css }
 import server/scenarios { TestClient, anonymous, becomes_true, wait }
 import ../share/report { Report, sample_report }
-import ./account { joined, signed_in }
-import ./gear { add_gear }
+import ./helpers {
+  accept_trip, add_gear, as_seen, invited, joined, look_at, rename_vessel, rewrite, signed_in,
+}
 import ./main { play }
-import ./people { invited }
-import ./trips { as_seen, look_at, rewrite }
+import ./trips
 
 with scenarios
-
-pub fn accept_trip(coordinator: TestClient, id: Str) {
-  coordinator.send(Server.reviews.accept(as_seen(coordinator, id), ""))
-}
-
-pub fn as_ticked(versions: List<Version>) -> Seen<Ticks> {
-  Seen.of(Ticks.of(versions) else panic("that's too few or too many"))
-}
 
 // Returns the admin, Ann, and the id of a trip of hers that's waiting.
 pub fn with_a_waiting_trip() -> (TestClient, TestClient, Text) {
   (admin, ann) = (signed_in("admin"), joined("ann"))
   id = ann.send(Server.trips.log(sample_report(add_gear(admin, "Trawl"))))
   (admin, ann, id)
-}
-
-pub fn rename_vessel(observer: TestClient, id: Str, vessel: Str) {
-  rewrite(observer, id, Report { ..look_at(observer, id).report, vessel })
 }
 
 // ## Calling the server directly, as anyone could

@@ -1,12 +1,12 @@
 import test_tabs { css }
 import server/scenarios { wait }
 import ../share/report { day, sample_report }
-import ./account { joined, signed_in }
 import ./bookings { Crew }
-import ./cards { sail, seasoned_observer }
-import ./gear { add_gear }
+import ./cards { seasoned_observer }
+import ./gear
+import ./helpers { add_gear, invited, joined, sail, signed_in }
 import ./main { play }
-import ./people { invited }
+import ./people
 import ./trips
 
 with scenarios

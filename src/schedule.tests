@@ -1,16 +1,10 @@
 import test_tabs { BrowserTab, css }
 import server/scenarios { wait }
-import ./bookings { Crew, booking_seen_by, call_off }
-import ./gear { add_gear, retire }
+import ./bookings { Crew }
+import ./helpers { add_gear, booking_seen_by, call_off, retire, rows_in }
 import ./main { play }
 
 with scenarios, test_tabs
-
-// What a table shows, with a line for each row.
-pub fn rows_in(tab: BrowserTab) -> List<Text> {
-  cells = tab.texts(css("tbody td"))
-  cells.chunks(cells.size / tab.count(css("tbody tr"))).map(row => row.join("; "))
-}
 
 test "an observer sees their own bookings, with verdicts and reasons for cancelling" {
   play(() => {

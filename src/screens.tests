@@ -5,14 +5,17 @@ import unicode
 import server/scenarios
 import ../share/report { CatchLine, Report, sample_report }
 import ../share/typed_text { isolated }
-import ./account { UserName, signed_in, waiting }
+import ./account { UserName }
 import ./booking { Plan, sample_plan }
-import ./bookings { call_off }
-import ./gear { add_gear, retire }
+import ./bookings
+import ./gear
+import ./helpers {
+  add_gear, as_seen, call_off, id_of, invited, retire, rewrite, signed_in, waiting,
+}
 import ./main { play }
-import ./people { id_of, invited }
+import ./people
 import ./reviews
-import ./trips { as_seen, rewrite }
+import ./trips
 
 with scenarios, test_tabs
 

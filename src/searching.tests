@@ -2,13 +2,10 @@
 import test_tabs { BrowserTab, css, open_blank_tab }
 import server/scenarios { wait }
 import ../share/report { sample_report }
-import ./account { sign_in_by_form }
 import ./booking { Plan, sample_plan }
-import ./bookings { Crew, call_off }
-import ./gear { add_gear, retire }
+import ./bookings { Crew }
+import ./helpers { add_gear, call_off, id_of, retire, rows_in, sign_in_by_form }
 import ./main { play }
-import ./people { id_of }
-import ./schedule { rows_in }
 import ./trips
 
 with scenarios, test_tabs

@@ -3,14 +3,15 @@ import server/scenarios
 import ../share/forecast { SmallNumber }
 import ../share/report { Dates, Hauls, Report, day, sample_report }
 import ../share/standing { date_of }
-import ./account { joined, signed_in }
 import ./bookings { Crew }
-import ./cards { sail }
-import ./gear { add_gear, edit_gear, retire }
+import ./cards
+import ./helpers {
+  accept_trip, add_gear, as_seen, edit_gear, joined, retire, rewrite, sail, signed_in,
+}
 import ./main { play }
+import ./reviews
 import ./trip { Status, Trip }
-import ./trips { as_seen, rewrite }
-import ./reviews { accept_trip }
+import ./trips
 
 with scenarios, test_tabs
 

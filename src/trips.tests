@@ -1,24 +1,11 @@
 import test_tabs { BrowserTab, css }
 import server/scenarios { TestClient, anonymous, kill, start, wait }
 import ../share/report { sample_report }
-import ./account { joined, signed_in }
-import ./gear { add_gear, retire }
+import ./helpers { accept_trip, add_gear, as_seen, joined, look_at, retire, rewrite, signed_in }
 import ./logbook { TripDetail }
 import ./main { play }
-import ./reviews { accept_trip }
-import ./trip { Version }
 
 with scenarios
-
-pub fn look_at(client: TestClient, id: Str) -> TripDetail { client.send(Server.logbook.one(id)) }
-
-pub fn as_seen(client: TestClient, id: Str) -> Seen<Version> {
-  Seen.of(look_at(client, id).version)
-}
-
-pub fn rewrite(client: TestClient, id: Str, report: Report) {
-  _ = client.send(Server.trips.update(id, Edit.of(look_at(client, id).report, report)))
-}
 
 // ## Calling the server directly, as anyone could
 
