@@ -9,8 +9,8 @@ import ./booking { sample_plan }
 import ./bookings
 import ./cards
 import ./helpers {
-  accept_trip, add_gear, as_seen, as_ticked, booking_seen_by, id_of, invited, look_at,
-  rename_vessel, rewrite, rows_in, sign_in_by_form, signed_in,
+  accept_trip, add_gear, as_ticked, booking_seen_by, first_cells, id_of, invited, look_at,
+  reject_trip, rename_vessel, rewrite, rows_in, search, sign_in_by_form, signed_in, withdraw_trip,
 }
 import ./main { play }
 import ./reviews
@@ -81,8 +81,8 @@ test "a trip that can't be accepted is left, with why, and the rest go through" 
     edited = office.versions(office.ids[..1])
     for vessel in ["Petrel", "Kestrel"] { rename_vessel(office.ann, office.ids[0], vessel) }
     accept_trip(office.admin, office.ids[1])
-    office.admin.send(Server.reviews.reject(as_seen(office.admin, office.ids[2]), "No"))
-    office.cy.send(Server.trips.withdraw(as_seen(office.cy, office.ids[3])))
+    reject_trip(office.admin, office.ids[2])
+    withdraw_trip(office.cy, office.ids[3])
 
     // All but the first are the latest revisions, so only their status or owner holds them back.
     ticks = as_ticked(edited + office.versions(office.ids[1..] + [own, fair, fair]))
@@ -244,11 +244,9 @@ test "ticks last through searching and sorting" with test_tabs {
   play(() => {
     office = Office()
     tab = office.cora.open_tab("/review")
-    tab.type("Search", "Ann")
-    wait(1s)
+    search(tab, "Ann")
     tab.click("Tick all on this page")
-    tab.type("Search", "")
-    wait(1s)
+    search(tab, "")
     expect not tab.is_checked("Tick all on this page")
     tab.click("Days")
     expect in_queue(tab) == ["cy", "ann", "ann", "bo"]
@@ -267,8 +265,8 @@ test "trips that were decided or withdrawn meanwhile are listed until that's dis
     tab = office.cora.open_tab("/review")
     tab.click("Tick all on this page")
     tab.click("Accept ticked")
-    office.admin.send(Server.reviews.reject(as_seen(office.admin, office.ids[2]), "No"))
-    office.cy.send(Server.trips.withdraw(as_seen(office.cy, office.ids[3])))
+    reject_trip(office.admin, office.ids[2])
+    withdraw_trip(office.cy, office.ids[3])
     if each(false, true) {
       expect becomes_true(15s, () => tab.count(css("tbody tr")) == 2)
     }
@@ -372,8 +370,8 @@ test "a trip that was edited or sent again is left, and one that was saved uncha
 
     accept_trip(cora, ids[0])
     rename_vessel(ann, ids[0], "Petrel")
-    cora.send(Server.reviews.reject(as_seen(cora, ids[1]), "No"))
-    ann.send(Server.trips.withdraw(as_seen(ann, ids[2])))
+    reject_trip(cora, ids[1])
+    withdraw_trip(ann, ids[2])
     for id in ids[1..] { rewrite(ann, id, look_at(ann, id).report) }
 
     resent: [Str] = [
@@ -447,7 +445,7 @@ test "accepting together makes a Provisional booking Qualified, until a trip is 
     expect booking_seen_by(office.cora, booking).verdict == :provisional
     tab = office.cora.open_tab("/review")
     marked = "ann Shares 1 day with other trips ann has a Provisional booking"
-    expect tab.texts(css("tbody td:first-child")) == [marked, marked, "bo", "cy"]
+    expect first_cells(tab) == [marked, marked, "bo", "cy"]
     tick(tab, [anns_first, anns_second])
     accept_ticked(tab, "Accept 2 trips?")
     expect booking_seen_by(office.cora, booking).verdict == :qualified
@@ -468,8 +466,7 @@ test "101 trips are refused, and 100 are accepted once even if the reply is lost
     office = Office()
     more = List.filled_by(100, _ => office.bo.send(Server.trips.log(sample_report(office.trawl))))
     tab = office.cora.open_tab("/review")
-    tab.type("Search", "bo")
-    wait(1s)
+    search(tab, "bo")
     for page in 1..=5 {
       if page > 1 { tab.click("Next page") }
       tab.click("Tick all on this page")

@@ -9,10 +9,7 @@ import ./bookings { SeenBooking }
 import ./candidates
 import ./cards
 import ./gear
-import ./helpers {
-  add_gear, as_seen, as_ticked, call_off, change_booking, id_of, invited, joined, rewrite,
-  signed_in, waiting,
-}
+import ./helpers { add_gear, as_seen, as_ticked, call_off, change_booking, id_of, invited, joined, rewrite, signed_in, waiting, withdraw_trip }
 import ./logbook
 import ./main { play }
 import ./people
@@ -216,7 +213,7 @@ fn set_up_users(name: Str) -> Customer {
 fn log_trips(observer: TestClient, gear_id: Str, name: Str) {
   id = observer.send(Server.trips.log(sample_report(gear_id, vessel: name)))
   rewrite(observer, id, sample_report(gear_id, vessel: "{name} II"))
-  observer.send(Server.trips.withdraw(as_seen(observer, id)))
+  withdraw_trip(observer, id)
   _ = observer.send(Server.trips.log(sample_report(gear_id, vessel: "{name} III")))
 }
 

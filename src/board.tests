@@ -3,12 +3,12 @@ import server/scenarios { wait }
 import ../share/report { sample_report }
 import ./bookings { Crew }
 import ./helpers {
-  accept_trip, add_gear, as_seen, booking_seen_by, call_off, change_booking, edit_gear, id_of,
-  look_at, move_booking, retire, rewrite, rows_in, set_requirement,
+  accept_trip, add_gear, booking_seen_by, call_off, change_booking, edit_gear, first_cells, id_of,
+  look_at, move_booking, reject_trip, retire, rewrite, rows_in, search, set_requirement,
+  withdraw_trip,
 }
 import ./main { play }
 import ./people
-import ./reviews
 import ./trips
 import ./verdict { Verdict }
 
@@ -27,7 +27,7 @@ test "a booking needs attention while it's not qualified, or its observer or gea
     crew = Crew()
     id = crew.book("cy", "2027-03-10", "2027-03-17")
     expect crew.board() == [(id, some(:provisional), [])]
-    crew.cora.send(Server.reviews.reject(as_seen(crew.cora, crew.waiting_trip), "Wrong vessel"))
+    reject_trip(crew.cora, crew.waiting_trip, "Wrong vessel")
     expect crew.board() == [(id, some(:not_qualified), [:not_qualified])]
     rewrite(crew.cy, crew.waiting_trip, look_at(crew.cy, crew.waiting_trip).report)
     accept_trip(crew.cora, crew.waiting_trip)
@@ -55,7 +55,7 @@ fn Crew.book_di_twice(self) -> (Text, Text) {
 
 fn Crew.reject_for_di(self, gear_id: Str, sailed: Str, landed: Str) {
   id = @di.send(Server.trips.log(sample_report(gear_id, sailed, landed)))
-  @cora.send(Server.reviews.reject(as_seen(@cora, id), "Never sailed"))
+  reject_trip(@cora, id, "Never sailed")
 }
 
 test "booked days don't make another booking Provisional while they're rejected or withdrawn"
@@ -73,7 +73,7 @@ test "booked days don't make another booking Provisional while they're rejected 
     id = crew.di.send(Server.trips.log(report))
     expect crew.board() == hopeful
 
-    crew.cora.send(Server.reviews.reject(as_seen(crew.cora, id), "Never sailed"))
+    reject_trip(crew.cora, id, "Never sailed")
     expect crew.board() == failing and booking_seen_by(crew.cora, march).stage is :overdue
     tab = crew.cora.open_tab("/board/find?gear_id={crew.trawl}&sails=2027-03-20&lands=2027-03-25")
     expect rows_in(tab).last()
@@ -82,7 +82,7 @@ test "booked days don't make another booking Provisional while they're rejected 
 
     rewrite(crew.di, id, report)
     expect crew.board() == hopeful
-    crew.di.send(Server.trips.withdraw(as_seen(crew.di, id)))
+    withdraw_trip(crew.di, id)
     expect crew.board() == failing
   })
 }
@@ -161,8 +161,7 @@ test "logged and cancelled bookings can be looked up" with test_tabs {
     expect rows_in(tab) == [bos, anns]
     tab.click("Dates")
     expect rows_in(tab) == [anns, bos]
-    tab.type(css("input[type=search]"), "kes ANN")
-    wait(2s)
+    search(tab, "kes ANN")
     expect rows_in(tab) == [anns]
     tab.click("ann")
     expect tab.is_visible("See the trip")
@@ -254,10 +253,9 @@ test "the queue marks a waiting trip while its observer has a Provisional bookin
       (crew.book("cy", "2027-03-10", "2027-03-17"), crew.book("ann", "2027-03-10", "2027-03-17"))
     tab = crew.cora.open_tab("/review")
     (cys, anns) = ("cy Shares 1 day with other trips", "ann Shares 5 days with other trips")
-    expect tab.texts(css("tbody td:first-child"))
-      == ["{cys} cy has a Provisional booking", "cy", anns]
+    expect first_cells(tab) == ["{cys} cy has a Provisional booking", "cy", anns]
     call_off(crew.cora, id)
     tab.reload()
-    expect tab.texts(css("tbody td:first-child")) == [cys, "cy", anns]
+    expect first_cells(tab) == [cys, "cy", anns]
   })
 }

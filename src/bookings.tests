@@ -4,8 +4,8 @@ import ../share/report { between, day, sample_report }
 import ./booking { sample_plan }
 import ./cards
 import ./helpers {
-  accept_trip, add_gear, as_seen, booking_seen_by, call_off, change_booking, id_of, invited,
-  look_at, move_booking, retire, sail, set_requirement, signed_in, waiting,
+  accept_trip, add_gear, booking_seen_by, call_off, change_booking, id_of, invited, look_at,
+  move_booking, retire, sail, set_requirement, signed_in, waiting, withdraw_trip,
 }
 import ./logbook
 import ./main { play }
@@ -236,9 +236,7 @@ test "a booking is logged from its sailing day, by a trip's rules, and is then c
       == :current(day("2027-03-18"))
 
     for is_withdrawn in [false, true] {
-      if is_withdrawn {
-        crew.bo.send(Server.trips.withdraw(as_seen(crew.bo, trip_id)))
-      }
+      if is_withdrawn { withdraw_trip(crew.bo, trip_id) }
 
       closed = "This booking has already been logged."
       expect move_booking(crew.cora, id, "2027-03-10", "2027-03-15") fails e and e.message == closed

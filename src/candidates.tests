@@ -3,7 +3,7 @@ import server/scenarios
 import ../share/report { between, day, sample_report }
 import ./account
 import ./bookings { Crew }
-import ./helpers { as_seen, move_booking, retire, rows_in, sail, signed_in, waiting }
+import ./helpers { move_booking, retire, rows_in, sail, signed_in, waiting, withdraw_trip }
 import ./main { play }
 import ./people
 import ./trips
@@ -105,7 +105,7 @@ test "a day that was withdrawn doesn't count in the forecast for a trip that sai
   play(() => {
     crew = Crew()
     id = crew.di.send(Server.trips.log(sample_report(crew.trawl, "2027-03-01", "2027-03-01")))
-    crew.di.send(Server.trips.withdraw(as_seen(crew.di, id)))
+    withdraw_trip(crew.di, id)
     expect crew.candidates("2027-03-01", "2027-03-10")[3].availability is :free(prospect)
       and prospect.with_trip == :short(1)
   })

@@ -10,12 +10,11 @@ import ./booking { sample_plan }
 import ./bookings
 import ./gear { Gear }
 import ./helpers {
-  accept_trip, add_gear, as_seen, edit_gear, invited, joined, rename_vessel, retire, sail,
-  set_requirement, signed_in,
+  accept_trip, add_gear, edit_gear, invited, joined, reject_trip, rename_vessel, retire, sail,
+  set_requirement, signed_in, withdraw_trip,
 }
 import ./main { play }
 import ./program_time
-import ./reviews
 import ./roster
 import ./trips
 
@@ -50,11 +49,11 @@ test "a trip's days count only while it's accepted" {
     rename_vessel(ann, id, "Petrel")
     expect qualifications(ann).map(it => (it.days_counted, it.days_waiting)) == [(0, 5)]
     expect qualifications(ann)[0].standing is :unearned(_)
-    admin.send(Server.reviews.reject(as_seen(admin, id), "Wrong vessel"))
+    reject_trip(admin, id, "Wrong vessel")
     expect qualifications(ann).map(it => (it.days_counted, it.days_waiting)) == [(0, 0)]
     accept_trip(admin, id)
     expect qualifications(ann).map(it => (it.days_counted, it.days_waiting)) == [(5, 0)]
-    ann.send(Server.trips.withdraw(as_seen(ann, id)))
+    withdraw_trip(ann, id)
     expect qualifications(ann).map(it => (it.days_counted, it.days_waiting)) == [(0, 0)]
   })
 }
@@ -237,12 +236,12 @@ test "after the time zone is put back, a card doesn't ask for a day that's accep
 test "the first screen points to what's waiting for its user" with test_tabs {
   play(() => {
     (admin, ann) = (signed_in("admin"), joined("ann"))
-    office = admin.open_tab("/")
-    expect office.is_visible("Set up the kinds of gear")
+    admins_tab = admin.open_tab("/")
+    expect admins_tab.is_visible("Set up the kinds of gear")
     id = ann.send(Server.trips.log(sample_report(add_gear(admin, "Trawl"))))
-    office.reload()
-    expect office.texts(css(".alert")) == ["1 trip is waiting for a decision. Start reviewing"]
-    admin.send(Server.reviews.reject(as_seen(admin, id), "Wrong vessel"))
+    admins_tab.reload()
+    expect admins_tab.texts(css(".alert")) == ["1 trip is waiting for a decision. Start reviewing"]
+    reject_trip(admin, id, "Wrong vessel")
     expect ann.open_tab("/").texts(css(".alert"))
       == ["Your trip on Kestrel (Feb 1 – Feb 5, 2027) was rejected. Correct or withdraw it"]
   })

@@ -5,7 +5,7 @@
 import calls { Edit, Seen }
 import test_tabs { BrowserTab, css }
 import server/scenarios {
-  Checkpoint, Reply, TestClient, anonymous, as_user, becomes_true, checkpoint, last_as_reply,
+  Checkpoint, Reply, TestClient, anonymous, as_user, becomes_true, checkpoint, last_as_reply, wait,
 }
 import ../share/joining { anyone_may_join }
 import ../share/report { Report, between, sample_report }
@@ -150,6 +150,14 @@ pub fn accept_trip(coordinator: TestClient, id: Str) {
   coordinator.send(Server.reviews.accept(as_seen(coordinator, id), ""))
 }
 
+pub fn reject_trip(coordinator: TestClient, id: Str, reason: Str = "No") {
+  coordinator.send(Server.reviews.reject(as_seen(coordinator, id), reason))
+}
+
+pub fn withdraw_trip(observer: TestClient, id: Str) {
+  observer.send(Server.trips.withdraw(as_seen(observer, id)))
+}
+
 // Logs a trip, has the admin accept it, and returns its id.
 pub fn sail(observer: TestClient, gear_id: Str, sailed: Str, landed: Str) -> Text {
   id = observer.send(Server.trips.log(sample_report(gear_id, sailed, landed)))
@@ -190,4 +198,11 @@ pub fn expect_reply(status: Int, is_allowed: Bool) {
 pub fn rows_in(tab: BrowserTab) -> List<Text> {
   cells = tab.texts(css("tbody td"))
   cells.chunks(cells.size / tab.count(css("tbody tr"))).map(row => row.join("; "))
+}
+
+pub fn first_cells(tab: BrowserTab) -> List<Text> { tab.texts(css("tbody td:first-child")) }
+
+pub fn search(tab: BrowserTab, words: Str) {
+  tab.type(css("input[type=search]"), words)
+  wait(2s)
 }

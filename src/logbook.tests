@@ -1,7 +1,7 @@
 import test_tabs { css }
 import server/scenarios
 import ../share/report { CatchLine, Report, sample_report }
-import ./helpers { add_gear, joined, rewrite, signed_in }
+import ./helpers { add_gear, joined, rewrite, rows_in, signed_in }
 import ./main { play }
 import ./trips
 
@@ -18,7 +18,7 @@ test "a logbook lists its observer's own trips, with the latest first" {
     _ = ann.send(Server.trips.log(sample_report(trawl, "2027-02-20", "2027-02-20", "Tern")))
     _ = ann.send(Server.trips.log(sample_report(trawl, "2026-12-30", "2027-01-02", "Petrel")))
     tab.reload()
-    expect tab.texts(css("tbody td")).chunks(6).map(row => row.join("; ")) == [
+    expect rows_in(tab) == [
       "Tern; Feb 20, 2027; Trawl; Kodiak; 1; Waiting",
       "Kestrel; Feb 1 – Feb 5, 2027; Trawl; Kodiak; 5; Waiting",
       "Petrel; Dec 30, 2026 – Jan 2, 2027; Trawl; Kodiak; 4; Waiting",

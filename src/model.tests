@@ -269,7 +269,7 @@ fn Model.standing(self, who: Person, kind: Kind, statuses: [Status] = [:accepted
 }
 
 fn Model.compare_trips(self) {
-  office = @clients[Int(Person.admin)]
+  admin = @clients[Int(Person.admin)]
   for trip in @logged {
     shown = look_at(@clients[Int(trip.owner)], trip.id)
     expect shown.report == trip.report and shown.summary.status == trip.status
@@ -279,18 +279,18 @@ fn Model.compare_trips(self) {
     kind = if trip.report.gear_id == @gear_ids[Int(Kind.pots)] { Kind.pots } else { Kind.trawl }
     with_it = @spans(trip.owner, kind, [:accepted]) + [trip.span()]
     standing = standing_by_hand(with_it, @record_of(kind), @today())
-    expect office.send(Server.trip_checks.one(trip.id)).effect?.with_it
+    expect admin.send(Server.trip_checks.one(trip.id)).effect?.with_it
       == if @kinds[Int(kind)].is_retired { none } else { some(standing) }
   }
 
-  expect Set.of(office.send(Server.reviews.queue()).map(it => it.summary.id))
+  expect Set.of(admin.send(Server.reviews.queue()).map(it => it.summary.id))
     == Set.of(@logged.filter(it => it.status is :waiting).map(it => it.id))
 }
 
 fn Model.compare_standings(self) {
-  office = @clients[Int(Person.admin)]
+  admin = @clients[Int(Person.admin)]
   in_use = Kind.all.filter(kind => not @kinds[Int(kind)].is_retired)
-  entries = office.send(Server.roster.everyone()).entries
+  entries = admin.send(Server.roster.everyone()).entries
   for who in Person.all {
     held = @clients[Int(who)].send(Server.cards.one(none)).qualifications
     expect held.map(it => it.standing) == in_use.map(kind => @standing(who, kind))
@@ -317,9 +317,9 @@ fn Model.compare_records(self) {
 }
 
 fn Model.compare_forecasts(self, kind: Kind) {
-  (office, gear_id) = (@clients[Int(Person.admin)], @gear_ids[Int(kind)])
+  (admin, gear_id) = (@clients[Int(Person.admin)], @gear_ids[Int(kind)])
   proposed = Requirement { days: 2, period: 2 }
-  impact = office.send(Server.roster.impact(gear_id, proposed))
+  impact = admin.send(Server.roster.impact(gear_id, proposed))
   for who in Person.all {
     spans = @spans(who, kind, [:accepted])
     is_held = @standing(who, kind) is :current(_)
@@ -327,7 +327,7 @@ fn Model.compare_forecasts(self, kind: Kind) {
     expect impact.losing.has(who.shown()) == (is_held and not would_be_held)
     expect impact.gaining.has(who.shown()) == (would_be_held and not is_held)
 
-    found = office.send(Server.cards.forecast(@user_ids[Int(who)], gear_id))
+    found = admin.send(Server.cards.forecast(@user_ids[Int(who)], gear_id))
     expect found.today == date_of(@today())
     expect Set.of(found.accepted_days)
       == Set.of(spans.flat_map(((first, last)) => List.filled_by(last - first + 1, i => first + i)))
@@ -470,8 +470,8 @@ fn Model.concerns_about(self, booked: ModelBooking) -> List<Concern> {
 }
 
 fn Model.compare_bookings(self) {
-  office = @clients[Int(Person.admin)]
-  entries = office.send(Server.roster.everyone()).entries
+  admin = @clients[Int(Person.admin)]
+  entries = admin.send(Server.roster.everyone()).entries
   for who in Person.all {
     shown = @clients[Int(who)].send(Server.schedule.mine()).sorted_by(it => it.id[..])
     expect shown.map(it => (it.id, it.plan, it.status, it.stage, it.verdict))
@@ -489,9 +489,9 @@ fn Model.compare_bookings(self) {
     @booked.filter(it => it.status is :open).sorted_by(it => (span_of(it.plan.dates).0, it.id[..]))
   needing = open.filter(it => not @concerns_about(it).is_empty())
   in_order = needing + open.filter(it => @concerns_about(it).is_empty())
-  expect office.send(Server.board.open()).map(it => (it.summary.id, it.concerns))
+  expect admin.send(Server.board.open()).map(it => (it.summary.id, it.concerns))
     == in_order.map(it => (it.id, @concerns_about(it)))
-  expect office.send(Server.board.count_needing_attention()) == needing.size
+  expect admin.send(Server.board.count_needing_attention()) == needing.size
 
   provisional = open.filter(it => @verdict_on(it) == :provisional)
   marked = @logged.filter(trip => {
@@ -499,7 +499,7 @@ fn Model.compare_bookings(self) {
       and provisional.any(it => it.owner == trip.owner and it.plan.gear_id == trip.report.gear_id)
   })
 
-  queue = office.send(Server.reviews.queue())
+  queue = admin.send(Server.reviews.queue())
   expect Set.of(queue.filter(it => it.has_provisional_booking).map(it => it.summary.id))
     == Set.of(marked.map(it => it.id))
 }

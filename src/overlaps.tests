@@ -2,16 +2,15 @@
 import test_tabs { BrowserTab, css }
 import server/scenarios { becomes_true, wait }
 import ../share/report { sample_report }
-import ./helpers { accept_trip, add_gear, as_seen, invited, sail, signed_in }
+import ./helpers {
+  accept_trip, add_gear, first_cells, invited, reject_trip, sail, search, signed_in, withdraw_trip,
+}
 import ./main { play }
-import ./reviews
 import ./trip { Status }
 import ./trip_checks
 import ./trips
 
 with scenarios, test_tabs
-
-fn first_cells(tab: BrowserTab) -> List<Text> { tab.texts(css("tbody td:first-child")) }
 
 test "the queue and the confirmation show overlaps at either width, and they stop nothing" {
   set_time_limit(2m)
@@ -23,7 +22,7 @@ test "the queue and the confirmation show overlaps at either width, and they sto
     _ = sail(cy, trawl, "2027-01-01", "2027-01-04")
     _ = sail(cy, trawl, "2027-01-03", "2027-01-06")
     bos = sample_report(trawl, "2027-01-10", "2027-01-21")
-    cora.send(Server.reviews.reject(as_seen(cora, bo.send(Server.trips.log(bos))), "No"))
+    reject_trip(cora, bo.send(Server.trips.log(bos)))
     _ = di.send(Server.trips.log(sample_report(pots, "2027-02-01", "2027-02-12")))
     _ = ann.send(Server.trips.log(sample_report(trawl, "2027-02-01", "2027-02-06")))
     _ = ann.send(Server.trips.log(sample_report(trawl, "2027-02-06", "2027-02-10")))
@@ -57,14 +56,13 @@ test "the confirmation has the overlaps as they are now, even of a trip that isn
     _ = ann.send(Server.trips.log(sample_report(trawl)))
     tab = admin.open_tab("/review")
     tab.click("Tick all on this page")
-    tab.type("Search", "Petrel")
-    wait(1s)
+    search(tab, "Petrel")
     tab.click("Accept ticked")
     expect tab.count(css("dialog p")) == 0
 
     other = ann.send(Server.trips.log(sample_report(pots, vessel: "Petrel")))
     expect becomes_true(15s, () => tab.is_visible("It overlaps a trip that's waiting or accepted."))
-    ann.send(Server.trips.withdraw(as_seen(ann, other)))
+    withdraw_trip(ann, other)
     expect becomes_true(15s, () => tab.count(css("dialog p")) == 0)
   })
 }
@@ -96,8 +94,8 @@ test "whatever is logged, the queue and the confirmation agree with a calendar" 
       id = observer.send(Server.trips.log(sample_report(gear_id, sailed, landed)))
       match outing.status {
         some(:accepted) => accept_trip(admin, id)
-        some(:rejected) => admin.send(Server.reviews.reject(as_seen(admin, id), "No"))
-        some(:withdrawn) => observer.send(Server.trips.withdraw(as_seen(observer, id)))
+        some(:rejected) => reject_trip(admin, id)
+        some(:withdrawn) => withdraw_trip(observer, id)
         else => {}
       }
 

@@ -7,7 +7,7 @@ import ./account
 import ./cards
 import ./gear
 import ./helpers {
-  accept_invitation, add_gear, id_of, invited, join_by_form, mailed_code, send_invitation,
+  accept_invitation, add_gear, id_of, invited, join_by_form, mailed_code, rows_in, send_invitation,
   signed_in, waiting,
 }
 import ./main { play }
@@ -19,23 +19,24 @@ import ./trips
 test "an admin invites someone as a coordinator, demotes them, and disables them"
     with scenarios, test_tabs {
   play(() => {
-    (office, since) = (signed_in("admin").open_tab("/account"), checkpoint())
-    office.click("People")
-    office.click("Invite someone")
-    office.type("Their name", "ann")
-    office.type("Their email", "ann@example.com")
-    office.type("Their role", "coordinator")
-    office.click("Invite")
+    (admins_tab, since) = (signed_in("admin").open_tab("/account"), checkpoint())
+    admins_tab.click("People")
+    admins_tab.click("Invite someone")
+    admins_tab.type("Their name", "ann")
+    admins_tab.type("Their email", "ann@example.com")
+    admins_tab.type("Their role", "coordinator")
+    admins_tab.click("Invite")
     anonymous().send(Server.reset.set_password(mailed_code("ann", since), "a-password"))
 
     ann = signed_in("ann")
     expect ann.send(Server.people.list()).size == 2
-    office.click("Manage ann@example.com")
-    office.click("Make observer")
+    admins_tab.click("Manage ann@example.com")
+    admins_tab.click("Make observer")
     expect ann.send(Server.people.list()) fails e and e.kind is :forbidden
-    office.click("Manage ann@example.com")
-    office.click("Disable")
-    expect office.texts(css("tbody td"))[5..9] == ["ann", "ann@example.com", "Observer", "Disabled"]
+    admins_tab.click("Manage ann@example.com")
+    admins_tab.click("Disable")
+    expect admins_tab.texts(css("tbody td"))[5..9]
+      == ["ann", "ann@example.com", "Observer", "Disabled"]
     expect ann.send(Server.people.list()) fails e and e.kind is :signed_out
   })
 }
@@ -147,18 +148,18 @@ test "only an admin enables an account, whoever disabled it" with scenarios, tes
     logging = Server.trips.log(sample_report(add_gear(admin, "Trawl")))
     ((_, ann_id), (_, bo_id)) = (invited("ann"), invited("bo"))
     admin.send(Server.people.set_disabled(ann_id, true))
-    coras = cora.open_tab("/people")
-    coras.click("Manage bo@example.com")
-    coras.click("Disable")
+    coras_tab = cora.open_tab("/people")
+    coras_tab.click("Manage bo@example.com")
+    coras_tab.click("Disable")
 
-    office = admin.open_tab("/people")
+    admins_tab = admin.open_tab("/people")
     for (name, id) in [("ann", ann_id), ("bo", bo_id)] {
       expect cora.send(Server.people.set_disabled(id, false)) fails e and e.kind is :forbidden
-      expect not coras.is_visible("Manage {name}@example.com")
+      expect not coras_tab.is_visible("Manage {name}@example.com")
       expect anonymous().send(Server.account.sign_in("{name}@example.com", "a-password")) fails e
         and e.kind is :forbidden
-      office.click("Manage {name}@example.com")
-      office.click("Enable")
+      admins_tab.click("Manage {name}@example.com")
+      admins_tab.click("Enable")
       _ = signed_in(name).send(logging)
     }
   })
@@ -220,29 +221,29 @@ test "an admin sees who waits, admits one under the name that was shown, and ren
     with scenarios, test_tabs {
   play(() => {
     (_, wes, _) = (invited("ann"), waiting("wes"), waiting("zed"))
-    office = signed_in("admin").open_tab("/account")
-    expect office.texts(css("nav a[href='/people'] .badge")) == ["2"]
-    office.click(css("nav a[href='/people']"))
-    expect office.texts(css("tbody td")).chunks(5).map(row => row[..4].join("; ")) == [
-      "wes; wes@example.com; Observer; Waiting",
-      "zed; zed@example.com; Observer; Waiting",
-      "Admin; admin@example.com; Admin; Active",
-      "ann; ann@example.com; Observer; Active",
+    admins_tab = signed_in("admin").open_tab("/account")
+    expect admins_tab.texts(css("nav a[href='/people'] .badge")) == ["2"]
+    admins_tab.click(css("nav a[href='/people']"))
+    expect rows_in(admins_tab) == [
+      "wes; wes@example.com; Observer; Waiting; ",
+      "zed; zed@example.com; Observer; Waiting; ",
+      "Admin; admin@example.com; Admin; Active; ",
+      "ann; ann@example.com; Observer; Active; ",
     ]
 
-    office.click("Manage wes@example.com")
-    expect office.texts(css("[role=menuitem]")) == ["Admit…", "Disable"]
-    office.click("Admit…")
+    admins_tab.click("Manage wes@example.com")
+    expect admins_tab.texts(css("[role=menuitem]")) == ["Admit…", "Disable"]
+    admins_tab.click("Admit…")
     _ = wes.send(Server.account.rename(Edit<UserName>.of("wes", "ann")))
     wait(5s)
-    office.click("Admit")
+    admins_tab.click("Admit")
     expect wes.send(Server.account.me()).name == "wes"
-    expect office.texts(css("nav a[href='/people'] .badge")) == ["1"]
+    expect admins_tab.texts(css("nav a[href='/people'] .badge")) == ["1"]
 
-    office.click("Manage wes@example.com")
-    office.click("Rename…")
-    office.type("Their name", "Wes Lind")
-    office.click("Rename")
+    admins_tab.click("Manage wes@example.com")
+    admins_tab.click("Rename…")
+    admins_tab.type("Their name", "Wes Lind")
+    admins_tab.click("Rename")
     expect wes.send(Server.account.me()).name == "Wes Lind"
   })
 }

@@ -43,9 +43,9 @@ data Account {
 data Model { accounts: Map<Who, Account>, links: Map<Who, List<Text>> = Map(), gear_id: Text }
 
 fn Model.new() -> Model {
-  office = signed_in("admin")
+  admin = signed_in("admin")
   var accounts = Map<Who, Account>()
-  accounts[:admin] = Account { id: id_of(office, "admin"), name: "Admin", role: :admin }
+  accounts[:admin] = Account { id: id_of(admin, "admin"), name: "Admin", role: :admin }
   accounts[:dan] = Account { id: invited("dan", :admin).1, name: "dan", role: :admin }
   accounts[:cora] = Account {
     id: invited("cora", :coordinator).1,
@@ -53,7 +53,7 @@ fn Model.new() -> Model {
     role: :coordinator,
   }
 
-  Model { accounts, gear_id: add_gear(office, "Trawl") }
+  Model { accounts, gear_id: add_gear(admin, "Trawl") }
 }
 
 fn Account.can_sign_in(self) -> Bool { @invited_by is none and not @is_disabled }
@@ -179,16 +179,16 @@ fn Model.take_step(edit self, step: Step) {
 fn Model.compare_people(self) {
   admins =
     Who.all.filter(who => @accounts.get(who) is some(it) and it.role is :admin and it.can_sign_in())
-  (office, accounts) = (signed_in(admins[0].name), @accounts.values().sorted_by(it => it.id))
-  listed = office.send(Server.people.list()).sorted_by(it => it.id)
+  (admin, accounts) = (signed_in(admins[0].name), @accounts.values().sorted_by(it => it.id))
+  listed = admin.send(Server.people.list()).sorted_by(it => it.id)
   expect listed.map(
     it => (it.id, Text(it.name), it.role, it.is_disabled, it.is_invited, it.is_waiting)
   )
     == accounts.map(
       it => (it.id, it.name, it.role, it.is_disabled, it.invited_by is not none, it.is_waiting())
     )
-  expect office.send(Server.people.count_waiting()) == accounts.count(it => it.is_waiting())
-  expect office.send(Server.roster.everyone()).entries.map(it => it.id).sorted()
+  expect admin.send(Server.people.count_waiting()) == accounts.count(it => it.is_waiting())
+  expect admin.send(Server.roster.everyone()).entries.map(it => it.id).sorted()
     == accounts
       .filter(it => it.can_sign_in() and it.is_admitted and it.role is :observer)
       .map(it => it.id)

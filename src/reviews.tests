@@ -4,7 +4,8 @@ import test_tabs { BrowserTab, css }
 import server/scenarios { TestClient, anonymous, becomes_true, wait }
 import ../share/report { Report, sample_report }
 import ./helpers {
-  accept_trip, add_gear, as_seen, invited, joined, look_at, rename_vessel, rewrite, signed_in,
+  accept_trip, add_gear, as_seen, invited, joined, look_at, reject_trip, rename_vessel, rewrite,
+  signed_in, withdraw_trip,
 }
 import ./main { play }
 import ./trips
@@ -68,10 +69,10 @@ test "a decision can be reversed, but a withdrawn trip can't be decided" {
     (admin, ann, id) = with_a_waiting_trip()
     accept_trip(admin, id)
     expect look_at(admin, id).allowed == [:reject]
-    admin.send(Server.reviews.reject(as_seen(admin, id), "Wrong vessel"))
+    reject_trip(admin, id, "Wrong vessel")
     expect look_at(admin, id).allowed == [:accept]
     accept_trip(admin, id)
-    ann.send(Server.trips.withdraw(as_seen(ann, id)))
+    withdraw_trip(ann, id)
     expect accept_trip(admin, id) fails e and e.message == "This trip has been withdrawn."
   })
 }
@@ -139,30 +140,30 @@ test "a trip is rejected with a reason, corrected, and then accepted" with test_
   set_time_limit(2m)
   play(() => {
     (admin, ann, id) = with_a_waiting_trip()
-    office = admin.open_tab("/review")
-    expect office.texts(css("tbody td"))[..5]
+    admins_tab = admin.open_tab("/review")
+    expect admins_tab.texts(css("tbody td"))[..5]
       == ["ann", "Kestrel", "Trawl", "Feb 1 – Feb 5, 2027", "5"]
-    expect office.texts(css("nav .badge")) == ["1"]
-    office.click("ann")
-    office.click("Reject")
-    expect office.is_visible("Say what's wrong, so that it can be corrected.")
-    office.type("Note to the observer", "The skipper reported 14 hauls.")
-    office.click("Reject")
-    expect office.is_visible("All caught up. No trips are waiting.")
+    expect admins_tab.texts(css("nav .badge")) == ["1"]
+    admins_tab.click("ann")
+    admins_tab.click("Reject")
+    expect admins_tab.is_visible("Say what's wrong, so that it can be corrected.")
+    admins_tab.type("Note to the observer", "The skipper reported 14 hauls.")
+    admins_tab.click("Reject")
+    expect admins_tab.is_visible("All caught up. No trips are waiting.")
 
-    boat = ann.open_tab("/trips/{id}")
-    expect boat.is_visible("Admin rejected this trip: The skipper reported 14 hauls.")
-    boat.click("Edit and send again")
-    boat.type("Hauls", "14")
-    boat.click("Send for review")
-    expect becomes_true(15s, () => office.is_visible("Sent again"))
+    anns_tab = ann.open_tab("/trips/{id}")
+    expect anns_tab.is_visible("Admin rejected this trip: The skipper reported 14 hauls.")
+    anns_tab.click("Edit and send again")
+    anns_tab.type("Hauls", "14")
+    anns_tab.click("Send for review")
+    expect becomes_true(15s, () => admins_tab.is_visible("Sent again"))
     wait(1s)
-    office.click("ann")
-    office.click("Accept")
-    boat.reload()
-    expect boat.texts(css(".history strong"))
+    admins_tab.click("ann")
+    admins_tab.click("Accept")
+    anns_tab.reload()
+    expect anns_tab.texts(css(".history strong"))
       == ["Admin accepted it", "ann revised it", "Admin rejected it", "ann logged it"]
-    expect boat.texts(css(".history p"))
+    expect anns_tab.texts(css(".history p"))
       == ["Hauls sampled: 9 of 12 → 9 of 14", "The skipper reported 14 hauls."]
   })
 }

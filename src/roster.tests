@@ -4,7 +4,7 @@ import ../share/report { day, sample_report }
 import ./bookings { Crew }
 import ./cards { seasoned_observer }
 import ./gear
-import ./helpers { add_gear, invited, joined, sail, signed_in }
+import ./helpers { add_gear, first_cells, invited, joined, rows_in, sail, signed_in }
 import ./main { play }
 import ./people
 import ./trips
@@ -28,7 +28,7 @@ test "the roster shows each standing, who lapses next, and how many are left" wi
     ]
 
     tab.click("By lapse date")
-    expect tab.texts(css("tbody td")).chunks(5).map(row => row.join("; ")) == [
+    expect rows_in(tab) == [
       "ann; Longline; Mar 31, 2027; 30; Lapsing soon",
       "ann; Gillnet; Apr 2, 2027; 32; Current",
       "bo; Longline; May 26, 2027; 86; Current",
@@ -82,14 +82,14 @@ test "the roster has someone at sea from a booking's sailing day, until it lands
     _ = crew.book("di", "2027-03-16", "2027-03-20", is_training: true)
     wait(24h * 14)
     tab = crew.cora.open_tab("/roster")
-    expect tab.texts(css("tbody td:first-child"))
+    expect first_cells(tab)
       == ["ann At sea until Mar 20, 2027", "bo At sea until Mar 17, 2027", "cy", "di"]
 
     _ = crew.bo.send(
       Server.trips.log_booking(id, sample_report(crew.trawl, "2027-03-10", "2027-03-15"))
     )
     tab.reload()
-    expect tab.texts(css("tbody td:first-child"))[1] == "bo"
+    expect first_cells(tab)[1] == "bo"
   })
 }
 

@@ -10,7 +10,7 @@ import ./booking { Plan, sample_plan }
 import ./bookings
 import ./gear
 import ./helpers {
-  add_gear, as_seen, call_off, id_of, invited, retire, rewrite, signed_in, waiting,
+  add_gear, as_seen, call_off, id_of, invited, reject_trip, retire, rewrite, signed_in, waiting,
 }
 import ./main { play }
 import ./people
@@ -44,7 +44,7 @@ fn tour(typed: fn(Int) -> Text, check: fn(BrowserTab)) {
     ann.send(Server.trips.log(sample_report(gear_id))),
   )
   cora.send(Server.reviews.accept(as_seen(cora, accepted), typed(200)))
-  cora.send(Server.reviews.reject(as_seen(cora, rejected), typed(200)))
+  reject_trip(cora, rejected, typed(200))
   rewrite(ann, edited, report)
   _ = cora.send(Server.trips.log(report))
 
@@ -61,7 +61,7 @@ fn tour(typed: fn(Int) -> Text, check: fn(BrowserTab)) {
     check(tab)
   }
 
-  office = cora.open_tab("/account")
+  coras_tab = cora.open_tab("/account")
   for address in [
     "/roster",
     "/roster?show=lapses",
@@ -70,27 +70,27 @@ fn tour(typed: fn(Int) -> Text, check: fn(BrowserTab)) {
     "/review",
     "/review/{edited}",
   ] {
-    office.visit(address)
-    check(office)
+    coras_tab.visit(address)
+    check(coras_tab)
   }
 
-  office.click("Accept")
-  check(office)
+  coras_tab.click("Accept")
+  check(coras_tab)
 
   // Only her own trip is still waiting, so it's listed as left.
-  for button in ["Tick all on this page", "Accept ticked", "Accept"] { office.click(button) }
-  expect office.count(css(".receipt li")) == 1
-  check(office)
+  for button in ["Tick all on this page", "Accept ticked", "Accept"] { coras_tab.click(button) }
+  expect coras_tab.count(css(".receipt li")) == 1
+  check(coras_tab)
 
-  office.visit("/gear")
-  office.click(css("tbody button"))
-  office.type("Sea days required", "6")
-  check(office)
+  coras_tab.visit("/gear")
+  coras_tab.click(css("tbody button"))
+  coras_tab.type("Sea days required", "6")
+  check(coras_tab)
 
-  people_tab = admin.open_tab("/people")
-  people_tab.click("Manage wes@example.com")
-  people_tab.click("Admit…")
-  check(people_tab)
+  admins_tab = admin.open_tab("/people")
+  admins_tab.click("Manage wes@example.com")
+  admins_tab.click("Admit…")
+  check(admins_tab)
 
   retire(cora, gear_id)
   for address in ["/trips/{rejected}", "/roster/{ann_id}/{gear_id}"] {
@@ -117,36 +117,36 @@ fn tour_bookings(typed: fn(Int) -> Text, check: fn(BrowserTab)) {
   trip_id = bo.send(Server.trips.log_booking(logged, sample_report(add_gear(admin, "Pots"))))
   open = admin.send(Server.bookings.add(bo_id, plan))
 
-  office = admin.open_tab("/account")
+  admins_tab = admin.open_tab("/account")
   finding = "/board/find?gear_id={gear_id}&lands=2027-03-09&sails="
   for address in ["/roster", "/review", "/board", "/board?show=closed", "{finding}2027-03-02"] {
-    office.visit(address)
-    check(office)
+    admins_tab.visit(address)
+    check(admins_tab)
   }
 
-  office.visit("{finding}2027-03-05")
-  office.click(css("tbody button"))
-  office.type("Vessel", "Tern")
-  office.type("Port", "Homer")
+  admins_tab.visit("{finding}2027-03-05")
+  admins_tab.click(css("tbody button"))
+  admins_tab.type("Vessel", "Tern")
+  admins_tab.type("Port", "Homer")
   for (sailing, landing) in [("2027-03-02", "2027-03-09"), ("2027-09-01", "2027-09-01")] {
-    office.type("Sails", sailing)
-    office.type("Lands", landing)
-    office.click("Make the booking")
-    check(office)
+    admins_tab.type("Sails", sailing)
+    admins_tab.type("Lands", landing)
+    admins_tab.click("Make the booking")
+    check(admins_tab)
   }
 
-  office.click("Training")
-  office.click("Make the booking")
-  check(office)
+  admins_tab.click("Training")
+  admins_tab.click("Make the booking")
+  check(admins_tab)
   for button in ["Change", "Cancel booking"] {
-    office.visit("/board/{open}")
-    office.click(button)
-    check(office)
+    admins_tab.visit("/board/{open}")
+    admins_tab.click(button)
+    check(admins_tab)
   }
 
   retire(admin, gear_id)
-  office.visit("/board")
-  check(office)
+  admins_tab.visit("/board")
+  check(admins_tab)
   tab = bo.open_tab("/account")
   for address in [
     "/bookings",

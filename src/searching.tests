@@ -4,16 +4,11 @@ import server/scenarios { wait }
 import ../share/report { sample_report }
 import ./booking { Plan, sample_plan }
 import ./bookings { Crew }
-import ./helpers { add_gear, call_off, id_of, retire, rows_in, sign_in_by_form }
+import ./helpers { add_gear, call_off, id_of, retire, rows_in, search, sign_in_by_form }
 import ./main { play }
 import ./trips
 
 with scenarios, test_tabs
-
-fn search(tab: BrowserTab, words: Str) {
-  tab.type(css("input[type=search]"), words)
-  wait(2s)
-}
 
 // The link in each row that's found on the first page.
 fn found_by(tab: BrowserTab, words: Str) -> List<Text> {

@@ -6,10 +6,10 @@ import ../share/standing { date_of }
 import ./bookings { Crew }
 import ./cards
 import ./helpers {
-  accept_trip, add_gear, as_seen, edit_gear, joined, retire, rewrite, sail, signed_in,
+  accept_trip, add_gear, edit_gear, joined, reject_trip, retire, rewrite, sail, signed_in,
+  withdraw_trip,
 }
 import ./main { play }
-import ./reviews
 import ./trip { Status, Trip }
 import ./trips
 
@@ -23,7 +23,7 @@ test "a coordinator sees a trip's overlaps, and what accepting it would do" {
     _ = sail(ann, pots, "2027-02-10", "2027-02-12")
     _ = sail(ann, pots, "2027-02-11", "2027-02-12")
     withdrawn = sail(ann, trawl, "2027-02-07", "2027-02-08")
-    ann.send(Server.trips.withdraw(as_seen(ann, withdrawn)))
+    withdraw_trip(ann, withdrawn)
     report = Report { ..sample_report(trawl, "2027-02-04", "2027-02-10"), catch_lines: [] }
 
     tab = admin.open_tab("/review/{ann.send(Server.trips.log(report))}")
@@ -70,7 +70,7 @@ test "a waiting trip is an overlap and a rejected one isn't, and neither one's d
     trawl = add_gear(admin, "Trawl", 8, 60)
     _ = ann.send(Server.trips.log(sample_report(trawl, "2027-01-25", "2027-02-02", "Tern")))
     rejected = ann.send(Server.trips.log(sample_report(trawl, "2027-02-05", "2027-02-12")))
-    admin.send(Server.reviews.reject(as_seen(admin, rejected), "Wrong vessel"))
+    reject_trip(admin, rejected, "Wrong vessel")
 
     tab = admin.open_tab("/review/{ann.send(Server.trips.log(sample_report(trawl)))}")
     expect tab.texts(css(".checks li")) == [

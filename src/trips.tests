@@ -1,7 +1,9 @@
 import test_tabs { BrowserTab, css }
 import server/scenarios { TestClient, anonymous, kill, start, wait }
 import ../share/report { sample_report }
-import ./helpers { accept_trip, add_gear, as_seen, joined, look_at, retire, rewrite, signed_in }
+import ./helpers {
+  accept_trip, add_gear, as_seen, joined, look_at, retire, rewrite, signed_in, withdraw_trip,
+}
 import ./logbook { TripDetail }
 import ./main { play }
 
@@ -127,10 +129,9 @@ test "a withdrawn trip stays in the logbook, and can be sent again" {
   play(() => {
     (trawl, ann) = (add_gear(signed_in("admin"), "Trawl"), joined("ann"))
     id = ann.send(Server.trips.log(sample_report(trawl)))
-    ann.send(Server.trips.withdraw(as_seen(ann, id)))
+    withdraw_trip(ann, id)
     expect ann.send(Server.logbook.list(none)).map(it => it.status) == [:withdrawn]
-    expect ann.send(Server.trips.withdraw(as_seen(ann, id))) fails e
-      and e.message == "This trip has been withdrawn."
+    expect withdraw_trip(ann, id) fails e and e.message == "This trip has been withdrawn."
     rewrite(ann, id, sample_report(trawl))
     expect look_at(ann, id).summary.status is :waiting
   })
@@ -153,7 +154,7 @@ test "one account can't pile up more than 1,000 trips that nobody has accepted" 
 
     accept_trip(admin, first)
     _ = ann.send(logging)
-    ann.send(Server.trips.withdraw(as_seen(ann, first)))
+    withdraw_trip(ann, first)
   })
 }
 
