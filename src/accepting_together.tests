@@ -8,9 +8,10 @@ import ../share/standing { Standing }
 import ./booking { sample_plan }
 import ./bookings
 import ./cards
+import ./crew { Crew }
 import ./helpers {
-  accept_trip, add_gear, as_ticked, booking_seen_by, first_cells, id_of, invited, look_at,
-  reject_trip, rename_vessel, rewrite, rows_in, search, sign_in_by_form, signed_in, withdraw_trip,
+  accept_trip, as_ticked, booking_seen_by, first_cells, id_of, look_at, reject_trip, rename_vessel,
+  rewrite, rows_in, search, sign_in_by_form, withdraw_trip,
 }
 import ./main { play }
 import ./reviews
@@ -19,38 +20,13 @@ import ./trips
 
 with scenarios
 
-// The people in the owner's cases. Of the waiting trips, two are Ann's, and then Bo's and Cy's.
-data Office {
-  admin: TestClient,
-  cora: TestClient,
-  ann: TestClient,
-  bo: TestClient,
-  cy: TestClient,
-  trawl: Text,
-  ids: List<Text>,
-}
-
-fn Office.new() -> Office {
-  (admin, cora) = (signed_in("admin"), invited("cora", :coordinator).0)
-  (ann, bo, cy) = (invited("ann").0, invited("bo").0, invited("cy").0)
-  trawl = add_gear(cora, "Trawl", 10, 90)
-  ids: List<Text> = [
-    ann.send(Server.trips.log(sample_report(trawl, "2027-02-01", "2027-02-06"))),
-    ann.send(Server.trips.log(sample_report(trawl, "2027-02-06", "2027-02-10"))),
-    bo.send(Server.trips.log(sample_report(trawl, "2027-01-10", "2027-01-21"))),
-    cy.send(Server.trips.log(sample_report(trawl, "2027-02-15", "2027-02-18"))),
-  ]
-
-  Office { admin, cora, ann, bo, cy, trawl, ids }
-}
-
-fn Office.versions(self, ids: [Text]) -> List<Version> { ids.map(id => look_at(@cora, id).version) }
-fn Office.seen(self, ids: [Text]) -> Seen<Ticks> { as_ticked(@versions(ids)) }
+fn Crew.versions(self, ids: [Text]) -> List<Version> { ids.map(id => look_at(@cora, id).version) }
+fn Crew.seen(self, ids: [Text]) -> Seen<Ticks> { as_ticked(@versions(ids)) }
 
 // What has happened to each of the four trips since it was logged.
-fn Office.histories(self) -> List<List<Text>> { @ids.map(id => @history(id)) }
+fn Crew.histories(self) -> List<List<Text>> { @waiting.map(id => @history(id)) }
 
-fn Office.history(self, id: Str) -> List<Text> {
+fn Crew.history(self, id: Str) -> List<Text> {
   look_at(@cora, id).history[1..].map(entry => match entry.action {
     :accepted(note) => "{entry.by} accepted: {note}"
     :rejected(_) => "{entry.by} rejected"
@@ -65,29 +41,29 @@ const needs_a_look = "This trip has been edited or sent again. Decide it from it
 
 test "only a coordinator accepts trips together" {
   play(() => {
-    office = Office()
-    accepting = Server.reviews.accept_together(office.seen(office.ids[2..]), "")
-    expect office.ann.send(accepting) fails e and e.kind is :forbidden
+    crew = Crew.with_waiting_trips()
+    accepting = Server.reviews.accept_together(crew.seen(crew.waiting[2..]), "")
+    expect crew.ann.send(accepting) fails e and e.kind is :forbidden
     expect anonymous().send(accepting) fails e and e.kind is :signed_out
-    expect office.histories() == [[], [], [], []]
+    expect crew.histories() == [[], [], [], []]
   })
 }
 
 test "a trip that can't be accepted is left, with why, and the rest go through" {
   play(() => {
-    office = Office()
-    own = office.cora.send(Server.trips.log(sample_report(office.trawl)))
-    fair = office.bo.send(Server.trips.log(sample_report(office.trawl)))
-    edited = office.versions(office.ids[..1])
-    for vessel in ["Petrel", "Kestrel"] { rename_vessel(office.ann, office.ids[0], vessel) }
-    accept_trip(office.admin, office.ids[1])
-    reject_trip(office.admin, office.ids[2])
-    withdraw_trip(office.cy, office.ids[3])
+    crew = Crew.with_waiting_trips()
+    own = crew.cora.send(Server.trips.log(sample_report(crew.trawl)))
+    fair = crew.bo.send(Server.trips.log(sample_report(crew.trawl)))
+    edited = crew.versions(crew.waiting[..1])
+    for vessel in ["Petrel", "Kestrel"] { rename_vessel(crew.ann, crew.waiting[0], vessel) }
+    accept_trip(crew.admin, crew.waiting[1])
+    reject_trip(crew.admin, crew.waiting[2])
+    withdraw_trip(crew.cy, crew.waiting[3])
 
     // All but the first are the latest revisions, so only their status or owner holds them back.
-    ticks = as_ticked(edited + office.versions(office.ids[1..] + [own, fair, fair]))
-    before = office.histories()
-    expect office.cora.send(Server.reviews.accept_together(ticks, "Checked")) == [
+    ticks = as_ticked(edited + crew.versions(crew.waiting[1..] + [own, fair, fair]))
+    before = crew.histories()
+    expect crew.cora.send(Server.reviews.accept_together(ticks, "Checked")) == [
       :left(needs_a_look),
       :left("This trip has already been accepted."),
       :left("This trip has already been rejected."),
@@ -96,33 +72,33 @@ test "a trip that can't be accepted is left, with why, and the rest go through" 
       :accepted,
       :left("This trip has already been accepted."),
     ]
-    expect office.histories() == before and office.history(own) == []
-    expect office.history(fair) == ["cora accepted: Checked"]
+    expect crew.histories() == before and crew.history(own) == []
+    expect crew.history(fair) == ["cora accepted: Checked"]
   })
 }
 
 test "the server refuses no trips, over 100, or one that doesn't exist" {
   play(() => {
-    office = Office()
-    tick = `{"id":"` + office.ids[0] + `","revision":1}`
+    crew = Crew.with_waiting_trips()
+    tick = `{"id":"` + crew.waiting[0] + `","revision":1}`
     for count in [0, 101] {
-      var call = Server.reviews.accept_together(office.seen(office.ids[..1]), "")
+      var call = Server.reviews.accept_together(crew.seen(crew.waiting[..1]), "")
       call.body = call.body.replace(tick, List.filled(count, tick).join(","))
-      expect office.cora.send(call) fails e and e.kind is :invalid
+      expect crew.cora.send(call) fails e and e.kind is :invalid
     }
 
-    ticks = as_ticked(office.versions(office.ids) + [Version { id: "unknown", revision: 1 }])
-    expect office.cora.send(Server.reviews.accept_together(ticks, "")) fails e
+    ticks = as_ticked(crew.versions(crew.waiting) + [Version { id: "unknown", revision: 1 }])
+    expect crew.cora.send(Server.reviews.accept_together(ticks, "")) fails e
       and e.kind is :not_found
-    expect office.histories() == [[], [], [], []]
+    expect crew.histories() == [[], [], [], []]
   })
 }
 
 test "trips are accepted once and the answer is the same, even if the server crashes" {
   play(() => {
-    office = Office()
-    same_call = office.cora.with_header("idempotency-key", "k1")
-    accepting = Server.reviews.accept_together(office.seen(office.ids[..2]), "Once")
+    crew = Crew.with_waiting_trips()
+    same_call = crew.cora.with_header("idempotency-key", "k1")
+    accepting = Server.reviews.accept_together(crew.seen(crew.waiting[..2]), "Once")
     _ = simulate(() => same_call.post_call(accepting))
     expect same_call.send(accepting) == [:accepted, :accepted]
     kill()
@@ -130,21 +106,21 @@ test "trips are accepted once and the answer is the same, even if the server cra
     expect same_call.send(accepting) == [:accepted, :accepted]
 
     // Without the key it's a new request, which finds nothing to do.
-    expect office.cora.send(accepting).all(outcome => outcome is :left(_))
-    expect office.histories() == [["cora accepted: Once"], ["cora accepted: Once"], [], []]
+    expect crew.cora.send(accepting).all(outcome => outcome is :left(_))
+    expect crew.histories() == [["cora accepted: Once"], ["cora accepted: Once"], [], []]
   })
 }
 
 test "when two coordinators accept the same trips at once, each is accepted by one of them" {
   play(() => {
-    office = Office()
+    crew = Crew.with_waiting_trips()
     racing = [
-      (office.cora, Server.reviews.accept_together(office.seen(office.ids[..3]), "")),
-      (office.admin, Server.reviews.accept_together(office.seen(office.ids[1..].reversed()), "")),
+      (crew.cora, Server.reviews.accept_together(crew.seen(crew.waiting[..3]), "")),
+      (crew.admin, Server.reviews.accept_together(crew.seen(crew.waiting[1..].reversed()), "")),
     ]
     simulate(only: [], () => {
       told = tasks.map_index(2, i => racing[i].0.send(racing[i].1).count(it => it is :accepted))
-      histories = office.histories()
+      histories = crew.histories()
       expect histories.all(entries => entries.size == 1)
       expect told == ["cora", "Admin"].map(name => histories.count(it => it[0].starts_with(name)))
     })
@@ -153,19 +129,19 @@ test "when two coordinators accept the same trips at once, each is accepted by o
 
 test "when an edit races accepting together, the edited trip always ends up waiting" {
   play(() => {
-    office = Office()
-    accepting = Server.reviews.accept_together(office.seen(office.ids), "")
-    report = look_at(office.ann, office.ids[1]).report
+    crew = Crew.with_waiting_trips()
+    accepting = Server.reviews.accept_together(crew.seen(crew.waiting), "")
+    report = look_at(crew.ann, crew.waiting[1]).report
     editing =
-      Server.trips.update(office.ids[1], Edit.of(report, Report { ..report, vessel: "Petrel" }))
+      Server.trips.update(crew.waiting[1], Edit.of(report, Report { ..report, vessel: "Petrel" }))
     editor = each(0, 1)
     simulate(only: [], () => {
       _ = tasks.map_index(2, i => {
-        if i == editor { office.ann.post_call(editing) } else { office.cora.post_call(accepting) }
+        if i == editor { crew.ann.post_call(editing) } else { crew.cora.post_call(accepting) }
       })
 
-      queue = office.cora.send(Server.reviews.queue())
-      expect queue.map(it => (it.summary.id, it.summary.vessel)) == [(office.ids[1], "Petrel")]
+      queue = crew.cora.send(Server.reviews.queue())
+      expect queue.map(it => (it.summary.id, it.summary.vessel)) == [(crew.waiting[1], "Petrel")]
     })
   })
 }
@@ -197,8 +173,8 @@ fn card_of(observer: TestClient) -> (Int, Standing) {
 
 test "three trips are accepted unopened, with a note, and count on their cards" with test_tabs {
   play(() => {
-    office = Office()
-    tab = office.cora.open_tab("/review")
+    crew = Crew.with_waiting_trips()
+    tab = crew.cora.open_tab("/review")
     tick(tab, [anns_first, anns_second, bos])
     tab.click("Accept ticked")
     expect tab.is_visible("Accept 3 trips?")
@@ -216,23 +192,23 @@ test "three trips are accepted unopened, with a note, and count on their cards" 
 
       expect in_queue(tab) == ["cy"] and not tab.is_checked("Tick {cys}")
       expect tab.is_visible("0 ticked") and tab.texts(css("nav .badge")) == ["1"]
-      expect card_of(office.ann) is (10, :current(lapse)) and lapse == day("2027-05-02")
-      expect card_of(office.bo) is (12, :current(lapse)) and lapse == day("2027-04-12")
-      expect office.histories() == [entry, entry, entry, []]
+      expect card_of(crew.ann) is (10, :current(lapse)) and lapse == day("2027-05-02")
+      expect card_of(crew.bo) is (12, :current(lapse)) and lapse == day("2027-04-12")
+      expect crew.histories() == [entry, entry, entry, []]
     }
   })
 }
 
 test "backing out keeps the ticks, and leaving the queue clears them" with test_tabs {
   play(() => {
-    office = Office()
-    tab = office.cora.open_tab("/review")
+    crew = Crew.with_waiting_trips()
+    tab = crew.cora.open_tab("/review")
     expect tab.is_disabled("Accept ticked")
     tick(tab, [bos])
     tab.click("Accept ticked")
     expect tab.is_visible("Accept 1 trip?")
     tab.click("Cancel")
-    expect tab.is_checked("Tick {bos}") and office.histories() == [[], [], [], []]
+    expect tab.is_checked("Tick {bos}") and crew.histories() == [[], [], [], []]
 
     tab.click("Roster")
     if each(false, true) { tab.back() } else { tab.click(css("nav a[href='/review']")) }
@@ -242,8 +218,8 @@ test "backing out keeps the ticks, and leaving the queue clears them" with test_
 
 test "ticks last through searching and sorting" with test_tabs {
   play(() => {
-    office = Office()
-    tab = office.cora.open_tab("/review")
+    crew = Crew.with_waiting_trips()
+    tab = crew.cora.open_tab("/review")
     search(tab, "Ann")
     tab.click("Tick all on this page")
     search(tab, "")
@@ -253,20 +229,20 @@ test "ticks last through searching and sorting" with test_tabs {
     tick(tab, [cys])
     accept_ticked(tab, "Accept 3 trips?")
     expect in_queue(tab) == ["bo"]
-    expect office.histories() == [["cora accepted: "], ["cora accepted: "], [], ["cora accepted: "]]
-    expect card_of(office.cy) is (4, :unearned(catch_up)) and catch_up.days == 6
+    expect crew.histories() == [["cora accepted: "], ["cora accepted: "], [], ["cora accepted: "]]
+    expect card_of(crew.cy) is (4, :unearned(catch_up)) and catch_up.days == 6
   })
 }
 
 test "trips that were decided or withdrawn meanwhile are listed until that's dismissed"
     with test_tabs {
   play(() => {
-    office = Office()
-    tab = office.cora.open_tab("/review")
+    crew = Crew.with_waiting_trips()
+    tab = crew.cora.open_tab("/review")
     tab.click("Tick all on this page")
     tab.click("Accept ticked")
-    reject_trip(office.admin, office.ids[2])
-    withdraw_trip(office.cy, office.ids[3])
+    reject_trip(crew.admin, crew.waiting[2])
+    withdraw_trip(crew.cy, crew.waiting[3])
     if each(false, true) {
       expect becomes_true(15s, () => tab.count(css("tbody tr")) == 2)
     }
@@ -276,11 +252,11 @@ test "trips that were decided or withdrawn meanwhile are listed until that's dis
     wait(1m)
     listed = ["{bos}: This trip has already been rejected.", "{cys}: This trip has been withdrawn."]
     expect tab.is_visible("2 trips were accepted.") and tab.texts(css(".receipt li")) == listed
-    expect office.histories()
+    expect crew.histories()
       == [["cora accepted: "], ["cora accepted: "], ["Admin rejected"], ["cy withdrew"]]
 
     // Accepting more doesn't take the list away.
-    _ = office.bo.send(Server.trips.log(sample_report(office.trawl)))
+    _ = crew.bo.send(Server.trips.log(sample_report(crew.trawl)))
     expect becomes_true(15s, () => in_queue(tab) == ["bo"])
     wait(1s)
     tab.click("Tick all on this page")
@@ -297,10 +273,10 @@ test "trips that were decided or withdrawn meanwhile are listed until that's dis
 test "a trip that was edited after it was opened is only accepted from its own screen"
     with test_tabs {
   play(() => {
-    office = Office()
-    tab = office.cora.open_tab("/review/{office.ids[2]}")
-    tab.visit("/review/{office.ids[3]}")
-    for vessel in ["Petrel", "Kestrel"] { rename_vessel(office.bo, office.ids[2], vessel) }
+    crew = Crew.with_waiting_trips()
+    tab = crew.cora.open_tab("/review/{crew.waiting[2]}")
+    tab.visit("/review/{crew.waiting[3]}")
+    for vessel in ["Petrel", "Kestrel"] { rename_vessel(crew.bo, crew.waiting[2], vessel) }
     tab.visit("/review")
     tick(tab, [bos, cys])
     accept_ticked(tab, "Accept 2 trips?")
@@ -320,7 +296,7 @@ test "a trip that was edited after it was opened is only accepted from its own s
     expect in_queue(tab) == ["ann", "ann"]
 
     // Cy's has been decided, so opening it now is a first look.
-    tab.visit("/review/{office.ids[3]}")
+    tab.visit("/review/{crew.waiting[3]}")
     expect tab.is_enabled("Reject")
   })
 }
@@ -331,12 +307,12 @@ test "an edited trip is left for its own screen, even if the browser forgot that
     with test_tabs {
   set_time_limit(2m)
   play(() => {
-    (office, forgetting) = (Office(), Forgetting.all[each(0..Forgetting.all.size)])
-    id = office.ids[3]
-    var tab = office.cora.open_tab("/review")
+    (crew, forgetting) = (Crew.with_waiting_trips(), Forgetting.all[each(0..Forgetting.all.size)])
+    id = crew.waiting[3]
+    var tab = crew.cora.open_tab("/review")
     tab.set_storage_full(forgetting is :full_storage)
     tab.click("cy")
-    rewrite(office.cy, id, sample_report(office.trawl, "2027-01-15", "2027-02-18"))
+    rewrite(crew.cy, id, sample_report(crew.trawl, "2027-01-15", "2027-02-18"))
     if forgetting is :signing_out { tab.click("Sign out") }
     if forgetting is :another_browser { tab = test_tabs.open_tab("/", browser: "phone") }
     if forgetting is not :full_storage { sign_in_by_form(tab, "cora", "a-password") }
@@ -347,25 +323,25 @@ test "an edited trip is left for its own screen, even if the browser forgot that
     accept_ticked(tab, "Accept 2 trips?")
     expect tab.is_visible("1 trip was accepted.")
     expect tab.texts(css(".receipt li")) == ["{longer}: {needs_a_look}"]
-    expect office.admin.send(
-      Server.reviews.accept_together(as_ticked([look_at(office.cy, id).version]), "")
+    expect crew.admin.send(
+      Server.reviews.accept_together(as_ticked([look_at(crew.cy, id).version]), "")
     ) == [:left(needs_a_look)]
-    expect in_queue(tab) == ["ann", "ann", "cy"] and card_of(office.cy).0 == 0
-    expect look_at(office.cy, id).history.size == 2
+    expect in_queue(tab) == ["ann", "ann", "cy"] and card_of(crew.cy).0 == 0
+    expect look_at(crew.cy, id).history.size == 2
 
     tab.click("cy")
     tab.click("Accept")
-    expect card_of(office.cy) is (35, :current(lapse)) and lapse == day("2027-05-10")
+    expect card_of(crew.cy) is (35, :current(lapse)) and lapse == day("2027-05-10")
   })
 }
 
 test "a trip that was edited or sent again is left, and one that was saved unchanged isn't"
     with test_tabs {
   play(() => {
-    office = Office()
-    (ann, cora) = (office.ann, office.cora)
-    ids = office.ids[..2] + ["Tern", "Auk"].map(vessel => {
-      ann.send(Server.trips.log(sample_report(office.trawl, vessel: vessel)))
+    crew = Crew.with_waiting_trips()
+    (ann, cora) = (crew.ann, crew.cora)
+    ids = crew.waiting[..2] + ["Tern", "Auk"].map(vessel => {
+      ann.send(Server.trips.log(sample_report(crew.trawl, vessel: vessel)))
     })
 
     accept_trip(cora, ids[0])
@@ -392,11 +368,11 @@ test "a trip that was edited or sent again is left, and one that was saved uncha
 test "a trip that's edited after it was ticked is left, and so is the coordinator's own"
     with test_tabs {
   play(() => {
-    office = Office()
-    own = office.cora.send(Server.trips.log(sample_report(office.trawl)))
-    tab = office.cora.open_tab("/review")
+    crew = Crew.with_waiting_trips()
+    own = crew.cora.send(Server.trips.log(sample_report(crew.trawl)))
+    tab = crew.cora.open_tab("/review")
     tick(tab, [bos])
-    rename_vessel(office.bo, office.ids[2], "Petrel")
+    rename_vessel(crew.bo, crew.waiting[2], "Petrel")
     expect becomes_true(15s, () => tab.is_visible("Sent again"))
     wait(1s)
 
@@ -407,7 +383,7 @@ test "a trip that's edited after it was ticked is left, and so is the coordinato
       "{bos}: {needs_a_look}",
       "cora, Kestrel, Feb 1 – Feb 5, 2027: Nobody can accept or reject their own trip.",
     ]
-    expect office.history(office.ids[2]) == ["bo edited"] and office.history(own) == []
+    expect crew.history(crew.waiting[2]) == ["bo edited"] and crew.history(own) == []
 
     tick(tab, ["bo, Petrel, Jan 10 – Jan 21, 2027"])
     accept_ticked(tab, "Accept 1 trip?")
@@ -417,8 +393,8 @@ test "a trip that's edited after it was ticked is left, and so is the coordinato
 
 test "ticks last through filtering, and a trip that's unticked isn't accepted" with test_tabs {
   play(() => {
-    office = Office()
-    tab = office.cora.open_tab("/review")
+    crew = Crew.with_waiting_trips()
+    tab = crew.cora.open_tab("/review")
     tick(tab, [anns_first, bos])
     tab.click("Untick all")
     expect tab.is_visible("0 ticked") and not tab.is_checked("Tick {bos}")
@@ -432,29 +408,29 @@ test "ticks last through filtering, and a trip that's unticked isn't accepted" w
     // This unticks only those that are showing.
     tab.click("Tick all on this page")
     accept_ticked(tab, "Accept 1 trip?")
-    expect office.histories() == [[], [], ["cora accepted: "], []]
+    expect crew.histories() == [[], [], ["cora accepted: "], []]
   })
 }
 
 test "accepting together makes a Provisional booking Qualified, until a trip is rejected"
     with test_tabs {
   play(() => {
-    office = Office()
-    plan = sample_plan(office.trawl, "2027-03-10", "2027-03-17")
-    booking = office.cora.send(Server.bookings.add(id_of(office.admin, "ann"), plan))
-    expect booking_seen_by(office.cora, booking).verdict == :provisional
-    tab = office.cora.open_tab("/review")
+    crew = Crew.with_waiting_trips()
+    plan = sample_plan(crew.trawl, "2027-03-10", "2027-03-17")
+    booking = crew.cora.send(Server.bookings.add(id_of(crew.admin, "ann"), plan))
+    expect booking_seen_by(crew.cora, booking).verdict == :provisional
+    tab = crew.cora.open_tab("/review")
     marked = "ann Shares 1 day with other trips ann has a Provisional booking"
     expect first_cells(tab) == [marked, marked, "bo", "cy"]
     tick(tab, [anns_first, anns_second])
     accept_ticked(tab, "Accept 2 trips?")
-    expect booking_seen_by(office.cora, booking).verdict == :qualified
+    expect booking_seen_by(crew.cora, booking).verdict == :qualified
 
-    tab.visit("/review/{office.ids[1]}")
+    tab.visit("/review/{crew.waiting[1]}")
     tab.type("Note to the observer", "Not in the paper log")
     tab.click("Reject")
-    expect booking_seen_by(office.cora, booking).verdict == :not_qualified
-    tab.visit("/board/find?gear_id={office.trawl}&sails=2027-03-12&lands=2027-03-19")
+    expect booking_seen_by(crew.cora, booking).verdict == :not_qualified
+    tab.visit("/board/find?gear_id={crew.trawl}&sails=2027-03-12&lands=2027-03-19")
     expect tab.texts(css("th"))[1..3] == ["Verdict", "Without this trip"]
     expect rows_in(tab).last() == "ann; Clash Booked on Kestrel, Mar 10 – Mar 17, 2027; ; ; "
   })
@@ -463,9 +439,9 @@ test "accepting together makes a Provisional booking Qualified, until a trip is 
 test "101 trips are refused, and 100 are accepted once even if the reply is lost" with test_tabs {
   set_time_limit(2m)
   play(() => {
-    office = Office()
-    more = List.filled_by(100, _ => office.bo.send(Server.trips.log(sample_report(office.trawl))))
-    tab = office.cora.open_tab("/review")
+    crew = Crew.with_waiting_trips()
+    more = List.filled_by(100, _ => crew.bo.send(Server.trips.log(sample_report(crew.trawl))))
+    tab = crew.cora.open_tab("/review")
     search(tab, "bo")
     for page in 1..=5 {
       if page > 1 { tab.click("Next page") }
@@ -475,8 +451,7 @@ test "101 trips are refused, and 100 are accepted once even if the reply is lost
     tab.click("Accept ticked")
     expect tab.texts(css(".alert"))
       == ["None was accepted, since you can accept at most 100 trips at once. Untick 1 of the 101."]
-    expect tab.count(css("dialog")) == 0
-      and office.cora.send(Server.reviews.count_to_decide()) == 104
+    expect tab.count(css("dialog")) == 0 and crew.cora.send(Server.reviews.count_to_decide()) == 104
 
     tab.click("Page 1")
     tick(tab, [bos])
@@ -484,8 +459,8 @@ test "101 trips are refused, and 100 are accepted once even if the reply is lost
     tab.set_network(:lost_reply(1), only: "/_calls/reviews/accept_together")
     accept_ticked(tab, "Accept 100 trips?")
     expect becomes_true(45s, () => tab.is_visible("100 trips were accepted."))
-    expect more.all(id => office.history(id) == ["cora accepted: "])
-    expect office.histories() == [[], [], [], []]
+    expect more.all(id => crew.history(id) == ["cora accepted: "])
+    expect crew.histories() == [[], [], [], []]
   })
 }
 
@@ -494,8 +469,8 @@ type SecondPress = at_once | after_an_outage | after_backing_out
 test "however Accept is pressed twice, each trip gains one entry and the count is right"
     with test_tabs {
   play(() => {
-    office = Office()
-    tab = office.cora.open_tab("/review")
+    crew = Crew.with_waiting_trips()
+    tab = crew.cora.open_tab("/review")
     tick(tab, [bos, cys])
     tab.click("Accept ticked")
     second = SecondPress.all[each(0..SecondPress.all.size)]
@@ -516,14 +491,14 @@ test "however Accept is pressed twice, each trip gains one entry and the count i
 
     wait(1m)
     expect tab.texts(css(".receipt strong")) == ["2 trips were accepted."]
-    expect office.histories() == [[], [], ["cora accepted: "], ["cora accepted: "]]
+    expect crew.histories() == [[], [], ["cora accepted: "], ["cora accepted: "]]
   })
 }
 
 test "a note goes only to the trips that it was written for" with test_tabs {
   play(() => {
-    office = Office()
-    tab = office.cora.open_tab("/review")
+    crew = Crew.with_waiting_trips()
+    tab = crew.cora.open_tab("/review")
     tick(tab, [bos])
     tab.click("Accept ticked")
     tab.type("Note to the observers", "For Bo")
@@ -546,13 +521,13 @@ fn click_middle(tab: BrowserTab, target: Str) {
 test "at either width, ticking a trip doesn't open it, and the rest of its row does"
     with test_tabs {
   play(() => {
-    office = Office()
-    tab = office.cora.open_tab("/review")
+    crew = Crew.with_waiting_trips()
+    tab = crew.cora.open_tab("/review")
     tab.resize(each(1_280, 390), 800)
 
     click_middle(tab, "Tick {anns_first}")
     expect tab.address() == "/review" and tab.is_visible("1 ticked")
     click_middle(tab, css("tbody tr:first-child"))
-    expect tab.address() == "/review/{office.ids[0]}"
+    expect tab.address() == "/review/{crew.waiting[0]}"
   })
 }

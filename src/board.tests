@@ -1,7 +1,7 @@
 import test_tabs { css }
 import server/scenarios { wait }
 import ../share/report { sample_report }
-import ./bookings { Crew }
+import ./crew { Crew }
 import ./helpers {
   accept_trip, add_gear, booking_seen_by, call_off, change_booking, edit_gear, first_cells, id_of,
   look_at, move_booking, reject_trip, retire, rewrite, rows_in, search, set_requirement,
@@ -24,13 +24,13 @@ fn Crew.board(self) -> List<(Text, Verdict?, List<Concern>)> {
 
 test "a booking needs attention while it's not qualified, or its observer or gear is gone" {
   play(() => {
-    crew = Crew()
+    crew = Crew.with_sea_days()
     id = crew.book("cy", "2027-03-10", "2027-03-17")
     expect crew.board() == [(id, some(:provisional), [])]
-    reject_trip(crew.cora, crew.waiting_trip, "Wrong vessel")
+    reject_trip(crew.cora, crew.waiting[0], "Wrong vessel")
     expect crew.board() == [(id, some(:not_qualified), [:not_qualified])]
-    rewrite(crew.cy, crew.waiting_trip, look_at(crew.cy, crew.waiting_trip).report)
-    accept_trip(crew.cora, crew.waiting_trip)
+    rewrite(crew.cy, crew.waiting[0], look_at(crew.cy, crew.waiting[0]).report)
+    accept_trip(crew.cora, crew.waiting[0])
     expect crew.board() == [(id, some(:qualified), [])]
 
     cy_id = id_of(crew.admin, "cy")
@@ -61,7 +61,7 @@ fn Crew.reject_for_di(self, gear_id: Str, sailed: Str, landed: Str) {
 test "booked days don't make another booking Provisional while they're rejected or withdrawn"
     with test_tabs {
   play(() => {
-    crew = Crew()
+    crew = Crew.with_sea_days()
     (march, april) = crew.book_di_twice()
     training: (Text, Verdict?, List<Concern>) = (march, :not_qualified, [])
     hopeful: List<(Text, Verdict?, List<Concern>)> = [training, (april, :provisional, [])]
@@ -89,7 +89,7 @@ test "booked days don't make another booking Provisional while they're rejected 
 
 test "a rejected trip takes away only its own days with its own gear, unless another has them" {
   play(() => {
-    crew = Crew()
+    crew = Crew.with_sea_days()
     (_, april) = crew.book_di_twice()
     crew.reject_for_di(add_gear(crew.cora, "Pots"), "2027-03-01", "2027-03-12")
     expect booking_seen_by(crew.di, april).verdict == :provisional
@@ -104,7 +104,7 @@ test "a rejected trip takes away only its own days with its own gear, unless ano
 
 test "a booking that a new requirement fails is first on the board, until it's marked as training" {
   play(() => {
-    crew = Crew()
+    crew = Crew.with_sea_days()
     (bos, anns) =
       (crew.book("bo", "2027-03-10", "2027-03-17"), crew.book("ann", "2027-03-02", "2027-03-06"))
     wait(48h)
@@ -118,7 +118,7 @@ test "a booking that a new requirement fails is first on the board, until it's m
 
 test "a coordinator sees how many bookings need attention, and the board says why" with test_tabs {
   play(() => {
-    crew = Crew()
+    crew = Crew.with_sea_days()
     tab = crew.cora.open_tab("/board")
     expect tab.is_visible("No bookings are open.")
     first = crew.book("di", "2027-03-02", "2027-03-06", is_training: true)
@@ -145,7 +145,7 @@ test "a coordinator sees how many bookings need attention, and the board says wh
 
 test "logged and cancelled bookings can be looked up" with test_tabs {
   play(() => {
-    crew = Crew()
+    crew = Crew.with_sea_days()
     report = sample_report(crew.trawl, "2027-03-01", "2027-03-01")
     _ = crew.ann.send(
       Server.trips.log_booking(crew.book("ann", "2027-03-01", "2027-03-01"), report)
@@ -173,7 +173,7 @@ test "logged and cancelled bookings can be looked up" with test_tabs {
 
 test "closed bookings come a page at a time" with test_tabs {
   play(() => {
-    crew = Crew()
+    crew = Crew.with_sea_days()
     for day in 1..=27 {
       date = "2027-03-{day.zero_pad(2)}"
       call_off(crew.cora, crew.book("ann", date, date), "Reason {day}")
@@ -189,7 +189,7 @@ test "closed bookings come a page at a time" with test_tabs {
 test "a coordinator changes a booking from the board, and cancels one with a reason"
     with test_tabs {
   play(() => {
-    crew = Crew()
+    crew = Crew.with_sea_days()
     _ = crew.book("ann", "2027-03-10", "2027-03-17")
     last = crew.book("ann", "2027-03-17", "2027-03-20")
     tab = crew.cora.open_tab("/board")
@@ -229,7 +229,7 @@ test "a coordinator changes a booking from the board, and cancels one with a rea
 test "a cancellation is stopped once if the booking changes while it's being written"
     with test_tabs {
   play(() => {
-    crew = Crew()
+    crew = Crew.with_sea_days()
     id = crew.book("ann", "2027-03-10", "2027-03-17")
     tab = crew.cora.open_tab("/board/{id}")
     tab.click("Cancel booking")
@@ -246,7 +246,7 @@ test "a cancellation is stopped once if the booking changes while it's being wri
 test "the queue marks a waiting trip while its observer has a Provisional booking with its gear"
     with test_tabs {
   play(() => {
-    crew = Crew()
+    crew = Crew.with_sea_days()
     _ = crew.cy.send(Server.trips.log(sample_report(add_gear(crew.cora, "Pots"))))
     _ = crew.ann.send(Server.trips.log(sample_report(crew.trawl)))
     (id, _) =

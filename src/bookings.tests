@@ -3,9 +3,10 @@ import server/scenarios { TestClient, kill, start, wait }
 import ../share/report { between, day, sample_report }
 import ./booking { sample_plan }
 import ./cards
+import ./crew { Crew }
 import ./helpers {
-  accept_trip, add_gear, booking_seen_by, call_off, change_booking, id_of, invited, look_at,
-  move_booking, retire, sail, set_requirement, signed_in, waiting, withdraw_trip,
+  accept_trip, booking_seen_by, call_off, change_booking, id_of, look_at, move_booking, retire,
+  set_requirement, waiting, withdraw_trip,
 }
 import ./logbook
 import ./main { play }
@@ -15,38 +16,9 @@ import ./trips
 
 with scenarios
 
-// The people in the owner's cases. Trawl needs 10 sea days in 90.
-pub data Crew {
-  admin: TestClient,
-  cora: TestClient,
-  ann: TestClient,
-  bo: TestClient,
-  cy: TestClient,
-  di: TestClient,
-  trawl: Text,
-  waiting_trip: Text,  // Cy's
-}
-
-pub fn Crew.new() -> Crew {
-  (admin, cora) = (signed_in("admin"), invited("cora", :coordinator).0)
-  (di, cy, bo, ann) = (invited("di").0, invited("cy").0, invited("bo").0, invited("ann").0)
-  trawl = add_gear(cora, "Trawl", 10, 90)
-  _ = sail(ann, trawl, "2027-02-01", "2027-02-12")
-  _ = sail(bo, trawl, "2026-12-10", "2026-12-21")
-  _ = sail(cy, trawl, "2027-01-01", "2027-01-06")
-  waiting_trip = cy.send(Server.trips.log(sample_report(trawl, "2027-01-06", "2027-01-10")))
-  Crew { admin, cora, ann, bo, cy, di, trawl, waiting_trip }
-}
-
-// Has Cora book someone, and returns the booking's id.
-pub fn Crew.book(self, name: Str, sailing: Str, landing: Str, is_training: Bool = false) -> Text {
-  plan = sample_plan(@trawl, sailing, landing, is_training)
-  @cora.send(Server.bookings.add(id_of(@admin, name), plan))
-}
-
 test "a clash is refused, naming the other booking, until that's cancelled" {
   play(() => {
-    crew = Crew()
+    crew = Crew.with_sea_days()
     first = crew.book("ann", "2027-03-10", "2027-03-17")
     for (sailing, landing) in [("2027-03-16", "2027-03-20"), ("2027-03-12", "2027-03-12")] {
       expect crew.book("ann", sailing, landing) fails e
@@ -74,7 +46,7 @@ test "a clash is refused, naming the other booking, until that's cancelled" {
 
 test "a booking sails from today to 730 days ahead, and keeps a sailing day that has passed" {
   play(() => {
-    crew = Crew()
+    crew = Crew.with_sea_days()
     _ = crew.book("ann", "2029-02-28", "2029-03-05", is_training: true)
     for sailing in ["2029-03-01", "2027-02-28"] {
       expect crew.book("bo", sailing, sailing, is_training: true) fails e
@@ -92,7 +64,7 @@ test "a booking sails from today to 730 days ahead, and keeps a sailing day that
 
 test "when two coordinators book someone at once, exactly one succeeds" {
   play(() => {
-    crew = Crew()
+    crew = Crew.with_sea_days()
     plan = sample_plan(crew.trawl, "2027-03-02", "2027-03-06")
     (racing, call) = ([crew.cora, crew.admin], Server.bookings.add(id_of(crew.admin, "bo"), plan))
     simulate(only: [], () => {
@@ -104,7 +76,7 @@ test "when two coordinators book someone at once, exactly one succeeds" {
 
 test "someone who isn't qualified is booked only for training, and no booking is a sea day" {
   play(() => {
-    crew = Crew()
+    crew = Crew.with_sea_days()
     card = crew.di.send(Server.cards.one(none))
     expect crew.book("di", "2027-03-02", "2027-03-06") fails e and e.field == "is_training"
     first = crew.book("di", "2027-03-02", "2027-03-06", is_training: true)
@@ -124,7 +96,7 @@ test "someone who isn't qualified is booked only for training, and no booking is
 
 test "a booking that's moved isn't qualified by the days that it had" {
   play(() => {
-    crew = Crew()
+    crew = Crew.with_sea_days()
     id = crew.book("di", "2027-03-02", "2027-03-15", is_training: true)
     later = sample_plan(crew.trawl, "2027-03-20", "2027-03-25")
     expect change_booking(crew.cora, id, plan => { plan = later }) fails e
@@ -134,7 +106,7 @@ test "a booking that's moved isn't qualified by the days that it had" {
 
 test "a booking is judged by what its sailing day required" {
   play(() => {
-    crew = Crew()
+    crew = Crew.with_sea_days()
     (sailed, later) =
       (crew.book("ann", "2027-03-02", "2027-03-06"), crew.book("bo", "2027-03-10", "2027-03-17"))
     wait(48h)
@@ -155,7 +127,7 @@ test "a booking is judged by what its sailing day required" {
 
 test "only someone on the roster is booked, and only with gear that's in use" {
   play(() => {
-    (crew, _) = (Crew(), waiting("wes"))
+    (crew, _) = (Crew.with_sea_days(), waiting("wes"))
     (bos, anns) =
       (crew.book("bo", "2027-03-02", "2027-03-06"), crew.book("ann", "2027-03-02", "2027-03-06"))
     crew.cora.send(Server.people.set_disabled(id_of(crew.admin, "bo"), true))
@@ -178,7 +150,7 @@ test "only someone on the roster is booked, and only with gear that's in use" {
 
 test "an observer makes, changes and cancels no booking, and sees nobody else's" {
   play(() => {
-    crew = Crew()
+    crew = Crew.with_sea_days()
     id = crew.book("ann", "2027-03-01", "2027-03-01")
     expect booking_seen_by(crew.bo, id) fails e and e.kind is :not_found
     expect crew.bo.send(Server.schedule.mine()) == []
@@ -192,7 +164,7 @@ test "an observer makes, changes and cancels no booking, and sees nobody else's"
 
 test "a booking isn't changed or cancelled from a screen that's out of date, or once it's cancelled" {
   play(() => {
-    crew = Crew()
+    crew = Crew.with_sea_days()
     id = crew.book("ann", "2027-03-10", "2027-03-17")
     plan = booking_seen_by(crew.cora, id).plan
     move_booking(crew.admin, id, "2027-03-11", "2027-03-17")
@@ -211,7 +183,7 @@ test "a booking isn't changed or cancelled from a screen that's out of date, or 
 
 test "a booking is logged from its sailing day, by a trip's rules, and is then closed for good" {
   play(() => {
-    crew = Crew()
+    crew = Crew.with_sea_days()
     id = crew.book("bo", "2027-03-10", "2027-03-17")
     logging = Server.trips.log_booking(id, sample_report(crew.trawl, "2027-03-08", "2027-03-09"))
     wait(24h * 8)
@@ -249,7 +221,7 @@ test "a booking is logged from its sailing day, by a trip's rules, and is then c
 
 test "only its observer logs a booking, and from two tabs at once that makes one trip" {
   play(() => {
-    crew = Crew()
+    crew = Crew.with_sea_days()
     id = crew.book("ann", "2027-03-01", "2027-03-01")
     logging = Server.trips.log_booking(id, sample_report(crew.trawl, "2027-03-01", "2027-03-01"))
     expect crew.bo.send(logging) fails e and e.kind is :not_found
@@ -263,7 +235,7 @@ test "only its observer logs a booking, and from two tabs at once that makes one
 
 test "when logging races a cancellation, there's a trip exactly if the booking is logged" {
   play(() => {
-    crew = Crew()
+    crew = Crew.with_sea_days()
     id = crew.book("ann", "2027-03-01", "2027-03-01")
     seen = Seen.of(SeenBooking { id, plan: booking_seen_by(crew.cora, id).plan })
     logging = Server.trips.log_booking(id, sample_report(crew.trawl, "2027-03-01", "2027-03-01"))
@@ -284,7 +256,7 @@ test "when logging races a cancellation, there's a trip exactly if the booking i
 
 test "a crash or a failing disk never parts a logged booking from its trip" {
   play(() => {
-    crew = Crew()
+    crew = Crew.with_sea_days()
     id = crew.book("di", "2027-03-01", "2027-03-01", is_training: true)
     logging = Server.trips.log_booking(id, sample_report(crew.trawl, "2027-03-01", "2027-03-01"))
     _ = simulate(() => crew.di.post_call(logging))

@@ -2,7 +2,7 @@ import test_tabs { BrowserTab, css, role }
 import server/scenarios
 import ../share/report { between, day, sample_report }
 import ./account
-import ./bookings { Crew }
+import ./crew { Crew }
 import ./helpers { move_booking, retire, rows_in, sail, signed_in, waiting, withdraw_trip }
 import ./main { play }
 import ./people
@@ -23,7 +23,7 @@ fn Crew.candidates(self, sailing: Str, landing: Str) -> List<Candidate> {
 test "the list has the qualified first, by who lapses soonest, and what the trip would do"
     with test_tabs {
   play(() => {
-    tab = Crew().cora.open_tab("/board")
+    tab = Crew.with_sea_days().cora.open_tab("/board")
     tab.click("Find someone")
     look_for(tab, "2027-03-10", "2027-03-17")
     expect rows_in(tab) == [
@@ -46,7 +46,7 @@ test "the list has the qualified first, by who lapses soonest, and what the trip
 
 test "a coordinator books from the list, and whoever then clashes comes last" with test_tabs {
   play(() => {
-    tab = Crew().cora.open_tab("/board/find")
+    tab = Crew.with_sea_days().cora.open_tab("/board/find")
     look_for(tab, "2027-03-10", "2027-03-17")
     for name in ["ann", "di"] {
       tab.click("Book {name}")
@@ -75,7 +75,7 @@ test "a coordinator books from the list, and whoever then clashes comes last" wi
 
 test "someone whose booking clashes is last, even if they're the most qualified" {
   play(() => {
-    crew = Crew()
+    crew = Crew.with_sea_days()
     _ = crew.book("ann", "2027-03-10", "2027-03-17")
     for (sailing, landing) in [("2027-03-16", "2027-03-20"), ("2027-03-12", "2027-03-12")] {
       expect crew.candidates(sailing, landing).map(it => it.name) == ["cy", "bo", "di", "ann"]
@@ -85,7 +85,7 @@ test "someone whose booking clashes is last, even if they're the most qualified"
 
 test "open bookings count toward the list's dates, and a day that two touch counts once" {
   play(() => {
-    crew = Crew()
+    crew = Crew.with_sea_days()
     _ = crew.book("di", "2027-03-02", "2027-03-06", is_training: true)
     second = crew.book("di", "2027-03-06", "2027-03-10", is_training: true)
     expect crew.candidates("2027-03-20", "2027-03-25")[3].availability is :free(prospect)
@@ -103,7 +103,7 @@ test "open bookings count toward the list's dates, and a day that two touch coun
 
 test "a day that was withdrawn doesn't count in the forecast for a trip that sails on it" {
   play(() => {
-    crew = Crew()
+    crew = Crew.with_sea_days()
     id = crew.di.send(Server.trips.log(sample_report(crew.trawl, "2027-03-01", "2027-03-01")))
     withdraw_trip(crew.di, id)
     expect crew.candidates("2027-03-01", "2027-03-10")[3].availability is :free(prospect)
@@ -113,7 +113,7 @@ test "a day that was withdrawn doesn't count in the forecast for a trip that sai
 
 test "ties go by name, whatever its case or accents" {
   play(() => {
-    crew = Crew()
+    crew = Crew.with_sea_days()
     for (address, name) in [("zed", "Zed"), ("emile", "Émile"), ("abe", "Abe")] {
       crew.admin.send(Server.people.admit(waiting(address).send(Server.account.me()).id, name))
     }
@@ -126,7 +126,7 @@ test "ties go by name, whatever its case or accents" {
 
 test "only a coordinator gets the list, and only for what could be booked" {
   play(() => {
-    crew = Crew()
+    crew = Crew.with_sea_days()
     expect crew.ann.send(
       Server.candidates.list(crew.trawl, between("2027-03-10", "2027-03-17"))
     ) fails e and e.kind is :forbidden

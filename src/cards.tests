@@ -8,6 +8,7 @@ import ../share/standing { CatchUp, Standing }
 import ./account
 import ./booking { sample_plan }
 import ./bookings
+import ./crew { seasoned_observer }
 import ./gear { Gear }
 import ./helpers {
   accept_trip, add_gear, edit_gear, invited, joined, reject_trip, rename_vessel, retire, sail,
@@ -149,19 +150,6 @@ test "days before a kind was added go by what it required at the end of its firs
 }
 
 // ## Through the page
-
-// Returns Ann, who stands differently with each of five kinds of gear.
-pub fn seasoned_observer() -> TestClient {
-  (admin, ann) = (signed_in("admin"), joined("ann"))
-  _ = add_gear(admin, "Dredge", 4, 30)
-  _ = sail(ann, add_gear(admin, "Gillnet", 5, 90), "2026-12-31", "2027-01-06")
-  _ = sail(ann, add_gear(admin, "Longline", 5, 90), "2026-12-31", "2027-01-04")
-  pots = add_gear(admin, "Pots", 10, 30)
-  _ = sail(ann, pots, "2027-01-24", "2027-02-03")
-  _ = ann.send(Server.trips.log(sample_report(pots, "2027-02-03", "2027-02-10")))
-  _ = sail(ann, add_gear(admin, "Trawl", 10, 30), "2027-02-20", "2027-02-22")
-  ann
-}
 
 test "a card shows what's current, when it lapses, and the days to regain the rest" with test_tabs {
   play(() => {

@@ -3,6 +3,7 @@ import tasks
 import test_tabs { BrowserTab, css }
 import server/scenarios { TestClient, anonymous, becomes_true, wait }
 import ../share/report { Report, sample_report }
+import ./crew { with_a_waiting_trip }
 import ./helpers {
   accept_trip, add_gear, as_seen, invited, joined, look_at, reject_trip, rename_vessel, rewrite,
   signed_in, withdraw_trip,
@@ -11,13 +12,6 @@ import ./main { play }
 import ./trips
 
 with scenarios
-
-// Returns the admin, Ann, and the id of a trip of hers that's waiting.
-pub fn with_a_waiting_trip() -> (TestClient, TestClient, Text) {
-  (admin, ann) = (signed_in("admin"), joined("ann"))
-  id = ann.send(Server.trips.log(sample_report(add_gear(admin, "Trawl"))))
-  (admin, ann, id)
-}
 
 // ## Calling the server directly, as anyone could
 

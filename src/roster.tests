@@ -1,8 +1,7 @@
 import test_tabs { css }
 import server/scenarios { wait }
 import ../share/report { day, sample_report }
-import ./bookings { Crew }
-import ./cards { seasoned_observer }
+import ./crew { Crew, seasoned_observer }
 import ./gear
 import ./helpers { add_gear, first_cells, invited, joined, rows_in, sail, signed_in }
 import ./main { play }
@@ -72,7 +71,7 @@ test "before a requirement is changed, the form names those whom it would affect
 test "the roster has someone at sea from a booking's sailing day, until it lands or is logged"
     with test_tabs {
   play(() => {
-    crew = Crew()
+    crew = Crew.with_sea_days()
     id = crew.book("bo", "2027-03-10", "2027-03-17")
     for (sailing, landing) in [("2027-03-15", "2027-03-20"), ("2027-03-11", "2027-03-15")] {
       _ = crew.book("ann", sailing, landing)
@@ -96,7 +95,7 @@ test "the roster has someone at sea from a booking's sailing day, until it lands
 test "with five kinds of gear, the observers are in view, and the counts say what they mean"
     with test_tabs {
   play(() => {
-    crew = Crew()
+    crew = Crew.with_sea_days()
     for name in ["Dredge", "Gillnet", "Longline", "Pots"] { _ = add_gear(crew.cora, name) }
     _ = crew.book("ann", "2027-03-01", "2027-03-05")
     tab = crew.cora.open_tab("/roster")

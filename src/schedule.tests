@@ -1,6 +1,6 @@
 import test_tabs { BrowserTab, css }
 import server/scenarios { wait }
-import ./bookings { Crew }
+import ./crew { Crew }
 import ./helpers { add_gear, booking_seen_by, call_off, retire, rows_in }
 import ./main { play }
 
@@ -8,7 +8,7 @@ with scenarios, test_tabs
 
 test "an observer sees their own bookings, with verdicts and reasons for cancelling" {
   play(() => {
-    crew = Crew()
+    crew = Crew.with_sea_days()
     anns = crew.book("ann", "2027-03-10", "2027-03-17")
     tab = crew.cy.open_tab("/")
     tab.click("Bookings")
@@ -30,7 +30,7 @@ test "an observer sees their own bookings, with verdicts and reasons for cancell
 
 test "a booking's form comes filled in from its sailing day, and can be corrected" {
   play(() => {
-    crew = Crew()
+    crew = Crew.with_sea_days()
     id = crew.book("bo", "2027-03-10", "2027-03-17")
     wait(24h * 8)
     early = crew.bo.open_tab("/bookings/{id}")
@@ -60,7 +60,7 @@ test "a booking's form comes filled in from its sailing day, and can be correcte
 
 test "a booking whose gear is retired has no verdict, and is logged only with other gear" {
   play(() => {
-    crew = Crew()
+    crew = Crew.with_sea_days()
     (id, _) =
       (crew.book("di", "2027-03-01", "2027-03-01", is_training: true), add_gear(crew.cora, "Pots"))
     retire(crew.cora, crew.trawl)

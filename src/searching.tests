@@ -3,7 +3,8 @@ import test_tabs { BrowserTab, css, open_blank_tab }
 import server/scenarios { wait }
 import ../share/report { sample_report }
 import ./booking { Plan, sample_plan }
-import ./bookings { Crew }
+import ./bookings
+import ./crew { Crew }
 import ./helpers { add_gear, call_off, id_of, retire, rows_in, search, sign_in_by_form }
 import ./main { play }
 import ./trips
@@ -19,7 +20,7 @@ fn found_by(tab: BrowserTab, words: Str) -> List<Text> {
 test "a booking is found by its training mark, dates, status or reason, whichever page it's on" {
   set_time_limit(2m)
   play(() => {
-    crew = Crew()
+    crew = Crew.with_sea_days()
     anns = crew.book("ann", "2027-04-10", "2027-04-17", is_training: true)
     _ = crew.book("cy", "2027-03-10", "2027-03-17")
     tab = crew.cora.open_tab("/board")
@@ -78,7 +79,7 @@ fn search_each_cell(tab: BrowserTab) {
 test "in each list, whatever a cell shows finds its row" {
   set_time_limit(5m)
   play(() => {
-    crew = Crew()
+    crew = Crew.with_sea_days()
     book_one_of_each(crew)
     (reader, address) =
       each((crew.cora, "/board"), (crew.cora, "/board?show=closed"), (crew.cy, "/bookings"))
@@ -89,7 +90,7 @@ test "in each list, whatever a cell shows finds its row" {
 test "a closed booking is found by its dates in each month, however its reader spells them" {
   set_time_limit(5m)
   play(() => {
-    crew = Crew()
+    crew = Crew.with_sea_days()
     for month in 1..=12 {
       start = "2028-{month.zero_pad(2)}"
       call_off(crew.cora, crew.book("di", "{start}-09", "{start}-11", is_training: true))

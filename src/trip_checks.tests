@@ -3,8 +3,8 @@ import server/scenarios
 import ../share/forecast { SmallNumber }
 import ../share/report { Dates, Hauls, Report, day, sample_report }
 import ../share/standing { date_of }
-import ./bookings { Crew }
 import ./cards
+import ./crew { Crew }
 import ./helpers {
   accept_trip, add_gear, edit_gear, joined, reject_trip, retire, rewrite, sail, signed_in,
   withdraw_trip,
@@ -125,7 +125,7 @@ test "the checks give a date or a shortfall only for gear that's on the card" {
 
 test "the checks show where a trip differs from its booking, as it's edited" {
   play(() => {
-    crew = Crew()
+    crew = Crew.with_sea_days()
     booking_id = crew.book("ann", "2027-03-01", "2027-03-01")
     as_booked = sample_report(crew.trawl, "2027-03-01", "2027-03-01")
     id = crew.ann.send(Server.trips.log_booking(booking_id, as_booked))
