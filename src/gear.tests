@@ -59,20 +59,6 @@ test "two kinds can't share a name, and a stale form can't undo a newer requirem
   })
 }
 
-test "a name that differs from another only by an invisible character is taken" {
-  play(() => {
-    admin = signed_in("admin")
-    (_, pots) = (add_gear(admin, "Trawl"), add_gear(admin, "Pots"))
-    taken = "There's already a kind of gear with that name."
-    for name in ["Tr\u{200b}awl", "Tr\u{ad}awl", "Trawl\u{2060}"] {
-      expect add_gear(admin, name) fails e and e.message == taken
-      expect edit_gear(admin, pots, gear => { gear.name = name }) fails e and e.message == taken
-    }
-
-    _ = add_gear(admin, "Pair trawl")
-  })
-}
-
 test "a retired kind keeps its name, since it may be brought back" {
   play(() => {
     admin = signed_in("admin")

@@ -8,6 +8,20 @@ import ./trips
 
 with scenarios
 
+test "a name that differs from another only by an invisible character is taken" {
+  play(() => {
+    admin = signed_in("admin")
+    (_, pots) = (add_gear(admin, "Trawl"), add_gear(admin, "Pots"))
+    taken = "There's already a kind of gear with that name."
+    for name in ["Tr\u{200b}awl", "Tr\u{ad}awl", "Trawl\u{2060}"] {
+      expect add_gear(admin, name) fails e and e.message == taken
+      expect edit_gear(admin, pots, gear => { gear.name = name }) fails e and e.message == taken
+    }
+
+    _ = add_gear(admin, "Pair trawl")
+  })
+}
+
 // One from each block of Unicode's Default_Ignorable_Code_Point, and others that draw nothing.
 const invisible = "\u{ad}\u{34f}\u{61c}\u{115f}\u{17b4}\u{180e}\u{200b}\u{200d}\u{202e}\u{2060}"
   + "\u{2068}\u{3164}\u{fe0f}\u{feff}\u{ffa0}\u{1bca0}\u{1d173}\u{e0041}\u{e0100}"
