@@ -9,7 +9,10 @@ import ./bookings { SeenBooking }
 import ./candidates
 import ./cards
 import ./gear
-import ./helpers { add_gear, as_seen, as_ticked, call_off, change_booking, id_of, invited, joined, rewrite, signed_in, waiting, withdraw_trip }
+import ./helpers {
+  add_gear, as_seen, as_ticked, call_off, change_booking, id_of, invited, joined, rewrite,
+  signed_in, waiting, withdraw_trip,
+}
 import ./logbook
 import ./main { play }
 import ./people

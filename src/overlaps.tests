@@ -2,7 +2,9 @@
 import test_tabs { BrowserTab, css }
 import server/scenarios { becomes_true, wait }
 import ../share/report { sample_report }
-import ./helpers { accept_trip, add_gear, first_cells, invited, reject_trip, sail, search, signed_in, withdraw_trip }
+import ./helpers {
+  accept_trip, add_gear, first_cells, invited, reject_trip, sail, search, signed_in, withdraw_trip,
+}
 import ./main { play }
 import ./trip { Status }
 import ./trip_checks

@@ -6,7 +6,10 @@ import ../share/report { sample_report }
 import ./account
 import ./cards
 import ./gear
-import ./helpers { accept_invitation, add_gear, id_of, invited, join_by_form, mailed_code, rows_in, send_invitation, signed_in, waiting }
+import ./helpers {
+  accept_invitation, add_gear, id_of, invited, join_by_form, mailed_code, rows_in, send_invitation,
+  signed_in, waiting,
+}
 import ./main { play }
 import ./people
 import ./reset

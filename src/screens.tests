@@ -9,7 +9,9 @@ import ./account { UserName }
 import ./booking { Plan, sample_plan }
 import ./bookings
 import ./gear
-import ./helpers { add_gear, as_seen, call_off, id_of, invited, reject_trip, retire, rewrite, signed_in, waiting }
+import ./helpers {
+  add_gear, as_seen, call_off, id_of, invited, reject_trip, retire, rewrite, signed_in, waiting,
+}
 import ./main { play }
 import ./people
 import ./reviews

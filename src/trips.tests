@@ -1,7 +1,9 @@
 import test_tabs { BrowserTab, css }
 import server/scenarios { TestClient, anonymous, kill, start, wait }
 import ../share/report { sample_report }
-import ./helpers { accept_trip, add_gear, as_seen, joined, look_at, retire, rewrite, signed_in, withdraw_trip }
+import ./helpers {
+  accept_trip, add_gear, as_seen, joined, look_at, retire, rewrite, signed_in, withdraw_trip,
+}
 import ./logbook { TripDetail }
 import ./main { play }
 
