@@ -23,7 +23,7 @@ with scenarios
 fn Crew.versions(self, ids: [Text]) -> List<Version> { ids.map(id => look_at(@cora, id).version) }
 fn Crew.seen(self, ids: [Text]) -> Seen<Ticks> { as_ticked(@versions(ids)) }
 
-// What has happened to each of the four trips since it was logged.
+// What has happened to each of the trips that were waiting at first.
 fn Crew.histories(self) -> List<List<Text>> { @waiting.map(id => @history(id)) }
 
 fn Crew.history(self, id: Str) -> List<Text> {
@@ -388,6 +388,30 @@ test "a trip that's edited after it was ticked is left, and so is the coordinato
     tick(tab, ["bo, Petrel, Jan 10 – Jan 21, 2027"])
     accept_ticked(tab, "Accept 1 trip?")
     expect in_queue(tab) == ["cora", "bo"]
+  })
+}
+
+test "an edited trip is left to its own observer as theirs, and to anyone else as edited"
+    with test_tabs {
+  play(() => {
+    crew = Crew.with_sea_days()
+    rename_vessel(crew.cora, crew.log(crew.cora, "2027-02-01", "2027-02-05"), "Petrel")
+    coras = "cora, Petrel, Feb 1 – Feb 5, 2027"
+    tab = crew.cora.open_tab("/review")
+    expect first_cells(tab)[1] == "cora For another coordinator"
+    tick(tab, [coras, "cy, Kestrel, Jan 6 – Jan 10, 2027"])
+    tab.click("Accept ticked")
+    expect tab.is_visible("1 of the 2 overlaps a trip that's waiting or accepted.")
+    tab.click("Accept")
+    expect crew.histories() == [["cora accepted: "]]
+    expect tab.texts(css(".receipt li")) == ["{coras}: Nobody can accept or reject their own trip."]
+
+    admins_tab = crew.admin.open_tab("/review")
+    expect first_cells(admins_tab) == ["cora Sent again"]
+    tick(admins_tab, [coras])
+    accept_ticked(admins_tab, "Accept 1 trip?")
+    expect admins_tab.is_visible("0 trips were accepted.")
+    expect admins_tab.texts(css(".receipt li")) == ["{coras}: {needs_a_look}"]
   })
 }
 

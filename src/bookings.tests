@@ -44,6 +44,18 @@ test "a clash is refused, naming the other booking, until that's cancelled" {
   })
 }
 
+test "a clash gives one date for a booking of one day, and otherwise both with their years" {
+  play(() => {
+    crew = Crew.with_sea_days()
+    _ = crew.book("di", "2027-09-09", "2027-09-09", is_training: true)
+    _ = crew.book("di", "2027-12-28", "2028-01-03", is_training: true)
+    expect crew.book("di", "2027-09-08", "2027-09-10", is_training: true) fails e
+      and e.message == "That clashes with di's booking on Kestrel, Sep 9, 2027."
+    expect crew.book("di", "2028-01-01", "2028-01-05", is_training: true) fails e
+      and e.message == "That clashes with di's booking on Kestrel, Dec 28, 2027 – Jan 3, 2028."
+  })
+}
+
 test "a booking sails from today to 730 days ahead, and keeps a sailing day that has passed" {
   play(() => {
     crew = Crew.with_sea_days()

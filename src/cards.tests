@@ -8,7 +8,7 @@ import ../share/standing { CatchUp, Standing }
 import ./account
 import ./booking { sample_plan }
 import ./bookings
-import ./crew { seasoned_observer }
+import ./crew { Crew, seasoned_observer }
 import ./gear { Gear }
 import ./helpers {
   accept_trip, add_gear, edit_gear, invited, joined, reject_trip, rename_vessel, retire, sail,
@@ -284,6 +284,41 @@ test "the planner warns of a lapse before landing, and keeps waiting trips apart
       "After landing on Mar 3, 2027, it would be 7 sea days short.",
       "With the trips waiting for review, it would be current until it lapses on Mar 6, 2027.",
     ]
+  })
+}
+
+test "the planner takes a trip of 1 to 366 days that sails up to 730 days ahead" with test_tabs {
+  play(() => {
+    tab = Crew.with_sea_days().ann.open_tab("/")
+    tab.click("Trawl")
+    warning = "It lapses on May 4, 2027, before this trip could be accepted."
+    hint = "Try a trip of up to 366 days that sails in the next two years. Nothing is saved."
+    trials: List<(Text, Text, List<Text>)> = [
+      (
+        "2029-02-28",
+        "10",
+        [
+          "After landing on Mar 9, 2029, it would be current until it lapses on May 29, 2029.",
+          warning,
+        ],
+      ),
+      (
+        "2027-03-01",
+        "366",
+        [
+          "After landing on Feb 29, 2028, it would be current until it lapses on May 20, 2028.",
+          warning,
+        ],
+      ),
+      ("2029-03-01", "10", [hint]),
+      ("2027-03-01", "0", [hint]),
+      ("2027-03-01", "367", [hint]),
+    ]
+    for (sailing, days, shown) in trials {
+      tab.type("Sailing on", sailing)
+      tab.type("Days at sea", days)
+      expect tab.texts(css(".plan p")) == shown
+    }
   })
 }
 

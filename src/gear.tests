@@ -1,6 +1,7 @@
 import test_tabs { css }
 import server/scenarios { TestClient, anonymous, wait }
 import ../share/requirement { Requirement }
+import ./crew { Crew }
 import ./helpers { add_gear, edit_gear, invited, joined, retire, set_requirement, signed_in }
 import ./main { play }
 
@@ -87,5 +88,33 @@ test "an observer sees who set each requirement and when, with the newest first"
       "5 sea days in 90 days Set by cora on Mar 1, 2027",
       "50 sea days in 90 days Set by cora on Mar 1, 2027",
     ]
+  })
+}
+
+test "a form offers retired gear only to what already has it, and each refusal says why"
+    with test_tabs {
+  play(() => {
+    crew = Crew.with_sea_days()
+    (_, weir) = (add_gear(crew.cora, "Pots"), add_gear(crew.cora, "Weir"))
+    booking = crew.book("ann", "2027-03-10", "2027-03-17")
+    for id in [crew.trawl, weir] { retire(crew.cora, id) }
+
+    tab = crew.cora.open_tab("/board/{booking}")
+    tab.click("Change")
+    expect tab.texts(css("option")) == ["Pots", "Trawl"]
+    tab.type("Port", "Homer")
+    tab.click("Save")
+    expect tab.is_visible("Trawl has been retired. Choose gear that's in use.")
+    expect crew.cora.open_tab("/board/find").texts(css("option")) == ["Choose…", "Pots"]
+    expect crew.cy.open_tab("/trips/{crew.waiting[0]}/edit").texts(css("option"))
+      == ["Choose…", "Pots", "Trawl"]
+
+    expect crew.log(crew.ann, "2027-02-20", "2027-02-22") fails e
+      and e.message == "Trawl has been retired, so it takes no new trips."
+    unknown = Crew { ..crew, trawl: "harpoon" }
+    expect unknown.log(crew.ann, "2027-02-20", "2027-02-22") fails e
+      and e.message == "Choose a kind of gear."
+    expect unknown.book("ann", "2027-04-01", "2027-04-02") fails e
+      and e.message == "Choose a kind of gear."
   })
 }

@@ -8,6 +8,7 @@ import ../share/typed_text { isolated }
 import ./account { UserName }
 import ./booking { Plan, sample_plan }
 import ./bookings
+import ./crew { Crew }
 import ./gear
 import ./helpers {
   add_gear, as_seen, call_off, id_of, invited, reject_trip, retire, rewrite, signed_in, waiting,
@@ -234,4 +235,22 @@ test "on every screen, the longest unbroken text stays in view" {
 test "on every screen for bookings, the longest unbroken text stays in view" {
   set_time_limit(5m)
   play(() => tour_bookings(length => "W".repeat(length), tab => check_widths(tab)))
+}
+
+test "a trip and a booking each have two addresses, which differ only in what the navigation marks" {
+  play(() => {
+    crew = Crew.with_sea_days()
+    (trip, booking) = (crew.waiting[0], crew.book("ann", "2027-03-10", "2027-03-17"))
+    screens: List<(Text, List<Text>, List<Text>)> = [
+      ("/review/{trip}", ["Reject", "Accept"], ["Review 1"]),
+      ("/trips/{trip}", ["Reject", "Accept"], ["Logbook"]),
+      ("/board/{booking}", ["Cancel booking", "Change"], ["Board"]),
+      ("/bookings/{booking}", ["Cancel booking", "Change"], []),
+    ]
+    for (address, buttons, marked) in screens {
+      tab = crew.cora.open_tab(address)
+      expect buttons.all(button => tab.is_enabled(button))
+      expect tab.texts(css("nav [aria-current=page]")) == marked
+    }
+  })
 }

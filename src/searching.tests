@@ -43,6 +43,27 @@ test "a booking is found by its training mark, dates, status or reason, whicheve
   })
 }
 
+test "a closed booking is found only if its own row has every word, and passes the filter" {
+  play(() => {
+    crew = Crew.with_sea_days()
+    report = sample_report(crew.trawl, "2027-03-01", "2027-03-01")
+    anns = crew.book("ann", "2027-03-01", "2027-03-01")
+    _ = crew.ann.send(Server.trips.log_booking(anns, report))
+    call_off(crew.cora, crew.book("bo", "2027-09-09", "2027-09-11", is_training: true), "No fuel")
+    tab = crew.cora.open_tab("/board?show=closed")
+    expect found_by(tab, "Logged") == ["ann"]
+    expect found_by(tab, "Sep 9") == ["bo"] and found_by(tab, "Sept") == ["bo"]
+    expect found_by(tab, "from Kodiak") == ["bo", "ann"] and found_by(tab, "fuel Logged") == []
+
+    search(tab, "")
+    tab.click("Filter by Status")
+    tab.click(css("label", showing: "Logged"))
+    tab.press("escape")
+    wait(2s)
+    expect tab.texts(css("tbody a")) == ["ann"] and found_by(tab, "fuel") == []
+  })
+}
+
 // Gives Cy a booking in each status, and with each verdict, mark and need for attention.
 fn book_one_of_each(crew: Crew) {
   (cy_id, pots) = (id_of(crew.admin, "cy"), add_gear(crew.cora, "Pots", 1))
