@@ -7,7 +7,8 @@ import ../share/requirements { Requirements }
 import ./access
 import ./account
 import ./names
-import ./state { GearName, SavedGear, Signature, State }
+import ./saved_gear { GearName, SavedGear, Signature }
+import ./state { State }
 
 pub data Gear { name: GearName, requirement: Requirement, is_retired: Bool = false }
 pub data GearKind { key id: Text, gear: Gear, requirements: Requirements }

@@ -2,6 +2,8 @@
 // synced to a log on disk before the reply is sent.
 part account_rules
 part booking_rules
+part state_specs
+part state_writers
 part trip_rules
 
 import calls { Seen }
@@ -12,47 +14,15 @@ import server/private_rows { Private }
 import server/saved_state
 import server/store
 import ../share/report { Dates, Report }
-import ../share/requirement { Requirement }
-import ../share/requirements { Requirements, Setting }
 import ../share/sailing { may_sail_on }
 import ./booking { Booked, Booking, clash }
 import ./roles { Role }
+import ./saved_gear { SavedGear, Signature }
 import ./trip { Action, Event, LoggedTrip, Ticks, Trip, Version }
 
-// A form shows the message that follows each `where`.
+// A form shows the message that follows `where`.
 pub type UserName = Text
   where not it.is_blank() and it.char_count() <= 100, "Enter a name of up to 100 characters."
-
-pub type GearName = Text
-  where not it.is_blank() and it.char_count() <= 40, "Enter a name of up to 40 characters."
-
-// Who set a requirement, and the program's date when they did.
-pub data Signature { by_id: Text, on: Date }
-
-// A requirement from before the record was kept has no signature.
-pub data SavedRequirement { requirement: Requirement, signed: Signature? }
-
-pub data SavedGear {
-  name: GearName,
-  requirement: Requirement,
-  is_retired: Bool = false,
-  signed: Signature? = none,
-  earlier: List<SavedRequirement> = [],
-}
-
-// Every requirement that it has had, in the order that they were set.
-pub fn SavedGear.record(self) -> List<SavedRequirement> {
-  claim result.size == @earlier.size + 1 and result[..@earlier.size] == @earlier
-  claim result.last()?.requirement == @requirement and result.last()?.signed == @signed
-
-  @earlier + [SavedRequirement { requirement: @requirement, signed: @signed }]
-}
-
-pub fn SavedGear.requirements(self) -> Requirements {
-  settings =
-    @record().map(it => Setting { requirement: it.requirement, set_on: it.signed?.on.day_number() })
-  Requirements { settings }
-}
 
 // Whether the record is as it was, apart from one signed entry if the requirement is new.
 pub fn keeps_record(was: SavedGear?, kind: SavedGear, signature: Signature) -> Bool {
@@ -136,16 +106,6 @@ pub State is store.Tables
 
 pub fn State.is_admitted(self, user_id: Str) -> Bool { not @unadmitted.has(user_id) }
 
-pub fn State.add_waiting(edit self, user_id: Str, name: UserName) {
-  @names.insert(user_id, name)
-  @unadmitted.insert(user_id, ())
-}
-
-pub fn State.admit(edit self, user_id: Str, name: UserName) {
-  @names.put(user_id, name)
-  @unadmitted.remove(user_id)
-}
-
 // The date in the program's time zone.
 pub fn State.today(self, now: Moment) -> Date { date_in(@time_zone, now) }
 
@@ -163,146 +123,6 @@ pub const max_unaccepted_entries = 1_000
 // How many history entries an observer has, leaving out those of their accepted trips.
 pub fn State.unaccepted_entries(self, observer_id: Str) -> Size {
   @trips.sum_by(it => it.unaccepted, observer_id)
-}
-
-pub fn State.add_trip(edit self, tx: saved_state.Tx, id: Str, report: Report) {
-  @trips.insert(id, Private(tx.user_id, Trip { report, sent_at: tx.now }))
-  @history.insert((id, 1), Private(tx.user_id, event_for(tx, :logged(report))))
-}
-
-// What a coordinator had in front of them when they decided.
-pub type Look = opened(Seen<Version>) | ticked(Seen<Ticks>)
-
-// Saves a trip's next revision, and the action that led to it.
-pub fn State.change_trip(
-  edit self,
-  tx: saved_state.Tx,
-  logged: LoggedTrip,
-  action: Action,
-  look: Look? = none,
-) {
-  // The rules' proofs know only these claims about it, which keeps them short.
-  spec entry_key = (logged.id, logged.trip.revision + 1)
-  claim identical(self, State { ..old self, trips: @trips, history: @history })
-  claim @trips.differs_only_at(old @trips, logged.id)
-  claim @trips.row(logged.id) is some(stored)
-    and stored.owner == logged.observer_id
-    and follows(opened(stored), logged.trip, action)
-  claim @history.differs_only_at(old @history, entry_key) and (old @history).row(entry_key) is none
-  claim @history.row(entry_key) is some(entry)
-    and entry.owner == logged.observer_id
-    and identical(opened(entry).action, action)
-    and opened(entry).by_id == tx.user_id
-    and opened(entry).at == tx.now
-
-  // Whichever mutation makes a decision, it's about the revision that the coordinator saw. A tick
-  // only accepts a trip, and only one that's waiting and has had no change since it was logged.
-  proved require if action is :accepted(_) | :rejected(_) {
-    match look {
-      some(:opened(seen)) =>
-        seen.value.id == logged.id and seen.value.revision == logged.trip.revision
-      some(:ticked(seen)) => action is :accepted(_)
-        and logged.trip.status is :waiting
-        and logged.trip.revision == 1
-        and any tick in seen.value {
-          tick.id == logged.id and tick.revision == logged.trip.revision
-        }
-      none => false
-    }
-  }
-
-  trip = logged.trip.after(action, tx.now)
-  @trips.put(logged.id, Private(logged.observer_id, trip))
-  @history.insert((logged.id, trip.revision), Private(logged.observer_id, event_for(tx, action)))
-}
-
-spec fn follows(trip: Trip, was: Trip, action: Action) -> Bool {
-  trip.revision == was.revision + 1 and match action {
-    :logged(report) | :edited(report) => trip.status is :waiting and identical(trip.report, report)
-    :accepted(_) => trip.status is :accepted and identical(trip.report, was.report)
-    :rejected(_) => trip.status is :rejected and identical(trip.report, was.report)
-    :withdrew => trip.status is :withdrawn and identical(trip.report, was.report)
-  }
-}
-
-// Whether the trip is waiting as it was first logged, at this revision, and isn't the user's own.
-pub spec fn State.awaits(self, version: Version, user_id: Str) -> Bool {
-  @trips.row(version.id) is some(stored)
-    and stored.owner != user_id
-    and opened(stored).status is :waiting
-    and opened(stored).revision == version.revision == 1
-}
-
-// Whether the trip has gone on by one revision since `before`, with this new entry in its history.
-spec fn State.has_stepped(self, before: State, id: Str, event: Event) -> Bool {
-  before.trips.row(id) is some(was)
-    and @trips.row(id) is some(stored)
-    and stored.owner == was.owner
-    and follows(opened(stored), opened(was), event.action)
-    and before.history.row((id, opened(stored).revision)) is none
-    and @history.row((id, opened(stored).revision)) is some(entry)
-    and entry.owner == was.owner
-    and identical(opened(entry), event)
-}
-
-// Each ticked trip that was waiting as it was logged gains this entry, and nothing else changes.
-pub spec fn State.has_accepted_just(
-  self,
-  before: State,
-  ticks: [Version],
-  user_id: Str,
-  event: Event,
-) -> Bool {
-  identical(self, State { ..before, trips: @trips, history: @history })
-    and (every id: Text {
-      if any tick in ticks { tick.id == id and before.awaits(tick, user_id) } {
-        @has_stepped(before, id, event)
-      } else {
-        identical(@trips.row(id), before.trips.row(id))
-      }
-    })
-    and every id: Text {
-      every revision: Int {
-        identical(@history.row((id, revision)), before.history.row((id, revision)))
-          or any tick in ticks {
-            tick.id == id and tick.revision + 1 == revision and before.awaits(tick, user_id)
-          }
-      }
-    }
-}
-
-fn event_for(tx: saved_state.Tx, action: Action) -> Event {
-  Event { action, by_id: tx.user_id, at: tx.now }
-}
-
-// Whether this is what's saved under the booking's id.
-pub spec fn State.holds(self, booked: Booked) -> Bool {
-  @bookings.row(booked.id) is some(stored)
-    and stored.owner == booked.observer_id
-    and identical(opened(stored), booked.booking)
-}
-
-pub spec fn State.is_open_booking(self, id: Str, observer_id: Str) -> Bool {
-  @bookings.row(id) is some(stored)
-    and stored.owner == observer_id
-    and opened(stored).status is :open
-}
-
-// Whether the observer has no open booking, other than `own_id`, that clashes with these dates.
-pub spec fn State.is_free(self, observer_id: Str, own_id: Str, dates: Dates) -> Bool {
-  every id: Text {
-    if id != own_id and @is_open_booking(id, observer_id) and @bookings.row(id) is some(stored) {
-      not clash(dates, opened(stored).plan.dates)
-    }
-  }
-}
-
-pub fn State.save_booking(edit self, booked: Booked) {
-  // main.stet lets this make a private row, so it mustn't be a way to save a trip.
-  claim identical(self, State { ..old self, bookings: @bookings })
-  claim @bookings.differs_only_at(old @bookings, booked.id) and @holds(booked)
-
-  @bookings.put(booked.id, Private(booked.observer_id, booked.booking))
 }
 
 pub const database = saved_state.Database<State>.new()

@@ -2,7 +2,9 @@
 // would notice if a rule were weakened or removed.
 
 import ../share/report { Report, day, sample_report }
+import ../share/requirement { Requirement }
 import ./booking { BookingStatus, Plan, sample_plan }
+import ./saved_gear { SavedRequirement }
 import ./trip { Status }
 
 const trawl = SavedGear { name: "Trawl", requirement: Requirement { days: 10, period: 90 } }
