@@ -10,7 +10,7 @@ fn all_saved_bookings(
 ) -> Bool {
   after.bookings.all_changes(before.bookings, (_, old_row, new_row) => {
     saved = new_row else return true
-    is_allowed(saved.owner, old_row.map(row => opened(row)), opened(saved))
+    is_allowed(saved.owner, old_row.map(row => contents_of(row)), contents_of(saved))
   })
 }
 
@@ -48,7 +48,7 @@ fn check_closings(before: State, after: State, edit tx: saved_state.Tx) {
   kept_stays = tx.keeps_rule("a booking is never deleted or given to someone else", stays)
   proved require kept_stays
 
-  was_open = after.bookings.all_old_rows(before.bookings, row => opened(row).status is :open)
+  was_open = after.bookings.all_old_rows(before.bookings, row => contents_of(row).status is :open)
   kept_closed = tx.keeps_rule("a logged or cancelled booking never changes", was_open)
   proved require kept_closed
 
@@ -90,7 +90,7 @@ fn check_plans(before: State, after: State, edit tx: saved_state.Tx) {
 
   are_apart = after.bookings.all_changes(before.bookings, (id, _, new_row) => {
     saved = new_row else return true
-    booking = opened(saved)
+    booking = contents_of(saved)
     booking.status is not :open or has_no_clash(after, saved.owner, id, booking.plan.dates)
   })
 
@@ -104,7 +104,7 @@ fn has_no_clash(db: State, observer_id: Str, own_id: Str, dates: Dates) -> Bool 
   ids = db.bookings.all_with_key(it => it.open, observer_id).keys()
   prove every id: Text { ids.has(id) == db.is_open_booking(id, observer_id) }
   for id in ids {
-    other = opened(db.bookings.get(id) else panic("it has just been listed"))
+    other = contents_of(db.bookings.get(id) else panic("it has just been listed"))
     if id != own_id and clash(dates, other.plan.dates) { return false }
   }
 

@@ -1,7 +1,9 @@
-// What the server saves, and the rules that it follows. Rows are held in memory, and each change is
-// synced to a log on disk before the reply is sent.
+// The server's tables. Rows are held in memory, and each change is synced to a log on disk before
+// the reply is sent. Every change has to pass `State.rules`, whose rules are all in the four parts
+// that end in _rules.
 part account_rules
 part booking_rules
+part gear_rules
 part state_specs
 part state_writers
 part trip_rules
@@ -23,27 +25,6 @@ import ./trip { Action, Event, LoggedTrip, Ticks, Trip, Version }
 // A form shows the message that follows `where`.
 pub type UserName = Text
   where not it.is_blank() and it.char_count() <= 100, "Enter a name of up to 100 characters."
-
-// Whether the record is as it was, apart from one signed entry if the requirement is new.
-pub fn keeps_record(was: SavedGear?, kind: SavedGear, signature: Signature) -> Bool {
-  match was {
-    none => kind.earlier.is_empty() and kind.signed == signature
-    some(same) if same.requirement == kind.requirement =>
-      kind.earlier == same.earlier and kind.signed == same.signed
-    some(other) => kind.earlier == other.record() and kind.signed == signature
-  }
-}
-
-// After a kind's first day, no change that the rules allow alters what an earlier day is judged by.
-pub proof fn earlier_days_stay(was: SavedGear, kind: SavedGear, signature: Signature, day: Int) {
-  spec today = signature.on.day_number()
-
-  require keeps_record(was, kind, signature)
-  require if was.record()[0].signed is some(added) { added.on.day_number() < today }
-  require day < today
-
-  claim kind.requirements().on_earlier_day(day) == was.requirements().on_earlier_day(day)
-}
 
 pub data TripIndexes {
   owner: store.Index<Text>,
@@ -125,6 +106,11 @@ pub fn State.unaccepted_entries(self, observer_id: Str) -> Size {
   @trips.sum_by(it => it.unaccepted, observer_id)
 }
 
+// Looks inside anyone's private row. A claim in main.stet lets no code but the rules call this.
+fn contents_of<T: Copy>(stored: Private<T>) -> T {
+  stored.read(private_rows.read_as(stored.owner)) else panic("its owner can read a row")
+}
+
 pub const database = saved_state.Database<State>.new()
 
 // Users sign in with an email address that they've shown is theirs. Their session is in a cookie.
@@ -146,53 +132,24 @@ pub State is saved_state.Stored {
   // This runs after every change, whichever mutation, job or sign-up made it. If a rule is broken,
   // nothing is saved. Each `proved require` has `stet prove` show that no mutation breaks its rule.
   fn rules(before: State, after: State, edit tx: saved_state.Tx) {
+    // A new table won't compile until it's listed here, as a reminder to give it rules.
     State {
       names: _,
       unadmitted: _,
       invited_by: _,
-      gear,
-      time_zone,
+      gear: _,
+      time_zone: _,
       trips: _,
       history: _,
       bookings: _,
     } = after
 
-    is_coordinator = tx.role >= Role.coordinator.rank()
-
-    is_same_gear = gear.all_changes(before.gear, (_, _, _) => false)
-    kept_requirements =
-      tx.keeps_rule("only a coordinator sets a requirement", is_coordinator or is_same_gear)
-    proved require kept_requirements
-
-    is_same_zone = time_zone == before.time_zone
-    kept_zone =
-      tx.keeps_rule("only a coordinator sets the time zone", is_coordinator or is_same_zone)
-    proved require kept_zone
-
-    // Without one there's no today, and so no card.
-    has_known_zone = is_same_zone or tzdata.load(time_zone) is not none
-    kept_known_zone = tx.keeps_rule("the time zone is one that exists", has_known_zone)
-    proved require kept_known_zone
-
-    gear_stays = gear.all_changes(before.gear, (_, _, kind) => kind is not none)
-    kept_gear = tx.keeps_rule("a kind of gear is never deleted", gear_stays)
-    proved require kept_gear
-
-    (user_id, now) = (copy tx.user_id, tx.now)
-    is_on_record = gear.all_changes(before.gear, (_, was, kind) => {
-      keeps_record(was, kind else return true, Signature { by_id: user_id, on: before.today(now) })
-    })
-
-    kept_record = tx.keeps_rule(
-      "each new requirement is added to a record that's never rewritten",
-      is_on_record,
-    )
-    proved require kept_record
-
+    check_gear(before, after, edit tx)
+    check_time_zone(before, after, edit tx)
     check_admissions(before, after, edit tx)
     check_names(before, after, edit tx)
-    check_who_changes_trips(before, after, edit tx)
     check_decisions(before, after, edit tx)
+    check_who_changes_trips(before, after, edit tx)
     check_reports(before, after, edit tx)
     check_history(before, after, edit tx)
     check_new_entries(before, after, edit tx)

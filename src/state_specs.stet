@@ -17,8 +17,8 @@ spec fn follows(trip: Trip, was: Trip, action: Action) -> Bool {
 pub spec fn State.awaits(self, version: Version, user_id: Str) -> Bool {
   @trips.row(version.id) is some(stored)
     and stored.owner != user_id
-    and opened(stored).status is :waiting
-    and opened(stored).revision == version.revision == 1
+    and contents_of(stored).status is :waiting
+    and contents_of(stored).revision == version.revision == 1
 }
 
 // Whether the trip has gone on by one revision since `before`, with this new entry in its history.
@@ -26,11 +26,11 @@ spec fn State.has_stepped(self, before: State, id: Str, event: Event) -> Bool {
   before.trips.row(id) is some(was)
     and @trips.row(id) is some(stored)
     and stored.owner == was.owner
-    and follows(opened(stored), opened(was), event.action)
-    and before.history.row((id, opened(stored).revision)) is none
-    and @history.row((id, opened(stored).revision)) is some(entry)
+    and follows(contents_of(stored), contents_of(was), event.action)
+    and before.history.row((id, contents_of(stored).revision)) is none
+    and @history.row((id, contents_of(stored).revision)) is some(entry)
     and entry.owner == was.owner
-    and identical(opened(entry), event)
+    and identical(contents_of(entry), event)
 }
 
 // Each ticked trip that was waiting as it was logged gains this entry, and nothing else changes.
@@ -65,20 +65,20 @@ pub spec fn State.has_accepted_just(
 pub spec fn State.holds(self, booked: Booked) -> Bool {
   @bookings.row(booked.id) is some(stored)
     and stored.owner == booked.observer_id
-    and identical(opened(stored), booked.booking)
+    and identical(contents_of(stored), booked.booking)
 }
 
 pub spec fn State.is_open_booking(self, id: Str, observer_id: Str) -> Bool {
   @bookings.row(id) is some(stored)
     and stored.owner == observer_id
-    and opened(stored).status is :open
+    and contents_of(stored).status is :open
 }
 
 // Whether the observer has no open booking, other than `own_id`, that clashes with these dates.
 pub spec fn State.is_free(self, observer_id: Str, own_id: Str, dates: Dates) -> Bool {
   every id: Text {
     if id != own_id and @is_open_booking(id, observer_id) and @bookings.row(id) is some(stored) {
-      not clash(dates, opened(stored).plan.dates)
+      not clash(dates, contents_of(stored).plan.dates)
     }
   }
 }

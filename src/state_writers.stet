@@ -34,13 +34,13 @@ pub fn State.change_trip(
   claim @trips.differs_only_at(old @trips, logged.id)
   claim @trips.row(logged.id) is some(stored)
     and stored.owner == logged.observer_id
-    and follows(opened(stored), logged.trip, action)
+    and follows(contents_of(stored), logged.trip, action)
   claim @history.differs_only_at(old @history, entry_key) and (old @history).row(entry_key) is none
   claim @history.row(entry_key) is some(entry)
     and entry.owner == logged.observer_id
-    and identical(opened(entry).action, action)
-    and opened(entry).by_id == tx.user_id
-    and opened(entry).at == tx.now
+    and identical(contents_of(entry).action, action)
+    and contents_of(entry).by_id == tx.user_id
+    and contents_of(entry).at == tx.now
 
   // Whichever mutation makes a decision, it's about the revision that the coordinator saw. A tick
   // only accepts a trip, and only one that's waiting and has had no change since it was logged.

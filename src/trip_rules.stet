@@ -1,16 +1,11 @@
 // The part of `State.rules` that's about trips.
 part of state
 
-// Only the rules may call this, which a claim in main.stet sees to.
-fn opened<T: Copy>(stored: Private<T>) -> T {
-  stored.read(private_rows.read_as(stored.owner)) else panic("its owner can read a row")
-}
-
 // Tests each trip that a change adds or alters, given its owner, what it was and what it becomes.
 fn all_saved_trips(before: State, after: State, is_allowed: fn(Str, Trip?, Trip) -> Bool) -> Bool {
   after.trips.all_changes(before.trips, (_, old_row, new_row) => {
     saved = new_row else return true
-    is_allowed(saved.owner, old_row.map(row => opened(row)), opened(saved))
+    is_allowed(saved.owner, old_row.map(row => contents_of(row)), contents_of(saved))
   })
 }
 
@@ -30,7 +25,7 @@ fn has_same_report(was: Trip?, trip: Trip) -> Bool {
   was?.report == trip.report
 }
 
-fn check_who_changes_trips(before: State, after: State, edit tx: saved_state.Tx) {
+fn check_decisions(before: State, after: State, edit tx: saved_state.Tx) {
   (user_id, is_coordinator) = (copy tx.user_id, tx.role >= Role.coordinator.rank())
 
   not_own = all_saved_trips(before, after, (owner, _, trip) => {
@@ -48,21 +43,30 @@ fn check_who_changes_trips(before: State, after: State, edit tx: saved_state.Tx)
     tx.keeps_rule("only a coordinator accepts or rejects a trip", by_coordinator)
   proved require kept_by_coordinator
 
-  by_observer = all_saved_trips(before, after, (owner, was, trip) => {
-    owner == user_id or (trip.status.is_decided() and has_same_report(was, trip))
-  })
-
-  kept_by_observer = tx.keeps_rule("only its observer logs, edits or withdraws a trip", by_observer)
-  proved require kept_by_observer
-}
-
-fn check_decisions(before: State, after: State, edit tx: saved_state.Tx) {
   not_withdrawn = all_saved_trips(before, after, (_, was, trip) => {
     not trip.status.is_decided() or was?.status != :withdrawn
   })
 
   kept_not_withdrawn = tx.keeps_rule("a withdrawn trip can't be decided", not_withdrawn)
   proved require kept_not_withdrawn
+
+  has_reason = after.history.all_changes(before.history, (_, _, new_row) => {
+    :rejected(reason) = contents_of(new_row else return true).action else return true
+    not reason.is_blank()
+  })
+
+  kept_has_reason = tx.keeps_rule("a rejection has a reason", has_reason)
+  proved require kept_has_reason
+}
+
+fn check_who_changes_trips(before: State, after: State, edit tx: saved_state.Tx) {
+  user_id = copy tx.user_id
+  by_observer = all_saved_trips(before, after, (owner, was, trip) => {
+    owner == user_id or (trip.status.is_decided() and has_same_report(was, trip))
+  })
+
+  kept_by_observer = tx.keeps_rule("only its observer logs, edits or withdraws a trip", by_observer)
+  proved require kept_by_observer
 }
 
 fn check_reports(before: State, after: State, edit tx: saved_state.Tx) {
@@ -108,8 +112,8 @@ fn check_history(before: State, after: State, edit tx: saved_state.Tx) {
 
   is_recorded = after.trips.all_changes(before.trips, (id, old_row, new_row) => {
     saved = new_row else return true
-    revision = (old_row.map(row => opened(row).revision) else 0) + 1
-    opened(saved).revision == revision
+    revision = (old_row.map(row => contents_of(row).revision) else 0) + 1
+    contents_of(saved).revision == revision
       and after.history.has((id, revision))
       and not before.history.has((id, revision))
   })
@@ -127,7 +131,7 @@ fn check_new_entries(before: State, after: State, edit tx: saved_state.Tx) {
   (user_id, now) = (copy tx.user_id, tx.now)
 
   is_signed = after.history.all_changes(before.history, (_, _, new_row) => {
-    event = opened(new_row else return true)
+    event = contents_of(new_row else return true)
     event.by_id == user_id and event.at == now
   })
 
@@ -137,23 +141,15 @@ fn check_new_entries(before: State, after: State, edit tx: saved_state.Tx) {
   is_true = after.history.all_changes(before.history, ((id, revision), _, new_row) => {
     entry = new_row else return true
     saved = after.trips.get(id) else return false
-    (was, trip) = (before.trips.get(id).map(row => opened(row)), opened(saved))
+    (was, trip) = (before.trips.get(id).map(row => contents_of(row)), contents_of(saved))
     entry.owner == saved.owner
       and trip.revision == revision
       and was?.revision != revision
-      and describes(opened(entry).action, was, trip)
+      and describes(contents_of(entry).action, was, trip)
   })
 
   kept_true = tx.keeps_rule("a history entry says what happened to its trip", is_true)
   proved require kept_true
-
-  has_reason = after.history.all_changes(before.history, (_, _, new_row) => {
-    :rejected(reason) = opened(new_row else return true).action else return true
-    not reason.is_blank()
-  })
-
-  kept_has_reason = tx.keeps_rule("a rejection has a reason", has_reason)
-  proved require kept_has_reason
 }
 
 // This doesn't call `Trip.after`, or a mistake there would be in the rule too.
