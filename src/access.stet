@@ -1,8 +1,9 @@
 // Who may see and do what. Queries and mutations get their rows from these functions, and don't
-// test the user themselves.
+// test the user themselves. One that's only for coordinators just takes `Staff`.
 import calls
 import time { Date }
-import server/backend { User }
+import server/backend { Staff, User }
+import server/members { Member }
 import server/private_rows { Private }
 import ./booking { Booked }
 import ./roles { Role }
@@ -27,6 +28,15 @@ pub fn check_may_decide(db: State, user: User) {
   if not is_coordinator(user) {
     fail calls.forbidden("Only a coordinator can accept or reject a trip.")
   }
+}
+
+pub fn check_admin(staff: Staff) {
+  if not is_admin(User.of_staff(staff)) { fail calls.forbidden("You aren't allowed to do that.") }
+}
+
+// This is for the page to know what to offer. server/members applies the same rule to each change.
+pub fn may_change_account(user: User, member: Member) -> Bool {
+  member.role < user.role or (member.role == user.role and is_admin(user) and member.id != user.id)
 }
 
 pub fn may_rename_self(db: State, user: User) -> Bool {

@@ -5,13 +5,12 @@
 // Nothing here sets a password or an address, since whoever can do that can sign in as anyone, and
 // read what's private to them. People choose their own passwords, by a link that's mailed to them.
 import calls { Edit }
-import server/backend { After, Staff, Tx }
+import server/backend { After, Staff, Tx, User }
 import server/members { Member }
 import server/password_reset
-import ./account
+import ./access
 import ./account { UserName }
 import ./account_mail
-import ./roles
 import ./roles { Role }
 import ./state { database, State }
 
@@ -43,6 +42,7 @@ pub data Person {
 }
 
 export query list(staff: Staff) -> List<Person> {
+  user = User.of_staff(staff)
   database.members().list().items.map(member => Person {
     id: member.id,
     name: account.name_of(database.state(), member.id),
@@ -52,8 +52,7 @@ export query list(staff: Staff) -> List<Person> {
     is_admitted: database.state().is_admitted(member.id),
     is_invited: member.invited,
     is_disabled: member.disabled,
-    may_change: member.role < staff.role
-      or (member.role == staff.role and staff.role >= Role.admin.rank() and member.id != staff.id),
+    may_change: access.may_change_account(user, member),
   })
 }
 
@@ -63,20 +62,20 @@ fn is_waiting(db: State, member: Member) -> Bool {
 }
 
 export query count_waiting(staff: Staff) -> Int {
-  roles.check_at_least(staff.role, :admin)
+  access.check_admin(staff)
   database.members().list().items.count(member => is_waiting(database.state(), member))
 }
 
 // They get the name that the admin confirmed, even if they've just changed their own.
 export mutation admit(staff: Staff, edit db: State, edit tx: Tx, id: Text, name: UserName) {
-  roles.check_at_least(staff.role, :admin)
+  access.check_admin(staff)
   member = tx.members.get(id) else fail calls.not_found("There's no such account.")
   if not is_waiting(db, member) { fail calls.forbidden("That account is no longer waiting.") }
   db.admit(id, name)
 }
 
 export mutation rename(staff: Staff, edit db: State, id: Text, change: Edit<UserName>) -> UserName {
-  roles.check_at_least(staff.role, :admin)
+  access.check_admin(staff)
   name = change.over(db.names.get(id) else fail calls.not_found("There's no such account."))
   db.names.put(id, name)
   name
@@ -94,13 +93,13 @@ data Invitation { name: UserName, email: Text, role: Role }
 
 Invitation is backend.Change {
   fn save(self, staff: Staff, edit db: State, edit tx: Tx) {
-    if @role is not :observer { roles.check_at_least(staff.role, :admin) }
+    if @role is not :observer { access.check_admin(staff) }
     member = password_reset.invite(edit tx, @email, members.as_staff(staff), database)
     members.set_role(edit tx, member.id, @role.rank(), members.as_staff(staff), database)
     db.invited_by.put(member.id, tx.user_id)
 
     // A coordinator who sends an invitation again changes neither its name nor whether it waits.
-    if staff.role >= Role.admin.rank() {
+    if access.is_admin(User.of_staff(staff)) {
       db.admit(member.id, @name)
     } else if not db.names.has(member.id) {
       db.add_waiting(member.id, @name)
@@ -130,7 +129,7 @@ fn withdraw_invitations_from(staff: Staff, edit db: State, edit tx: Tx, sender_i
 }
 
 export mutation set_role(staff: Staff, edit db: State, edit tx: Tx, id: Text, role: Role) {
-  roles.check_at_least(staff.role, :admin)
+  access.check_admin(staff)
   if not db.is_admitted(id) {
     fail calls.forbidden("Admit them before you give them a role.")
   }
@@ -155,7 +154,7 @@ export mutation set_disabled(
     members.disable(edit tx, id, members.as_staff(staff), database)
     withdraw_invitations_from(staff, edit db, edit tx, id)
   } else {
-    roles.check_at_least(staff.role, :admin)
+    access.check_admin(staff)
     members.enable(edit tx, id, members.as_staff(staff), database)
   }
 }
