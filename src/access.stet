@@ -8,7 +8,7 @@ import server/private_rows { Private }
 import ./booking { Booked }
 import ./roles { Role }
 import ./state { State }
-import ./trip { Event, LoggedTrip, Status }
+import ./trip { Event, LoggedTrip, Status, Version }
 
 pub fn is_coordinator(user: User) -> Bool { user.role >= Role.coordinator.rank() }
 pub fn is_admin(user: User) -> Bool { user.role >= Role.admin.rank() }
@@ -126,12 +126,6 @@ pub fn refusal(user: User, logged: LoggedTrip, change: Change) -> Str? {
   refusal_for_status(change, logged.trip.status)
 }
 
-// A rejection is only reversed from the trip's own screen.
-pub fn refusal_to_accept_together(user: User, logged: LoggedTrip) -> Str? {
-  if refusal(user, logged, :accept) is some(reason) { return reason }
-  refusal_for_status(:reject, logged.trip.status)
-}
-
 table refusal_for_user(change: Change, is_own: Bool, coordinates: Bool) -> Str? {
   :update or :withdraw | false | _     => "Only the observer who logged a trip can change it."
   :accept or :reject   | true  | _     => "Nobody can accept or reject their own trip."
@@ -139,12 +133,27 @@ table refusal_for_user(change: Change, is_own: Bool, coordinates: Bool) -> Str? 
   _                    | _     | _     => none
 }
 
+const already_rejected = "This trip has already been rejected."
+
 table refusal_for_status(change: Change, status: Status) -> Str? {
   :update | _          => none
   _       | :withdrawn => "This trip has been withdrawn."
   :accept | :accepted  => "This trip has already been accepted."
-  :reject | :rejected  => "This trip has already been rejected."
+  :reject | :rejected  => already_rejected
   _       | _          => none
+}
+
+// Returns why a ticked trip is left, or none if it may be accepted with the others. A rejection is
+// only reversed from the trip's own screen. An edited trip is decided there too, since the server
+// doesn't know who has looked at it.
+pub fn refusal_to_accept_together(user: User, logged: LoggedTrip, tick: Version) -> Str? {
+  if refusal(user, logged, :accept) is some(reason) { return reason }
+  if logged.trip.status is :rejected { return already_rejected }
+  if logged.trip.is_edited() or Version(logged) != tick {
+    return "This trip has been edited or sent again. Decide it from its own screen."
+  }
+
+  none
 }
 
 // Returns the trip if `user` may make this change to it. Otherwise the page shows why they may not.

@@ -29,7 +29,7 @@ export query queue(staff: Staff, db: State, now: Now) -> List<WaitingTrip> {
     summary: TripSummary(db, logged),
     revision: logged.trip.revision,
     may_decide: access.refusal(user, logged, :accept) is none,
-    is_edited: logged.trip.has_changed(),
+    is_edited: logged.trip.is_edited(),
     has_provisional_booking: provisional.has((logged.observer_id, logged.trip.report.gear_id)),
     shared_days: shared.get(logged.id) else panic("it's waiting"),
   })
@@ -62,8 +62,7 @@ export mutation reject(user: User, edit db: State, edit tx: Tx, seen: Seen<Versi
 
 pub type Outcome = accepted | left(reason: Text)
 
-// Returns what became of each trip, in the order that they were given. The server doesn't know who
-// has opened a trip, so it leaves any that has changed since it was logged.
+// Returns what became of each trip, in the order that they were given.
 export mutation accept_together(
   user: User,
   edit db: State,
@@ -88,12 +87,8 @@ export mutation accept_together(
     invariant is_told(old db, seen.value[..done], user.id, outcomes)
 
     logged = access.visible_trip(db, user, tick.id)
-    if access.refusal_to_accept_together(user, logged) is some(reason) {
+    if access.refusal_to_accept_together(user, logged, tick) is some(reason) {
       outcomes.push(:left(reason))
-    } else if logged.trip.has_changed() or Version(logged) != tick {
-      outcomes.push(
-        :left("This trip has been edited or sent again. Decide it from its own screen.")
-      )
     } else {
       db.change_trip(tx, logged, :accepted(note), look: look)
       outcomes.push(:accepted)

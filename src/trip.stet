@@ -12,8 +12,9 @@ pub fn Status.is_void(self) -> Bool { self is :rejected | :withdrawn }
 // `revision` is the number of events so far. `sent_at` is when its observer last sent it in.
 pub data Trip { report: Report, status: Status = :waiting, revision: Int = 1, sent_at: Moment }
 
-// A waiting trip that has changed since it was logged has been edited or sent again.
-pub fn Trip.has_changed(self) -> Bool { @revision != 1 }
+// Whether a waiting trip has been edited or sent again. Nothing else leaves one waiting at a later
+// revision.
+pub fn Trip.is_edited(self) -> Bool { @revision != 1 }
 
 // A trip that has been read from the store, with its key and its owner.
 pub data LoggedTrip { id: Text, observer_id: Text, trip: Trip }
