@@ -102,7 +102,7 @@ An observer can't open another's saved trip, its history, or another's booking. 
 Everything else, including all of the page, withdrawing a sender's invitations, what else a waiting account is refused, the record as Gear shows it, the preview of a changed requirement, and a trip's overlaps and effect, searching, and which names are the same.
 - A plain model of the rules takes the same generated steps as the server (src/model.tests). Each call has to succeed exactly when the model allows it, and the cards, histories, roster, bookings, board, queue and list of who could go have to agree afterward.
 - A second model does the same for inviting, admitting, renaming, demoting, disabling and enabling, and then tries every link that was mailed (src/people_model.tests).
-- The overlaps in the queue and its confirmation are compared with a calendar, for generated trips (src/overlaps.tests).
+- The overlaps in the queue and its confirmation are compared with a calendar, for generated trips (src/queue_remarks.tests).
 - Each list of bookings is searched for the text of each of its cells (src/searching.tests).
 - The screens that judge an observer are searched for a standing, a verdict or a forecast once their gear is retired (src/cards.tests).
 - Names with invisible characters anywhere in them are tried as kinds of gear and as species (src/lookalikes.tests).

@@ -4,8 +4,7 @@ import time { Date }
 import server/backend { Now, Request, Staff, User }
 import ./access
 import ./booking { Plan }
-import ./gear
-import ./schedule { BookingSummary, Stage, judged_for }
+import ./schedule { BookingSummary, Stage, map_open_bookings }
 import ./state { State, database }
 import ./verdict { Judged }
 
@@ -48,33 +47,8 @@ export query count_needing_attention(staff: Staff, request: Request, now: Now) -
   })
 }
 
-// The observer and the gear of each booking that's Provisional.
-pub fn provisional_gear(db: State, user: User, now: Moment) -> Set<(Text, Text)> {
-  found = map_open_bookings(db, user, now, judged => {
-    (judged.verdict, judged.booked.observer_id, judged.booked.booking.plan.gear_id)
-  })
-
-  Set.of(found.filter(it => it.0 == :provisional).map(it => (it.1, it.2)))
-}
-
 fn disabled_ids() -> Set<Text> {
   Set.of(database.members().list().items.filter(member => member.disabled).map(member => member.id))
-}
-
-// Everyone's trips may not fit in a request's memory, so this holds one observer's at a time.
-fn map_open_bookings<T: Owned>(
-  db: State,
-  user: User,
-  now: Moment,
-  keep: fn(Judged) -> T,
-) -> List<T> {
-  (in_use, today) = (gear.kinds_in_use(db), db.today(now))
-  var kept = List<T>()
-  for id in Set.of(db.bookings.all_by(it => it.open).map(row => row.value().owner)) {
-    for judged in judged_for(db, user, id, in_use, today) { kept.push(keep(judged)) }
-  }
-
-  kept
 }
 
 // What the table of closed bookings is showing. With no stages, it has both.

@@ -3,9 +3,8 @@ import server/scenarios { wait }
 import ../share/report { sample_report }
 import ./crew { Crew }
 import ./helpers {
-  accept_trip, add_gear, booking_seen_by, call_off, change_booking, edit_gear, first_cells, id_of,
-  look_at, move_booking, reject_trip, retire, rewrite, rows_in, search, set_requirement,
-  withdraw_trip,
+  accept_trip, add_gear, booking_seen_by, call_off, change_booking, edit_gear, id_of, look_at,
+  move_booking, reject_trip, retire, rewrite, rows_in, search, set_requirement, withdraw_trip,
 }
 import ./main { play }
 import ./people
@@ -240,22 +239,5 @@ test "a cancellation is stopped once if the booking changes while it's being wri
     expect crew.board().size == 1
     tab.click("Cancel it")
     expect crew.board() == []
-  })
-}
-
-test "the queue marks a waiting trip while its observer has a Provisional booking with its gear"
-    with test_tabs {
-  play(() => {
-    crew = Crew.with_sea_days()
-    _ = crew.cy.send(Server.trips.log(sample_report(add_gear(crew.cora, "Pots"))))
-    _ = crew.ann.send(Server.trips.log(sample_report(crew.trawl)))
-    (id, _) =
-      (crew.book("cy", "2027-03-10", "2027-03-17"), crew.book("ann", "2027-03-10", "2027-03-17"))
-    tab = crew.cora.open_tab("/review")
-    (cys, anns) = ("cy Shares 1 day with other trips", "ann Shares 5 days with other trips")
-    expect first_cells(tab) == ["{cys} cy has a Provisional booking", "cy", anns]
-    call_off(crew.cora, id)
-    tab.reload()
-    expect first_cells(tab) == [cys, "cy", anns]
   })
 }

@@ -3,11 +3,10 @@ import calls { Seen }
 import server/backend { Now, Staff, Tx, User }
 import ../share/report { Notes }
 import ./access { Change }
-import ./board
 import ./logbook { TripSummary }
+import ./queue_remarks
 import ./state { Look, State }
 import ./trip { Event, LoggedTrip, Ticks, Version }
-import ./trip_checks
 
 pub type Reason = Notes where not it.is_blank(), "Say what's wrong, so that it can be corrected."
 
@@ -23,8 +22,8 @@ pub data WaitingTrip {
 // The trip that has waited longest comes first.
 export query queue(staff: Staff, db: State, now: Now) -> List<WaitingTrip> {
   user = User.of_staff(staff)
-  provisional = board.provisional_gear(db, user, now)
-  shared = trip_checks.shared_days_of_waiting(db, user)
+  provisional = queue_remarks.provisional_gear(db, user, now)
+  shared = queue_remarks.shared_days_of_waiting(db, user)
   access.map_waiting_trips(db, user, logged => WaitingTrip {
     summary: TripSummary(db, logged),
     revision: logged.trip.revision,

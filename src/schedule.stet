@@ -1,4 +1,4 @@
-// Reading bookings: an observer's own, and one by itself.
+// Reading bookings, with their verdicts: an observer's own, one by itself, and all that are open.
 import time { Date }
 import server/backend { Now, User }
 import ./access
@@ -76,6 +76,23 @@ pub fn judged_for(
 
   open = access.open_bookings_of(db, user, observer_id)
   judge(access.trips_of(db, user, observer_id), open, in_use, today)
+}
+
+// Goes through everyone's open bookings, for a coordinator. Their trips may not all fit in a
+// request's memory, so this holds one observer's at a time.
+pub fn map_open_bookings<T: Owned>(
+  db: State,
+  user: User,
+  now: Moment,
+  keep: fn(Judged) -> T,
+) -> List<T> {
+  (in_use, today) = (gear.kinds_in_use(db), db.today(now))
+  var kept = List<T>()
+  for id in Set.of(db.bookings.all_by(it => it.open).map(row => row.value().owner)) {
+    for judged in judged_for(db, user, id, in_use, today) { kept.push(keep(judged)) }
+  }
+
+  kept
 }
 
 // The open ones come first, by sailing day, and then the rest, with the latest first.

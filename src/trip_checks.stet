@@ -1,6 +1,5 @@
 // How a trip fits with its observer's others, for whoever is checking it.
 import server/backend { Now, User }
-import ../share/sea_days { SeaDays }
 import ../share/standing { Standing }
 import ./access
 import ./gear
@@ -50,35 +49,4 @@ fn overlap(db: State, logged: LoggedTrip, other: LoggedTrip) -> Overlap? {
   shared_days = logged.trip.report.dates.days_shared_with(other.trip.report.dates)
   if shared_days == 0 or other.trip.status.is_void() { return none }
   Overlap { other: TripSummary(db, other), shared_days }
-}
-
-// How many days each waiting trip shares with its observer's other waiting or accepted trips, by
-// id. Everyone's trips may not fit in a request's memory, so this holds one observer's at a time.
-pub fn shared_days_of_waiting(db: State, user: User) -> Map<Text, Int> {
-  var shared = Map<Text, Int>()
-  for id in Set.of(db.trips.all_by(it => it.waiting).map(row => row.value().owner)) {
-    trips = access.trips_of(db, user, id)
-    twice = days_logged_twice(trips)
-    for logged in trips {
-      if logged.trip.status is not :waiting { continue }
-      dates = logged.trip.report.dates
-      shared[logged.id] = twice.count_after(dates.first_day() - 1, dates.last_day())
-    }
-  }
-
-  shared
-}
-
-// The days that are in two or more waiting or accepted trips, with any gear.
-fn days_logged_twice(trips: [LoggedTrip]) -> SeaDays {
-  spans = trips.filter(it => not it.trip.status.is_void()).map(it => it.trip.report.dates)
-  var twice = SeaDays(), last_landing: Int? = none
-  for dates in spans.sorted_by(it => it.first_day()) {
-    // Its days up to the latest that's been found are all there, so they needn't be added again.
-    first = max(dates.first_day(), twice.days.last() else dates.first_day())
-    if last_landing is some(last) { twice.add(first, min(dates.last_day(), last)) }
-    last_landing = max(dates.last_day(), last_landing else dates.last_day())
-  }
-
-  twice
 }

@@ -1,8 +1,6 @@
 import test_tabs { css }
 import server/scenarios
-import ../share/forecast { SmallNumber }
-import ../share/report { Dates, Hauls, Report, day, sample_report }
-import ../share/standing { date_of }
+import ../share/report { Hauls, Report, sample_report }
 import ./cards
 import ./crew { Crew }
 import ./helpers {
@@ -10,7 +8,6 @@ import ./helpers {
   withdraw_trip,
 }
 import ./main { play }
-import ./trip { Status, Trip }
 import ./trips
 
 with scenarios, test_tabs
@@ -147,25 +144,4 @@ test "the checks show where a trip differs from its booking, as it's edited" {
       "It overlaps no trip that's accepted or waiting.",
     ]
   })
-}
-
-test "the days logged twice are those that two trips have on a calendar" (
-  drawn: List<(SmallNumber, SmallNumber, Status)>,
-) {
-  start = day("2027-01-01")
-  trips = drawn.map(((offset, nights, status)) => {
-    first = start.day_number() + offset
-    dates = Dates { sailed: date_of(first), landed: date_of(first + nights) }
-    report = Report { ..sample_report("trawl"), dates }
-    LoggedTrip {
-      id: "trip",
-      observer_id: "ann",
-      trip: Trip { report, status, sent_at: start.start_of_day() },
-    }
-  })
-
-  standing = trips.filter(it => it.trip.status is :waiting | :accepted)
-  expect days_logged_twice(trips).days == List
-    .filled_by(366, i => start.day_number() + i)
-    .filter(date => standing.count(it => it.trip.report.dates.covers(date)) >= 2)
 }

@@ -1,12 +1,16 @@
-// The overlaps that the queue shows, and that accepting together asks about.
+// The remarks in the queue, and the overlaps that accepting together asks about.
 import test_tabs { BrowserTab, css }
 import server/scenarios { becomes_true, wait }
-import ../share/report { sample_report }
+import ../share/forecast { SmallNumber }
+import ../share/report { Dates, Report, day, sample_report }
+import ../share/standing { date_of }
+import ./crew { Crew }
 import ./helpers {
-  accept_trip, add_gear, first_cells, invited, reject_trip, sail, search, signed_in, withdraw_trip,
+  accept_trip, add_gear, call_off, first_cells, invited, reject_trip, sail, search, signed_in,
+  withdraw_trip,
 }
 import ./main { play }
-import ./trip { Status }
+import ./trip { Status, Trip }
 import ./trip_checks
 import ./trips
 
@@ -15,9 +19,8 @@ with scenarios, test_tabs
 test "the queue and the confirmation show overlaps at either width, and they stop nothing" {
   set_time_limit(2m)
   play(() => {
-    cora = invited("cora", :coordinator).0
-    (ann, bo, cy, di) = (invited("ann").0, invited("bo").0, invited("cy").0, invited("di").0)
-    (trawl, pots) = (add_gear(cora, "Trawl"), add_gear(cora, "Pots"))
+    Crew { cora, ann, bo, cy, di, trawl, .. } = Crew()
+    pots = add_gear(cora, "Pots")
     _ = sail(di, trawl, "2027-02-01", "2027-02-12")
     _ = sail(cy, trawl, "2027-01-01", "2027-01-04")
     _ = sail(cy, trawl, "2027-01-03", "2027-01-06")
@@ -135,5 +138,42 @@ test "whatever is logged, the queue and the confirmation agree with a calendar" 
 
     expect tab.texts(css("dialog p")).map(it => it.starts_with(opening))
       == if overlapping > 0 { [true] } else { [] }
+  })
+}
+
+test "the days logged twice are those that two trips have on a calendar" (
+  drawn: List<(SmallNumber, SmallNumber, Status)>,
+) {
+  start = day("2027-01-01")
+  trips = drawn.map(((offset, nights, status)) => {
+    first = start.day_number() + offset
+    dates = Dates { sailed: date_of(first), landed: date_of(first + nights) }
+    report = Report { ..sample_report("trawl"), dates }
+    LoggedTrip {
+      id: "trip",
+      observer_id: "ann",
+      trip: Trip { report, status, sent_at: start.start_of_day() },
+    }
+  })
+
+  counting = trips.filter(it => it.trip.status is :waiting | :accepted)
+  expect days_logged_twice(trips).days == List
+    .filled_by(366, i => start.day_number() + i)
+    .filter(date => counting.count(it => it.trip.report.dates.covers(date)) >= 2)
+}
+
+test "the queue marks a waiting trip while its observer has a Provisional booking with its gear" {
+  play(() => {
+    crew = Crew.with_sea_days()
+    _ = crew.cy.send(Server.trips.log(sample_report(add_gear(crew.cora, "Pots"))))
+    _ = crew.ann.send(Server.trips.log(sample_report(crew.trawl)))
+    (id, _) =
+      (crew.book("cy", "2027-03-10", "2027-03-17"), crew.book("ann", "2027-03-10", "2027-03-17"))
+    tab = crew.cora.open_tab("/review")
+    (cys, anns) = ("cy Shares 1 day with other trips", "ann Shares 5 days with other trips")
+    expect first_cells(tab) == ["{cys} cy has a Provisional booking", "cy", anns]
+    call_off(crew.cora, id)
+    tab.reload()
+    expect first_cells(tab) == [cys, "cy", anns]
   })
 }
