@@ -9,7 +9,8 @@ import ../../src/logbook { TripSummary }
 import ../../src/reviews { WaitingTrip }
 import ../../src/trip { Version }
 import ./layout { Heading, Shell }
-import ./ticked_trips { TickBar, TickedTrip }
+import ./tick_bar { TickedTrip }
+import ./ticked_trips { AcceptTogether }
 import ./wording
 
 data QueueRow {
@@ -81,7 +82,7 @@ view ReviewScreen() at "/review" in Shell {
     detail="Open a trip to check its data and decide it, or tick several to accept them together."
   />
   <data_table.Toolbar table={@table}/>
-  <TickBar
+  <AcceptTogether
     ticked={edit @ticked}
     showing={@table.page.map(row => (row.id, row.record.as_ticked()))}
     overlapping={@queue.filter(it => it.shared_days > 0).map(it => it.summary.id)}
