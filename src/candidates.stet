@@ -16,7 +16,8 @@ import ./roster
 import ./state { State, database }
 import ./trip { LoggedTrip }
 import ./verdict {
-  Outlook, Verdict, is_struck_out, may_count, verdict_follows_the_calendar, verdict_on_calendar,
+  Outlook, Verdict, is_only_rejected_or_withdrawn, is_accepted_waiting_or_booked,
+  verdict_follows_the_calendar, verdict_on_calendar,
 }
 
 // How someone would stand on the day of landing, with the trip.
@@ -97,7 +98,7 @@ fn Availability.new(
     lapses_without: if verdict is :not_qualified {
       none
     } else {
-      date_of(lapse_day(outlook.expected, required, dates.first_day()))
+      date_of(lapse_day(outlook.accepted_waiting_or_booked, required, dates.first_day()))
     },
     with_trip: Landing(outlook, required, dates),
   })
@@ -117,8 +118,8 @@ spec fn shortfall_on_calendar(
 ) -> Int? {
   (sailing, landing) = (dates.sailed.day_number(), dates.landed.day_number())
   counted = range_list(landing - required.period + 1, landing + 1).count(day => {
-    may_count(trips, open, gear_id, none, day)
-      or (sailing <= day and not is_struck_out(trips, gear_id, day))
+    is_accepted_waiting_or_booked(trips, open, gear_id, none, day)
+      or (sailing <= day and not is_only_rejected_or_withdrawn(trips, gear_id, day))
   })
 
   if counted < required.days { required.days - counted } else { none }
@@ -126,8 +127,8 @@ spec fn shortfall_on_calendar(
 
 // The trip's days count as they would once it was booked.
 fn Landing.new(outlook: Outlook, required: Requirement, dates: Dates) -> Landing {
-  var at_sea = copy outlook.expected
-  at_sea.add_except(dates.first_day(), dates.last_day(), outlook.void)
+  var at_sea = copy outlook.accepted_waiting_or_booked
+  at_sea.add_except(dates.first_day(), dates.last_day(), outlook.rejected_or_withdrawn)
   proof sea_days.each_day_counts_once(at_sea, dates.last_day() - required.period, dates.last_day())
   if is_current(at_sea, required, dates.last_day()) {
     return :lapses_on(date_of(lapse_day(at_sea, required, dates.last_day())))

@@ -1,11 +1,12 @@
 // An observer's card. It's worked out from their trips whenever it's read, so it can't go stale.
+import json { Json }
 import time { Date }
 import server/backend { Now, User }
 import ./access
 import ./account
 import ./gear { GearKind }
 import ./logbook { TripSummary }
-import ./qualification { Qualification, accepted_days, hoped_for_days }
+import ./qualification { Qualification, accepted_days, accepted_or_waiting_days }
 import ./state { State }
 
 pub data Card { observer_id: Text, name: Text, today: Date, qualifications: List<Qualification> }
@@ -39,9 +40,12 @@ pub data Forecast {
   today: Date,
   kind: GearKind,
   accepted_days: List<Int>,
-  hoped_for_days: List<Int>,
+  accepted_or_waiting_days: List<Int>,
   trips: List<TripSummary>,
 }
+
+// A page that was loaded from an earlier release reads that field by its old name.
+pub Forecast is Json { accepted_or_waiting_days as "hoped_for_days" }
 
 export query forecast(
   user: User,
@@ -56,8 +60,8 @@ export query forecast(
       and result.kind.requirements == db.gear.row(gear_id)?.requirements()
       and result.accepted_days
         == accepted_days(access.trips_of(db, user, observer_id), gear_id).days
-      and result.hoped_for_days
-        == hoped_for_days(access.trips_of(db, user, observer_id), gear_id).days
+      and result.accepted_or_waiting_days
+        == accepted_or_waiting_days(access.trips_of(db, user, observer_id), gear_id).days
   }
 
   trips = access.trips_of(db, user, observer_id)
@@ -67,7 +71,7 @@ export query forecast(
     today: db.today(now),
     kind: gear.find(db, gear_id),
     accepted_days: accepted_days(trips, gear_id).days,
-    hoped_for_days: hoped_for_days(trips, gear_id).days,
+    accepted_or_waiting_days: accepted_or_waiting_days(trips, gear_id).days,
     trips: with_gear.map(logged => TripSummary(db, logged)),
   }
 }

@@ -254,7 +254,7 @@ test "the chart rises with a trip and falls a period later, and a plan extends i
     tab.type("Days at sea", "7")
     expect tab.texts(css(".plan p"))
       == ["After landing on Mar 7, 2027, it would be current until it lapses on Mar 22, 2027."]
-    expect tab.attribute(css("polyline.expected"), "points")
+    expect tab.attribute(css("polyline.waiting-or-planned"), "points")
       == "0,13 26,13 29,10 35,10 42,3 56,3 59,6 65,6 72,13"
     tab.type("Sailing on", "2027-02-28")
     expect tab.has_text(css(".plan"), "Try a trip") and tab.count(css("polyline")) == 1

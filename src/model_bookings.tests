@@ -48,7 +48,12 @@ fn Model.clashing(self, who: Person, dates: Dates, own_id: Str = "") -> List<Pla
     .filter(other => not (other.dates.landed <= dates.sailed or dates.landed <= other.dates.sailed))
 }
 
-fn Model.unless_void(self, who: Person, kind: Kind, booked: [(Int, Int)]) -> List<(Int, Int)> {
+fn Model.unless_rejected_or_withdrawn(
+  self,
+  who: Person,
+  kind: Kind,
+  booked: [(Int, Int)],
+) -> List<(Int, Int)> {
   booked_by_hand(booked, @spans(who, kind, [:rejected, :withdrawn]))
 }
 
@@ -56,7 +61,7 @@ fn Model.unless_void(self, who: Person, kind: Kind, booked: [(Int, Int)]) -> Lis
 fn Model.unsure_spans(self, who: Person, kind: Kind, own_id: Str = "") -> List<(Int, Int)> {
   with_gear = @open_plans(who, own_id).filter(plan => @kind_of(plan.gear_id) == kind)
   @spans(who, kind, [:waiting])
-    + @unless_void(who, kind, with_gear.map(plan => span_of(plan.dates)))
+    + @unless_rejected_or_withdrawn(who, kind, with_gear.map(plan => span_of(plan.dates)))
 }
 
 fn Model.verdict_on(self, booked: ModelBooking) -> Verdict? {
@@ -202,7 +207,7 @@ fn Model.availability(self, who: Person, kind: Kind, dates: Dates) -> Availabili
   ((sailing, landing), required) = (span_of(dates), @kinds[Int(kind)].requirement)
   (accepted, unsure) = (@spans(who, kind, [:accepted]), @unsure_spans(who, kind))
   verdict = verdict_by_hand(accepted, unsure, required, sailing)
-  with_it = accepted + unsure + @unless_void(who, kind, [(sailing, landing)])
+  with_it = accepted + unsure + @unless_rejected_or_withdrawn(who, kind, [(sailing, landing)])
   period = List.filled_by(required.period, ago => landing - ago)
   short = required.days - period.count(it => with_it.any(((first, last)) => first <= it <= last))
   :free(Prospect {

@@ -42,7 +42,7 @@ pub fn accepted_days(trips: [LoggedTrip], gear_id: Str) -> SeaDays {
 }
 
 // The days that would count if every waiting trip were accepted.
-pub fn hoped_for_days(trips: [LoggedTrip], gear_id: Str) -> SeaDays {
+pub fn accepted_or_waiting_days(trips: [LoggedTrip], gear_id: Str) -> SeaDays {
   claim every day: Int {
     result.days.has(day)
       == (has_trip_on(trips, gear_id, :accepted, day) or has_trip_on(trips, gear_id, :waiting, day))
@@ -54,7 +54,7 @@ pub fn hoped_for_days(trips: [LoggedTrip], gear_id: Str) -> SeaDays {
 }
 
 // The days of rejected and withdrawn trips, whether or not another trip has them.
-pub fn void_days(trips: [LoggedTrip], gear_id: Str) -> SeaDays {
+pub fn rejected_or_withdrawn_days(trips: [LoggedTrip], gear_id: Str) -> SeaDays {
   claim every day: Int {
     result.days.has(day)
       == (has_trip_on(trips, gear_id, :rejected, day)
@@ -92,7 +92,7 @@ pub data Qualification {
 pub fn Qualification.new(trips: [LoggedTrip], kind: GearKind, today: Date) -> Qualification {
   spec day = today.day_number()
   spec earned = accepted_days(trips, kind.id)
-  spec with_waiting = hoped_for_days(trips, kind.id)
+  spec with_waiting = accepted_or_waiting_days(trips, kind.id)
   claim result.kind == kind
   claim result.standing == Standing(earned, kind.requirements, today)
   claim result.days_counted == days_counted(earned, kind.requirements.latest(), day)
@@ -105,16 +105,17 @@ pub fn Qualification.new(trips: [LoggedTrip], kind: GearKind, today: Date) -> Qu
     == is_qualified(trips, kind.id, kind.requirements.latest(), day)
 
   required = kind.requirements.latest()
-  (accepted, hoped_for) = (accepted_days(trips, kind.id), hoped_for_days(trips, kind.id))
+  accepted = accepted_days(trips, kind.id)
+  accepted_or_waiting = accepted_or_waiting_days(trips, kind.id)
   counted = days_counted(accepted, required, today.day_number())
   proof current_means_qualified(accepted, trips, kind.id, required, day)
   Qualification {
     kind,
     standing: Standing(accepted, kind.requirements, today),
     days_counted: counted,
-    has_sailed: not hoped_for.days.is_empty(),
-    days_waiting: days_counted(hoped_for, required, today.day_number()) - counted,
-    if_accepted: Standing(hoped_for, kind.requirements, today),
+    has_sailed: not accepted_or_waiting.days.is_empty(),
+    days_waiting: days_counted(accepted_or_waiting, required, today.day_number()) - counted,
+    if_accepted: Standing(accepted_or_waiting, kind.requirements, today),
   }
 }
 

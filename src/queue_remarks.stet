@@ -26,7 +26,9 @@ pub fn shared_days_of_waiting(db: State, user: User) -> Map<Text, Int> {
 
 // The days that are in two or more waiting or accepted trips, with any gear.
 fn days_logged_twice(trips: [LoggedTrip]) -> SeaDays {
-  spans = trips.filter(it => not it.trip.status.is_void()).map(it => it.trip.report.dates)
+  spans = trips
+    .filter(it => not it.trip.status.is_rejected_or_withdrawn())
+    .map(it => it.trip.report.dates)
   var twice = SeaDays(), last_landing: Int? = none
   for dates in spans.sorted_by(it => it.first_day()) {
     // Its days up to the latest that's been found are all there, so they needn't be added again.

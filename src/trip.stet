@@ -6,8 +6,7 @@ pub type Status = waiting | accepted | rejected | withdrawn
 
 pub fn Status.is_decided(self) -> Bool { self is :accepted | :rejected }
 
-// The days of a rejected or a withdrawn trip count for nothing.
-pub fn Status.is_void(self) -> Bool { self is :rejected | :withdrawn }
+pub fn Status.is_rejected_or_withdrawn(self) -> Bool { self is :rejected | :withdrawn }
 
 // `revision` is the number of events so far. `sent_at` is when its observer last sent it in.
 pub data Trip { report: Report, status: Status = :waiting, revision: Int = 1, sent_at: Moment }

@@ -47,6 +47,6 @@ export query one(user: User, db: State, now: Now, id: Text) -> TripChecks {
 
 fn overlap(db: State, logged: LoggedTrip, other: LoggedTrip) -> Overlap? {
   shared_days = logged.trip.report.dates.days_shared_with(other.trip.report.dates)
-  if shared_days == 0 or other.trip.status.is_void() { return none }
+  if shared_days == 0 or other.trip.status.is_rejected_or_withdrawn() { return none }
   Overlap { other: TripSummary(db, other), shared_days }
 }

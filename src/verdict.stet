@@ -5,7 +5,9 @@ import ../share/requirement { Requirement }
 import ../share/sea_days { SeaDays }
 import ./booking { Booked }
 import ./gear { GearKind }
-import ./qualification { accepted_days, has_trip_on, hoped_for_days, is_qualified, void_days }
+import ./qualification {
+  accepted_days, accepted_or_waiting_days, has_trip_on, is_qualified, rejected_or_withdrawn_days,
+}
 import ./trip { LoggedTrip }
 
 pub type Verdict = qualified | provisional | not_qualified
@@ -22,13 +24,14 @@ pub spec fn has_booking_on(open: [Booked], gear_id: Str, own_id: Text?, day: Int
 }
 
 // Whether the observer logged the day with this gear, but only in rejected or withdrawn trips.
-pub spec fn is_struck_out(trips: [LoggedTrip], gear_id: Str, day: Int) -> Bool {
+pub spec fn is_only_rejected_or_withdrawn(trips: [LoggedTrip], gear_id: Str, day: Int) -> Bool {
   (has_trip_on(trips, gear_id, :rejected, day) or has_trip_on(trips, gear_id, :withdrawn, day))
     and not has_trip_on(trips, gear_id, :accepted, day)
     and not has_trip_on(trips, gear_id, :waiting, day)
 }
 
-pub spec fn may_count(
+// A booked day is left out if it was logged only in rejected or withdrawn trips.
+pub spec fn is_accepted_waiting_or_booked(
   trips: [LoggedTrip],
   open: [Booked],
   gear_id: Str,
@@ -37,7 +40,8 @@ pub spec fn may_count(
 ) -> Bool {
   has_trip_on(trips, gear_id, :accepted, day)
     or has_trip_on(trips, gear_id, :waiting, day)
-    or (has_booking_on(open, gear_id, own_id, day) and not is_struck_out(trips, gear_id, day))
+    or (has_booking_on(open, gear_id, own_id, day)
+      and not is_only_rejected_or_withdrawn(trips, gear_id, day))
 }
 
 // The owner's rule, which shares no code with `Outlook`: go through the period on a calendar.
@@ -51,26 +55,31 @@ pub spec fn verdict_on_calendar(
 ) -> Verdict {
   if is_qualified(trips, gear_id, required, sailing) { return :qualified }
   period = range_list(sailing - required.period + 1, sailing + 1)
-  counted = period.count(day => may_count(trips, open, gear_id, own_id, day))
+  counted = period.count(day => is_accepted_waiting_or_booked(trips, open, gear_id, own_id, day))
   if counted >= required.days { :provisional } else { :not_qualified }
 }
 
-// One observer's days with one kind of gear. Each of the first three includes the one before it.
+// One observer's days with one kind of gear.
 pub data Outlook {
   gear_id: Text,
   accepted: SeaDays,
-  hoped_for: SeaDays,  // with waiting trips
-  expected: SeaDays,   // with open bookings too
-  void: SeaDays,       // those of rejected and withdrawn trips, which no booking adds
+  accepted_or_waiting: SeaDays,
+
+  // An open booking adds its days to those above, apart from any of those below.
+  accepted_waiting_or_booked: SeaDays,
+
+  // Another trip may have some of these days too, and they then count for that trip.
+  rejected_or_withdrawn: SeaDays,
 }
 
 pub spec fn Outlook.is_made_from(self, trips: [LoggedTrip], open: [Booked], gear_id: Str) -> Bool {
   @gear_id == gear_id and every day: Int {
     @accepted.days.has(day) == has_trip_on(trips, gear_id, :accepted, day)
-      and @hoped_for.days.has(day)
+      and @accepted_or_waiting.days.has(day)
         == (@accepted.days.has(day) or has_trip_on(trips, gear_id, :waiting, day))
-      and @expected.days.has(day) == may_count(trips, open, gear_id, none, day)
-      and @void.days.has(day)
+      and @accepted_waiting_or_booked.days.has(day)
+        == is_accepted_waiting_or_booked(trips, open, gear_id, none, day)
+      and @rejected_or_withdrawn.days.has(day)
         == (has_trip_on(trips, gear_id, :rejected, day)
           or has_trip_on(trips, gear_id, :withdrawn, day))
   }
@@ -80,18 +89,31 @@ pub fn Outlook.new(trips: [LoggedTrip], open: [Booked], gear_id: Str) -> Outlook
   claim result.is_made_from(trips, open, gear_id)
 
   // Nobody is sent to sea on the strength of a day that was rejected or withdrawn.
-  claim every day in result.expected.days { not is_struck_out(trips, gear_id, day) }
+  claim every day in result.accepted_waiting_or_booked.days {
+    not is_only_rejected_or_withdrawn(trips, gear_id, day)
+  }
 
-  (hoped_for, void) = (hoped_for_days(trips, gear_id), void_days(trips, gear_id))
-  var expected = copy hoped_for
+  accepted_or_waiting = accepted_or_waiting_days(trips, gear_id)
+  rejected_or_withdrawn = rejected_or_withdrawn_days(trips, gear_id)
+  var accepted_waiting_or_booked = copy accepted_or_waiting
   for booked in open {
     plan = booked.booking.plan
     if plan.gear_id == gear_id {
-      expected.add_except(plan.dates.first_day(), plan.dates.last_day(), void)
+      accepted_waiting_or_booked.add_except(
+        plan.dates.first_day(),
+        plan.dates.last_day(),
+        rejected_or_withdrawn,
+      )
     }
   }
 
-  Outlook { gear_id, accepted: accepted_days(trips, gear_id), hoped_for, expected, void }
+  Outlook {
+    gear_id,
+    accepted: accepted_days(trips, gear_id),
+    accepted_or_waiting,
+    accepted_waiting_or_booked,
+    rejected_or_withdrawn,
+  }
 }
 
 // `open` is what this was made from. `own_id` is the booking that sails then, if it's one of them.
@@ -107,18 +129,18 @@ pub fn Outlook.verdict(
 
   // A booking has no days before it sails, so only the last day of the period could be its own.
   // That lets all of an observer's bookings share one outlook.
-  lacking = required.days - @expected.count_after(day - required.period, day - 1)
+  lacking = required.days - @accepted_waiting_or_booked.count_after(day - required.period, day - 1)
   is_enough = lacking <= 0 or (lacking == 1 and @is_at_sea_anyway(open, own_id, day))
   if is_enough { :provisional } else { :not_qualified }
 }
 
 fn Outlook.is_at_sea_anyway(self, open: [Booked], own_id: Text?, day: Int) -> Bool {
   claim result
-    == (@hoped_for.days.has(day)
-      or (has_booking_on(open, @gear_id, own_id, day) and not @void.days.has(day)))
+    == (@accepted_or_waiting.days.has(day)
+      or (has_booking_on(open, @gear_id, own_id, day) and not @rejected_or_withdrawn.days.has(day)))
 
-  if @hoped_for.has(day) { return true }
-  not @void.has(day) and open.any(other => {
+  if @accepted_or_waiting.has(day) { return true }
+  not @rejected_or_withdrawn.has(day) and open.any(other => {
     plan = other.booking.plan
     plan.dates.covers(day) and plan.gear_id == @gear_id and other.id != own_id
   })
@@ -142,12 +164,13 @@ pub proof fn verdict_follows_the_calendar(
     == verdict_on_calendar(trips, open, outlook.gear_id, own_id, required, day)
 
   qualification.current_means_qualified(outlook.accepted, trips, outlook.gear_id, required, day)
-  sea_days.each_day_counts_once(outlook.expected, day - required.period, day - 1)
+  sea_days.each_day_counts_once(outlook.accepted_waiting_or_booked, day - required.period, day - 1)
 
   // Split the period into its last day and the rest, where the booking has no days of its own.
   first = day - required.period + 1
   prove every earlier in first..day {
-    outlook.expected.days.has(earlier) == may_count(trips, open, outlook.gear_id, own_id, earlier)
+    outlook.accepted_waiting_or_booked.days.has(earlier)
+      == is_accepted_waiting_or_booked(trips, open, outlook.gear_id, own_id, earlier)
   }
 }
 

@@ -7,10 +7,13 @@ import ./gear { Gear }
 import ./trip { Status, Trip }
 
 // The days of these bookings that none of the rejected or withdrawn trips has, each as a span.
-pub fn booked_by_hand(booked: [(Int, Int)], void: [(Int, Int)]) -> List<(Int, Int)> {
+pub fn booked_by_hand(
+  booked: [(Int, Int)],
+  rejected_or_withdrawn: [(Int, Int)],
+) -> List<(Int, Int)> {
   booked
     .flat_map(((first, last)) => List.filled_by(last - first + 1, i => (first + i, first + i)))
-    .filter(((day, _)) => not void.any(((first, last)) => first <= day <= last))
+    .filter(((day, _)) => not rejected_or_withdrawn.any(((first, last)) => first <= day <= last))
 }
 
 // `unsure` has the waiting trips, and the days that count from other open bookings.
@@ -102,11 +105,14 @@ test "each verdict agrees with counting on a calendar" (
   today = first_day + days_gone
   trawling = trips.filter(trip => trip.0.is_trawl)
   accepted = trawling.filter(trip => trip.1 is :accepted).map(trip => trip.0.span())
-  void = trawling.filter(trip => trip.1 is :rejected | :withdrawn).map(trip => trip.0.span())
+  rejected_or_withdrawn =
+    trawling.filter(trip => trip.1 is :rejected | :withdrawn).map(trip => trip.0.span())
   for i, verdict in verdicts(trips, booked, record, today) {
     var unsure = trawling.filter(trip => trip.1 is :waiting).map(trip => trip.0.span())
     for j, other in booked {
-      if j != i and other.is_trawl { unsure.extend(booked_by_hand([other.span()], void)) }
+      if j != i and other.is_trawl {
+        unsure.extend(booked_by_hand([other.span()], rejected_or_withdrawn))
+      }
     }
 
     sailing = booked[i].span().0

@@ -2,7 +2,7 @@ figure { margin: 0; font-size: .8125rem; color: var(--muted-foreground) }
 .plot { position: relative; height: 15rem; margin-top: 1.5rem; border-bottom: 1px solid var(--input) }
 svg { display: block; width: 100%; height: 100%; overflow: visible }
 polyline { fill: none; stroke: var(--chart-1); stroke-width: 2.5; stroke-linejoin: round; vector-effect: non-scaling-stroke }
-.expected { stroke: var(--success-mark); stroke-width: 2; stroke-dasharray: 5 4 }
+.waiting-or-planned { stroke: var(--success-mark); stroke-width: 2; stroke-dasharray: 5 4 }
 .area { fill: var(--chart-1); opacity: .15 }
 
 .required { position: absolute; border-top: 1px dashed var(--destructive); color: var(--destructive) }

@@ -6,21 +6,21 @@ import ../../share/requirements { Requirements }
 import ../../share/sea_days { SeaDays }
 import ../../share/standing { date_of }
 
-// `expected` has the accepted days, and any that are waiting or planned.
 pub view ForecastChart(
   accepted: SeaDays,
-  expected: SeaDays,
+  accepted_waiting_or_planned: SeaDays,
   requirements: Requirements,
   today: Int,
 ) {
   required = requirements.latest()
+  has_dashed_line = accepted_waiting_or_planned != accepted
 
   // Today is in the middle, and the right edge is where the last sea day stops counting.
-  reach = max(0, (expected.days.last() else today) - today) + required.period
+  reach = max(0, (accepted_waiting_or_planned.days.last() else today) - today) + required.period
   (first, last, width) = (today - reach, today + reach, 2 * reach)
-  expected_counts = daily_counts(expected, requirements, first, last, today)
+  dashed_counts = daily_counts(accepted_waiting_or_planned, requirements, first, last, today)
   levels = required_levels(requirements, first, last, today)
-  height = max(levels.map(it => it.days).max() else 0, expected_counts.max() else 0) * 5 / 4 + 1
+  height = max(levels.map(it => it.days).max() else 0, dashed_counts.max() else 0) * 5 / 4 + 1
   line = corners(daily_counts(accepted, requirements, first, last, today), height)
 
   <figure class="card">
@@ -32,8 +32,8 @@ pub view ForecastChart(
         aria-label="Sea days in the rolling period, day by day"
       >
         <polygon class="area" points="0,{height} {line} {width},{height}"/>
-        if expected != accepted {
-          <polyline class="expected" points={corners(expected_counts, height)}/>
+        if has_dashed_line {
+          <polyline class="waiting-or-planned" points={corners(dashed_counts, height)}/>
         }
         <polyline class="accepted" points={line}/>
       </svg>
@@ -61,7 +61,7 @@ pub view ForecastChart(
     </div>
     <figcaption>
       <span class="key">"Accepted sea days in the rolling period"</span>
-      if expected != accepted {
+      if has_dashed_line {
         <span class="key dashed">"With waiting and planned trips"</span>
       }
     </figcaption>

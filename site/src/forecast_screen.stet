@@ -55,7 +55,7 @@ view ChartAndPlanner(found: cards.Forecast) {
   <div class="with-aside">
     <ForecastChart
       accepted={@accepted}
-      expected={with_plan(SeaDays.on(found.hoped_for_days), @plan)}
+      accepted_waiting_or_planned={with_plan(SeaDays.on(found.accepted_or_waiting_days), @plan)}
       requirements={@requirements}
       today={found.today.day_number()}
     />
@@ -80,13 +80,14 @@ view PlanOutcome(plan: Plan, found: cards.Forecast) {
   (requirements, landing) = (found.kind.requirements, date_of(plan.last_day))
   accepted = SeaDays.on(found.accepted_days)
   certain = Standing(with_plan(accepted, plan), requirements, landing)
-  hoped_for = Standing(with_plan(SeaDays.on(found.hoped_for_days), plan), requirements, landing)
+  with_waiting =
+    Standing(with_plan(SeaDays.on(found.accepted_or_waiting_days), plan), requirements, landing)
 
   <p class="alert" class.success={certain is :current(_)}>
     "After landing on {locale.date(landing)}, it would be {outcome(certain)}."
   </p>
-  if outcome(hoped_for) != outcome(certain) {
-    <p>"With the trips waiting for review, it would be {outcome(hoped_for)}."</p>
+  if outcome(with_waiting) != outcome(certain) {
+    <p>"With the trips waiting for review, it would be {outcome(with_waiting)}."</p>
   }
   if Standing(accepted, requirements, found.today) is :current(lapses_on) and lapses_on <= landing {
     <p class="warning">

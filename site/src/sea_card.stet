@@ -73,7 +73,7 @@ fn needs_more_than_the_shortfall(held: Qualification) -> Bool {
 view Progress(held: Qualification) {
   required = held.kind.gear.requirement
   counted = min(100, held.days_counted * 100 / required.days)
-  hoped_for = min(100, (held.days_counted + held.days_waiting) * 100 / required.days)
+  with_waiting = min(100, (held.days_counted + held.days_waiting) * 100 / required.days)
 
   <div class="progress">
     <p>
@@ -82,7 +82,7 @@ view Progress(held: Qualification) {
     </p>
     <div class="gauge" aria-hidden="true">
       <span class="counted" style.width="{counted}%"></span>
-      <span class="waiting" style.width="{hoped_for - counted}%"></span>
+      <span class="waiting" style.width="{with_waiting - counted}%"></span>
     </div>
   </div>
 }
