@@ -5,7 +5,7 @@ import time { Date }
 import server/backend { Staff, User }
 import server/members { Member }
 import server/private_rows { Private }
-import ./booking { Booked }
+import ./booking { SavedBooking }
 import ./roles { Role }
 import ./state { State }
 import ./trip { Event, LoggedTrip, Status, Version }
@@ -164,7 +164,7 @@ pub fn trip_to_change(db: State, user: User, id: Str, change: Change) -> LoggedT
 }
 
 // Someone who may not see a booking can't tell whether it exists.
-pub fn visible_booking(db: State, user: User, id: Str) -> Booked {
+pub fn visible_booking(db: State, user: User, id: Str) -> SavedBooking {
   claim if succeeds {
     result.id == id and db.holds(result) and db.is_admitted(user.id)
   }
@@ -173,14 +173,14 @@ pub fn visible_booking(db: State, user: User, id: Str) -> Booked {
 
   check_admitted(db, user)
   if db.bookings.get(id) is some(stored) and open(user, stored) is some(booking) {
-    return Booked { id, observer_id: stored.owner, booking }
+    return SavedBooking { id, observer_id: stored.owner, booking }
   }
 
   fail calls.not_found("There's no such booking.")
 }
 
 // Returns a booking that can still be changed, cancelled or logged.
-pub fn open_booking(db: State, user: User, id: Str) -> Booked {
+pub fn open_booking(db: State, user: User, id: Str) -> SavedBooking {
   claim if succeeds {
     result.id == id
       and db.holds(result)
@@ -188,39 +188,37 @@ pub fn open_booking(db: State, user: User, id: Str) -> Booked {
       and db.is_admitted(user.id)
   }
 
-  booked = visible_booking(db, user, id)
-  match booked.booking.status {
-    :open => booked
+  saved = visible_booking(db, user, id)
+  match saved.booking.status {
+    :open => saved
     :logged(_) => fail calls.forbidden("This booking has already been logged.")
     :cancelled(_) => fail calls.forbidden("This booking has been cancelled.")
   }
 }
 
 // Returns why `user` may not log this open booking today, or none if they may.
-pub fn refusal_to_log(user: User, booked: Booked, today: Date) -> Str? {
-  if booked.observer_id != user.id { return "Only the observer who is booked can log this trip." }
-  if today < booked.booking.plan.dates.sailed {
-    return "A booking can't be logged before it sails."
-  }
+pub fn refusal_to_log(user: User, saved: SavedBooking, today: Date) -> Str? {
+  if saved.observer_id != user.id { return "Only the observer who is booked can log this trip." }
+  if today < saved.booking.plan.dates.sailed { return "A booking can't be logged before it sails." }
 
   none
 }
 
 // The booking that a trip was logged from, if any.
-pub fn booking_for(db: State, user: User, logged: LoggedTrip) -> Booked? {
+pub fn booking_for(db: State, user: User, logged: LoggedTrip) -> SavedBooking? {
   (id, _) = try db.bookings.find(it => it.trip, logged.id)
   visible_booking(db, user, id)
 }
 
-pub fn open_bookings_of(db: State, user: User, observer_id: Str) -> List<Booked> {
+pub fn open_bookings_of(db: State, user: User, observer_id: Str) -> List<SavedBooking> {
   // These are all of the observer's open bookings, and no others.
   claim if succeeds {
-    (every booked in result {
-      db.holds(booked) and db.is_open_booking(booked.id, observer_id)
+    (every saved in result {
+      db.holds(saved) and db.is_open_booking(saved.id, observer_id)
     })
       and every id: Text {
         if db.is_open_booking(id, observer_id) {
-          any booked in result { booked.id == id }
+          any saved in result { saved.id == id }
         }
       }
   }
@@ -231,7 +229,7 @@ pub fn open_bookings_of(db: State, user: User, observer_id: Str) -> List<Booked>
   ids.map(id => visible_booking(db, user, id))
 }
 
-pub fn own_closed_bookings(db: State, user: User) -> List<Booked> {
+pub fn own_closed_bookings(db: State, user: User) -> List<SavedBooking> {
   ids = db.bookings.all_with_key(it => it.owner, user.id).keys()
-  ids.map(id => visible_booking(db, user, id)).filter(booked => booked.booking.status is not :open)
+  ids.map(id => visible_booking(db, user, id)).filter(saved => saved.booking.status is not :open)
 }

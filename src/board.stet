@@ -13,8 +13,7 @@ pub type Concern = not_qualified | observer_disabled | gear_retired
 
 fn concerns_about(judged: Judged, is_disabled: Bool) -> List<Concern> {
   Concern.all.filter(concern => match concern {
-    :not_qualified =>
-      judged.verdict == :not_qualified and not judged.booked.booking.plan.is_training
+    :not_qualified => judged.verdict == :not_qualified and not judged.saved.booking.plan.is_training
     :observer_disabled => is_disabled
     :gear_retired => judged.verdict is none
   })
@@ -28,8 +27,8 @@ export query open(staff: Staff, request: Request, now: Now) -> List<BoardEntry> 
   entries = database.read(request, db => {
     today = db.today(now)
     map_open_bookings(db, User.of_staff(staff), now, judged => BoardEntry {
-      summary: BookingSummary(db, judged.booked, judged.verdict, today),
-      concerns: concerns_about(judged, disabled.has(judged.booked.observer_id)),
+      summary: BookingSummary(db, judged.saved, judged.verdict, today),
+      concerns: concerns_about(judged, disabled.has(judged.saved.observer_id)),
     })
   })
 
@@ -42,7 +41,7 @@ export query count_needing_attention(staff: Staff, request: Request, now: Now) -
   disabled = disabled_ids()
   database.read(request, db => {
     map_open_bookings(db, User.of_staff(staff), now, judged => {
-      not concerns_about(judged, disabled.has(judged.booked.observer_id)).is_empty()
+      not concerns_about(judged, disabled.has(judged.saved.observer_id)).is_empty()
     }).count(needs_attention => needs_attention)
   })
 }
@@ -68,10 +67,9 @@ export query closed(staff: Staff, db: State, now: Now, search: Search) -> Closed
   (user, today) = (User.of_staff(staff), db.today(now))
   var found = List<(Int, Text)>()
   for id in db.bookings.all().keys() {
-    booked = access.visible_booking(db, user, id)
-    if booked.booking.status is not :open
-        and search.finds(BookingSummary(db, booked, none, today)) {
-      found.push((booked.booking.plan.dates.first_day(), id))
+    saved = access.visible_booking(db, user, id)
+    if saved.booking.status is not :open and search.finds(BookingSummary(db, saved, none, today)) {
+      found.push((saved.booking.plan.dates.first_day(), id))
     }
   }
 

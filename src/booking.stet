@@ -11,7 +11,7 @@ pub type BookingStatus = open | logged(trip_id: Text) | cancelled(reason: Cancel
 pub data Booking { plan: Plan, status: BookingStatus = :open }
 
 // A booking that has been read from the store, with its key and its owner.
-pub data Booked { id: Text, observer_id: Text, booking: Booking }
+pub data SavedBooking { id: Text, observer_id: Text, booking: Booking }
 
 // Someone can land and sail again on the same day.
 pub fn clash(one: Dates, other: Dates) -> Bool {

@@ -8,7 +8,7 @@ import ../share/sailing { max_days_ahead, may_sail_on }
 import ../share/typed_text { isolated }
 import ./access
 import ./account
-import ./booking { Booked, Booking, CancelReason, Plan, clash }
+import ./booking { Booking, CancelReason, Plan, SavedBooking, clash }
 import ./gear
 import ./roster
 import ./schedule
@@ -24,7 +24,7 @@ export mutation add(
   check_sailing_day(plan.dates.sailed, db.today(tx.now))
   id = tx.new_id()
   if db.bookings.has(id) { panic("a new id is unused") }
-  save_plan(edit db, tx, User.of_staff(staff), Booked {
+  save_plan(edit db, tx, User.of_staff(staff), SavedBooking {
     id,
     observer_id,
     booking: Booking { plan },
@@ -41,13 +41,13 @@ export mutation update(
   change: Edit<Plan>,
 ) -> Plan {
   user = User.of_staff(staff)
-  booked = access.open_booking(db, user, id)
-  plan = change.over(booked.booking.plan)
-  if plan.dates.sailed != booked.booking.plan.dates.sailed {
+  saved = access.open_booking(db, user, id)
+  plan = change.over(saved.booking.plan)
+  if plan.dates.sailed != saved.booking.plan.dates.sailed {
     check_sailing_day(plan.dates.sailed, db.today(tx.now))
   }
 
-  save_plan(edit db, tx, user, Booked { ..booked, booking: Booking { plan } })
+  save_plan(edit db, tx, user, SavedBooking { ..saved, booking: Booking { plan } })
   plan
 }
 
@@ -60,23 +60,23 @@ export mutation cancel(
   seen: Seen<SeenBooking>,
   reason: CancelReason,
 ) {
-  booked = access.open_booking(db, User.of_staff(staff), seen.value.id)
-  plan = booked.booking.plan
-  seen.check_unchanged(SeenBooking { id: booked.id, plan })
-  db.save_booking(Booked { ..booked, booking: Booking { plan, status: :cancelled(reason) } })
+  saved = access.open_booking(db, User.of_staff(staff), seen.value.id)
+  plan = saved.booking.plan
+  seen.check_unchanged(SeenBooking { id: saved.id, plan })
+  db.save_booking(SavedBooking { ..saved, booking: Booking { plan, status: :cancelled(reason) } })
 }
 
 // The last checks are given the State with the booking already in it. If one fails, none of that is
 // saved.
-fn save_plan(edit db: State, tx: Tx, user: User, booked: Booked) {
-  if not (tx.members.get(booked.observer_id) is some(member) and roster.is_listed(db, member)) {
+fn save_plan(edit db: State, tx: Tx, user: User, saved: SavedBooking) {
+  if not (tx.members.get(saved.observer_id) is some(member) and roster.is_listed(db, member)) {
     fail calls.forbidden("Only someone who is on the roster can be booked.")
   }
 
-  check_gear(db, booked.booking.plan.gear_id)
-  db.save_booking(booked)
-  check_no_clash(db, user, booked)
-  check_verdict(db, user, booked, db.today(tx.now))
+  check_gear(db, saved.booking.plan.gear_id)
+  db.save_booking(saved)
+  check_no_clash(db, user, saved)
+  check_verdict(db, user, saved, db.today(tx.now))
 }
 
 pub fn check_sailing_day(day: Date, today: Date) {
@@ -102,15 +102,15 @@ pub fn check_gear(db: State, gear_id: Str) {
   }
 }
 
-fn check_no_clash(db: State, user: User, booked: Booked) {
+fn check_no_clash(db: State, user: User, saved: SavedBooking) {
   claim if succeeds {
-    db.is_free(booked.observer_id, booked.id, booked.booking.plan.dates)
+    db.is_free(saved.observer_id, saved.id, saved.booking.plan.dates)
   }
 
-  for other in access.open_bookings_of(db, user, booked.observer_id) {
+  for other in access.open_bookings_of(db, user, saved.observer_id) {
     Plan { vessel, dates, .. } = other.booking.plan
-    if other.id != booked.id and clash(booked.booking.plan.dates, dates) {
-      name = isolated(account.name_of(db, booked.observer_id))
+    if other.id != saved.id and clash(saved.booking.plan.dates, dates) {
+      name = isolated(account.name_of(db, saved.observer_id))
       fail calls.invalid(
         "That clashes with {name}'s booking on {isolated(vessel)}, {in_words(dates)}."
       )
@@ -124,11 +124,11 @@ fn in_words(dates: Dates) -> Text {
   "{zone.format("%b %-d, %Y", dates.sailed.start_of_day())} – {landing}"
 }
 
-fn check_verdict(db: State, user: User, booked: Booked, today: Date) {
-  if booked.booking.plan.is_training { return }
-  judged = schedule.judged_for(db, user, booked.observer_id, gear.kinds_in_use(db), today)
-  if judged.any(it => it.booked.id == booked.id and it.verdict == :not_qualified) {
-    name = isolated(account.name_of(db, booked.observer_id))
+fn check_verdict(db: State, user: User, saved: SavedBooking, today: Date) {
+  if saved.booking.plan.is_training { return }
+  judged = schedule.judged_for(db, user, saved.observer_id, gear.kinds_in_use(db), today)
+  if judged.any(it => it.saved.id == saved.id and it.verdict == :not_qualified) {
+    name = isolated(account.name_of(db, saved.observer_id))
     fail calls.invalid(
       "{name} isn't qualified on the sailing day, so this has to be marked as training.",
       field: "is_training",

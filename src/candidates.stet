@@ -9,14 +9,14 @@ import ../share/sea_days
 import ../share/standing { date_of }
 import ./access
 import ./account
-import ./booking { Booked, Plan, clash }
+import ./booking { Plan, SavedBooking, clash }
 import ./bookings
 import ./gear { GearKind }
 import ./roster
 import ./state { State, database }
 import ./trip { LoggedTrip }
 import ./verdict {
-  Outlook, Verdict, is_only_rejected_or_withdrawn, is_accepted_waiting_or_booked,
+  Outlook, Verdict, is_accepted_waiting_or_booked, is_only_rejected_or_withdrawn,
   verdict_follows_the_calendar, verdict_on_calendar,
 }
 
@@ -69,14 +69,14 @@ fn Availability.place(self) -> (Int, Int) {
 // The dates are from today on, so they're judged by the latest requirement.
 fn Availability.new(
   trips: [LoggedTrip],
-  open: [Booked],
+  open: [SavedBooking],
   kind: GearKind,
   dates: Dates,
 ) -> Availability {
   spec sailing = dates.sailed.day_number()
 
   // Nobody is offered for a boat while they're booked on another.
-  claim (result is :free(_)) == every booked in open { not clash(booked.booking.plan.dates, dates) }
+  claim (result is :free(_)) == every saved in open { not clash(saved.booking.plan.dates, dates) }
   claim if result is :free(prospect) {
     prospect.verdict
       == verdict_on_calendar(trips, open, kind.id, none, kind.requirements.latest(), sailing)
@@ -87,7 +87,7 @@ fn Availability.new(
       == shortfall_on_calendar(trips, open, kind.id, kind.requirements.latest(), dates)
   }
 
-  clashing = open.map(booked => booked.booking.plan).filter(plan => clash(plan.dates, dates))
+  clashing = open.map(saved => saved.booking.plan).filter(plan => clash(plan.dates, dates))
   if clashing.min_by(plan => plan.dates.first_day()) is some(first) { return :clashes_with(first) }
 
   (outlook, required) = (Outlook(trips, open, kind.id), kind.requirements.latest())
@@ -111,7 +111,7 @@ spec fn Landing.shortfall(self) -> Int? {
 // What the period lacks on the day of landing, if anything, with the trip.
 spec fn shortfall_on_calendar(
   trips: [LoggedTrip],
-  open: [Booked],
+  open: [SavedBooking],
   gear_id: Str,
   required: Requirement,
   dates: Dates,

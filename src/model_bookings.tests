@@ -38,7 +38,7 @@ fn Model.plan_of(self, berth: Berth, sailing: Int) -> Plan {
 
 // The plans of their open bookings, other than `own_id`.
 fn Model.open_plans(self, who: Person, own_id: Str = "") -> List<Plan> {
-  @booked
+  @bookings
     .filter(it => it.owner == who and it.status is :open and it.id != own_id)
     .map(it => it.plan)
 }
@@ -52,9 +52,9 @@ fn Model.unless_rejected_or_withdrawn(
   self,
   who: Person,
   kind: Kind,
-  booked: [(Int, Int)],
+  spans: [(Int, Int)],
 ) -> List<(Int, Int)> {
-  booked_by_hand(booked, @spans(who, kind, [:rejected, :withdrawn]))
+  booked_by_hand(spans, @spans(who, kind, [:rejected, :withdrawn]))
 }
 
 // Their waiting trips, and the days that count from their other open bookings with this gear.
@@ -64,26 +64,26 @@ fn Model.unsure_spans(self, who: Person, kind: Kind, own_id: Str = "") -> List<(
     + @unless_rejected_or_withdrawn(who, kind, with_gear.map(plan => span_of(plan.dates)))
 }
 
-fn Model.verdict_on(self, booked: ModelBooking) -> Verdict? {
-  (kind, sailing) = (@kind_of(booked.plan.gear_id), span_of(booked.plan.dates).0)
-  if booked.status is not :open or @kinds[Int(kind)].is_retired { return none }
+fn Model.verdict_on(self, booking: ModelBooking) -> Verdict? {
+  (kind, sailing) = (@kind_of(booking.plan.gear_id), span_of(booking.plan.dates).0)
+  if booking.status is not :open or @kinds[Int(kind)].is_retired { return none }
   required = if sailing < @today() {
     required_by_hand(@record_of(kind), sailing)
   } else {
     @kinds[Int(kind)].requirement
   }
 
-  unsure = @unsure_spans(booked.owner, kind, booked.id)
-  verdict_by_hand(@spans(booked.owner, kind, [:accepted]), unsure, required, sailing)
+  unsure = @unsure_spans(booking.owner, kind, booking.id)
+  verdict_by_hand(@spans(booking.owner, kind, [:accepted]), unsure, required, sailing)
 }
 
-fn Model.may_save(self, who: Person, booked: ModelBooking) -> Bool {
+fn Model.may_save(self, who: Person, booking: ModelBooking) -> Bool {
   who != :ann
-    and booked.status is :open
-    and @is_on_roster(booked.owner)
-    and not @is_retired(booked.plan.gear_id)
-    and @clashing(booked.owner, booked.plan.dates, booked.id).is_empty()
-    and (booked.plan.is_training or @verdict_on(booked) != :not_qualified)
+    and booking.status is :open
+    and @is_on_roster(booking.owner)
+    and not @is_retired(booking.plan.gear_id)
+    and @clashing(booking.owner, booking.plan.dates, booking.id).is_empty()
+    and (booking.plan.is_training or @verdict_on(booking) != :not_qualified)
 }
 
 pub fn take_booking_step(edit model: Model, step: BookingStep) {
@@ -95,10 +95,10 @@ pub fn take_booking_step(edit model: Model, step: BookingStep) {
         return expect_reply(model.clients[Int(who)].post_call(call).status(), false)
       }
 
-      model.booked.push(ModelBooking { id: model.clients[Int(who)].send(call), owner, plan })
+      model.bookings.push(ModelBooking { id: model.clients[Int(who)].send(call), owner, plan })
     }
     :change(who, position, berth, keeps_sailing) => {
-      was = copy model.booked[position % model.booked.size]
+      was = copy model.bookings[position % model.bookings.size]
       old_sailing = span_of(was.plan.dates).0
       sailing = if keeps_sailing { old_sailing } else { model.today() - 1 + berth.ahead }
       changed = ModelBooking { ..was, plan: model.plan_of(berth, sailing) }
@@ -106,27 +106,27 @@ pub fn take_booking_step(edit model: Model, step: BookingStep) {
         model.may_save(who, changed) and (sailing == old_sailing or sailing >= model.today())
       call = Server.bookings.update(was.id, Edit.of(was.plan, changed.plan))
       expect_reply(model.clients[Int(who)].post_call(call).status(), is_allowed)
-      if is_allowed { model.booked[position % model.booked.size] = changed }
+      if is_allowed { model.bookings[position % model.bookings.size] = changed }
     }
     :cancel(who, position) => {
-      ModelBooking { id, plan, status, .. } = copy model.booked[position % model.booked.size]
+      ModelBooking { id, plan, status, .. } = copy model.bookings[position % model.bookings.size]
       is_allowed = who != :ann and status is :open
       call = Server.bookings.cancel(Seen.of(SeenBooking { id, plan }), "No fuel")
       expect_reply(model.clients[Int(who)].post_call(call).status(), is_allowed)
       if is_allowed {
-        model.booked[position % model.booked.size].status = :cancelled("No fuel")
+        model.bookings[position % model.bookings.size].status = :cancelled("No fuel")
       }
     }
-    :log(who, position, voyage) => model.log_booking(who, position % model.booked.size, voyage)
+    :log(who, position, voyage) => model.log_booking(who, position % model.bookings.size, voyage)
   }
 }
 
 fn Model.log_booking(edit self, who: Person, position: Int, voyage: Voyage) {
-  (booked, report) = (copy @booked[position], report_of(self, voyage))
-  call = Server.trips.log_booking(booked.id, report)
-  is_allowed = who == booked.owner
-    and booked.status is :open
-    and span_of(booked.plan.dates).0 <= @today()
+  (booking, report) = (copy @bookings[position], report_of(self, voyage))
+  call = Server.trips.log_booking(booking.id, report)
+  is_allowed = who == booking.owner
+    and booking.status is :open
+    and span_of(booking.plan.dates).0 <= @today()
     and voyage.ago > 0
     and not @is_retired(report.gear_id)
   if not is_allowed {
@@ -135,12 +135,12 @@ fn Model.log_booking(edit self, who: Person, position: Int, voyage: Voyage) {
 
   id = @clients[Int(who)].send(call)
   add_trip(edit self, id, who, report)
-  @booked[position].status = :logged(id)
+  @bookings[position].status = :logged(id)
 }
 
-fn Model.stage_of(self, booked: ModelBooking) -> Stage {
-  (first, last) = span_of(booked.plan.dates)
-  match booked.status {
+fn Model.stage_of(self, booking: ModelBooking) -> Stage {
+  (first, last) = span_of(booking.plan.dates)
+  match booking.status {
     :logged(_) => :logged
     :cancelled(_) => :cancelled
     :open if first <= @today() <= last => :at_sea
@@ -148,9 +148,9 @@ fn Model.stage_of(self, booked: ModelBooking) -> Stage {
   }
 }
 
-fn Model.concerns_about(self, booked: ModelBooking) -> List<Concern> {
-  if @is_retired(booked.plan.gear_id) { return [:gear_retired] }
-  if @verdict_on(booked) == :not_qualified and not booked.plan.is_training {
+fn Model.concerns_about(self, booking: ModelBooking) -> List<Concern> {
+  if @is_retired(booking.plan.gear_id) { return [:gear_retired] }
+  if @verdict_on(booking) == :not_qualified and not booking.plan.is_training {
     [:not_qualified]
   } else {
     []
@@ -163,17 +163,17 @@ pub fn compare_bookings(model: Model) {
   for who in Person.all {
     shown = model.clients[Int(who)].send(Server.schedule.mine()).sorted_by(it => it.id[..])
     expect shown.map(it => (it.id, it.plan, it.status, it.stage, it.verdict))
-      == model.booked
+      == model.bookings
         .filter(it => it.owner == who)
         .sorted_by(it => it.id[..])
         .map(it => (it.id, it.plan, it.status, model.stage_of(it), model.verdict_on(it)))
 
-    at_sea = model.booked.filter(it => it.owner == who and model.stage_of(it) is :at_sea)
+    at_sea = model.bookings.filter(it => it.owner == who and model.stage_of(it) is :at_sea)
     expect entries.first_where(it => it.id == model.user_ids[Int(who)])?.at_sea_until
       == at_sea.map(it => span_of(it.plan.dates).1).max().map(last => date_of(last))
   }
 
-  open = model.booked
+  open = model.bookings
     .filter(it => it.status is :open)
     .sorted_by(it => (span_of(it.plan.dates).0, it.id[..]))
   needing = open.filter(it => not model.concerns_about(it).is_empty())

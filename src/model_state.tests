@@ -36,7 +36,7 @@ pub data Model {
   kinds: List<Gear>,
   records: List<List<(Text, Int, Requirement)>>,  // who set each requirement, and on which day
   logged: List<ModelTrip> = [],
-  booked: List<ModelBooking> = [],
+  bookings: List<ModelBooking> = [],
   zone: Zone = :utc,
   hour: Int = 9,  // since March 1 began in UTC
 }

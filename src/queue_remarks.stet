@@ -43,7 +43,7 @@ fn days_logged_twice(trips: [LoggedTrip]) -> SeaDays {
 // The observer and the gear of each booking that's Provisional.
 pub fn provisional_gear(db: State, user: User, now: Moment) -> Set<(Text, Text)> {
   found = map_open_bookings(db, user, now, judged => {
-    (judged.verdict, judged.booked.observer_id, judged.booked.booking.plan.gear_id)
+    (judged.verdict, judged.saved.observer_id, judged.saved.booking.plan.gear_id)
   })
 
   Set.of(found.filter(it => it.0 == :provisional).map(it => (it.1, it.2)))

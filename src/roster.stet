@@ -7,7 +7,7 @@ import ../share/requirement { Requirement }
 import ../share/standing { Standing }
 import ./access
 import ./account
-import ./booking { Booked }
+import ./booking { SavedBooking }
 import ./gear { GearKind }
 import ./qualification { accepted_days, is_qualified }
 import ./roles
@@ -57,9 +57,9 @@ fn RosterEntry.new(db: State, user: User, id: Str, kinds: [GearKind], today: Dat
 }
 
 // It's none if no booking is at sea. Two can be, if one lands on the day that the other sails.
-fn landing_due(open: [Booked], today: Date) -> Date? {
-  booked_dates = open.map(booked => booked.booking.plan.dates)
-  at_sea = booked_dates.filter(dates => dates.covers(today.day_number()))
+fn landing_due(open: [SavedBooking], today: Date) -> Date? {
+  spans = open.map(saved => saved.booking.plan.dates)
+  at_sea = spans.filter(dates => dates.covers(today.day_number()))
   at_sea.max_by(dates => dates.last_day())?.landed
 }
 

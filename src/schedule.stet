@@ -3,16 +3,16 @@ import time { Date }
 import server/backend { Now, User }
 import ./access
 import ./account
-import ./booking { Booked, BookingStatus, Plan }
+import ./booking { BookingStatus, Plan, SavedBooking }
 import ./gear { GearKind }
 import ./state { State }
 import ./verdict { Judged, Verdict, is_verdict, judge }
 
 pub type Stage = booked | at_sea | overdue | logged | cancelled
 
-fn stage_of(booked: Booked, today: Date) -> Stage {
-  dates = booked.booking.plan.dates
-  match booked.booking.status {
+fn stage_of(saved: SavedBooking, today: Date) -> Stage {
+  dates = saved.booking.plan.dates
+  match saved.booking.status {
     :open if today < dates.sailed => :booked
     :open if today <= dates.landed => :at_sea
     :open => :overdue
@@ -34,19 +34,19 @@ pub data BookingSummary {
 
 pub fn BookingSummary.new(
   db: State,
-  booked: Booked,
+  saved: SavedBooking,
   verdict: Verdict?,
   today: Date,
 ) -> BookingSummary {
-  plan = booked.booking.plan
+  plan = saved.booking.plan
   BookingSummary {
-    id: booked.id,
-    observer_id: booked.observer_id,
-    observer: account.name_of(db, booked.observer_id),
+    id: saved.id,
+    observer_id: saved.observer_id,
+    observer: account.name_of(db, saved.observer_id),
     gear: db.gear.get(plan.gear_id)?.name else panic("a booking's gear exists"),
     plan,
-    status: booked.booking.status,
-    stage: stage_of(booked, today),
+    status: saved.booking.status,
+    stage: stage_of(saved, today),
     verdict,
   }
 }
@@ -61,11 +61,11 @@ pub fn judged_for(
 ) -> List<Judged> {
   claim if succeeds {
     result.size == access.open_bookings_of(db, user, observer_id).size
-      and every i, booked in access.open_bookings_of(db, user, observer_id) {
-        identical(result[i].booked, booked)
+      and every i, saved in access.open_bookings_of(db, user, observer_id) {
+        identical(result[i].saved, saved)
           and is_verdict(
             result[i].verdict,
-            booked,
+            saved,
             access.trips_of(db, user, observer_id),
             access.open_bookings_of(db, user, observer_id),
             in_use,
@@ -99,9 +99,8 @@ pub fn map_open_bookings<T: Owned>(
 export query mine(user: User, db: State, now: Now) -> List<BookingSummary> {
   today = db.today(now)
   open = judged_for(db, user, user.id, gear.kinds_in_use(db), today)
-    .map(it => BookingSummary(db, it.booked, it.verdict, today))
-  closed =
-    access.own_closed_bookings(db, user).map(booked => BookingSummary(db, booked, none, today))
+    .map(it => BookingSummary(db, it.saved, it.verdict, today))
+  closed = access.own_closed_bookings(db, user).map(saved => BookingSummary(db, saved, none, today))
   open.sorted_by(it => it.plan.dates.first_day())
     + closed.sorted_by(it => -it.plan.dates.first_day())
 }
@@ -109,17 +108,12 @@ export query mine(user: User, db: State, now: Now) -> List<BookingSummary> {
 pub data BookingDetail { summary: BookingSummary, may_change: Bool, may_log: Bool }
 
 export query one(user: User, db: State, now: Now, id: Text) -> BookingDetail {
-  (booked, today) = (access.visible_booking(db, user, id), db.today(now))
-  judged = judged_for(db, user, booked.observer_id, gear.kinds_in_use(db), today)
-  is_open = booked.booking.status is :open
+  (saved, today) = (access.visible_booking(db, user, id), db.today(now))
+  judged = judged_for(db, user, saved.observer_id, gear.kinds_in_use(db), today)
+  is_open = saved.booking.status is :open
   BookingDetail {
-    summary: BookingSummary(
-      db,
-      booked,
-      judged.first_where(it => it.booked.id == id)?.verdict,
-      today,
-    ),
+    summary: BookingSummary(db, saved, judged.first_where(it => it.saved.id == id)?.verdict, today),
     may_change: access.is_coordinator(user) and is_open,
-    may_log: access.refusal_to_log(user, booked, today) is none and is_open,
+    may_log: access.refusal_to_log(user, saved, today) is none and is_open,
   }
 }

@@ -17,7 +17,7 @@ import server/saved_state
 import server/store
 import ../share/report { Dates, Report }
 import ../share/sailing { may_sail_on }
-import ./booking { Booked, Booking, clash }
+import ./booking { Booking, SavedBooking, clash }
 import ./roles { Role }
 import ./saved_gear { SavedGear, Signature }
 import ./trip { Action, Event, LoggedTrip, Ticks, Trip, Version }

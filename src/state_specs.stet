@@ -62,10 +62,10 @@ pub spec fn State.has_accepted_just(
 // ## Bookings
 
 // Whether this is what's saved under the booking's id.
-pub spec fn State.holds(self, booked: Booked) -> Bool {
-  @bookings.row(booked.id) is some(stored)
-    and stored.owner == booked.observer_id
-    and identical(contents_of(stored), booked.booking)
+pub spec fn State.holds(self, saved: SavedBooking) -> Bool {
+  @bookings.row(saved.id) is some(stored)
+    and stored.owner == saved.observer_id
+    and identical(contents_of(stored), saved.booking)
 }
 
 pub spec fn State.is_open_booking(self, id: Str, observer_id: Str) -> Bool {

@@ -67,10 +67,10 @@ fn event_for(tx: saved_state.Tx, action: Action) -> Event {
   Event { action, by_id: tx.user_id, at: tx.now }
 }
 
-pub fn State.save_booking(edit self, booked: Booked) {
+pub fn State.save_booking(edit self, saved: SavedBooking) {
   // main.stet lets this make a private row, so it mustn't be a way to save a trip.
   claim identical(self, State { ..old self, bookings: @bookings })
-  claim @bookings.differs_only_at(old @bookings, booked.id) and @holds(booked)
+  claim @bookings.differs_only_at(old @bookings, saved.id) and @holds(saved)
 
-  @bookings.put(booked.id, Private(booked.observer_id, booked.booking))
+  @bookings.put(saved.id, Private(saved.observer_id, saved.booking))
 }

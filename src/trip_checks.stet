@@ -41,7 +41,7 @@ export query one(user: User, db: State, now: Now, id: Text) -> TripChecks {
       }
     },
     booking: access.booking_for(db, user, logged)
-      .map(booked => BookingSummary(db, booked, none, db.today(now))),
+      .map(saved => BookingSummary(db, saved, none, db.today(now))),
   }
 }
 

@@ -4,7 +4,7 @@ import server/backend { Tx, User }
 import ../share/report { CatchLine, Report }
 import ../share/typed_text { isolated }
 import ./access
-import ./booking { Booked, Booking }
+import ./booking { Booking, SavedBooking }
 import ./names
 import ./state { State, max_unaccepted_entries }
 import ./trip { Version }
@@ -22,13 +22,17 @@ export mutation log_booking(
   booking_id: Text,
   report: Report,
 ) -> Text {
-  booked = access.open_booking(db, user, booking_id)
-  if access.refusal_to_log(user, booked, db.today(tx.now)) is some(reason) {
+  saved = access.open_booking(db, user, booking_id)
+  if access.refusal_to_log(user, saved, db.today(tx.now)) is some(reason) {
     fail calls.forbidden(reason)
   }
 
   id = add_checked_trip(edit db, edit tx, report)
-  db.save_booking(Booked { ..booked, booking: Booking { ..booked.booking, status: :logged(id) } })
+  db.save_booking(SavedBooking {
+    ..saved,
+    booking: Booking { ..saved.booking, status: :logged(id) },
+  })
+
   id
 }
 

@@ -3,7 +3,7 @@ import time { Date }
 import ../share/forecast { is_current }
 import ../share/requirement { Requirement }
 import ../share/sea_days { SeaDays }
-import ./booking { Booked }
+import ./booking { SavedBooking }
 import ./gear { GearKind }
 import ./qualification {
   accepted_days, accepted_or_waiting_days, has_trip_on, is_qualified, rejected_or_withdrawn_days,
@@ -13,13 +13,13 @@ import ./trip { LoggedTrip }
 pub type Verdict = qualified | provisional | not_qualified
 
 // Whether a booking with this gear, other than `own_id`, is at sea on the day.
-pub spec fn has_booking_on(open: [Booked], gear_id: Str, own_id: Text?, day: Int) -> Bool {
-  any booked in open {
-    booked.id != own_id
-      and booked.booking.plan.gear_id == gear_id
-      and booked.booking.plan.dates.sailed.day_number()
+pub spec fn has_booking_on(open: [SavedBooking], gear_id: Str, own_id: Text?, day: Int) -> Bool {
+  any saved in open {
+    saved.id != own_id
+      and saved.booking.plan.gear_id == gear_id
+      and saved.booking.plan.dates.sailed.day_number()
         <= day
-        <= booked.booking.plan.dates.landed.day_number()
+        <= saved.booking.plan.dates.landed.day_number()
   }
 }
 
@@ -33,7 +33,7 @@ pub spec fn is_only_rejected_or_withdrawn(trips: [LoggedTrip], gear_id: Str, day
 // A booked day is left out if it was logged only in rejected or withdrawn trips.
 pub spec fn is_accepted_waiting_or_booked(
   trips: [LoggedTrip],
-  open: [Booked],
+  open: [SavedBooking],
   gear_id: Str,
   own_id: Text?,
   day: Int,
@@ -47,7 +47,7 @@ pub spec fn is_accepted_waiting_or_booked(
 // The owner's rule, which shares no code with `Outlook`: go through the period on a calendar.
 pub spec fn verdict_on_calendar(
   trips: [LoggedTrip],
-  open: [Booked],
+  open: [SavedBooking],
   gear_id: Str,
   own_id: Text?,
   required: Requirement,
@@ -72,7 +72,12 @@ pub data Outlook {
   rejected_or_withdrawn: SeaDays,
 }
 
-pub spec fn Outlook.is_made_from(self, trips: [LoggedTrip], open: [Booked], gear_id: Str) -> Bool {
+pub spec fn Outlook.is_made_from(
+  self,
+  trips: [LoggedTrip],
+  open: [SavedBooking],
+  gear_id: Str,
+) -> Bool {
   @gear_id == gear_id and every day: Int {
     @accepted.days.has(day) == has_trip_on(trips, gear_id, :accepted, day)
       and @accepted_or_waiting.days.has(day)
@@ -85,7 +90,7 @@ pub spec fn Outlook.is_made_from(self, trips: [LoggedTrip], open: [Booked], gear
   }
 }
 
-pub fn Outlook.new(trips: [LoggedTrip], open: [Booked], gear_id: Str) -> Outlook {
+pub fn Outlook.new(trips: [LoggedTrip], open: [SavedBooking], gear_id: Str) -> Outlook {
   claim result.is_made_from(trips, open, gear_id)
 
   // Nobody is sent to sea on the strength of a day that was rejected or withdrawn.
@@ -96,8 +101,8 @@ pub fn Outlook.new(trips: [LoggedTrip], open: [Booked], gear_id: Str) -> Outlook
   accepted_or_waiting = accepted_or_waiting_days(trips, gear_id)
   rejected_or_withdrawn = rejected_or_withdrawn_days(trips, gear_id)
   var accepted_waiting_or_booked = copy accepted_or_waiting
-  for booked in open {
-    plan = booked.booking.plan
+  for saved in open {
+    plan = saved.booking.plan
     if plan.gear_id == gear_id {
       accepted_waiting_or_booked.add_except(
         plan.dates.first_day(),
@@ -119,7 +124,7 @@ pub fn Outlook.new(trips: [LoggedTrip], open: [Booked], gear_id: Str) -> Outlook
 // `open` is what this was made from. `own_id` is the booking that sails then, if it's one of them.
 pub fn Outlook.verdict(
   self,
-  open: [Booked],
+  open: [SavedBooking],
   own_id: Text?,
   required: Requirement,
   sailing: Date,
@@ -134,7 +139,7 @@ pub fn Outlook.verdict(
   if is_enough { :provisional } else { :not_qualified }
 }
 
-fn Outlook.is_at_sea_anyway(self, open: [Booked], own_id: Text?, day: Int) -> Bool {
+fn Outlook.is_at_sea_anyway(self, open: [SavedBooking], own_id: Text?, day: Int) -> Bool {
   claim result
     == (@accepted_or_waiting.days.has(day)
       or (has_booking_on(open, @gear_id, own_id, day) and not @rejected_or_withdrawn.days.has(day)))
@@ -149,14 +154,14 @@ fn Outlook.is_at_sea_anyway(self, open: [Booked], own_id: Text?, day: Int) -> Bo
 pub proof fn verdict_follows_the_calendar(
   outlook: Outlook,
   trips: [LoggedTrip],
-  open: [Booked],
+  open: [SavedBooking],
   own_id: Text?,
   required: Requirement,
   sailing: Date,
 ) {
   require outlook.is_made_from(trips, open, outlook.gear_id)
-  require every booked in open {
-    booked.id != own_id or booked.booking.plan.dates.sailed == sailing
+  require every saved in open {
+    saved.id != own_id or saved.booking.plan.dates.sailed == sailing
   }
 
   spec day = sailing.day_number()
@@ -175,29 +180,34 @@ pub proof fn verdict_follows_the_calendar(
 }
 
 // The verdict is none if the booking's gear is retired.
-pub data Judged { booked: Booked, verdict: Verdict? }
+pub data Judged { saved: SavedBooking, verdict: Verdict? }
 
 // Judges all of one observer's open bookings.
-pub fn judge(trips: [LoggedTrip], open: [Booked], in_use: [GearKind], today: Date) -> List<Judged> {
+pub fn judge(
+  trips: [LoggedTrip],
+  open: [SavedBooking],
+  in_use: [GearKind],
+  today: Date,
+) -> List<Judged> {
   proved require has_distinct_ids(open)
 
   claim result.size == open.size
-  claim every i, booked in open {
-    identical(result[i].booked, booked)
-      and is_verdict(result[i].verdict, booked, trips, open, in_use, today)
+  claim every i, saved in open {
+    identical(result[i].saved, saved)
+      and is_verdict(result[i].verdict, saved, trips, open, in_use, today)
   }
 
-  kinds = in_use.filter(kind => open.any(booked => booked.booking.plan.gear_id == kind.id))
+  kinds = in_use.filter(kind => open.any(saved => saved.booking.plan.gear_id == kind.id))
   outlooks = kinds.map(kind => Outlook(trips, open, kind.id))
   var judged = List<Judged>()
-  for done, booked in open {
+  for done, saved in open {
     invariant judged.size == done
     invariant every i in 0..done {
-      identical(judged[i].booked, open[i])
+      identical(judged[i].saved, open[i])
         and is_verdict(judged[i].verdict, open[i], trips, open, in_use, today)
     }
 
-    plan = booked.booking.plan
+    plan = saved.booking.plan
     var verdict: Verdict? = none
     if kinds.find_where(kind => kind.id == plan.gear_id) is some(k) {
       required = kinds[k].requirements.on(plan.dates.first_day(), today.day_number())
@@ -205,20 +215,20 @@ pub fn judge(trips: [LoggedTrip], open: [Booked], in_use: [GearKind], today: Dat
         outlooks[k],
         trips,
         open,
-        booked.id,
+        saved.id,
         required,
         plan.dates.sailed,
       )
-      verdict = outlooks[k].verdict(open, booked.id, required, plan.dates.sailed)
+      verdict = outlooks[k].verdict(open, saved.id, required, plan.dates.sailed)
     }
 
-    judged.push(Judged { booked, verdict })
+    judged.push(Judged { saved, verdict })
   }
 
   judged
 }
 
-pub spec fn has_distinct_ids(open: [Booked]) -> Bool {
+pub spec fn has_distinct_ids(open: [SavedBooking]) -> Bool {
   every one in open {
     every other in open { one.id != other.id or identical(one.booking, other.booking) }
   }
@@ -227,13 +237,13 @@ pub spec fn has_distinct_ids(open: [Booked]) -> Bool {
 // Whether it's the calendar's verdict for the booking's gear, by its sailing day's requirement.
 pub spec fn is_verdict(
   verdict: Verdict?,
-  booked: Booked,
+  saved: SavedBooking,
   trips: [LoggedTrip],
-  open: [Booked],
+  open: [SavedBooking],
   in_use: [GearKind],
   today: Date,
 ) -> Bool {
-  (gear_id, sailing) = (booked.booking.plan.gear_id, booked.booking.plan.dates.sailed.day_number())
+  (gear_id, sailing) = (saved.booking.plan.gear_id, saved.booking.plan.dates.sailed.day_number())
   if verdict is none {
     return every kind in in_use { kind.id != gear_id }
   }
@@ -244,7 +254,7 @@ pub spec fn is_verdict(
         trips,
         open,
         gear_id,
-        booked.id,
+        saved.id,
         kind.requirements.on(sailing, today.day_number()),
         sailing,
       )

@@ -60,7 +60,7 @@ fn verdicts(
   open = List.filled_by(booked.size, i => {
     sample = sample_plan(booked[i].gear_id(), "2027-03-01", "2027-03-01")
     booking = Booking { plan: Plan { ..sample, dates: booked[i].dates() } }
-    Booked { id: "{i}", observer_id: "ann", booking }
+    SavedBooking { id: "{i}", observer_id: "ann", booking }
   })
 
   requirements = Requirements {

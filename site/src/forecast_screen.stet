@@ -2,19 +2,18 @@
 import locale
 import time { Date }
 import ../../share/report { max_trip_days }
+import ../../share/sailing { may_sail_on }
 import ../../share/sea_days { SeaDays }
 import ../../share/standing { Standing, date_of }
 import ../../share/typed_text { isolated }
 import ../../src/cards
 import ./forecast_chart { ForecastChart }
 import ./layout { Field, Heading, Shell }
-import ./standing_view { HealthBadge, days_until, explanation, headline, health_of, outcome }
+import ./standing_view { HealthBadge, explanation, headline, health_of, outcome }
 import ./trip_table { TripTable }
 
-const max_days_ahead = 730
-
-// A trip that's only being thought about. It's never saved.
-data Plan { first_day: Int, last_day: Int }
+// The trip that's being tried out in the planner. It's never saved.
+data TrialTrip { first_day: Int, last_day: Int }
 
 view ForecastScreen(
   observer_id: Text,
@@ -45,7 +44,7 @@ view ChartAndPlanner(found: cards.Forecast) {
   live requirements = found.kind.requirements
   live accepted = SeaDays.on(found.accepted_days)
   live standing = Standing(@accepted, @requirements, found.today)
-  live plan = plan_for(@sails_on, @length, found.today)
+  live trial = trial_for(@sails_on, @length, found.today)
 
   <p class="standing">
     <HealthBadge health={health_of(@standing, found.today)}/>
@@ -55,7 +54,7 @@ view ChartAndPlanner(found: cards.Forecast) {
   <div class="with-aside">
     <ForecastChart
       accepted={@accepted}
-      accepted_waiting_or_planned={with_plan(SeaDays.on(found.accepted_or_waiting_days), @plan)}
+      accepted_waiting_or_planned={with_trial(SeaDays.on(found.accepted_or_waiting_days), @trial)}
       requirements={@requirements}
       today={found.today.day_number()}
     />
@@ -64,8 +63,8 @@ view ChartAndPlanner(found: cards.Forecast) {
       <Field label="Sailing on" type="date" value={edit @sails_on}/>
       <Field label="Days at sea" inputmode="numeric" value={edit @length}/>
       <div class="stack plan" role="status">
-        if @plan is some(plan) {
-          <PlanOutcome plan={plan} found={found}/>
+        if @trial is some(trial) {
+          <TrialOutcome trial={trial} found={found}/>
         } else {
           <p class="muted">
             "Try a trip of up to {max_trip_days} days that sails in the next two years. Nothing is saved."
@@ -76,12 +75,12 @@ view ChartAndPlanner(found: cards.Forecast) {
   </div>
 }
 
-view PlanOutcome(plan: Plan, found: cards.Forecast) {
-  (requirements, landing) = (found.kind.requirements, date_of(plan.last_day))
+view TrialOutcome(trial: TrialTrip, found: cards.Forecast) {
+  (requirements, landing) = (found.kind.requirements, date_of(trial.last_day))
   accepted = SeaDays.on(found.accepted_days)
-  certain = Standing(with_plan(accepted, plan), requirements, landing)
+  certain = Standing(with_trial(accepted, trial), requirements, landing)
   with_waiting =
-    Standing(with_plan(SeaDays.on(found.accepted_or_waiting_days), plan), requirements, landing)
+    Standing(with_trial(SeaDays.on(found.accepted_or_waiting_days), trial), requirements, landing)
 
   <p class="alert" class.success={certain is :current(_)}>
     "After landing on {locale.date(landing)}, it would be {outcome(certain)}."
@@ -96,17 +95,16 @@ view PlanOutcome(plan: Plan, found: cards.Forecast) {
   }
 }
 
-fn plan_for(sails_on: Date?, length: Int?, today: Date) -> Plan? {
+// It may sail on any day that a booking could.
+fn trial_for(sails_on: Date?, length: Int?, today: Date) -> TrialTrip? {
   (start, days) = (try sails_on, try length)
-  if not (0 <= days_until(start, today) <= max_days_ahead and 1 <= days <= max_trip_days) {
-    return none
-  }
+  if not (may_sail_on(start, today) and 1 <= days <= max_trip_days) { return none }
 
-  Plan { first_day: start.day_number(), last_day: start.day_number() + days - 1 }
+  TrialTrip { first_day: start.day_number(), last_day: start.day_number() + days - 1 }
 }
 
-fn with_plan(at_sea: SeaDays, plan: Plan?) -> SeaDays {
+fn with_trial(at_sea: SeaDays, trial: TrialTrip?) -> SeaDays {
   var planned = copy at_sea
-  if plan is some(trip) { planned.add(trip.first_day, trip.last_day) }
+  if trial is some(trip) { planned.add(trip.first_day, trip.last_day) }
   planned
 }

@@ -38,15 +38,15 @@ pub view ReviewPanel(trip: TripDetail, kinds: List<GearKind>) {
   </div>
 }
 
-type Verdict = accept | reject
+type Decision = accept | reject
 
 view DecisionForm(trip: TripDetail, looked_at: Version) {
   live is_stale = looked_at != trip.version
 
-  fn decide(verdict: Verdict, note: Notes) {
+  fn decide(decision: Decision, note: Notes) {
     // allow(unchecked-edit): No refresh changes `looked_at`. Only the coordinator does.
     seen = Seen.of(looked_at)
-    if verdict is :accept {
+    if decision is :accept {
       await Server.reviews.accept(seen, note)
     } else {
       reason = Reason.of(note)
@@ -55,7 +55,10 @@ view DecisionForm(trip: TripDetail, looked_at: Version) {
     }
 
     last_look.forget(looked_at.id)
-    toasts.show("You've {verdict.name}ed {isolated(trip.summary.observer)}'s trip.", kind: :success)
+    toasts.show(
+      "You've {decision.name}ed {isolated(trip.summary.observer)}'s trip.",
+      kind: :success,
+    )
     router.push("/review")
   }
 
@@ -68,10 +71,12 @@ view DecisionForm(trip: TripDetail, looked_at: Version) {
     </div>
     <footer>
       if trip.allowed.has(:reject) {
-        <button name="verdict" value="reject" disabled={@is_stale}>"Reject"</button>
+        <button name="decision" value="reject" disabled={@is_stale}>"Reject"</button>
       }
       if trip.allowed.has(:accept) {
-        <button class="primary" name="verdict" value="accept" disabled={@is_stale}>"Accept"</button>
+        <button class="primary" name="decision" value="accept" disabled={@is_stale}>
+          "Accept"
+        </button>
       }
     </footer>
   </form>
