@@ -73,7 +73,7 @@ fn save_plan(edit db: State, tx: Tx, user: User, saved: SavedBooking) {
     fail calls.forbidden("Only someone who is on the roster can be booked.")
   }
 
-  check_gear(db, saved.booking.plan.gear_id)
+  gear.check_in_use(db, saved.booking.plan.gear_id, :booking)
   db.save_booking(saved)
   check_no_clash(db, user, saved)
   check_verdict(db, user, saved, db.today(tx.now))
@@ -86,18 +86,6 @@ pub fn check_sailing_day(day: Date, today: Date) {
     fail calls.invalid(
       "A booking sails from today to {max_days_ahead} days ahead.",
       field: "dates.sailed",
-    )
-  }
-}
-
-pub fn check_gear(db: State, gear_id: Str) {
-  claim succeeds == (db.gear.row(gear_id)?.is_retired == false)
-
-  kind = db.gear.get(gear_id) else fail calls.invalid("Choose a kind of gear.", field: "gear_id")
-  if kind.is_retired {
-    fail calls.invalid(
-      "{isolated(kind.name)} has been retired. Choose gear that's in use.",
-      field: "gear_id",
     )
   }
 }

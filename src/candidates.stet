@@ -42,7 +42,7 @@ export query list(
 ) -> List<Candidate> {
   (user, accounts) = (User.of_staff(staff), database.members().list().items)
   found = database.read(request, db => {
-    bookings.check_gear(db, gear_id)
+    gear.check_in_use(db, gear_id, :booking)
     bookings.check_sailing_day(dates.sailed, db.today(now))
     kind = gear.find(db, gear_id)
     roster.observer_ids(db, accounts).map(id => {

@@ -4,6 +4,7 @@ import time { Date }
 import server/backend { Staff, Tx, User }
 import ../share/requirement { Requirement }
 import ../share/requirements { Requirements }
+import ../share/typed_text { isolated }
 import ./access
 import ./account
 import ./names
@@ -75,6 +76,22 @@ pub fn kinds_in_use(db: State) -> List<GearKind> {
   }
 
   all_kinds(db).filter(kind => not kind.gear.is_retired)
+}
+
+pub type WantedFor = trip | booking
+
+// Refuses gear that's retired or doesn't exist.
+pub fn check_in_use(db: State, gear_id: Str, wanted_for: WantedFor) {
+  claim succeeds == (db.gear.row(gear_id)?.is_retired == false)
+
+  kind = db.gear.get(gear_id) else fail calls.invalid("Choose a kind of gear.", field: "gear_id")
+  if not kind.is_retired { return }
+  message = match wanted_for {
+    :trip => "{isolated(kind.name)} has been retired, so it takes no new trips."
+    :booking => "{isolated(kind.name)} has been retired. Choose gear that's in use."
+  }
+
+  fail calls.invalid(message, field: "gear_id")
 }
 
 export query list(user: User, db: State) -> List<GearKind> {

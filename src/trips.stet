@@ -2,9 +2,9 @@
 import calls { Edit, Seen }
 import server/backend { Tx, User }
 import ../share/report { CatchLine, Report }
-import ../share/typed_text { isolated }
 import ./access
 import ./booking { Booking, SavedBooking }
+import ./gear
 import ./names
 import ./state { State, max_unaccepted_entries }
 import ./trip { Version }
@@ -37,7 +37,7 @@ export mutation log_booking(
 }
 
 fn add_checked_trip(edit db: State, edit tx: Tx, report: Report) -> Text {
-  check_gear(db, report.gear_id)
+  gear.check_in_use(db, report.gear_id, :trip)
   check_landing(db, report, tx.now)
   check_catch(report.catch_lines)
   id = tx.new_id()
@@ -60,7 +60,7 @@ export mutation update(
   if report == saved.report and saved.status is :waiting | :accepted { return report }
 
   // A trip may keep a kind of gear that has been retired since it was logged.
-  if report.gear_id != saved.report.gear_id { check_gear(db, report.gear_id) }
+  if report.gear_id != saved.report.gear_id { gear.check_in_use(db, report.gear_id, :trip) }
   check_landing(db, report, tx.now)
 
   // It may also keep two species that look alike, which an earlier release allowed.
@@ -82,16 +82,6 @@ fn check_allowance(db: State, observer_id: Str) {
 
   if db.unaccepted_entries(observer_id) > max_unaccepted_entries {
     fail calls.forbidden("You can send more once a coordinator has accepted some of your trips.")
-  }
-}
-
-fn check_gear(db: State, gear_id: Str) {
-  gear = db.gear.get(gear_id) else fail calls.invalid("Choose a kind of gear.", field: "gear_id")
-  if gear.is_retired {
-    fail calls.invalid(
-      "{isolated(gear.name)} has been retired, so it takes no new trips.",
-      field: "gear_id",
-    )
   }
 }
 

@@ -9,6 +9,7 @@ import ../../src/booking { Plan }
 import ../../src/bookings { SeenBooking }
 import ../../src/gear { GearKind }
 import ../../src/schedule { BookingSummary }
+import ./gear_choices
 import ./layout { Field }
 import ./wording
 
@@ -60,7 +61,7 @@ pub view ChangeBookingDialog(booking: BookingSummary, kinds: List<GearKind>, on.
       <h2>"Change {isolated(booking.observer)}'s booking"</h2>
       <PlanFields
         draft={edit @draft}
-        kinds={kinds.filter(kind => not kind.gear.is_retired or kind.id == booking.plan.gear_id)}
+        kinds={gear_choices.offered(kinds, already_has: booking.plan.gear_id)}
       />
       <footer>
         <button type="button" on.click={on.close()}>"Close"</button>

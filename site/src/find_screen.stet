@@ -11,6 +11,7 @@ import ../../src/gear { GearKind }
 import ../../src/program_time
 import ./booking_dialogs { NewBookingDialog }
 import ./booking_view { VerdictBadge }
+import ./gear_choices
 import ./layout { Field, Heading, Shell }
 import ./standing_view { days_until }
 import ./wording
@@ -22,7 +23,7 @@ view FindScreen(
 ) at "/board/find" in Shell {
   live kinds = await Server.gear.list()
   live current_time = await Server.program_time.current()
-  live in_use = @kinds.filter(kind => not kind.gear.is_retired)
+  live in_use = gear_choices.offered(@kinds)
 
   <Heading
     title="Find someone"

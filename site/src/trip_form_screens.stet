@@ -10,12 +10,13 @@ import ../../src/gear { GearKind }
 import ../../src/logbook { TripDetail }
 import ../../src/schedule { BookingSummary }
 import ../../src/trips
+import ./gear_choices
 import ./layout { Heading, Shell }
 import ./report_fields { ReportFields }
 
 view NewTripScreen() at "/trips/new" in Shell {
   live kinds = await Server.gear.list()
-  live in_use = @kinds.filter(kind => not kind.gear.is_retired)
+  live in_use = gear_choices.offered(@kinds)
 
   <Heading title="Log a trip" detail="A coordinator checks it before its days count."/>
   if @in_use.is_empty() {
@@ -62,10 +63,7 @@ view LogBookingScreen(id: Text) at "/bookings/{id}/log" in Shell {
 
   <Heading title="Log a booked trip" detail="Correct anything that didn't go as it was booked."/>
   if @detail.may_log {
-    <LogBookingForm
-      booking={@detail.summary}
-      kinds={@kinds.filter(kind => not kind.gear.is_retired)}
-    />
+    <LogBookingForm booking={@detail.summary} kinds={gear_choices.offered(@kinds)}/>
   } else {
     <div class="empty">
       <p>"Only its observer can log a booking, from its sailing day and while it's open."</p>
@@ -119,7 +117,7 @@ view LogBookingForm(booking: BookingSummary, kinds: List<GearKind>) {
 view EditTripScreen(id: Text) at "/trips/{id}/edit" in Shell {
   live trip = await Server.logbook.one(id)
   live kinds = await Server.gear.list()
-  live offered = @kinds.filter(kind => not kind.gear.is_retired or kind.id == @trip.report.gear_id)
+  live offered = gear_choices.offered(@kinds, already_has: @trip.report.gear_id)
 
   <Heading title="Edit a trip" detail="A coordinator looks at it again after any change."/>
   if @trip.allowed.has(:update) {
