@@ -1,18 +1,10 @@
-// The forms for logging a trip and for editing one. Each keeps its draft on the device until it's
-// sent, since a connection in port can't be relied on.
-import drafts
-import editing { Draft }
-import router
-import widgets/toasts
-import ../../share/report { Report }
-import ../../share/typed_text { isolated }
-import ../../src/gear { GearKind }
-import ../../src/logbook { TripDetail }
-import ../../src/schedule { BookingSummary }
-import ../../src/trips
+// The screens for logging a trip, logging a booking and editing a trip.
+import ../../src/gear
+import ../../src/logbook
+import ../../src/schedule
 import ./gear_choices
 import ./layout { Heading, Shell }
-import ./report_fields { ReportFields }
+import ./trip_forms { EditTripForm, LogBookingForm, NewTripForm }
 
 view NewTripScreen() at "/trips/new" in Shell {
   live kinds = await Server.gear.list()
@@ -24,37 +16,6 @@ view NewTripScreen() at "/trips/new" in Shell {
   } else {
     <NewTripForm kinds={@in_use}/>
   }
-}
-
-view NewTripForm(kinds: List<GearKind>) {
-  var draft = Draft<Report>.blank()
-
-  <form
-    class="trip-form"
-    edits={edit @draft}
-    key={1}
-    on.submit={
-      id = await Server.trips.log(form)
-      form.reset()
-      toasts.show("Your trip has been sent for review.", kind: :success)
-      router.push("/trips/{id}")
-    }
-  >
-    <ReportFields draft={edit @draft} kinds={kinds}/>
-    <drafts.Autosave name="new trip"/>
-    <footer>
-      <button
-        type="button"
-        on.click={
-          form.reset()
-          router.push("/trips")
-        }
-      >
-        "Cancel"
-      </button>
-      <button class="primary">"Send for review"</button>
-    </footer>
-  </form>
 }
 
 view LogBookingScreen(id: Text) at "/bookings/{id}/log" in Shell {
@@ -72,48 +33,6 @@ view LogBookingScreen(id: Text) at "/bookings/{id}/log" in Shell {
   }
 }
 
-view LogBookingForm(booking: BookingSummary, kinds: List<GearKind>) {
-  live is_in_use = kinds.any(kind => kind.id == booking.plan.gear_id)
-  var draft = Draft<Report>.blank().preset((edit new) => {
-    new.vessel.set(booking.plan.vessel)
-    new.port.set(booking.plan.port)
-    new.dates.set(booking.plan.dates)
-    if @is_in_use { new.gear_id.set(booking.plan.gear_id) }
-  })
-
-  <form
-    class="trip-form"
-    edits={edit @draft}
-    key={booking.id}
-    on.submit={
-      id = await Server.trips.log_booking(booking.id, form)
-      form.reset()
-      toasts.show("Your trip has been sent for review.", kind: :success)
-      router.push("/trips/{id}")
-    }
-  >
-    if not @is_in_use {
-      <p class="alert warning">
-        "{isolated(booking.gear)} has been retired, so it takes no new trips."
-      </p>
-    }
-    <ReportFields draft={edit @draft} kinds={kinds}/>
-    <drafts.Autosave name="booking {booking.id}"/>
-    <footer>
-      <button
-        type="button"
-        on.click={
-          form.reset()
-          router.push("/bookings/{booking.id}")
-        }
-      >
-        "Cancel"
-      </button>
-      <button class="primary">"Send for review"</button>
-    </footer>
-  </form>
-}
-
 view EditTripScreen(id: Text) at "/trips/{id}/edit" in Shell {
   live trip = await Server.logbook.one(id)
   live kinds = await Server.gear.list()
@@ -125,43 +44,4 @@ view EditTripScreen(id: Text) at "/trips/{id}/edit" in Shell {
   } else {
     <p class="empty">"Only the observer who logged a trip can change it."</p>
   }
-}
-
-view EditTripForm(trip: TripDetail, kinds: List<GearKind>) {
-  live id = trip.version.id
-  var draft = Draft.of(trip.report)
-
-  <form
-    class="trip-form"
-    edits={edit @draft}
-    key={@id}
-    on.submit={
-      await Server.trips.update(@id, form)
-      router.push("/trips/{@id}")
-    }
-  >
-    match trip.history.last()?.action {
-      some(:accepted(_)) => <p class="alert warning">
-        "This trip has been accepted. If you change it, its days stop counting until it's accepted again."
-      </p>
-      some(:rejected(reason)) => <p class="alert danger written">
-        "It was rejected: {isolated(reason)}"
-      </p>
-      else => {}
-    }
-    <ReportFields draft={edit @draft} kinds={kinds}/>
-    <drafts.Autosave name="trip {@id}"/>
-    <footer>
-      <button
-        type="button"
-        on.click={
-          form.reset()
-          router.push("/trips/{@id}")
-        }
-      >
-        "Cancel"
-      </button>
-      <button class="primary">"Send for review"</button>
-    </footer>
-  </form>
 }
