@@ -3,9 +3,9 @@ import calls { Edit, Seen }
 import tasks
 import test_tabs { BrowserTab, css }
 import server/scenarios { TestClient, anonymous, becomes_true, kill, start, wait }
+import ../share/booking { sample_plan }
 import ../share/report { Report, day, sample_report }
 import ../share/standing { Standing }
-import ./booking { sample_plan }
 import ./bookings
 import ./cards
 import ./crew { Crew }

@@ -5,7 +5,7 @@ import time { Date }
 import server/backend { Staff, User }
 import server/members { Member }
 import server/private_rows { Private }
-import ./booking { SavedBooking }
+import ../share/booking { SavedBooking }
 import ./roles { Role }
 import ./state { State }
 import ./trip { Event, LoggedTrip, Status, Version }

@@ -2,9 +2,9 @@ import calls { Edit, Seen }
 import server/access_test { Customer }
 import server/scenarios { TestClient, anonymous }
 import server/two_worlds
+import ../share/booking { Plan, sample_plan }
 import ../share/report { Report, between, sample_report }
 import ./account { UserName }
-import ./booking { Plan, sample_plan }
 import ./bookings { SeenBooking }
 import ./candidates
 import ./cards

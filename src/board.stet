@@ -2,9 +2,9 @@
 import text_search
 import time { Date }
 import server/backend { Now, Request, Staff, User }
+import ../share/booking { BookingSummary, Plan, Stage }
 import ./access
-import ./booking { Plan }
-import ./schedule { BookingSummary, Stage, map_open_bookings }
+import ./schedule { map_open_bookings, summary_of }
 import ./state { State, database }
 import ./verdict { Judged }
 
@@ -27,7 +27,7 @@ export query open(staff: Staff, request: Request, now: Now) -> List<BoardEntry> 
   entries = database.read(request, db => {
     today = db.today(now)
     map_open_bookings(db, User.of_staff(staff), now, judged => BoardEntry {
-      summary: BookingSummary(db, judged.saved, judged.verdict, today),
+      summary: summary_of(db, judged.saved, judged.verdict, today),
       concerns: concerns_about(judged, disabled.has(judged.saved.observer_id)),
     })
   })
@@ -68,7 +68,7 @@ export query closed(staff: Staff, db: State, now: Now, search: Search) -> Closed
   var found = List<(Int, Text)>()
   for id in db.bookings.all().keys() {
     saved = access.visible_booking(db, user, id)
-    if saved.booking.status is not :open and search.finds(BookingSummary(db, saved, none, today)) {
+    if saved.booking.status is not :open and search.finds(summary_of(db, saved, none, today)) {
       found.push((saved.booking.plan.dates.first_day(), id))
     }
   }
@@ -77,7 +77,7 @@ export query closed(staff: Staff, db: State, now: Now, search: Search) -> Closed
   if not search.is_oldest_first { found.reverse() }
   start = min(search.offset, found.size)
   rows = found[start..min(start + search.limit, found.size)].map(((_, id)) => {
-    BookingSummary(db, access.visible_booking(db, user, id), none, today)
+    summary_of(db, access.visible_booking(db, user, id), none, today)
   })
 
   ClosedPage { rows, total: found.size }

@@ -1,5 +1,6 @@
 import test_tabs { css }
 import server/scenarios { wait }
+import ../share/booking { Verdict }
 import ../share/report { sample_report }
 import ./crew { Crew }
 import ./helpers {
@@ -9,7 +10,6 @@ import ./helpers {
 import ./main { play }
 import ./people
 import ./trips
-import ./verdict { Verdict }
 
 with scenarios
 

@@ -3,12 +3,12 @@ import calls { Edit, Seen }
 import time { Date }
 import zone
 import server/backend { Staff, Tx, User }
+import ../share/booking { Booking, CancelReason, Plan, SavedBooking, clash }
 import ../share/report { Dates }
 import ../share/sailing { max_days_ahead, may_sail_on }
 import ../share/typed_text { isolated }
 import ./access
 import ./account
-import ./booking { Booking, CancelReason, Plan, SavedBooking, clash }
 import ./gear
 import ./roster
 import ./schedule

@@ -1,7 +1,7 @@
 import tasks
 import server/scenarios { TestClient, kill, start, wait }
+import ../share/booking { BookingSummary, sample_plan }
 import ../share/report { between, day, sample_report }
-import ./booking { sample_plan }
 import ./cards
 import ./crew { Crew }
 import ./helpers {
@@ -11,7 +11,7 @@ import ./helpers {
 import ./logbook
 import ./main { play }
 import ./people
-import ./schedule { BookingSummary }
+import ./schedule
 import ./trips
 
 with scenarios

@@ -2,6 +2,7 @@
 import time { Date }
 import extra/text_order
 import server/backend { Now, Request, Staff, User }
+import ../share/booking { Plan, SavedBooking, Verdict, clash }
 import ../share/forecast { days_counted, is_current, lapse_day }
 import ../share/report { Dates }
 import ../share/requirement { Requirement }
@@ -9,14 +10,13 @@ import ../share/sea_days
 import ../share/standing { date_of }
 import ./access
 import ./account
-import ./booking { Plan, SavedBooking, clash }
 import ./bookings
 import ./gear { GearKind }
 import ./roster
 import ./state { State, database }
 import ./trip { LoggedTrip }
 import ./verdict {
-  Outlook, Verdict, is_accepted_waiting_or_booked, is_only_rejected_or_withdrawn,
+  Outlook, is_accepted_waiting_or_booked, is_only_rejected_or_withdrawn,
   verdict_follows_the_calendar, verdict_on_calendar,
 }
 

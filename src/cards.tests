@@ -2,11 +2,11 @@
 import calls { Edit }
 import test_tabs { BrowserTab, css }
 import server/scenarios { TestClient, anonymous, kill, start, wait }
+import ../share/booking { sample_plan }
 import ../share/report { day, sample_report }
 import ../share/requirement { Requirement }
 import ../share/standing { CatchUp, Standing }
 import ./account
-import ./booking { sample_plan }
 import ./bookings
 import ./crew { Crew, seasoned_observer }
 import ./gear { Gear }

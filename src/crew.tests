@@ -1,7 +1,7 @@
 // The people whom scenes start with, and the trips that they already have.
 import server/scenarios { TestClient }
+import ../share/booking { sample_plan }
 import ../share/report { sample_report }
-import ./booking { sample_plan }
 import ./bookings
 import ./helpers { add_gear, id_of, invited, joined, sail, signed_in }
 import ./trips

@@ -7,11 +7,11 @@ import test_tabs { BrowserTab, css }
 import server/scenarios {
   Checkpoint, Reply, TestClient, anonymous, as_user, becomes_true, checkpoint, last_as_reply, wait,
 }
+import ../share/booking { BookingSummary, Plan }
 import ../share/joining { anyone_may_join }
 import ../share/report { Report, between, sample_report }
 import ../share/requirement { Requirement }
 import ./account
-import ./booking { Plan }
 import ./bookings { SeenBooking }
 import ./gear { Gear }
 import ./logbook { TripDetail }
@@ -19,7 +19,7 @@ import ./people
 import ./reset
 import ./reviews
 import ./roles { Role }
-import ./schedule { BookingSummary }
+import ./schedule
 import ./trip { Ticks, Version }
 import ./trips
 

@@ -1,12 +1,12 @@
 // The plain model's steps with bookings, and what it expects of their lists and of who could go.
 import calls { Edit, Seen }
 import time
+import ../share/booking { Plan, Stage, Verdict, sample_plan }
 import ../share/forecast { is_current_by_hand }
 import ../share/report { Dates }
 import ../share/requirement { Requirement }
 import ../share/standing { date_of, required_by_hand }
 import ./board { Concern }
-import ./booking { Plan, sample_plan }
 import ./bookings { SeenBooking }
 import ./candidates { Availability, Prospect }
 import ./helpers { expect_reply }
@@ -14,9 +14,9 @@ import ./model_state { Few, Kind, Model, ModelBooking, Person, span_of }
 import ./model_trips { Voyage, add_trip, report_of }
 import ./reviews
 import ./roster
-import ./schedule { Stage }
+import ./schedule
 import ./trips
-import ./verdict { Verdict, booked_by_hand, verdict_by_hand }
+import ./verdict { booked_by_hand, verdict_by_hand }
 
 // It sails `ahead` days after yesterday, so 0 is too soon.
 pub data Berth { kind: Kind, ahead: Few, nights: Few, is_training: Bool }

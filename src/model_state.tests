@@ -1,9 +1,9 @@
 // What the plain model remembers. model.tests runs it beside the server.
 import server/scenarios { TestClient }
+import ../share/booking { BookingStatus, Plan }
 import ../share/report { Dates, Report, day }
 import ../share/requirement { Requirement }
 import ./account
-import ./booking { BookingStatus, Plan }
 import ./gear { Gear }
 import ./helpers { add_gear, invited, joined, signed_in }
 import ./trip { Action, Status }

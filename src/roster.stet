@@ -2,12 +2,12 @@
 import time { Date }
 import server/backend { Now, Request, Staff, User }
 import server/members { Member }
+import ../share/booking { SavedBooking }
 import ../share/forecast { is_current }
 import ../share/requirement { Requirement }
 import ../share/standing { Standing }
 import ./access
 import ./account
-import ./booking { SavedBooking }
 import ./gear { GearKind }
 import ./qualification { accepted_days, is_qualified }
 import ./roles

@@ -1,14 +1,12 @@
 // Reading bookings, with their verdicts: an observer's own, one by itself, and all that are open.
 import time { Date }
 import server/backend { Now, User }
+import ../share/booking { BookingStatus, BookingSummary, Plan, SavedBooking, Stage, Verdict }
 import ./access
 import ./account
-import ./booking { BookingStatus, Plan, SavedBooking }
 import ./gear { GearKind }
 import ./state { State }
-import ./verdict { Judged, Verdict, is_verdict, judge }
-
-pub type Stage = booked | at_sea | overdue | logged | cancelled
+import ./verdict { Judged, is_verdict, judge }
 
 fn stage_of(saved: SavedBooking, today: Date) -> Stage {
   dates = saved.booking.plan.dates
@@ -21,18 +19,7 @@ fn stage_of(saved: SavedBooking, today: Date) -> Stage {
   }
 }
 
-pub data BookingSummary {
-  key id: Text,
-  observer_id: Text,
-  observer: Text,
-  gear: Text,
-  plan: Plan,
-  status: BookingStatus,
-  stage: Stage,
-  verdict: Verdict?,  // none if it's closed, or its gear is retired
-}
-
-pub fn BookingSummary.new(
+pub fn summary_of(
   db: State,
   saved: SavedBooking,
   verdict: Verdict?,
@@ -99,8 +86,8 @@ pub fn map_open_bookings<T: Owned>(
 export query mine(user: User, db: State, now: Now) -> List<BookingSummary> {
   today = db.today(now)
   open = judged_for(db, user, user.id, gear.kinds_in_use(db), today)
-    .map(it => BookingSummary(db, it.saved, it.verdict, today))
-  closed = access.own_closed_bookings(db, user).map(saved => BookingSummary(db, saved, none, today))
+    .map(it => summary_of(db, it.saved, it.verdict, today))
+  closed = access.own_closed_bookings(db, user).map(saved => summary_of(db, saved, none, today))
   open.sorted_by(it => it.plan.dates.first_day())
     + closed.sorted_by(it => -it.plan.dates.first_day())
 }
@@ -112,7 +99,7 @@ export query one(user: User, db: State, now: Now, id: Text) -> BookingDetail {
   judged = judged_for(db, user, saved.observer_id, gear.kinds_in_use(db), today)
   is_open = saved.booking.status is :open
   BookingDetail {
-    summary: BookingSummary(db, saved, judged.first_where(it => it.saved.id == id)?.verdict, today),
+    summary: summary_of(db, saved, judged.first_where(it => it.saved.id == id)?.verdict, today),
     may_change: access.is_coordinator(user) and is_open,
     may_log: access.refusal_to_log(user, saved, today) is none and is_open,
   }

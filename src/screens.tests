@@ -3,10 +3,10 @@ import calls { Edit }
 import test_tabs { BrowserTab, css }
 import unicode
 import server/scenarios
+import ../share/booking { Plan, sample_plan }
 import ../share/report { CatchLine, Report, sample_report }
 import ../share/typed_text { isolated }
 import ./account { UserName }
-import ./booking { Plan, sample_plan }
 import ./bookings
 import ./crew { Crew }
 import ./gear

@@ -1,8 +1,8 @@
 // Searching the three lists of bookings.
 import test_tabs { BrowserTab, css, open_blank_tab }
 import server/scenarios { wait }
+import ../share/booking { Plan, sample_plan }
 import ../share/report { sample_report }
-import ./booking { Plan, sample_plan }
 import ./bookings
 import ./crew { Crew }
 import ./helpers { add_gear, call_off, id_of, retire, rows_in, search, sign_in_by_form }

@@ -15,9 +15,9 @@ import server/members
 import server/private_rows { Private }
 import server/saved_state
 import server/store
+import ../share/booking { Booking, SavedBooking, clash }
 import ../share/report { Dates, Report }
 import ../share/sailing { may_sail_on }
-import ./booking { Booking, SavedBooking, clash }
 import ./roles { Role }
 import ./saved_gear { SavedGear, Signature }
 import ./trip { Action, Event, LoggedTrip, Ticks, Trip, Version }

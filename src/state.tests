@@ -1,9 +1,9 @@
 // These tests break each rule in `State.rules` on purpose. The mutations never do, so nothing else
 // would notice if a rule were weakened or removed.
 
+import ../share/booking { BookingStatus, Plan, sample_plan }
 import ../share/report { Report, day, sample_report }
 import ../share/requirement { Requirement }
-import ./booking { BookingStatus, Plan, sample_plan }
 import ./saved_gear { SavedRequirement }
 import ./trip { Status }
 

@@ -1,11 +1,12 @@
 // How a trip fits with its observer's others, for whoever is checking it.
 import server/backend { Now, User }
+import ../share/booking { BookingSummary }
 import ../share/standing { Standing }
 import ./access
 import ./gear
 import ./logbook { TripSummary }
 import ./qualification { accepted_days }
-import ./schedule { BookingSummary }
+import ./schedule { summary_of }
 import ./state { State }
 import ./trip { LoggedTrip }
 
@@ -41,7 +42,7 @@ export query one(user: User, db: State, now: Now, id: Text) -> TripChecks {
       }
     },
     booking: access.booking_for(db, user, logged)
-      .map(saved => BookingSummary(db, saved, none, db.today(now))),
+      .map(saved => summary_of(db, saved, none, db.today(now))),
   }
 }
 

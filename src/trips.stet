@@ -1,9 +1,9 @@
 // What an observer does to their own trips: log one, edit it, and withdraw it.
 import calls { Edit, Seen }
 import server/backend { Tx, User }
+import ../share/booking { Booking, SavedBooking }
 import ../share/report { CatchLine, Report }
 import ./access
-import ./booking { Booking, SavedBooking }
 import ./gear
 import ./names
 import ./state { State, max_unaccepted_entries }

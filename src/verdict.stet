@@ -1,16 +1,14 @@
 // Whether an observer will be qualified when a booking sails.
 import time { Date }
+import ../share/booking { SavedBooking, Verdict }
 import ../share/forecast { is_current }
 import ../share/requirement { Requirement }
 import ../share/sea_days { SeaDays }
-import ./booking { SavedBooking }
 import ./gear { GearKind }
 import ./qualification {
   accepted_days, accepted_or_waiting_days, has_trip_on, is_qualified, rejected_or_withdrawn_days,
 }
 import ./trip { LoggedTrip }
-
-pub type Verdict = qualified | provisional | not_qualified
 
 // Whether a booking with this gear, other than `own_id`, is at sea on the day.
 pub spec fn has_booking_on(open: [SavedBooking], gear_id: Str, own_id: Text?, day: Int) -> Bool {

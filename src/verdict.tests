@@ -1,8 +1,8 @@
+import ../share/booking { Booking, Plan, sample_plan }
 import ../share/forecast { SmallNumber, is_current_by_hand }
 import ../share/report { Dates, Report, day, sample_report }
 import ../share/requirements { Requirements, Setting }
 import ../share/standing { date_of, required_by_hand }
-import ./booking { Booking, Plan, sample_plan }
 import ./gear { Gear }
 import ./trip { Status, Trip }
 

@@ -1,8 +1,8 @@
 // The board's two tables.
 import extra/data_table { DataTable, FilterOption, Query, column }
+import ../../share/booking { Stage }
 import ../../share/typed_text { isolated }
 import ../../src/board { BoardEntry, Concern, Search }
-import ../../src/schedule { Stage }
 import ./booking_table { BookingRow }
 import ./booking_view { StageBadge, VerdictBadge, look_of }
 

@@ -3,12 +3,11 @@ import calls { Seen }
 import editing { Draft }
 import widgets/dialog
 import widgets/toasts
+import ../../share/booking { BookingSummary, Plan }
 import ../../share/report { Dates }
 import ../../share/typed_text { isolated }
-import ../../src/booking { Plan }
 import ../../src/bookings { SeenBooking }
 import ../../src/gear { GearKind }
-import ../../src/schedule { BookingSummary }
 import ./gear_choices
 import ./layout { Field }
 import ./wording

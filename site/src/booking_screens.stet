@@ -1,9 +1,10 @@
 // The user's own bookings, and one booking with what the user can do about it.
 import calls
+import ../../share/booking { BookingSummary }
 import ../../share/typed_text { isolated }
 import ../../src/bookings { SeenBooking }
 import ../../src/gear
-import ../../src/schedule { BookingDetail, BookingSummary }
+import ../../src/schedule { BookingDetail }
 import ./booking_dialogs { CancelBookingDialog, ChangeBookingDialog }
 import ./booking_table { OwnBookingTable }
 import ./booking_view { StageBadge, VerdictBadge, meaning_of }

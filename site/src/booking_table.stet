@@ -2,9 +2,8 @@
 import fields
 import time { Date }
 import extra/data_table { DataTable, column }
+import ../../share/booking { BookingSummary, Stage, Verdict }
 import ../../share/typed_text { isolated }
-import ../../src/schedule { BookingSummary, Stage }
-import ../../src/verdict { Verdict }
 import ./booking_view { StageBadge, VerdictBadge, verdict_words }
 import ./wording
 

@@ -1,6 +1,5 @@
 // How a booking is put into words and colors.
-import ../../src/schedule { Stage }
-import ../../src/verdict { Verdict }
+import ../../share/booking { Stage, Verdict }
 
 pub table look_of(stage: Stage) -> (Str, Literal) {
   :booked    => ("Booked", "muted")

@@ -1,9 +1,9 @@
 // What a trip would do for its observer's card, and anything in it that deserves a second look.
 import icons { Icon }
 import locale
+import ../../share/booking { BookingSummary }
 import ../../share/typed_text { isolated }
 import ../../src/logbook { TripDetail }
-import ../../src/schedule { BookingSummary }
 import ../../src/trip_checks { TripChecks }
 import ./standing_view { outcome }
 import ./wording

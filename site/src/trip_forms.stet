@@ -10,11 +10,11 @@ import drafts
 import editing { Draft }
 import router
 import widgets/toasts
+import ../../share/booking { BookingSummary }
 import ../../share/report { Report }
 import ../../share/typed_text { isolated }
 import ../../src/gear { GearKind }
 import ../../src/logbook { TripDetail }
-import ../../src/schedule { BookingSummary }
 import ../../src/trips
 import ./report_fields { ReportFields }
 
