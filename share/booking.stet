@@ -22,6 +22,14 @@ pub fn clash(one: Dates, other: Dates) -> Bool {
 
 pub type Stage = booked | at_sea | overdue | logged | cancelled
 
+pub table Stage.label(self) -> Str {
+  :booked    => "Booked"
+  :at_sea    => "At sea"
+  :overdue   => "Overdue"
+  :logged    => "Logged"
+  :cancelled => "Cancelled"
+}
+
 // Whether an observer will be qualified when a booking sails. src/verdict.stet works that out.
 pub type Verdict = qualified | provisional | not_qualified
 

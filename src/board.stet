@@ -1,9 +1,10 @@
 // Everyone's bookings at once, for coordinators.
 import text_search
-import time { Date }
 import server/backend { Now, Request, Staff, User }
-import ../share/booking { BookingSummary, Plan, Stage }
+import ../share/booking { BookingSummary, Stage }
+import ../share/booking_row { BookingRow }
 import ./access
+import ./date_words
 import ./schedule { map_open_bookings, summary_of }
 import ./state { State, database }
 import ./verdict { Judged }
@@ -83,24 +84,10 @@ export query closed(staff: Staff, db: State, now: Now, search: Search) -> Closed
   ClosedPage { rows, total: found.size }
 }
 
-fn Search.finds(self, booking: BookingSummary) -> Bool {
+fn Search.finds(self, take booking: BookingSummary) -> Bool {
   if not (@stages.is_empty() or @stages.has(booking.stage)) { return false }
   if @words.is_empty() { return true }
-  shown = text_search.fold(row_text(booking))
+  dates = date_words.for_search(booking.plan.dates)
+  shown = text_search.fold(BookingRow(booking, dates).closed_text())
   @words.all(word => shown.contains(text_search.fold(word)))
 }
-
-// Every word that the page draws in a closed booking's row.
-fn row_text(booking: BookingSummary) -> Text {
-  Plan { vessel, port, dates, .. } = booking.plan
-  names = "{booking.observer} {vessel} from {port} {booking.gear}"
-  reason: Str = if booking.status is :cancelled(why) { why } else { "" }
-  "{names} {date_text(dates.sailed)} – {date_text(dates.landed)} {booking.stage.name} {reason}"
-}
-
-// A browser shortens a month as its region does, as in "Sep" or "Sept". These contain each form.
-const months: List<Text> = [
-  "Jan", "Feb", "Mar", "Apr", "May", "June", "July", "Aug", "Sept", "Oct", "Nov", "Dec",
-]
-
-fn date_text(date: Date) -> Text { "{months[date.month - 1]} {date.day}, {date.year}" }

@@ -1,14 +1,13 @@
 // What a coordinator does with a booking: make it, change it, and cancel it.
 import calls { Edit, Seen }
 import time { Date }
-import zone
 import server/backend { Staff, Tx, User }
 import ../share/booking { Booking, CancelReason, Plan, SavedBooking, clash }
-import ../share/report { Dates }
 import ../share/sailing { max_days_ahead, may_sail_on }
 import ../share/typed_text { isolated }
 import ./access
 import ./account
+import ./date_words
 import ./gear
 import ./roster
 import ./schedule
@@ -99,17 +98,10 @@ fn check_no_clash(db: State, user: User, saved: SavedBooking) {
     Plan { vessel, dates, .. } = other.booking.plan
     if other.id != saved.id and clash(saved.booking.plan.dates, dates) {
       name = isolated(account.name_of(db, saved.observer_id))
-      fail calls.invalid(
-        "That clashes with {name}'s booking on {isolated(vessel)}, {in_words(dates)}."
-      )
+      when = date_words.for_message(dates)
+      fail calls.invalid("That clashes with {name}'s booking on {isolated(vessel)}, {when}.")
     }
   }
-}
-
-fn in_words(dates: Dates) -> Text {
-  landing = zone.format("%b %-d, %Y", dates.landed.start_of_day())
-  if dates.sailed == dates.landed { return landing }
-  "{zone.format("%b %-d, %Y", dates.sailed.start_of_day())} – {landing}"
 }
 
 fn check_verdict(db: State, user: User, saved: SavedBooking, today: Date) {

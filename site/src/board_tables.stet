@@ -1,10 +1,11 @@
-// The board's two tables.
+// The board's two tables. A search has to find all that a cell draws. For open bookings it reads
+// each column's field and its `also_shows`, and for closed ones `BookingRow.closed_text`.
 import extra/data_table { DataTable, FilterOption, Query, column }
 import ../../share/booking { Stage }
+import ../../share/booking_row { BookingRow }
 import ../../share/typed_text { isolated }
 import ../../src/board { BoardEntry, Concern, Search }
-import ./booking_table { BookingRow }
-import ./booking_view { StageBadge, VerdictBadge, look_of }
+import ./booking_view { StageBadge, VerdictAndTraining, row_of }
 
 table in_words(concern: Concern) -> Str {
   :not_qualified     => "Not qualified, and not training"
@@ -12,21 +13,17 @@ table in_words(concern: Concern) -> Str {
   :gear_retired      => "The gear is retired"
 }
 
-fn warning_of(concern: Concern) -> Text { " Needs attention: {in_words(concern)}." }
-
-fn row_for(entry: BoardEntry) -> BookingRow {
-  var row = BookingRow(entry.summary)
-  for concern in entry.concerns { row.remarks.add(warning_of(concern)) }
-  row
+fn row_with_warnings(entry: BoardEntry) -> BookingRow {
+  warnings = entry.concerns.map(concern => "Needs attention: {in_words(concern)}.")
+  BookingRow { ..row_of(entry.summary), warnings }
 }
 
 fn options_for(stages: [Stage]) -> List<FilterOption> {
-  stages.map(stage => FilterOption { value: stage.name, label: look_of(stage).0 })
+  stages.map(stage => FilterOption { value: stage.name, label: stage.label() })
 }
 
 // This starts in the order that the server gave.
 pub view OpenTable(entries: List<BoardEntry>) {
-  live concerns = Map.of(entries, entry => (entry.summary.id, entry.concerns))
   live columns = [
     column("observer", "Observer", cell_class: "wrap"),
     column("vessel", "Vessel", cell_class: "wrap", also_shows: ["from_port"]),
@@ -38,23 +35,14 @@ pub view OpenTable(entries: List<BoardEntry>) {
       options: options_for([:booked, :at_sea, :overdue]),
       cell_class: "card-top",
     ),
-    column("verdict", "Verdict", sortable: false, cell_class: "wrap", also_shows: ["remarks"]),
+    column("verdict", "Verdict", sortable: false, cell_class: "wrap", also_shows: [
+      "verdict_label", "training_mark", "warnings",
+    ]),
   ]
-  live table = data_table.table(entries.map(it => row_for(it)), row => row.id, @columns)
+  live table = data_table.table(entries.map(it => row_with_warnings(it)), row => row.id, @columns)
 
   <DataTable table={@table} label="Open bookings" empty="No bookings are open.">
-    view cell(row, field) {
-      if field == "verdict" {
-        <div class="roster-cell">
-          <div><VerdictBadge verdict={row.verdict} is_training={row.is_training}/></div>
-          for concern in @concerns.get(row.id) else [] {
-            <small class="danger concern">{warning_of(concern)}</small>
-          }
-        </div>
-      } else {
-        <BookingCell row={row} field={field}/>
-      }
-    }
+    view cell(row, field) { <BookingCell row={row} field={field}/> }
   </DataTable>
 }
 
@@ -86,7 +74,7 @@ pub view ClosedTable() {
     column("reason", "Reason", sortable: false, cell_class: "wrap"),
   ]
   live table = data_table.table(
-    @found.map(page => page.rows.map(it => BookingRow(it))),
+    @found.map(page => page.rows.map(it => row_of(it))),
     row => row.id,
     @columns,
     @query,
@@ -114,6 +102,11 @@ view BookingCell(row: BookingRow, field: Str) {
     "gear" => "{row.gear}"
     "sailed" => "{row.dates}"
     "stage" => <StageBadge stage={row.stage}/>
-    else => "{row.reason}"
+    "verdict" => <div class="roster-cell">
+      <div><VerdictAndTraining row={row}/></div>
+      for warning in row.warnings { <small class="danger concern">" {warning}"</small> }
+    </div>
+    "reason" => "{row.reason}"
+    else => "{panic("the board has no such column")}"
   }
 }

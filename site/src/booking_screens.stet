@@ -7,7 +7,7 @@ import ../../src/gear
 import ../../src/schedule { BookingDetail }
 import ./booking_dialogs { CancelBookingDialog, ChangeBookingDialog }
 import ./booking_table { OwnBookingTable }
-import ./booking_view { StageBadge, VerdictBadge, meaning_of }
+import ./booking_view { StageBadge, VerdictAndTraining, meaning_of, row_of }
 import ./layout { Heading, Shell }
 import ./wording
 
@@ -74,7 +74,7 @@ view CoordinatorButtons(booking: BookingSummary) {
 view Outcome(booking: BookingSummary) {
   match booking.status {
     :open => <div class="card stack outcome">
-      <p><VerdictBadge verdict={booking.verdict} is_training={booking.plan.is_training}/></p>
+      <p><VerdictAndTraining row={row_of(booking)}/></p>
       <p>{meaning_of(booking.verdict)}</p>
       <p class="muted">
         "A booking isn't a sea day. Its days count once its trip is logged and accepted."

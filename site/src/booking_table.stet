@@ -1,48 +1,10 @@
-// Bookings, as a table. It starts in the order that the server gave them.
-import fields
-import time { Date }
+// An observer's own bookings, as a table. It starts in the order that the server gave them.
+//
+// A search reads each column's field and its `also_shows`, so those name all that its cell draws.
 import extra/data_table { DataTable, column }
-import ../../share/booking { BookingSummary, Stage, Verdict }
+import ../../share/booking { BookingSummary }
 import ../../share/typed_text { isolated }
-import ./booking_view { StageBadge, VerdictBadge, verdict_words }
-import ./wording
-
-pub data BookingRow {
-  id: Text,
-  observer: Text,
-  vessel: Text,
-  port: Text,
-  from_port: Text,
-  gear: Text,
-  sailed: Date,
-  dates: Text,
-  stage: Stage,
-  verdict: Verdict?,
-  is_training: Bool,
-  reason: Text,   // why it was cancelled
-  remarks: Text,  // all that an open booking's verdict cell says
-}
-
-pub BookingRow is fields.Fields
-
-pub fn BookingRow.new(summary: BookingSummary) -> BookingRow {
-  BookingSummary { id, observer, gear, plan, status, stage, verdict, .. } = summary
-  BookingRow {
-    id,
-    observer,
-    vessel: plan.vessel,
-    port: plan.port,
-    from_port: "from {isolated(plan.port)}",
-    gear,
-    sailed: plan.dates.sailed,
-    dates: wording.date_range(plan.dates),
-    stage,
-    verdict,
-    is_training: plan.is_training,
-    reason: if status is :cancelled(reason) { reason } else { "" },
-    remarks: if status is :open { verdict_words(verdict, plan.is_training) } else { "" },
-  }
-}
+import ./booking_view { StageBadge, VerdictAndTraining, row_of }
 
 pub view OwnBookingTable(bookings: List<BookingSummary>) {
   live columns = [
@@ -52,10 +14,10 @@ pub view OwnBookingTable(bookings: List<BookingSummary>) {
     column("port", "Port", cell_class: "wrap"),
     column("stage", "Status", cell_class: "card-top"),
     column("verdict", "Verdict or reason", sortable: false, cell_class: "wrap", also_shows: [
-      "remarks", "reason",
+      "verdict_label", "training_mark", "reason",
     ]),
   ]
-  live table = data_table.table(bookings.map(it => BookingRow(it)), row => row.id, @columns)
+  live table = data_table.table(bookings.map(it => row_of(it)), row => row.id, @columns)
 
   <DataTable table={@table} label="Bookings" empty="You haven't been booked yet.">
     view cell(row, field) {
@@ -64,7 +26,7 @@ pub view OwnBookingTable(bookings: List<BookingSummary>) {
         "sailed" => "{row.dates}"
         "stage" => <StageBadge stage={row.stage}/>
         "verdict" if row.stage is :logged | :cancelled => "{isolated(row.reason)}"
-        "verdict" => <VerdictBadge verdict={row.verdict} is_training={row.is_training}/>
+        "verdict" => <VerdictAndTraining row={row}/>
         else => "{@table.cell_text(row, field)}"
       }
     }

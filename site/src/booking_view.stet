@@ -1,41 +1,38 @@
-// How a booking is put into words and colors.
-import ../../share/booking { Stage, Verdict }
+// How a booking is drawn. Its words come from share/booking_row.stet, where a search finds them.
+import ../../share/booking { BookingSummary, Stage, Verdict }
+import ../../share/booking_row { BookingRow, label_of }
+import ./wording
 
-pub table look_of(stage: Stage) -> (Str, Literal) {
-  :booked    => ("Booked", "muted")
-  :at_sea    => ("At sea", "primary")
-  :overdue   => ("Overdue", "warning")
-  :logged    => ("Logged", "success")
-  :cancelled => ("Cancelled", "muted")
+pub fn row_of(summary: BookingSummary) -> BookingRow {
+  BookingRow(summary, wording.date_range(summary.plan.dates))
+}
+
+table tone_of(stage: Stage) -> Literal {
+  :booked or :cancelled => "muted"
+  :at_sea               => "primary"
+  :overdue              => "warning"
+  :logged               => "success"
 }
 
 pub view StageBadge(stage: Stage) {
-  (label, tone) = look_of(stage)
-
-  <span class="badge {tone}">{label}</span>
+  <span class="badge {tone_of(stage)}">{stage.label()}</span>
 }
 
-// With no verdict, an open booking's gear is retired.
-table verdict_look(verdict: Verdict?) -> (Str, Literal) {
-  some(:qualified)     => ("Qualified", "badge success")
-  some(:provisional)   => ("Provisional", "badge warning")
-  some(:not_qualified) => ("Not qualified", "badge danger")
-  none                 => ("No verdict", "muted")
+table classes_of(verdict: Verdict?) -> Literal {
+  some(:qualified)     => "badge success"
+  some(:provisional)   => "badge warning"
+  some(:not_qualified) => "badge danger"
+  none                 => "muted"
 }
 
-const training_mark = "Training"
-
-pub view VerdictBadge(verdict: Verdict?, is_training: Bool = false) {
-  (label, classes) = verdict_look(verdict)
-
-  <span class={classes}>{label}</span>
-  if is_training { " " <span class="badge">{training_mark}</span> }
+pub view VerdictBadge(verdict: Verdict) {
+  <span class={classes_of(verdict)}>{label_of(verdict)}</span>
 }
 
-// What `VerdictBadge` says, for a search to read.
-pub fn verdict_words(verdict: Verdict?, is_training: Bool) -> Text {
-  label = verdict_look(verdict).0
-  if is_training { "{label} {training_mark}" } else { label }
+// For an open booking.
+pub view VerdictAndTraining(row: BookingRow) {
+  <span class={classes_of(row.verdict)}>{row.verdict_label}</span>
+  if row.training_mark != "" { " " <span class="badge">{row.training_mark}</span> }
 }
 
 pub table meaning_of(verdict: Verdict?) -> Str {
