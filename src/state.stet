@@ -157,5 +157,9 @@ pub State is saved_state.Stored {
     check_who_changes_bookings(before, after, edit tx)
     check_closings(before, after, edit tx)
     check_plans(before, after, edit tx)
+
+    // A function passes its helpers' `proved require` lines on to its callers, here the mutations,
+    // only if it has such a line itself.
+    proved require true
   }
 }
