@@ -1,5 +1,5 @@
 // All that a booking's row says, in any of the three lists of bookings. A cell draws only these
-// fields, and a search reads the same ones, so to change what a row says, change it here.
+// fields, and a search reads the same ones, so anything new in a row needs a field here.
 import fields
 import time { Date }
 import ./booking { BookingSummary, Stage, Verdict }
